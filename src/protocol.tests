@@ -1,4 +1,4 @@
-const request_table: Str = embed "../examples/request.table"
+import ./samples { request_table }
 
 test "reads the states, calls and cells of the request table" {
   protocol = parse(request_table)
