@@ -1,0 +1,84 @@
+import ./samples { subject_of }
+
+// Lists what's found in the body of an export, with the position of each instruction.
+fn found_in(body: Str) -> Text { found("export main(n0);{body}") }
+
+fn found(code: Str) -> Text {
+  subject = subject_of(code)
+  analysis = analyze(subject)
+  states = subject.protocol.states
+  calls = subject.protocol.calls
+  analysis.findings
+    .map(finding => {
+      what = match finding.problem {
+        :misuse(call, state) => "{calls[call].name} when {states[state].name}"
+        :null_use(call) => "{calls[call].name} on null"
+        :leak(state) => "leak when {states[state].name}"
+        :unchecked(blind) => "{blind.name}"
+      }
+
+      "{analysis.location(finding.link.node).pc}: {what}"
+    })
+    .join(", ")
+}
+
+test "a request that's finished or abandoned on every path passes" {
+  expect found_in("h0 = open();validate(h0) catch bad;finish(h0);return;bad:;abandon(h0);fail")
+    == ""
+}
+
+test "calls out of order" {
+  expect found_in("h0 = open();finish(h0);return") == "1: finish when opened"
+  expect found_in("h0 = open();abandon(h0);abandon(h0);return") == "2: abandon when abandoned"
+  expect found_in("h0 = open();abandon(h0);n0 = amount(h0);return") == "2: amount when abandoned"
+}
+
+test "a leak is found where the handle's last chance goes" {
+  expect found_in("h0 = open();return") == "0: leak when opened"
+  expect found_in("h0 = open();if n0 goto out;abandon(h0);out:;return") == "1: leak when opened"
+  expect found_in("h0 = open();h0 = open();abandon(h0);return") == "0: leak when opened"
+  expect found_in("again:;h0 = open();goto again") == "0: leak when opened"
+}
+
+test "error exits are paths too" {
+  expect found_in("h0 = open();validate(h0);finish(h0);return") == "1: leak when rejected"
+  expect found_in("h0 = open();log(n0);abandon(h0);return") == "1: leak when opened"
+  expect found_in("h0 = open();validate(h0) catch on;on:;finish(h0);return")
+    == "2: finish when rejected"
+}
+
+test "copies share a state, and other handles don't" {
+  expect found_in("h0 = open();h1 = h0;h0 = null;abandon(h1);return") == ""
+  expect found_in("h0 = open();h1 = h0;abandon(h1);abandon(h0);return")
+    == "3: abandon when abandoned"
+
+  // The two are swapped on one path, and each is still abandoned once.
+  swap = "if n0 goto on;h2 = h0;h0 = h1;h1 = h2;on:"
+  expect found_in("h0 = open();h1 = open();{swap};abandon(h0);abandon(h1);return") == ""
+}
+
+test "each time round a loop has its own handle" {
+  expect found_in("h0 = open();again:;h1 = open();abandon(h0);h0 = h1;goto again") == ""
+  expect found_in("h0 = open();again:;abandon(h0);if n0 goto again;return")
+    == "1: abandon when abandoned"
+}
+
+test "a test for null goes one way" {
+  maybe_open = "if n0 goto on;h0 = open();on:"
+  expect found_in("{maybe_open};unless h0 goto out;abandon(h0);out:;return") == ""
+  expect found_in("{maybe_open};abandon(h0);return") == "2: abandon on null"
+  expect found_in("h0 = open();abandon(h0);h0 = null;abandon(h0);return") == "3: abandon on null"
+}
+
+test "a handle that can't be followed is unchecked" {
+  expect found_in("h0 = open();store n0, h0;return") == "1: stored"
+  expect found_in("h0 = open();abandon(h0);keep(h0);return") == "2: sent_to_host"
+  expect found_in("h0 = load n0;return") == "0: loaded"
+  expect found_in("h0 = fetch();abandon(h0);return") == "0: got_from_host"
+  expect found("export f(h0);abandon(h0);return") == "0: given_by_host"
+  expect found("export f() -> handle;h0 = open();return h0") == "1: returned_to_host"
+}
+
+test "numbers and nulls can go anywhere, and code that can't be reached doesn't count" {
+  expect found_in("n1 = load n0;store n0, n1;store n0, h0;keep(h0);return;h0 = open();fail") == ""
+}
