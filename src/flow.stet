@@ -24,14 +24,14 @@ fn Analysis.visit(edit self, cursor: Cursor) {
     }
     :call(call) => match subject.roles[call.callee] {
       :governed(id) => @call_governed(cursor, call, id)
-      :foreign | :helper => @call_foreign(cursor, call)
+      :foreign => @call_foreign(cursor, call)
+      :helper => @call_helper(cursor, call)
     }
-    :leave(result) => if result is some(source) and cursor.has_handle_in(source) {
-      @report(cursor, :leave, :unchecked(:returned_to_host))
-    } else {
-      @lose(cursor, :leave)
+    :leave(result) => {
+      is_returned = result is some(source) and cursor.holders.holds(source)
+      @depart(cursor, if is_returned { :returns_value } else { :returns })
     }
-    :raise => @lose(cursor, :failure)
+    :raise => @depart(cursor, :failure)
   }
 }
 
@@ -71,7 +71,7 @@ fn Analysis.fail_call(edit self, cursor: Cursor, call: Call) {
   if call.handler is some(handler) {
     @go(cursor, :failure, handler)
   } else {
-    @lose(cursor, :failure)
+    @depart(cursor, :failure)
   }
 }
 

@@ -3,13 +3,17 @@
 // The search goes breadth first over facts. A fact says that some path reaches an instruction with
 // one handle in a given state and in a given set of registers. Handles don't affect each other, so
 // each is followed alone. Every fact keeps the step that first led to it, which gives a short path.
+//
+// A function is searched once for the handles that it owns, which are those that it opens or that a
+// callee returns to it. It's searched once more for each context in which it's lent a handle. The
+// ways out that a search finds are its summary, which every call in that context reuses.
 import ./bytecode { Call, FunctionId, Instruction, Location, Pc, Register, Slot }
 import ./holders { Holders, only }
 import ./liveness { live_registers }
 import ./protocol { CallId, StateId }
 import ./roles { Subject }
 
-part flow
+part flow, summaries
 
 // What a fact is about. With `nothing` it only says that the instruction can be reached, and those
 // are the facts from which new handles start. Each null is followed as a handle is.
@@ -28,7 +32,8 @@ pub type Way =
   | leave
   | stop  // The path ends at this instruction.
 
-pub data Link { node: NodeId, way: Way }
+// A step from a fact. If it crosses a call of a helper, `through` is the way out that it used.
+pub data Link { node: NodeId, way: Way, through: ExitId? = none }
 
 // Where a handle came into the function that owns it, and where it got its present state.
 pub data History { origin: Location, since: Location }
@@ -43,18 +48,33 @@ pub type Problem = misuse(CallId, StateId) | null_use(CallId) | leak(StateId) | 
 
 pub data Finding { problem: Problem, link: Link, history: History }
 
-// The search of one function. `facts` keeps its order, so it's the queue too.
+// What a function is lent: the parameters that hold the value, or none and `nothing`.
+pub data Context { holders: Holders = Holders {}, function: FunctionId, value: Value = :nothing }
+
+// The search of one function in one context. The maps keep their order, so they're the queues too.
 pub type Search {
-  pub readonly function: FunctionId,
+  pub readonly context: Context,
+  pub readonly first_caller: NodeId?,  // None if the host's call came first.
+  pub readonly callers: List<NodeId> = [],
   pub readonly facts: Map<Fact, Arrival> = Map(),
+  pub readonly exits: Map<Exit, Link> = Map(),
   facts_visited: Size = 0,
+  exits_announced: Size = 0,
+  is_scheduled: Bool = false,
 }
+
+// Whether the handles that this search follows belong to a caller.
+pub fn Search.is_borrowing(self) -> Bool { @context.value != :nothing }
 
 pub type Analysis {
   pub readonly subject: read Subject,
   pub readonly searches: List<Search> = [],
   pub readonly findings: List<Finding> = [],
   live: List<List<Holders>>,
+  search_ids: Map<Context, SearchId> = Map(),
+  // The searches that have work left. The last goes first, so a callee's summary is complete before
+  // its caller goes on, unless the two are recursive.
+  scheduled: List<SearchId> = [],
 }
 
 pub fn analyze(subject: Subject) -> Analysis {
@@ -78,43 +98,82 @@ pub fn Analysis.arrival(self, node: NodeId) -> Arrival {
 }
 
 pub fn Analysis.location(self, node: NodeId) -> Location {
-  Location { function: @searches[node.search].function, pc: @fact(node).pc }
+  Location { function: @searches[node.search].context.function, pc: @fact(node).pc }
 }
 
 fn Analysis.search_export(edit self, function: FunctionId) {
-  search = @start_search(function)
+  search = @search_for(Context { function }, none)
   if @subject.module.functions[function].signature.handles > 0 {
     @report(@cursor(NodeId { search, index: 0 }), :stop, :unchecked(:given_by_host))
   }
 
-  while @searches[search].facts_visited < @searches[search].facts.size {
-    node = NodeId { search, index: u32(@searches[search].facts_visited) }
-    @searches[search].facts_visited += 1
-    @visit(@cursor(node))
+  while @scheduled.last() is some(current) { @advance(current) }
+}
+
+// Does one piece of the work of the last search that was scheduled, or else retires it.
+fn Analysis.advance(edit self, id: SearchId) {
+  edit search = @searches[id]
+  if search.exits_announced < search.exits.size {
+    search.exits_announced += 1
+    @announce(ExitId { search: id, index: u32(search.exits_announced - 1) })
+  } else if search.facts_visited < search.facts.size {
+    search.facts_visited += 1
+    @visit(@cursor(NodeId { search: id, index: u32(search.facts_visited - 1) }))
+  } else {
+    search.is_scheduled = false
+    _ = @scheduled.pop()
   }
 }
 
-fn Analysis.start_search(edit self, function: FunctionId) -> SearchId {
-  entry = Location { function, pc: 0 }
-  arrival = Arrival { link: none, history: History { origin: entry, since: entry } }
-  var search = Search { function }
-  search.facts[Fact { holders: Holders {}, pc: 0, value: :nothing }] = arrival
+fn Analysis.schedule(edit self, id: SearchId) {
+  if not replace(edit @searches[id].is_scheduled, true) { @scheduled.push(id) }
+}
+
+// Returns the search for a context, and starts it if there's none yet.
+fn Analysis.search_for(edit self, context: Context, caller: NodeId?) -> SearchId {
+  id = @search_ids.get_or_insert(context, SearchId(@searches.size))
+  if id < @searches.size { return id }
+
+  var search = Search { context, first_caller: caller }
+  entry = Location { function: context.function, pc: 0 }
+  history = if search.is_borrowing() and caller is some(lender) {
+    @arrival(lender).history
+  } else {
+    History { origin: entry, since: entry }
+  }
+
+  arrival = Arrival { link: none, history }
+  live = @live[context.function][0]
+  search.facts[Fact { holders: context.holders.within(live), pc: 0, value: context.value }] =
+    arrival
 
   // Each register starts with a null of its own. If they shared one, every way of overwriting some
   // of them would be another fact.
-  live = @live[function][0]
-  for slot in Int(@subject.module.functions[function].signature.handles)..bytecode.bank_size {
-    if live.has(Slot(slot)) {
-      search.facts[Fact { holders: only(Slot(slot)), pc: 0, value: :null }] = arrival
+  if not search.is_borrowing() {
+    parameters = @subject.module.functions[context.function].signature.handles
+    for slot in Int(parameters)..bytecode.bank_size {
+      if live.has(Slot(slot)) {
+        search.facts[Fact { holders: only(Slot(slot)), pc: 0, value: :null }] = arrival
+      }
     }
   }
 
   @searches.push(search)
-  SearchId(@searches.size - 1)
+  @schedule(id)
+  id
 }
 
 // A fact that's being carried across the instruction at `node`.
-data Cursor { node: NodeId, at: Location, holders: Holders, value: Value, history: History }
+data Cursor {
+  node: NodeId,
+  at: Location,
+  holders: Holders,
+  value: Value,
+  history: History,
+  through: ExitId? = none,
+}
+
+fn Cursor.link(self, way: Way) -> Link { Link { node: @node, way, through: @through } }
 
 fn Analysis.cursor(self, node: NodeId) -> Cursor {
   fact = @fact(node)
@@ -122,12 +181,17 @@ fn Analysis.cursor(self, node: NodeId) -> Cursor {
   Cursor { node, at: @location(node), holders: fact.holders, value: fact.value, history }
 }
 
+// Whether the cursor's function has to account for its value, with no caller to do so.
+fn Analysis.owns(self, cursor: Cursor) -> Bool {
+  cursor.value != :nothing and not @searches[cursor.node.search].is_borrowing()
+}
+
 // Takes an edge to another instruction of the same function.
 fn Analysis.go(edit self, cursor: Cursor, way: Way, pc: Pc) {
   holders = cursor.holders.within(@live[cursor.at.function][pc])
-  if holders.is_empty() and cursor.value != :nothing { return @lose(cursor, way) }
+  if holders.is_empty() and @owns(cursor) { return @lose(cursor, way) }
 
-  arrival = Arrival { link: Link { node: cursor.node, way }, history: cursor.history }
+  arrival = Arrival { link: cursor.link(way), history: cursor.history }
   fact = Fact { holders, pc, value: cursor.value }
   _ = @searches[cursor.node.search].facts.position_or_insert(fact, arrival)
 }
@@ -140,9 +204,5 @@ fn Analysis.lose(edit self, cursor: Cursor, way: Way) {
 }
 
 fn Analysis.report(edit self, cursor: Cursor, way: Way, problem: Problem) {
-  @findings.push(Finding {
-    problem,
-    link: Link { node: cursor.node, way },
-    history: cursor.history,
-  })
+  @findings.push(Finding { problem, link: cursor.link(way), history: cursor.history })
 }

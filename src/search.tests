@@ -82,3 +82,54 @@ test "a handle that can't be followed is unchecked" {
 test "numbers and nulls can go anywhere, and code that can't be reached doesn't count" {
   expect found_in("n1 = load n0;store n0, n1;store n0, h0;keep(h0);return;h0 = open();fail") == ""
 }
+
+test "what a helper does to a handle, its caller sees" {
+  drop = "function drop(h0);abandon(h0);return"
+  expect found_in("h0 = open();drop(h0);return;{drop}") == ""
+  expect found_in("h0 = open();drop(h0);abandon(h0);return;{drop}") == "2: abandon when abandoned"
+  expect found_in("h0 = open();drop(h0);return;function drop(h0);return") == "1: leak when opened"
+}
+
+test "a helper can open a handle, or hand one back" {
+  make = "function make() -> handle;h5 = open();return h5"
+  pass = "function pass(h0, h1) -> handle;return h1"
+  expect found_in("h0 = make();h1 = pass(h2, h0);abandon(h1);return;{make};{pass}") == ""
+  expect found_in("h0 = make();h1 = make();abandon(h0);return;{make}") == "1: leak when opened"
+}
+
+test "a helper that's passed one handle twice is searched apart from one that's passed two" {
+  both = "function both(h0, h1);abandon(h0);abandon(h1);return"
+  expect found_in("h0 = open();h1 = open();both(h0, h1);return;{both}") == ""
+  expect found_in("h0 = open();both(h0, h0);return;{both}") == "1: abandon when abandoned"
+}
+
+test "a helper's error exits are kept apart from its returns" {
+  check = "function check(h0);validate(h0) catch bad;return;bad:;abandon(h0);fail"
+  expect found_in("h0 = open();check(h0);finish(h0);return;{check}") == ""
+
+  around = "h0 = open();work(n0);abandon(h0);return;function work(n0)"
+  expect found_in("{around};return") == ""
+  expect found_in("{around};log(n0);return") == "1: leak when opened"
+}
+
+test "recursion is followed to any depth" {
+  even = "function even(h0, n0);if n0 goto more;abandon(h0);return;more:;odd(h0, n0);return"
+  start = "h0 = open();even(h0, n0);return;{even};function odd(h0, n0);even(h0, n0)"
+  expect found_in("{start};return") == ""
+  expect found_in("{start};abandon(h0);return") == "1: abandon when abandoned"
+}
+
+test "a helper is searched once for each context, however often it's called" {
+  // Without summaries, this would take 2^60 calls.
+  var code = "export main();h0 = open();f0(h0);abandon(h0);return"
+  for level in 0..60 {
+    code.add(";function f{level}(h0);f{level + 1}(h0);f{level + 1}(h0);return")
+  }
+
+  code.add(";function f60(h0);n0 = amount(h0);return")
+
+  subject = subject_of(code)
+  analysis = analyze(subject)
+  expect analysis.findings.is_empty()
+  expect analysis.searches.size == 1 + 2 * 61
+}

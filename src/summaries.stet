@@ -1,0 +1,74 @@
+// Builds each search's summary, and applies it at calls.
+part of search
+
+// `returns_value` is a return whose result is the value that's being followed.
+pub type Ending = returns | returns_value | failure
+
+// One way out of a function, and what has become of the value by then.
+pub data Exit { ending: Ending, value: Value }
+
+pub data ExitId { search: SearchId, index: u32 }
+
+pub fn Analysis.exit(self, id: ExitId) -> Exit { @searches[id.search].exits.key_at(id.index) }
+
+// The last step of the path to an exit.
+pub fn Analysis.exit_link(self, id: ExitId) -> Link {
+  @searches[id.search].exits.value_at(id.index)
+}
+
+// Takes an edge out of the function.
+fn Analysis.depart(edit self, cursor: Cursor, ending: Ending) {
+  way: Way = if ending == :failure { :failure } else { :leave }
+  if @owns(cursor) {
+    if ending != :returns_value { return @lose(cursor, way) }
+    is_exported = @subject.module.functions[cursor.at.function].linkage == :exported
+    if is_exported and cursor.value != :null { @report(cursor, way, :unchecked(:returned_to_host)) }
+  }
+
+  exit = Exit { ending, value: cursor.value }
+  _ = @searches[cursor.node.search].exits.position_or_insert(exit, cursor.link(way))
+}
+
+fn Analysis.call_helper(edit self, cursor: Cursor, call: Call) {
+  holders = cursor.holders.passed_as(call.arguments)
+  value: Value = if holders.is_empty() { :nothing } else { cursor.value }
+  search = @search_for(Context { holders, function: call.callee, value }, cursor.node)
+
+  // The caller is told of the later exits as they're announced.
+  @searches[search].callers.push(cursor.node)
+  for index in 0..@searches[search].exits_announced {
+    @resume(cursor, call, ExitId { search, index: u32(index) })
+  }
+}
+
+// Lets every call that's waiting on a search go on by an exit that it has just found.
+fn Analysis.announce(edit self, exit: ExitId) {
+  subject = @subject
+  for index in 0..@searches[exit.search].callers.size {
+    cursor = @cursor(@searches[exit.search].callers[index])
+    :call(call) = subject.module.instruction(cursor.at) else panic("a caller is at a call")
+    @resume(cursor, call, exit)
+    @schedule(cursor.node.search)
+  }
+}
+
+// Carries a fact across a call, by one of the callee's exits.
+fn Analysis.resume(edit self, caller: Cursor, call: Call, id: ExitId) {
+  exit = @exit(id)
+  var cursor = Cursor { ..caller, through: id }
+  if @searches[id.search].is_borrowing() {
+    cursor = cursor.with_value(exit.value)
+  } else if exit.value != :nothing {
+    // The callee returns a value of its own, which the caller owns from now on.
+    to = call.result else panic("a call of a function that returns a handle has a result")
+    if caller.value == :nothing { @go_on(cursor.starting(exit.value, to)) }
+    return
+  }
+
+  if exit.ending == :failure { return @fail_call(cursor, call) }
+  if call.result is some(to) {
+    cursor = cursor.after_write(to, exit.ending == :returns_value)
+  }
+
+  @go_on(cursor)
+}
