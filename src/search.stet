@@ -29,6 +29,7 @@ pub type Way =
   | next
   | jump
   | failure  // It goes to the call's handler, or out of the function if there's none.
+  | enter    // It goes into a helper.
   | leave
   | stop  // The path ends at this instruction.
 
