@@ -1,0 +1,56 @@
+import ./samples { subject_of }
+
+// Writes out the path to the module's only warning.
+fn route(code: Str, detail: Detail = :short, max_steps: Size = 100) -> Text {
+  subject = subject_of(code)
+  analysis = search.analyze(subject)
+  found = warnings.collect(analysis, max_steps)
+  [warning] = found.all else return "{found.all.size} warnings"
+  result = route_to(analysis, found, warning, detail, max_steps)
+  steps = result.steps.map(step => {
+    "{subject.module.functions[step.at.function].name}{step.at.pc} {step.way.name}"
+  })
+
+  "{if result.is_cut { "..., " } else { "" }}{steps.join(", ")}"
+}
+
+test "a path starts at the handle, and takes the shorter branch" {
+  code = "export a();n0 = 0;h0 = open();if n0 goto on;n0 = 1;n0 = 2;on:;finish(h0);return"
+  expect route(code) == "a1 next, a2 jump, a5 stop"
+  expect route(code, :full) == "a0 next, a1 next, a2 jump, a5 stop"
+  expect route(code, max_steps: 2) == "..., a2 jump, a5 stop"
+  expect route(code, max_steps: 3) == "a1 next, a2 jump, a5 stop"
+}
+
+test "a short path goes into the calls that matter, and a full one into all" {
+  helpers = "function idle(h0);return;function drop(h0);abandon(h0);return"
+  code = "export a();h0 = open();idle(h0);drop(h0);drop(h0);return;{helpers}"
+  end = "a2 enter, drop0 next, drop1 leave, a2 next, a3 enter, drop0 stop"
+  expect route(code) == "a0 next, a1 next, {end}"
+  expect route(code, :full) == "a0 next, a1 enter, idle0 leave, a1 next, {end}"
+}
+
+test "a path follows a handle out of the helper that opened it" {
+  code = "export a();h0 = make();return;function make() -> handle;h0 = open();return h0"
+  expect route(code) == "make0 next, make1 leave, a0 next"
+  expect route(code, :full) == "a0 enter, make0 next, make1 leave, a0 next"
+}
+
+test "a leak's path shows the helper that could have closed the handle" {
+  drop = "function drop(h0);if n0 goto out;abandon(h0);return;out:;fail"
+  expect route("export a();h0 = open();drop(h0);return;{drop}")
+    == "a0 next, a1 enter, drop0 jump, drop3 failure, a1 failure"
+}
+
+test "a path to a null starts with its function" {
+  code = "export a();b();return;function b();n0 = 0;finish(h0);return"
+  expect route(code) == "b0 next, b1 stop"
+  expect route(code, :full) == "a0 enter, b0 next, b1 stop"
+}
+
+test "a path that's cut keeps the innermost calls" {
+  var code = "export a();h0 = open();f0(h0);return"
+  for level in 0..9 { code.add(";function f{level}(h0);f{level + 1}(h0);return") }
+  code.add(";function f9(h0);finish(h0);return")
+  expect route(code, max_steps: 3) == "..., f70 enter, f80 enter, f90 stop"
+}
