@@ -54,3 +54,7 @@ test "a path that's cut keeps the innermost calls" {
   code.add(";function f9(h0);finish(h0);return")
   expect route(code, max_steps: 3) == "..., f70 enter, f80 enter, f90 stop"
 }
+
+test "a path starts at the nearest export" {
+  expect route("export a();b();return;export b();h0 = open();return", :full) == "b0 next"
+}

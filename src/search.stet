@@ -55,7 +55,7 @@ pub data Context { holders: Holders = Holders {}, function: FunctionId, value: V
 // The search of one function in one context. The maps keep their order, so they're the queues too.
 pub type Search {
   pub readonly context: Context,
-  pub readonly first_caller: NodeId?,  // None if the host's call came first.
+  pub readonly first_caller: NodeId?,  // None if the host can call it in this context.
   pub readonly callers: List<NodeId> = [],
   pub readonly facts: Map<Fact, Arrival> = Map(),
   pub readonly exits: Map<Exit, Link> = Map(),

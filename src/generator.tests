@@ -1,0 +1,91 @@
+// Makes small random tables and modules. With few registers and functions, copies overlap and
+// helpers recurse often.
+import random { Rng }
+import ./machine { register_count }
+import ./samples { imports, request_table }
+
+const function_count = 3
+
+// Half the time it's the request table. Otherwise it has the same calls, with random cells.
+pub fn random_table(edit rng: Rng) -> Text {
+  if rng.chance(0.5) { return request_table }
+  var text = "state ends open! validate! amount finish abandon\nnew - s0 - - - -\n"
+  for state in 0..3 {
+    text.add(
+      "s{state} {if rng.chance(0.4) { "yes" } else { "no" }} - s{rng.below(3)}/s{rng.below(3)}"
+    )
+    for _ in 0..3 {
+      text.add(if rng.chance(0.25) { " -" } else { " s{rng.below(3)}" })
+    }
+
+    text.add("\n")
+  }
+
+  text
+}
+
+data Shape { handles: Int, returns_handle: Bool }
+
+pub fn random_listing(edit rng: Rng) -> Text {
+  var shapes = [Shape { handles: 0, returns_handle: false }; function_count]
+  for id in 1..function_count {
+    shapes[id] = Shape { handles: rng.below(3), returns_handle: rng.chance(0.4) }
+  }
+
+  var text = "{imports}\n"
+  for id, shape in shapes {
+    keyword = if id == 0 or rng.chance(0.1) { "export" } else { "function" }
+    parameters = List.filled_by(shape.handles, slot => "h{slot}").join(", ")
+    text.add(
+      "{keyword} f{id}({parameters}){if shape.returns_handle { " -> handle" } else { "" }}\n"
+    )
+    if id == 0 { text.add("h0 = open()\n") }
+    size = rng.between(2, 9)
+    for pc in 0..size {
+      text.add("L{pc}:\n{instruction(edit rng, shapes, shape, size)}\n")
+    }
+
+    text.add("L{size}:\n{leave(edit rng, shape)}\n")
+  }
+
+  text
+}
+
+fn register(edit rng: Rng) -> Text {
+  "h{min(rng.below(register_count), rng.below(register_count))}"
+}
+
+fn leave(edit rng: Rng, shape: Shape) -> Text {
+  if shape.returns_handle { "return {register(edit rng)}" } else { "return" }
+}
+
+fn instruction(edit rng: Rng, shapes: [Shape], own: Shape, size: Int) -> Text {
+  a = register(edit rng)
+  b = register(edit rng)
+  label = "L{rng.below(size + 1)}"
+  handler = if rng.chance(0.6) { " catch {label}" } else { "" }
+  match rng.below(40) {
+    0..=3 => "{a} = open(){handler}"
+    4..=7 => "validate({a}){handler}"
+    8..=9 => "n0 = amount({a})"
+    10..=11 => "finish({a})"
+    12..=13 => "abandon({a})"
+    14..=17 => "{a} = {b}"
+    18 => "{a} = null"
+    19..=21 => "if n0 goto {label}"
+    22 => "if {a} goto {label}"
+    23 => "unless {a} goto {label}"
+    24 => "goto {label}"
+    25 => "fail"
+    26 => leave(edit rng, own)
+    27 => "log(n0){handler}"
+    28 => ["store n0, {a}", "{a} = load n0", "keep({a})", "{a} = fetch(){handler}"][rng.below(4)]
+    29 => ["n0 = -3", "n1 = n0 + n1", "n0 = n1", "n0 = load n1", "store n0, n0"][rng.below(5)]
+    else => {
+      id = if rng.chance(0.1) { 0 } else { rng.between(1, function_count - 1) }
+      var arguments = List<Text>()
+      for _ in 0..shapes[id].handles { arguments.push(register(edit rng)) }
+      "{if shapes[id].returns_handle { "{a} = " } else { "" }}f{id}({arguments.join(", ")}){handler}"
+    }
+  }
+}

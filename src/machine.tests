@@ -1,0 +1,251 @@
+// A plain interpreter, to test the search against. It keeps a real call stack and every register,
+// and has no summaries, liveness or sets of holders. Numbers aren't modeled, so a branch or a call
+// may go either way.
+import ./bytecode { Call, FunctionId, Location, Register }
+import ./protocol { StateId }
+import ./roles { Subject }
+import ./search { Problem, Way }
+
+// Generated modules use only this many handle registers.
+pub const register_count = 3
+
+// What a register holds if it's a handle of unknown origin, or one that's no longer followed.
+pub const unknown = -1
+
+// A register holds a position in `Machine.objects`.
+pub data Frame { at: Location, registers: [Int; register_count] }
+
+// An object is a null if it has no state.
+pub data Object { state: StateId?, is_followed: Bool = true }
+
+// How a callee has just ended, until its caller takes the next step.
+pub type Outcome = returned(Int) | failed
+
+pub data Machine {
+  frames: List<Frame> = [],
+  objects: List<Object> = [],
+  outcome: Outcome? = none,
+  follows_new_objects: Bool = true,
+}
+
+// An event with no problem is a call that the protocol allows.
+pub data Event { at: Location, problem: Problem?, object: Int }
+
+pub fn start(subject: Subject, function: FunctionId, edit events: List<Event>) -> Machine {
+  var machine = Machine {}
+  handles = subject.module.functions[function].signature.handles
+  machine.enter(function, List.filled(handles, unknown))
+  if handles > 0 {
+    machine.note(:unchecked(:given_by_host), unknown, edit events)
+  }
+
+  machine
+}
+
+fn Machine.top(self) -> edit Frame { @frames[@frames.size - 1] }
+
+pub fn Machine.location(self) -> Location? { @frames.last()?.at }
+
+fn Machine.create(edit self, state: StateId?) -> Int {
+  @objects.push(Object { state, is_followed: @follows_new_objects })
+  @objects.size - 1
+}
+
+fn Machine.enter(edit self, function: FunctionId, arguments: [Int]) {
+  var registers = [unknown; register_count]
+  for slot in 0..register_count { registers[slot] = arguments.get(slot) else @create(none) }
+  @frames.push(Frame { at: Location { function, pc: 0 }, registers })
+}
+
+fn Machine.read(self, register: Register) -> Int {
+  if register.kind == :handle { @top().registers[register.slot] } else { unknown }
+}
+
+fn Machine.write(edit self, register: Register?, object: Int) {
+  if register is some(to) and to.kind == :handle { @top().registers[to.slot] = object }
+}
+
+fn Machine.is_followed(self, object: Int) -> Bool {
+  object != unknown and @objects[object].is_followed
+}
+
+fn Machine.is_handle(self, object: Int) -> Bool {
+  @is_followed(object) and @objects[object].state is not none
+}
+
+fn Machine.note(edit self, problem: Problem, object: Int, edit events: List<Event>) {
+  events.push(Event { at: @top().at, problem, object })
+  if object != unknown { @objects[object].is_followed = false }
+}
+
+// Runs one instruction. Returns false if it has no such edge.
+pub fn Machine.step(edit self, subject: Subject, way: Way, edit events: List<Event>) -> Bool {
+  at = @top().at
+  if not @execute(subject, way, edit events) { return false }
+
+  // A handle ends when its last copy goes.
+  for id in 0..@objects.size {
+    is_held = @frames.any(frame => frame.registers.has(id)) or @outcome == :returned(id)
+    if is_held or not @is_followed(id) { continue }
+    @objects[id].is_followed = false
+    if @objects[id].state is some(state) and not subject.protocol.states[state].may_end {
+      events.push(Event { at, problem: :leak(state), object: id })
+    }
+  }
+
+  true
+}
+
+fn Machine.execute(edit self, subject: Subject, way: Way, edit events: List<Event>) -> Bool {
+  match subject.module.instruction(@top().at) {
+    :constant(_, _) | :compute(_, _, _, _) => {}
+    :null(slot) => {
+      object = @create(none)
+      @top().registers[slot] = object
+    }
+    :assign(to, source) => @write(to, @read(source))
+    :load(to, _) => {
+      if to.kind == :handle { @note(:unchecked(:loaded), unknown, edit events) }
+      @write(to, unknown)
+    }
+    :store(_, source) => if @is_handle(@read(source)) {
+      @note(:unchecked(:stored), @read(source), edit events)
+    }
+    :jump(target) => {
+      @top().at.pc = target
+      return way == :jump
+    }
+    :branch(branch) => {
+      // A path that goes against a test of some value says nothing about that value.
+      tested = @read(branch.tested)
+      was_set = (way == :jump) == branch.jumps_if_set
+      if @is_followed(tested) and @is_handle(tested) != was_set {
+        @objects[tested].is_followed = false
+      }
+
+      if way == :jump {
+        @top().at.pc = branch.target
+        return true
+      }
+    }
+    :call(call) => return @call(subject, call, way, edit events)
+    :leave(result) => {
+      object = if result is some(source) { @read(source) } else { unknown }
+      if @frames.size == 1 and @is_handle(object) {
+        @note(:unchecked(:returned_to_host), object, edit events)
+      }
+
+      @end_frame(:returned(object))
+      return way == :leave
+    }
+    :raise => {
+      @end_frame(:failed)
+      return way == :failure
+    }
+  }
+
+  @top().at.pc += 1
+  way == :next
+}
+
+fn Machine.end_frame(edit self, outcome: Outcome) {
+  _ = @frames.pop()
+  @outcome = outcome
+}
+
+fn Machine.call(
+  edit self,
+  subject: Subject,
+  call: Call,
+  way: Way,
+  edit events: List<Event>,
+) -> Bool {
+  callee = subject.module.functions[call.callee]
+  arguments = call.arguments[..callee.signature.handles].map(argument => @read(argument))
+  var result = unknown
+  if callee.linkage != :imported {
+    outcome = @outcome.take() else {
+      @enter(call.callee, arguments)
+      return way == :enter
+    }
+
+    if (outcome == :failed) != (way == :failure) { return false }
+    if outcome is :returned(object) { result = object }
+  } else if subject.protocol.calls.find_where(rule => rule.name == callee.name) is some(id) {
+    rule = subject.protocol.calls[id]
+    if way == :failure and not rule.can_fail { return false }
+    match rule.effect {
+      :opens(state) => if way == :next { result = @create(state) }
+      :moves(moves) => if @is_followed(arguments[0]) {
+        @apply(u32(id), moves, arguments[0], way, edit events)
+      }
+    }
+  } else {
+    for object in arguments {
+      if @is_handle(object) { @note(:unchecked(:sent_to_host), object, edit events) }
+    }
+
+    if call.result?.kind == :handle { @note(:unchecked(:got_from_host), unknown, edit events) }
+  }
+
+  if way == :failure {
+    if call.handler is some(handler) { @top().at.pc = handler } else { @end_frame(:failed) }
+    return true
+  }
+
+  @write(call.result, result)
+  @top().at.pc += 1
+  way == :next
+}
+
+fn Machine.apply(
+  edit self,
+  call: u32,
+  moves: [protocol.Move?],
+  object: Int,
+  way: Way,
+  edit events: List<Event>,
+) {
+  state = @objects[object].state else return @note(:null_use(call), object, edit events)
+  move = moves[state] else return @note(:misuse(call, state), object, edit events)
+  @objects[object].state = if way == :failure { move.on_failure } else { move.on_success }
+  events.push(Event { at: @top().at, problem: none, object })
+}
+
+// Renumbers the objects that are still followed, so that loops come back to the same machine.
+fn Machine.tidied(self) -> Machine {
+  var tidy = copy self, kept = List<Int>()
+  for edit frame in tidy.frames {
+    for edit object in frame.registers { object = @renumbered(object, edit kept) }
+  }
+
+  if @outcome is some(:returned(object)) {
+    tidy.outcome = :returned(@renumbered(object, edit kept))
+  }
+
+  tidy.objects = kept.map(object => @objects[object])
+  tidy
+}
+
+fn Machine.renumbered(self, object: Int, edit kept: List<Int>) -> Int {
+  if not @is_followed(object) { return unknown }
+  _ = kept.push_unique(object)
+  kept.find(object) else panic("it was just added")
+}
+
+// Takes every edge from a machine, breadth first, until it has seen `limit` machines.
+pub fn explore(subject: Subject, first: Machine, limit: Int, edit events: List<Event>) {
+  var seen = Set.of([first.tidied()]), next = 0
+  while next < min(seen.size, limit) {
+    machine = copy seen.key_at(next)
+    next += 1
+    if machine.frames.is_empty() { continue }
+    for way in [Way.next, :jump, :failure, :enter, :leave] {
+      var moved = copy machine, happened = List<Event>()
+      if moved.step(subject, way, edit happened) {
+        events.append(happened)
+        seen.add(moved.tidied())
+      }
+    }
+  }
+}
