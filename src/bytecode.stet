@@ -77,6 +77,14 @@ pub table Defect | message: Str {
 // A defect of a whole function has no pc, and one of the whole module has no function either.
 pub data Malformed { defect: Defect, function: Int? = none, pc: Int? = none }
 
+pub Malformed is Shown {
+  fn text(self) -> Text {
+    function = @function else return @defect.message
+    instruction = if @pc is some(pc) { ", instruction {pc}" } else { "" }
+    "function {function}{instruction}: {@defect.message}"
+  }
+}
+
 pub fn Module.new(take functions: List<Function>) -> Module fails Malformed {
   var names = Set<Text>()
   for id, function in functions {

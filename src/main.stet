@@ -2,7 +2,9 @@
 import cli
 import io
 import system
-import ./listing
+import ./binary
+import ./disassembly
+import ./listing { Listing }
 import ./paths
 import ./protocol
 import ./report { Report }
@@ -14,6 +16,8 @@ import ./warnings { Verdict }
 // Checks that a plugin's calls come in the order that a protocol allows.
 type Command =
   | check(protocol: cli.File, module: cli.File, CheckOptions)  // check every path of a module
+  | assemble(listing: cli.File)  // write a listing's bytecode to standard output
+  | list(module: cli.File)  // print a module as a listing
 
 data CheckOptions {
   full: Bool,              // start each path at an export, and show every instruction and call
@@ -37,21 +41,45 @@ table exit_code(verdict: Verdict) -> u8 {
   :unchecked => 3
 }
 
-fn read_text(file: cli.File) -> Text {
-  io.read_text(file.path()) catch e { fail BadInput { message: "{e}" } }
+fn read_file(file: cli.File) -> List<u8> {
+  io.read(file.path()) catch e { fail BadInput { message: "{e}" } }
+}
+
+fn problem_in(file: cli.File, message: Str) -> BadInput {
+  BadInput { message: "{file.text()}: {message}" }
 }
 
 fn mistake_in(file: cli.File, mistake: Mistake) -> BadInput {
   BadInput { message: "{file.text()}:{mistake.line}: {mistake.message}" }
 }
 
-fn check(table_file: cli.File, module_file: cli.File, options: CheckOptions) -> Verdict {
-  rules = protocol.parse(read_text(table_file)) catch Mistake(e) { fail mistake_in(table_file, e) }
-  text = read_text(module_file)
-  parsed = listing.parse(text) catch e { fail mistake_in(module_file, e) }
-  subject = Subject(rules, take parsed.module) catch e {
-    fail BadInput { message: "{module_file.text()}: {e}" }
+fn as_text(file: cli.File, bytes: [u8]) -> Str {
+  from bytes
+
+  bytes.utf8() else fail problem_in(file, "it isn't UTF-8 text")
+}
+
+// A module may be bytecode or a listing.
+fn parse_module(file: cli.File, bytes: [u8]) -> Listing {
+  from bytes
+
+  if not binary.is_binary(bytes) {
+    return listing.parse(as_text(file, bytes)) catch Mistake(e) { fail mistake_in(file, e) }
   }
+
+  module = binary.decode(bytes) catch e { fail problem_in(file, "{e}") }
+  Listing { module, sources: [] }
+}
+
+fn check(table_file: cli.File, module_file: cli.File, options: CheckOptions) -> Verdict {
+  table_bytes = read_file(table_file)
+  rules = protocol.parse(as_text(table_file, table_bytes)) catch Mistake(e) {
+    fail mistake_in(table_file, e)
+  }
+
+  module_bytes = read_file(module_file)
+  parsed = parse_module(module_file, module_bytes)
+  subject = Subject(rules, take parsed.module) catch e { fail problem_in(module_file, "{e}") }
 
   analysis = search.analyze(subject)
   found = warnings.collect(analysis, options.steps)
@@ -68,10 +96,28 @@ fn check(table_file: cli.File, module_file: cli.File, options: CheckOptions) -> 
   warnings.verdict(found.all)
 }
 
+fn assemble(file: cli.File) {
+  bytes = read_file(file)
+  io.write_stdout(binary.encode(parse_module(file, bytes).module))
+}
+
+fn list(file: cli.File) {
+  bytes = read_file(file)
+  module = parse_module(file, bytes).module
+  io.with_stdout(
+    add => for function in module.functions { add(disassembly.function_text(module, function)) }
+  )
+}
+
 fn run(command: Command) -> u8 {
   match command {
-    :check(table_file, module_file, options) => exit_code(check(table_file, module_file, options))
+    :check(table_file, module_file, options) =>
+      return exit_code(check(table_file, module_file, options))
+    :assemble(file) => assemble(file)
+    :list(file) => list(file)
   }
+
+  0
 }
 
 fn main() -> u8 {

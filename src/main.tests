@@ -84,3 +84,30 @@ test "input that's missing or wrong is refused" with scenarios {
     )
   })
 }
+
+test "a binary module is checked, and its places are counted in instructions" with scenarios {
+  bytes = binary.encode(listing.parse(bad_listing).module)
+  with_tool(() => {
+    write_file("module", bytes)
+    result = run_command("check table module")
+    expect result.exit_code == 1
+    expect result.stdout.lines()[..3] == [
+      "leak at pay+3: the handle from pay+0 is left validated",
+      "  pay+0  h0 = open()            now opened",
+      "  pay+1  validate(h0) catch L6  now validated",
+    ]
+    expect run_command("list module").stdout.contains("L6:\n  abandon(h0)")
+  })
+}
+
+test "a damaged binary module is refused" with scenarios {
+  with_tool(() => {
+    write_file("module", [0, 'c', 'o'])
+    expect run_command("check table module") == refusal("module: the module is cut short at byte 3")
+    write_file("module", [0, 'c', 'o', 'r', 1, 1, 1, 'f', 2, 0, 0, 0, 1, 6, 1])
+    expect run_command("check table module")
+      == refusal("module: function 0, instruction 0: the target is outside the function")
+    write_file("module", [255])
+    expect run_command("list module") == refusal("module: it isn't UTF-8 text")
+  })
+}

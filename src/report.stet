@@ -1,6 +1,7 @@
 // Words the warnings and their paths for the reviewer.
 import unicode
 import ./bytecode { Instruction, Location }
+import ./disassembly
 import ./listing { Source }
 import ./paths { Route, Step }
 import ./protocol { CallId, StateId }
@@ -8,6 +9,7 @@ import ./roles { Subject }
 import ./search { Blind, Value }
 import ./warnings { Warning }
 
+// `sources` is empty if the module was binary.
 pub data Report { subject: read Subject, sources: [Source], detail: paths.Detail }
 
 // A warning's heading, its path, and a blank line.
@@ -101,10 +103,18 @@ fn Report.state_name(self, state: StateId) -> Str { @subject.protocol.states[sta
 
 fn Report.call_name(self, call: CallId) -> Str { @subject.protocol.calls[call].name }
 
+// This is `pay:12` for line 12 of a listing, or `pay+3` for instruction 3 of a binary function.
 fn Report.place(self, at: Location) -> Text {
-  "{@subject.module.functions[at.function].name}:{@sources[at.function].body[at.pc].number}"
+  name = @subject.module.functions[at.function].name
+  if @sources.is_empty() { return "{name}+{at.pc}" }
+  "{name}:{@sources[at.function].body[at.pc].number}"
 }
 
 fn Report.instruction_text(self, at: Location) -> Text {
+  module = @subject.module
+  if @sources.is_empty() {
+    return disassembly.instruction_text(module, module.instruction(at))
+  }
+
   @sources[at.function].body[at.pc].text.replace("\t", " ")
 }

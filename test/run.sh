@@ -19,5 +19,17 @@ expect_exit 0 check "$examples/request.table" "$examples/good.listing"
 expect_exit 1 check "$examples/request.table" "$examples/bad.listing"
 diff "$examples/bad.report" out
 
+# Bytecode gets the same warnings as its listing, apart from how places and labels are written.
+expect_exit 0 assemble "$examples/bad.listing"
+mv out bad.bin
+expect_exit 1 check "$examples/request.table" bad.bin
+headings() { grep '^[a-z]' "$1" | sed 's/[:+][0-9][0-9]*//g'; }
+[ "$(headings out)" = "$(headings "$examples/bad.report")" ]
+
+expect_exit 0 list bad.bin
+mv out bad.listing
+expect_exit 0 assemble bad.listing
+cmp out bad.bin
+
 expect_exit 2 check "$examples/request.table" missing
 grep -qF 'no such file or folder' err
