@@ -3,6 +3,7 @@ import cli
 import io
 import system
 import ./binary
+import ./budget
 import ./disassembly
 import ./listing { Listing }
 import ./paths
@@ -20,8 +21,9 @@ type Command =
   | list(module: cli.File)  // print a module as a listing
 
 data CheckOptions {
-  full: Bool,              // start each path at an export, and show every instruction and call
+  full: Bool,  // start each path at an export, and show every instruction and call
   steps: StepLimit = 100,  // show no more than the last N steps of a path
+  spare_facts: Size = budget.default_spare_facts,  // how much extra work tangled code may take
 }
 
 type StepLimit = u32 where it >= 1
@@ -81,7 +83,7 @@ fn check(table_file: cli.File, module_file: cli.File, options: CheckOptions) -> 
   parsed = parse_module(module_file, module_bytes)
   subject = Subject(rules, take parsed.module) catch e { fail problem_in(module_file, "{e}") }
 
-  analysis = search.analyze(subject)
+  analysis = search.analyze(subject, options.spare_facts)
   found = warnings.collect(analysis, options.steps)
   detail: paths.Detail = if options.full { :full } else { :short }
   wording = Report { subject, sources: parsed.sources, detail }

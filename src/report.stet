@@ -29,7 +29,7 @@ pub fn Report.warning(self, warning: Warning, route: Route) -> Text {
 // The last line of the report.
 pub fn conclusion(all: [Warning]) -> Text {
   unchecked = all.count(warning => warning.problem is :unchecked(_))
-  counts = "{(all.size - unchecked).with_noun("violation", "violations")}, {unchecked} unchecked"
+  counts = "{(all.size - unchecked).with_noun("violation", "violations")}, {unchecked.with_commas()} unchecked"
   match warnings.verdict(all) {
     :passed => "passed: every handle follows the protocol\n"
     :violated => "failed: {counts}\n"
@@ -65,6 +65,7 @@ fn blind_reason(blind: Blind, handle: Str) -> Text {
     :got_from_host => "a handle comes from an import that isn't in the table"
     :returned_to_host => "{handle} is returned to the host"
     :given_by_host => "the host passes a handle to this export"
+    :over_budget => "there are too many cases to follow for {handle} (--spare-facts allows more)"
   }
 }
 

@@ -7,6 +7,7 @@
 // A function is searched once for the handles that it owns, which are those that it opens or that a
 // callee returns to it. It's searched once more for each context in which it's lent a handle. The
 // ways out that a search finds are its summary, which every call in that context reuses.
+import ./budget { Budget }
 import ./bytecode { Call, FunctionId, Instruction, Location, Pc, Register, Slot }
 import ./holders { Holders, only }
 import ./liveness { live_registers }
@@ -43,7 +44,14 @@ pub data History { origin: Location, since: Location }
 pub data Arrival { link: Link?, history: History }
 
 // The reasons that a handle can't be followed.
-pub type Blind = stored | loaded | sent_to_host | got_from_host | returned_to_host | given_by_host
+pub type Blind =
+  | stored
+  | loaded
+  | sent_to_host
+  | got_from_host
+  | returned_to_host
+  | given_by_host
+  | over_budget
 
 pub type Problem = misuse(CallId, StateId) | null_use(CallId) | leak(StateId) | unchecked(Blind)
 
@@ -72,17 +80,21 @@ pub type Analysis {
   pub readonly searches: List<Search> = [],
   pub readonly findings: List<Finding> = [],
   live: List<List<Holders>>,
+  budget: Budget,
+  // The origins of the handles that each search has given up on.
+  given_up: Set<(SearchId, Location)> = Set(),
   search_ids: Map<Context, SearchId> = Map(),
   // The searches that have work left. The last goes first, so a callee's summary is complete before
   // its caller goes on, unless the two are recursive.
   scheduled: List<SearchId> = [],
 }
 
-pub fn analyze(subject: Subject) -> Analysis {
+pub fn analyze(subject: Subject, spare_facts: Size = budget.default_spare_facts) -> Analysis {
   functions = subject.module.functions
   var analysis = Analysis {
     subject,
     live: functions.map(function => live_registers(function.code)),
+    budget: Budget(functions, spare_facts),
   }
 
   for id, function in functions {
@@ -194,7 +206,21 @@ fn Analysis.go(edit self, cursor: Cursor, way: Way, pc: Pc) {
 
   arrival = Arrival { link: cursor.link(way), history: cursor.history }
   fact = Fact { holders, pc, value: cursor.value }
-  _ = @searches[cursor.node.search].facts.position_or_insert(fact, arrival)
+  edit facts = @searches[cursor.node.search].facts
+  known = facts.size
+  is_new = facts.position_or_insert(fact, arrival) == known
+
+  // Reaching an instruction is free, so other code is still checked once the budget has run out.
+  if is_new and fact.value != :nothing and not @budget.spend(cursor.at.function, 1) {
+    facts.swap_remove(fact)
+    @give_up(cursor)
+  }
+}
+
+fn Analysis.give_up(edit self, cursor: Cursor) {
+  if @given_up.add((cursor.node.search, cursor.history.origin)) {
+    @report(Cursor { ..cursor, through: none }, :stop, :unchecked(:over_budget))
+  }
 }
 
 // Nothing can use the handle after this step, so it has ended in the state that it's in.

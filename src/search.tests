@@ -133,3 +133,26 @@ test "a helper is searched once for each context, however often it's called" {
   expect analysis.findings.is_empty()
   expect analysis.searches.size == 1 + 2 * 61
 }
+
+// Each branch may copy h0 to another register. If those are read later, that's 2^10 cases.
+fn scattering(reads_copies: Bool) -> Text {
+  var code = "export tangle(n0);h0 = open()"
+  for slot in 1..=10 { code.add(";if n0 goto skip{slot};h{slot} = h0;skip{slot}:") }
+  if reads_copies {
+    for slot in 1..=10 { code.add(";unless h{slot} goto on{slot};on{slot}:") }
+  }
+
+  "{code};abandon(h0);return"
+}
+
+fn problems(code: Str, spare_facts: Size) -> List<Problem> {
+  analyze(subject_of(code), spare_facts).findings.map(finding => finding.problem)
+}
+
+test "copies that are never read cost nothing" { expect problems(scattering(false), 0) == [] }
+
+test "a handle with too many cases is unchecked, and other functions are still checked" {
+  expect problems(scattering(true), 10_000) == []
+  expect problems("{scattering(true)};export leaky();h0 = open();n0 = amount(h0);return", 0)
+    == [:unchecked(:over_budget), :leak(0)]
+}

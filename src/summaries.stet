@@ -32,11 +32,16 @@ fn Analysis.depart(edit self, cursor: Cursor, ending: Ending) {
 fn Analysis.call_helper(edit self, cursor: Cursor, call: Call) {
   holders = cursor.holders.passed_as(call.arguments)
   value: Value = if holders.is_empty() { :nothing } else { cursor.value }
+  context = Context { holders, function: call.callee, value }
+  is_new_loan = value != :nothing and not @search_ids.has(context)
+  if is_new_loan and not @budget.spend(cursor.at.function, budget.context_cost) {
+    return @give_up(cursor)
+  }
 
   // A path to one of an export's own handles starts at that export, whoever else calls it.
   is_root = value == :nothing and @subject.module.functions[call.callee].linkage == :exported
   first_caller: NodeId? = if is_root { none } else { cursor.node }
-  search = @search_for(Context { holders, function: call.callee, value }, first_caller)
+  search = @search_for(context, first_caller)
 
   // The caller is told of the later exits as they're announced.
   @searches[search].callers.push(cursor.node)

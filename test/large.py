@@ -1,0 +1,119 @@
+#!/usr/bin/env python3
+"""Runs the built program on large and hostile modules, and checks each verdict and its time."""
+import os
+import random
+import subprocess
+import time
+
+TABLE = os.path.join(os.path.dirname(os.path.abspath(__file__)), "../examples/request.table")
+PROGRAM = os.environ["PROGRAM"]
+MAX_SECONDS = 30  # Each takes a few at most, but the machine may be slow or busy.
+PASSED = "passed: every handle follows the protocol"
+IMPORTS = """import open() -> handle
+import validate(h0)
+import amount(h0) -> number
+import finish(h0)
+import abandon(h0)
+import charge(n0)
+"""
+
+
+def plugins(planted_bugs):
+    """A million instructions: 25,000 exports, over 25 layers of helpers that call one another."""
+    rng = random.Random(1)
+    width, layers, exports = 1000, 25, 25_000
+    for layer in range(layers):
+        for index in range(width):
+            yield f"function step{layer}_{index}(h0, n0)\nh1 = h0\nn1 = amount(h1)"
+            for call in range(4):
+                yield f"n2 = n0 < n1\nif n2 goto skip{call}\nn1 = n1 + n0"
+                if layer + 1 < layers:
+                    yield f"step{layer + 1}_{rng.randrange(width)}(h{call % 2}, n1)"
+                else:
+                    yield "charge(n1)"
+                yield f"skip{call}:"
+            yield "n0 = 0\nreturn"
+    yield "function drop(h0)\nunless h0 goto done\nabandon(h0)\ndone:\nreturn"
+    for index in range(exports):
+        yield f"export pay{index}(n0)\nh0 = open()\nif n0 goto alone\nh1 = open()\nalone:"
+        yield f"step0_{rng.randrange(width)}(h0, n0) catch undo\nvalidate(h0) catch undo"
+        yield "n1 = 100\nn2 = n0 * n1\nn3 = n2 - n0\nn4 = n3 == n1\nh2 = h0"
+        yield f"step0_{rng.randrange(width)}(h2, n0) catch undo\ncharge(n0) catch undo"
+        yield "finish(h2)\ndrop(h1)\nn0 = 1\nreturn\nundo:\ndrop(h0)"
+        yield "drop(h0)\ndrop(h1)\nfail" if index < planted_bugs else "drop(h1)\nfail"
+
+
+def deep_calls(depth=100_000):
+    """Many callers share one very deep chain of helpers, with a violation at the bottom."""
+    for index in range(1000):
+        yield f"export pay{index}()\nh0 = open()\nf0(h0)\nreturn"
+    for level in range(depth):
+        yield f"function f{level}(h0)\nf{level + 1}(h0)\nreturn"
+    yield f"function f{depth}(h0)\nfinish(h0)\nreturn"
+
+
+def recursion(count=100_000):
+    """All the helpers call one another."""
+    rng = random.Random(2)
+    yield "export pay(n0)\nh0 = open()\nf0(h0, n0) catch undo\nundo:\nabandon(h0)\nreturn"
+    for index in range(count):
+        yield f"function f{index}(h0, n0)\nif n0 goto out\nf{(index + 1) % count}(h0, n0)"
+        yield f"f{rng.randrange(count)}(h0, n0)\ncharge(n0)\nout:\nreturn"
+
+
+def backward_jumps(count=1_000_000):
+    """One function, which runs from its last instruction to its first."""
+    yield f"export pay()\nh0 = open()\ngoto L{count}\nL0:\nabandon(h0)\nreturn"
+    for index in range(count):
+        yield f"L{index + 1}:\ngoto L{index}"
+
+
+def many_leaks(count=100_000):
+    """Every call leaks the handle if it fails, so the whole paths would have 5 billion steps."""
+    yield "export pay(n0)\nh0 = open()"
+    yield from ["charge(n0)"] * count
+    yield "abandon(h0)\nreturn"
+
+
+def scattered_copies():
+    """A handle may be in any of 2^60 sets of registers, which are all passed to a helper."""
+    registers = ", ".join(f"h{slot}" for slot in range(61))
+    yield "export pay(n0)\nh0 = open()"
+    for slot in range(1, 61):
+        yield f"if n0 goto skip{slot}\nh{slot} = h0\nskip{slot}:\nidle({registers})"
+    yield f"abandon(h0)\nreturn\nfunction idle({registers})\nreturn"
+
+
+def run(arguments, output):
+    """Returns the exit code."""
+    start = time.monotonic()
+    with open(output, "wb") as out:
+        code = subprocess.run([PROGRAM, *arguments], stdout=out, timeout=MAX_SECONDS).returncode
+    print(f"{time.monotonic() - start:5.2f} s  {arguments[0]} {arguments[-1]}")
+    return code
+
+
+def expect_verdict(module, expected_code, expected_line):
+    code = run(["check", TABLE, module], "report")
+    with open("report") as report:
+        last_line = report.read().splitlines()[-1]
+    assert (code, last_line) == (expected_code, expected_line), (module, code, last_line)
+
+
+for name, lines, code, last_line in [
+    ("plugins", plugins(0), 0, PASSED),
+    ("planted_bugs", plugins(500), 1, "failed: 500 violations, 0 unchecked"),
+    ("deep_calls", deep_calls(), 1, "failed: 1,000 violations, 0 unchecked"),
+    ("recursion", recursion(), 0, PASSED),
+    ("backward_jumps", backward_jumps(), 0, PASSED),
+    ("many_leaks", many_leaks(), 1, "failed: 100,000 violations, 0 unchecked"),
+    ("scattered_copies", scattered_copies(), 3, "not passed: 0 violations, 1 unchecked"),
+]:
+    with open(name, "w") as listing:
+        listing.write(IMPORTS + "\n".join(lines))
+    expect_verdict(name, code, last_line)
+
+assert run(["assemble", "plugins"], "plugins.bin") == 0
+expect_verdict("plugins.bin", 0, PASSED)
+assert run(["list", "plugins.bin"], "listed") == 0
+expect_verdict("listed", 0, PASSED)
