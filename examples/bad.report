@@ -2,7 +2,7 @@ leak at pay:14: the handle from pay:11 is left validated
   pay:11  h0 = open()                 now opened
   pay:12  validate(h0) catch invalid  now validated
   pay:13  n0 = amount(h0)             still validated
-  pay:14  charge(n0)                  error exit
+  pay:14  charge(n0)                  error exit <- never used again
 
 use after closing at refund:25: `amount` is called on the handle from refund:22, which became finished at refund:24
   refund:22  h0 = open()                  now opened

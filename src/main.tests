@@ -60,6 +60,13 @@ test "--full shows every instruction, and --steps cuts a path" with scenarios {
   })
 }
 
+test "a leak's last step is shown even if it doesn't involve the handle" with scenarios {
+  with_tool(() => {
+    code = "export a();h0 = open();log(n0) catch undo;return;undo:;abandon(h0);fail"
+    expect check_code(code).stdout.lines()[2] == "  a:3  log(n0) catch undo  <- never used again"
+  })
+}
+
 test "a call on null" with scenarios {
   with_tool(() => {
     expect check_code("export a();finish(h0);return").stdout.lines()[0]

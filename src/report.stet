@@ -15,8 +15,13 @@ pub data Report { subject: read Subject, sources: [Source], detail: paths.Detail
 // A warning's heading, its path, and a blank line.
 pub fn Report.warning(self, warning: Warning, route: Route) -> Text {
   var rows = List<List<Text>>()
-  for step in route.steps {
-    note = @note(step)
+  for position, step in route.steps {
+    var note = @note(step)
+    if position == route.steps.size - 1 {
+      marker = if warning.problem is :leak(_) { "<- never used again" } else { "<- here" }
+      note = if note.is_empty() { marker } else { "{note} {marker}" }
+    }
+
     if @detail == :full or not note.is_empty() {
       rows.push(["  {@place(step.at)}", @instruction_text(step.at), note])
     }
@@ -78,7 +83,7 @@ fn Report.note(self, step: Step) -> Text {
     :failure => if instruction.target() is none { "error exit" } else { "fails, and is caught" }
     :enter => "calls"
     :leave => "returns"
-    :stop => "<- here"
+    :stop => ""
   }
 
   effect = if step.way is :next | :failure { @effect(step, instruction) } else { "" }
