@@ -105,6 +105,8 @@ pub fn Module.new(take functions: List<Function>) -> Module fails Malformed {
 }
 
 pub fn Module.instruction(self, at: Location) -> read Instruction {
+  require at.function < @functions.size, at.pc < @functions[at.function].code.size
+
   @functions[at.function].code[at.pc]
 }
 
