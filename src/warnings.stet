@@ -18,10 +18,25 @@ pub data Warnings { all: List<Warning>, trails: List<Trail> }
 // A warning on its way up, and the value that it's about.
 data Candidate { warning: Warning, value: Value }
 
+spec fn has_warning(all: [Warning], at: Location, problem: Problem) -> Bool {
+  any warning in all { warning.at == at and warning.problem == problem }
+}
+
 // A trail skips the calls that are too far up to be among its path's last `max_steps` steps.
 pub fn collect(analysis: Analysis, max_steps: Size) -> Warnings {
+  // Removing repeats never hides a problem: each one that was found has a warning at its place.
+  claim every finding in analysis.findings {
+    has_warning(result.all, analysis.location(finding.link.node), finding.problem)
+  }
+
   var trails = List<Trail>(), candidates = List<Candidate>()
-  for finding in analysis.findings {
+  for index, finding in analysis.findings {
+    invariant candidates.size == index
+    invariant every i in 0..index {
+      candidates[i].warning.problem == analysis.findings[i].problem
+        and candidates[i].warning.at == analysis.location(analysis.findings[i].link.node)
+    }
+
     node = finding.link.node
     at = analysis.location(node)
     warning = Warning { problem: finding.problem, at, history: finding.history, trail: trails.size }
@@ -46,6 +61,9 @@ fn pass_up(
   edit candidates: List<Candidate>,
   edit trails: List<Trail>,
 ) {
+  claim candidates.size >= (old candidates).size
+    and candidates[..(old candidates).size] == old candidates
+
   var passed = Set<(SearchId, Problem)>(), next = 0
   while next < candidates.size {
     Candidate { warning, value } = candidates[next]
@@ -78,9 +96,15 @@ fn pass_up(
 // Keeps the candidates that reached an owner, without repeats. Only one instruction is passed up
 // for each kind of problem, so a helper's others are then added, once each.
 fn choose(analysis: Analysis, candidates: [Candidate], trails: [Trail]) -> List<Warning> {
+  claim every candidate in candidates {
+    has_warning(result, candidate.warning.at, candidate.warning.problem)
+  }
+
   var chosen = List<Warning>(), covered = Set<(Location, Problem)>()
   var seen = Set<(Location, Location, Location, Problem)>()
   for candidate in candidates {
+    invariant every place in covered { has_warning(chosen, place.0, place.1) }
+
     warning = candidate.warning
     node = trails[warning.trail].link.node
     if analysis.searches[node.search].is_borrowing() { continue }
@@ -90,7 +114,12 @@ fn choose(analysis: Analysis, candidates: [Candidate], trails: [Trail]) -> List<
     }
   }
 
-  for candidate in candidates {
+  for index, candidate in candidates {
+    invariant every place in covered { has_warning(chosen, place.0, place.1) }
+    invariant every done in candidates[..index] {
+      covered.has((done.warning.at, done.warning.problem))
+    }
+
     warning = candidate.warning
     if covered.add((warning.at, warning.problem)) { chosen.push(warning) }
   }
