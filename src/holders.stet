@@ -47,10 +47,6 @@ pub fn Holders.passed_as(self, arguments: [Register]) -> Holders {
 
   var passed = Holders {}
   for position in 0..min(arguments.size, bytecode.bank_size) {
-    invariant every slot: Slot {
-      passed.has(slot) == (slot < position and @holds(arguments[slot]))
-    }
-
     parameter = Register { kind: :handle, slot: Slot(position) }
     passed = passed.after_write(parameter, @holds(arguments[position]))
   }

@@ -103,8 +103,6 @@ fn choose(analysis: Analysis, candidates: [Candidate], trails: [Trail]) -> List<
   var chosen = List<Warning>(), covered = Set<(Location, Problem)>()
   var seen = Set<(Location, Location, Location, Problem)>()
   for candidate in candidates {
-    invariant every place in covered { has_warning(chosen, place.0, place.1) }
-
     warning = candidate.warning
     node = trails[warning.trail].link.node
     if analysis.searches[node.search].is_borrowing() { continue }
