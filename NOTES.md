@@ -1,8 +1,8 @@
 # Notes
 
 ## Open questions about the spec
-- **Does a path that never ends have to close its handle?** Decided: no, so long as the code can
-  still use the handle. If nothing ahead ever reads it, that's a leak, even in an endless loop.
+- **Does a path that never ends have to close its handle?** Decided: no, so long as the function
+  that owns the handle can still use it. If it never will, that's a leak, even in an endless loop.
 - **Must a warning's path be one that real data can take?** Decided: no. The spec asks for real
   edges and *possible* violations, so a branch on a number is taken both ways, even if an earlier
   branch tested the same number. That can refuse a correct module, but can't pass a wrong one.
@@ -17,3 +17,22 @@
 4. A large module takes only seconds, however often its helpers are called.
 5. A damaged table or module is refused with a reason. It never crashes the checker, and never
    passes.
+
+## Other rules
+- An import that isn't in the table may fail. To say that one is harmless to a handle, give it a
+  column that leaves the state alone.
+- Only code that an export can reach is checked. A module with no exports is refused.
+- Calling the protocol on null is a violation. Testing a handle for null is understood, so cleanup
+  code may skip a handle that was never opened.
+- After a violation or an escape, that handle isn't followed further on that path. Mending one
+  warning can uncover another.
+- A leak is reported at the step after which nothing reads the handle, in the outermost function
+  that holds it.
+- Each call that leads a handle into a helper's problem has a warning for each kind of problem, and
+  each offending instruction has at least one. Handles that come to be in the same registers and
+  state at the same instruction share their later warnings.
+- A misuse is a "double finish" if the handle is closed and the call is one that closes handles, a
+  "use after closing" if it's any other call, and otherwise "out of order". A state is closed if a
+  handle may end in it and no call leads out of it.
+- Names are ASCII letters, digits, `_` and `.`, and don't begin with a digit. A table has at most
+  65,536 states.
