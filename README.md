@@ -74,8 +74,9 @@ In a table or a listing, `#` begins a comment. src/binary.stet describes the bin
 ## Unchecked handles
 A handle is unchecked if it's stored in memory or loaded from it, if it goes to or comes from an
 import that isn't in the table, or if an export is given it or returns it. So is one that may be in
-too many combinations of registers. The search works out at most 8 facts for each instruction, and
-then draws on `--spare-facts`, so hostile code can't keep it busy.
+too many combinations of registers. A fact is one case of a handle at an instruction. Each function
+is allowed 8 for each of its instructions, and then draws on `--spare-facts`. That bounds the search's
+time and memory, even on hostile code.
 
 ## What's proved, and what's tested
 Proved:

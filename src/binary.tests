@@ -56,3 +56,10 @@ test "a failure says where the problem is" {
   expect with_byte(17, 27) fails Malformed { defect: :bad_name, .. }
   expect decode(concat([small_bytes(), [0]])) fails Damaged.trailing_bytes(41)
 }
+
+test "a count that's too large, or larger than the input, is refused" {
+  start = [u8(0), 'c', 'o', 'r', 1]
+  expect decode(concat([start, [255, 255, 255, 255, 15]])) fails Damaged.truncated(10)
+  expect decode(concat([start, [255, 255, 255, 255, 16]])) fails Damaged.bad_value(5)
+  expect decode(concat([start, [u8(255); 11]])) fails Damaged.bad_value(5)
+}

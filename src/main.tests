@@ -118,3 +118,21 @@ test "a damaged binary module is refused" with scenarios {
     expect run_command("list module") == refusal("module: it isn't UTF-8 text")
   })
 }
+
+test "a module that's too much work doesn't pass, until it's given more" with scenarios {
+  // Each call lends four handles to a new helper.
+  var code = "export a();h0 = open();h1 = open();h2 = open();h3 = open()", helpers = ""
+  for id in 0..10 {
+    code.add(";idle{id}(h0, h1, h2, h3)")
+    helpers.add(";function idle{id}(h0, h1, h2, h3);return")
+  }
+
+  code.add(";abandon(h0);abandon(h1);abandon(h2);abandon(h3);return{helpers}")
+  with_tool(() => {
+    starved = check_code(code, "--spare-facts 0")
+    expect starved.exit_code == 3
+    expect starved.stdout.contains("there are too many cases to follow for the handle from a:2")
+    expect starved.stdout.ends_with("not passed: 0 violations, 4 unchecked\n")
+    expect check_code(code, "--spare-facts 1000").exit_code == 0
+  })
+}
