@@ -1,5 +1,8 @@
 // These tests run the real main on a simulated machine.
+import random
 import server/scenarios { CommandResult, run_command, write_file }
+import ./generator { random_listing, random_table }
+import ./plain/checker { plain_report }
 import ./samples { listing_of, request_table }
 
 const good_listing: Str = embed "../examples/good.listing"
@@ -134,5 +137,19 @@ test "a module that's too much work doesn't pass, until it's given more" with sc
     expect starved.stdout.contains("there are too many cases to follow for the handle from a:2")
     expect starved.stdout.ends_with("not passed: 0 violations, 4 unchecked\n")
     expect check_code(code, "--spare-facts 1000").exit_code == 0
+  })
+}
+
+test "the command prints the plain checker's report" (seed: u64) with scenarios {
+  var rng = random.new(seed)
+  rules = random_table(edit rng)
+  text = random_listing(edit rng)
+  with_tool(() => {
+    write_file("rules", rules)
+    for module in [copy text.bytes, binary.encode(listing.parse(text).module)] {
+      write_file("module", module)
+      expect run_command("check rules module").stdout
+        == plain_report(rules, module, false, 100, budget.default_spare_facts)
+    }
   })
 }

@@ -1,0 +1,36 @@
+// The checker as it was before it was tuned. The tests expect the same reports from both, byte for
+// byte, so change this folder only when the answers are meant to change.
+import ../binary
+import ../listing { Listing }
+import ../protocol
+import ./paths
+import ./report { Report }
+import ./roles { Subject }
+import ./search
+import ./warnings
+
+pub fn plain_report(
+  table_text: Str,
+  module: [u8],
+  is_full: Bool,
+  max_steps: Size,
+  spare_facts: Size,
+) -> Text {
+  parsed = if binary.is_binary(module) {
+    Listing { module: binary.decode(module), sources: [] }
+  } else {
+    listing.parse(module.utf8() else panic("a test's listing is text"))
+  }
+
+  subject = Subject(protocol.parse(table_text), parsed.module)
+  analysis = search.analyze(subject, spare_facts)
+  found = warnings.collect(analysis, max_steps)
+  detail: paths.Detail = if is_full { :full } else { :short }
+  wording = Report { subject, sources: parsed.sources, detail }
+  var text = ""
+  for warning in found.all {
+    text.add(wording.warning(warning, paths.route_to(analysis, found, warning, detail, max_steps)))
+  }
+
+  text + report.conclusion(found.all)
+}

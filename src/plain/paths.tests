@@ -1,0 +1,102 @@
+// The plain way to rebuild a path.
+import ../bytecode { Location }
+import ../holders { Holders }
+import ./search { Analysis, ExitId, Link, NodeId, Value, Way }
+import ./warnings { Trail, Warning, Warnings }
+
+// One instruction on a path, with the handle's registers before it and its state on each side.
+//
+// A call that the path goes into has two steps: one that enters it, and one after the callee's last
+// step, which says how the caller goes on. A call that it doesn't go into has just the second.
+pub data Step { at: Location, way: Way, holders: Holders, before: Value, after: Value }
+
+// If `is_cut`, there are earlier steps that were left out.
+pub data Route { steps: List<Step>, is_cut: Bool }
+
+// A short path starts where the handle does, and goes into just the calls that matter to it. A full
+// one starts at an export and goes into every call.
+pub type Detail = short | full
+
+// Returns at most the last `max_steps` steps. A whole path can be exponentially long, if each
+// helper calls the next twice.
+pub fn route_to(
+  analysis: Analysis,
+  found: Warnings,
+  warning: Warning,
+  detail: Detail,
+  max_steps: Size,
+) -> Route {
+  var callers = List<NodeId>(), trail = found.trails[warning.trail]
+  while trail.inner is some(inner) {
+    callers.push(trail.link.node)
+    trail = found.trails[inner]
+  }
+
+  after = final_value(analysis, warning, trail)
+  var walk = Walk { analysis, detail, callers, after }, next: Link? = trail.link
+  while walk.steps.size < max_steps and next is some(link) { next = walk.step_back(link) }
+  walk.steps.reverse()
+  Route { steps: take walk.steps, is_cut: next is not none }
+}
+
+// A call can change a handle's state and lose it in the same step.
+fn final_value(analysis: Analysis, warning: Warning, last: Trail) -> Value {
+  if warning.problem is :leak(state) { :handle(state) } else { analysis.fact(last.link.node).value }
+}
+
+type Walk {
+  analysis: read Analysis,
+  detail: Detail,
+  callers: List<NodeId>,  // The calls that the walk is inside, innermost last.
+  after: Value,
+  steps: List<Step> = [],
+  // Once the walk has passed the handle's start, the facts that it meets are about other handles.
+  is_before_start: Bool = false,
+}
+
+// Records a step, and returns the one before it.
+fn Walk.step_back(edit self, link: Link) -> Link? {
+  analysis = @analysis
+  fact = analysis.fact(link.node)
+  at = analysis.location(link.node)
+  step = if @is_before_start {
+    Step { at, way: link.way, holders: Holders {}, before: :nothing, after: :nothing }
+  } else {
+    Step { at, way: link.way, holders: fact.holders, before: fact.value, after: @after }
+  }
+
+  @steps.push(step)
+  if link.through is some(exit) and @goes_into(exit, step) {
+    @callers.push(link.node)
+    @after = analysis.exit(exit).value
+    return analysis.exit_link(exit)
+  }
+
+  arrival = analysis.arrival(link.node)
+  search = analysis.searches[link.node.search]
+  is_first = arrival.link is none and not search.is_borrowing()
+  is_start = if fact.value == :nothing {
+    step.after != :nothing or @steps.size == 1
+  } else {
+    is_first
+  }
+
+  if is_start {
+    if @detail == :short { return none }
+    @is_before_start = true
+  }
+
+  @after = fact.value
+  if arrival.link is not none { return arrival.link }
+  caller = try (@callers.pop() else search.first_caller)
+  @after = analysis.fact(caller).value
+  Link { node: caller, way: :enter }
+}
+
+// A short path goes into a call that changes the handle's state or returns it, and into one that
+// was its last chance to be closed.
+fn Walk.goes_into(self, exit: ExitId, step: Step) -> Bool {
+  if @detail == :full or step.before != step.after { return true }
+  if @analysis.exit(exit).ending == :returns_value { return true }
+  @steps.size == 1 and @analysis.searches[exit.search].is_borrowing()
+}
