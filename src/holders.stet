@@ -54,6 +54,17 @@ pub fn Holders.passed_as(self, arguments: [Register]) -> Holders {
   passed
 }
 
+// The same for a call that passes at most two handles, without a loop or a branch.
+pub inline fn Holders.passed_as_pair(self, first: Slot, second: Slot, count: u8) -> Holders {
+  require count <= 2
+  tested claim every slot: Slot {
+    result.has(slot) == (slot < count and @has(if slot == 0 { first } else { second }))
+  }
+
+  pair = ((@bits >> first) & 1) | (((@bits >> second) & 1) << 1)
+  Holders { bits: pair & ((u64(1) << count) - 1) }
+}
+
 test "a handle is followed into a copy, out of its first register, and into a call" {
   h2 = Register { kind: :handle, slot: 2 }
   h63 = Register { kind: :handle, slot: 63 }

@@ -1,0 +1,211 @@
+// A piece holds the ops of some consecutive functions. Each piece of a module is read by itself, on
+// any core, and outline.stet joins them.
+import hint
+import ./bytecode { Call, Instruction, Linkage, ParameterCount, Pc, Register, Signature, Slot }
+import ./holders { Holders }
+import ./names { NameId, Names }
+import ./ops { Action, Op, Output, no_target, output_of }
+
+// The module is damaged or malformed. The fast readers don't work out why, as the plain ones do.
+pub data Refused {}
+
+// What a function looks like from outside.
+pub data Shape {
+  linkage: Linkage,
+  handles: ParameterCount,
+  numbers: ParameterCount,
+  output: Output,
+}
+
+pub fn shape_of(linkage: Linkage, signature: Signature) -> Shape {
+  Signature { handles, numbers, result } = signature
+  Shape { linkage, handles, numbers, output: output_of(result) }
+}
+
+// Where a function starts. All three numbers count from the start of its piece.
+pub data Header { offset: Size, line: u32, instruction: u32, name: NameId, shape: Shape }
+
+pub type Piece {
+  pub readonly headers: List<Header> = [],
+  pub readonly words: List<u64> = [],  // One for each op.
+  wide_ops: List<Op> = [],
+  more_handles: List<Slot> = [],
+  // A bit for each instruction, set if it has an op, and the number of ops before each 64 of them.
+  has_op: List<u64> = [],
+  ops_before: List<u32> = [],
+  instruction_count: u32 = 0,
+}
+
+// A piece as it comes from a reader. Its names' ids are its own, and in a listing each callee is
+// still the id of a name.
+pub data Draft { piece: Piece, names: Names, byte_count: Size, line_count: Size }
+
+pub fn Piece.begin_function(edit self, header: Header) { @headers.push(header) }
+
+// `position` counts the piece's instructions, and has to rise from call to call.
+pub inline fn Piece.add(edit self, position: u32, op: Op) {
+  if position / 64 >= @has_op.size { @has_op.grow_to(Int(position) / 32 + 1, 0) }
+  @has_op[position / 64] |= u64(1) << (position % 64)
+  @words.push(@word_for(op))
+}
+
+inline fn Piece.word_for(edit self, op: Op) -> u64 {
+  if op.fits() { return op.packed() }
+  hint.cold_path()
+  @wide_ops.push(op)
+  ops.wide_word(u32(@wide_ops.size - 1))
+}
+
+// Adds an instruction's op, if it has one.
+pub fn Piece.add_instruction(edit self, position: u32, instruction: Instruction) fails Refused {
+  op = match instruction {
+    :constant(_, _) | :compute(_, _, _, _) => return
+    :null(to) => Op { action: :clear, output: :handle, to }
+    :assign(to, source) if to.kind != source.kind => fail Refused {}
+    :assign(register, _) | :load(register, _) | :store(_, register) if register.kind == :number =>
+      return
+    :assign(to, source) => assign_op(to.slot, source.slot)
+    :load(to, _) => Op { action: :load, output: :handle, to: to.slot }
+    :store(_, source) => Op { action: :store, handles: 1, first: source.slot }
+    :jump(target) => Op { action: :jump, target }
+    :branch(branch) => branch_op(branch.tested, branch.jumps_if_set, branch.target)
+    :call(call) => @call_op(call)
+    :leave(some(source)) if source.kind == :handle => Op {
+      action: :leave,
+      output: :handle,
+      handles: 1,
+      first: source.slot,
+    }
+    :leave(result) => Op { action: :leave, output: output_of(result?.kind) }
+    :raise => Op { action: :raise }
+  }
+
+  @add(position, op)
+}
+
+pub inline fn assign_op(to: Slot, source: Slot) -> Op {
+  Op { action: :assign, output: :handle, to, handles: 1, first: source }
+}
+
+pub inline fn branch_op(tested: Register, jumps_if_set: Bool, target: Pc) -> Op {
+  if tested.kind == :number { return Op { action: :fork, target } }
+  action: Action = if jumps_if_set { :if_set } else { :if_null }
+  Op { action, handles: 1, first: tested.slot, target }
+}
+
+fn Piece.call_op(edit self, call: Call) -> Op {
+  arguments = call.arguments
+  handles = arguments.count(argument => argument.kind == :handle)
+  if arguments[..handles].any(argument => argument.kind == :number) { fail Refused {} }
+
+  var op = Op {
+    action: :call,
+    output: output_of(call.result?.kind),
+    to: call.result?.slot else 0,
+    handles: ParameterCount.of(handles) else fail Refused {},
+    numbers: ParameterCount.of(arguments.size - handles) else fail Refused {},
+    target: call.handler else no_target,
+    callee: call.callee,
+  }
+
+  if handles > 0 { op.first = arguments[0].slot }
+  if handles > 1 { op.second = arguments[1].slot }
+  if handles > 2 {
+    op.more = u32(@more_handles.size)
+    for argument in arguments[2..handles] { @more_handles.push(argument.slot) }
+  }
+
+  op
+}
+
+pub fn Piece.finish(edit self, instruction_count: u32) {
+  @instruction_count = instruction_count
+  @has_op.grow_to(Int(instruction_count) / 64 + 1, 0)
+  @has_op.truncate(Int(instruction_count) / 64 + 1)
+  @ops_before.reserve_exact(@has_op.size)
+  var total = 0
+  for bits in @has_op {
+    @ops_before.push(u32(total))
+    total += bits.count_ones()
+  }
+
+  @has_op.shrink_to_fit()
+  @headers.shrink_to_fit()
+  @words.shrink_to_fit()
+}
+
+pub fn Piece.renumber_names(edit self, ids: [NameId]) {
+  for edit header in @headers { header.name = ids[header.name] }
+}
+
+pub inline fn Piece.op(self, index: Int) -> Op {
+  word = @words[index]
+  position = ops.wide_position(word) else return ops.unpack(word)
+  hint.cold_path()
+  @wide_ops[position]
+}
+
+pub inline fn Piece.set_op(edit self, index: Int, op: Op) {
+  if ops.wide_position(@words[index]) is some(position) {
+    @wide_ops[position] = op
+  } else {
+    @words[index] = @word_for(op)
+  }
+}
+
+// The number of ops that come before an instruction.
+inline fn Piece.rank(self, position: u32) -> u32 {
+  earlier = @has_op[position / 64] & ((u64(1) << (position % 64)) - 1)
+  @ops_before[position / 64] + u32(earlier.count_ones())
+}
+
+// One function's code. It has `size` instructions, of which `op_count` have ops.
+pub type Code {
+  piece: read Piece,
+  start: u32,
+  first_op: u32,
+  pub readonly size: u32,
+  pub readonly op_count: u32,
+}
+
+pub inline fn Piece.code(self, function: Int) -> Code {
+  start = @headers[function].instruction
+  end = @headers.get(function + 1)?.instruction else @instruction_count
+  first_op = @rank(start)
+  Code { piece: self, start, first_op, size: end - start, op_count: @rank(end) - first_op }
+}
+
+pub inline fn Code.op(self, index: Int) -> Op { @piece.op(@first_op + index) }
+
+pub inline fn Code.has_op(self, pc: Pc) -> Bool {
+  position = @start + pc
+  (@piece.has_op[position / 64] >> (position % 64)) & 1 == 1
+}
+
+// The index of the first op at or after an instruction. A function's last instruction has an op.
+pub inline fn Code.op_index(self, pc: Pc) -> u32 { @piece.rank(@start + pc) - @first_op }
+
+pub inline fn Code.op_at(self, pc: Pc) -> Op? {
+  if @has_op(pc) { @op(@op_index(pc)) } else { none }
+}
+
+// The handle registers that an op reads after its first two.
+pub inline fn Code.more_handles(self, op: Op) -> [Slot] {
+  @piece.more_handles[op.more..op.more + max(Int(op.handles) - 2, 0)]
+}
+
+// The callee's registers that hold a handle as it starts.
+pub inline fn Code.passed(self, op: Op, holders: Holders) -> Holders {
+  if op.handles <= 2 {
+    return holders.passed_as_pair(op.first, op.second, op.handles)
+  }
+
+  @passed_among_many(op, holders)
+}
+
+fn Code.passed_among_many(self, op: Op, holders: Holders) -> Holders {
+  var arguments = [Register { kind: :handle, slot: op.first }; bytecode.bank_size]
+  arguments[1].slot = op.second
+  for index, slot in @more_handles(op) { arguments[index + 2].slot = slot }
+  holders.passed_as(arguments[..op.handles])
+}
