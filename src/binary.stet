@@ -19,11 +19,11 @@ import ./bytecode { Operator, ParameterCount, Register, Signature, Slot, bank_si
 must not panic
 
 const magic: [u8; 5] = [0, 'c', 'o', 'r', 1]
-const no_register: u8 = 255
+pub const no_register: u8 = 255
 const result_kinds: [Kind?; 3] = [none, :handle, :number]
 
 // Each opcode's byte is its position here, from 0.
-type Opcode =
+pub type Opcode =
   | constant  // slot, zigzag varint
   | compute  // slot, slot, a byte from 0 to 4 for + - * < ==, slot
   | null  // slot
@@ -138,27 +138,41 @@ pub fn decode(bytes: [u8]) -> Module fails Damaged | Malformed {
 
 // Lists grow as their items are read, so a false count can't take more memory than the input has.
 fn read_functions(edit input: Cursor) -> List<Function> {
+  var functions = List<Function>()
+  for _ in 0..read_preamble(edit input) { functions.push(read_function(edit input)) }
+  functions
+}
+
+// Returns the number of functions.
+pub fn read_preamble(edit input: Cursor) -> u32 {
   for expected in magic {
     _ = read_byte(edit input, byte => if byte == expected { byte } else { none })
   }
 
-  var functions = List<Function>()
-  for _ in 0..read_u32(edit input) {
-    name = input.length_prefixed().utf8_lossy()
-    linkage = read_byte(edit input, byte => Linkage.all.get(byte))
-    handles = read_byte(edit input, byte => ParameterCount.of(byte))
-    numbers = read_byte(edit input, byte => ParameterCount.of(byte))
-    result = read_byte(edit input, byte => result_kinds.get(byte))
-    var code = List<Instruction>()
-    for _ in 0..read_u32(edit input) { code.push(read_instruction(edit input)) }
-    signature = Signature { handles, numbers, result }
-    functions.push(Function { name, linkage, signature, code })
-  }
-
-  functions
+  read_u32(edit input)
 }
 
-fn read_instruction(edit input: Cursor) -> Instruction {
+pub fn read_function(edit input: Cursor) -> Function {
+  Heading { name, linkage, signature, size } = read_heading(edit input)
+  var function = Function { name: name.utf8_lossy(), linkage, signature, code: [] }
+  for _ in 0..size { function.code.push(read_instruction(edit input)) }
+  function
+}
+
+// What comes before a function's code, which has `size` instructions.
+pub data Heading { name: [u8], linkage: Linkage, signature: Signature, size: u32 }
+
+pub inline fn read_heading(edit input: Cursor) -> Heading {
+  name = input.length_prefixed()
+  linkage = read_byte(edit input, byte => Linkage.all.get(byte))
+  handles = read_byte(edit input, byte => ParameterCount.of(byte))
+  numbers = read_byte(edit input, byte => ParameterCount.of(byte))
+  result = read_byte(edit input, byte => result_kinds.get(byte))
+  signature = Signature { handles, numbers, result }
+  Heading { name, linkage, signature, size: read_u32(edit input) }
+}
+
+pub fn read_instruction(edit input: Cursor) -> Instruction {
   opcode = read_byte(edit input, byte => Opcode.all.get(byte))
   match opcode {
     :constant => :constant(read_slot(edit input), input.zigzag_varint())

@@ -110,7 +110,7 @@ pub fn Module.instruction(self, at: Location) -> read Instruction {
   @functions[at.function].code[at.pc]
 }
 
-fn Function.defect(self) -> Defect? {
+pub fn Function.defect(self) -> Defect? {
   if not is_name(@name) { return :bad_name }
   if @linkage == :imported {
     return if @code.is_empty() { none } else { :import_code }

@@ -9,6 +9,9 @@ import ./ops { Action, Op, Output, no_target, output_of }
 // The module is damaged or malformed. The fast readers don't work out why, as the plain ones do.
 pub data Refused {}
 
+// A reader's input is followed by this many zeros, so that it can load whole words and vectors.
+pub const padding = 80
+
 // What a function looks like from outside.
 pub data Shape {
   linkage: Linkage,
@@ -39,6 +42,12 @@ pub type Piece {
 // A piece as it comes from a reader. Its names' ids are its own, and in a listing each callee is
 // still the id of a name.
 pub data Draft { piece: Piece, names: Names, byte_count: Size, line_count: Size }
+
+pub fn Piece.with_room(op_count: Int) -> Piece {
+  var piece = Piece {}
+  piece.words.reserve(op_count)
+  piece
+}
 
 pub fn Piece.begin_function(edit self, header: Header) { @headers.push(header) }
 

@@ -6,7 +6,7 @@ pub data Mistake { line: Int, message: Text }
 pub const name_chars = ascii_set_where(c => c is 'a'..='z' | 'A'..='Z' | '0'..='9' | '_' | '.')
 
 // Names are plain ASCII, so a module can't use one to forge or hide a line of the report.
-pub fn is_name(word: Str) -> Bool {
+pub fn is_name(word: [u8]) -> Bool {
   not word.is_empty() and not word[0].is_digit() and word.skip(0, name_chars) == word.size
 }
 

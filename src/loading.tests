@@ -1,0 +1,92 @@
+// Compares the fast readers with the plain ones, on good modules and damaged ones.
+import random { Rng }
+import ./bytecode { Module }
+import ./generator { random_listing }
+import ./listing
+import ./pieces { Header, Piece }
+import ./ops
+
+// Instructions at and past the limits of the fast paths.
+const unusual = """
+  import many(h0, h1, h2, n0, n1, n2, n3, n4, n5, n6, n7) -> number
+  import a_name_that_is_longer_than_thirty_two_bytes(h0, h1, n0, n1, n2, n3, n4) -> handle
+  export f() -> number
+  top:
+    n63 = many(h63, h0, h7, n0, n1, n2, n3, n4, n5, n6, n63) catch top
+    h63 = a_name_that_is_longer_than_thirty_two_bytes(h1, h63, n9, n19, n2, n3, n63)
+    n59 = -9223372036854775808
+    n60 = 2199023255551
+    n0 = n63 == n10
+    n1 = n0 * n6
+    n1 = n63
+    n12 = load n63
+    store n63, n1
+    h63 = h10
+    unless h63 goto top
+    if n63 goto top
+    return n5
+  """
+
+fn expect_same(outline: Outline, module: Module) {
+  expect outline.shapes
+    == module.functions.map(function => pieces.shape_of(function.linkage, function.signature))
+  for id, function in module.functions {
+    var piece = Piece.with_room(0)
+    piece.begin_function(Header {
+      offset: 0,
+      line: 0,
+      instruction: 0,
+      name: 0,
+      shape: outline.shapes[id],
+    })
+
+    for pc, instruction in function.code { piece.add_instruction(u32(pc), instruction) }
+    piece.finish(u32(function.code.size))
+
+    plain = piece.code(0)
+    code = outline.code(u32(id))
+    expect outline.name(u32(id)) == function.name and code.size == plain.size
+    for pc in 0..code.size {
+      expect code.has_op(pc) == plain.has_op(pc)
+      op = code.op_at(pc) else continue
+      expected = plain.op(plain.op_index(pc))
+      expect op == ops.Op { ..expected, more: op.more }
+      expect code.more_handles(op) == plain.more_handles(expected)
+    }
+  }
+}
+
+fn expect_agreement(bytes: [u8], piece_size: Int) {
+  plain = binary.decode(bytes) catch _ {
+    expect load(:memory(copy bytes), 1, piece_size) fails Refused {}
+    return
+  }
+
+  expect_same(load(:memory(copy bytes), 1, piece_size), plain)
+}
+
+fn assembled(text: Str) -> List<u8> { binary.encode(listing.parse(text).module) }
+
+test "bytecode is read as the plain reader reads it, however it's cut" (seed: u64) {
+  var rng = random.new(seed)
+  expect_agreement(assembled(random_listing(edit rng)), rng.between(20, 200))
+}
+
+test "so is bytecode that's cut short, or has a byte changed" {
+  whole = assembled(unusual)
+  for at in 0..whole.size {
+    expect_agreement(whole[..at], 1000)
+    for byte in [u8(0), 1, 2, 3, 4, 5, 6, 7, 8, 9, 10, 11, 12, 16, 63, 64, 127, 128, 254, 255] {
+      var bytes = copy whole
+      bytes[at] = byte
+      expect_agreement(bytes, 1000)
+    }
+  }
+}
+
+test "code that looks like the start of a function doesn't mislead the reader" {
+  // Each pair of these instructions also reads as an import named `.`.
+  bytes = assembled("export f()\n{"n46 = n0 + n0\nh0 = null\n".repeat(40)}return")
+  expect fast_binary.guess_boundary(bytes[100..]) is not none
+  expect_agreement(bytes, 100)
+}
