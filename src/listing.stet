@@ -15,8 +15,7 @@ pub fn parse(text: Str) -> Listing fails Mistake {
   sources = split_functions(text)
   var tokens = List<Str>(), functions = List<Function>(), ids = Map<Text, FunctionId>()
   for id, source in sources {
-    tokenize(source.heading, edit tokens)
-    function = source.heading.function(tokens)
+    function = source.heading.function(edit tokens)
     ids[function.name] = FunctionId(id)
     functions.push(function)
   }
@@ -25,8 +24,9 @@ pub fn parse(text: Str) -> Listing fails Mistake {
     edit code = functions[id].code
     code.reserve(source.body.size)
     for line in source.body {
-      tokenize(line, edit tokens)
-      code.push(line.instruction(tokens, source.labels, ids))
+      code.push(
+        line.instruction(edit tokens, label => source.labels.get(label), name => ids.get(name))
+      )
     }
   }
 
@@ -50,7 +50,7 @@ fn split_functions(text: Str) -> List<Source> {
     number += 1
     line = Line { number, text: without_comment(raw) }
     if line.text.is_empty() { continue }
-    if linkage_named(line.text[..line.text.find_in(blanks) else line.text.size]) is not none {
+    if line.is_heading() {
       sources.push(Source { heading: line, body: [], labels: Map() })
       continue
     }
@@ -67,6 +67,10 @@ fn split_functions(text: Str) -> List<Source> {
   }
 
   sources
+}
+
+pub fn Line.is_heading(self) -> Bool {
+  linkage_named(@text[..@text.find_in(blanks) else @text.size]) is not none
 }
 
 fn linkage_named(word: Str) -> Linkage? {
@@ -106,7 +110,10 @@ fn tokenize(line: Line, edit tokens: List<Str>) {
 }
 
 // Reads a heading, such as `export pay(h0, n0) -> number`. The code is filled in later.
-fn Line.function(self, tokens: [Str]) -> Function {
+pub fn Line.function(self, edit tokens: List<Str>) -> Function {
+  from self
+
+  tokenize(self, edit tokens)
   [keyword, name, "(", ..] = tokens else fail @mistake("expected a name and then `(`")
   linkage = linkage_named(keyword) else panic("a heading begins with its keyword")
   (parameters, rest) = @register_list(tokens[3..])
@@ -136,12 +143,16 @@ fn Line.function(self, tokens: [Str]) -> Function {
   Function { name, linkage, signature, code: [] }
 }
 
-fn Line.instruction(
+// `tokens` is scratch space. `labels` and `ids` look up the names of labels and of functions.
+pub fn Line.instruction(
   self,
-  tokens: [Str],
-  labels: Map<Str, Pc>,
-  ids: Map<Text, FunctionId>,
+  edit tokens: List<Str>,
+  labels: fn(Str) -> Pc?,
+  ids: fn(Str) -> FunctionId?,
 ) -> Instruction {
+  from self
+
+  tokenize(self, edit tokens)
   match tokens {
     [_, "(", ..] => :call(@call(tokens, none, labels, ids))
     [to, "=", _, "(", ..] => :call(@call(tokens[2..], @register(to), labels, ids))
@@ -173,10 +184,10 @@ fn Line.call(
   self,
   tokens: [Str],
   result: Register?,
-  labels: Map<Str, Pc>,
-  ids: Map<Text, FunctionId>,
+  labels: fn(Str) -> Pc?,
+  ids: fn(Str) -> FunctionId?,
 ) -> Call {
-  callee = ids.get(tokens[0]) else fail @mistake("there's no function named `{tokens[0]}`")
+  callee = ids(tokens[0]) else fail @mistake("there's no function named `{tokens[0]}`")
   (arguments, rest) = @register_list(tokens[2..])
   handler: Pc? = match rest {
     [] => none
@@ -220,6 +231,6 @@ fn Line.integer(self, digits: Str) -> Int {
   digits.to_int() else fail @mistake("`{digits}` isn't a 64-bit number")
 }
 
-fn Line.target(self, label: Str, labels: Map<Str, Pc>) -> Pc {
-  labels.get(label) else fail @mistake("there's no label named `{label}` in this function")
+fn Line.target(self, label: Str, labels: fn(Str) -> Pc?) -> Pc {
+  labels(label) else fail @mistake("there's no label named `{label}` in this function")
 }

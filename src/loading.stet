@@ -5,6 +5,7 @@ import cursor
 import io
 import ./binary
 import ./fast_binary
+import ./fast_listing
 import ./outline { Format, Joiner, Outline }
 import ./pieces { Refused, padding }
 
@@ -36,6 +37,10 @@ pub fn Source.read(self, start: Int, end: Int, zeros: Size = 0) -> List<u8> {
 
 pub fn load(source: Source, seed: u64, piece_size: Int = default_piece_size) -> Outline {
   beginning = source.read(0, min(source.size(), 16))
+  if not binary.is_binary(beginning) {
+    return read_pieces(source, :listing, split(source, :listing, 0, piece_size), seed)
+  }
+
   var input = cursor.new(beginning)
   count = binary.read_preamble(edit input) catch _ { fail Refused {} }
   start = input.position()
@@ -62,7 +67,10 @@ fn read_pieces(source: Source, format: Format, ranges: [(Int, Int)], seed: u64) 
     Joiner(format, ranges[0].0, seed),
     ((start, end)) => {
       padded = source.read(start, end, padding)
-      fast_binary.read_piece(padded, seed)
+      match format {
+        :bytecode => fast_binary.read_piece(padded, seed)
+        :listing => fast_listing.read_piece(padded, seed)
+      }
     },
     (edit joiner, take draft) => joiner.add(draft),
   )
@@ -87,12 +95,16 @@ fn split(source: Source, format: Format, start: Int, piece_size: Int) -> List<(I
 }
 
 // Looks for the start of a function between two offsets. There's usually one close to the first.
-fn find_boundary(source: Source, _format: Format, start: Int, limit: Int) -> Int? {
+fn find_boundary(source: Source, format: Format, start: Int, limit: Int) -> Int? {
   var end = start
   while end < limit {
     end = min(start + max(8 * (end - start), 2048), limit)
     window = source.read(start, end)
-    found = fast_binary.guess_boundary(window)
+    found = match format {
+      :bytecode => fast_binary.guess_boundary(window)
+      :listing => fast_listing.find_heading(window)
+    }
+
     if found is some(at) { return start + at }
   }
 

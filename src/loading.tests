@@ -25,6 +25,16 @@ const unusual = """
     unless h63 goto top
     if n63 goto top
     return n5
+  function g(h0, n0)  # é
+    h0 = null
+    h1 = load n0
+    g(h1, n2) catch a
+    store n1, h1
+    goto a
+  a:
+    n0 = -12
+    return
+    fail
   """
 
 fn expect_same(outline: Outline, module: Module) {
@@ -56,8 +66,13 @@ fn expect_same(outline: Outline, module: Module) {
   }
 }
 
+fn read_plainly(bytes: [u8]) -> Module {
+  if binary.is_binary(bytes) { return binary.decode(bytes) }
+  listing.parse(bytes.utf8() else fail Refused {}).module
+}
+
 fn expect_agreement(bytes: [u8], piece_size: Int) {
-  plain = binary.decode(bytes) catch _ {
+  plain = read_plainly(bytes) catch _ {
     expect load(:memory(copy bytes), 1, piece_size) fails Refused {}
     return
   }
@@ -89,4 +104,52 @@ test "code that looks like the start of a function doesn't mislead the reader" {
   bytes = assembled("export f()\n{"n46 = n0 + n0\nh0 = null\n".repeat(40)}return")
   expect fast_binary.guess_boundary(bytes[100..]) is not none
   expect_agreement(bytes, 100)
+}
+
+test "a listing is read as the plain reader reads it, however it's cut and spaced" (seed: u64) {
+  var rng = random.new(seed)
+  text = random_listing(edit rng)
+  (from, to) = [
+    ("\n", "\n"),
+    ("\n", " \r\n\t"),
+    (" ", "\t "),
+    (", ", ","),
+    ("(", " ("),
+    ("\n", " #{"é".repeat(40)}\n"),
+  ][rng.below(6)]
+  expect_agreement(text.replace(from, to), rng.between(20, 400))
+}
+
+test "so is a listing that's cut short, or has a byte changed, added or removed" {
+  set_time_limit(120s)
+  whole = unusual.bytes
+  for at in 0..whole.size {
+    expect_agreement(whole[..at], 1000)
+    expect_agreement(concat([whole[..at], whole[at + 1..]]), 1000)
+    for byte in concat(["hn047 \r\n#:=-(),", [0, 255]]) {
+      for rest in [at, at + 1] {
+        expect_agreement(concat([whole[..at], [byte], whole[rest..]]), 1000)
+      }
+    }
+  }
+}
+
+test "a label belongs to one function, and is defined once" {
+  text = each(
+    "export f();a:;goto a;export g();goto a",
+    "export f();fail;a:;export g();goto a",
+    "export f();goto a;a:;export g();fail",
+    "export f();a:;a:;fail",
+    "a:;export f();fail",
+    "n0 = 1;export f();fail",
+    "import g();a:;export f();a:;fail;b:",
+  )
+
+  expect_agreement(text.replace(";", "\n"), 1000)
+}
+
+test "a target that's too far for a word is kept" {
+  text = "export f()\nf() catch end\n{"n0 = 1\n".repeat(each(16_380, 16_381))}goto end\nend:\nfail"
+  expect_agreement(text, 50_000)
+  expect_agreement(assembled(text), 50_000)
 }

@@ -73,8 +73,23 @@ pub inline fn unpack(word: u64) -> Op {
     second: Slot((word >> 20) & 63),
     numbers: ParameterCount((word >> 26) & 7),
     target: u32((word >> 29) & 0x3fff) -% 1,
-    callee: u32(word >> 43),
+    callee: callee_in(word),
   }
+}
+
+pub inline fn is_call(word: u64) -> Bool { word & 15 == Int(Action.call) }
+
+pub inline fn callee_in(word: u64) -> FunctionId { u32(word >> 43) }
+
+// These two change one field of a word, or return none if the op then needs more than a word.
+pub inline fn with_callee(word: u64, callee: FunctionId) -> u64? {
+  if wide_position(word) is not none or callee >= 1 << 21 { return none }
+  (word & ((1 << 43) - 1)) | (u64(callee) << 43)
+}
+
+pub inline fn with_target(word: u64, target: Pc) -> u64? {
+  if wide_position(word) is not none or target >= 0x3fff { return none }
+  (word & ~(u64(0x3fff) << 29)) | (u64(target + 1) << 29)
 }
 
 // An op that doesn't fit is kept in a list, and its word has no action, but its position there.

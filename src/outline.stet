@@ -94,22 +94,13 @@ pub fn Joiner.finish(take self) -> Outline fails Refused {
   if outline.format == :listing {
     name_ids = take @name_ids
     outline.pieces.parallel_each((number, edit piece) => {
-      resolve_callees(edit piece, name_ids[number].map(id => functions[id]))
+      piece.resolve_callees(name_ids[number].map(id => functions[id]))
     })
   }
 
   outline.called_exports =
     parallel.map(outline.pieces, piece => check_piece(piece, shapes)).flatten()
   outline
-}
-
-fn resolve_callees(edit piece: Piece, functions: [FunctionId]) {
-  for index in 0..piece.words.size {
-    op = piece.op(index)
-    if op.action == :call {
-      piece.set_op(index, Op { ..op, callee: functions[op.callee] })
-    }
-  }
 }
 
 // Returns the exports that the piece calls.

@@ -1,7 +1,8 @@
 // A piece holds the ops of some consecutive functions. Each piece of a module is read by itself, on
 // any core, and outline.stet joins them.
 import hint
-import ./bytecode { Call, Instruction, Linkage, ParameterCount, Pc, Register, Signature, Slot }
+import ./bytecode { Call, FunctionId, Instruction, Linkage, ParameterCount, Pc, Register }
+import ./bytecode { Signature, Slot }
 import ./holders { Holders }
 import ./names { NameId, Names }
 import ./ops { Action, Op, Output, no_target, output_of }
@@ -55,12 +56,11 @@ pub fn Piece.begin_function(edit self, header: Header) { @headers.push(header) }
 pub inline fn Piece.add(edit self, position: u32, op: Op) {
   if position / 64 >= @has_op.size { @has_op.grow_to(Int(position) / 32 + 1, 0) }
   @has_op[position / 64] |= u64(1) << (position % 64)
-  @words.push(@word_for(op))
+  @words.push(if op.fits() { op.packed() } else { @widened(op) })
 }
 
-inline fn Piece.word_for(edit self, op: Op) -> u64 {
-  if op.fits() { return op.packed() }
-  hint.cold_path()
+fn Piece.widened(edit self, op: Op) -> u64 {
+  hint.no_inline()
   @wide_ops.push(op)
   ops.wide_word(u32(@wide_ops.size - 1))
 }
@@ -154,11 +154,21 @@ pub inline fn Piece.op(self, index: Int) -> Op {
   @wide_ops[position]
 }
 
-pub inline fn Piece.set_op(edit self, index: Int, op: Op) {
-  if ops.wide_position(@words[index]) is some(position) {
-    @wide_ops[position] = op
-  } else {
-    @words[index] = @word_for(op)
+pub inline fn Piece.set_target(edit self, index: Int, target: Pc) {
+  @words[index] = ops.with_target(@words[index], target) else @widened(Op { ..@op(index), target })
+}
+
+// Replaces each callee, which is the id of a name, by the function at that position.
+pub fn Piece.resolve_callees(edit self, functions: [FunctionId]) {
+  for edit op in @wide_ops {
+    if op.action == :call { op.callee = functions[op.callee] }
+  }
+
+  for index in 0..@words.size {
+    word = @words[index]
+    if ops.wide_position(word) is not none { continue }
+    callee = functions[ops.callee_in(word)] * u32(Int(ops.is_call(word)))
+    @words[index] = ops.with_callee(word, callee) else @widened(Op { ..@op(index), callee })
   }
 }
 
