@@ -5,16 +5,20 @@ import ./listing
 import ./machine { Event, Machine }
 import ./paths { Step }
 import ./protocol
-import ./roles { Subject }
+import ./plain/roles as plain_roles { Subject }
+import ./roles
+import ./samples { outline_of }
 import ./search
 import ./warnings { Warning }
 
 const modules_per_seed = 10
 const no_cut = 1_000_000
 
-fn random_subject(edit rng: random.Rng) -> Subject {
+// Returns one table and module, in the interpreter's form and in the checker's.
+fn random_subjects(edit rng: random.Rng) -> (Subject, roles.Subject) {
   rules = protocol.parse(random_table(edit rng))
-  Subject(rules, listing.parse(random_listing(edit rng)).module)
+  text = random_listing(edit rng)
+  (Subject(rules, listing.parse(text).module), roles.Subject(rules, outline_of(text)))
 }
 
 // The checker reports a leak once it's certain, which can be before the last copy goes.
@@ -30,8 +34,8 @@ fn reports(warning: Warning, event: Event) -> Bool {
 test "whatever goes wrong in the interpreter has a warning" (seed: u64) {
   var rng = random.new(seed)
   for _ in 0..modules_per_seed {
-    subject = random_subject(edit rng)
-    found = warnings.collect(search.analyze(subject), no_cut).all
+    (subject, outlined) = random_subjects(edit rng)
+    found = warnings.collect(search.analyze(outlined), no_cut).all
     var events = List<Event>()
     for id, function in subject.module.functions {
       if function.linkage != :exported { continue }
@@ -48,8 +52,8 @@ test "whatever goes wrong in the interpreter has a warning" (seed: u64) {
 test "the interpreter can take each warning's path, and meets its problem there" (seed: u64) {
   var rng = random.new(seed)
   for _ in 0..modules_per_seed {
-    subject = random_subject(edit rng)
-    analysis = search.analyze(subject)
+    (subject, outlined) = random_subjects(edit rng)
+    analysis = search.analyze(outlined)
     found = warnings.collect(analysis, no_cut)
     for warning in found.all {
       full = paths.route_to(analysis, found, warning, :full, no_cut)

@@ -3,7 +3,8 @@
 // A handle can be in any of 2^64 sets of registers, and a short hostile function can reach them
 // all. Each function has an allowance by its size, so that one such function can't starve the
 // others. Beyond that, they share a pool of spare facts.
-import ./bytecode { Function, FunctionId }
+import ./bytecode { FunctionId }
+import ./outline { Outline }
 
 const facts_per_instruction = 8
 pub const default_spare_facts = 4_000_000
@@ -13,9 +14,11 @@ pub const context_cost = 4
 
 pub type Budget { allowances: List<Size>, spare: Size }
 
-pub fn Budget.new(functions: [Function], spare: Size) -> Budget {
+pub fn Budget.new(outline: Outline, spare: Size) -> Budget {
   Budget {
-    allowances: functions.map(function => Size(function.code.size * facts_per_instruction)),
+    allowances: List.filled_by(outline.shapes.size, id => {
+      Size(Int(outline.code(FunctionId(id)).size) * facts_per_instruction)
+    }),
     spare,
   }
 }

@@ -1,5 +1,5 @@
 // Writes a module out as a listing that reads back the same. Instruction 7 has the label L7.
-import ./bytecode { Function, Instruction, Kind, Module, Register, Slot }
+import ./bytecode { Function, FunctionId, Instruction, Kind, Module, Register, Slot }
 
 const comment_column = 40
 
@@ -12,9 +12,8 @@ pub fn function_text(module: Module, function: Function) -> Text {
   var text = "{heading(function)}\n"
   for pc, instruction in function.code {
     if is_target[pc] { text.add("L{pc}:\n") }
-    text.add(
-      "  {instruction_text(module, instruction).pad_end(comment_column)} # {function.name}+{pc}\n"
-    )
+    written = instruction_text(instruction, callee => module.functions[callee].name)
+    text.add("  {written.pad_end(comment_column)} # {function.name}+{pc}\n")
   }
 
   text
@@ -34,7 +33,7 @@ fn heading(function: Function) -> Text {
   "{keyword} {function.name}({parameters.join(", ")}){result}"
 }
 
-pub fn instruction_text(module: Module, instruction: Instruction) -> Text {
+pub fn instruction_text(instruction: Instruction, name_of: fn(FunctionId) -> Text) -> Text {
   match instruction {
     :constant(to, value) => "n{to} = {value}"
     :compute(to, left, operator, right) => "n{to} = n{left} {operator.symbol} n{right}"
@@ -50,7 +49,7 @@ pub fn instruction_text(module: Module, instruction: Instruction) -> Text {
     :call(call) => {
       result = if call.result is some(to) { "{name(to)} = " } else { "" }
       handler = if call.handler is some(target) { " catch L{target}" } else { "" }
-      "{result}{module.functions[call.callee].name}({call.arguments.map(name).join(", ")}){handler}"
+      "{result}{name_of(call.callee)}({call.arguments.map(name).join(", ")}){handler}"
     }
     :leave(result) => if result is some(source) { "return {name(source)}" } else { "return" }
     :raise => "fail"

@@ -1,61 +1,84 @@
-// Finds the handle registers that are live at each instruction: those that some path from there
-// reads before it writes them.
+// Finds the handle registers that are live at each op: those that some path from there reads before
+// it writes them.
 //
 // The search forgets a copy as soon as it's dead. Otherwise ten branches that each left a stale
 // copy behind would give one handle a thousand different sets of holders.
-import ./bytecode { Instruction, Pc, Register }
 import ./holders { Holders }
+import ./ops { Op, no_target }
+import ./pieces { Code }
 
-pub fn live_registers(code: [Instruction]) -> List<Holders> {
-  var live = List.filled(code.size, Holders {})
-
-  // The instructions that jump to each one, as linked lists. Each is added as the sweep passes it.
-  var first_source = List<Pc?>.filled(code.size, none)
-  var next_source = List<Pc?>.filled(code.size, none)
-  var stale = List<Pc>()
-  for sweep in reverse 0..code.size {
-    if code[sweep].target() is some(target) {
-      next_source[sweep] = replace(edit first_source[target], Pc(sweep))
-    }
-
-    // A set only grows, so an instruction is revisited at most 64 times for each edge out of it.
-    stale.push(Pc(sweep))
-    while stale.pop() is some(pc) {
-      updated = live_before(code[pc], pc, live)
-      if updated == live[pc] { continue }
-      live[pc] = updated
-      if pc > sweep { stale.push(pc - 1) }
-      var source = first_source[pc]
-      while source is some(jumper) {
-        stale.push(jumper)
-        source = next_source[jumper]
-      }
-    }
-  }
-
-  live
+// An op, with what's been worked out about it.
+pub data Site {
+  live: Holders = Holders {},
+  reads: Holders = Holders {},
+  spares: Holders = Holders {},  // The registers that reach the next op unwritten.
+  target: u32 = 0,  // The index of the op that it can jump to, or else of the site at the end.
+  // It stands for this many instructions: its own, and those just before with no op.
+  length: u32 = 0,
+  op: Op = Op { action: :raise },
 }
 
-fn live_before(instruction: Instruction, pc: Pc, live: [Holders]) -> Holders {
-  after = if instruction.falls_through() { live[pc + 1] } else { Holders {} }
-  match instruction {
-    :constant(_, _) | :compute(_, _, _, _) | :raise => after
-    :null(slot) => written(after, Register { kind: :handle, slot })
-    :assign(to, source) => with_read(written(after, to), source)
-    :load(to, _) => written(after, to)
-    :store(_, source) => with_read(after, source)
-    :jump(target) => live[target]
-    :branch(branch) => with_read(after.union(live[branch.target]), branch.tested)
-    :leave(result) => if result is some(source) { with_read(after, source) } else { after }
-    :call(call) => {
-      var before = if call.result is some(to) { written(after, to) } else { after }
-      if call.handler is some(handler) { before = before.union(live[handler]) }
-      for argument in call.arguments { before = with_read(before, argument) }
-      before
+// Fills in a site for each op, and an empty one at the end. The list may be longer, from an earlier
+// use.
+pub simd fn survey(code: Code, edit sites: List<Site>) {
+  count = code.op_count
+  if sites.size <= count { sites.grow_to(Int(count) + 1, Site {}) }
+  sites[count] = Site {}
+
+  var pc: u32 = 0, has_loop = false
+  for index in 0..count {
+    op = code.op(index)
+    jumps = op.target != no_target
+    landing = code.op_index(if jumps { op.target } else { 0 })
+    target = if jumps { landing } else { count }
+    written = u64(Int(op.output == :handle)) << op.to
+    spares = Holders { bits: ~written * u64(Int(op.action.falls_through())) }
+    next_pc = code.next_op_from(pc) + 1
+    sites[index] = Site { reads: code.reads(op), spares, target, length: next_pc - pc, op }
+    has_loop |= target <= index
+    pc = next_pc
+  }
+
+  edit used = sites[..count + 1]
+  _ = sweep(edit used)
+  if has_loop and sweep(edit used) and sweep(edit used) and sweep(edit used) { settle(edit used) }
+}
+
+inline fn Site.live_given(self, at_next: Holders, at_target: Holders) -> Holders {
+  at_next.within(@spares).union(at_target).union(@reads)
+}
+
+// Updates each site, from last to first, and returns whether any changed.
+inline fn sweep(edit sites: [Site]) -> Bool {
+  var live = Holders {}, has_changed = false
+  for index in reverse 0..sites.size - 1 {
+    live = sites[index].live_given(live, sites[sites[index].target].live)
+    has_changed |= live != sites[index].live
+    sites[index].live = live
+  }
+
+  has_changed
+}
+
+// Finishes the job for tangled code, which could need a sweep for each of its jumps.
+fn settle(edit sites: [Site]) {
+  // The ops that jump to each one, as linked lists.
+  var first_source = List<Int?>.filled(sites.size, none)
+  var next_source = List<Int?>.filled(sites.size, none)
+  var stale = List.filled_by(sites.size - 1, index => index)
+  for index in stale {
+    next_source[index] = replace(edit first_source[sites[index].target], index)
+  }
+
+  // A set only grows, so an op is revisited at most 64 times for each edge out of it.
+  while stale.pop() is some(index) {
+    live = sites[index].live_given(sites[index + 1].live, sites[sites[index].target].live)
+    if replace(edit sites[index].live, live) == live { continue }
+    if index > 0 { stale.push(index - 1) }
+    var source = first_source[index]
+    while source is some(jumper) {
+      stale.push(jumper)
+      source = next_source[jumper]
     }
   }
 }
-
-fn written(live: Holders, register: Register) -> Holders { live.after_write(register, false) }
-
-fn with_read(live: Holders, register: Register) -> Holders { live.after_write(register, true) }

@@ -2,38 +2,15 @@
 // never in memory.
 import cores
 import cursor
-import io
 import ./binary
 import ./fast_binary
 import ./fast_listing
 import ./outline { Format, Joiner, Outline }
 import ./pieces { Refused, padding }
+import ./source { Source }
 
 // A piece of this many bytes stays in a core's cache while it's read.
 pub const default_piece_size = 256 * 1024
-
-// A pipe can't be read in pieces, so it's read into memory first.
-pub type Source = file(io.File, size: Size) | memory(List<u8>)
-
-pub fn Source.size(self) -> Size {
-  match self {
-    :file(_, size) => size
-    :memory(bytes) => bytes.size
-  }
-}
-
-// Returns a range of bytes, and then `zeros` zeros.
-pub fn Source.read(self, start: Int, end: Int, zeros: Size = 0) -> List<u8> {
-  var bytes = List.filled(end - start + zeros, u8(0))
-  match self {
-    :file(file, _) => if file.read_at(start, edit bytes[..end - start]) < end - start {
-      fail file.error(:changed)
-    }
-    :memory(whole) => bytes[..end - start].copy_from(whole[start..end])
-  }
-
-  bytes
-}
 
 pub fn load(source: Source, seed: u64, piece_size: Int = default_piece_size) -> Outline {
   beginning = source.read(0, min(source.size(), 16))

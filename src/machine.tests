@@ -3,7 +3,7 @@
 // may go either way.
 import ./bytecode { Call, FunctionId, Location, Register }
 import ./protocol { StateId }
-import ./roles { Subject }
+import ./plain/roles { Subject }
 import ./search { Problem, Way }
 
 // Generated modules use only this many handle registers.

@@ -4,13 +4,15 @@ import io
 import system
 import ./binary
 import ./budget
+import ./checker
 import ./disassembly
 import ./listing { Listing }
+import ./loading
 import ./paths
-import ./protocol
-import ./report { Report }
+import ./pieces { Refused }
+import ./protocol { Protocol }
 import ./roles { Subject }
-import ./search
+import ./source { Changed, Source, Unreadable }
 import ./syntax { Mistake }
 import ./warnings { Verdict }
 
@@ -79,23 +81,25 @@ fn check(table_file: cli.File, module_file: cli.File, options: CheckOptions) -> 
     fail mistake_in(table_file, e)
   }
 
-  module_bytes = read_file(module_file)
-  parsed = parse_module(module_file, module_bytes)
-  subject = Subject(rules, take parsed.module) catch e { fail problem_in(module_file, "{e}") }
-
-  analysis = search.analyze(subject, options.spare_facts)
-  found = warnings.collect(analysis, options.steps)
-  detail: paths.Detail = if options.full { :full } else { :short }
-  wording = Report { subject, sources: parsed.sources, detail }
-  io.with_stdout(add => {
-    for warning in found.all {
-      add(wording.warning(warning, paths.route_to(analysis, found, warning, detail, options.steps)))
+  check_source(rules, module_file, Source.open(module_file.path()), options) catch Changed(_) {
+    check_source(rules, module_file, :memory(read_file(module_file)), options) catch Changed(_) {
+      panic("memory doesn't change")
     }
+  }
+}
 
-    add(report.conclusion(found.all))
-  })
+fn check_source(rules: Protocol, file: cli.File, source: Source, options: CheckOptions) -> Verdict {
+  outline = loading.load(source, Random.bytes(8).load_le64(0)) catch Refused(_) {
+    _ = parse_module(file, source.read(0, source.size()))
+    panic("the plain readers refuse whatever the fast ones do, and say why")
+  }
 
-  warnings.verdict(found.all)
+  subject = Subject(rules, outline) catch e { fail problem_in(file, "{e}") }
+  detail: paths.Detail = if options.full { :full } else { :short }
+  settings = checker.Settings { detail, max_steps: options.steps, spare_facts: options.spare_facts }
+  var verdict = Verdict.unchecked
+  io.with_stdout(add => { verdict = checker.check(subject, source, settings, add) })
+  verdict
 }
 
 fn assemble(file: cli.File) {
@@ -126,7 +130,8 @@ fn main() -> u8 {
   command = cli.read<Command>("callorder") catch e { return cli.report(e) }
   run(command) catch e {
     match e {
-      BadInput(bad) => io.report(bad_input_code, "callorder: {system.unquoted_line(bad.message)}")
+      BadInput { message } | Unreadable { message } =>
+        io.report(bad_input_code, "callorder: {system.unquoted_line(message)}")
       io.Error(reason) => io.report(lost_output_code, "callorder: output was lost: {reason}")
     }
   }

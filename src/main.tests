@@ -2,7 +2,7 @@
 import random
 import server/scenarios { CommandResult, run_command, write_file }
 import ./generator { random_listing, random_table }
-import ./plain/checker { plain_report }
+import ./plain/untuned { plain_report }
 import ./samples { listing_of, request_table }
 
 const good_listing: Str = embed "../examples/good.listing"

@@ -8,7 +8,7 @@ fn route(code: Str, detail: Detail = :short, max_steps: Size = 100) -> Text {
   [warning] = found.all else return "{found.all.size} warnings"
   result = route_to(analysis, found, warning, detail, max_steps)
   steps = result.steps.map(step => {
-    "{subject.module.functions[step.at.function].name}{step.at.pc} {step.way.name}"
+    "{subject.outline.name(step.at.function)}{step.at.pc} {step.way.name}"
   })
 
   "{if result.is_cut { "..., " } else { "" }}{steps.join(", ")}"

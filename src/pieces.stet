@@ -208,6 +208,25 @@ pub inline fn Code.op_at(self, pc: Pc) -> Op? {
   if @has_op(pc) { @op(@op_index(pc)) } else { none }
 }
 
+// The position of the first instruction that has an op, at or after this one.
+pub inline fn Code.next_op_from(self, pc: Pc) -> Pc {
+  var position = @start + pc
+  loop {
+    later = @piece.has_op[position / 64] >> (position % 64)
+    if later != 0 { return position + u32(later.trailing_zeros()) - @start }
+    position = (position | 63) + 1
+  }
+}
+
+pub inline fn Code.reads(self, op: Op) -> Holders {
+  var bits = (u64(Int(op.handles > 0)) << op.first) | (u64(Int(op.handles > 1)) << op.second)
+  if op.handles > 2 {
+    for slot in @more_handles(op) { bits |= u64(1) << slot }
+  }
+
+  Holders { bits }
+}
+
 // The handle registers that an op reads after its first two.
 pub inline fn Code.more_handles(self, op: Op) -> [Slot] {
   @piece.more_handles[op.more..op.more + max(Int(op.handles) - 2, 0)]

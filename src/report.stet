@@ -1,20 +1,26 @@
 // Words the warnings and their paths for the reviewer.
-import unicode
-import ./bytecode { Instruction, Location }
-import ./disassembly
-import ./listing { Source }
+import ./bytecode { Location }
+import ./excerpts { Excerpts }
+import ./ops { Op, no_target }
 import ./paths { Route, Step }
 import ./protocol { CallId, StateId }
 import ./roles { Subject }
 import ./search { Blind, Value }
+import ./source { Source }
 import ./warnings { Warning }
 
-// `sources` is empty if the module was binary.
-pub data Report { subject: read Subject, sources: [Source], detail: paths.Detail }
+pub type Report { subject: read Subject, excerpts: Excerpts, detail: paths.Detail }
+
+pub fn Report.new(subject: Subject, source: Source, detail: paths.Detail) -> Report {
+  Report { subject, excerpts: Excerpts(source, subject.outline), detail }
+}
+
+// Where the three cells of a path's row start in a text, and where the last one ends.
+data Row { place: Size, instruction: Size, note: Size, end: Size }
 
 // A warning's heading, its path, and a blank line.
-pub fn Report.warning(self, warning: Warning, route: Route) -> Text {
-  var rows = List<List<Text>>()
+pub fn Report.warning(edit self, warning: Warning, route: Route) -> Text {
+  var cells = "", rows = List<Row>()
   for position, step in route.steps {
     var note = @note(step)
     if position == route.steps.size - 1 {
@@ -23,12 +29,45 @@ pub fn Report.warning(self, warning: Warning, route: Route) -> Text {
     }
 
     if @detail == :full or not note.is_empty() {
-      rows.push(["  {@place(step.at)}", @instruction_text(step.at), note])
+      place = cells.size
+      @excerpts.add_place(edit cells, step.at)
+      instruction = cells.size
+      @excerpts.add_instruction(edit cells, step.at)
+      rows.push(Row { place, instruction, note: cells.size, end: cells.size + note.size })
+      cells.add(note)
     }
   }
 
-  gap = if route.is_cut { "  ... (--steps shows more of the path)\n" } else { "" }
-  "{@heading(warning)}\n{gap}{unicode.format_table(rows, [])}\n"
+  var text = @heading(warning)
+  text.add(if route.is_cut { "\n  ... (--steps shows more of the path)\n" } else { "\n" })
+  add_table(edit text, cells, rows)
+  text.add("\n")
+  text
+}
+
+// Lines up the columns. A module's names and instructions are ASCII, so a byte is a character.
+fn add_table(edit text: Text, cells: Str, rows: [Row]) {
+  var place_width = 0, instruction_width = 0
+  for row in rows {
+    place_width = max(place_width, row.instruction - row.place)
+    instruction_width = max(instruction_width, row.note - row.instruction)
+  }
+
+  for row in rows {
+    line_start = text.size
+    text.add("  {cells[row.place..row.instruction]}")
+    pad_to(edit text, line_start + place_width + 4)
+    text.add(cells[row.instruction..row.note])
+    if row.note < row.end {
+      pad_to(edit text, line_start + place_width + instruction_width + 6)
+    }
+
+    text.add("{cells[row.note..row.end]}\n")
+  }
+}
+
+fn pad_to(edit text: Text, size: Int) {
+  while text.size < size { text.push(' ') }
 }
 
 // The last line of the report.
@@ -42,7 +81,7 @@ pub fn conclusion(all: [Warning]) -> Text {
   }
 }
 
-fn Report.heading(self, warning: Warning) -> Text {
+fn Report.heading(edit self, warning: Warning) -> Text {
   place = @place(warning.at)
   handle = "the handle from {@place(warning.history.origin)}"
   match warning.problem {
@@ -76,27 +115,27 @@ fn blind_reason(blind: Blind, handle: Str) -> Text {
 
 // Says what happens at a step. It's empty if control just goes on, and the handle isn't involved.
 fn Report.note(self, step: Step) -> Text {
-  instruction = @subject.module.instruction(step.at)
+  op = @subject.outline.code(step.at.function).op_at(step.at.pc) else return ""
   control = match step.way {
-    :next => if instruction is :branch(_) { "doesn't jump" } else { "" }
+    :next => if op.action is :fork | :if_set | :if_null { "doesn't jump" } else { "" }
     :jump => "jumps"
-    :failure => if instruction.target() is none { "error exit" } else { "fails, and is caught" }
+    :failure => if op.target == no_target { "error exit" } else { "fails, and is caught" }
     :enter => "calls"
     :leave => "returns"
     :stop => ""
   }
 
-  effect = if step.way is :next | :failure { @effect(step, instruction) } else { "" }
+  effect = if step.way is :next | :failure { @effect(step, op) } else { "" }
   if control.is_empty() or effect.is_empty() { control + effect } else { "{control}; {effect}" }
 }
 
-fn Report.effect(self, step: Step, instruction: Instruction) -> Text {
+fn Report.effect(self, step: Step, op: Op) -> Text {
   state = @value_name(step.after)
   if step.before != step.after { return "now {state}" }
-  holders = step.holders
-  match instruction {
-    :call(call) if call.arguments.any(argument => holders.holds(argument)) => "still {state}"
-    :assign(_, source) if holders.holds(source) => "copied"
+  if @subject.outline.code(step.at.function).reads(op).within(step.holders).is_empty() { return "" }
+  match op.action {
+    :call => "still {state}"
+    :assign => "copied"
     else => ""
   }
 }
@@ -109,18 +148,8 @@ fn Report.state_name(self, state: StateId) -> Str { @subject.protocol.states[sta
 
 fn Report.call_name(self, call: CallId) -> Str { @subject.protocol.calls[call].name }
 
-// This is `pay:12` for line 12 of a listing, or `pay+3` for instruction 3 of a binary function.
-fn Report.place(self, at: Location) -> Text {
-  name = @subject.module.functions[at.function].name
-  if @sources.is_empty() { return "{name}+{at.pc}" }
-  "{name}:{@sources[at.function].body[at.pc].number}"
-}
-
-fn Report.instruction_text(self, at: Location) -> Text {
-  module = @subject.module
-  if @sources.is_empty() {
-    return disassembly.instruction_text(module, module.instruction(at))
-  }
-
-  @sources[at.function].body[at.pc].text.replace("\t", " ")
+fn Report.place(edit self, at: Location) -> Text {
+  var place = ""
+  @excerpts.add_place(edit place, at)
+  place
 }

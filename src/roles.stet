@@ -1,6 +1,8 @@
 // Matches a module's imports with the protocol's calls, by name.
-import ./bytecode { Function, Module }
+import ./bytecode { FunctionId }
+import ./outline { Outline }
 import ./protocol { CallId, Protocol }
+import ./pieces
 
 // What a call of a function means to the checker.
 pub type Role =
@@ -8,11 +10,11 @@ pub type Role =
   | governed(CallId)  // It's an import that has a column in the table.
   | foreign           // It's any other import. It may fail, and do anything with a handle.
 
-// A module, and the protocol that it has to follow. `roles` has an entry for each function.
+// A module, and the protocol that it has to follow.
 pub type Subject {
   pub readonly protocol: Protocol,
-  pub readonly module: Module,
-  pub readonly roles: List<Role>,
+  pub readonly outline: Outline,
+  pub readonly imports: Map<FunctionId, Role>,
 }
 
 // An import whose signature doesn't suit its column.
@@ -28,20 +30,26 @@ Mismatch is Shown {
   }
 }
 
-pub fn Subject.new(take protocol: Protocol, take module: Module) -> Subject fails Mismatch {
-  var columns = Map<Text, CallId>()
+pub fn Subject.new(take protocol: Protocol, take outline: Outline) -> Subject fails Mismatch {
+  var columns = Map<Text, CallId>(), imports = Map<FunctionId, Role>()
   for id, call in protocol.calls { columns[call.name] = CallId(id) }
-  roles = module.functions.map(function => role_of(function, protocol, columns))
-  Subject { protocol, module, roles }
+  for id, shape in outline.shapes {
+    if shape.linkage == :imported {
+      imports[FunctionId(id)] = role_of(outline.name(FunctionId(id)), shape, protocol, columns)
+    }
+  }
+
+  Subject { protocol, outline, imports }
 }
 
-fn role_of(function: Function, protocol: Protocol, columns: Map<Text, CallId>) -> Role {
-  if function.linkage != :imported { return :helper }
-  id = columns.get(function.name) else return :foreign
+pub fn Subject.role(self, function: FunctionId) -> Role { @imports.get(function) else :helper }
+
+fn role_of(name: Str, shape: pieces.Shape, protocol: Protocol, columns: Map<Text, CallId>) -> Role {
+  id = columns.get(name) else return :foreign
   opens = protocol.calls[id].effect is :opens(_)
   handles = if opens { 0 } else { 1 }
-  if function.signature.handles != handles or (function.signature.result == :handle) != opens {
-    fail Mismatch { name: function.name, opens }
+  if shape.handles != handles or (shape.output == :handle) != opens {
+    fail Mismatch { name, opens }
   }
 
   :governed(id)

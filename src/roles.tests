@@ -1,13 +1,16 @@
-import ./listing
-import ./samples { request_table, subject_of }
+import ./samples { outline_of, request_table, subject_of }
 
 fn roles_in(code: Str) -> List<Role> {
-  module = listing.parse("{code}\nexport main()\nreturn").module
-  Subject(protocol.parse(request_table), module).roles
+  subject = Subject(protocol.parse(request_table), outline_of("{code}\nexport main()\nreturn"))
+  roles_of(subject)
+}
+
+fn roles_of(subject: Subject) -> List<Role> {
+  List.filled_by(subject.outline.shapes.size, id => subject.role(FunctionId(id)))
 }
 
 test "an import is governed if the table has its name" {
-  expect subject_of("export main();return").roles[..3] == [:helper, :governed(0), :governed(1)]
+  expect roles_of(subject_of("export main();return"))[..3] == [:helper, :governed(0), :governed(1)]
   expect roles_in("import finish(h0, n0) -> number")[0] == :governed(3)
   expect roles_in("import finish_all(h0)")[0] == :foreign
 }

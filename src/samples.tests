@@ -1,7 +1,8 @@
 // Helpers for tests that check small modules against the request protocol.
-import ./listing
+import ./loading
 import ./protocol
 import ./roles { Subject }
+import ./outline
 
 pub const request_table: Str = embed "../examples/request.table"
 
@@ -19,6 +20,8 @@ pub const imports = """
 // A semicolon in the code stands for a line break.
 pub fn listing_of(code: Str) -> Text { "{code.replace(";", "\n")}\n{imports}" }
 
+pub fn outline_of(module: [u8]) -> outline.Outline { loading.load(:memory(copy module), 1) }
+
 pub fn subject_of(code: Str) -> Subject {
-  Subject(protocol.parse(request_table), listing.parse(listing_of(code)).module)
+  Subject(protocol.parse(request_table), outline_of(listing_of(code)))
 }

@@ -8,9 +8,11 @@
 // callee returns to it. It's searched once more for each context in which it's lent a handle. The
 // ways out that a search finds are its summary, which every call in that context reuses.
 import ./budget { Budget }
-import ./bytecode { Call, FunctionId, Instruction, Location, Pc, Register, Slot }
+import ./bytecode { FunctionId, Location, Pc, Register, Slot }
 import ./holders { Holders, only }
-import ./liveness { live_registers }
+import ./liveness { Site }
+import ./ops { Op, no_target }
+import ./pieces { Code }
 import ./protocol { CallId, StateId }
 import ./roles { Subject }
 
@@ -67,6 +69,8 @@ pub type Search {
   pub readonly callers: List<NodeId> = [],
   pub readonly facts: Map<Fact, Arrival> = Map(),
   pub readonly exits: Map<Exit, Link> = Map(),
+  code: Code,
+  first_live: Size,  // Where its function's entries start in `Analysis.live`.
   facts_visited: Size = 0,
   exits_announced: Size = 0,
   is_scheduled: Bool = false,
@@ -79,7 +83,10 @@ pub type Analysis {
   pub readonly subject: read Subject,
   pub readonly searches: List<Search> = [],
   pub readonly findings: List<Finding> = [],
-  live: List<List<Holders>>,
+  // The live registers at each op of the functions that have been searched.
+  live: List<Holders> = [],
+  first_lives: Map<FunctionId, Size> = Map(),
+  sites: List<Site> = [],  // Scratch space.
   budget: Budget,
   // The origins of the handles that each search has given up on.
   given_up: Set<(SearchId, Location)> = Set(),
@@ -90,15 +97,9 @@ pub type Analysis {
 }
 
 pub fn analyze(subject: Subject, spare_facts: Size = budget.default_spare_facts) -> Analysis {
-  functions = subject.module.functions
-  var analysis = Analysis {
-    subject,
-    live: functions.map(function => live_registers(function.code)),
-    budget: Budget(functions, spare_facts),
-  }
-
-  for id, function in functions {
-    if function.linkage == :exported { analysis.search_export(FunctionId(id)) }
+  var analysis = Analysis { subject, budget: Budget(subject.outline, spare_facts) }
+  for id, shape in subject.outline.shapes {
+    if shape.linkage == :exported { analysis.search_export(FunctionId(id)) }
   }
 
   analysis
@@ -116,7 +117,7 @@ pub fn Analysis.location(self, node: NodeId) -> Location {
 
 fn Analysis.search_export(edit self, function: FunctionId) {
   search = @search_for(Context { function }, none)
-  if @subject.module.functions[function].signature.handles > 0 {
+  if @subject.outline.shapes[function].handles > 0 {
     @report(@cursor(NodeId { search, index: 0 }), :stop, :unchecked(:given_by_host))
   }
 
@@ -147,7 +148,10 @@ fn Analysis.search_for(edit self, context: Context, caller: NodeId?) -> SearchId
   id = @search_ids.get_or_insert(context, SearchId(@searches.size))
   if id < @searches.size { return id }
 
-  var search = Search { context, first_caller: caller }
+  subject = @subject
+  code = subject.outline.code(context.function)
+  first_live = @find_live(context.function, code)
+  var search = Search { context, first_caller: caller, code, first_live }
   entry = Location { function: context.function, pc: 0 }
   history = if search.is_borrowing() and caller is some(lender) {
     @arrival(lender).history
@@ -156,14 +160,14 @@ fn Analysis.search_for(edit self, context: Context, caller: NodeId?) -> SearchId
   }
 
   arrival = Arrival { link: none, history }
-  live = @live[context.function][0]
+  live = @live[first_live]
   search.facts[Fact { holders: context.holders.within(live), pc: 0, value: context.value }] =
     arrival
 
   // Each register starts with a null of its own. If they shared one, every way of overwriting some
   // of them would be another fact.
   if not search.is_borrowing() {
-    parameters = @subject.module.functions[context.function].signature.handles
+    parameters = @subject.outline.shapes[context.function].handles
     for slot in Int(parameters)..bytecode.bank_size {
       if live.has(Slot(slot)) {
         search.facts[Fact { holders: only(Slot(slot)), pc: 0, value: :null }] = arrival
@@ -174,6 +178,17 @@ fn Analysis.search_for(edit self, context: Context, caller: NodeId?) -> SearchId
   @searches.push(search)
   @schedule(id)
   id
+}
+
+// Returns where a function's live registers start in `@live`, and works them out if need be.
+fn Analysis.find_live(edit self, function: FunctionId, code: Code) -> Size {
+  first = @first_lives.get_or_insert(function, @live.size)
+  if first == @live.size {
+    liveness.survey(code, edit @sites)
+    for site in @sites[..code.op_count] { @live.push(site.live) }
+  }
+
+  first
 }
 
 // A fact that's being carried across the instruction at `node`.
@@ -194,6 +209,8 @@ fn Analysis.cursor(self, node: NodeId) -> Cursor {
   Cursor { node, at: @location(node), holders: fact.holders, value: fact.value, history }
 }
 
+inline fn Analysis.code(self, cursor: Cursor) -> Code { @searches[cursor.node.search].code }
+
 // Whether the cursor's function has to account for its value, with no caller to do so.
 fn Analysis.owns(self, cursor: Cursor) -> Bool {
   cursor.value != :nothing and not @searches[cursor.node.search].is_borrowing()
@@ -201,7 +218,8 @@ fn Analysis.owns(self, cursor: Cursor) -> Bool {
 
 // Takes an edge to another instruction of the same function.
 fn Analysis.go(edit self, cursor: Cursor, way: Way, pc: Pc) {
-  holders = cursor.holders.within(@live[cursor.at.function][pc])
+  search = @searches[cursor.node.search]
+  holders = cursor.holders.within(@live[search.first_live + search.code.op_index(pc)])
   if holders.is_empty() and @owns(cursor) { return @lose(cursor, way) }
 
   arrival = Arrival { link: cursor.link(way), history: cursor.history }

@@ -21,7 +21,7 @@ fn Analysis.depart(edit self, cursor: Cursor, ending: Ending) {
   way: Way = if ending == :failure { :failure } else { :leave }
   if @owns(cursor) {
     if ending != :returns_value { return @lose(cursor, way) }
-    is_exported = @subject.module.functions[cursor.at.function].linkage == :exported
+    is_exported = @subject.outline.shapes[cursor.at.function].linkage == :exported
     if is_exported and cursor.value != :null { @report(cursor, way, :unchecked(:returned_to_host)) }
   }
 
@@ -29,8 +29,8 @@ fn Analysis.depart(edit self, cursor: Cursor, ending: Ending) {
   _ = @searches[cursor.node.search].exits.position_or_insert(exit, cursor.link(way))
 }
 
-fn Analysis.call_helper(edit self, cursor: Cursor, call: Call) {
-  holders = cursor.holders.passed_as(call.arguments)
+fn Analysis.call_helper(edit self, cursor: Cursor, call: Op) {
+  holders = @code(cursor).passed(call, cursor.holders)
   value: Value = if holders.is_empty() { :nothing } else { cursor.value }
   context = Context { holders, function: call.callee, value }
   is_new_loan = value != :nothing and not @search_ids.has(context)
@@ -39,7 +39,7 @@ fn Analysis.call_helper(edit self, cursor: Cursor, call: Call) {
   }
 
   // A path to one of an export's own handles starts at that export, whoever else calls it.
-  is_root = value == :nothing and @subject.module.functions[call.callee].linkage == :exported
+  is_root = value == :nothing and @subject.outline.shapes[call.callee].linkage == :exported
   first_caller: NodeId? = if is_root { none } else { cursor.node }
   search = @search_for(context, first_caller)
 
@@ -52,31 +52,29 @@ fn Analysis.call_helper(edit self, cursor: Cursor, call: Call) {
 
 // Lets every call that's waiting on a search go on by an exit that it has just found.
 fn Analysis.announce(edit self, exit: ExitId) {
-  subject = @subject
   for index in 0..@searches[exit.search].callers.size {
     cursor = @cursor(@searches[exit.search].callers[index])
-    :call(call) = subject.module.instruction(cursor.at) else panic("a caller is at a call")
+    call = @code(cursor).op_at(cursor.at.pc) else panic("a caller is at a call")
     @resume(cursor, call, exit)
     @schedule(cursor.node.search)
   }
 }
 
 // Carries a fact across a call, by one of the callee's exits.
-fn Analysis.resume(edit self, caller: Cursor, call: Call, id: ExitId) {
+fn Analysis.resume(edit self, caller: Cursor, call: Op, id: ExitId) {
   exit = @exit(id)
   var cursor = Cursor { ..caller, through: id }
   if @searches[id.search].is_borrowing() {
     cursor = cursor.with_value(exit.value)
   } else if exit.value != :nothing {
     // The callee returns a value of its own, which the caller owns from now on.
-    to = call.result else panic("a call of a function that returns a handle has a result")
-    if caller.value == :nothing { @go_on(cursor.starting(exit.value, to)) }
+    if caller.value == :nothing { @go_on(cursor.starting(exit.value, call.to)) }
     return
   }
 
   if exit.ending == :failure { return @fail_call(cursor, call) }
-  if call.result is some(to) {
-    cursor = cursor.after_write(to, exit.ending == :returns_value)
+  if call.output == :handle {
+    cursor = cursor.after_write(call.to, exit.ending == :returns_value)
   }
 
   @go_on(cursor)

@@ -6,7 +6,7 @@ fn places(code: Str) -> List<Text> {
   warnings = collect(search.analyze(subject), 100).all
   warnings.map(warning => {
     [warning.at, warning.history.origin, warning.history.since]
-      .map(at => "{subject.module.functions[at.function].name}+{at.pc}")
+      .map(at => "{subject.outline.name(at.function)}+{at.pc}")
       .join(" ")
   })
 }

@@ -119,7 +119,7 @@ fn Report.place(self, at: Location) -> Text {
 fn Report.instruction_text(self, at: Location) -> Text {
   module = @subject.module
   if @sources.is_empty() {
-    return disassembly.instruction_text(module, module.instruction(at))
+    return disassembly.instruction_text(module.instruction(at), id => module.functions[id].name)
   }
 
   @sources[at.function].body[at.pc].text.replace("\t", " ")

@@ -1,5 +1,5 @@
 // The plain search, which follows every fact of every export in turn.
-import ../budget { Budget }
+import ./budget { Budget }
 import ../bytecode { Call, FunctionId, Instruction, Location, Pc, Register, Slot }
 import ../holders { Holders, only }
 import ./liveness { live_registers }
