@@ -1,0 +1,157 @@
+// The terms in which the screen sums up a function, for all of a table's states at once.
+//
+// A mode is a way of calling a function: the set of parameters that hold the value being followed.
+// In its first mode that's none of them, and it only has the handles that it owns.
+import ./holders { Holders }
+import ./pieces { Shape }
+import ./protocol { Protocol }
+import ./roles { Role }
+import ./search { Ending, Value }
+
+// The screen can't vouch for this module, or not quickly, so all of it has to be searched.
+pub data TooHard {}
+
+// A lane is one of the states, or null. A set of them has a bit for each.
+pub type Lane = u8 where it < 32
+pub type Lanes = u32
+
+pub const null_lane: Lane = 31
+pub const null_only: Lanes = 1 << 31
+pub const every_lane: Lanes = u32.max_value()
+
+pub inline fn just(lane: Lane) -> Lanes { u32(1) << lane }
+
+// A set about a first mode is either empty or full, so any lane can stand for `nothing`.
+pub fn lane_of(value: Value) -> Lane {
+  if value is :handle(state) { Lane(state) } else { null_lane }
+}
+
+pub fn value_in(lane: Lane) -> Value {
+  if lane == null_lane { :null } else { :handle(lane) }
+}
+
+pub inline fn for_each_lane<E>(lanes: Lanes, visit: fn(Lane) fails E) {
+  var rest = lanes
+  while rest != 0 {
+    visit(Lane(rest.trailing_zeros()))
+    rest &= rest - 1
+  }
+}
+
+// The modes of all functions are numbered together, and each function's are consecutive.
+pub type ModeId = u32
+
+// With more handle parameters than this, there's a mode for each, but not for each set of them.
+const max_for_every_set = 4
+
+pub fn mode_count(shape: Shape) -> u32 {
+  if shape.handles <= max_for_every_set { u32(1) << shape.handles } else { u32(shape.handles) + 1 }
+}
+
+// The parameters that hold the value, in the mode that's `index` after a function's first.
+pub fn holders_in(shape: Shape, index: u32) -> Holders {
+  Holders {
+    bits: if shape.handles <= max_for_every_set or index == 0 {
+      index
+    } else {
+      u64(1) << (index - 1)
+    },
+  }
+}
+
+pub inline fn mode_index(handles: u8, passed: Holders) -> u32 fails TooHard {
+  if handles <= max_for_every_set { return u32(passed.bits) }
+  if passed.bits.count_ones() > 1 { fail TooHard {} }
+  u32(passed.bits.bit_width())
+}
+
+// A value that's lent in any of `lanes` can leave by `ending` in the lane `to`, which isn't one of
+// them.
+pub data Change { lanes: Lanes, ending: Ending, to: Lane }
+
+pub data Summary {
+  // The lanes in which the search may find a problem, in this function or one that it calls.
+  troubled: Lanes = 0,
+  // For each ending, the lanes that can leave that way as they came. In a first mode, the ones for
+  // `returns_value` are those of the function's own values that it can return.
+  kept: [Lanes; 3] = [0; 3],
+  changes: List<Change> = [],  // They're sorted, so that equal summaries compare equal.
+}
+
+pub fn Summary.add_change(edit self, lanes: Lanes, ending: Ending, to: Lane) {
+  @kept[Int(ending)] |= lanes & just(to)
+  changed = lanes & ~just(to)
+  if changed == 0 { return }
+  at = @changes.partition_point(change => (change.to, Int(change.ending)) < (to, Int(ending)))
+  if edit @changes.get(at) is some(change) and change.to == to and change.ending == ending {
+    change.lanes |= changed
+  } else {
+    @changes.insert(at, Change { lanes: changed, ending, to })
+  }
+}
+
+// The summaries of consecutive modes. Most are alike, so each is kept once, and stays in the cache.
+pub type Summaries {
+  pub readonly first: ModeId,
+  ids: List<u32> = [],
+  distinct: Set<Summary> = Set(),
+}
+
+pub fn Summaries.new(first: ModeId) -> Summaries { Summaries { first } }
+
+pub fn Summaries.end(self) -> ModeId { ModeId(@first + @ids.size) }
+
+pub inline fn Summaries.of(self, mode: ModeId) -> read Summary {
+  @distinct.key_at(@ids[mode - @first])
+}
+
+pub fn Summaries.push(edit self, summary: Summary) { @ids.push(@id_for(summary)) }
+
+// Returns whether that changed it.
+pub fn Summaries.update(edit self, mode: ModeId, summary: Summary) -> Bool {
+  id = @id_for(summary)
+  replace(edit @ids[mode - @first], id) != id
+}
+
+pub fn Summaries.extend(edit self, later: Summaries) {
+  require later.first == @end()
+
+  var ids = List<u32>()
+  for summary in later.distinct { ids.push(@id_for(summary)) }
+  for id in later.ids { @ids.push(ids[id]) }
+}
+
+fn Summaries.id_for(edit self, summary: Summary) -> u32 {
+  if @distinct.position(summary) is some(id) { return u32(id) }
+  @distinct.add(summary)
+  u32(@distinct.size - 1)
+}
+
+// What a call of an import does, so that it can be treated like a call of a helper.
+pub fn import_summary(protocol: Protocol, role: Role, shape: Shape, is_lent: Bool) -> Summary {
+  :governed(id) = role else {
+    if is_lent {
+      return Summary { troubled: ~null_only, kept: [null_only, 0, null_only] }
+    }
+
+    troubled = if shape.output == :handle { every_lane } else { 0 }
+    return Summary { troubled, kept: [every_lane, 0, every_lane] }
+  }
+
+  rule = protocol.calls[id]
+  if not is_lent {
+    opened = if rule.effect is :opens(state) { just(Lane(state)) } else { 0 }
+    return Summary { kept: [every_lane, opened, if rule.can_fail { every_lane } else { 0 }] }
+  }
+
+  var summary = Summary { troubled: every_lane }
+  for state in 0..protocol.states.size {
+    move = rule.move_from(u16(state)) else continue
+    lanes = just(Lane(state))
+    summary.troubled &= ~lanes
+    summary.add_change(lanes, :returns, Lane(move.on_success))
+    if rule.can_fail { summary.add_change(lanes, :failure, Lane(move.on_failure)) }
+  }
+
+  summary
+}
