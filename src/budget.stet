@@ -30,3 +30,29 @@ pub fn Budget.spend(edit self, function: FunctionId, facts: Size) -> Bool {
   account -= facts
   true
 }
+
+// Two upper bounds on the spare facts that a search would draw. Which call pays for a context
+// depends on the search's order, so one bound charges every call that might, and the other takes
+// them all from the pool.
+pub data Estimate { charging_calls: Int = 0, charging_pool: Int = 0 }
+
+// For a function of `size` instructions, which makes some `loans` and is lent a value in some
+// `contexts`.
+pub fn estimate(size: u32, facts: Int, loans: Int, contexts: Int) -> Estimate {
+  excess = facts - Int(size) * facts_per_instruction
+  with_loans = excess + loans * context_cost
+  Estimate {
+    // The last few facts of an allowance are too few for a context, and may go unused.
+    charging_calls: if with_loans > 0 { with_loans + context_cost - 1 } else { 0 },
+    charging_pool: max(excess, 0) + contexts * context_cost,
+  }
+}
+
+pub fn Estimate.add(edit self, other: Estimate) {
+  @charging_calls += other.charging_calls
+  @charging_pool += other.charging_pool
+}
+
+pub fn Estimate.is_within(self, spare: Size) -> Bool {
+  min(@charging_calls, @charging_pool) <= spare
+}

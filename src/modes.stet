@@ -94,10 +94,12 @@ pub fn Summary.add_change(edit self, lanes: Lanes, ending: Ending, to: Lane) {
 pub type Summaries {
   pub readonly first: ModeId,
   ids: List<u32> = [],
-  distinct: Set<Summary> = Set(),
+  distinct: Set<Summary>,  // The first is empty.
 }
 
-pub fn Summaries.new(first: ModeId) -> Summaries { Summaries { first } }
+pub fn Summaries.new(first: ModeId) -> Summaries {
+  Summaries { first, distinct: Set.of([Summary {}]) }
+}
 
 pub fn Summaries.end(self) -> ModeId { ModeId(@first + @ids.size) }
 
@@ -106,6 +108,8 @@ pub inline fn Summaries.of(self, mode: ModeId) -> read Summary {
 }
 
 pub fn Summaries.push(edit self, summary: Summary) { @ids.push(@id_for(summary)) }
+
+pub fn Summaries.push_empty(edit self, count: Int) { @ids.grow_by(count, 0) }
 
 // Returns whether that changed it.
 pub fn Summaries.update(edit self, mode: ModeId, summary: Summary) -> Bool {

@@ -1,0 +1,296 @@
+// The screen finds out, on all cores, which exports the search could find a problem in.
+//
+// It sums up the helpers level by level, from those that call no others, and then walks each export
+// once. It may suspect an export that's innocent, but never clears one that has a warning.
+import cores
+import graph
+import parallel
+import ./budget { Estimate }
+import ./bytecode { FunctionId }
+import ./call_order { CallOrder }
+import ./modes { Lane, Lanes, ModeId, Summaries, Summary, TooHard, every_lane, just, null_only }
+import ./roles { Subject }
+import ./walker { Call, Known, Walker }
+
+// The first mode of its function's group is `group`. Its calls end at `calls_end`, and start where
+// the last mode's end.
+data Mode {
+  function: FunctionId,
+  group: ModeId,
+  calls_end: u32 = 0,
+  facts: u32 = 0,
+  loans: u32 = 0,
+}
+
+pub type Screening {
+  subject: read Subject,
+  may_end: Lanes,
+  first_modes: List<ModeId>,  // For each function.
+  first_helper_mode: ModeId = 0,
+  summaries: Summaries,
+  modes: List<Mode> = [],
+  calls: List<Call> = [],
+  // The suspect exports, in order. Two that may meet trouble in the same function share a list.
+  pub readonly suspects: List<List<FunctionId>> = [],
+}
+
+// An export that only the host calls needs no summary, and so has no modes.
+const no_mode: ModeId = u32.max_value()
+
+// How many functions a core takes at a time.
+pub const default_batch_size = 256
+
+// Fails unless it's sure that a search of the whole module would stay within its budget.
+pub fn screen(
+  subject: Subject,
+  spare_facts: Size,
+  batch_size: Int = default_batch_size,
+) -> Screening fails TooHard {
+  if subject.protocol.states.size > modes.null_lane { fail TooHard {} }
+  var may_end = null_only
+  for lane, state in subject.protocol.states {
+    if state.may_end { may_end |= just(Lane(lane)) }
+  }
+
+  first_modes = List.filled(subject.outline.shapes.size, no_mode)
+  var screening = Screening { subject, may_end, first_modes, summaries: Summaries(0) }
+  screening.add_imports()
+  screening.add_helpers(CallOrder(subject.outline), batch_size)
+
+  var tally = screening.walk_exports(4 * batch_size)
+  screening.lend_down(edit tally)
+  screening.tally_helpers(edit tally)
+  if not tally.estimate.is_within(spare_facts) { fail TooHard {} }
+
+  var by_root = Map<Size, List<FunctionId>>()
+  for export in tally.suspects.sorted() {
+    by_root.get_or_insert(tally.related.find(export), []).push(export)
+  }
+
+  screening.suspects = by_root.values()
+  screening
+}
+
+fn Screening.add_imports(edit self) {
+  subject = @subject
+  for function, role in subject.imports {
+    shape = subject.outline.shapes[function]
+    @first_modes[function] = @summaries.end()
+    for index in 0..modes.mode_count(shape) {
+      @summaries.push(modes.import_summary(subject.protocol, role, shape, index > 0))
+      @modes.push(Mode { function, group: @first_modes[function] })
+    }
+  }
+
+  @first_helper_mode = @summaries.end()
+}
+
+// What was found about the modes of some consecutive groups.
+data Batch { summaries: Summaries, modes: List<Mode> = [], calls: List<Call> = [] }
+
+fn Screening.add_helpers(edit self, order: CallOrder, batch_size: Int) {
+  levels = order.level_starts
+  var next_mode = @first_helper_mode
+  for group in 0..levels[levels.size - 1] {
+    for function in order.group(group) {
+      @first_modes[function] = next_mode
+      next_mode += modes.mode_count(@subject.outline.shapes[function])
+    }
+  }
+
+  @modes.reserve_exact(next_mode)
+  var level = 0
+  while level + 1 < levels.size {
+    // A batch is done in order, so several small levels can share one.
+    start = levels[level]
+    level += 1
+    while levels.get(level + 1) is some(later) and later - start <= batch_size { level += 1 }
+
+    end = levels[level]
+    batches = parallel.filled_by((end - start).ceil_div(batch_size), number => {
+      first = start + number * batch_size
+      @sum_up(order, first, min(first + batch_size, end))
+    })
+
+    for batch in batches {
+      @summaries.extend(batch.summaries)
+      for mode in batch.modes {
+        @modes.push(Mode { ..mode, calls_end: u32(@calls.size + mode.calls_end) })
+      }
+
+      @calls.extend(batch.calls)
+    }
+  }
+}
+
+fn Screening.sum_up(self, order: CallOrder, first_group: Int, end_group: Int) -> Batch {
+  var batch = Batch { summaries: Summaries(@first_modes[order.group(first_group)[0]]) }
+  var walker = Walker()
+  for group in first_group..end_group { @sum_up_group(order.group(group), edit walker, edit batch) }
+  batch.calls = take walker.calls
+  batch
+}
+
+// A recursive group starts out with no exits, and is walked until its summaries stop growing.
+fn Screening.sum_up_group(self, functions: [FunctionId], edit walker: Walker, edit batch: Batch) {
+  outline = @subject.outline
+  group = batch.summaries.end()
+  for function in functions {
+    walker.allow(outline.code(function))
+    batch.summaries.push_empty(modes.mode_count(outline.shapes[function]))
+  }
+
+  first_call = walker.calls.size
+  loop {
+    var has_changed = false
+    for function in functions {
+      shape = outline.shapes[function]
+      for index in 0..modes.mode_count(shape) {
+        known = @known(function, batch.summaries)
+        if index == 0 {
+          walker.walk_own(known)
+        } else {
+          walker.walk_lent(known, modes.holders_in(shape, index))
+        }
+
+        has_changed |= batch.summaries.update(@first_modes[function] + index, walker.summary)
+        batch.modes.push(Mode {
+          function,
+          group,
+          calls_end: u32(walker.calls.size),
+          facts: u32.of(walker.cost.facts) else fail TooHard {},
+          loans: u32.of(walker.cost.loans) else fail TooHard {},
+        })
+      }
+    }
+
+    if not has_changed or walker.calls[first_call..].all(call => call.callee < group) { return }
+    walker.calls.truncate(first_call)
+    batch.modes.truncate(group - batch.summaries.first)
+  }
+}
+
+inline fn Screening.known(self, function: FunctionId, recent: Summaries) -> Known {
+  Known {
+    shape: @subject.outline.shapes[function],
+    code: @subject.outline.code(function),
+    may_end: @may_end,
+    first_modes: @first_modes,
+    first_helper_mode: @first_helper_mode,
+    earlier: @summaries,
+    recent,
+  }
+}
+
+type Tally {
+  lent: List<Lanes>,  // For each mode, the lanes that it's called in.
+  estimate: Estimate = Estimate {},
+  suspects: List<FunctionId> = [],
+  related: graph.UnionFind,  // Joins each function to those that it calls and meets trouble in.
+}
+
+// What was found about some consecutive exports.
+data ExportBatch {
+  calls: List<Call> = [],
+  estimate: Estimate = Estimate {},
+  suspects: List<(FunctionId, List<Call>)> = [],
+}
+
+fn Screening.walk_exports(self, batch_size: Int) -> Tally {
+  count = @first_modes.size
+  cores.fold(
+    List.filled_by(count.ceil_div(batch_size), number => number * batch_size),
+    :any_order,
+    Tally { lent: List.filled(@modes.size, 0), related: graph.UnionFind() },
+    first => @walk_export_batch(first, min(first + batch_size, count)),
+    (edit tally, take batch) => {
+      for call in batch.calls { tally.lent[call.callee] |= call.cases.lanes }
+      tally.estimate.add(batch.estimate)
+      for (export, calls) in batch.suspects {
+        tally.suspects.push(export)
+        @note_trouble(export, calls, every_lane, edit tally)
+      }
+    },
+  )
+}
+
+fn Screening.walk_export_batch(self, first: Int, end: Int) -> ExportBatch {
+  var batch = ExportBatch {}, walker = Walker()
+  none_recent = Summaries(@summaries.end())
+  for export in FunctionId(first)..FunctionId(end) {
+    if @first_modes[export] != no_mode { continue }
+    known = @known(export, none_recent)
+    first_call = walker.calls.size
+    walker.allow(known.code)
+    walker.walk_own(known)
+    batch.estimate.add(budget.estimate(known.code.size, walker.cost.facts, walker.cost.loans, 0))
+    if walker.summary.troubled != 0 {
+      batch.suspects.push((export, copy walker.calls[first_call..]))
+    }
+  }
+
+  batch.calls = take walker.calls
+  batch
+}
+
+fn Screening.note_trouble(
+  self,
+  function: FunctionId,
+  calls: [Call],
+  lanes: Lanes,
+  edit tally: Tally,
+) {
+  for call in calls {
+    if call.cases.now(lanes) & @summaries.of(call.callee).troubled != 0 {
+      _ = tally.related.union(function, @modes[call.callee].function)
+    }
+  }
+}
+
+inline fn Screening.calls_of(self, mode: Int) -> [Call] {
+  @calls[(if mode == 0 { 0 } else { @modes[mode - 1].calls_end })..@modes[mode].calls_end]
+}
+
+inline fn Screening.is_first_mode(self, mode: Int) -> Bool {
+  mode == 0 or @modes[mode - 1].function != @modes[mode].function
+}
+
+// Passes the lanes that each mode is called in down to its callees. It takes every first mode as
+// called.
+fn Screening.lend_down(self, edit tally: Tally) {
+  var grown = List<ModeId>()
+  for sweep in reverse @first_helper_mode..ModeId(@modes.size) {
+    if @is_first_mode(sweep) { tally.lent[sweep] = every_lane }
+    var mode = sweep
+    loop {
+      for call in @calls_of(mode) {
+        before = tally.lent[call.callee]
+        tally.lent[call.callee] |= call.cases.now(tally.lent[mode])
+        if call.callee >= sweep and tally.lent[call.callee] != before { grown.push(call.callee) }
+      }
+
+      mode = grown.pop() else break
+    }
+  }
+}
+
+fn Screening.tally_helpers(self, edit tally: Tally) {
+  outline = @subject.outline
+  for id, first in @first_modes {
+    if first == no_mode or first < @first_helper_mode { continue }
+    function = FunctionId(id)
+    var facts = 0, loans = 0, contexts = 0
+    for mode in first..first + modes.mode_count(outline.shapes[id]) {
+      searches = if mode == first { 1 } else { tally.lent[mode].count_ones() }
+      facts += searches * @modes[mode].facts
+      loans += searches * @modes[mode].loans
+      contexts += searches
+      troubled = tally.lent[mode] & @summaries.of(mode).troubled
+      if troubled == 0 { continue }
+      @note_trouble(function, @calls_of(mode), troubled, edit tally)
+      if mode == first and outline.shapes[id].linkage == :exported { tally.suspects.push(function) }
+    }
+
+    tally.estimate.add(budget.estimate(outline.code(function).size, facts, loans, contexts - 1))
+  }
+}

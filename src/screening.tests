@@ -1,0 +1,49 @@
+import random
+import ./generator { random_listing, random_table }
+import ./samples { outline_of, subject_of }
+import ./search
+import ./protocol
+
+fn suspects_in(code: Str) -> List<List<FunctionId>> {
+  screen(subject_of(code), 1000, each(1, 256)).suspects
+}
+
+test "suspects are listed together just if they meet trouble in the same helper" {
+  twice = "h0 = open();outer(h0);outer(h0);return"
+  once = "h0 = open();outer(h0);return"
+  leaky = "h0 = open();log(n0);outer(h0);return"
+  helpers = "function outer(h0);drop(h0);return;function drop(h0);abandon(h0);return"
+  expect suspects_in(
+    "export a();{twice};export b();{once};export c();{leaky};export d();{twice};{helpers}"
+  ) == [[0, 3], [2]]
+}
+
+test "trouble is found at any depth of recursion" {
+  even = "function even(h0, n0);if n0 goto more;abandon(h0);return;more:;odd(h0, n0);return"
+  start = "export a();h0 = open();even(h0, n0);return;{even};function odd(h0, n0);even(h0, n0)"
+  expect suspects_in("{start};return") == []
+  expect suspects_in("{start};abandon(h0);return") == [[0]]
+}
+
+test "there's a suspect just if the search finds a problem" (seed: u64) {
+  var rng = random.new(seed)
+  for _ in 0..10 {
+    subject = Subject(protocol.parse(random_table(edit rng)), outline_of(random_listing(edit rng)))
+    expect screen(subject, 1_000_000).suspects.is_empty()
+      == search.analyze(subject).findings.is_empty()
+  }
+}
+
+test "the search stays within the least budget that the screen accepts" (seed: u64) {
+  var rng = random.new(seed)
+  for _ in 0..10 {
+    subject = Subject(protocol.parse(random_table(edit rng)), outline_of(random_listing(edit rng)))
+    least = List.filled_by(4096, spare => spare).partition_point(spare => {
+      _ = screen(subject, spare) catch _ { return true }
+      false
+    })
+
+    expect search.analyze(subject, least).findings
+      .all(finding => finding.problem != :unchecked(:over_budget))
+  }
+}
