@@ -53,14 +53,14 @@ test "the interpreter can take each warning's path, and meets its problem there"
   var rng = random.new(seed)
   for _ in 0..modules_per_seed {
     (subject, outlined) = random_subjects(edit rng)
-    analysis = search.analyze(outlined)
+    var analysis = search.analyze(outlined)
     found = warnings.collect(analysis, no_cut)
     for warning in found.all {
-      full = paths.route_to(analysis, found, warning, :full, no_cut)
+      full = paths.route_to(edit analysis, found, warning, :full, no_cut)
       expect not full.is_cut
       replay(subject, warning, full.steps)
 
-      short = paths.route_to(analysis, found, warning, :short, no_cut).steps
+      short = paths.route_to(edit analysis, found, warning, :short, no_cut).steps
       expect short.last() == full.steps.last() and is_subsequence(short, full.steps)
       if warning.problem is :leak(_) | :misuse(_, _) {
         expect short[0].before == :nothing and short[0].after is :handle(_)
@@ -71,7 +71,7 @@ test "the interpreter can take each warning's path, and meets its problem there"
       // A path that's cut is the end of the whole one.
       few = warnings.collect(analysis, 2)
       twin = few.all[found.all.find(warning) else panic("it's in the list")]
-      cut = paths.route_to(analysis, few, twin, :short, 2)
+      cut = paths.route_to(edit analysis, few, twin, :short, 2)
       expect cut.steps == short.last_items(2) and cut.is_cut == (short.size > 2)
     }
   }

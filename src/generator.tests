@@ -89,3 +89,59 @@ fn instruction(edit rng: Rng, shapes: [Shape], own: Shape, size: Int) -> Text {
     }
   }
 }
+
+// `validate` takes a handle round three states, and only `abandon` closes it.
+pub const cyclic_table = """
+  state  ends open validate! amount finish abandon
+  new    -    a    -         -      -      -
+  a      no   -    b/a       a      -      closed
+  b      no   -    c/a       b      -      closed
+  c      no   -    a/c       c      -      closed
+  closed yes  -    -         -      -      -
+  """
+
+// A module for that table, whose helpers call each other freely and are nearly always correct. So
+// the paths in its few bad exports depend on where the good ones first went into those cycles.
+pub fn random_tangle(edit rng: Rng) -> Text {
+  helpers = rng.between(2, 6)
+  var text = "{imports}\n"
+  for id in 0..rng.between(2, 5) {
+    text.add("export e{id}()\nh0 = open()\nh1 = {if rng.chance(0.5) { "h0" } else { "open()" }}\n")
+    text.add(harmless_code(edit rng, helpers, true))
+    text.add("abandon(h0)\n{if rng.chance(0.4) { "abandon(h1)\n" } else { "" }}return\n")
+  }
+
+  for id in 0..helpers {
+    text.add("function f{id}(h0, h1)\n")
+    if rng.chance(0.1) {
+      text.add(
+        "if n0 goto L0\nh2 = open()\nf{rng.below(helpers)}(h2, h0) catch on\non:\nabandon(h2)\n"
+      )
+    }
+
+    text.add("{harmless_code(edit rng, helpers, false)}return\n")
+  }
+
+  text
+}
+
+fn harmless_code(edit rng: Rng, helpers: Int, always_catches: Bool) -> Text {
+  size = rng.between(2, 8)
+  var text = ""
+  for pc in 0..size {
+    label = "L{rng.between(if rng.chance(0.2) { 0 } else { pc + 1 }, size)}"
+    handler = if always_catches or rng.chance(0.4) { " catch {label}" } else { "" }
+    line = match rng.below(100) {
+      0 => "finish(h1)"
+      1..=10 => "validate(h{rng.below(2)}){handler}"
+      11..=20 => "log(n0){handler}"
+      21..=30 => "n0 = 1"
+      31..=65 => "if n0 goto {label}"
+      else => "f{rng.below(helpers)}(h{rng.below(2)}, h{rng.below(2)}){handler}"
+    }
+
+    text.add("L{pc}:\n{line}\n")
+  }
+
+  "{text}L{size}:\n"
+}

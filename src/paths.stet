@@ -20,7 +20,7 @@ pub type Detail = short | full
 // Returns at most the last `max_steps` steps. A whole path can be exponentially long, if each
 // helper calls the next twice.
 pub fn route_to(
-  analysis: Analysis,
+  edit analysis: Analysis,
   found: Warnings,
   warning: Warning,
   detail: Detail,
@@ -33,8 +33,11 @@ pub fn route_to(
   }
 
   after = final_value(analysis, warning, trail)
-  var walk = Walk { analysis, detail, callers, after }, next: Link? = trail.link
-  while walk.steps.size < max_steps and next is some(link) { next = walk.step_back(link) }
+  var walk = Walk { detail, callers, after }, next: Link? = trail.link
+  while walk.steps.size < max_steps and next is some(link) {
+    next = walk.step_back(edit analysis, link)
+  }
+
   walk.steps.reverse()
   Route { steps: take walk.steps, is_cut: next is not none }
 }
@@ -45,7 +48,6 @@ fn final_value(analysis: Analysis, warning: Warning, last: Trail) -> Value {
 }
 
 type Walk {
-  analysis: read Analysis,
   detail: Detail,
   callers: List<NodeId>,  // The calls that the walk is inside, innermost last.
   after: Value,
@@ -55,8 +57,7 @@ type Walk {
 }
 
 // Records a step, and returns the one before it.
-fn Walk.step_back(edit self, link: Link) -> Link? {
-  analysis = @analysis
+fn Walk.step_back(edit self, edit analysis: Analysis, link: Link) -> Link? {
   fact = analysis.fact(link.node)
   at = analysis.location(link.node)
   step = if @is_before_start {
@@ -66,10 +67,11 @@ fn Walk.step_back(edit self, link: Link) -> Link? {
   }
 
   @steps.push(step)
-  if link.through is some(exit) and @goes_into(exit, step) {
+  if link.through is some(exit) and @goes_into(analysis, exit, step) {
     @callers.push(link.node)
     @after = analysis.exit(exit).value
-    return analysis.exit_link(exit)
+    searched = analysis.with_path(exit)
+    return analysis.exit_link(searched)
   }
 
   arrival = analysis.arrival(link.node)
@@ -95,8 +97,8 @@ fn Walk.step_back(edit self, link: Link) -> Link? {
 
 // A short path goes into a call that changes the handle's state or returns it, and into one that
 // was its last chance to be closed.
-fn Walk.goes_into(self, exit: ExitId, step: Step) -> Bool {
+fn Walk.goes_into(self, analysis: Analysis, exit: ExitId, step: Step) -> Bool {
   if @detail == :full or step.before != step.after { return true }
-  if @analysis.exit(exit).ending == :returns_value { return true }
-  @steps.size == 1 and @analysis.searches[exit.search].is_borrowing()
+  if analysis.exit(exit).ending == :returns_value { return true }
+  @steps.size == 1 and analysis.searches[exit.search].is_borrowing()
 }

@@ -3,10 +3,10 @@ import ./samples { subject_of }
 // Writes out the path to the module's only warning.
 fn route(code: Str, detail: Detail = :short, max_steps: Size = 100) -> Text {
   subject = subject_of(code)
-  analysis = search.analyze(subject)
+  var analysis = search.analyze(subject)
   found = warnings.collect(analysis, max_steps)
   [warning] = found.all else return "{found.all.size} warnings"
-  result = route_to(analysis, found, warning, detail, max_steps)
+  result = route_to(edit analysis, found, warning, detail, max_steps)
   steps = result.steps.map(step => {
     "{subject.outline.name(step.at.function)}{step.at.pc} {step.way.name}"
   })

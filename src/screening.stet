@@ -9,8 +9,12 @@ import ./budget { Estimate }
 import ./bytecode { FunctionId }
 import ./call_order { CallOrder }
 import ./modes { Lane, Lanes, ModeId, Summaries, Summary, TooHard, every_lane, just, null_only }
+import ./modes { lane_of, value_in }
 import ./roles { Subject }
+import ./search { Context, Ending, Exit }
 import ./walker { Call, Known, Walker }
+
+part lookups
 
 // The first mode of its function's group is `group`. Its calls end at `calls_end`, and start where
 // the last mode's end.

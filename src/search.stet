@@ -7,16 +7,19 @@
 // A function is searched once for the handles that it owns, which are those that it opens or that a
 // callee returns to it. It's searched once more for each context in which it's lent a handle. The
 // ways out that a search finds are its summary, which every call in that context reuses.
+import graph
 import ./budget { Budget }
 import ./bytecode { FunctionId, Location, Pc, Register, Slot }
 import ./holders { Holders, only }
 import ./liveness { Site }
+import ./modes { TooHard }
 import ./ops { Op, no_target }
 import ./pieces { Code }
 import ./protocol { CallId, StateId }
 import ./roles { Subject }
+import ./screening { Approaches, Screening }
 
-part flow, summaries
+part flow, summaries, guidance
 
 // What a fact is about. With `nothing` it only says that the instruction can be reached, and those
 // are the facts from which new handles start. Each null is followed as a handle is.
@@ -87,7 +90,9 @@ pub type Analysis {
   live: List<Holders> = [],
   first_lives: Map<FunctionId, Size> = Map(),
   sites: List<Site> = [],  // Scratch space.
-  budget: Budget,
+  budget: Budget?,         // A guided search needs none, as the screen has counted its facts.
+  guide: Guide? = none,
+  rehearsal: Rehearsal? = none,
   // The origins of the handles that each search has given up on.
   given_up: Set<(SearchId, Location)> = Set(),
   search_ids: Map<Context, SearchId> = Map(),
@@ -99,7 +104,10 @@ pub type Analysis {
 pub fn analyze(subject: Subject, spare_facts: Size = budget.default_spare_facts) -> Analysis {
   var analysis = Analysis { subject, budget: Budget(subject.outline, spare_facts) }
   for id, shape in subject.outline.shapes {
-    if shape.linkage == :exported { analysis.search_export(FunctionId(id)) }
+    if shape.linkage == :exported {
+      analysis.start_export(FunctionId(id))
+      analysis.run_down_to(0) catch _ { panic("only a guided search gives up") }
+    }
   }
 
   analysis
@@ -115,13 +123,16 @@ pub fn Analysis.location(self, node: NodeId) -> Location {
   Location { function: @searches[node.search].context.function, pc: @fact(node).pc }
 }
 
-fn Analysis.search_export(edit self, function: FunctionId) {
+fn Analysis.start_export(edit self, function: FunctionId) {
   search = @search_for(Context { function }, none)
   if @subject.outline.shapes[function].handles > 0 {
     @report(@cursor(NodeId { search, index: 0 }), :stop, :unchecked(:given_by_host))
   }
+}
 
-  while @scheduled.last() is some(current) { @advance(current) }
+// Works until only the first `waiting` searches are still scheduled.
+fn Analysis.run_down_to(edit self, waiting: Size) {
+  while @scheduled.size > waiting { @advance(@scheduled[@scheduled.size - 1]) }
 }
 
 // Does one piece of the work of the last search that was scheduled, or else retires it.
@@ -148,6 +159,12 @@ fn Analysis.search_for(edit self, context: Context, caller: NodeId?) -> SearchId
   id = @search_ids.get_or_insert(context, SearchId(@searches.size))
   if id < @searches.size { return id }
 
+  @searches.push(@new_search(context, caller))
+  @schedule(id)
+  id
+}
+
+fn Analysis.new_search(edit self, context: Context, caller: NodeId?) -> Search {
   subject = @subject
   code = subject.outline.code(context.function)
   first_live = @find_live(context.function, code)
@@ -175,9 +192,7 @@ fn Analysis.search_for(edit self, context: Context, caller: NodeId?) -> SearchId
     }
   }
 
-  @searches.push(search)
-  @schedule(id)
-  id
+  search
 }
 
 // Returns where a function's live registers start in `@live`, and works them out if need be.
@@ -229,10 +244,14 @@ fn Analysis.go(edit self, cursor: Cursor, way: Way, pc: Pc) {
   is_new = facts.position_or_insert(fact, arrival) == known
 
   // Reaching an instruction is free, so other code is still checked once the budget has run out.
-  if is_new and fact.value != :nothing and not @budget.spend(cursor.at.function, 1) {
-    facts.swap_remove(fact)
+  if is_new and fact.value != :nothing and not @spend(cursor.at.function, 1) {
+    @searches[cursor.node.search].facts.swap_remove(fact)
     @give_up(cursor)
   }
+}
+
+inline fn Analysis.spend(edit self, function: FunctionId, facts: Size) -> Bool {
+  if edit @budget is some(account) { account.spend(function, facts) } else { true }
 }
 
 fn Analysis.give_up(edit self, cursor: Cursor) {

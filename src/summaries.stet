@@ -33,10 +33,11 @@ fn Analysis.call_helper(edit self, cursor: Cursor, call: Op) {
   holders = @code(cursor).passed(call, cursor.holders)
   value: Value = if holders.is_empty() { :nothing } else { cursor.value }
   context = Context { holders, function: call.callee, value }
+  if @rehearsal is not none { return @rehearse_call(cursor, call, context) }
+  if not @is_wanted(context) { return @resume_all(cursor, call, @summary_for(context)) }
+
   is_new_loan = value != :nothing and not @search_ids.has(context)
-  if is_new_loan and not @budget.spend(cursor.at.function, budget.context_cost) {
-    return @give_up(cursor)
-  }
+  if is_new_loan and not @spend(cursor.at.function, budget.context_cost) { return @give_up(cursor) }
 
   // A path to one of an export's own handles starts at that export, whoever else calls it.
   is_root = value == :nothing and @subject.outline.shapes[call.callee].linkage == :exported
@@ -45,6 +46,10 @@ fn Analysis.call_helper(edit self, cursor: Cursor, call: Op) {
 
   // The caller is told of the later exits as they're announced.
   @searches[search].callers.push(cursor.node)
+  @resume_all(cursor, call, search)
+}
+
+fn Analysis.resume_all(edit self, cursor: Cursor, call: Op, search: SearchId) {
   for index in 0..@searches[search].exits_announced {
     @resume(cursor, call, ExitId { search, index: u32(index) })
   }
@@ -62,9 +67,12 @@ fn Analysis.announce(edit self, exit: ExitId) {
 
 // Carries a fact across a call, by one of the callee's exits.
 fn Analysis.resume(edit self, caller: Cursor, call: Op, id: ExitId) {
-  exit = @exit(id)
-  var cursor = Cursor { ..caller, through: id }
-  if @searches[id.search].is_borrowing() {
+  @cross(Cursor { ..caller, through: id }, call, @searches[id.search].context, @exit(id))
+}
+
+fn Analysis.cross(edit self, caller: Cursor, call: Op, callee: Context, exit: Exit) {
+  var cursor = caller
+  if callee.value != :nothing {
     cursor = cursor.with_value(exit.value)
   } else if exit.value != :nothing {
     // The callee returns a value of its own, which the caller owns from now on.

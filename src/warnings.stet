@@ -9,6 +9,11 @@ import ./search { Analysis, History, Link, Problem, SearchId, Value }
 // `trail` is a position in `Warnings.trails`, from which the warning's path can be rebuilt.
 pub data Warning { problem: Problem, at: Location, history: History, trail: Size }
 
+// Warnings are reported in this order.
+pub fn Warning.rank(self) -> (u32, u32, u32, u32) {
+  (@at.function, @at.pc, @history.origin.function, @history.origin.pc)
+}
+
 // The step at which a problem was found, or a call on the way down to it. `inner` is the next one
 // down, and `depth` is how many there are below.
 pub data Trail { link: Link, inner: Size? = none, depth: Size = 0 }
@@ -46,11 +51,7 @@ pub fn collect(analysis: Analysis, max_steps: Size) -> Warnings {
 
   pass_up(analysis, max_steps, edit candidates, edit trails)
   var all = choose(analysis, candidates, trails)
-  all.sort_by(warning => {
-    origin = warning.history.origin
-    (warning.at.function, warning.at.pc, origin.function, origin.pc)
-  })
-
+  all.sort_by(warning => warning.rank())
   Warnings { all, trails }
 }
 

@@ -1,0 +1,89 @@
+// Compares the tuned checker's reports with the plain one's.
+import random { Rng }
+import ./binary
+import ./generator { cyclic_table, random_listing, random_table, random_tangle }
+import ./listing
+import ./plain/untuned { plain_report }
+import ./protocol
+import ./samples { listing_of, outline_of, request_table }
+
+fn expected(rules: Str, module: [u8], settings: Settings) -> Text {
+  plain_report(rules, module, settings.detail == :full, settings.max_steps, settings.spare_facts)
+}
+
+fn tuned(rules: Str, module: [u8], settings: Settings) -> Text {
+  subject = Subject(protocol.parse(rules), outline_of(module))
+  var text = ""
+  _ = check(subject, :memory(copy module), settings, bytes => text.add(bytes.utf8_lossy()))
+  text
+}
+
+// This never falls back on a whole search, and puts as few suspects together as it can.
+fn guided(rules: Str, module: [u8], settings: Settings) -> Text {
+  subject = Subject(protocol.parse(rules), outline_of(module))
+  entries = check_suspects(subject, :memory(copy module), settings, share_size: 1)
+  entries.map(entry => entry.text).join("") + report.conclusion(entries.map(entry => entry.warning))
+}
+
+fn random_settings(edit rng: Rng, spare_facts: Size) -> Settings {
+  detail: paths.Detail = if rng.chance(0.5) { :full } else { :short }
+  Settings { detail, max_steps: if rng.chance(0.8) { 100 } else { 3 }, spare_facts }
+}
+
+fn either_form(edit rng: Rng, text: Str) -> List<u8> {
+  if rng.chance(0.5) { copy text.bytes } else { binary.encode(listing.parse(text).module) }
+}
+
+test "a guided search gives the plain report" (seed: u64) {
+  var rng = random.new(seed)
+  for _ in 0..5 {
+    rules = random_table(edit rng)
+    module = either_form(edit rng, random_listing(edit rng))
+    settings = random_settings(edit rng, 1_000_000)
+    expect guided(rules, module, settings) == expected(rules, module, settings)
+  }
+}
+
+test "so it does where good exports lead into cycles first" (seed: u64) {
+  var rng = random.new(seed)
+  for _ in 0..3 {
+    module = either_form(edit rng, random_tangle(edit rng))
+    settings = random_settings(edit rng, 1_000_000)
+    expect guided(cyclic_table, module, settings) == expected(cyclic_table, module, settings)
+  }
+}
+
+test "a small budget runs out just where the plain checker's does" (seed: u64) {
+  var rng = random.new(seed)
+  module = random_tangle(edit rng)
+  settings = random_settings(edit rng, rng.below(1 << rng.below(11)))
+  expect tuned(cyclic_table, module, settings) == expected(cyclic_table, module, settings)
+}
+
+const usual = Settings { detail: :short, max_steps: 100, spare_facts: 1_000_000 }
+
+test "a table can have more states than the screen has lanes" {
+  spare_states = List.filled_by(each(26, 27), state => "s{state} no - - - - -\n").join("")
+  rules = request_table.replace("\nopened ", "\n{spare_states}opened ")
+  module = listing_of("export a();h0 = open();abandon(h0);abandon(h0);return")
+  expect tuned(rules, module, usual) == expected(rules, module, usual)
+}
+
+test "a helper with many parameters can be lent a handle in one of them, or in two" {
+  helper = "function f(h0, h1, h2, h3, h4);abandon(h4);unless h2 goto on;abandon(h2);on:;return"
+  module = listing_of(
+    "export a();h0 = open();f(h1, h1, {each("h0", "h1")}, h1, h0);finish(h0);return;{helper}"
+  )
+  expect tuned(request_table, module, usual) == expected(request_table, module, usual)
+}
+
+test "ties can go deeper than searches may nest" {
+  var code = "export a();h0 = open();f0(h0);return;function f300(h0);log(n0);return"
+  for level in 0..300 {
+    code.add(";function f{level}(h0);f{level + 1}(h0) catch no;return;no:;fail")
+  }
+
+  module = listing_of(code)
+  expect guided(request_table, module, usual) fails TooHard {}
+  expect tuned(request_table, module, usual) == expected(request_table, module, usual)
+}
