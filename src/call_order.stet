@@ -28,9 +28,9 @@ pub fn CallOrder.new(outline: Outline) -> CallOrder {
   for node, id in callable { nodes[id] = u32(node) }
   calls = Graph.parallel_filled_by(callable.size, (edit callees, node) => {
     code = outline.code(callable[node])
-    for index in 0..code.op_count {
-      op = code.op(index)
-      if (op.action == :call) & (nodes[op.callee] != left_out) { callees.push(nodes[op.callee]) }
+    for word in code.words() {
+      callee = nodes[code.with_op(word, op => op.callee)]
+      if word.does(:call) & (callee != left_out) { callees.push(callee) }
     }
   })
 

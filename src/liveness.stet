@@ -3,8 +3,9 @@
 //
 // The search forgets a copy as soon as it's dead. Otherwise ten branches that each left a stale
 // copy behind would give one handle a thousand different sets of holders.
+import ./bytecode { Pc }
 import ./holders { Holders }
-import ./ops { Op, no_target }
+import ./ops { Word, no_target }
 import ./pieces { Code }
 
 // An op, with what's been worked out about it.
@@ -15,7 +16,7 @@ pub data Site {
   target: u32 = 0,  // The index of the op that it can jump to, or else of the site at the end.
   // It stands for this many instructions: its own, and those just before with no op.
   length: u32 = 0,
-  op: Op = Op { action: :raise },
+  word: Word = Word { bits: 0 },
 }
 
 // Fills in a site for each op, and an empty one at the end. The list may be longer, from an earlier
@@ -25,21 +26,20 @@ pub simd fn survey(code: Code, edit sites: List<Site>) {
   if sites.size <= count { sites.grow_to(Int(count) + 1, Site {}) }
   sites[count] = Site {}
 
-  var pc: u32 = 0, has_loop = false
-  for index in 0..count {
-    op = code.op(index)
-    jumps = op.target != no_target
-    landing = code.op_index(if jumps { op.target } else { 0 })
+  edit used = sites[..Int(count) + 1]
+  var positions = code.op_positions(), start: Pc = 0, has_loop = false
+  for index, word in code.words() {
+    (reads, target_pc) = code.with_op(word, op => (code.reads(op), op.target))
+    jumps = target_pc != no_target
+    landing = code.op_index(if jumps { target_pc } else { 0 })
     target = if jumps { landing } else { count }
-    written = u64(Int(op.output == :handle)) << op.to
-    spares = Holders { bits: ~written * u64(Int(op.action.falls_through())) }
-    next_pc = code.next_op_from(pc) + 1
-    sites[index] = Site { reads: code.reads(op), spares, target, length: next_pc - pc, op }
+    written = u64(Int(word.output() == :handle)) << word.to()
+    spares = Holders { bits: if word.falls_through() { ~written } else { 0 } }
+    end = positions.next() + 1
+    used[index] = Site { reads, spares, target, length: end - replace(edit start, end), word }
     has_loop |= target <= index
-    pc = next_pc
   }
 
-  edit used = sites[..count + 1]
   _ = sweep(edit used)
   if has_loop and sweep(edit used) and sweep(edit used) and sweep(edit used) { settle(edit used) }
 }

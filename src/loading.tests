@@ -153,3 +153,7 @@ test "a target that's too far for a word is kept" {
   expect_agreement(text, 50_000)
   expect_agreement(assembled(text), 50_000)
 }
+
+test "the largest target isn't taken for none" {
+  expect_agreement([0, 'c', 'o', 'r', 1, 1, 1, 'f', 2, 0, 0, 0, 1, 6, 255, 255, 255, 255, 15], 1000)
+}

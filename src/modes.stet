@@ -93,7 +93,7 @@ pub fn Summary.add_change(edit self, lanes: Lanes, ending: Ending, to: Lane) {
 // The summaries of consecutive modes. Most are alike, so each is kept once, and stays in the cache.
 pub type Summaries {
   pub readonly first: ModeId,
-  ids: List<u32> = [],
+  ids: List<u16> = [],
   distinct: Set<Summary>,  // The first is empty.
 }
 
@@ -106,6 +106,8 @@ pub fn Summaries.end(self) -> ModeId { ModeId(@first + @ids.size) }
 pub inline fn Summaries.of(self, mode: ModeId) -> read Summary {
   @distinct.key_at(@ids[mode - @first])
 }
+
+pub inline fn Summaries.prefetch(self, mode: ModeId) { @ids.prefetch(Int(mode) - @first) }
 
 pub fn Summaries.push(edit self, summary: Summary) { @ids.push(@id_for(summary)) }
 
@@ -120,15 +122,15 @@ pub fn Summaries.update(edit self, mode: ModeId, summary: Summary) -> Bool {
 pub fn Summaries.extend(edit self, later: Summaries) {
   require later.first == @end()
 
-  var ids = List<u32>()
+  var ids = List<u16>()
   for summary in later.distinct { ids.push(@id_for(summary)) }
   for id in later.ids { @ids.push(ids[id]) }
 }
 
-fn Summaries.id_for(edit self, summary: Summary) -> u32 {
-  if @distinct.position(summary) is some(id) { return u32(id) }
+fn Summaries.id_for(edit self, summary: Summary) -> u16 fails TooHard {
+  if @distinct.position(summary) is some(id) { return u16(id) }
   @distinct.add(summary)
-  u32(@distinct.size - 1)
+  u16.of(@distinct.size - 1) else fail TooHard {}
 }
 
 // What a call of an import does, so that it can be treated like a call of a helper.

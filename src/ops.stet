@@ -11,11 +11,9 @@ pub type Action =
   | if_set
   | if_null
   | call
-  | jump
+  | jump  // Control doesn't go on to the next op after this or a later action.
   | leave
   | raise
-
-pub fn Action.falls_through(self) -> Bool { self is not :jump | :leave | :raise }
 
 // What an op writes to a register, or what a `leave` returns.
 pub type Output = nothing | handle | number
@@ -45,58 +43,88 @@ pub data Op {
   callee: FunctionId = 0,
 }
 
-// Nearly every op fits in a word. From the lowest bit, the fields and their widths are action 4,
-// output 2, to 6, handles 2, first 6, second 6, numbers 3, target + 1 in 14, and callee 21.
+// An op as it's stored. From the lowest bit, the fields and their widths are action 4, to 6, first
+// 6, second 6, output 2, handles 2, numbers 3, target + 1 in 14, and callee 21.
+//
+// The few ops that don't fit are wide, and are kept in a list. Such an op's word has the first five
+// fields, then 3 for `handles`, and then the op's position in the list.
+pub data Word { bits: u64 }
+
 pub inline fn Op.fits(self) -> Bool {
   (@handles <= 2) & (@more == 0) & (@numbers < 8) & (@target +% 1 < 1 << 14) & (@callee < 1 << 21)
 }
 
-pub inline fn Op.packed(self) -> u64 {
+inline fn Op.first_fields(self) -> u64 {
   u64(Int(@action))
-    | (u64(Int(@output)) << 4)
-    | (u64(@to) << 6)
-    | (u64(@handles) << 12)
-    | (u64(@first) << 14)
-    | (u64(@second) << 20)
-    | (u64(@numbers) << 26)
-    | (u64(@target +% 1) << 29)
-    | (u64(@callee) << 43)
+    | (u64(@to) << 4)
+    | (u64(@first) << 10)
+    | (u64(@second) << 16)
+    | (u64(Int(@output)) << 22)
 }
 
-pub inline fn unpack(word: u64) -> Op {
+pub inline fn Op.word(self) -> Word {
+  counts = (u64(@handles) << 24) | (u64(@numbers) << 26)
+  Word { bits: @first_fields() | counts | (u64(@target +% 1) << 29) | (u64(@callee) << 43) }
+}
+
+pub fn Op.wide_word(self, position: u32) -> Word {
+  Word { bits: @first_fields() | (3 << 24) | (u64(position) << 32) }
+}
+
+// These are padded, so that looking up a field needs no guard.
+const actions: List<Action> = List.filled_by(16, code => Action.all.get(code) else :raise)
+const outputs: [Output; 4] = [:nothing, :handle, :number, :nothing]
+
+pub inline fn Word.action(self) -> Action { actions[Int(@bits & 15)] }
+
+pub inline fn Word.does(self, action: Action) -> Bool { @bits & 15 == Int(action) }
+
+pub inline fn Word.falls_through(self) -> Bool { @bits & 15 < Int(Action.jump) }
+
+pub inline fn Word.to(self) -> Slot { Slot((@bits >> 4) & 63) }
+
+pub inline fn Word.first(self) -> Slot { Slot((@bits >> 10) & 63) }
+
+pub inline fn Word.second(self) -> Slot { Slot((@bits >> 16) & 63) }
+
+pub inline fn Word.output(self) -> Output { outputs[Int((@bits >> 22) & 3)] }
+
+pub inline fn Word.is_wide(self) -> Bool { @handles() == 3 }
+
+pub inline fn Word.wide_position(self) -> u32 { u32(@bits >> 32) }
+
+// The rest are for a word that isn't wide.
+pub inline fn Word.handles(self) -> ParameterCount { ParameterCount((@bits >> 24) & 3) }
+
+pub inline fn Word.numbers(self) -> ParameterCount { ParameterCount((@bits >> 26) & 7) }
+
+pub inline fn Word.target(self) -> Pc { u32((@bits >> 29) & 0x3fff) -% 1 }
+
+pub inline fn Word.callee(self) -> FunctionId { u32(@bits >> 43) }
+
+pub inline fn Word.op(self) -> Op {
   Op {
-    action: Action.all[Int(word & 15)],
-    output: Output.all[Int((word >> 4) & 3)],
-    to: Slot((word >> 6) & 63),
-    handles: ParameterCount((word >> 12) & 3),
-    first: Slot((word >> 14) & 63),
-    second: Slot((word >> 20) & 63),
-    numbers: ParameterCount((word >> 26) & 7),
-    target: u32((word >> 29) & 0x3fff) -% 1,
-    callee: callee_in(word),
+    action: @action(),
+    output: @output(),
+    to: @to(),
+    handles: @handles(),
+    first: @first(),
+    second: @second(),
+    numbers: @numbers(),
+    target: @target(),
+    callee: @callee(),
   }
 }
 
-pub inline fn is_call(word: u64) -> Bool { word & 15 == Int(Action.call) }
-
-pub inline fn callee_in(word: u64) -> FunctionId { u32(word >> 43) }
-
-// These two change one field of a word, or return none if the op then needs more than a word.
-pub inline fn with_callee(word: u64, callee: FunctionId) -> u64? {
-  if wide_position(word) is not none or callee >= 1 << 21 { return none }
-  (word & ((1 << 43) - 1)) | (u64(callee) << 43)
+// These two change one field, or return none if the op is then wide.
+pub inline fn Word.with_callee(self, callee: FunctionId) -> Word? {
+  if @is_wide() or callee >= 1 << 21 { return none }
+  Word { bits: (@bits & ((1 << 43) - 1)) | (u64(callee) << 43) }
 }
 
-pub inline fn with_target(word: u64, target: Pc) -> u64? {
-  if wide_position(word) is not none or target >= 0x3fff { return none }
-  (word & ~(u64(0x3fff) << 29)) | (u64(target + 1) << 29)
-}
-
-// An op that doesn't fit is kept in a list, and its word has no action, but its position there.
-pub fn wide_word(position: u32) -> u64 { (u64(position) << 4) | 15 }
-
-pub inline fn wide_position(word: u64) -> Int? {
-  if word & 15 == 15 { Int(word >> 4) } else { none }
+pub inline fn Word.with_target(self, target: Pc) -> Word? {
+  if @is_wide() or target >= 0x3fff { return none }
+  Word { bits: (@bits & ~(u64(0x3fff) << 29)) | (u64(target + 1) << 29) }
 }
 
 test "an op that fits in a word reads back the same" (op: Op) {
@@ -109,5 +137,6 @@ test "an op that fits in a word reads back the same" (op: Op) {
     callee: op.callee % (1 << 21),
   }
 
-  expect small.fits() and unpack(small.packed()) == small and wide_position(small.packed()) is none
+  expect small.fits() and small.word().op() == small and not small.word().is_wide()
+  expect small.word().falls_through() == (op.action is not :jump | :leave | :raise)
 }

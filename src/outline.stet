@@ -111,27 +111,25 @@ simd fn check_piece(piece: Piece, shapes: [Shape]) -> List<FunctionId> {
     is_complete = if header.shape.linkage == :imported { code.size == 0 } else { has_end(code) }
     if not is_complete { fail Refused {} }
 
-    for index in 0..code.op_count {
-      op = code.op(index)
-      needs_target = op.action is :fork | :if_set | :if_null | :jump
-      if (needs_target | (op.target != no_target)) & (op.target >= code.size) { fail Refused {} }
-      if (op.action == :leave) & (op.output != header.shape.output) { fail Refused {} }
-      if op.action == :call {
-        callee = shapes.get(op.callee) else fail Refused {}
-        if op.handles != callee.handles
-            or op.numbers != callee.numbers
-            or op.output != callee.output {
-          fail Refused {}
-        }
-
-        if callee.linkage == :exported { called_exports.push(op.callee) }
-      }
+    for word in code.words() {
+      if not code.with_op(word, op => is_valid(op, code, header.shape, shapes)) { fail Refused {} }
+      callee = code.with_op(word, op => op.callee)
+      if word.does(:call) & (shapes[callee].linkage == :exported) { called_exports.push(callee) }
     }
   }
 
   called_exports
 }
 
+// Ops come in no pattern, so every test is made on every one, with no branches.
+inline fn is_valid(op: Op, code: Code, own: Shape, shapes: [Shape]) -> Bool {
+  callee = shapes.get(op.callee) else return false
+  suits_callee =
+    (op.handles == callee.handles) & (op.numbers == callee.numbers) & (op.output == callee.output)
+  suits_result = (op.action != :leave) | (op.output == own.output)
+  (op.target +% 1 <= code.size) & suits_result & ((op.action != :call) | suits_callee)
+}
+
 inline fn has_end(code: Code) -> Bool {
-  code.size > 0 and code.op_at(code.size - 1) is some(last) and not last.action.falls_through()
+  code.words().last() is some(last) and code.has_op(code.size - 1) and not last.falls_through()
 }

@@ -5,7 +5,7 @@ import ./bytecode { Call, FunctionId, Instruction, Linkage, ParameterCount, Pc, 
 import ./bytecode { Signature, Slot }
 import ./holders { Holders }
 import ./names { NameId, Names }
-import ./ops { Action, Op, Output, no_target, output_of }
+import ./ops { Action, Op, Output, Word, no_target, output_of }
 
 // The module is damaged or malformed. The fast readers don't work out why, as the plain ones do.
 pub data Refused {}
@@ -31,7 +31,7 @@ pub data Header { offset: Size, line: u32, instruction: u32, name: NameId, shape
 
 pub type Piece {
   pub readonly headers: List<Header> = [],
-  pub readonly words: List<u64> = [],  // One for each op.
+  pub readonly words: List<Word> = [],  // One for each op.
   wide_ops: List<Op> = [],
   more_handles: List<Slot> = [],
   // A bit for each instruction, set if it has an op, and the number of ops before each 64 of them.
@@ -56,17 +56,18 @@ pub fn Piece.begin_function(edit self, header: Header) { @headers.push(header) }
 pub inline fn Piece.add(edit self, position: u32, op: Op) {
   if position / 64 >= @has_op.size { @has_op.grow_to(Int(position) / 32 + 1, 0) }
   @has_op[position / 64] |= u64(1) << (position % 64)
-  @words.push(if op.fits() { op.packed() } else { @widened(op) })
+  @words.push(if op.fits() { op.word() } else { @widened(op) })
 }
 
-fn Piece.widened(edit self, op: Op) -> u64 {
+fn Piece.widened(edit self, op: Op) -> Word {
   hint.no_inline()
   @wide_ops.push(op)
-  ops.wide_word(u32(@wide_ops.size - 1))
+  op.wide_word(u32(@wide_ops.size - 1))
 }
 
 // Adds an instruction's op, if it has one.
 pub fn Piece.add_instruction(edit self, position: u32, instruction: Instruction) fails Refused {
+  if instruction.target() == no_target { fail Refused {} }
   op = match instruction {
     :constant(_, _) | :compute(_, _, _, _) => return
     :null(to) => Op { action: :clear, output: :handle, to }
@@ -147,15 +148,18 @@ pub fn Piece.renumber_names(edit self, ids: [NameId]) {
   for edit header in @headers { header.name = ids[header.name] }
 }
 
-pub inline fn Piece.op(self, index: Int) -> Op {
-  word = @words[index]
-  position = ops.wide_position(word) else return ops.unpack(word)
+pub inline fn Piece.op(self, index: Int) -> Op { @with_op(@words[index], op => op) }
+
+// Passes a word's op to a function. That's inlined apart for an op that isn't wide, so it only
+// unpacks the fields that it reads.
+inline fn Piece.with_op<T: Plain>(self, word: Word, use: fn(Op) -> T) -> T {
+  if not word.is_wide() { return use(word.op()) }
   hint.cold_path()
-  @wide_ops[position]
+  use(@wide_ops[word.wide_position()])
 }
 
 pub inline fn Piece.set_target(edit self, index: Int, target: Pc) {
-  @words[index] = ops.with_target(@words[index], target) else @widened(Op { ..@op(index), target })
+  @words[index] = @words[index].with_target(target) else @widened(Op { ..@op(index), target })
 }
 
 // Replaces each callee, which is the id of a name, by the function at that position.
@@ -166,9 +170,9 @@ pub fn Piece.resolve_callees(edit self, functions: [FunctionId]) {
 
   for index in 0..@words.size {
     word = @words[index]
-    if ops.wide_position(word) is not none { continue }
-    callee = functions[ops.callee_in(word)] * u32(Int(ops.is_call(word)))
-    @words[index] = ops.with_callee(word, callee) else @widened(Op { ..@op(index), callee })
+    if word.is_wide() { continue }
+    callee = functions[word.callee()] * u32(Int(word.does(:call)))
+    @words[index] = word.with_callee(callee) else @widened(Op { ..@op(index), callee })
   }
 }
 
@@ -196,6 +200,12 @@ pub inline fn Piece.code(self, function: Int) -> Code {
 
 pub inline fn Code.op(self, index: Int) -> Op { @piece.op(@first_op + index) }
 
+pub inline fn Code.words(self) -> [Word] { @piece.words[@first_op..Int(@first_op) + @op_count] }
+
+pub inline fn Code.with_op<T: Plain>(self, word: Word, use: fn(Op) -> T) -> T {
+  @piece.with_op(word, use)
+}
+
 pub inline fn Code.has_op(self, pc: Pc) -> Bool {
   position = @start + pc
   (@piece.has_op[position / 64] >> (position % 64)) & 1 == 1
@@ -208,14 +218,23 @@ pub inline fn Code.op_at(self, pc: Pc) -> Op? {
   if @has_op(pc) { @op(@op_index(pc)) } else { none }
 }
 
-// The position of the first instruction that has an op, at or after this one.
-pub inline fn Code.next_op_from(self, pc: Pc) -> Pc {
-  var position = @start + pc
-  loop {
-    later = @piece.has_op[position / 64] >> (position % 64)
-    if later != 0 { return position + u32(later.trailing_zeros()) - @start }
-    position = (position | 63) + 1
+// Gives the positions of the instructions that have ops, one at a time.
+pub type OpPositions { has_op: [u64], rest: u64, base: Int }
+
+pub inline fn Code.op_positions(self) -> OpPositions {
+  has_op = @piece.has_op[@start / 64..]
+  skipped = @start % 64
+  OpPositions { has_op, rest: has_op[0] & (u64.max_value() <<% skipped), base: -Int(skipped) }
+}
+
+pub inline fn OpPositions.next(edit self) -> Pc {
+  while @rest == 0 {
+    @has_op = @has_op[1..]
+    @rest = @has_op[0]
+    @base += 64
   }
+
+  Pc(@base + replace(edit @rest, @rest & (@rest - 1)).trailing_zeros())
 }
 
 pub inline fn Code.reads(self, op: Op) -> Holders {
@@ -242,6 +261,7 @@ pub inline fn Code.passed(self, op: Op, holders: Holders) -> Holders {
 }
 
 fn Code.passed_among_many(self, op: Op, holders: Holders) -> Holders {
+  hint.no_inline()
   var arguments = [Register { kind: :handle, slot: op.first }; bytecode.bank_size]
   arguments[1].slot = op.second
   for index, slot in @more_handles(op) { arguments[index + 2].slot = slot }

@@ -3,7 +3,7 @@
 import ./holders { Holders, only }
 import ./liveness { Site }
 import ./modes { Lane, Lanes, ModeId, Summaries, Summary, TooHard, every_lane, just, null_only }
-import ./ops { Op }
+import ./ops { Word }
 import ./pieces { Code, Shape }
 import ./search { Ending }
 import ./bytecode
@@ -99,8 +99,7 @@ pub simd fn Walker.walk_own(edit self, known: Known) fails TooHard {
   shape = known.shape
   liveness.survey(known.code, edit @sites)
   @end = known.code.op_count
-  @turns.clear()
-  @turns.grow_to(Int(@end) + 1, Turn {})
+  @look_up_callees(known)
   @arrivals.truncate(1)
   @start_mode()
   @spend(@end)
@@ -133,6 +132,17 @@ pub simd fn Walker.walk_lent(edit self, known: Known, parameters: Holders) fails
   if @has_own_trouble { @summary.troubled = every_lane }
 }
 
+// The callees are seldom in the cache. This loop has no branches, so its misses overlap.
+inline fn Walker.look_up_callees(edit self, known: Known) {
+  if @turns.size < @end { @turns.grow_to(@end, Turn {}) }
+  edit turns = @turns[..@end]
+  for at, word in known.code.words() {
+    callee = known.first_modes[known.code.with_op(word, op => op.callee)]
+    known.earlier.prefetch(callee)
+    turns[at] = Turn { callee }
+  }
+}
+
 inline fn Walker.start_mode(edit self) {
   @summary.troubled = 0
   @summary.kept = [0; 3]
@@ -151,36 +161,35 @@ inline fn Walker.find_turns(edit self, known: Known) {
   while @unreached.pop() is some(first) {
     var at = first
     while not @turns[at].is_reached {
-      op = @sites[at].op
+      word = @sites[at].word
       target = @sites[at].target
-      var goes_on = op.action.falls_through()
+      var goes_on = word.falls_through()
       var jumps = (target != @end) | (not goes_on)
       var made: Lanes = 0
-      if op.action == :call {
-        mode = known.first_modes[op.callee]
+      if word.does(:call) {
+        mode = @turns[at].callee
         callee = known.summary(mode)
         if mode >= known.first_helper_mode {
           @calls.push(Call { callee: mode, cases: Cases { lanes: every_lane } })
         }
 
-        @turns[at].callee = mode
         @summary.troubled |= callee.troubled
         goes_on = callee.kept[Int(Ending.returns)] != 0
         jumps = callee.kept[Int(Ending.failure)] != 0
         made = callee.kept[Int(Ending.returns_value)]
-      } else if op.action == :clear {
+      } else if word.does(:clear) {
         made = null_only
-      } else if op.action == :load {
+      } else if word.does(:load) {
         @summary.troubled = every_lane
       }
 
       if made != 0 {
-        @arrive(known, false, at + 1, only(op.to), Cases { lanes: made })
+        @arrive(known, false, at + 1, only(word.to()), Cases { lanes: made })
       }
 
       if jumps {
         if target == @end {
-          @summary.kept[Int(ending_of(op))] = every_lane
+          @summary.kept[Int(ending_of(word))] = every_lane
         } else if not replace(edit @turns[target].is_join, true) {
           @unreached.push(target)
         }
@@ -194,8 +203,8 @@ inline fn Walker.find_turns(edit self, known: Known) {
   }
 }
 
-inline fn ending_of(op: Op) -> Ending {
-  if op.action == :leave { :returns } else { :failure }
+inline fn ending_of(word: Word) -> Ending {
+  if word.does(:leave) { :returns } else { :failure }
 }
 
 inline fn Walker.follow_all(edit self, known: Known, is_lent: Bool) fails TooHard {
@@ -238,12 +247,12 @@ inline fn Walker.follow(
     var jumping = cases.lanes * u32(Int(@turns[at].jumps))
     var next_holders = holders.within(site.spares)
     if not holders.within(site.reads).is_empty() {
-      if site.op.action == :call {
+      if site.word.does(:call) {
         (onward, jumping) = @cross_call(known, is_lent, at, holders, cases)
-      } else if site.op.action == :assign {
-        next_holders = holders.union(only(site.op.to))
+      } else if site.word.does(:assign) {
+        next_holders = holders.union(only(site.word.to()))
       } else {
-        (onward, jumping) = @cross_other(known, is_lent, site.op, cases)
+        (onward, jumping) = @cross_other(known, is_lent, site.word, cases)
       }
     }
 
@@ -279,12 +288,12 @@ inline fn Walker.cross_other(
   edit self,
   known: Known,
   is_lent: Bool,
-  op: Op,
+  word: Word,
   cases: Cases,
 ) -> (Lanes, Lanes) {
   nulls = cases.leading_to(null_only)
   handles = cases.lanes & ~nulls
-  match op.action {
+  match word.action() {
     :if_set => (nulls, handles)
     :if_null => (handles, nulls)
     :store => {
@@ -308,8 +317,9 @@ inline fn Walker.cross_call(
   holders: Holders,
   cases: Cases,
 ) -> (Lanes, Lanes) fails TooHard {
-  op = @sites[at].op
-  mode = @turns[at].callee + modes.mode_index(op.handles, known.code.passed(op, holders))
+  word = @sites[at].word
+  (handles, passed) = known.code.with_op(word, op => (op.handles, known.code.passed(op, holders)))
+  mode = @turns[at].callee + modes.mode_index(handles, passed)
   callee = known.summary(mode)
   @summary.troubled |= cases.leading_to(callee.troubled)
   if mode >= known.first_helper_mode {
@@ -348,7 +358,7 @@ fn Walker.resume(
 ) {
   if ending == :failure { return @jump(known, is_lent, at, holders, cases) }
   var after = holders.within(@sites[at].spares)
-  if ending == :returns_value { after = after.union(only(@sites[at].op.to)) }
+  if ending == :returns_value { after = after.union(only(@sites[at].word.to())) }
   @arrive(known, is_lent, at + 1, after, cases)
 }
 
@@ -364,7 +374,7 @@ inline fn Walker.jump(
   if target != @end {
     @arrive(known, is_lent, target, holders, cases)
   } else if is_lent {
-    @add_exit(ending_of(@sites[at].op), cases)
+    @add_exit(ending_of(@sites[at].word), cases)
   } else {
     @lose(known, cases.lanes)
   }
