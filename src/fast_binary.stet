@@ -1,18 +1,22 @@
-// Reads bytecode straight into a piece. Common instructions are decoded from a word at a time, with
-// few branches, and the rest are left to the plain reader in binary.stet.
+// Reads bytecode straight into a piece, in three passes that each have few branches. The first
+// works out, with vectors, the size that an instruction would have at every byte. The second hops
+// from each instruction to the next, and the third decodes those that have ops. Any that are
+// unusual are left to the plain reader in binary.stet.
 import cursor
 import hint
 import ./binary { Opcode, no_register }
 import ./bytecode { ParameterCount, Register, Slot, bank_size }
 import ./names { Names, first_bytes }
-import ./ops { Op, Output }
+import ./ops { Op, Output, Word }
 import ./pieces { Draft, Header, Piece, Refused, padding }
 import ./syntax { is_name }
 
 // `padded` has to hold whole functions.
 pub simd fn read_piece(padded: [u8], seed: u64) -> Draft fails Refused {
   end = padded.size - padding
+  marks = mark_instructions(padded)
   var piece = Piece.with_room(end / 8), names = Names(seed), at = 0, position: u32 = 0
+  var found = [Found {}; 256], found_count = 0
   while at < end {
     var input = cursor.new(padded[at..end])
     heading = binary.read_heading(edit input) catch _ { fail Refused {} }
@@ -28,91 +32,173 @@ pub simd fn read_piece(padded: [u8], seed: u64) -> Draft fails Refused {
 
     at += input.position()
     for _ in 0..heading.size {
-      word = padded.load_le64(at)
-      at += if is_numeric(word) {
-        numeric_size(word)
-      } else {
-        add_common(edit piece, position, padded, at)
-          else add_any(edit piece, position, padded[at..end])
-      }
-
-      if at > end { fail Refused {} }
+      if at >= end { fail Refused {} }
+      mark = Int(marks[at])
+      found[found_count] = Found { offset: at, position }
       position += 1
+      found_count += Int(mark < numeric)
+      at += mark % numeric
+      if mark == unusual { at += size_of_any(padded[at..end]) }
+      if found_count == found.size {
+        add_ops(edit piece, padded, found[..replace(edit found_count, 0)])
+      }
     }
   }
 
+  if at > end { fail Refused {} }
+  add_ops(edit piece, padded, found[..found_count])
   piece.finish(position)
   Draft { piece, names, byte_count: end, line_count: 0 }
 }
 
-fn add_any(edit piece: Piece, position: u32, bytes: [u8]) -> Int fails Refused {
+// A mark is an instruction's size, plus `numeric` if it's valid and only works on numbers.
+const numeric = 32
+const unusual = 0
+
+// Returns a mark for each byte.
+simd fn mark_instructions(padded: [u8]) -> List<u8> {
+  size = padded.size - padding
+  var marks = List.filled(size + block_size, u8(0))
+  var varints = [u8(0); block_size + 64], tails = [u8(0); block_size + 32]
+  for start in 0..size by block_size {
+    count = min(block_size, size - start)
+    bytes = padded[start..start + count + padding]
+    measure_varints(bytes, edit varints[..count + 64])
+    measure_call_tails(bytes, varints, edit tails[..count + 32])
+    mark_block(bytes, varints, tails, edit marks[start..start + count])
+  }
+
+  marks
+}
+
+const block_size = 4096
+
+// Anything that's too long to measure gets a size of at least this.
+const too_long: u8 = 32
+
+inline fn measure_varints(bytes: [u8], edit sizes: [u8]) {
+  require bytes.size >= sizes.size + 8
+
+  for at in 0..sizes.size {
+    var size = too_long
+    for k in reverse 0..5 {
+      size = if bytes[at + k] < 128 { u8(k + 1) } else { size }
+    }
+
+    sizes[at] = size
+  }
+}
+
+// A call's tail is its count of arguments, those arguments, its result and its handler.
+inline fn measure_call_tails(bytes: [u8], varints: [u8], edit sizes: [u8]) {
+  require bytes.size >= sizes.size, varints.size >= sizes.size + 16
+
+  for at in 0..sizes.size {
+    var handler = too_long
+    for count in 0..8 {
+      if_so = varints[at + count + 2]
+      handler = if bytes[at] == u8(count) { if_so } else { handler }
+    }
+
+    sizes[at] = bytes[at] % 8 + 2 + handler % 64
+  }
+}
+
+inline fn mark_block(bytes: [u8], varints: [u8], tails: [u8], edit marks: [u8]) {
+  require bytes.size >= marks.size + 8, varints.size >= marks.size + 8, tails.size >= marks.size + 8
+
+  for at in 0..marks.size {
+    (opcode, a, b, c, d) = (bytes[at], bytes[at + 1], bytes[at + 2], bytes[at + 3], bytes[at + 4])
+    (after_one, after_two, after_three) =
+      (tails[at + 2] % 64, tails[at + 3] % 64, tails[at + 4] % 64)
+    var call_size = if c < 128 { 4 + after_three } else { too_long }
+    call_size = if b < 128 { 3 + after_two } else { call_size }
+    call_size = if a < 128 { 2 + after_one } else { call_size }
+
+    (jump_size, branch_size) = (1 + varints[at + 1] % 64, 2 + varints[at + 2] % 64)
+    var size = fixed_sizes[min(opcode, 15)]
+    size = if size == 0 { branch_size } else { size }
+    size = if opcode == code_of(:jump) { jump_size } else { size }
+    size = if opcode == code_of(:call) { call_size } else { size }
+
+    is_numeric = ((opcode == code_of(:constant)) & (a < 64))
+      | ((opcode == code_of(:compute)) & ((a | b | d) < 64) & (c < 5))
+      | ((opcode == code_of(:assign)) & (((a ^ 64) | (b ^ 64)) < 64))
+      | ((opcode == code_of(:load)) & (((a ^ 64) | b) < 64))
+      | ((opcode == code_of(:store)) & ((a | (b ^ 64)) < 64))
+    flag: u8 = if is_numeric { numeric } else { 0 }
+    marks[at] = if size < too_long { size | flag } else { unusual }
+  }
+}
+
+// By opcode. It's 0 for those that end with a varint.
+const fixed_sizes: [u8; 16] = [
+  0,
+  5,
+  2,
+  3,
+  3,
+  3,
+  0,
+  0,
+  0,
+  0,
+  2,
+  1,
+  too_long,
+  too_long,
+  too_long,
+  too_long,
+]
+
+inline fn code_of(opcode: Opcode) -> u8 { u8(Int(opcode)) }
+
+fn size_of_any(bytes: [u8]) -> Int fails Refused {
   hint.no_inline()
   var input = cursor.new(bytes)
-  piece.add_instruction(position, binary.read_instruction(edit input) catch _ { fail Refused {} })
+  _ = binary.read_instruction(edit input) catch _ { fail Refused {} }
   input.position()
 }
 
-// How to tell a valid instruction that only works on numbers. Its first word matches `pattern`
-// under `mask`, with or without `bias` added. It ends at the first byte whose top bit is clear and
-// in `ends`.
-data Numeric { mask: u64 = 0, pattern: u64 = 1, bias: u64 = 0, ends: u64 = 0 }
+// An instruction that may have an op.
+data Found { offset: Int = 0, position: u32 = 0 }
 
-table numeric_form(opcode: Opcode) -> Numeric {
-  :constant => Numeric { mask: 0xc0_ff, pattern: 0x00_00, ends: 0x8080_8080_8080_0000 }
-  :compute  => Numeric { mask: 0xc0_f8_c0_c0_ff, pattern: 0x01, bias: 0x03_00_00_00, ends: 0x80_0000_0000 }
-  :assign   => Numeric { mask: 0xc0_c0_ff, pattern: 0x40_40_03, ends: 0x80_0000 }
-  :load     => Numeric { mask: 0xc0_c0_ff, pattern: 0x00_40_04, ends: 0x80_0000 }
-  :store    => Numeric { mask: 0xc0_c0_ff, pattern: 0x40_00_05, ends: 0x80_0000 }
-  else      => Numeric {}
-}
-
-const numeric_forms: List<Numeric> =
-  List.filled_by(16, code => numeric_form(Opcode.all.get(code) else :raise))
-
-inline fn is_numeric(word: u64) -> Bool {
-  form = numeric_forms[Int(word & 15)]
-  (word | (word +% form.bias)) & form.mask == form.pattern and ~word & form.ends != 0
-}
-
-inline fn numeric_size(word: u64) -> Int {
-  (~word & numeric_forms[Int(word & 15)].ends).trailing_zeros() / 8 + 1
-}
-
-// Adds the op of an instruction that has a common form, and returns its size.
-inline fn add_common(edit piece: Piece, position: u32, padded: [u8], at: Int) -> Int? {
-  word = padded.load_le64(at)
-  opcode = Int(word & 255)
-  operand = u8.wrap(word >> 8)
-  if opcode == Int(Opcode.call) {
-    (op, size) = try read_call(padded, at)
-    piece.add(position, op)
-    size
-  } else if (opcode == Int(Opcode.branch_if)) | (opcode == Int(Opcode.branch_unless)) {
-    (target, size) = try short_varint(word >> 16)
-    if operand >= 2 * bank_size { return none }
-    tested = Register {
-      kind: if operand < bank_size { :handle } else { :number },
-      slot: operand % bank_size,
+simd fn add_ops(edit piece: Piece, padded: [u8], found: [Found]) fails Refused {
+  hint.no_inline()
+  for Found { offset, position } in found {
+    if common_word(padded, offset) is some(word) {
+      piece.add_word(position, word)
+    } else {
+      var input = cursor.new(padded[offset..padded.size - padding])
+      piece.add_instruction(position, binary.read_instruction(edit input) catch _ {
+        fail Refused {}
+      })
     }
-
-    piece.add(position, pieces.branch_op(tested, opcode == Int(Opcode.branch_if), target))
-    2 + size
-  } else if opcode == Int(Opcode.leave) and operand == no_register {
-    piece.add(position, Op { action: :leave })
-    2
-  } else if opcode == Int(Opcode.raise) {
-    piece.add(position, Op { action: :raise })
-    1
-  } else if opcode == Int(Opcode.assign) {
-    piece.add(position, pieces.assign_op(try Slot.of(operand), try Slot.of(u8.wrap(word >> 16))))
-    3
-  } else if opcode == Int(Opcode.jump) {
-    (target, size) = try short_varint(word >> 8)
-    piece.add(position, Op { action: :jump, target })
-    1 + size
-  } else {
-    none
   }
+}
+
+// Returns the op of a valid instruction that has a common form.
+inline fn common_word(padded: [u8], at: Int) -> Word? {
+  bytes = padded[at..at + 32]
+  word = bytes.load_le64(0)
+  (opcode, operand) = (bytes[0], bytes[1])
+  if opcode == code_of(:call) { return read_call(bytes) }
+  if (opcode == code_of(:branch_if)) | (opcode == code_of(:branch_unless)) {
+    (target, _) = try short_varint(word >> 16)
+    if operand >= 2 * bank_size { return none }
+    if operand >= bank_size { return Op { action: :fork, target }.word() }
+    tested = Register { kind: :handle, slot: operand }
+    return pieces.branch_op(tested, opcode == code_of(:branch_if), target).word()
+  }
+
+  if opcode == code_of(:leave) and operand == no_register { return Op { action: :leave }.word() }
+  if opcode == code_of(:raise) { return Op { action: :raise }.word() }
+  if opcode == code_of(:jump) {
+    return Op { action: :jump, target: (try short_varint(word >> 8)).0 }.word()
+  }
+
+  if opcode != code_of(:assign) { return none }
+  pieces.assign_op(try Slot.of(operand), try Slot.of(bytes[2])).word()
 }
 
 // Reads a varint of up to three bytes, and returns it and its size.
@@ -128,15 +214,15 @@ const number_bits: u64 = 0x4040_4040_4040_4040
 const top_bits: u64 = 0x8080_8080_8080_8080
 
 // Reads a call with at most seven arguments, of which at most two are handles.
-inline fn read_call(padded: [u8], at: Int) -> (Op, Int)? {
-  (callee, callee_size) = try short_varint(padded.load_le64(at) >> 8)
-  count = Int(padded[at + 1 + callee_size])
+inline fn read_call(bytes: [u8]) -> Word? {
+  (callee, callee_size) = try short_varint(bytes.load_le64(1))
+  count = Int(bytes[1 + callee_size])
   if count > 7 { return none }
 
-  start = at + 2 + callee_size
-  arguments = first_bytes(padded.load_le64(start), count)
-  after = padded.load_le64(start + count)
-  (handler, handler_size) = try short_varint(after >> 8)
+  start = 2 + callee_size
+  arguments = first_bytes(bytes.load_le64(start), count)
+  after = bytes.load_le64(start + count)
+  (handler, _) = try short_varint(after >> 8)
   result = u8.wrap(after)
 
   handle_bits = (arguments & (number_bits | top_bits)) ^ first_bytes(number_bits, count)
@@ -155,7 +241,7 @@ inline fn read_call(padded: [u8], at: Int) -> (Op, Int)? {
     callee,
   }
 
-  (op, 3 + callee_size + count + handler_size)
+  op.word()
 }
 
 const max_guesses = 8

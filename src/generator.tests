@@ -145,3 +145,43 @@ fn harmless_code(edit rng: Rng, helpers: Int, always_catches: Bool) -> Text {
 
   "{text}L{size}:\n"
 }
+
+// One export for that table, and some correct helpers. It's often correct, or one slip away.
+pub fn random_export(edit rng: Rng) -> Text {
+  size = rng.between(1, 6)
+  var code = "export e();h0 = open()"
+  for pc in 0..size {
+    (a, b) = (register(edit rng), register(edit rng))
+    label = "L{rng.between(if rng.chance(0.3) { 0 } else { pc + 1 }, size)}"
+    choices = [
+      "{a} = open()",
+      "{a} = maybe() catch {label}",
+      "{a} = {b}",
+      "{a} = pass({b})",
+      "{a} = null",
+      "drop({a})",
+      "drop({a});{a} = open()",
+      "{a} = renew({b})",
+      "drop_second({a}, {b}) catch {label}",
+      "validate({a}) catch {label}",
+      "if n0 goto {label}",
+      "if {a} goto {label}",
+      "unless {a} goto {label}",
+      "goto {label}",
+      "spin()",
+    ]
+    code.add(";L{pc}:;{choices[rng.below(choices.size)]}")
+  }
+
+  code.add(";L{size}:;drop(h0);{if rng.chance(0.5) { "drop(h1);" } else { "" }}return")
+  samples.listing_of("{code};{export_helpers}")
+}
+
+const export_helpers = """
+  function drop(h0);unless h0 goto done;abandon(h0);done:;return
+  function drop_second(h0, h1);log(n0);drop(h1);return
+  function maybe() -> handle;log(n0);if n0 goto done;h0 = open();done:;return h0
+  function pass(h0) -> handle;return h0
+  function renew(h0) -> handle;drop(h0);h0 = open();return h0
+  function spin();again:;goto again
+  """

@@ -5,7 +5,7 @@
 // copy behind would give one handle a thousand different sets of holders.
 import ./bytecode { Pc }
 import ./holders { Holders }
-import ./ops { Word, no_target }
+import ./ops { Word }
 import ./pieces { Code }
 
 // An op, with what's been worked out about it.
@@ -30,9 +30,7 @@ pub simd fn survey(code: Code, edit sites: List<Site>) {
   var positions = code.op_positions(), start: Pc = 0, has_loop = false
   for index, word in code.words() {
     (reads, target_pc) = code.with_op(word, op => (code.reads(op), op.target))
-    jumps = target_pc != no_target
-    landing = code.op_index(if jumps { target_pc } else { 0 })
-    target = if jumps { landing } else { count }
+    target = code.landing(target_pc)
     written = u64(Int(word.output() == :handle)) << word.to()
     spares = Holders { bits: if word.falls_through() { ~written } else { 0 } }
     end = positions.next() + 1

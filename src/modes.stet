@@ -93,8 +93,8 @@ pub fn Summary.add_change(edit self, lanes: Lanes, ending: Ending, to: Lane) {
 // The summaries of consecutive modes. Most are alike, so each is kept once, and stays in the cache.
 pub type Summaries {
   pub readonly first: ModeId,
-  ids: List<u16> = [],
-  distinct: Set<Summary>,  // The first is empty.
+  pub readonly ids: List<u16> = [],
+  pub readonly distinct: Set<Summary>,  // The first is empty.
 }
 
 pub fn Summaries.new(first: ModeId) -> Summaries {

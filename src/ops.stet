@@ -50,8 +50,8 @@ pub data Op {
 // fields, then 3 for `handles`, and then the op's position in the list.
 pub data Word { bits: u64 }
 
-pub inline fn Op.fits(self) -> Bool {
-  (@handles <= 2) & (@more == 0) & (@numbers < 8) & (@target +% 1 < 1 << 14) & (@callee < 1 << 21)
+inline fn Op.fits(self) -> Bool {
+  @handles <= 2 and @more == 0 and @numbers < 8 and @target +% 1 < 1 << 14 and @callee < 1 << 21
 }
 
 inline fn Op.first_fields(self) -> u64 {
@@ -62,7 +62,9 @@ inline fn Op.first_fields(self) -> u64 {
     | (u64(Int(@output)) << 22)
 }
 
-pub inline fn Op.word(self) -> Word {
+// Returns none if the op is wide.
+pub inline fn Op.word(self) -> Word? {
+  if not @fits() { return none }
   counts = (u64(@handles) << 24) | (u64(@numbers) << 26)
   Word { bits: @first_fields() | counts | (u64(@target +% 1) << 29) | (u64(@callee) << 43) }
 }
@@ -137,6 +139,7 @@ test "an op that fits in a word reads back the same" (op: Op) {
     callee: op.callee % (1 << 21),
   }
 
-  expect small.fits() and small.word().op() == small and not small.word().is_wide()
-  expect small.word().falls_through() == (op.action is not :jump | :leave | :raise)
+  word = small.word() else panic("it fits")
+  expect word.op() == small and not word.is_wide()
+  expect word.falls_through() == (op.action is not :jump | :leave | :raise)
 }

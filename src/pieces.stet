@@ -53,10 +53,14 @@ pub fn Piece.with_room(op_count: Int) -> Piece {
 pub fn Piece.begin_function(edit self, header: Header) { @headers.push(header) }
 
 // `position` counts the piece's instructions, and has to rise from call to call.
-pub inline fn Piece.add(edit self, position: u32, op: Op) {
+pub inline fn Piece.add_word(edit self, position: u32, word: Word) {
   if position / 64 >= @has_op.size { @has_op.grow_to(Int(position) / 32 + 1, 0) }
   @has_op[position / 64] |= u64(1) << (position % 64)
-  @words.push(if op.fits() { op.word() } else { @widened(op) })
+  @words.push(word)
+}
+
+pub inline fn Piece.add(edit self, position: u32, op: Op) {
+  @add_word(position, op.word() else @widened(op))
 }
 
 fn Piece.widened(edit self, op: Op) -> Word {
@@ -213,6 +217,9 @@ pub inline fn Code.has_op(self, pc: Pc) -> Bool {
 
 // The index of the first op at or after an instruction. A function's last instruction has an op.
 pub inline fn Code.op_index(self, pc: Pc) -> u32 { @piece.rank(@start + pc) - @first_op }
+
+// The index of the op that a jump leads to, or the number of ops if there's no target.
+pub inline fn Code.landing(self, target: Pc) -> u32 { @op_index(min(target, @size)) }
 
 pub inline fn Code.op_at(self, pc: Pc) -> Op? {
   if @has_op(pc) { @op(@op_index(pc)) } else { none }

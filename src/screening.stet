@@ -12,6 +12,7 @@ import ./modes { Lane, Lanes, ModeId, Summaries, Summary, TooHard, every_lane, j
 import ./modes { lane_of, value_in }
 import ./roles { Subject }
 import ./search { Context, Ending, Exit }
+import ./skimmer { Digests, Skimmer }
 import ./walker { Call, Known, Walker }
 
 part lookups
@@ -202,11 +203,12 @@ data ExportBatch {
 
 fn Screening.walk_exports(self, batch_size: Int) -> Tally {
   count = @first_modes.size
+  digests = Digests(@summaries)
   cores.fold(
     List.filled_by(count.ceil_div(batch_size), number => number * batch_size),
     :any_order,
     Tally { lent: List.filled(@modes.size, 0), related: graph.UnionFind() },
-    first => @walk_export_batch(first, min(first + batch_size, count)),
+    first => @walk_export_batch(digests, first, min(first + batch_size, count)),
     (edit tally, take batch) => {
       for call in batch.calls { tally.lent[call.callee] |= call.cases.lanes }
       tally.estimate.add(batch.estimate)
@@ -218,12 +220,17 @@ fn Screening.walk_exports(self, batch_size: Int) -> Tally {
   )
 }
 
-fn Screening.walk_export_batch(self, first: Int, end: Int) -> ExportBatch {
-  var batch = ExportBatch {}, walker = Walker()
+fn Screening.walk_export_batch(self, digests: Digests, first: Int, end: Int) -> ExportBatch {
+  var batch = ExportBatch {}, walker = Walker(), skimmer = Skimmer()
   none_recent = Summaries(@summaries.end())
   for export in FunctionId(first)..FunctionId(end) {
     if @first_modes[export] != no_mode { continue }
     known = @known(export, none_recent)
+    if not @modes.is_empty() and skimmer.clear(known, digests, edit walker.calls) is some(cost) {
+      batch.estimate.add(budget.estimate(known.code.size, cost.facts, cost.loans, 0))
+      continue
+    }
+
     first_call = walker.calls.size
     walker.allow(known.code)
     walker.walk_own(known)

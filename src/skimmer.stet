@@ -1,0 +1,266 @@
+// Clears an ordinary export in one pass, with all of its handles side by side in a vector.
+//
+// That works if it uses only h0 to h7, and if each register that it reads holds the same value on
+// every path. A value is named by its home: the register that it was made in, or that it started in
+// as null. An export that's unusual, or that may have a problem, is left to the walker.
+import ./modes { Lanes, ModeId, Summaries, null_only }
+import ./ops { Word }
+import ./walker { Call, Cases, Cost, Known }
+
+const register_count = 8
+
+// The lanes that a value can be in as a call returns, and as it fails.
+data Outcome { returned: Lanes = 0, failed: Lanes = 0 }
+
+// A summary, laid out for the skimmer. `refused` has its troubled lanes. `made` has those of the
+// function's own results, or if it's lent a value, those in which it may hand that back.
+data Digest { refused: Lanes, made: Lanes, can_fail: Bool, outcomes: [Outcome; 33] }
+
+// There's one for each distinct summary.
+pub type Digests { list: List<Digest> }
+
+pub fn Digests.new(summaries: Summaries) -> Digests {
+  var list = List<Digest>()
+  for summary in summaries.distinct {
+    [returned, made, failed] = summary.kept
+    var digest = Digest {
+      refused: summary.troubled,
+      made,
+      can_fail: failed != 0,
+      outcomes: [Outcome {}; 33],
+    }
+
+    for lane in 0..32 {
+      digest.outcomes[lane] = Outcome {
+        returned: returned & (u32(1) << lane),
+        failed: failed & (u32(1) << lane),
+      }
+    }
+
+    for change in summary.changes {
+      modes.for_each_lane(change.lanes, lane => match change.ending {
+        :returns => digest.outcomes[lane].returned |= modes.just(change.to)
+        :failure => digest.outcomes[lane].failed |= modes.just(change.to)
+        :returns_value => digest.made |= modes.just(lane)
+      })
+    }
+
+    list.push(digest)
+  }
+
+  Digests { list }
+}
+
+// What's known at an op: each value's lanes, and a byte for each register with the values it may
+// hold.
+data State { lanes: [Lanes; register_count] = [0; register_count], held: u64 = 0 }
+
+const all_at_home: u64 = 0x8040_2010_0804_0201
+const lowest_bits: u64 = 0x0101_0101_0101_0101
+
+data Stop { target: u32 = 0, length: u32 = 0, callee: ModeId = 0 }
+
+pub type Skimmer {
+  stops: List<Stop> = [],
+  states: List<State> = [],  // One for each op, and one for all the ways out.
+  loans: List<Call> = [],
+}
+
+pub fn Skimmer.new() -> Skimmer { Skimmer {} }
+
+// Returns the export's cost if it has no problem, and adds the calls at which it may lend a value.
+pub simd fn Skimmer.clear(
+  edit self,
+  known: Known,
+  digests: Digests,
+  edit calls: List<Call>,
+) -> Cost? {
+  if known.shape.handles > 0 { return none }
+  ever_read = try @find_stops(known)
+
+  words = known.code.words()
+  stops = @stops[..words.size]
+  edit states = @states[..words.size + 1]
+  states.fill(State {})
+  edit loans = @loans[..]
+  var pass = Pass { known, digests: digests.list }
+  var lanes = [Lanes(0); register_count], held = all_at_home, at = 0, spare_steps = words.size
+  set_lanes(edit lanes, ever_read, null_only)
+  while at < words.size {
+    word = words[at]
+    stop = stops[at]
+    edit here = states[at]
+    for k in 0..register_count { lanes[k] |= here.lanes[k] }
+    for k in 0..register_count { here.lanes[k] = lanes[k] }
+    held |= here.held
+    here.held = held
+
+    // Most ops lend one value or none, and all of those take the same path through here.
+    is_call = word.does(:call)
+    own = pass.digest(stop.callee)
+    pass.doubts |= own.refused * u32(Int(is_call))
+    has_other_edge = (stop.target < words.size) | (not word.falls_through())
+    jumps = (is_call & own.can_fail) | ((not is_call) & has_other_edge)
+    first = pass.read(held, word.first(), word.handles() > 0)
+    first_lanes = lanes_of(here.lanes, first)
+    var outcome = Outcome { returned: first_lanes }, jumping = copy lanes
+    if word.handles() == 2 {
+      second = pass.read(held, word.second(), true)
+      outcome =
+        pass.lend(stop.callee + if second == first { 3 } else { 1 }, first_lanes, edit loans)
+      if second != first {
+        other = pass.lend(stop.callee + 2, lanes_of(here.lanes, second), edit loans)
+        set_lanes(edit lanes, second, other.returned)
+        set_lanes(edit jumping, second, other.failed)
+      }
+    } else if is_call | (word.handles() == 0) {
+      outcome = pass.lend(stop.callee + word.handles(), first_lanes, edit loans)
+    } else if not word.does(:assign) {
+      outcome = try test_for_null(word, first_lanes)
+    }
+
+    set_lanes(edit lanes, first, outcome.returned)
+    set_lanes(edit jumping, first, outcome.failed)
+    edit there = states[stop.target]
+    has_grown = stop.target <= at and not there.covers(jumping, held)
+    for k in 0..register_count { there.lanes[k] |= jumping[k] & (0 -% u32(Int(jumps))) }
+    there.held |= held
+
+    if word.output() == :handle {
+      if word.does(:load) { return none }
+      var value = first
+      if not word.does(:assign) {
+        // The value that was at home here has to be finished with, and its copies mustn't be read.
+        value = u32(1) << word.to()
+        pass.doubts |= lanes_of(lanes, value) & ~known.may_end
+        held |= ((held >> word.to()) & lowest_bits) * 255
+        set_lanes(edit lanes, value, if is_call { own.made } else { null_only })
+      }
+
+      held = (held & ~(u64(255) << (8 * word.to()))) | (u64(value) << (8 * word.to()))
+
+      // A null that's overwritten has no more facts.
+      if held & (lowest_bits << word.to()) == 0 {
+        home = u32(1) << word.to()
+        set_lanes(edit lanes, home, lanes_of(lanes, home) & ~null_only)
+      }
+    }
+
+    // A loop that has something new is taken again.
+    goes_on = word.falls_through() & (not has_grown)
+    for k in 0..register_count { lanes[k] &= 0 -% u32(Int(goes_on)) }
+    held &= 0 -% u64(Int(goes_on))
+    at += 1
+    if has_grown {
+      spare_steps -= replace(edit at, stop.target) - stop.target
+      if spare_steps < 0 { return none }
+    }
+  }
+
+  for left in states[words.size].lanes { pass.doubts |= left & ~known.may_end }
+  if pass.doubts != 0 { return none }
+  calls.extend(loans[..pass.loan_count])
+  var facts = 0
+  for index, stop in stops { facts += Int(stop.length) * count_lanes(states[index].lanes) }
+  Cost { facts, loans: pass.lanes_lent }
+}
+
+// Returns a bit for each register that's read, or none if the code is unusual.
+inline fn Skimmer.find_stops(edit self, known: Known) -> u32? {
+  code = known.code
+  words = code.words()
+  if @stops.size < words.size {
+    @stops.grow_to(words.size, Stop {})
+    @states.grow_to(words.size + 1, State {})
+    @loans.grow_to(4 * words.size + 1, Call { callee: 0, cases: Cases { lanes: 0 } })
+  }
+
+  edit stops = @stops[..words.size]
+  var positions = code.op_positions(), start: u32 = 0, is_unusual = false, ever_read: u64 = 0
+  for at, word in words {
+    if word.is_wide() { return none }
+    target = code.landing(word.target())
+    end = positions.next() + 1
+    callee = known.first_modes[word.callee()] * u32(Int(word.does(:call)))
+    known.earlier.prefetch(callee)
+    stops[at] = Stop { target, length: end - replace(edit start, end), callee }
+    ever_read |= (u64(1) << word.first()) | (u64(1) << word.second())
+
+    // A leak is only noticed at an exit, so every loop has to have a way on that any value can
+    // take.
+    registers = word.first() | word.second() | (word.to() * u8(Int(word.output() == :handle)))
+    is_unusual |= (registers >= register_count) | ((target <= at) & (not word.does(:fork)))
+  }
+
+  if is_unusual { none } else { u32(ever_read) }
+}
+
+// What a pass over an export has found. It can only clear the export if `doubts` stays zero.
+data Pass {
+  known: Known,
+  digests: [Digest],
+  doubts: u32 = 0,
+  loan_count: Int = 0,
+  lanes_lent: Int = 0,
+}
+
+inline fn Pass.digest(self, mode: ModeId) -> read Digest { @digests[@known.earlier.ids[mode]] }
+
+// Returns a bit for the value in a register, or 0 if the op doesn't read it.
+inline fn Pass.read(edit self, held: u64, register: u8, is_read: Bool) -> u32 {
+  values = u32((held >> (8 * (register % register_count))) & 255) * u32(Int(is_read))
+  @doubts |= values & (values -% 1)
+  values
+}
+
+inline fn Pass.lend(edit self, mode: ModeId, lanes: Lanes, edit loans: [Call]) -> Outcome {
+  is_loan = (mode >= @known.first_helper_mode) & (lanes != 0)
+  loans[@loan_count] = Call { callee: mode, cases: Cases { lanes } }
+  @loan_count += Int(is_loan)
+  @lanes_lent += Int(is_loan) * lanes.count_ones()
+
+  digest = @digests[@known.earlier.ids[mode]]
+  @doubts |= lanes & (digest.refused | digest.made)
+  var outcome = digest.outcomes[lanes.trailing_zeros()]
+  modes.for_each_lane(lanes & (lanes -% 1), lane => {
+    outcome.returned |= digest.outcomes[lane].returned
+    outcome.failed |= digest.outcomes[lane].failed
+  })
+
+  outcome
+}
+
+// The lanes that go on, and those that jump. It's none for a handle that's stored or returned.
+inline fn test_for_null(word: Word, lanes: Lanes) -> Outcome? {
+  match word.action() {
+    :if_set => Outcome { returned: lanes & null_only, failed: lanes & ~null_only }
+    :if_null => Outcome { returned: lanes & ~null_only, failed: lanes & null_only }
+    else => none
+  }
+}
+
+// `value` has one bit set, or none.
+inline fn lanes_of(lanes: [Lanes; register_count], value: u32) -> Lanes {
+  lanes[value.trailing_zeros() % register_count] * u32(Int(value != 0))
+}
+
+inline fn set_lanes(edit lanes: [Lanes; register_count], values: u32, to: Lanes) {
+  for k in 0..register_count {
+    lanes[k] = if values & (u32(1) << k) != 0 { to } else { lanes[k] }
+  }
+}
+
+inline fn count_lanes(lanes: [Lanes; register_count]) -> Int {
+  var count = 0
+  for k in 0..register_count by 2 {
+    count += (u64(lanes[k]) | (u64(lanes[k + 1]) << 32)).count_ones()
+  }
+
+  count
+}
+
+inline fn State.covers(self, lanes: [Lanes; register_count], held: u64) -> Bool {
+  var missing: Lanes = 0
+  for k in 0..register_count { missing |= lanes[k] & ~@lanes[k] }
+  missing == 0 and held & ~@held == 0
+}

@@ -1,0 +1,18 @@
+import random
+import ./budget
+import ./generator { cyclic_table, random_export }
+import ./protocol
+import ./roles { Subject }
+import ./samples { outline_of }
+import ./screening
+import ./search
+
+test "the skimmer only clears an export in which the search finds nothing" (seed: u64) {
+  var rng = random.new(seed)
+  rules = protocol.parse(cyclic_table)
+  for _ in 0..30 {
+    subject = Subject(rules, outline_of(random_export(edit rng)))
+    suspects = screening.screen(subject, budget.default_spare_facts).suspects
+    expect suspects.is_empty() == search.analyze(subject).findings.is_empty()
+  }
+}
