@@ -42,11 +42,6 @@ inline fn Operand.output(self) -> Output {
 inline fn Reader.add_common(edit self, text: [u8], start: Int, end: Int) -> Bool fails Refused {
   to = operand_at(text, start)
   is_assignment = to.is_register() & has(text, to.end, " = ")
-  if (is_assignment & to.is_number) and is_arithmetic(text, to.end + 3, end) {
-    @position += 1
-    return true
-  }
-
   name_start = if is_assignment { to.end + 3 } else { start }
   name_end = end_of_name(text, name_start)
   var op = Op { action: :raise }, label_start = end
@@ -78,18 +73,6 @@ inline fn Reader.add_common(edit self, text: [u8], start: Int, end: Int) -> Bool
     }
 
     op = pieces.branch_op(register, text[start] == 'i', 0)
-  } else if has(text, start, "store ") {
-    address = operand_at(text, start + 6)
-    source = operand_at(text, address.end + 2)
-    if not (address.is_number
-        & has(text, address.end, ", ")
-        & source.is_number
-        & (source.end == end)) {
-      return false
-    }
-
-    @position += 1
-    return true
   } else if has(text, start, "goto ") and start + 5 < end {
     label_start = start + 5
     op = Op { action: :jump, target: 0 }
@@ -115,30 +98,6 @@ inline fn end_of_name(text: [u8], start: Int) -> Int {
   })
 
   if ~inside == 0 { text.skip(start, name_chars) } else { start + (~inside).trailing_zeros() }
-}
-
-// Whether the text is something other than a call that can be assigned to a number register.
-inline fn is_arithmetic(text: [u8], start: Int, end: Int) -> Bool {
-  left = operand_at(text, start)
-  if left.is_number {
-    symbol = text[left.end + 1]
-    is_short = (symbol == '+') | (symbol == '-') | (symbol == '*') | (symbol == '<')
-    is_long = has(text, left.end + 1, "==")
-    gap = left.end + 2 + Int(is_long)
-    right = operand_at(text, gap + 1)
-    is_spaced = (text[left.end] == ' ') & (text[gap] == ' ')
-    return (left.end == end)
-      | ((is_short | is_long) & is_spaced & right.is_number & (right.end == end))
-  }
-
-  // Any 18 digits fit in 64 bits.
-  digits_start = start + Int(text[start] == '-')
-  block = text[digits_start..digits_start + 32]
-  digits = (~masks.bitmask_x32(k => block[k] -% '0' < 10)).trailing_zeros()
-  if (digits_start + digits == end) & (digits >= 1) & (digits <= 18) { return true }
-
-  address = operand_at(text, start + 5)
-  has(text, start, "load ") & address.is_number & (address.end == end)
 }
 
 inline fn handle_assignment(text: [u8], to: Operand, end: Int) -> Op? {

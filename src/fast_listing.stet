@@ -2,6 +2,7 @@
 // it lies, a word at a time, and any other is left to the plain reader in listing.stet.
 import hint
 import masks
+import ./arithmetic_lines { is_arithmetic }
 import ./bytecode { Linkage, ParameterCount, Pc, Register, Slot, bank_size }
 import ./listing { Line }
 import ./names { NameId, Names, first_bytes }
@@ -27,7 +28,7 @@ type Reader {
 }
 
 // `padded` has to hold whole functions.
-pub simd fn read_piece(padded: [u8], seed: u64) -> Draft fails Refused {
+pub fn read_piece(padded: [u8], seed: u64) -> Draft fails Refused {
   size = padded.size - padding
   var reader = Reader {
     piece: Piece.with_room(size / 24),
@@ -35,25 +36,63 @@ pub simd fn read_piece(padded: [u8], seed: u64) -> Draft fails Refused {
     label_names: Names(seed),
   }
 
-  var at = 0, line = 0
-  while at < size {
-    (start, end, line_end) = bounds_of_line(padded, at)
-    if start < end and not reader.add_common(padded, start, end) {
-      if common_heading(padded, start, end) is some(heading) {
-        name = reader.names.add(padded, heading.name_start, heading.name_end)
-        reader.begin_function(name, heading.shape, at, line)
-      } else {
-        reader.add_any(padded[start..end], at, line) catch Mistake(_) { fail Refused {} }
-      }
-    }
+  var scanner = Scanner {}, spans = [Span {}; 256]
+  while scanner.at < size {
+    count = scanner.next_spans(padded, edit spans)
+    reader.add_spans(padded, spans[..count])
+  }
 
+  reader.position += u32(scanner.skipped)
+  reader.end_function()
+  reader.piece.finish(reader.position)
+  Draft {
+    piece: take reader.piece,
+    names: take reader.names,
+    byte_count: size,
+    line_count: scanner.line,
+  }
+}
+
+// A line that starts at `offset`, whose text is `start..end`. Since the last span, there have been
+// `skipped` lines of arithmetic.
+data Span { offset: Int = 0, start: Int = 0, end: Int = 0, line: Int = 0, skipped: Int = 0 }
+
+data Scanner { at: Int = 0, line: Int = 0, skipped: Int = 0 }
+
+// Finds the next lines that aren't blank or arithmetic, and returns how many. Which kind comes next
+// can't be predicted, so every line is written, and only those that matter are counted.
+simd fn Scanner.next_spans(edit self, padded: [u8], edit spans: [Span]) -> Int fails Refused {
+  hint.no_inline()
+  var at = @at, line = @line, skipped = @skipped, count = 0
+  while at < padded.size - padding and count < spans.size {
+    (start, end, line_end) = bounds_of_line(padded, at)
+    is_skipped = is_arithmetic(padded[start..start + 18], end - start)
+    is_span = (start < end) & (not is_skipped)
+    spans[count] = Span { offset: at, start, end, line, skipped }
+    count += Int(is_span)
+    skipped = (skipped + Int(is_skipped)) & (Int(is_span) - 1)
     at = line_end + 1
     line += 1
   }
 
-  reader.end_function()
-  reader.piece.finish(reader.position)
-  Draft { piece: take reader.piece, names: take reader.names, byte_count: size, line_count: line }
+  self = Scanner { at, line, skipped }
+  count
+}
+
+simd fn Reader.add_spans(edit self, padded: [u8], spans: [Span]) fails Refused {
+  hint.no_inline()
+  for span in spans {
+    @position += u32(span.skipped)
+    if @add_common(padded, span.start, span.end) { continue }
+    if common_heading(padded, span.start, span.end) is some(heading) {
+      name = @names.add(padded, heading.name_start, heading.name_end)
+      @begin_function(name, heading.shape, span.offset, span.line)
+    } else {
+      @add_any(padded[span.start..span.end], span.offset, span.line) catch Mistake(_) {
+        fail Refused {}
+      }
+    }
+  }
 }
 
 // Returns where a line's text starts and ends, without blanks or a comment, and where the line
@@ -66,7 +105,7 @@ inline fn bounds_of_line(padded: [u8], at: Int) -> (Int, Int, Int) fails Refused
 
   blanks = masks.bitmask_x64(k => block[k].is_space())
   marks = ~blanks & (stops ^ (stops - 1))
-  (at + marks.trailing_zeros(), at + marks.bit_width(), at + length)
+  (at + (marks | stops).trailing_zeros(), at + marks.bit_width(), at + length)
 }
 
 fn bounds_of_any_line(padded: [u8], at: Int) -> (Int, Int, Int) fails Refused {
