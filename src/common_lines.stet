@@ -34,34 +34,19 @@ inline fn operand_at(text: [u8], at: Int) -> Operand {
 
 inline fn Operand.is_register(self) -> Bool { @is_handle | @is_number }
 
-inline fn Operand.output(self) -> Output {
-  if @is_handle { :handle } else { :number }
-}
-
-// Adds an instruction or a label. It returns false, and adds nothing, if it can't match the line.
+// Adds a label, or an instruction other than a call. It returns false, and adds nothing, if it
+// can't match the line.
 inline fn Reader.add_common(edit self, text: [u8], start: Int, end: Int) -> Bool fails Refused {
-  to = operand_at(text, start)
-  is_assignment = to.is_register() & has(text, to.end, " = ")
-  name_start = if is_assignment { to.end + 3 } else { start }
-  name_end = end_of_name(text, name_start)
   var op = Op { action: :raise }, label_start = end
-  if text[name_end] == '(' {
-    arguments = arguments_at(text, name_end + 1) else return false
-    if arguments.end != end {
-      label_start = arguments.end + 7
-      if not has(text, arguments.end, " catch ") or label_start >= end { return false }
+  if text[end - 1] == ':' {
+    if end_of_name(text, start) != end - 1 or end - 1 == start or text[start].is_digit() {
+      return false
     }
 
-    op = arguments.call(@names.add(text, name_start, name_end))
-    if is_assignment { op = Op { ..op, output: to.output(), to: to.slot } }
-  } else if is_assignment {
-    op = handle_assignment(text, to, end) else return false
-  } else if text[name_end] == ':' {
-    if name_end + 1 != end or name_end == start or text[start].is_digit() { return false }
-    @define_label(@label_names.add(text, start, name_end))
+    @define_label(@label_names.add(text, start, end - 1))
     return true
   } else if has(text, start, "if ") | has(text, start, "unless ") {
-    tested = operand_at(text, name_end + 1)
+    tested = operand_at(text, start + if text[start] == 'i' { 3 } else { 7 })
     label_start = tested.end + 6
     if not (tested.is_register() & has(text, tested.end, " goto ") & (label_start < end)) {
       return false
@@ -77,7 +62,7 @@ inline fn Reader.add_common(edit self, text: [u8], start: Int, end: Int) -> Bool
     label_start = start + 5
     op = Op { action: :jump, target: 0 }
   } else {
-    op = departure(text, start, end) else return false
+    op = (departure(text, start, end) else handle_assignment(text, start, end)) else return false
   }
 
   if label_start < end {
@@ -90,6 +75,61 @@ inline fn Reader.add_common(edit self, text: [u8], start: Int, end: Int) -> Bool
   true
 }
 
+// Where a line's `(` is, and how many arguments seem to follow it.
+data Brackets { span: Int = 0, open: Int = 0, count: Int = 0 }
+
+// `label` is only meaningful if the call has a handler.
+data CallLine { word: Word, has_handler: Bool, label: NameId }
+
+// Matches the calls among some lines. They're done together so that few branches are mispredicted.
+simd fn Reader.match_calls(edit self, text: [u8], spans: [Span], edit calls: [CallLine?]) {
+  hint.no_inline()
+  var candidates = [Brackets {}; batch_size], found = 0
+  for index, span in spans {
+    block = text[span.offset..span.offset + 64]
+    open = masks.bitmask_x64(k => block[k] == '(').trailing_zeros()
+    closes = masks.bitmask_x64(k => block[k] == ')')
+    commas = masks.bitmask_x64(k => block[k] == ',') & (closes ^ (closes -% 1))
+    count = commas.count_ones() + Int(closes.trailing_zeros() != open + 1)
+    candidates[found] = Brackets { span: index, open: span.offset + open, count }
+    found += Int(span.offset + open < span.end)
+    calls[index] = none
+  }
+
+  for brackets in candidates[..found] {
+    span = spans[brackets.span]
+    calls[brackets.span] = @match_call(text, span.start, span.end, brackets)
+  }
+}
+
+inline fn Reader.match_call(
+  edit self,
+  text: [u8],
+  start: Int,
+  end: Int,
+  brackets: Brackets,
+) -> CallLine? {
+  arguments = try arguments_at(text, brackets.open + 1, brackets.count)
+  to = operand_at(text, start)
+  has_result = to.is_register() & has(text, to.end, " = ")
+  name_start = start + Int(has_result) * (to.end + 3 - start)
+  if end_of_name(text, name_start) != brackets.open or text[brackets.open] != '(' { return none }
+
+  // With no handler, the label is empty.
+  has_handler = arguments.end != end
+  label_start = min(arguments.end + 7, end)
+  is_caught = has(text, arguments.end, " catch ") & (label_start < end)
+  if is_caught != has_handler or end_of_name(text, label_start) != end { return none }
+
+  op = Op {
+    ..arguments.call(@names.add(text, name_start, brackets.open)),
+    output: Output.all[Int(has_result) + Int(has_result & to.is_number)],
+    to: to.slot * u8(Int(has_result)),
+  }
+
+  CallLine { word: try op.word(), has_handler, label: @label_names.add(text, label_start, end) }
+}
+
 inline fn end_of_name(text: [u8], start: Int) -> Int {
   block = text[start..start + 32]
   inside = masks.bitmask_x32(k => {
@@ -100,8 +140,9 @@ inline fn end_of_name(text: [u8], start: Int) -> Int {
   if ~inside == 0 { text.skip(start, name_chars) } else { start + (~inside).trailing_zeros() }
 }
 
-inline fn handle_assignment(text: [u8], to: Operand, end: Int) -> Op? {
-  if not to.is_handle { return none }
+inline fn handle_assignment(text: [u8], line_start: Int, end: Int) -> Op? {
+  to = operand_at(text, line_start)
+  if not to.is_handle or not has(text, to.end, " = ") { return none }
   start = to.end + 3
   source = operand_at(text, start)
   if source.is_handle and source.end == end { return pieces.assign_op(to.slot, source.slot) }
@@ -134,25 +175,27 @@ data Arguments {
   end: Int,
 }
 
-inline fn arguments_at(text: [u8], start: Int) -> Arguments? {
-  var list = Arguments { end: start + 1 }, at = start
-  if text[start] == ')' { return list }
-  loop {
+inline fn arguments_at(text: [u8], start: Int, count: Int) -> Arguments? {
+  var at = start, end = start, handles = 0, slots: u32 = 0, is_valid = true, are_parameters = true
+  for position in 0..count {
     operand = operand_at(text, at)
-    if operand.is_number and list.numbers < bank_size {
-      list.are_parameters &= operand.slot == list.numbers
-      list.numbers += 1
-    } else if operand.is_handle and list.numbers == 0 and list.handles < 2 {
-      list.are_parameters &= operand.slot == list.handles
-      if list.handles == 0 { list.first = operand.slot } else { list.second = operand.slot }
-      list.handles += 1
-    } else {
-      return none
-    }
+    is_handle = operand.is_handle & (handles == position) & (position < 2)
+    is_valid &= (is_handle | operand.is_number)
+      & (has(text, operand.end, ", ") | (position == count - 1))
+    are_parameters &= operand.slot == if is_handle { position } else { position - handles }
+    slots |= (u32(operand.slot) * u32(Int(is_handle))) << (8 * (position % 2))
+    handles += Int(is_handle)
+    (at, end) = (operand.end + 2, operand.end)
+  }
 
-    if text[operand.end] == ')' { return Arguments { ..list, end: operand.end + 1 } }
-    if not has(text, operand.end, ", ") { return none }
-    at = operand.end + 2
+  if not is_valid or text[end] != ')' { return none }
+  Arguments {
+    handles: ParameterCount(handles),
+    numbers: try ParameterCount.of(count - handles),
+    first: Slot(slots % 256),
+    second: Slot(slots / 256),
+    are_parameters,
+    end: end + 1,
   }
 }
 
@@ -173,7 +216,8 @@ inline fn common_heading(text: [u8], start: Int, end: Int) -> Heading? {
 
   name_end = end_of_name(text, name_start)
   if name_end == name_start or text[name_start].is_digit() or text[name_end] != '(' { return none }
-  list = try arguments_at(text, name_end + 1)
+  count = text[name_end..end].count(byte => byte == ',') + Int(text[name_end + 1] != ')')
+  list = try arguments_at(text, name_end + 1, count)
   if not list.are_parameters { return none }
   output: Output = match text[list.end..end] {
     "" => :nothing

@@ -6,16 +6,16 @@ import cursor
 import hint
 import ./binary { Opcode, no_register }
 import ./bytecode { ParameterCount, Register, Slot, bank_size }
-import ./names { Names, first_bytes }
+import ./names { Mentions, first_bytes }
 import ./ops { Op, Output, Word }
 import ./pieces { Draft, Header, Piece, Refused, padding }
 import ./syntax { is_name }
 
 // `padded` has to hold whole functions.
-pub simd fn read_piece(padded: [u8], seed: u64) -> Draft fails Refused {
+pub simd fn read_piece(padded: [u8]) -> Draft fails Refused {
   end = padded.size - padding
   marks = mark_instructions(padded)
-  var piece = Piece.with_room(end / 8), names = Names(seed), at = 0, position: u32 = 0
+  var piece = Piece.with_room(end / 8), names = Mentions(), at = 0, position: u32 = 0
   var found = [Found {}; 256], found_count = 0
   while at < end {
     var input = cursor.new(padded[at..end])

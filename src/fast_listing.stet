@@ -5,8 +5,8 @@ import masks
 import ./arithmetic_lines { is_arithmetic }
 import ./bytecode { Linkage, ParameterCount, Pc, Register, Slot, bank_size }
 import ./listing { Line }
-import ./names { NameId, Names, first_bytes }
-import ./ops { Op, Output, no_target }
+import ./names { Mentions, NameId, Names, first_bytes }
+import ./ops { Op, Output, Word }
 import ./pieces { Draft, Header, Piece, Refused, Shape, padding }
 import ./syntax { Mistake, is_name, name_chars, without_comment }
 
@@ -20,23 +20,26 @@ data Jump { op: u32, label: NameId }
 
 type Reader {
   piece: Piece,
-  names: Names,
+  names: Mentions,
   label_names: Names,
   labels: List<Label> = [],
   jumps: List<Jump> = [],  // Those of the present function.
   position: u32 = 0,       // The number of instructions so far.
 }
 
+// How many lines go through each pass together.
+const batch_size = 256
+
 // `padded` has to hold whole functions.
 pub fn read_piece(padded: [u8], seed: u64) -> Draft fails Refused {
   size = padded.size - padding
   var reader = Reader {
     piece: Piece.with_room(size / 24),
-    names: Names(seed),
+    names: Mentions(),
     label_names: Names(seed),
   }
 
-  var scanner = Scanner {}, spans = [Span {}; 256]
+  var scanner = Scanner {}, spans = [Span {}; batch_size]
   while scanner.at < size {
     count = scanner.next_spans(padded, edit spans)
     reader.add_spans(padded, spans[..count])
@@ -81,8 +84,17 @@ simd fn Scanner.next_spans(edit self, padded: [u8], edit spans: [Span]) -> Int f
 
 simd fn Reader.add_spans(edit self, padded: [u8], spans: [Span]) fails Refused {
   hint.no_inline()
-  for span in spans {
+  var calls: [CallLine?; batch_size] = [none; batch_size]
+  @match_calls(padded, spans, edit calls)
+  for index, span in spans {
     @position += u32(span.skipped)
+    if calls[index] is some(call) {
+      if call.has_handler { @expect_jump(call.label) }
+      @piece.add_word(@position, call.word)
+      @position += 1
+      continue
+    }
+
     if @add_common(padded, span.start, span.end) { continue }
     if common_heading(padded, span.start, span.end) is some(heading) {
       name = @names.add(padded, heading.name_start, heading.name_end)

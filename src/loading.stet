@@ -45,7 +45,7 @@ fn read_pieces(source: Source, format: Format, ranges: [(Int, Int)], seed: u64) 
     ((start, end)) => {
       padded = source.read(start, end, padding)
       match format {
-        :bytecode => fast_binary.read_piece(padded, seed)
+        :bytecode => fast_binary.read_piece(padded)
         :listing => fast_listing.read_piece(padded, seed)
       }
     },

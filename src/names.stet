@@ -12,40 +12,71 @@ const vacant: NameId = u32.max_value()
 // A hash table. A module's author doesn't know the seed, and so can't choose names that collide.
 pub type Names { seed: u64, keys: List<Key>, slots: List<NameId> }
 
-pub fn Names.new(seed: u64) -> Names { Names { seed, keys: [], slots: List.filled(64, vacant) } }
+pub fn Names.new(seed: u64) -> Names { Names { seed, keys: [], slots: List.filled(2048, vacant) } }
 
 // Every id is less than this.
 pub fn Names.count(self) -> Size { @keys.size }
 
 // Returns the id of the name in `bytes[start..end]`. It reads up to 16 bytes past the name.
 pub inline fn Names.add(edit self, bytes: [u8], start: Int, end: Int) -> NameId {
-  head = first_bytes(bytes.load_le64(start), end - start)
-  var id = @add_key(Key { head, tail: first_bytes(bytes.load_le64(start + 8), end - start - 8) })
-  if end - start > 16 { id = @extend(id, bytes, start + 16, end) }
-  id
+  add_keys(bytes, start, end, key => @add_key(key))
 }
 
-fn Names.extend(edit self, prefix: NameId, bytes: [u8], start: Int, end: Int) -> NameId {
-  var id = prefix
-  for at in start..end by 8 {
-    tail = first_bytes(bytes.load_le64(at), end - at)
-    id = @add_key(Key { head: extends_prefix | id, tail })
+pub fn Names.add_text(edit self, name: [u8]) -> NameId { @add(padded(name), 0, name.size) }
+
+fn padded(name: [u8]) -> List<u8> { concat([name, [u8(0); 16]]) }
+
+inline fn add_keys(bytes: [u8], start: Int, end: Int, add: fn(Key) -> NameId) -> NameId {
+  words = bytes[start..start + 16]
+  mask = key_masks[min(end - start, 16)]
+  var id = add(Key { head: words.load_le64(0) & mask.head, tail: words.load_le64(8) & mask.tail })
+  var at = start + 16
+  while at < end {
+    id = add(Key { head: extends_prefix | id, tail: first_bytes(bytes.load_le64(at), end - at) })
+    at += 8
   }
 
   id
 }
 
-pub fn Names.add_text(edit self, name: [u8]) -> NameId {
-  @add(concat([name, [u8(0); 16]]), 0, name.size)
+const key_masks: List<Key> = List.filled_by(17, size => {
+  Key { head: first_bytes(u64.max_value(), size), tail: first_bytes(u64.max_value(), size - 8) }
+})
+
+// The names in one piece of a module. It only spots a repeat of a recent name, which takes no
+// branches, so a name may have several ids until they're merged into a `Names`.
+pub type Mentions { keys: List<Key>, count: NameId, recent: [NameId; 1024] }
+
+// It starts with the empty name, which every slot refers to.
+pub fn Mentions.new() -> Mentions {
+  Mentions { keys: List.filled(256, Key { head: 0, tail: 0 }), count: 1, recent: [0; 1024] }
 }
 
-// Adds all of another table's names, and returns the id that each has in this one.
-pub fn Names.merge(edit self, other: Names) -> List<NameId> {
-  var ids = List<NameId>.filled(other.keys.size, 0)
-  for index, key in other.keys {
-    // A large table isn't in the cache, so fetch the slots, and then the keys, ahead of their turn.
-    if other.keys.get(index + 16) is some(later) { @slots.prefetch(@home(later)) }
-    if other.keys.get(index + 8) is some(soon) { @keys.prefetch(@slots[@home(soon)]) }
+pub inline fn Mentions.add(edit self, bytes: [u8], start: Int, end: Int) -> NameId {
+  add_keys(bytes, start, end, key => {
+    if @count == @keys.size { @keys.grow_by(@keys.size, key) }
+    @keys[@count] = key
+    edit id =
+      @recent[Int(((key.head +% key.tail *% 0xd6e8_feb8_6659_fd93) *% 0x9e37_79b9_7f4a_7c15) >> 54)]
+    is_new = u32(Int((@keys[id].head ^ key.head) | (@keys[id].tail ^ key.tail) != 0))
+    id += is_new * (@count - id)
+    @count += is_new
+    id
+  })
+}
+
+pub fn Mentions.add_text(edit self, name: [u8]) -> NameId { @add(padded(name), 0, name.size) }
+
+// Adds a piece's names, and returns the id that each has here.
+pub fn Names.merge(edit self, mentions: Mentions) -> List<NameId> {
+  keys = mentions.keys[..mentions.count]
+
+  // A large table isn't in the cache, so it's first read in loops whose misses can overlap.
+  var ids = keys.map(key => @slots[@home(key)])
+  for id in ids { @keys.prefetch(min(Int(id), @keys.size - 1)) }
+
+  for index, key in keys {
+    if @keys.get(ids[index]) == key and key.prefix() is none { continue }
     head = if key.prefix() is some(prefix) { extends_prefix | ids[prefix] } else { key.head }
     ids[index] = @add_key(Key { ..key, head })
   }

@@ -15,7 +15,7 @@ test "names get the same id just if they're the same, and read back" (
 }
 
 test "merged names get the ids that adding them would give" (first: List<u8>, second: List<u8>) {
-  var all = Names(1), other = Names(2)
+  var all = Names(1), other = Mentions()
   for number in first { _ = all.add_text(name_for(number)) }
   other_ids = second.map(number => other.add_text(name_for(number)))
   ids = all.merge(other)

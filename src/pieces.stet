@@ -4,7 +4,7 @@ import hint
 import ./bytecode { Call, FunctionId, Instruction, Linkage, ParameterCount, Pc, Register }
 import ./bytecode { Signature, Slot }
 import ./holders { Holders }
-import ./names { NameId, Names }
+import ./names { Mentions, NameId }
 import ./ops { Action, Op, Output, Word, no_target, output_of }
 
 // The module is damaged or malformed. The fast readers don't work out why, as the plain ones do.
@@ -42,7 +42,7 @@ pub type Piece {
 
 // A piece as it comes from a reader. Its names' ids are its own, and in a listing each callee is
 // still the id of a name.
-pub data Draft { piece: Piece, names: Names, byte_count: Size, line_count: Size }
+pub data Draft { piece: Piece, names: Mentions, byte_count: Size, line_count: Size }
 
 pub fn Piece.with_room(op_count: Int) -> Piece {
   var piece = Piece {}
