@@ -9,10 +9,13 @@ pub type CallOrder {
   functions: List<FunctionId>,
   group_starts: List<u32>,
   pub readonly level_starts: List<Int>,
+  pub readonly call_count: Int,  // How many calls there are among the functions.
 }
 
-pub fn CallOrder.group(self, number: Int) -> [FunctionId] {
-  @functions[@group_starts[number]..@group_starts[number + 1]]
+pub fn CallOrder.group(self, number: Int) -> [FunctionId] { @groups(number, number + 1) }
+
+pub fn CallOrder.groups(self, first: Int, end: Int) -> [FunctionId] {
+  @functions[@group_starts[first]..@group_starts[end]]
 }
 
 const left_out = u32.max_value()
@@ -39,7 +42,13 @@ pub fn CallOrder.new(outline: Outline) -> CallOrder {
   var by_level = List.filled_by(groups.count, group => u32(group))
   by_level.sort_by_int(group => levels[group])
 
-  var order = CallOrder { functions: [], group_starts: [0], level_starts: [] }
+  var order = CallOrder {
+    functions: [],
+    group_starts: [0],
+    level_starts: [],
+    call_count: calls.targets.size,
+  }
+
   for position, group in by_level {
     if levels[group] == order.level_starts.size { order.level_starts.push(position) }
     for node in groups.members(group) { order.functions.push(callable[node]) }

@@ -58,8 +58,9 @@ fn Analysis.summary_for(edit self, context: Context) -> SearchId fails TooHard {
   if (@search_ids.get(context) else @guidance().stand_ins.get(context)) is some(id) { return id }
   exits = @exits_in_order(context) else return @search_apart(context)
 
-  var stand_in = @new_search(context, none)
-  stand_in.facts = Map()
+  subject = @subject
+  code = subject.outline.code(context.function)
+  var stand_in = Search { context, first_caller: none, code, first_live: 0 }
   for exit in exits {
     stand_in.exits[exit] = Link { node: NodeId { search: 0, index: 0 }, way: :stop }
   }

@@ -14,9 +14,6 @@ pub type Names { seed: u64, keys: List<Key>, slots: List<NameId> }
 
 pub fn Names.new(seed: u64) -> Names { Names { seed, keys: [], slots: List.filled(2048, vacant) } }
 
-// Every id is less than this.
-pub fn Names.count(self) -> Size { @keys.size }
-
 // Returns the id of the name in `bytes[start..end]`. It reads up to 16 bytes past the name.
 pub inline fn Names.add(edit self, bytes: [u8], start: Int, end: Int) -> NameId {
   add_keys(bytes, start, end, key => @add_key(key))
@@ -84,7 +81,15 @@ pub fn Names.merge(edit self, mentions: Mentions) -> List<NameId> {
   ids
 }
 
-pub fn Names.text(self, id: NameId) -> Text {
+// What's left of a table once no more names will be added.
+pub type Spellings { keys: List<Key> }
+
+pub fn Names.into_spellings(take self) -> Spellings { Spellings { keys: take @keys } }
+
+// Every id is less than this.
+pub fn Spellings.count(self) -> Size { @keys.size }
+
+pub fn Spellings.text(self, id: NameId) -> Text {
   var words = List<u64>(), key = @keys[id]
   while key.prefix() is some(prefix) {
     words.push(key.tail)

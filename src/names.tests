@@ -10,8 +10,10 @@ test "names get the same id just if they're the same, and read back" (
     name = name_for(number)
     id = names.add_text(name)
     expect ids.get_or_insert(name, id) == id
-    expect names.text(id) == name
   }
+
+  spellings = names.into_spellings()
+  for name, id in ids { expect spellings.text(id) == name }
 }
 
 test "merged names get the ids that adding them would give" (first: List<u8>, second: List<u8>) {

@@ -1,7 +1,7 @@
 // An outline is all that the checker keeps of a module: its functions' names, shapes and ops.
 import parallel
 import ./bytecode { FunctionId }
-import ./names { NameId, Names }
+import ./names { NameId, Names, Spellings }
 import ./ops { Op, no_target }
 import ./pieces { Code, Draft, Header, Piece, Refused, Shape }
 
@@ -15,15 +15,32 @@ pub type Outline {
   pub readonly format: Format,
   pub readonly shapes: List<Shape>,
   pub readonly called_exports: List<FunctionId> = [],  // Those that the module's own code calls.
-  pieces: List<Piece> = [],
+  pieces: List<Piece>,
   starts: List<Start>,  // There's one more than there are pieces.
   piece_of: List<u32> = [],
-  names: Names,
+  names: Spellings,
 }
 
 pub inline fn Outline.code(self, function: FunctionId) -> Code {
   piece = @piece_of[function]
   @pieces[piece].code(function - @starts[piece].function)
+}
+
+// Brings some scattered functions into the cache. Each loop's misses overlap.
+pub simd fn Outline.prefetch(self, functions: [FunctionId]) {
+  for function in functions { @piece_of.prefetch(function) }
+  for function in functions {
+    piece = @piece_of[function]
+    @pieces[piece].headers.prefetch(function - @starts[piece].function)
+    @shapes.prefetch(function)
+  }
+
+  for function in functions {
+    words = @code(function).words()
+    words.prefetch(0)
+    words.prefetch(words.size / 2)
+    words.prefetch(words.size - 1)
+  }
 }
 
 fn Outline.header(self, function: FunctionId) -> Header {
@@ -46,36 +63,46 @@ pub fn Outline.line(self, function: FunctionId) -> Int {
 
 // Collects a module's pieces, in order.
 pub type Joiner {
-  outline: Outline,
+  format: Format,
+  pieces: List<Piece> = [],
+  starts: List<Start>,
+  names: Names,
   name_ids: List<List<NameId>> = [],  // For each piece, the outline's id for each of its names.
 }
 
 // `offset` is the byte at which the first piece starts.
 pub fn Joiner.new(format: Format, offset: Size, seed: u64) -> Joiner {
-  Joiner { outline: Outline { format, shapes: [], starts: [Start { offset }], names: Names(seed) } }
+  Joiner { format, starts: [Start { offset }], names: Names(seed) }
 }
 
 pub fn Joiner.add(edit self, take draft: Draft) {
-  edit outline = @outline
-  ids = outline.names.merge(draft.names)
+  ids = @names.merge(draft.names)
   draft.piece.renumber_names(ids)
-  @name_ids.push(if outline.format == :listing { ids } else { [] })
+  @name_ids.push(if @format == :listing { ids } else { [] })
 
-  start = outline.starts[outline.pieces.size]
-  outline.starts.push(Start {
+  start = @starts[@pieces.size]
+  @starts.push(Start {
     function: FunctionId(start.function + draft.piece.headers.size),
     offset: start.offset + draft.byte_count,
     line: start.line + draft.line_count,
   })
 
-  outline.pieces.push(take draft.piece)
+  @pieces.push(take draft.piece)
 }
 
 const undefined: FunctionId = u32.max_value()
 
 // Applies the rules of `Module.new` that the readers haven't.
 pub fn Joiner.finish(take self) -> Outline fails Refused {
-  var outline = take @outline
+  names = (take @names).into_spellings()
+  var outline = Outline {
+    format: @format,
+    shapes: [],
+    pieces: take @pieces,
+    starts: take @starts,
+    names,
+  }
+
   count = outline.starts[outline.pieces.size].function
   outline.shapes.reserve_exact(count)
   outline.piece_of.reserve_exact(count)

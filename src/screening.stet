@@ -104,6 +104,7 @@ fn Screening.add_helpers(edit self, order: CallOrder, batch_size: Int) {
   }
 
   @modes.reserve_exact(next_mode)
+  @calls.reserve(3 * order.call_count)
   var level = 0
   while level + 1 < levels.size {
     // A batch is done in order, so several small levels can share one.
@@ -130,6 +131,7 @@ fn Screening.add_helpers(edit self, order: CallOrder, batch_size: Int) {
 
 fn Screening.sum_up(self, order: CallOrder, first_group: Int, end_group: Int) -> Batch {
   var batch = Batch { summaries: Summaries(@first_modes[order.group(first_group)[0]]) }
+  @subject.outline.prefetch(order.groups(first_group, end_group))
   var walker = Walker()
   for group in first_group..end_group { @sum_up_group(order.group(group), edit walker, edit batch) }
   batch.calls = take walker.calls
