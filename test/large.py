@@ -2,10 +2,15 @@
 """Runs the built program on large and hostile modules, and checks each verdict and its time."""
 import os
 import random
+import resource
 import subprocess
+import sys
 import time
 
-TABLE = os.path.join(os.path.dirname(os.path.abspath(__file__)), "../examples/request.table")
+sys.dont_write_bytecode = True
+import payments
+
+EXAMPLES = os.path.join(os.path.dirname(os.path.abspath(__file__)), "../examples")
 PROGRAM = os.environ["PROGRAM"]
 MAX_SECONDS = 30  # Each takes a few at most, but the machine may be slow or busy.
 PASSED = "passed: every handle follows the protocol"
@@ -93,13 +98,31 @@ def run(arguments, output):
     return code
 
 
-def expect_verdict(module, expected_code, expected_line):
-    code = run(["check", TABLE, module], "report")
+def expect_verdict(module, expected_code, expected_line, table="request.table"):
+    code = run(["check", os.path.join(EXAMPLES, table), module], "report")
     with open("report") as report:
         last_line = report.read().splitlines()[-1]
     assert (code, last_line) == (expected_code, expected_line), (module, code, last_line)
 
 
+def check_payments():
+    """Ten million instructions, in both forms. Each planted bug has exactly one warning."""
+    module = payments.Module(270_000)
+    with open("payments", "w") as listing:
+        module.write(listing)
+    unchecked = module.planted["unchecked"]
+    verdict = f"failed: {sum(module.planted.values()) - unchecked:,} violations, {unchecked:,} unchecked"
+    expect_verdict("payments", 1, verdict, "payment.table")
+
+    # This is the first run, so the peak is its own. A search of the whole module takes over 4 GB.
+    peak = resource.getrusage(resource.RUSAGE_CHILDREN).ru_maxrss * (1 if sys.platform == "darwin" else 1024)
+    assert peak < 500 << 20, f"checking took {peak >> 20} MB, so the screen seems to have given up"
+
+    assert run(["assemble", "payments"], "payments.bin") == 0
+    expect_verdict("payments.bin", 1, verdict, "payment.table")
+
+
+check_payments()
 for name, lines, code, last_line in [
     ("plugins", plugins(0), 0, PASSED),
     ("planted_bugs", plugins(500), 1, "failed: 500 violations, 0 unchecked"),
