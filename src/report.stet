@@ -3,6 +3,7 @@ import ./bytecode { Location }
 import ./excerpts { Excerpts }
 import ./ops { Op, no_target }
 import ./paths { Route, Step }
+import ./pieces { Code }
 import ./protocol { CallId, StateId }
 import ./roles { Subject }
 import ./search { Blind, Value }
@@ -19,10 +20,16 @@ pub fn Report.new(subject: Subject, source: Source, detail: paths.Detail) -> Rep
 data Row { place: Size, instruction: Size, note: Size, end: Size }
 
 // A warning's heading, its path, and a blank line.
-pub fn Report.warning(edit self, warning: Warning, route: Route) -> Text {
+pub simd fn Report.warning(edit self, warning: Warning, route: Route) -> Text {
   var cells = "", rows = List<Row>()
+  subject = @subject
+  var function = warning.at.function, code = subject.outline.code(function)
   for position, step in route.steps {
-    var note = @note(step)
+    if replace(edit function, step.at.function) != function {
+      code = subject.outline.code(function)
+    }
+
+    var note = if is_quiet(step, code) { "" } else { @note(step, code) }
     if position == route.steps.size - 1 {
       marker = if warning.problem is :leak(_) { "<- never used again" } else { "<- here" }
       note = if note.is_empty() { marker } else { "{note} {marker}" }
@@ -113,9 +120,18 @@ fn blind_reason(blind: Blind, handle: Str) -> Text {
   }
 }
 
+// Most steps have no note. This spots nearly all of those, quickly.
+inline fn is_quiet(step: Step, code: Code) -> Bool {
+  op = code.op_at(step.at.pc) else return true
+  step.way == :next
+    and op.action == :call
+    and step.before == step.after
+    and code.reads(op).within(step.holders).is_empty()
+}
+
 // Says what happens at a step. It's empty if control just goes on, and the handle isn't involved.
-fn Report.note(self, step: Step) -> Text {
-  op = @subject.outline.code(step.at.function).op_at(step.at.pc) else return ""
+fn Report.note(self, step: Step, code: Code) -> Text {
+  op = code.op_at(step.at.pc) else return ""
   control = match step.way {
     :next => if op.action is :fork | :if_set | :if_null { "doesn't jump" } else { "" }
     :jump => "jumps"
@@ -125,14 +141,14 @@ fn Report.note(self, step: Step) -> Text {
     :stop => ""
   }
 
-  effect = if step.way is :next | :failure { @effect(step, op) } else { "" }
+  effect = if step.way is :next | :failure { @effect(step, code, op) } else { "" }
   if control.is_empty() or effect.is_empty() { control + effect } else { "{control}; {effect}" }
 }
 
-fn Report.effect(self, step: Step, op: Op) -> Text {
+fn Report.effect(self, step: Step, code: Code, op: Op) -> Text {
   state = @value_name(step.after)
   if step.before != step.after { return "now {state}" }
-  if @subject.outline.code(step.at.function).reads(op).within(step.holders).is_empty() { return "" }
+  if code.reads(op).within(step.holders).is_empty() { return "" }
   match op.action {
     :call => "still {state}"
     :assign => "copied"
