@@ -153,3 +153,21 @@ test "the command prints the plain checker's report" (seed: u64) with scenarios 
     }
   })
 }
+
+// This is too large to be read whole, and fills two pieces.
+fn large_listing() -> Text {
+  padding = "# {"-".repeat(2000)}\n"
+  idle = List.filled_by(150, id => "function idle{id}()\n{padding}return\n").join("")
+  bad_listing.replace("export defer", "{idle}export defer")
+}
+
+test "a large file is read in pieces, and quoted from the disk" with scenarios {
+  module = large_listing()
+  with_tool(() => {
+    write_file("module", module)
+    expect run_command("check table module").stdout
+      == plain_report(request_table, module, false, 100, budget.default_spare_facts)
+    write_file("module", "{module}halt\n")
+    expect run_command("check table module") == refusal("module:494: this isn't an instruction")
+  })
+}

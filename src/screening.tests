@@ -1,5 +1,5 @@
 import random
-import ./generator { random_listing, random_table }
+import ./generator { cyclic_table, random_export, random_listing, random_table, random_tangle }
 import ./samples { outline_of, subject_of }
 import ./search
 import ./protocol
@@ -34,16 +34,23 @@ test "there's a suspect just if the search finds a problem" (seed: u64) {
   }
 }
 
+fn expect_budget_is_enough(rules: Str, module: Str) {
+  subject = Subject(protocol.parse(rules), outline_of(module))
+  least = List.filled_by(4096, spare => spare).partition_point(spare => {
+    _ = screen(subject, spare, batch_size: 1) catch _ { return true }
+    false
+  })
+
+  findings = search.analyze(subject, least).findings
+  expect findings.all(finding => finding.problem != :unchecked(:over_budget))
+}
+
 test "the search stays within the least budget that the screen accepts" (seed: u64) {
   var rng = random.new(seed)
   for _ in 0..10 {
-    subject = Subject(protocol.parse(random_table(edit rng)), outline_of(random_listing(edit rng)))
-    least = List.filled_by(4096, spare => spare).partition_point(spare => {
-      _ = screen(subject, spare) catch _ { return true }
-      false
-    })
-
-    expect search.analyze(subject, least).findings
-      .all(finding => finding.problem != :unchecked(:over_budget))
+    expect_budget_is_enough(random_table(edit rng), random_listing(edit rng))
   }
+
+  expect_budget_is_enough(cyclic_table, random_tangle(edit rng))
+  expect_budget_is_enough(cyclic_table, random_export(edit rng))
 }

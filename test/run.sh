@@ -19,6 +19,13 @@ expect_exit 0 check "$examples/request.table" "$examples/good.listing"
 expect_exit 1 check "$examples/request.table" "$examples/bad.listing"
 diff "$examples/bad.report" out
 
+# A pipe can only be read once.
+mkfifo pipe
+cat "$examples/bad.listing" > pipe &
+expect_exit 1 check "$examples/request.table" pipe
+wait
+diff "$examples/bad.report" out
+
 # Bytecode gets the same warnings as its listing, apart from how places and labels are written.
 expect_exit 0 assemble "$examples/bad.listing"
 mv out bad.bin
