@@ -1,5 +1,6 @@
 // The command line: reads the files, runs the checker, and chooses the exit code.
 import cli
+import cores
 import io
 import system
 import ./binary
@@ -38,6 +39,9 @@ type BadInput { message: Text }
 
 const bad_input_code: u8 = 2
 const lost_output_code: u8 = 4
+
+// For a smaller module, they'd only cost memory.
+const min_size_for_huge_pages = 16 << 20
 
 table exit_code(verdict: Verdict) -> u8 {
   :passed    => 0
@@ -89,6 +93,7 @@ fn check(table_file: cli.File, module_file: cli.File, options: CheckOptions) -> 
 }
 
 fn check_source(rules: Protocol, file: cli.File, source: Source, options: CheckOptions) -> Verdict {
+  if source.size() >= min_size_for_huge_pages { cores.use_huge_pages() }
   outline = loading.load(source, Random.bytes(8).load_le64(0)) catch Refused(_) {
     _ = parse_module(file, source.read(0, source.size()))
     panic("the plain readers refuse whatever the fast ones do, and say why")
