@@ -57,7 +57,7 @@ pub fn Holders.passed_as(self, arguments: [Register]) -> Holders {
 // The same for a call that passes at most two handles, without a loop or a branch.
 pub inline fn Holders.passed_as_pair(self, first: Slot, second: Slot, count: u8) -> Holders {
   require count <= 2
-  tested claim every slot: Slot {
+  claim every slot: Slot {
     result.has(slot) == (slot < count and @has(if slot == 0 { first } else { second }))
   }
 
