@@ -83,7 +83,6 @@ data CallLine { word: Word, has_handler: Bool, label: NameId }
 
 // Matches the calls among some lines. They're done together so that few branches are mispredicted.
 simd fn Reader.match_calls(edit self, text: [u8], spans: [Span], edit calls: [CallLine?]) {
-  hint.no_inline()
   var candidates = [Brackets {}; batch_size], found = 0
   for index, span in spans {
     block = text[span.offset..span.offset + 64]

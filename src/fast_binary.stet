@@ -3,7 +3,6 @@
 // from each instruction to the next, and the third decodes those that have ops. Any that are
 // unusual are left to the plain reader in binary.stet.
 import cursor
-import hint
 import ./binary { Opcode, no_register }
 import ./bytecode { ParameterCount, Register, Slot, bank_size }
 import ./names { Mentions, first_bytes }
@@ -154,7 +153,6 @@ const fixed_sizes: [u8; 16] = [
 inline fn code_of(opcode: Opcode) -> u8 { u8(Int(opcode)) }
 
 fn size_of_any(bytes: [u8]) -> Int fails Refused {
-  hint.no_inline()
   var input = cursor.new(bytes)
   _ = binary.read_instruction(edit input) catch _ { fail Refused {} }
   input.position()
@@ -164,7 +162,6 @@ fn size_of_any(bytes: [u8]) -> Int fails Refused {
 data Found { offset: Int = 0, position: u32 = 0 }
 
 simd fn add_ops(edit piece: Piece, padded: [u8], found: [Found]) fails Refused {
-  hint.no_inline()
   for Found { offset, position } in found {
     if common_word(padded, offset) is some(word) {
       piece.add_word(position, word)

@@ -1,6 +1,5 @@
 // Reads a listing straight into a piece. A line that's spaced as README.md shows is matched where
 // it lies, a word at a time, and any other is left to the plain reader in listing.stet.
-import hint
 import masks
 import ./arithmetic_lines { is_arithmetic }
 import ./bytecode { Linkage, ParameterCount, Pc, Register, Slot, bank_size }
@@ -65,7 +64,6 @@ data Scanner { at: Int = 0, line: Int = 0, skipped: Int = 0 }
 // Finds the next lines that aren't blank or arithmetic, and returns how many. Which kind comes next
 // can't be predicted, so every line is written, and only those that matter are counted.
 simd fn Scanner.next_spans(edit self, padded: [u8], edit spans: [Span]) -> Int fails Refused {
-  hint.no_inline()
   var at = @at, line = @line, skipped = @skipped, count = 0
   while at < padded.size - padding and count < spans.size {
     (start, end, line_end) = bounds_of_line(padded, at)
@@ -83,7 +81,6 @@ simd fn Scanner.next_spans(edit self, padded: [u8], edit spans: [Span]) -> Int f
 }
 
 simd fn Reader.add_spans(edit self, padded: [u8], spans: [Span]) fails Refused {
-  hint.no_inline()
   var calls: [CallLine?; batch_size] = [none; batch_size]
   @match_calls(padded, spans, edit calls)
   for index, span in spans {
@@ -121,7 +118,6 @@ inline fn bounds_of_line(padded: [u8], at: Int) -> (Int, Int, Int) fails Refused
 }
 
 fn bounds_of_any_line(padded: [u8], at: Int) -> (Int, Int, Int) fails Refused {
-  hint.no_inline()
   rest = padded[at..padded.size - padding]
   line = rest[..rest.find_or_end('\n')].utf8() else fail Refused {}
   start = at + line.size - line.trim_start().size
@@ -129,7 +125,6 @@ fn bounds_of_any_line(padded: [u8], at: Int) -> (Int, Int, Int) fails Refused {
 }
 
 fn Reader.add_any(edit self, text: [u8], offset: Int, number: Int) {
-  hint.no_inline()
   line = Line { number, text: text.utf8() else fail Refused {} }
   var tokens = List<Str>()
   if line.is_heading() {

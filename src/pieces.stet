@@ -1,6 +1,5 @@
 // A piece holds the ops of some consecutive functions. Each piece of a module is read by itself, on
 // any core, and outline.stet joins them.
-import hint
 import ./bytecode { Call, FunctionId, Instruction, Linkage, ParameterCount, Pc, Register }
 import ./bytecode { Signature, Slot }
 import ./holders { Holders }
@@ -64,7 +63,6 @@ pub inline fn Piece.add(edit self, position: u32, op: Op) {
 }
 
 fn Piece.widened(edit self, op: Op) -> Word {
-  hint.no_inline()
   @wide_ops.push(op)
   op.wide_word(u32(@wide_ops.size - 1))
 }
@@ -158,7 +156,6 @@ pub inline fn Piece.op(self, index: Int) -> Op { @with_op(@words[index], op => o
 // unpacks the fields that it reads.
 inline fn Piece.with_op<T: Plain>(self, word: Word, use: fn(Op) -> T) -> T {
   if not word.is_wide() { return use(word.op()) }
-  hint.cold_path()
   use(@wide_ops[word.wide_position()])
 }
 
@@ -268,7 +265,6 @@ pub inline fn Code.passed(self, op: Op, holders: Holders) -> Holders {
 }
 
 fn Code.passed_among_many(self, op: Op, holders: Holders) -> Holders {
-  hint.no_inline()
   var arguments = [Register { kind: :handle, slot: op.first }; bytecode.bank_size]
   arguments[1].slot = op.second
   for index, slot in @more_handles(op) { arguments[index + 2].slot = slot }

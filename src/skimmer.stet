@@ -13,7 +13,8 @@ const register_count = 8
 data Outcome { returned: Lanes = 0, failed: Lanes = 0 }
 
 // A summary, laid out for the skimmer. `refused` has its troubled lanes. `made` has those of the
-// function's own results, or if it's lent a value, those in which it may hand that back.
+// function's own results, or if it's lent a value, those in which it may hand that back. There's an
+// outcome for each lane, and an empty one for no lane.
 data Digest { refused: Lanes, made: Lanes, can_fail: Bool, outcomes: [Outcome; 33] }
 
 // There's one for each distinct summary.
@@ -128,21 +129,10 @@ pub simd fn Skimmer.clear(
 
     if word.output() == :handle {
       if word.does(:load) { return none }
-      var value = first
-      if not word.does(:assign) {
-        // The value that was at home here has to be finished with, and its copies mustn't be read.
-        value = u32(1) << word.to()
-        pass.doubts |= lanes_of(lanes, value) & ~known.may_end
-        held |= ((held >> word.to()) & lowest_bits) * 255
-        set_lanes(edit lanes, value, if is_call { own.made } else { null_only })
-      }
-
-      held = (held & ~(u64(255) << (8 * word.to()))) | (u64(value) << (8 * word.to()))
-
-      // A null that's overwritten has no more facts.
-      if held & (lowest_bits << word.to()) == 0 {
-        home = u32(1) << word.to()
-        set_lanes(edit lanes, home, lanes_of(lanes, home) & ~null_only)
+      if word.does(:assign) {
+        assign(edit lanes, edit held, word.to(), first)
+      } else {
+        pass.make(edit lanes, edit held, word.to(), if is_call { own.made } else { null_only })
       }
     }
 
@@ -228,6 +218,32 @@ inline fn Pass.lend(edit self, mode: ModeId, lanes: Lanes, edit loans: [Call]) -
   })
 
   outcome
+}
+
+// Starts a new value. The one that was at home there has to be finished with, and its copies
+// mustn't be read, so they're marked as holding anything.
+inline fn Pass.make(
+  edit self,
+  edit lanes: [Lanes; register_count],
+  edit held: u64,
+  to: u8,
+  made: Lanes,
+) {
+  home = u32(1) << to
+  @doubts |= lanes_of(lanes, home) & ~@known.may_end
+  held |= ((held >> to) & lowest_bits) * 255
+  set_lanes(edit lanes, home, made)
+  assign(edit lanes, edit held, to, home)
+}
+
+inline fn assign(edit lanes: [Lanes; register_count], edit held: u64, to: u8, value: u32) {
+  held = (held & ~(u64(255) << (8 * to))) | (u64(value) << (8 * to))
+
+  // A null that's overwritten has no more facts.
+  if held & (lowest_bits << to) == 0 {
+    home = u32(1) << to
+    set_lanes(edit lanes, home, lanes_of(lanes, home) & ~null_only)
+  }
 }
 
 // The lanes that go on, and those that jump. It's none for a handle that's stored or returned.

@@ -3,7 +3,7 @@ import ./budget
 import ./generator { cyclic_table, random_export }
 import ./protocol
 import ./roles { Subject }
-import ./samples { outline_of }
+import ./samples { outline_of, subject_of }
 import ./screening
 import ./search
 
@@ -15,4 +15,9 @@ test "the skimmer only clears an export in which the search finds nothing" (seed
     suspects = screening.screen(subject, budget.default_spare_facts).suspects
     expect suspects.is_empty() == search.analyze(subject).findings.is_empty()
   }
+}
+
+test "a stale copy isn't taken for a new handle that was made in the same register" {
+  subject = subject_of("export a();h0 = open();h1 = h0;abandon(h0);h0 = open();abandon(h1);return")
+  expect screening.screen(subject, budget.default_spare_facts).suspects == [[0]]
 }
