@@ -108,7 +108,7 @@ inline fn Reader.match_call(
   end: Int,
   brackets: Brackets,
 ) -> CallLine? {
-  arguments = try arguments_at(text, brackets.open + 1, brackets.count)
+  arguments = try arguments_at(text, brackets.open + 1, end, brackets.count)
   to = operand_at(text, start)
   has_result = to.is_register() & has(text, to.end, " = ")
   name_start = start + Int(has_result) * (to.end + 3 - start)
@@ -174,9 +174,10 @@ data Arguments {
   end: Int,
 }
 
-inline fn arguments_at(text: [u8], start: Int, count: Int) -> Arguments? {
+inline fn arguments_at(text: [u8], start: Int, line_end: Int, count: Int) -> Arguments? {
   var at = start, end = start, handles = 0, slots: u32 = 0, is_valid = true, are_parameters = true
   for position in 0..count {
+    if at >= line_end { return none }
     operand = operand_at(text, at)
     is_handle = operand.is_handle & (handles == position) & (position < 2)
     is_valid &= (is_handle | operand.is_number)
@@ -216,7 +217,7 @@ inline fn common_heading(text: [u8], start: Int, end: Int) -> Heading? {
   name_end = end_of_name(text, name_start)
   if name_end == name_start or text[name_start].is_digit() or text[name_end] != '(' { return none }
   count = text[name_end..end].count(byte => byte == ',') + Int(text[name_end + 1] != ')')
-  list = try arguments_at(text, name_end + 1, count)
+  list = try arguments_at(text, name_end + 1, end, count)
   if not list.are_parameters { return none }
   output: Output = match text[list.end..end] {
     "" => :nothing

@@ -157,3 +157,23 @@ test "a target that's too far for a word is kept" {
 test "the largest target isn't taken for none" {
   expect_agreement([0, 'c', 'o', 'r', 1, 1, 1, 'f', 2, 0, 0, 0, 1, 6, 255, 255, 255, 255, 15], 1000)
 }
+
+test "a line of commas at the end of a piece isn't followed past it" {
+  expect_agreement("export f()\n{each("f(", "export g(")}{",".repeat(each(30, 60, 500))}", 1000)
+}
+
+test "a last line that repeats any tokens is read as the plain reader reads it" (seed: u64) {
+  var rng = random.new(seed)
+  tokens =
+    "f|(|)|,|, |h0|n63|n1, | = | |-|9|:|#|if |goto | catch |return|export |store |load ".split('|')
+      .list()
+  for _ in 0..100 {
+    var line = ""
+    for _ in 0..rng.between(1, 6) {
+      token = tokens[rng.below(tokens.size)]
+      line.add(token.repeat(if rng.chance(0.3) { rng.below(70) } else { 1 }))
+    }
+
+    expect_agreement("export f()\nf:\n{line}{if rng.chance(0.5) { "\nfail" } else { "" }}", 1000)
+  }
+}
