@@ -3,7 +3,7 @@
 Checks that a plugin's calls come in the order that a protocol allows. You give it a state table and
 a module of bytecode. It follows every handle through copies, branches, error exits and helper
 calls, and prints a short path to each leak, double finish, use after closing or call out of order.
-A module of a million instructions takes about a second and 500 MB.
+A module of ten million instructions takes 0.1 to 0.2 seconds on four cores, and about 100 MB.
 
     stet build -o tmp/callorder
     tmp/callorder check examples/request.table examples/good.listing
@@ -78,21 +78,50 @@ too many combinations of registers. A fact is one case of a handle at an instruc
 is allowed 8 for each of its instructions, and then draws on `--spare-facts`. That bounds the search's
 time and memory, even on hostile code.
 
+## Speed
+test/payments.py writes a module of 10 million instructions in 270,000 functions, for the twelve
+states of examples/payment.table. It has about 1,800 warnings.
+
+| Form | Four cores | One core | Memory |
+|-|-|-|-|
+| Bytecode, 56 MB | 0.11 s | 0.37 s | 105 MB |
+| Listing, 203 MB | 0.18 s | 0.65 s | 100 MB |
+
+1. **Loading** (src/loading.stet) reads the file in pieces, and keeps a word for each instruction
+   that isn't just arithmetic.
+2. **The screen** (src/screening.stet) sums up each helper for all states at once, and finds the
+   exports that may have a problem.
+3. **The search** (src/search.stet and src/guidance.stet) follows just those, and finds the paths.
+
+Sometimes the whole module is searched instead, on one core. The report is the same, but it takes
+about 0.7 s and 500 MB for each million instructions. That happens if:
+- the screen can't be sure that a whole search would stay within `--spare-facts`. With the default,
+  a module like the one above gets there at about 28 million instructions, so raise it for those;
+- the table has over 31 states;
+- one handle is passed twice in a call that takes more than four; or
+- the code is very tangled, or the report is over 64 MB.
+
 ## What's proved, and what's tested
 Proved:
-- Each problem that the search finds has a warning, and the verdict is "passed" only if there are no
-  warnings, not even for an unchecked handle. That the search finds every problem is only tested.
+- Each problem that a search finds has a warning, and the verdict is "passed" only if there are no
+  warnings, not even for an unchecked handle. That the screen and the search miss no problem is only
+  tested, and so is gathering the warnings from several cores.
 - Writing a register, or passing arguments, changes the set of registers that hold a handle in
   exactly the right way. That each instruction makes the right writes is only tested.
-- No bytes can crash the reader of binary modules, short of using up memory.
+- No bytes can crash the plain reader of binary modules, short of using up memory. `list` and
+  `assemble` use that one. `check` starts with a faster reader, which is only tested.
 
 Tested, on random tables and modules, against a plain interpreter that has a real call stack:
 - Whatever goes wrong in the interpreter, on a path that it has time to try, has a warning.
 - The interpreter can take each warning's full path, edge by edge, and meets that problem there. The
   short path is a part of the full one.
 
+Tested against the plain checker in src/plain, and the plain readers:
+- The report is the same, byte for byte, on random modules, even where the budget runs out.
+- The fast readers accept and refuse the same modules, damaged ones included, and read them alike.
+
 Examples test the readers of tables and listings, the wording and the exit codes. test/large.py
-times modules of a million instructions, calls 100,000 deep, and hostile ones.
+times modules of up to ten million instructions, calls 100,000 deep, and hostile ones.
 
 Branches on numbers are taken both ways, so a warning may be on a path that no real data takes.
 [NOTES.md](NOTES.md) has the other decisions.

@@ -1,4 +1,6 @@
 // Reads a listing, which is a module written out as text. README.md has the syntax.
+//
+// This is the plain reader, which words every mistake. `check` starts with fast_listing.stet.
 import ./bytecode { Branch, Call, Function, FunctionId, Instruction, Kind, Linkage, Malformed }
 import ./bytecode { Module, Operator, ParameterCount, Pc, Register, Signature, Slot }
 import ./syntax { Mistake, is_name, name_chars, without_comment }
