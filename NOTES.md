@@ -4,8 +4,9 @@
 - **Does a path that never ends have to close its handle?** Decided: no, so long as the function
   that owns the handle can still use it. If it never will, that's a leak, even in an endless loop.
 - **Must a warning's path be one that real data can take?** Decided: no. The spec asks for real
-  edges and *possible* violations, so a branch on a number is taken both ways, even if an earlier
-  branch tested the same number. That can refuse a correct module, but can't pass a wrong one.
+  edges and *possible* violations, so a branch is taken both ways, even if an earlier one tested the
+  same register. The one exception is a test of the very handle or null that's being followed. That
+  can refuse a correct module, but can't pass a wrong one.
 - **Does an unchecked handle fail the module?** Decided: yes, with an exit code of its own.
 
 ## Rules that must always hold
@@ -22,8 +23,10 @@
 - An import that isn't in the table may fail. To say that one is harmless to a handle, give it a
   column that leaves the state alone.
 - Only code that an export can reach is checked. A module with no exports is refused.
-- Calling the protocol on null is a violation. Testing a handle for null is understood, so cleanup
-  code may skip a handle that was never opened.
+- Calling the protocol on null is a violation. Each handle, and each null, is followed alone. A test
+  of a register that holds it goes one way, so cleanup code may test a handle and skip it if it was
+  never opened. A test of any other handle register goes both ways, so code that closes one handle
+  only if another is set gets a warning, even if the two are always opened together.
 - After a violation or an escape, that handle isn't followed further on that path. Mending one
   warning can uncover another.
 - A leak is reported at the step after which nothing reads the handle, in the outermost function

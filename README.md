@@ -123,5 +123,7 @@ Tested against the plain checker in src/plain, and the plain readers:
 Examples test the readers of tables and listings, the wording and the exit codes. test/large.py
 times modules of up to ten million instructions, calls 100,000 deep, and hostile ones.
 
-Branches on numbers are taken both ways, so a warning may be on a path that no real data takes.
+A warning may be on a path that no real data takes. Each handle or null is followed alone, and only
+a test of that very value has a known outcome. Every other branch is taken both ways, whether it
+tests a number or another handle register. The tests' interpreter allows the same.
 [NOTES.md](NOTES.md) has the other decisions.

@@ -63,11 +63,18 @@ test "each time round a loop has its own handle" {
     == "1: abandon when abandoned"
 }
 
-test "a test for null goes one way" {
+test "a test of the value that's being followed goes one way" {
   maybe_open = "if n0 goto on;h0 = open();on:"
   expect found_in("{maybe_open};unless h0 goto out;abandon(h0);out:;return") == ""
   expect found_in("{maybe_open};abandon(h0);return") == "2: abandon on null"
   expect found_in("h0 = open();abandon(h0);h0 = null;abandon(h0);return") == "3: abandon on null"
+}
+
+test "a test of any other handle goes both ways, even where no real run could" {
+  together = "if n0 goto on;h0 = open();h1 = open();on:;unless h0 goto out;abandon(h0)"
+  expect found_in("{together};abandon(h1);out:;return") == "3: leak when opened, 5: abandon on null"
+  expect found_in("h0 = open();if h1 goto out;abandon(h0);out:;return") == "1: leak when opened"
+  expect found_in("h0 = open();h1 = h0;unless h1 goto out;abandon(h0);out:;return") == ""
 }
 
 test "a handle that can't be followed is unchecked" {
