@@ -1,6 +1,6 @@
 // Compares the checker with the plain interpreter, in both directions, on random modules.
 import random
-import ./generator { random_listing, random_table }
+import ./generator { Scale, random_listing, random_table }
 import ./listing
 import ./machine { Event, Machine }
 import ./paths { Step }
@@ -15,9 +15,9 @@ const modules_per_seed = 10
 const no_cut = 1_000_000
 
 // Returns one table and module, in the interpreter's form and in the checker's.
-fn random_subjects(edit rng: random.Rng) -> (Subject, roles.Subject) {
-  rules = protocol.parse(random_table(edit rng))
-  text = random_listing(edit rng)
+fn random_subjects(edit rng: random.Rng, scale: Scale) -> (Subject, roles.Subject) {
+  rules = protocol.parse(random_table(edit rng, scale))
+  text = random_listing(edit rng, scale)
   (Subject(rules, listing.parse(text).module), roles.Subject(rules, outline_of(text)))
 }
 
@@ -32,9 +32,11 @@ fn reports(warning: Warning, event: Event) -> Bool {
 }
 
 test "whatever goes wrong in the interpreter has a warning" (seed: u64) {
+  set_time_limit(120s)
+  scale = each(Scale.all)
   var rng = random.new(seed)
   for _ in 0..modules_per_seed {
-    (subject, outlined) = random_subjects(edit rng)
+    (subject, outlined) = random_subjects(edit rng, scale)
     found = warnings.collect(search.analyze(outlined), no_cut).all
     var events = List<Event>()
     for id, function in subject.module.functions {
@@ -50,9 +52,11 @@ test "whatever goes wrong in the interpreter has a warning" (seed: u64) {
 }
 
 test "the interpreter can take each warning's path, and meets its problem there" (seed: u64) {
+  set_time_limit(120s)
+  scale = each(Scale.all)
   var rng = random.new(seed)
   for _ in 0..modules_per_seed {
-    (subject, outlined) = random_subjects(edit rng)
+    (subject, outlined) = random_subjects(edit rng, scale)
     var analysis = search.analyze(outlined)
     found = warnings.collect(analysis, no_cut)
     for warning in found.all {

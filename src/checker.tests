@@ -53,6 +53,16 @@ test "so it does where good exports lead into cycles first" (seed: u64) {
   }
 }
 
+test "wide tables and modules get the plain report, whether or not they're screened" (seed: u64) {
+  var rng = random.new(seed)
+  for _ in 0..5 {
+    rules = random_table(edit rng, :wide)
+    module = either_form(edit rng, random_listing(edit rng, :wide))
+    settings = random_settings(edit rng, 1_000_000)
+    expect tuned(rules, module, settings) == expected(rules, module, settings)
+  }
+}
+
 test "a small budget runs out just where the plain checker's does" (seed: u64) {
   var rng = random.new(seed)
   module = random_tangle(edit rng)

@@ -1,21 +1,35 @@
-// Makes small random tables and modules. With few registers and functions, copies overlap and
-// helpers recurse often.
+// Makes random tables and modules. With few registers and functions, copies overlap and helpers
+// recurse often.
 import random { Rng }
-import ./machine { register_count }
 import ./samples { imports, request_table }
 
-const function_count = 3
+// A wide table or module falls on either side of the limits at which the tuned code changes course:
+// register h8, three and five handle parameters, and 32 states.
+pub type Scale = small | wide
 
-// Half the time it's the request table. Otherwise it has the same calls, with random cells.
-pub fn random_table(edit rng: Rng) -> Text {
-  if rng.chance(0.5) { return request_table }
-  var text = "state ends open! validate! amount finish abandon\nnew - s0 - - - -\n"
-  for state in 0..3 {
-    text.add(
-      "s{state} {if rng.chance(0.4) { "yes" } else { "no" }} - s{rng.below(3)}/s{rng.below(3)}"
-    )
+pub fn pick<T: Copy>(edit rng: Rng, choices: [T]) -> T { choices[rng.below(choices.size)] }
+
+pub fn random_state_count(edit rng: Rng) -> Int { pick(edit rng, [4, 12, 30, 31, 31, 32, 33, 70]) }
+
+// The states that a handle can reach, in any order. One of them is the table's last.
+pub fn states_in_use(edit rng: Rng, state_count: Int, used_count: Size) -> List<Int> {
+  var used = rng.sample(List.filled_by(state_count - 1, state => state), used_count - 1)
+  used.push(state_count - 1)
+  rng.shuffle(edit used)
+  used
+}
+
+// A small one is the request table half the time. The rest have its calls, with random cells.
+pub fn random_table(edit rng: Rng, scale: Scale = :small) -> Text {
+  if scale == :small and rng.chance(0.5) { return request_table }
+  state_count = if scale == :small { 3 } else { random_state_count(edit rng) }
+  used = states_in_use(edit rng, state_count, 3)
+  var text = "state ends open! validate! amount finish abandon\nnew - s{used[0]} - - - -\n"
+  for state in 0..state_count {
+    ends = if rng.chance(0.4) { "yes" } else { "no" }
+    text.add("s{state} {ends} - s{pick(edit rng, used)}/s{pick(edit rng, used)}")
     for _ in 0..3 {
-      text.add(if rng.chance(0.25) { " -" } else { " s{rng.below(3)}" })
+      text.add(if rng.chance(0.25) { " -" } else { " s{pick(edit rng, used)}" })
     }
 
     text.add("\n")
@@ -24,22 +38,50 @@ pub fn random_table(edit rng: Rng) -> Text {
   text
 }
 
-data Shape { handles: Int, returns_handle: Bool }
+// `slots` are the handle registers that the function's code may use.
+pub data Shape { handles: Int, returns_handle: Bool, slots: List<Int> }
 
-pub fn random_listing(edit rng: Rng) -> Text {
-  var shapes = [Shape { handles: 0, returns_handle: false }; function_count]
-  for id in 1..function_count {
-    shapes[id] = Shape { handles: rng.below(3), returns_handle: rng.chance(0.4) }
+const small_slots: List<Int> = [0, 1, 2]
+
+// Its parameters, h0, and two more registers.
+pub fn wide_shape(edit rng: Rng, handles: Int, returns_handle: Bool) -> Shape {
+  var slots = List.filled_by(max(handles, 1), slot => slot)
+  for _ in 0..2 {
+    slots.push(pick(edit rng, [1, 2, 3, 4, 5, 6, 7, 7, 7, 8, 8, 9, 31, 32, 63]))
   }
 
-  var text = "{imports}\n"
+  rng.shuffle(edit slots)
+  Shape { handles, returns_handle, slots }
+}
+
+fn random_shape(edit rng: Rng, scale: Scale, is_first: Bool) -> Shape {
+  handles = if is_first {
+    0
+  } else {
+    rng.below(if scale == :small { 3 } else { 7 })
+  }
+
+  returns_handle = not is_first and rng.chance(0.4)
+  if scale == :wide { return wide_shape(edit rng, handles, returns_handle) }
+  Shape { handles, returns_handle, slots: small_slots }
+}
+
+pub fn Shape.heading(self, is_export: Bool, id: Int) -> Text {
+  keyword = if is_export { "export" } else { "function" }
+  parameters = List.filled_by(@handles, slot => "h{slot}").join(", ")
+  "{keyword} f{id}({parameters}){if @returns_handle { " -> handle" } else { "" }}"
+}
+
+pub fn random_listing(edit rng: Rng, scale: Scale = :small) -> Text {
+  var shapes = List<Shape>()
+  for id in 0..if scale == :small { 3 } else { rng.between(2, 8) } {
+    shapes.push(random_shape(edit rng, scale, id == 0))
+  }
+
+  var text = "{imports}\nimport keep_all(h0, h1, h2)\n"
   for id, shape in shapes {
-    keyword = if id == 0 or rng.chance(0.1) { "export" } else { "function" }
-    parameters = List.filled_by(shape.handles, slot => "h{slot}").join(", ")
-    text.add(
-      "{keyword} f{id}({parameters}){if shape.returns_handle { " -> handle" } else { "" }}\n"
-    )
-    if id == 0 { text.add("h0 = open()\n") }
+    text.add("{shape.heading(id == 0 or rng.chance(0.1), id)}\n")
+    if id == 0 { text.add("h{shape.slots[0]} = open()\n") }
     size = rng.between(2, 9)
     for pc in 0..size {
       text.add("L{pc}:\n{instruction(edit rng, shapes, shape, size)}\n")
@@ -51,17 +93,25 @@ pub fn random_listing(edit rng: Rng) -> Text {
   text
 }
 
-fn register(edit rng: Rng) -> Text {
-  "h{min(rng.below(register_count), rng.below(register_count))}"
+// The first slots are the likeliest.
+pub fn register(edit rng: Rng, slots: [Int]) -> Text {
+  "h{slots[min(rng.below(slots.size), rng.below(slots.size))]}"
 }
 
-fn leave(edit rng: Rng, shape: Shape) -> Text {
-  if shape.returns_handle { "return {register(edit rng)}" } else { "return" }
+pub fn leave(edit rng: Rng, shape: Shape) -> Text {
+  if shape.returns_handle { "return {register(edit rng, shape.slots)}" } else { "return" }
+}
+
+pub fn random_call(edit rng: Rng, caller: Shape, callee: Shape, id: Int) -> Text {
+  var arguments = List<Text>()
+  for _ in 0..callee.handles { arguments.push(register(edit rng, caller.slots)) }
+  result = if callee.returns_handle { "{register(edit rng, caller.slots)} = " } else { "" }
+  "{result}f{id}({arguments.join(", ")})"
 }
 
 fn instruction(edit rng: Rng, shapes: [Shape], own: Shape, size: Int) -> Text {
-  a = register(edit rng)
-  b = register(edit rng)
+  a = register(edit rng, own.slots)
+  b = register(edit rng, own.slots)
   label = "L{rng.below(size + 1)}"
   handler = if rng.chance(0.6) { " catch {label}" } else { "" }
   match rng.below(40) {
@@ -79,13 +129,17 @@ fn instruction(edit rng: Rng, shapes: [Shape], own: Shape, size: Int) -> Text {
     25 => "fail"
     26 => leave(edit rng, own)
     27 => "log(n0){handler}"
-    28 => ["store n0, {a}", "{a} = load n0", "keep({a})", "{a} = fetch(){handler}"][rng.below(4)]
+    28 => [
+      "store n0, {a}",
+      "{a} = load n0",
+      "keep({a})",
+      "keep_all({b}, {b}, {a})",
+      "{a} = fetch(){handler}",
+    ][rng.below(5)]
     29 => ["n0 = -3", "n1 = n0 + n1", "n0 = n1", "n0 = load n1", "store n0, n0"][rng.below(5)]
     else => {
-      id = if rng.chance(0.1) { 0 } else { rng.between(1, function_count - 1) }
-      var arguments = List<Text>()
-      for _ in 0..shapes[id].handles { arguments.push(register(edit rng)) }
-      "{if shapes[id].returns_handle { "{a} = " } else { "" }}f{id}({arguments.join(", ")}){handler}"
+      id = if rng.chance(0.1) { 0 } else { rng.between(1, shapes.size - 1) }
+      "{random_call(edit rng, own, shapes[id], id)}{handler}"
     }
   }
 }
@@ -151,7 +205,7 @@ pub fn random_export(edit rng: Rng) -> Text {
   size = rng.between(1, 6)
   var code = "export e();h0 = open()"
   for pc in 0..size {
-    (a, b) = (register(edit rng), register(edit rng))
+    (a, b) = (register(edit rng, small_slots), register(edit rng, small_slots))
     label = "L{rng.between(if rng.chance(0.3) { 0 } else { pc + 1 }, size)}"
     choices = [
       "{a} = open()",

@@ -1,7 +1,7 @@
 // Compares the fast readers with the plain ones, on good modules and damaged ones.
 import random { Rng }
 import ./bytecode { Module }
-import ./generator { random_listing }
+import ./generator { Scale, random_listing }
 import ./listing
 import ./pieces { Header, Piece }
 import ./ops
@@ -84,7 +84,7 @@ fn assembled(text: Str) -> List<u8> { binary.encode(listing.parse(text).module) 
 
 test "bytecode is read as the plain reader reads it, however it's cut" (seed: u64) {
   var rng = random.new(seed)
-  expect_agreement(assembled(random_listing(edit rng)), rng.between(20, 200))
+  expect_agreement(assembled(random_listing(edit rng, each(Scale.all))), rng.between(20, 200))
 }
 
 test "so is bytecode that's cut short, or has a byte changed" {
@@ -108,7 +108,7 @@ test "code that looks like the start of a function doesn't mislead the reader" {
 
 test "a listing is read as the plain reader reads it, however it's cut and spaced" (seed: u64) {
   var rng = random.new(seed)
-  text = random_listing(edit rng)
+  text = random_listing(edit rng, each(Scale.all))
   (from, to) = [
     ("\n", "\n"),
     ("\n", " \r\n\t"),

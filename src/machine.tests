@@ -1,19 +1,16 @@
 // A plain interpreter, to test the search against. It keeps a real call stack and every register,
 // and has no summaries, liveness or sets of holders. Numbers aren't modeled, so a branch or a call
 // may go either way.
-import ./bytecode { Call, FunctionId, Location, Register }
+import ./bytecode { Call, Function, FunctionId, Location, Register, Slot }
 import ./protocol { StateId }
 import ./plain/roles { Subject }
 import ./search { Problem, Way }
 
-// Generated modules use only this many handle registers.
-pub const register_count = 3
-
 // What a register holds if it's a handle of unknown origin, or one that's no longer followed.
 pub const unknown = -1
 
-// A register holds a position in `Machine.objects`.
-pub data Frame { at: Location, registers: [Int; register_count] }
+// There's a register for each of `slots`, and it holds a position in `Machine.objects`.
+pub data Frame { at: Location, slots: List<Slot>, registers: List<Int> }
 
 // An object is a null if it has no state.
 pub data Object { state: StateId?, is_followed: Bool = true }
@@ -34,7 +31,7 @@ pub data Event { at: Location, problem: Problem?, object: Int }
 pub fn start(subject: Subject, function: FunctionId, edit events: List<Event>) -> Machine {
   var machine = Machine {}
   handles = subject.module.functions[function].signature.handles
-  machine.enter(function, List.filled(handles, unknown))
+  machine.enter(subject, function, List.filled(handles, unknown))
   if handles > 0 {
     machine.note(:unchecked(:given_by_host), unknown, edit events)
   }
@@ -51,18 +48,44 @@ fn Machine.create(edit self, state: StateId?) -> Int {
   @objects.size - 1
 }
 
-fn Machine.enter(edit self, function: FunctionId, arguments: [Int]) {
-  var registers = [unknown; register_count]
-  for slot in 0..register_count { registers[slot] = arguments.get(slot) else @create(none) }
-  @frames.push(Frame { at: Location { function, pc: 0 }, registers })
+fn Machine.enter(edit self, subject: Subject, function: FunctionId, arguments: [Int]) {
+  slots = slots_of(subject.module.functions[function])
+  var registers = List<Int>()
+  for slot in slots { registers.push(arguments.get(slot) else @create(none)) }
+  @frames.push(Frame { at: Location { function, pc: 0 }, slots, registers })
+}
+
+// The handle registers that are a function's parameters, or that its code names.
+fn slots_of(function: Function) -> List<Slot> {
+  var slots = List.filled_by(function.signature.handles, slot => Slot(slot))
+  for instruction in function.code {
+    named: List<Register> = match instruction {
+      :null(slot) => [Register { kind: :handle, slot }]
+      :assign(to, source) => [to, source]
+      :load(register, _) | :store(_, register) | :leave(some(register)) => [register]
+      :branch(branch) => [branch.tested]
+      :call(call) => if call.result is some(to) { call.arguments + [to] } else { call.arguments }
+      else => []
+    }
+
+    for register in named {
+      if register.kind == :handle { _ = slots.push_unique(register.slot) }
+    }
+  }
+
+  slots
+}
+
+fn Frame.register(self, slot: Slot) -> edit Int {
+  @registers[@slots.find(slot) else panic("the function names it")]
 }
 
 fn Machine.read(self, register: Register) -> Int {
-  if register.kind == :handle { @top().registers[register.slot] } else { unknown }
+  if register.kind == :handle { @top().register(register.slot) } else { unknown }
 }
 
 fn Machine.write(edit self, register: Register?, object: Int) {
-  if register is some(to) and to.kind == :handle { @top().registers[to.slot] = object }
+  if register is some(to) and to.kind == :handle { @top().register(to.slot) = object }
 }
 
 fn Machine.is_followed(self, object: Int) -> Bool {
@@ -101,7 +124,7 @@ fn Machine.execute(edit self, subject: Subject, way: Way, edit events: List<Even
     :constant(_, _) | :compute(_, _, _, _) => {}
     :null(slot) => {
       object = @create(none)
-      @top().registers[slot] = object
+      @top().register(slot) = object
     }
     :assign(to, source) => @write(to, @read(source))
     :load(to, _) => {
@@ -165,7 +188,7 @@ fn Machine.call(
   var result = unknown
   if callee.linkage != :imported {
     outcome = @outcome.take() else {
-      @enter(call.callee, arguments)
+      @enter(subject, call.callee, arguments)
       return way == :enter
     }
 
