@@ -2,6 +2,7 @@
 import random { Rng }
 import ./binary
 import ./generator { cyclic_table, random_listing, random_table, random_tangle }
+import ./growth
 import ./listing
 import ./plain/untuned { plain_report }
 import ./protocol
@@ -60,6 +61,17 @@ test "wide tables and modules get the plain report, whether or not they're scree
     module = either_form(edit rng, random_listing(edit rng, :wide))
     settings = random_settings(edit rng, 1_000_000)
     expect tuned(rules, module, settings) == expected(rules, module, settings)
+  }
+}
+
+test "so do modules that are one edit away from correct" (seed: u64) {
+  set_time_limit(120s)
+  var rng = random.new(seed)
+  family = growth.grow(edit rng, 60)
+  for variant in family.variants.last_items(10) {
+    module = either_form(edit rng, variant.module)
+    settings = random_settings(edit rng, if rng.chance(0.2) { rng.below(100) } else { 1_000_000 })
+    expect tuned(family.rules, module, settings) == expected(family.rules, module, settings)
   }
 }
 

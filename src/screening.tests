@@ -1,5 +1,6 @@
 import random
 import ./generator { cyclic_table, random_export, random_listing, random_table, random_tangle }
+import ./growth
 import ./samples { outline_of, subject_of }
 import ./search
 import ./protocol
@@ -31,6 +32,22 @@ test "there's a suspect just if the search finds a problem" (seed: u64) {
     subject = Subject(protocol.parse(random_table(edit rng)), outline_of(random_listing(edit rng)))
     expect screen(subject, 1_000_000).suspects.is_empty()
       == search.analyze(subject).findings.is_empty()
+  }
+}
+
+test "the suspects are just the exports in which the plain search finds a problem" (seed: u64) {
+  set_time_limit(120s)
+  var rng = random.new(seed)
+  family = growth.grow(edit rng, 100)
+  rules = protocol.parse(family.rules)
+  for variant in family.variants {
+    subject = Subject(rules, outline_of(variant.module))
+    screened = screen(subject, 1_000_000, batch_size: rng.between(1, 3)) catch _ {
+      expect family.is_hard
+      continue
+    }
+
+    expect screened.suspects.flatten().sorted() == variant.bad_exports
   }
 }
 
