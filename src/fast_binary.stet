@@ -7,16 +7,26 @@ import ./binary { Opcode, no_register }
 import ./bytecode { ParameterCount, Register, Slot, bank_size }
 import ./names { Mentions, first_bytes }
 import ./ops { Op, Output, Word }
-import ./pieces { Draft, Header, Piece, Refused, padding }
+import ./pieces { Draft, Header, Piece, Refused, max_piece_size, padding }
 import ./syntax { is_name }
 
-// `padded` has to hold whole functions.
+// `padded` is refused unless it holds whole functions.
 pub simd fn read_piece(padded: [u8]) -> Draft fails Refused {
+  require padded.size >= padding
+
+  // Modules come from plugin authors, so no bytes may crash the reader.
+  claim never panics
+
   end = padded.size - padding
+  if end > max_piece_size { fail Refused {} }
   marks = mark_instructions(padded)
   var piece = Piece.with_room(end / 8), names = Mentions(), at = 0, position: u32 = 0
   var found = [Found {}; 256], found_count = 0
   while at < end {
+    invariant position <= end and names.count <= at + 1
+    invariant 0 <= found_count < 256 and piece.is_within(Int(position) - found_count)
+    invariant every i in 0..found_count { 0 <= found[i].offset < end }
+
     var input = cursor.new(padded[at..end])
     heading = binary.read_heading(edit input) catch _ { fail Refused {} }
     if not is_name(heading.name) { fail Refused {} }
@@ -30,7 +40,12 @@ pub simd fn read_piece(padded: [u8]) -> Draft fails Refused {
     })
 
     at += input.position()
-    for _ in 0..heading.size {
+    if heading.size > end - position { fail Refused {} }  // Each instruction takes a byte or more.
+    for done in 0..heading.size {
+      invariant position + heading.size - done <= end and names.count <= at + 1
+      invariant 0 <= found_count < 256 and piece.is_within(Int(position) - found_count)
+      invariant every i in 0..found_count { 0 <= found[i].offset < end }
+
       if at >= end { fail Refused {} }
       mark = Int(marks[at])
       found[found_count] = Found { offset: at, position }
@@ -56,6 +71,8 @@ const unusual = 0
 
 // Returns a mark for each byte.
 simd fn mark_instructions(padded: [u8]) -> List<u8> {
+  claim result.size >= padded.size - padding
+
   size = padded.size - padding
   var marks = List.filled(size + block_size, u8(0))
   var varints = [u8(0); block_size + 64], tails = [u8(0); block_size + 32]
@@ -162,7 +179,14 @@ fn size_of_any(bytes: [u8]) -> Int fails Refused {
 data Found { offset: Int = 0, position: u32 = 0 }
 
 simd fn add_ops(edit piece: Piece, padded: [u8], found: [Found]) fails Refused {
-  for Found { offset, position } in found {
+  proved require every each in found { 0 <= each.offset < padded.size - padding }
+  proved require piece.is_within(max_piece_size - found.size)
+  claim never panics
+  claim if succeeds { piece.is_within(old piece.words.size + found.size) }
+
+  for index, Found { offset, position } in found {
+    invariant piece.is_within(old piece.words.size + index)
+
     if common_word(padded, offset) is some(word) {
       piece.add_word(position, word)
     } else {
@@ -246,6 +270,9 @@ const max_guesses = 8
 // Bytecode doesn't mark where a function starts, so this looks for two in a row that can be read,
 // and returns where they end. That's nearly always right, but the caller has to check it.
 pub fn guess_boundary(window: [u8]) -> Int? {
+  claim never panics
+  claim if result is some(at) { 0 <= at <= window.size }
+
   var guesses = 0
   for at, name_size in window {
     if name_size >= 128 or not is_name(window.slice(at + 1, at + 1 + name_size) else []) {

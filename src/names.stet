@@ -42,7 +42,9 @@ const key_masks: List<Key> = List.filled_by(17, size => {
 
 // The names in one piece of a module. It only spots a repeat of a recent name, which takes no
 // branches, so a name may have several ids until they're merged into a `Names`.
-pub type Mentions { keys: List<Key>, count: NameId, recent: [NameId; 1024] }
+pub type Mentions { keys: List<Key>, pub readonly count: NameId, recent: [NameId; 1024] }
+  claim @count <= @keys.size
+  claim every id in @recent { id < @count }
 
 // It starts with the empty name, which every slot refers to.
 pub fn Mentions.new() -> Mentions {
@@ -50,16 +52,22 @@ pub fn Mentions.new() -> Mentions {
 }
 
 pub inline fn Mentions.add(edit self, bytes: [u8], start: Int, end: Int) -> NameId {
-  add_keys(bytes, start, end, key => {
-    if @count == @keys.size { @keys.grow_by(@keys.size, key) }
-    @keys[@count] = key
-    edit id =
-      @recent[Int(((key.head +% key.tail *% 0xd6e8_feb8_6659_fd93) *% 0x9e37_79b9_7f4a_7c15) >> 54)]
-    is_new = u32(Int((@keys[id].head ^ key.head) | (@keys[id].tail ^ key.tail) != 0))
-    id += is_new * (@count - id)
-    @count += is_new
-    id
-  })
+  claim result < @count and old @count <= @count <= old @count + max(end - start, 1)
+
+  add_keys(bytes, start, end, key => @add_key(key))
+}
+
+inline fn Mentions.add_key(edit self, key: Key) -> NameId {
+  claim result < @count and old @count <= @count <= old @count + 1
+
+  if @count == @keys.size { @keys.grow_by(@keys.size, key) }
+  @keys[@count] = key
+  edit id =
+    @recent[Int(((key.head +% key.tail *% 0xd6e8_feb8_6659_fd93) *% 0x9e37_79b9_7f4a_7c15) >> 54)]
+  is_new = u32(Int((@keys[id].head ^ key.head) | (@keys[id].tail ^ key.tail) != 0))
+  id += is_new * (@count - id)
+  @count += is_new
+  id
 }
 
 pub fn Mentions.add_text(edit self, name: [u8]) -> NameId { @add(padded(name), 0, name.size) }

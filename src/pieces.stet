@@ -12,6 +12,9 @@ pub data Refused {}
 // A reader's input is followed by this many zeros, so that it can load whole words and vectors.
 pub const padding = 80
 
+// A piece counts its instructions and names in 32 bits, and each takes at least a byte.
+pub const max_piece_size = (1 << 32) - 2
+
 // What a function looks like from outside.
 pub data Shape {
   linkage: Linkage,
@@ -42,6 +45,11 @@ pub type Piece {
 // A piece as it comes from a reader. Its names' ids are its own, and in a listing each callee is
 // still the id of a name.
 pub data Draft { piece: Piece, names: Mentions, byte_count: Size, line_count: Size }
+
+// Whether it has at most this many ops.
+pub spec fn Piece.is_within(self, op_count: Int) -> Bool {
+  @wide_ops.size <= @words.size <= op_count
+}
 
 pub fn Piece.with_room(op_count: Int) -> Piece {
   var piece = Piece {}
@@ -123,7 +131,7 @@ fn Piece.call_op(edit self, call: Call) -> Op {
   if handles > 0 { op.first = arguments[0].slot }
   if handles > 1 { op.second = arguments[1].slot }
   if handles > 2 {
-    op.more = u32(@more_handles.size)
+    op.more = u32.of(@more_handles.size) else fail Refused {}
     for argument in arguments[2..handles] { @more_handles.push(argument.slot) }
   }
 
