@@ -14,7 +14,6 @@ import ./syntax { is_name }
 pub simd fn read_piece(padded: [u8]) -> Draft fails Refused {
   require padded.size >= padding
 
-  // Modules come from plugin authors, so no bytes may crash the reader.
   claim never panics
 
   end = padded.size - padding
@@ -23,6 +22,8 @@ pub simd fn read_piece(padded: [u8]) -> Draft fails Refused {
   var piece = Piece.with_room(end / 8), names = Mentions(), at = 0, position: u32 = 0
   var found = [Found {}; 256], found_count = 0
   while at < end {
+    invariant piece.starts_by(position)
+      and every header in piece.headers { header.name < names.count }
     invariant position <= end and names.count <= at + 1
     invariant 0 <= found_count < 256 and piece.is_within(Int(position) - found_count)
     invariant every i in 0..found_count { 0 <= found[i].offset < end }
@@ -42,6 +43,8 @@ pub simd fn read_piece(padded: [u8]) -> Draft fails Refused {
     at += input.position()
     if heading.size > end - position { fail Refused {} }  // Each instruction takes a byte or more.
     for done in 0..heading.size {
+      invariant piece.starts_by(position)
+        and every header in piece.headers { header.name < names.count }
       invariant position + heading.size - done <= end and names.count <= at + 1
       invariant 0 <= found_count < 256 and piece.is_within(Int(position) - found_count)
       invariant every i in 0..found_count { 0 <= found[i].offset < end }
@@ -62,7 +65,8 @@ pub simd fn read_piece(padded: [u8]) -> Draft fails Refused {
   if at > end { fail Refused {} }
   add_ops(edit piece, padded, found[..found_count])
   piece.finish(position)
-  Draft { piece, names, byte_count: end, line_count: 0 }
+  prove every header in piece.headers { header.name < names.count }
+  Draft(piece, names, byte_count: end, line_count: 0)
 }
 
 // A mark is an instruction's size, plus `numeric` if it's valid and only works on numbers.
@@ -182,6 +186,7 @@ simd fn add_ops(edit piece: Piece, padded: [u8], found: [Found]) fails Refused {
   proved require every each in found { 0 <= each.offset < padded.size - padding }
   proved require piece.is_within(max_piece_size - found.size)
   claim never panics
+  claim piece.headers == old piece.headers
   claim if succeeds { piece.is_within(old piece.words.size + found.size) }
 
   for index, Found { offset, position } in found {

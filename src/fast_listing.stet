@@ -47,12 +47,7 @@ pub fn read_piece(padded: [u8], seed: u64) -> Draft fails Refused {
   reader.position += u32(scanner.skipped)
   reader.end_function()
   reader.piece.finish(reader.position)
-  Draft {
-    piece: take reader.piece,
-    names: take reader.names,
-    byte_count: size,
-    line_count: scanner.line,
-  }
+  Draft(take reader.piece, take reader.names, byte_count: size, line_count: scanner.line)
 }
 
 // A line that starts at `offset`, whose text is `start..end`. Since the last span, there have been

@@ -6,39 +6,45 @@ import ./binary
 import ./fast_binary
 import ./fast_listing
 import ./outline { Format, Joiner, Outline }
-import ./pieces { Refused, padding }
+import ./pieces { Refused, max_piece_size, padding }
 import ./source { Source }
 
 // A piece of this many bytes stays in a core's cache while it's read.
 pub const default_piece_size = 256 * 1024
 
-pub fn load(source: Source, seed: u64, piece_size: Int = default_piece_size) -> Outline {
-  beginning = source.read(0, min(source.size(), 16))
-  if not binary.is_binary(beginning) {
-    return read_pieces(source, :listing, split(source, :listing, 0, piece_size), seed)
-  }
+pub type PieceSize = Int where 1 <= it <= max_piece_size
 
+pub fn load(source: Source, seed: u64, piece_size: PieceSize = default_piece_size) -> Outline {
+  if binary.is_binary(source.read(0, min(source.size(), 1))) {
+    load_bytecode(source, seed, piece_size)
+  } else {
+    read_pieces(source, :listing, split(source, :listing, 0, piece_size), seed).finish_listing()
+  }
+}
+
+fn load_bytecode(source: Source, seed: u64, piece_size: PieceSize) -> Outline {
+  // Modules come from plugin authors, so no bytes may crash any stage of reading one.
+  claim never panics
+
+  beginning = source.read(0, min(source.size(), 16))
   var input = cursor.new(beginning)
   count = binary.read_preamble(edit input) catch _ { fail Refused {} }
   start = input.position()
 
   // Each piece has to end exactly where the next starts, so a boundary that was guessed wrongly
   // gets the module refused. It's then read as one piece, which needs no guess.
-  outline = read_pieces(
-    source,
-    :bytecode,
-    split(source, :bytecode, start, piece_size),
-    seed,
-  ) catch Refused(_) {
+  ranges = split(source, :bytecode, start, piece_size)
+  joiner = read_pieces(source, :bytecode, ranges, seed) catch Refused(_) {
     read_pieces(source, :bytecode, [(start, source.size())], seed)
   }
 
+  outline = joiner.finish_bytecode()
   if outline.shapes.size != count { fail Refused {} }
   outline
 }
 
-fn read_pieces(source: Source, format: Format, ranges: [(Int, Int)], seed: u64) -> Outline {
-  joiner = cores.fold(
+inline fn read_pieces(source: Source, format: Format, ranges: [(Int, Int)], seed: u64) -> Joiner {
+  cores.fold(
     ranges,
     :in_order,
     Joiner(format, ranges[0].0, seed),
@@ -51,20 +57,30 @@ fn read_pieces(source: Source, format: Format, ranges: [(Int, Int)], seed: u64) 
     },
     (edit joiner, take draft) => joiner.add(draft),
   )
-
-  joiner.finish()
 }
 
 // Divides a module into ranges of whole functions.
-fn split(source: Source, format: Format, start: Int, piece_size: Int) -> List<(Int, Int)> {
+fn split(source: Source, format: Format, start: Size, piece_size: PieceSize) -> List<(Int, Int)> {
+  require start <= source.size()
+  claim never panics
+  claim if succeeds {
+    result.size > 0 and every range in result { 0 <= range.0 <= range.1 <= source.size() }
+  }
+
   var cuts = List<Int>()
   for cut in start + piece_size..source.size() by piece_size { cuts.push(cut) }
   boundaries =
     cores.map(cuts, cut => find_boundary(source, format, cut, min(cut + piece_size, source.size())))
 
   var ranges = List<(Int, Int)>(), previous = start
+  prove every found in boundaries { (found else 0) <= source.size() }
   for found in boundaries {
-    if found is some(boundary) { ranges.push((replace(edit previous, boundary), boundary)) }
+    invariant 0 <= previous <= source.size()
+    invariant every range in ranges { 0 <= range.0 <= range.1 <= source.size() }
+
+    if found is some(boundary) and boundary > previous {
+      ranges.push((replace(edit previous, boundary), boundary))
+    }
   }
 
   ranges.push((previous, source.size()))
@@ -73,6 +89,10 @@ fn split(source: Source, format: Format, start: Int, piece_size: Int) -> List<(I
 
 // Looks for the start of a function between two offsets. There's usually one close to the first.
 fn find_boundary(source: Source, format: Format, start: Int, limit: Int) -> Int? {
+  require 0 <= start <= limit <= source.size()
+  claim never panics
+  claim if succeeds and result is some(at) { start <= at <= limit }
+
   var end = start
   while end < limit {
     end = min(start + max(8 * (end - start), 2048), limit)

@@ -11,6 +11,10 @@ const vacant: NameId = u32.max_value()
 
 // A hash table. A module's author doesn't know the seed, and so can't choose names that collide.
 pub type Names { seed: u64, keys: List<Key>, slots: List<NameId> }
+  claim @slots.size > 0 and every id in @slots { id == vacant or id < @keys.size }
+
+// Every id is less than this.
+pub fn Names.count(self) -> Size { @keys.size }
 
 pub fn Names.new(seed: u64) -> Names { Names { seed, keys: [], slots: List.filled(2048, vacant) } }
 
@@ -26,7 +30,11 @@ fn padded(name: [u8]) -> List<u8> { concat([name, [u8(0); 16]]) }
 inline fn add_keys(bytes: [u8], start: Int, end: Int, add: fn(Key) -> NameId) -> NameId {
   words = bytes[start..start + 16]
   mask = key_masks[min(end - start, 16)]
-  var id = add(Key { head: words.load_le64(0) & mask.head, tail: words.load_le64(8) & mask.tail })
+  var id = add(Key {
+    head: words.load_le64(0) & mask.head & ~extends_prefix,
+    tail: words.load_le64(8) & mask.tail,
+  })
+
   var at = start + 16
   while at < end {
     id = add(Key { head: extends_prefix | id, tail: first_bytes(bytes.load_le64(at), end - at) })
@@ -45,6 +53,7 @@ const key_masks: List<Key> = List.filled_by(17, size => {
 pub type Mentions { keys: List<Key>, pub readonly count: NameId, recent: [NameId; 1024] }
   claim @count <= @keys.size
   claim every id in @recent { id < @count }
+  claim every id in 0..@count { @keys[id].head < extends_prefix + @count }
 
 // It starts with the empty name, which every slot refers to.
 pub fn Mentions.new() -> Mentions {
@@ -52,12 +61,15 @@ pub fn Mentions.new() -> Mentions {
 }
 
 pub inline fn Mentions.add(edit self, bytes: [u8], start: Int, end: Int) -> NameId {
+  require 0 <= start <= end <= bytes.size - 16, end - start < vacant - @count
+  claim never panics
   claim result < @count and old @count <= @count <= old @count + max(end - start, 1)
 
   add_keys(bytes, start, end, key => @add_key(key))
 }
 
 inline fn Mentions.add_key(edit self, key: Key) -> NameId {
+  proved require key.head < extends_prefix + @count
   claim result < @count and old @count <= @count <= old @count + 1
 
   if @count == @keys.size { @keys.grow_by(@keys.size, key) }
@@ -72,8 +84,15 @@ inline fn Mentions.add_key(edit self, key: Key) -> NameId {
 
 pub fn Mentions.add_text(edit self, name: [u8]) -> NameId { @add(padded(name), 0, name.size) }
 
-// Adds a piece's names, and returns the id that each has here.
-pub fn Names.merge(edit self, mentions: Mentions) -> List<NameId> {
+// Adds a piece's names, and returns the id that each has here, or none if the ids might run out.
+pub fn Names.merge(edit self, mentions: Mentions) -> List<NameId>? {
+  claim never panics
+  claim @count() >= old @count()
+  claim if result is some(ids) {
+    ids.size == mentions.count and every id in ids { id < @count() }
+  }
+
+  if @keys.size + mentions.count > vacant { return none }
   keys = mentions.keys[..mentions.count]
 
   // A large table isn't in the cache, so it's first read in loops whose misses can overlap.
@@ -81,6 +100,9 @@ pub fn Names.merge(edit self, mentions: Mentions) -> List<NameId> {
   for id in ids { @keys.prefetch(min(Int(id), @keys.size - 1)) }
 
   for index, key in keys {
+    invariant old @keys.size <= @keys.size <= old @keys.size + index
+    invariant ids.size == keys.size and every i in 0..index { ids[i] < @keys.size }
+
     if @keys.get(ids[index]) == key and key.prefix() is none { continue }
     head = if key.prefix() is some(prefix) { extends_prefix | ids[prefix] } else { key.head }
     ids[index] = @add_key(Key { ..key, head })
@@ -93,9 +115,6 @@ pub fn Names.merge(edit self, mentions: Mentions) -> List<NameId> {
 pub type Spellings { keys: List<Key> }
 
 pub fn Names.into_spellings(take self) -> Spellings { Spellings { keys: take @keys } }
-
-// Every id is less than this.
-pub fn Spellings.count(self) -> Size { @keys.size }
 
 pub fn Spellings.text(self, id: NameId) -> Text {
   var words = List<u64>(), key = @keys[id]
@@ -129,6 +148,8 @@ inline fn Names.home(self, key: Key) -> Int {
 }
 
 inline fn Names.add_key(edit self, key: Key) -> NameId {
+  claim result < @keys.size and old @keys.size <= @keys.size <= old @keys.size + 1
+
   var slot = @home(key)
   loop {
     id = @slots[slot]

@@ -20,7 +20,7 @@ test "merged names get the ids that adding them would give" (first: List<u8>, se
   var all = Names(1), other = Mentions()
   for number in first { _ = all.add_text(name_for(number)) }
   other_ids = second.map(number => other.add_text(name_for(number)))
-  ids = all.merge(other)
+  ids = all.merge(other) else panic("there are ids to spare")
   for index, number in second {
     expect ids[other_ids[index]] == all.add_text(name_for(number))
   }

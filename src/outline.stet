@@ -69,71 +69,99 @@ pub type Joiner {
   names: Names,
   name_ids: List<List<NameId>> = [],  // For each piece, the outline's id for each of its names.
 }
+  claim @starts.size == @pieces.size + 1
+  claim every piece in @pieces {
+    piece.is_finished() and every header in piece.headers { header.name < @names.count() }
+  }
 
 // `offset` is the byte at which the first piece starts.
 pub fn Joiner.new(format: Format, offset: Size, seed: u64) -> Joiner {
   Joiner { format, starts: [Start { offset }], names: Names(seed) }
 }
 
-pub fn Joiner.add(edit self, take draft: Draft) {
-  ids = @names.merge(draft.names)
-  draft.piece.renumber_names(ids)
-  @name_ids.push(if @format == :listing { ids } else { [] })
+pub fn Joiner.add(edit self, take draft: Draft) fails Refused {
+  claim never panics
 
   start = @starts[@pieces.size]
-  @starts.push(Start {
-    function: FunctionId(start.function + draft.piece.headers.size),
-    offset: start.offset + draft.byte_count,
-    line: start.line + draft.line_count,
-  })
-
-  @pieces.push(take draft.piece)
+  offset = Size.of(start.offset + draft.byte_count) else fail Refused {}
+  line = Size.of(start.line + draft.line_count) else fail Refused {}
+  (piece, ids) = draft.merge_into(edit @names)
+  function = FunctionId.of(start.function + piece.headers.size) else fail Refused {}
+  @name_ids.push(if @format == :listing { ids } else { [] })
+  @starts.push(Start { function, offset, line })
+  @pieces.push(piece)
 }
 
 const undefined: FunctionId = u32.max_value()
 
-// Applies the rules of `Module.new` that the readers haven't.
-pub fn Joiner.finish(take self) -> Outline fails Refused {
-  names = (take @names).into_spellings()
-  var outline = Outline {
-    format: @format,
-    shapes: [],
-    pieces: take @pieces,
-    starts: take @starts,
-    names,
-  }
+// These two apply the rules of `Module.new` that the readers haven't.
+pub fn Joiner.finish_bytecode(take self) -> Outline fails Refused {
+  claim never panics
 
-  count = outline.starts[outline.pieces.size].function
-  outline.shapes.reserve_exact(count)
-  outline.piece_of.reserve_exact(count)
-  var functions = List.filled(outline.names.count(), undefined)
-  for number, piece in outline.pieces {
-    outline.piece_of.grow_by(piece.headers.size, u32(number))
+  _ = @functions_by_name()
+  @into_outline()
+}
+
+pub fn Joiner.finish_listing(take self) -> Outline fails Refused {
+  functions = @functions_by_name()
+  name_ids = replace(edit @name_ids, [])
+  @pieces.parallel_each((number, edit piece) => {
+    piece.resolve_callees(name_ids[number].map(id => functions[id]))
+  })
+
+  @into_outline()
+}
+
+// It fails if two functions have the same name.
+fn Joiner.functions_by_name(self) -> List<FunctionId> fails Refused {
+  claim never panics
+
+  var functions = List.filled(@names.count(), undefined), next: FunctionId = 0
+  for piece in @pieces {
     for header in piece.headers {
-      if functions[header.name] != undefined { fail Refused {} }
-      functions[header.name] = FunctionId(outline.shapes.size)
-      outline.shapes.push(header.shape)
+      if functions[header.name] != undefined or next == undefined { fail Refused {} }
+      functions[header.name] = next
+      next += 1
     }
   }
 
-  shapes = outline.shapes
-  if not shapes.any(shape => shape.linkage == :exported) { fail Refused {} }
-  if outline.format == :listing {
-    name_ids = take @name_ids
-    outline.pieces.parallel_each((number, edit piece) => {
-      piece.resolve_callees(name_ids[number].map(id => functions[id]))
-    })
+  functions
+}
+
+fn Joiner.into_outline(take self) -> Outline fails Refused {
+  claim never panics
+
+  var shapes = List<Shape>(), piece_of = List<u32>()
+  count = @starts[@pieces.size].function
+  shapes.reserve_exact(count)
+  piece_of.reserve_exact(count)
+  for number, piece in @pieces {
+    piece_of.grow_by(piece.headers.size, u32.of(number) else fail Refused {})
+    for header in piece.headers { shapes.push(header.shape) }
   }
 
-  outline.called_exports =
-    parallel.map(outline.pieces, piece => check_piece(piece, shapes)).flatten()
-  outline
+  if not shapes.any(shape => shape.linkage == :exported) { fail Refused {} }
+  called_exports = parallel.map(@pieces, piece => check_piece(piece, shapes)).flatten()
+  Joiner { format, pieces: all, starts, names, .. } = take self
+  Outline {
+    format,
+    shapes,
+    called_exports,
+    pieces: all,
+    starts,
+    piece_of,
+    names: names.into_spellings(),
+  }
 }
 
 // Returns the exports that the piece calls.
 simd fn check_piece(piece: Piece, shapes: [Shape]) -> List<FunctionId> {
+  proved require piece.is_finished()
+  claim never panics
+
   var called_exports = List<FunctionId>()
   for number, header in piece.headers {
+    proof pieces.has_code(piece, number)
     code = piece.code(number)
     is_complete = if header.shape.linkage == :imported { code.size == 0 } else { has_end(code) }
     if not is_complete { fail Refused {} }

@@ -3,10 +3,13 @@
 import ./bytecode { Call, FunctionId, Instruction, Linkage, ParameterCount, Pc, Register }
 import ./bytecode { Signature, Slot }
 import ./holders { Holders }
-import ./names { Mentions, NameId }
+import ./names { Mentions, NameId, Names }
 import ./ops { Action, Op, Output, Word, no_target, output_of }
 
-// The module is damaged or malformed. The fast readers don't work out why, as the plain ones do.
+part ranks
+
+// The module is damaged, malformed or too large. The fast readers don't say why, as the plain ones
+// do.
 pub data Refused {}
 
 // A reader's input is followed by this many zeros, so that it can load whole words and vectors.
@@ -41,10 +44,63 @@ pub type Piece {
   ops_before: List<u32> = [],
   instruction_count: u32 = 0,
 }
+  claim every word in @words {
+    if word.is_wide() { word.wide_position() < @wide_ops.size }
+  }
+  claim ones_in(@has_op) <= @words.size
+
+spec fn ones_in(words: [u64]) -> Int { words.sum(bits => bits.count_ones()) }
+
+// Whether its functions start in order, and none after `end`.
+pub fn Piece.starts_by(self, end: u32) -> Bool {
+  every i in 0..@headers.size {
+    @headers[i].instruction <= end
+      and (i == 0 or @headers[i - 1].instruction <= @headers[i].instruction)
+  }
+}
+
+// Whether its functions' code can be looked up.
+pub spec fn Piece.is_finished(self) -> Bool {
+  @starts_by(@instruction_count)
+    and @has_op.size == @instruction_count / 64 + 1
+    and @ops_before.size == @has_op.size
+    and every i in 0..@has_op.size { @ops_before[i] == ones_in(@has_op[..i]) }
+}
 
 // A piece as it comes from a reader. Its names' ids are its own, and in a listing each callee is
 // still the id of a name.
-pub data Draft { piece: Piece, names: Mentions, byte_count: Size, line_count: Size }
+pub type Draft {
+  piece: Piece,
+  names: Mentions,
+  pub readonly byte_count: Size,
+  pub readonly line_count: Size,
+} where every header in piece.headers { header.name < names.count }
+  claim @piece.is_finished()
+
+pub fn Draft.new(
+  take piece: Piece,
+  take names: Mentions,
+  byte_count: Size,
+  line_count: Size,
+) -> Draft {
+  proved require piece.is_finished()
+
+  Draft { piece, names, byte_count, line_count }
+}
+
+// Adds its names to a module's. Returns the piece, with the module's ids, and the id of each name.
+pub fn Draft.merge_into(take self, edit all: Names) -> (Piece, List<NameId>) fails Refused {
+  claim never panics
+  claim all.count() >= (old all).count()
+  claim if succeeds {
+    result.0.is_finished() and every header in result.0.headers { header.name < all.count() }
+  }
+
+  ids = all.merge(@names) else fail Refused {}
+  var piece = take @piece
+  piece.renumber_names(ids)
+  (piece, ids)
+}
 
 // Whether it has at most this many ops.
 pub spec fn Piece.is_within(self, op_count: Int) -> Bool {
@@ -61,9 +117,24 @@ pub fn Piece.begin_function(edit self, header: Header) { @headers.push(header) }
 
 // `position` counts the piece's instructions, and has to rise from call to call.
 pub inline fn Piece.add_word(edit self, position: u32, word: Word) {
-  if position / 64 >= @has_op.size { @has_op.grow_to(Int(position) / 32 + 1, 0) }
-  @has_op[position / 64] |= u64(1) << (position % 64)
+  require not word.is_wide() or word.wide_position() < @wide_ops.size
+
+  set_bit(edit @has_op, position)
   @words.push(word)
+}
+
+inline fn set_bit(edit words: List<u64>, position: u32) {
+  claim ones_in(words) <= ones_in(old words) + 1
+
+  if position / 64 >= words.size { resize(edit words, Int(position) / 32 + 1) }
+  words[position / 64] |= u64(1) << (position % 64)
+}
+
+fn resize(edit words: List<u64>, size: Size) {
+  claim words.size == size and ones_in(words) <= ones_in(old words)
+
+  words.grow_to(size, 0)
+  words.truncate(size)
 }
 
 pub inline fn Piece.add(edit self, position: u32, op: Op) {
@@ -139,22 +210,41 @@ fn Piece.call_op(edit self, call: Call) -> Op {
 }
 
 pub fn Piece.finish(edit self, instruction_count: u32) {
-  @instruction_count = instruction_count
-  @has_op.grow_to(Int(instruction_count) / 64 + 1, 0)
-  @has_op.truncate(Int(instruction_count) / 64 + 1)
-  @ops_before.reserve_exact(@has_op.size)
-  var total = 0
-  for bits in @has_op {
-    @ops_before.push(u32(total))
-    total += bits.count_ones()
-  }
+  require @starts_by(instruction_count)
+  claim never panics
+  claim @is_finished() and @headers == old @headers
 
+  @instruction_count = instruction_count
+  resize(edit @has_op, Int(instruction_count) / 64 + 1)
+  @ops_before = ones_before(@has_op)
   @has_op.shrink_to_fit()
   @headers.shrink_to_fit()
   @words.shrink_to_fit()
 }
 
-pub fn Piece.renumber_names(edit self, ids: [NameId]) {
+fn ones_before(words: [u64]) -> List<u32> {
+  require words.size <= 1 << 26
+  claim never panics
+  claim result.size == words.size and every i in 0..words.size { result[i] == ones_in(words[..i]) }
+
+  var counts = List<u32>(), total = 0
+  counts.reserve_exact(words.size)
+  for at, bits in words {
+    invariant counts.size == at and total == ones_in(words[..at]) and 0 <= total <= 64 * at
+    invariant every i in 0..at { counts[i] == ones_in(words[..i]) }
+
+    counts.push(u32(total))
+    total += bits.count_ones()
+  }
+
+  counts
+}
+
+fn Piece.renumber_names(edit self, ids: [NameId]) {
+  proved require @is_finished() and every header in @headers { header.name < ids.size }
+  claim never panics
+  claim @is_finished() and every header in @headers { ids.has(header.name) }
+
   for edit header in @headers { header.name = ids[header.name] }
 }
 
@@ -187,8 +277,14 @@ pub fn Piece.resolve_callees(edit self, functions: [FunctionId]) {
 
 // The number of ops that come before an instruction.
 inline fn Piece.rank(self, position: u32) -> u32 {
-  earlier = @has_op[position / 64] & ((u64(1) << (position % 64)) - 1)
+  earlier = low_bits(@has_op[position / 64], position % 64)
   @ops_before[position / 64] + u32(earlier.count_ones())
+}
+
+inline fn low_bits(bits: u64, count: u32) -> u64 {
+  require count < 64
+
+  bits & ((u64(1) << count) - 1)
 }
 
 // One function's code. It has `size` instructions, of which `op_count` have ops.

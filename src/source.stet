@@ -2,7 +2,11 @@
 import io
 
 // `stat` is how the file was when it was opened.
-pub type Source = file(io.File, stat: io.Stat) | memory(List<u8>)
+pub type Source = file(io.File, stat: Stat) | memory(List<u8>)
+
+// Any range of a file has to fit in a list.
+const max_size = 1 << 47
+pub type Stat = io.Stat where 0 <= it.size <= max_size
 
 pub data Unreadable { message: Text }
 
@@ -17,14 +21,14 @@ pub fn Source.open(path: Path) -> Source fails Unreadable {
   {
     file = io.open(path)
     stat = file.stat()
-    if stat.kind == :file and stat.size >= min_size_on_disk { return :file(file, stat) }
+    if stat.kind == :file and min_size_on_disk <= stat.size <= max_size { return :file(file, stat) }
     Source.memory(file.read_all())
   } catch e {
     fail Unreadable { message: "{e}" }
   }
 }
 
-pub fn Source.size(self) -> Int {
+pub fn Source.size(self) -> Size {
   match self {
     :file(_, stat) => stat.size
     :memory(bytes) => bytes.size
@@ -34,6 +38,9 @@ pub fn Source.size(self) -> Int {
 // Returns a range of bytes, and then `zeros` zeros. Every call sees the same version of a file.
 pub fn Source.read(self, start: Int, end: Int, zeros: Size = 0) -> List<u8>
     fails Unreadable | Changed {
+  require 0 <= start <= end <= @size()
+  claim if succeeds { result.size == end - start + zeros }
+
   size = end - start
   var bytes = List.filled(size + zeros, u8(0))
   match self {
