@@ -32,6 +32,7 @@ const batch_size = 256
 // `padded` has to hold whole functions.
 pub fn read_piece(padded: [u8], seed: u64) -> Draft fails Refused {
   size = padded.size - padding
+  if size > pieces.max_piece_size { fail Refused {} }
   var reader = Reader {
     piece: Piece.with_room(size / 24),
     names: Mentions(),

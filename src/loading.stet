@@ -5,8 +5,10 @@ import cursor
 import ./binary
 import ./fast_binary
 import ./fast_listing
+import ./listing { Listing }
+import ./names { Mentions }
 import ./outline { Format, Joiner, Outline }
-import ./pieces { Refused, max_piece_size, padding }
+import ./pieces { Draft, Header, Piece, Refused, max_piece_size, padding }
 import ./source { Source }
 
 // A piece of this many bytes stays in a core's cache while it's read.
@@ -106,4 +108,57 @@ fn find_boundary(source: Source, format: Format, start: Int, limit: Int) -> Int?
   }
 
   none
+}
+
+// Makes the outline of a module from what a plain reader made of its bytes. This is for one that
+// `load` has wrongly refused, and it only fails if the module is too large for one piece.
+pub fn load_plainly(bytes: [u8], parsed: Listing, seed: u64) -> Outline fails Refused {
+  if bytes.size > max_piece_size { fail Refused {} }
+  format: Format = if binary.is_binary(bytes) { :bytecode } else { :listing }
+  starts = match format {
+    :bytecode => bytecode_starts(bytes) catch _ { fail Refused {} }
+    :listing => listing_starts(bytes, parsed)
+  }
+
+  var piece = Piece.with_room(0), names = Mentions(), position: u32 = 0
+  for id, function in parsed.module.functions {
+    (offset, line) = starts[id]
+    name = names.add_text(function.name)
+    shape = pieces.shape_of(function.linkage, function.signature)
+    piece.begin_function(Header { offset, line, instruction: position, name, shape })
+    for instruction in function.code {
+      piece.add_instruction(position, instruction)
+      position += 1
+    }
+  }
+
+  piece.finish(position)
+  var joiner = Joiner(format, 0, seed)
+  joiner.add(Draft(piece, names, byte_count: bytes.size, line_count: 0))
+  joiner.finish_plainly(parsed.module)
+}
+
+// These two return the numbers of bytes and lines that come before each function.
+fn bytecode_starts(bytes: [u8]) -> List<(Size, u32)> {
+  var input = cursor.new(bytes), starts = List<(Size, u32)>()
+  for _ in 0..binary.read_preamble(edit input) {
+    starts.push((input.position(), 0))
+    _ = binary.read_function(edit input)
+  }
+
+  starts
+}
+
+fn listing_starts(bytes: [u8], parsed: Listing) -> List<(Size, u32)> {
+  var starts = List<(Size, u32)>(), offset: Size = 0, line: u32 = 0
+  for source in parsed.sources {
+    while line + 1 < source.heading.number {
+      offset += bytes[offset..].find_or_end('\n') + 1
+      line += 1
+    }
+
+    starts.push((offset, line))
+  }
+
+  starts
 }

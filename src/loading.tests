@@ -2,8 +2,6 @@
 import random { Rng }
 import ./bytecode { Module }
 import ./generator { Scale, random_listing }
-import ./listing
-import ./pieces { Header, Piece }
 import ./ops
 
 // Instructions at and past the limits of the fast paths.
@@ -66,9 +64,9 @@ fn expect_same(outline: Outline, module: Module) {
   }
 }
 
-fn read_plainly(bytes: [u8]) -> Module {
-  if binary.is_binary(bytes) { return binary.decode(bytes) }
-  listing.parse(bytes.utf8() else fail Refused {}).module
+fn read_plainly(bytes: [u8]) -> Listing {
+  if binary.is_binary(bytes) { return Listing { module: binary.decode(bytes), sources: [] } }
+  listing.parse(bytes.utf8() else fail Refused {})
 }
 
 fn expect_agreement(bytes: [u8], piece_size: Int) {
@@ -77,7 +75,17 @@ fn expect_agreement(bytes: [u8], piece_size: Int) {
     return
   }
 
-  expect_same(load(:memory(copy bytes), 1, piece_size), plain)
+  fast = load(:memory(copy bytes), 1, piece_size)
+  expect_same(fast, plain.module)
+
+  // This is what `check` would use if the fast reader had refused the module.
+  spare = load_plainly(bytes, plain, 1)
+  expect_same(spare, plain.module)
+  expect spare.format == fast.format and spare.called_exports == fast.called_exports
+  for id in 0..u32(fast.shapes.size) {
+    expect spare.offset(id) == fast.offset(id) and spare.offset(id + 1) == fast.offset(id + 1)
+    expect spare.line(id) == fast.line(id)
+  }
 }
 
 fn assembled(text: Str) -> List<u8> { binary.encode(listing.parse(text).module) }

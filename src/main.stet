@@ -9,6 +9,7 @@ import ./checker
 import ./disassembly
 import ./listing { Listing }
 import ./loading
+import ./outline { Outline }
 import ./paths
 import ./pieces { Refused }
 import ./protocol { Protocol }
@@ -92,13 +93,19 @@ fn check(table_file: cli.File, module_file: cli.File, options: CheckOptions) -> 
   }
 }
 
+// If a fast reader refuses a module, a plain one has the last word, and says what's wrong.
+fn load_module(file: cli.File, source: Source) -> Outline {
+  seed = Random.bytes(8).load_le64(0)
+  loading.load(source, seed) catch Refused(_) {
+    bytes = source.read(0, source.size())
+    parsed = parse_module(file, bytes)
+    loading.load_plainly(bytes, parsed, seed) catch _ { fail problem_in(file, "it's too large") }
+  }
+}
+
 fn check_source(rules: Protocol, file: cli.File, source: Source, options: CheckOptions) -> Verdict {
   if source.size() >= min_size_for_huge_pages { cores.use_huge_pages() }
-  outline = loading.load(source, Random.bytes(8).load_le64(0)) catch Refused(_) {
-    _ = parse_module(file, source.read(0, source.size()))
-    panic("the plain readers refuse whatever the fast ones do, and say why")
-  }
-
+  outline = load_module(file, source)
   subject = Subject(rules, outline) catch e { fail problem_in(file, "{e}") }
   detail: paths.Detail = if options.full { :full } else { :short }
   settings = checker.Settings { detail, max_steps: options.steps, spare_facts: options.spare_facts }

@@ -1,6 +1,6 @@
 // An outline is all that the checker keeps of a module: its functions' names, shapes and ops.
 import parallel
-import ./bytecode { FunctionId }
+import ./bytecode { FunctionId, Module }
 import ./names { NameId, Names, Spellings }
 import ./ops { Op, no_target }
 import ./pieces { Code, Draft, Header, Piece, Refused, Shape }
@@ -10,7 +10,7 @@ pub type Format = bytecode | listing
 // The numbers of functions, bytes and lines that come before a piece.
 data Start { function: FunctionId = 0, offset: Size = 0, line: Size = 0 }
 
-// Only `Joiner.finish` makes one, so every Outline is of a well-formed module.
+// Only a Joiner makes one, so every Outline is of a well-formed module.
 pub type Outline {
   pub readonly format: Format,
   pub readonly shapes: List<Shape>,
@@ -99,7 +99,7 @@ pub fn Joiner.finish_bytecode(take self) -> Outline fails Refused {
   claim never panics
 
   _ = @functions_by_name()
-  @into_outline()
+  @into_checked_outline()
 }
 
 pub fn Joiner.finish_listing(take self) -> Outline fails Refused {
@@ -109,7 +109,7 @@ pub fn Joiner.finish_listing(take self) -> Outline fails Refused {
     piece.resolve_callees(name_ids[number].map(id => functions[id]))
   })
 
-  @into_outline()
+  @into_checked_outline()
 }
 
 // It fails if two functions have the same name.
@@ -128,30 +128,54 @@ fn Joiner.functions_by_name(self) -> List<FunctionId> fails Refused {
   functions
 }
 
-fn Joiner.into_outline(take self) -> Outline fails Refused {
+fn Joiner.into_checked_outline(take self) -> Outline fails Refused {
   claim never panics
 
-  var shapes = List<Shape>(), piece_of = List<u32>()
-  count = @starts[@pieces.size].function
-  shapes.reserve_exact(count)
-  piece_of.reserve_exact(count)
-  for number, piece in @pieces {
-    piece_of.grow_by(piece.headers.size, u32.of(number) else fail Refused {})
+  shapes = @shapes()
+  if not shapes.any(shape => shape.linkage == :exported) { fail Refused {} }
+  called_exports = parallel.map(@pieces, piece => check_piece(piece, shapes)).flatten()
+  @into_outline(shapes, called_exports)
+}
+
+// For the pieces of a module that a plain reader has accepted, which need no more checks.
+pub fn Joiner.finish_plainly(take self, module: Module) -> Outline fails Refused {
+  shapes = @shapes()
+  var called_exports = List<FunctionId>()
+  for function in module.functions {
+    for instruction in function.code {
+      if instruction is :call(call) and shapes[call.callee].linkage == :exported {
+        called_exports.push(call.callee)
+      }
+    }
+  }
+
+  @into_outline(shapes, called_exports)
+}
+
+fn Joiner.shapes(self) -> List<Shape> {
+  var shapes = List<Shape>()
+  shapes.reserve_exact(@starts[@pieces.size].function)
+  for piece in @pieces {
     for header in piece.headers { shapes.push(header.shape) }
   }
 
-  if not shapes.any(shape => shape.linkage == :exported) { fail Refused {} }
-  called_exports = parallel.map(@pieces, piece => check_piece(piece, shapes)).flatten()
-  Joiner { format, pieces: all, starts, names, .. } = take self
-  Outline {
-    format,
-    shapes,
-    called_exports,
-    pieces: all,
-    starts,
-    piece_of,
-    names: names.into_spellings(),
+  shapes
+}
+
+fn Joiner.into_outline(
+  take self,
+  take shapes: List<Shape>,
+  take called_exports: List<FunctionId>,
+) -> Outline fails Refused {
+  var piece_of = List<u32>()
+  piece_of.reserve_exact(shapes.size)
+  for number, piece in @pieces {
+    piece_of.grow_by(piece.headers.size, u32.of(number) else fail Refused {})
   }
+
+  Joiner { format, pieces: all, starts, names, .. } = take self
+  spellings = names.into_spellings()
+  Outline { format, shapes, called_exports, pieces: all, starts, piece_of, names: spellings }
 }
 
 // Returns the exports that the piece calls.
