@@ -25,6 +25,8 @@ pub fn Holders.union(self, other: Holders) -> Holders { Holders { bits: @bits | 
 
 pub fn Holders.within(self, other: Holders) -> Holders { Holders { bits: @bits & other.bits } }
 
+pub spec fn Holders.has_all(self, other: Holders) -> Bool { @bits & other.bits == other.bits }
+
 // The holders after a write to `to`, of this handle or of something else.
 pub fn Holders.after_write(self, to: Register, is_this_handle: Bool) -> Holders {
   // The register that's written holds the handle exactly if it was given it. No other changes.

@@ -345,10 +345,27 @@ pub inline fn OpPositions.next(edit self) -> Pc {
   Pc(@base + replace(edit @rest, @rest & (@rest - 1)).trailing_zeros())
 }
 
+// The handle registers that an op reads, in order.
+pub spec fn Code.arguments(self, op: Op) -> [Slot] {
+  if op.handles <= 2 { return [op.first, op.second][..op.handles] }
+  more = @piece.more_handles
+  [op.first, op.second] + more[min(op.more, more.size)..min(op.more + op.handles - 2, more.size)]
+}
+
 pub inline fn Code.reads(self, op: Op) -> Holders {
+  claim every slot: Slot { result.has(slot) == @arguments(op).has(slot) }
+
   var bits = (u64(Int(op.handles > 0)) << op.first) | (u64(Int(op.handles > 1)) << op.second)
   if op.handles > 2 {
-    for slot in @more_handles(op) { bits |= u64(1) << slot }
+    more = @more_handles(op)
+    for at, slot in more {
+      invariant every other: Slot {
+        Holders { bits }.has(other)
+          == (other == op.first or other == op.second or more[..at].has(other))
+      }
+
+      bits |= u64(1) << slot
+    }
   }
 
   Holders { bits }
@@ -361,6 +378,11 @@ pub inline fn Code.more_handles(self, op: Op) -> [Slot] {
 
 // The callee's registers that hold a handle as it starts.
 pub inline fn Code.passed(self, op: Op, holders: Holders) -> Holders {
+  // However many handles a call takes, the callee gets this one just where it was passed.
+  claim every slot: Slot {
+    result.has(slot) == (@arguments(op).get(slot) is some(source) and holders.has(source))
+  }
+
   if op.handles <= 2 {
     return holders.passed_as_pair(op.first, op.second, op.handles)
   }
