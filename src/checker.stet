@@ -111,7 +111,7 @@ fn check_whole(
         settings.detail,
         settings.max_steps,
       ) catch _ {
-        panic("only a guided search gives up")
+        panic("a whole search's paths follow real edges")
       }
 
       write(wording.warning(warning, route))

@@ -1,6 +1,10 @@
 // Rebuilds the path to a warning, by walking back along the steps that first led to each fact.
-import ./bytecode { Location }
+import ./bytecode { FunctionId, Location }
 import ./holders { Holders }
+import ./modes { TooHard }
+import ./ops { no_target }
+import ./pieces { Code }
+import ./roles { Subject }
 import ./search { Analysis, ExitId, Link, NodeId, Value, Way }
 import ./warnings { Trail, Warning, Warnings }
 
@@ -18,7 +22,7 @@ pub data Route { steps: List<Step>, is_cut: Bool }
 pub type Detail = short | full
 
 // Returns at most the last `max_steps` steps. A whole path can be exponentially long, if each
-// helper calls the next twice.
+// helper calls the next twice. It fails sooner than return a path that jumps off the code's edges.
 pub fn route_to(
   edit analysis: Analysis,
   found: Warnings,
@@ -26,6 +30,9 @@ pub fn route_to(
   detail: Detail,
   max_steps: Size,
 ) -> Route {
+  claim if succeeds { follows_edges(analysis.subject, result.steps) }
+  claim if succeeds and max_steps > 0 { result.steps.last()?.at == warning.at }
+
   var callers = List<NodeId>(), trail = found.trails[warning.trail]
   while trail.inner is some(inner) {
     callers.push(trail.link.node)
@@ -39,7 +46,51 @@ pub fn route_to(
   }
 
   walk.steps.reverse()
+  ends_at_warning = max_steps == 0 or walk.steps.last()?.at == warning.at
+  if not ends_at_warning or not follows_edges(analysis.subject, walk.steps) { fail TooHard {} }
   Route { steps: take walk.steps, is_cut: next is not none }
+}
+
+simd fn follows_edges(subject: Subject, steps: [Step]) -> Bool {
+  first = steps.first() else return true
+  var code = subject.outline.code(first.at.function)
+  for i in 1..steps.size {
+    if not is_edge(subject, code, steps[i - 1], steps[i]) { return false }
+    function = steps[i].at.function
+    if function != steps[i - 1].at.function { code = subject.outline.code(function) }
+  }
+
+  true
+}
+
+// Whether the code leads from one step to the other. A return may lead to any call of its function.
+inline fn is_edge(subject: Subject, code: Code, step: Step, next: Step) -> Bool {
+  Location { function, pc } = step.at
+  is_next = next.at.function == function and Int(next.at.pc) == Int(pc) + 1
+  if step.way == :next { return is_next and code.falls_through(pc) }
+
+  op = code.op_at(pc) else return false
+  is_target = next.at == Location { function, pc: op.target }
+  match (step.way, op.action) {
+    (:jump, :jump | :fork | :if_set | :if_null) => is_target
+    (:enter, :call) => next.at == Location { function: op.callee, pc: 0 }
+    (:leave, :leave) => next.way == :next and is_call_of(subject, next.at, function)
+    (:failure, :call) if not can_fail(subject, op.callee) => false
+    (:failure, :call) if op.target != no_target => is_target
+    (:failure, :call | :raise) => next.way == :failure and is_call_of(subject, next.at, function)
+    else => false
+  }
+}
+
+fn is_call_of(subject: Subject, at: Location, callee: FunctionId) -> Bool {
+  subject.outline.code(at.function).op_at(at.pc) is some(op)
+    and op.action == :call
+    and op.callee == callee
+}
+
+fn can_fail(subject: Subject, callee: FunctionId) -> Bool {
+  :governed(id) = subject.role(callee) else return true
+  subject.protocol.calls[id].can_fail
 }
 
 // A call can change a handle's state and lose it in the same step.

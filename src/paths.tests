@@ -58,3 +58,37 @@ test "a path that's cut keeps the innermost calls" {
 test "a path starts at the nearest export" {
   expect route("export a();b();return;export b();h0 = open();return", :full) == "b0 next"
 }
+
+test "just the code's own edges count as edges" {
+  body = "h0 = open();n0 = 1;if n0 goto on;b() catch on;goto on;on:;b();return"
+  subject = subject_of("export a();{body};function b();log(n0);return;fail")
+  var steps = List<Step>(), edges = Set<Text>()
+  for function in 0..u32(2) {
+    for pc in 0..subject.outline.code(function).size {
+      at = Location { function, pc }
+      steps += Way.all.map(way => Step {
+        at,
+        way,
+        holders: Holders {},
+        before: :null,
+        after: :null,
+      })
+    }
+  }
+
+  for step in steps {
+    for next in steps.filter(next => follows_edges(subject, [step, next])) {
+      then = if next.at.function < step.at.function { " {next.way.name}" } else { "" }
+      edges.add("{name_of(step.at)} {step.way.name} {name_of(next.at)}{then}")
+    }
+  }
+
+  expect edges.keys().join(", ")
+    == [
+      "a0 next a1, a1 next a2, a2 next a3, a2 jump a5, a3 next a4, a3 failure a5, a3 enter b0",
+      "a4 jump a5, a5 next a6, a5 enter b0, b0 next b1, b0 failure a3 failure, b0 failure a5 failure",
+      "b1 leave a3 next, b1 leave a5 next, b2 failure a3 failure, b2 failure a5 failure",
+    ].join(", ")
+}
+
+fn name_of(at: Location) -> Text { "{["a", "b"][at.function]}{at.pc}" }

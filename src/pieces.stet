@@ -326,6 +326,10 @@ pub inline fn Code.op_at(self, pc: Pc) -> Op? {
   if @has_op(pc) { @op(@op_index(pc)) } else { none }
 }
 
+pub inline fn Code.falls_through(self, pc: Pc) -> Bool {
+  not @has_op(pc) or @piece.words[@piece.rank(@start + pc)].falls_through()
+}
+
 // Gives the positions of the instructions that have ops, one at a time.
 pub type OpPositions { has_op: [u64], rest: u64, base: Int }
 
