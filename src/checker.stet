@@ -20,6 +20,12 @@ pub fn check(
   settings: Settings,
   write: fn([u8]) fails io.Error,
 ) -> Verdict {
+  // A module passes only if the screen suspects nothing, or a whole search finds nothing.
+  claim if succeeds and result == :passed {
+    (any screening.screen returned screened { screened.suspects.is_empty() })
+      or (any search.analyze returned analysis { analysis.findings.is_empty() })
+  }
+
   entries = check_suspects(subject, source, settings) catch TooHard(_) {
     return check_whole(subject, source, settings, write)
   }
@@ -48,29 +54,72 @@ fn check_suspects(
   settings: Settings,
   share_size: Int = default_share_size,
 ) -> List<Entry> {
-  screened = screening.screen(subject, settings.spare_facts)
-  var entries = cores.fold(
-    screened.suspects.chunks(share_size).list(),
-    :in_order,
-    Entries {},
-    share => check_share(subject, source, settings, screened, share.flatten()),
-    (edit entries, take more) => {
-      entries.effort += more.effort
-      if entries.effort > screened.max_effort() { fail TooHard {} }
-      for entry in take more.list { entries.push(entry) }
-    },
-  )
+  // Every suspect is searched.
+  claim if succeeds {
+    last screening.screen returned screen
+      and last check_shares(shares: searched) returned _
+      and every list in screen.suspects {
+        any share in searched { share.has(list) }
+      }
+  }
 
-  entries.list.sort_by(entry => entry.warning.rank())
-  take entries.list
+  screened = screening.screen(subject, settings.spare_facts)
+  check_shares(subject, source, settings, screened, screened.suspects.chunks(share_size).list())
 }
 
-data Entries { list: List<Entry> = [], bytes: Int = 0, effort: Int = 0 }
+fn check_shares(
+  subject: Subject,
+  source: Source,
+  settings: Settings,
+  screened: Screening,
+  shares: [[List<FunctionId>]],
+) -> List<Entry> {
+  claim if succeeds { result.size >= shares.size }
 
-fn Entries.push(edit self, take entry: Entry) fails TooHard {
-  @bytes += entry.text.size
-  if @bytes > max_held_bytes { fail TooHard {} }
-  @list.push(entry)
+  // Every share is checked, and no warning is lost between the cores.
+  claim if succeeds {
+    every lists in shares {
+      any check_share(exports: searched) returned _ { searched == lists.flat_map(list => list) }
+    }
+  }
+
+  claim if succeeds {
+    every check_share returned share {
+      every entry in share.entries { result.has(entry) }
+    }
+  }
+
+  gathered = cores.fold(
+    shares,
+    :in_order,
+    Gathering {},
+    share => check_share(subject, source, settings, screened, share.flatten()),
+    (edit gathering, take share) => gathering.add(share, screened.max_effort()),
+  )
+
+  gathered.in_order()
+}
+
+// The entries for one core's share of the suspects, and the effort that they took.
+data Share { entries: List<Entry>, effort: Int }
+
+// Collects the shares' entries.
+type Gathering { entries: List<Entry> = [], bytes: Int = 0, effort: Int = 0 }
+
+fn Gathering.add(edit self, take share: Share, max_effort: Int) fails TooHard {
+  claim if succeeds { @entries == old @entries + old share.entries }
+
+  @effort += share.effort
+  @bytes += share.entries.sum(entry => entry.text.size)
+  if @effort > max_effort or @bytes > max_held_bytes { fail TooHard {} }
+  @entries.append(take share.entries)
+}
+
+fn Gathering.in_order(take self) -> List<Entry> {
+  claim is_permutation(result, old @entries)
+
+  @entries.sort_by(entry => entry.warning.rank())
+  take @entries
 }
 
 fn check_share(
@@ -79,17 +128,29 @@ fn check_share(
   settings: Settings,
   screened: Screening,
   exports: [FunctionId],
-) -> Entries {
-  var analysis = search.analyze_suspects(subject, screened, exports)
-  found = warnings.collect(analysis, settings.max_steps)
-  var wording = Report(subject, source, settings.detail), entries = Entries {}
-  for warning in found.all {
-    route = paths.route_to(edit analysis, found, warning, settings.detail, settings.max_steps)
-    entries.push(Entry { warning, text: wording.warning(warning, route) })
+) -> Share {
+  claim if succeeds { not result.entries.is_empty() }
+
+  // Each warning gets an entry.
+  claim if succeeds {
+    last warnings.collect returned found and result.entries.map(entry => entry.warning) == found.all
   }
 
-  entries.effort = analysis.effort()
-  entries
+  var analysis = search.analyze_suspects(subject, screened, exports)
+  found = warnings.collect(analysis, settings.max_steps)
+
+  // Only a whole search may clear what the screen suspects.
+  if found.all.is_empty() { fail TooHard {} }
+  var wording = Report(subject, source, settings.detail), entries = List<Entry>(), bytes = 0
+  for warning in found.all {
+    route = paths.route_to(edit analysis, found, warning, settings.detail, settings.max_steps)
+    text = wording.warning(warning, route)
+    bytes += text.size
+    if bytes > max_held_bytes { fail TooHard {} }
+    entries.push(Entry { warning, text })
+  }
+
+  Share { entries, effort: analysis.effort() }
 }
 
 fn check_whole(

@@ -109,3 +109,13 @@ test "ties can go deeper than searches may nest" {
   expect guided(request_table, module, usual) fails TooHard {}
   expect tuned(request_table, module, usual) == expected(request_table, module, usual)
 }
+
+test "every warning is kept, in order, when the suspects fill several batches and shares" {
+  bodies = ["abandon(h0)", "n0 = amount(h0)", "keep(h0)", "drop(h0);drop(h0)", "drop(h0)"]
+  code = List.filled_by(1100, id => "export e{id}();h0 = open();{bodies[id % 5]};return;").join("")
+  module = listing_of("{code}function drop(h0);abandon(h0);return")
+  text = tuned(request_table, module, usual)
+  expect text.ends_with("failed: 440 violations, 220 unchecked\n")
+  expect text == expected(request_table, module, usual)
+  expect text == guided(request_table, module, usual)
+}

@@ -128,6 +128,11 @@ fn list(file: cli.File) {
 }
 
 fn run(command: Command) -> u8 {
+  // `check` only exits with 0 if the checker has passed the module.
+  claim if succeeds and result == 0 and command is :check(_, _, _) {
+    checker.check returned :passed
+  }
+
   match command {
     :check(table_file, module_file, options) =>
       return exit_code(check(table_file, module_file, options))

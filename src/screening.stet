@@ -51,6 +51,15 @@ pub fn screen(
   spare_facts: Size,
   batch_size: Int = default_batch_size,
 ) -> Screening fails TooHard {
+  // No suspect is lost between the cores.
+  claim if succeeds {
+    every Screening.walk_export_batch returned batch {
+      every suspect in batch.suspects {
+        any list in result.suspects { list.has(suspect.0) }
+      }
+    }
+  }
+
   if subject.protocol.states.size > modes.null_lane { fail TooHard {} }
   var may_end = null_only
   for lane, state in subject.protocol.states {
@@ -67,13 +76,25 @@ pub fn screen(
   screening.tally_helpers(edit tally)
   if not tally.estimate.is_within(spare_facts) { fail TooHard {} }
 
-  var by_root = Map<Size, List<FunctionId>>()
-  for export in tally.suspects.sorted() {
-    by_root.get_or_insert(tally.related.find(export), []).push(export)
+  screening.suspects = grouped(tally.suspects.sorted(), edit tally.related)
+  screening
+}
+
+fn grouped(exports: [FunctionId], edit related: graph.UnionFind) -> List<List<FunctionId>> {
+  claim every export in exports {
+    any list in result { list.has(export) }
   }
 
-  screening.suspects = by_root.values()
-  screening
+  var by_root = Map<Size, List<FunctionId>>()
+  for at, export in exports {
+    invariant every done in exports[..at] {
+      any _, list in by_root { list.has(done) }
+    }
+
+    by_root.get_or_insert(related.find(export), []).push(export)
+  }
+
+  by_root.values()
 }
 
 fn Screening.add_imports(edit self) {
@@ -204,22 +225,32 @@ data ExportBatch {
 }
 
 fn Screening.walk_exports(self, batch_size: Int) -> Tally {
+  claim if succeeds {
+    every Screening.walk_export_batch returned batch {
+      every suspect in batch.suspects { result.suspects.has(suspect.0) }
+    }
+  }
+
   count = @first_modes.size
   digests = Digests(@summaries)
   cores.fold(
     List.filled_by(count.ceil_div(batch_size), number => number * batch_size),
-    :any_order,
+    :in_order,
     Tally { lent: List.filled(@modes.size, 0), related: graph.UnionFind() },
     first => @walk_export_batch(digests, first, min(first + batch_size, count)),
-    (edit tally, take batch) => {
-      for call in batch.calls { tally.lent[call.callee] |= call.cases.lanes }
-      tally.estimate.add(batch.estimate)
-      for (export, calls) in batch.suspects {
-        tally.suspects.push(export)
-        @note_trouble(export, calls, every_lane, edit tally)
-      }
-    },
+    (edit tally, take batch) => @tally_batch(batch, edit tally),
   )
+}
+
+fn Screening.tally_batch(self, batch: ExportBatch, edit tally: Tally) {
+  claim tally.suspects == old tally.suspects + batch.suspects.map(suspect => suspect.0)
+
+  for call in batch.calls { tally.lent[call.callee] |= call.cases.lanes }
+  tally.estimate.add(batch.estimate)
+  for (export, calls) in batch.suspects {
+    tally.suspects.push(export)
+    @note_trouble(export, calls, every_lane, edit tally)
+  }
 }
 
 fn Screening.walk_export_batch(self, digests: Digests, first: Int, end: Int) -> ExportBatch {
@@ -288,6 +319,8 @@ fn Screening.lend_down(self, edit tally: Tally) {
 }
 
 fn Screening.tally_helpers(self, edit tally: Tally) {
+  claim every export in old tally.suspects { tally.suspects.has(export) }
+
   outline = @subject.outline
   for id, first in @first_modes {
     if first == no_mode or first < @first_helper_mode { continue }
