@@ -3,6 +3,11 @@
 part of search
 
 fn Analysis.visit(edit self, cursor: Cursor) {
+  claim @has_noted_all(
+    cursor.node,
+    effects_of(old @subject, (old self).code(cursor), cursor.fact()),
+  )
+
   op = @code(cursor).op_at(cursor.at.pc) else return @go_on(cursor)
   is_read = op.handles > 0 and cursor.holders.has(op.first)
   match op.action {
@@ -18,8 +23,9 @@ fn Analysis.visit(edit self, cursor: Cursor) {
     :fork | :if_set | :if_null => {
       // Only a test of the value that's being followed has a known outcome.
       jumps = (cursor.value != :null) == (op.action == :if_set)
-      if not is_read or not jumps { @go_on(cursor) }
-      if not is_read or jumps { @go(cursor, :jump, op.target) }
+      is_known = is_read and op.action != :fork
+      if not is_known or not jumps { @go_on(cursor) }
+      if not is_known or jumps { @go(cursor, :jump, op.target) }
     }
     :call => match @subject.role(op.callee) {
       :governed(id) => @call_governed(cursor, op, id)
@@ -32,6 +38,9 @@ fn Analysis.visit(edit self, cursor: Cursor) {
 }
 
 fn Analysis.call_governed(edit self, cursor: Cursor, call: Op, id: CallId) {
+  claim @remembers(old self)
+  claim @has_noted_all(cursor.node, governed_effects(@subject.protocol, id, call, cursor.fact()))
+
   subject = @subject
   rule = subject.protocol.calls[id]
   var failed = cursor
@@ -50,6 +59,9 @@ fn Analysis.call_governed(edit self, cursor: Cursor, call: Op, id: CallId) {
 }
 
 fn Analysis.call_foreign(edit self, cursor: Cursor, call: Op) {
+  claim @remembers(old self)
+  claim @has_noted_all(cursor.node, foreign_effects((old self).code(cursor), call, cursor.fact()))
+
   if cursor.value is :handle(_) and not @code(cursor).passed(call, cursor.holders).is_empty() {
     return @report(cursor, :stop, :unchecked(:sent_to_host))
   }
@@ -64,6 +76,9 @@ fn Analysis.call_foreign(edit self, cursor: Cursor, call: Op) {
 }
 
 fn Analysis.fail_call(edit self, cursor: Cursor, call: Op) {
+  claim @remembers(old self)
+  claim @has_noted(cursor.node, cursor.fact().failing(call))
+
   if call.target != no_target {
     @go(cursor, :failure, call.target)
   } else {
@@ -75,6 +90,9 @@ fn Analysis.go_on(edit self, cursor: Cursor) { @go(cursor, :next, cursor.at.pc +
 
 // The instruction writes a new handle or null to a register.
 fn Analysis.produce(edit self, cursor: Cursor, to: Slot, value: Value) {
+  claim @remembers(old self)
+  claim @has_noted_all(cursor.node, cursor.fact().making(to, value))
+
   @go_on(cursor.after_write(to, false))
   if cursor.value == :nothing { @go_on(cursor.starting(value, to)) }
 }
@@ -82,6 +100,9 @@ fn Analysis.produce(edit self, cursor: Cursor, to: Slot, value: Value) {
 // The instruction writes a handle from outside to a register. Nobody knows its state or who else
 // holds it, so it's reported here whatever is done with it.
 fn Analysis.receive_unknown(edit self, cursor: Cursor, to: Slot, blind: Blind) {
+  claim @remembers(old self)
+  claim @has_noted_all(cursor.node, cursor.fact().receiving(to, blind))
+
   if cursor.value == :nothing { @report(cursor, :stop, :unchecked(blind)) }
   @go_on(cursor.after_write(to, false))
 }

@@ -317,7 +317,11 @@ pub inline fn Code.has_op(self, pc: Pc) -> Bool {
 }
 
 // The index of the first op at or after an instruction. A function's last instruction has an op.
-pub inline fn Code.op_index(self, pc: Pc) -> u32 { @piece.rank(@start + pc) - @first_op }
+pub inline fn Code.op_index(self, pc: Pc) -> u32 {
+  claim result == @ops_before(pc)
+
+  @piece.rank(@start + pc) - @first_op
+}
 
 // The index of the op that a jump leads to, or the number of ops if there's no target.
 pub inline fn Code.landing(self, target: Pc) -> u32 { @op_index(min(target, @size)) }

@@ -42,3 +42,12 @@ pub proof fn has_code(piece: Piece, function: Size) {
 
   rank_rises(piece.has_op, start, end)
 }
+
+// This is `op_index`, for claims that need a value at any position.
+pub spec fn Code.ops_before(self, pc: Pc) -> Int {
+  opaque
+
+  position = @start + pc
+  earlier = low_bits(@piece.has_op.get(position / 64) else 0, u32(position % 64))
+  (@piece.ops_before.get(position / 64) else 0) + earlier.count_ones() - @first_op
+}

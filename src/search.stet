@@ -19,7 +19,7 @@ import ./protocol { CallId, StateId }
 import ./roles { Subject }
 import ./screening { Approaches, Screening }
 
-part flow, summaries, guidance
+part flow, summaries, guidance, effects, coverage
 
 // What a fact is about. With `nothing` it only says that the instruction can be reached, and those
 // are the facts from which new handles start. Each null is followed as a handle is.
@@ -100,6 +100,9 @@ pub type Analysis {
   // its caller goes on, unless the two are recursive.
   scheduled: List<SearchId> = [],
 }
+  // It never gives up on a handle without reporting one as unchecked.
+  claim @given_up.is_empty()
+    or any finding in @findings { finding.problem == :unchecked(:over_budget) }
 
 pub fn analyze(subject: Subject, spare_facts: Size = budget.default_spare_facts) -> Analysis {
   var analysis = Analysis { subject, budget: Budget(subject.outline, spare_facts) }
@@ -227,16 +230,17 @@ fn Analysis.cursor(self, node: NodeId) -> Cursor {
 
 inline fn Analysis.code(self, cursor: Cursor) -> Code { @searches[cursor.node.search].code }
 
-// Whether the cursor's function has to account for its value, with no caller to do so.
-fn Analysis.owns(self, cursor: Cursor) -> Bool {
-  cursor.value != :nothing and not @searches[cursor.node.search].is_borrowing()
-}
+// Whether its function has to account for a value, with no caller to do so.
+fn Search.owns(self, value: Value) -> Bool { value != :nothing and not @is_borrowing() }
 
 // Takes an edge to another instruction of the same function.
 fn Analysis.go(edit self, cursor: Cursor, way: Way, pc: Pc) {
+  claim @remembers(old self)
+  claim @has_noted(cursor.node, :reaches(pc, cursor.holders, cursor.value))
+
   search = @searches[cursor.node.search]
   holders = cursor.holders.within(@live[search.first_live + search.code.op_index(pc)])
-  if holders.is_empty() and @owns(cursor) { return @lose(cursor, way) }
+  if holders.is_empty() and search.owns(cursor.value) { return @lose(cursor, way) }
 
   arrival = Arrival { link: cursor.link(way), history: cursor.history }
   fact = Fact { holders, pc, value: cursor.value }
@@ -256,9 +260,12 @@ inline fn Analysis.spend(edit self, function: FunctionId, facts: Size) -> Bool {
 }
 
 fn Analysis.give_up(edit self, cursor: Cursor) {
-  if @given_up.add((cursor.node.search, cursor.history.origin)) {
-    @report(Cursor { ..cursor, through: none }, :stop, :unchecked(:over_budget))
-  }
+  claim @remembers(old self) and not @given_up.is_empty()
+
+  handle = (cursor.node.search, cursor.history.origin)
+  if @given_up.has(handle) { return }
+  @report(Cursor { ..cursor, through: none }, :stop, :unchecked(:over_budget))
+  @given_up.add(handle)
 }
 
 // Nothing can use the handle after this step, so it has ended in the state that it's in.
@@ -269,5 +276,8 @@ fn Analysis.lose(edit self, cursor: Cursor, way: Way) {
 }
 
 fn Analysis.report(edit self, cursor: Cursor, way: Way, problem: Problem) {
+  claim @remembers(old self)
+  claim has_finding(@findings, cursor.node, problem)
+
   @findings.push(Finding { problem, link: cursor.link(way), history: cursor.history })
 }

@@ -18,10 +18,14 @@ pub fn Analysis.exit_link(self, id: ExitId) -> Link {
 
 // Takes an edge out of the function.
 fn Analysis.depart(edit self, cursor: Cursor, ending: Ending) {
+  claim @remembers(old self)
+  claim @has_noted(cursor.node, cursor.fact().leaving(ending))
+
   way: Way = if ending == :failure { :failure } else { :leave }
-  if @owns(cursor) {
+  search = @searches[cursor.node.search]
+  if search.owns(cursor.value) {
     if ending != :returns_value { return @lose(cursor, way) }
-    is_exported = @subject.outline.shapes[cursor.at.function].linkage == :exported
+    is_exported = @subject.outline.shapes[search.context.function].linkage == :exported
     if is_exported and cursor.value != :null { @report(cursor, way, :unchecked(:returned_to_host)) }
   }
 
@@ -71,6 +75,9 @@ fn Analysis.resume(edit self, caller: Cursor, call: Op, id: ExitId) {
 }
 
 fn Analysis.cross(edit self, caller: Cursor, call: Op, callee: Context, exit: Exit) {
+  claim @remembers(old self)
+  claim @has_noted_all(caller.node, exit_effects(call, caller.fact(), callee, exit))
+
   var cursor = caller
   if callee.value != :nothing {
     cursor = cursor.with_value(exit.value)
