@@ -42,13 +42,132 @@ spec fn Analysis.has_noted_all(self, node: NodeId, effects: [Effect]) -> Bool {
   every effect in effects { @has_noted(node, effect) }
 }
 
-// Whether it has forgotten nothing that it had noted earlier.
-spec fn Analysis.remembers(self, earlier: Analysis) -> Bool {
-  every node: NodeId {
-    every effect: Effect {
-      if earlier.has_noted(node, effect) { @has_noted(node, effect) }
+spec fn Cursor.fact(self) -> Fact { Fact { holders: @holders, pc: @at.pc, value: @value } }
+
+spec fn Analysis.has_node(self, node: NodeId) -> Bool {
+  node.search < @searches.size and node.index < @searches[node.search].facts.size
+}
+
+spec fn Analysis.has_exit(self, exit: ExitId) -> Bool {
+  exit.search < @searches.size and exit.index < @searches[exit.search].exits.size
+}
+
+// Whether a search is of its function's code, and has the facts that hold as that starts.
+spec fn has_started(subject: Subject, all_live: [Holders], search: Search) -> Bool {
+  opaque
+
+  Context { holders, function, value } = search.context
+  live = all_live.get(search.first_live) else return false
+  parameters = subject.outline.shapes.get(function)?.handles else 0
+  identical(search.code, subject.outline.code(function))
+    and search.facts.has(Fact { holders: holders.within(live), pc: 0, value })
+    and every slot: Slot {
+      if value == :nothing and slot >= parameters and live.has(slot) {
+        search.facts.has(Fact { holders: only(slot), pc: 0, value: :null })
+      }
+    }
+}
+
+// Whether a fact's effects are noted. At a call of a helper, it has to be among that one's callers.
+spec fn Analysis.has_visited(self, node: NodeId) -> Bool {
+  opaque
+
+  if not @has_node(node) { return false }
+  code = @searches[node.search].code
+  fact = @searches[node.search].facts.key_at(node.index)
+  @has_noted_all(node, effects_of(@subject, code, fact))
+    and if helper_called(@subject, code, fact) is some(context) {
+      @has_called(node, context)
+    } else {
+      true
+    }
+}
+
+spec fn Analysis.has_called(self, node: NodeId, context: Context) -> Bool {
+  if not @given_up.is_empty() { return true }
+  @search_ids.get(context) is some(id) and id < @searches.size and @searches[id].callers.has(node)
+}
+
+// Whether the fact at a call has gone on by one of the callee's exits.
+spec fn Analysis.has_crossed(self, node: NodeId, callee: Context, exit: Exit) -> Bool {
+  opaque
+
+  if not @has_node(node) { return false }
+  fact = @searches[node.search].facts.key_at(node.index)
+  call = @searches[node.search].code.op_at(fact.pc) else return false
+  @has_noted_all(node, exit_effects(call, fact, callee, exit))
+}
+
+spec fn Analysis.has_crossed_first(self, node: NodeId, callee: Search, count: Int) -> Bool {
+  count <= callee.exits.size
+    and every at in 0..count { @has_crossed(node, callee.context, callee.exits.key_at(at)) }
+}
+
+// Whether the work that a search counts as done really is.
+spec fn Analysis.is_up_to_date(self, id: SearchId, search: Search) -> Bool {
+  has_started(@subject, @live, search)
+    and search.facts_visited <= min(search.facts.size, 1 << 32)
+    and search.exits_announced <= search.exits.size
+    and (every index in 0..search.facts_visited {
+      @has_visited(NodeId { search: id, index: u32(index) })
+    })
+    and every caller in search.callers {
+      @has_crossed_first(caller, search, search.exits_announced)
+    }
+}
+
+spec fn Search.is_done(self) -> Bool {
+  @facts_visited >= @facts.size and @exits_announced >= @exits.size
+}
+
+// What holds of a whole search all along.
+spec fn Analysis.is_on_track(self) -> Bool {
+  opaque
+
+  @guide is none
+    and @rehearsal is none
+    and @searches.size <= 1 << 32
+    and (every context, id in @search_ids {
+      id < @searches.size and @searches[id].context == context
+    })
+    and every id in 0..@searches.size { @is_up_to_date(SearchId(id), @searches[id]) }
+}
+
+// Whether every search that has work left will be taken up.
+spec fn Analysis.has_all_scheduled(self) -> Bool {
+  every id in 0..@searches.size {
+    if @searches[id].is_scheduled {
+      any waiting in @scheduled { waiting == id }
+    } else {
+      @searches[id].is_done()
     }
   }
 }
 
-spec fn Cursor.fact(self) -> Fact { Fact { holders: @holders, pc: @at.pc, value: @value } }
+spec fn Analysis.is_in_order(self) -> Bool { @is_on_track() and @has_all_scheduled() }
+
+spec fn Analysis.is_at(self, cursor: Cursor) -> Bool {
+  @has_node(cursor.node)
+    and cursor.fact() == @searches[cursor.node.search].facts.key_at(cursor.node.index)
+}
+
+spec fn Analysis.is_at_call(self, cursor: Cursor, call: Op) -> Bool {
+  @is_at(cursor) and @searches[cursor.node.search].code.op_at(cursor.at.pc) == call
+}
+
+spec fn Analysis.is_working_on(self, cursor: Cursor) -> Bool {
+  @is_in_order() and @is_at(cursor) and @searches[cursor.node.search].is_scheduled
+}
+
+// Whether every effect of every fact is noted, and every call has gone on by every exit of its
+// callee.
+pub spec fn Analysis.is_complete(self) -> Bool {
+  @is_on_track() and every search in @searches { search.is_done() }
+}
+
+// Whether the host's call of an export has been searched.
+pub spec fn Analysis.has_entered(self, function: FunctionId) -> Bool {
+  search = @search_ids.get(Context { function }) else return false
+  @subject.outline.shapes.get(function)?.handles == 0
+    or has_finding(@findings, NodeId { search, index: 0 }, :unchecked(:given_by_host))
+}

@@ -59,6 +59,25 @@ spec fn foreign_effects(code: Code, call: Op, fact: Fact) -> List<Effect> {
   fact.receiving(call.to, :got_from_host) + [fact.failing(call)]
 }
 
+spec fn helper_called(subject: Subject, code: Code, fact: Fact) -> Context? {
+  op = try code.op_at(fact.pc)
+  if op.action == :call and subject.role(op.callee) == :helper {
+    context_of(code, op, fact)
+  } else {
+    none
+  }
+}
+
+// The context in which a call starts its helper.
+spec fn context_of(code: Code, call: Op, fact: Fact) -> Context {
+  holders = code.passed(call, fact.holders)
+  Context {
+    holders,
+    function: call.callee,
+    value: if holders.is_empty() { :nothing } else { fact.value },
+  }
+}
+
 // What a call of a helper does if the helper takes an exit.
 spec fn exit_effects(call: Op, fact: Fact, callee: Context, exit: Exit) -> List<Effect> {
   is_lent = callee.value != :nothing

@@ -3,12 +3,32 @@
 part of search
 
 fn Analysis.visit(edit self, cursor: Cursor) {
+  claim if succeeds and (old self).is_working_on(cursor) {
+    @is_working_on(cursor) and @extends(old self) and @has_visited(cursor.node)
+  }
+
+  if @code(cursor).op_at(cursor.at.pc) is some(op) {
+    if not @apply(cursor, op) {
+      proof stays_on_track(self, old self, cursor.node.search)
+      return @call_helper(cursor, op)
+    }
+  } else {
+    @go_on(cursor)
+  }
+
+  proof stays_on_track(self, old self, cursor.node.search)
+}
+
+// Returns false, and does nothing, if the op is a call of a helper.
+inline fn Analysis.apply(edit self, cursor: Cursor, op: Op) -> Bool {
+  proved require cursor.node.search < @searches.size and @code(cursor).op_at(cursor.at.pc) == op
+  claim result == (op.action != :call or @subject.role(op.callee) != :helper)
+  claim @adds_to(old self, cursor.node.search)
   claim @has_noted_all(
     cursor.node,
     effects_of(old @subject, (old self).code(cursor), cursor.fact()),
   )
 
-  op = @code(cursor).op_at(cursor.at.pc) else return @go_on(cursor)
   is_read = op.handles > 0 and cursor.holders.has(op.first)
   match op.action {
     :clear => @produce(cursor, op.to, :null)
@@ -30,15 +50,17 @@ fn Analysis.visit(edit self, cursor: Cursor) {
     :call => match @subject.role(op.callee) {
       :governed(id) => @call_governed(cursor, op, id)
       :foreign => @call_foreign(cursor, op)
-      :helper => @call_helper(cursor, op)
+      :helper => return false
     }
     :leave => @depart(cursor, if is_read { :returns_value } else { :returns })
     :raise => @depart(cursor, :failure)
   }
+
+  true
 }
 
 fn Analysis.call_governed(edit self, cursor: Cursor, call: Op, id: CallId) {
-  claim @remembers(old self)
+  claim @adds_to(old self, cursor.node.search)
   claim @has_noted_all(cursor.node, governed_effects(@subject.protocol, id, call, cursor.fact()))
 
   subject = @subject
@@ -59,7 +81,7 @@ fn Analysis.call_governed(edit self, cursor: Cursor, call: Op, id: CallId) {
 }
 
 fn Analysis.call_foreign(edit self, cursor: Cursor, call: Op) {
-  claim @remembers(old self)
+  claim @adds_to(old self, cursor.node.search)
   claim @has_noted_all(cursor.node, foreign_effects((old self).code(cursor), call, cursor.fact()))
 
   if cursor.value is :handle(_) and not @code(cursor).passed(call, cursor.holders).is_empty() {
@@ -76,7 +98,7 @@ fn Analysis.call_foreign(edit self, cursor: Cursor, call: Op) {
 }
 
 fn Analysis.fail_call(edit self, cursor: Cursor, call: Op) {
-  claim @remembers(old self)
+  claim @adds_to(old self, cursor.node.search)
   claim @has_noted(cursor.node, cursor.fact().failing(call))
 
   if call.target != no_target {
@@ -90,7 +112,7 @@ fn Analysis.go_on(edit self, cursor: Cursor) { @go(cursor, :next, cursor.at.pc +
 
 // The instruction writes a new handle or null to a register.
 fn Analysis.produce(edit self, cursor: Cursor, to: Slot, value: Value) {
-  claim @remembers(old self)
+  claim @adds_to(old self, cursor.node.search)
   claim @has_noted_all(cursor.node, cursor.fact().making(to, value))
 
   @go_on(cursor.after_write(to, false))
@@ -100,7 +122,7 @@ fn Analysis.produce(edit self, cursor: Cursor, to: Slot, value: Value) {
 // The instruction writes a handle from outside to a register. Nobody knows its state or who else
 // holds it, so it's reported here whatever is done with it.
 fn Analysis.receive_unknown(edit self, cursor: Cursor, to: Slot, blind: Blind) {
-  claim @remembers(old self)
+  claim @adds_to(old self, cursor.node.search)
   claim @has_noted_all(cursor.node, cursor.fact().receiving(to, blind))
 
   if cursor.value == :nothing { @report(cursor, :stop, :unchecked(blind)) }

@@ -216,7 +216,7 @@ fn Analysis.scout_for(edit self, cycle: Set<Context>) -> Context fails TooHard {
       }
 
       scout.add_effort(1)
-      scout.advance(current)
+      scout.advance()
     }
   }
 

@@ -19,7 +19,7 @@ import ./protocol { CallId, StateId }
 import ./roles { Subject }
 import ./screening { Approaches, Screening }
 
-part flow, summaries, guidance, effects, coverage
+part flow, summaries, guidance, effects, coverage, coverage_lemmas
 
 // What a fact is about. With `nothing` it only says that the instruction can be reached, and those
 // are the facts from which new handles start. Each null is followed as a handle is.
@@ -105,8 +105,25 @@ pub type Analysis {
     or any finding in @findings { finding.problem == :unchecked(:over_budget) }
 
 pub fn analyze(subject: Subject, spare_facts: Size = budget.default_spare_facts) -> Analysis {
+  // It starts at every export, and leaves no effect unnoted unless it reports that it gave up.
+  claim identical(result.subject, subject) and result.is_complete()
+  claim every id, shape in subject.outline.shapes {
+    if shape.linkage == :exported {
+      FunctionId.of(id) is some(export) and result.has_entered(export)
+    }
+  }
+
   var analysis = Analysis { subject, budget: Budget(subject.outline, spare_facts) }
   for id, shape in subject.outline.shapes {
+    invariant identical(analysis.subject, subject)
+      and analysis.is_in_order()
+      and analysis.scheduled.is_empty()
+    invariant every done in 0..id {
+      if subject.outline.shapes[done].linkage == :exported {
+        FunctionId.of(done) is some(export) and analysis.has_entered(export)
+      }
+    }
+
     if shape.linkage == :exported {
       analysis.start_export(FunctionId(id))
       analysis.run_down_to(0) catch _ { panic("only a guided search gives up") }
@@ -127,30 +144,56 @@ pub fn Analysis.location(self, node: NodeId) -> Location {
 }
 
 fn Analysis.start_export(edit self, function: FunctionId) {
+  claim if (old self).is_in_order() {
+    @is_in_order() and @extends(old self) and @has_entered(function)
+  }
+
   search = @search_for(Context { function }, none)
   if @subject.outline.shapes[function].handles > 0 {
+    spec started = self
     @report(@cursor(NodeId { search, index: 0 }), :stop, :unchecked(:given_by_host))
+    proof stays_on_track(self, started, search)
   }
 }
 
 // Works until only the first `waiting` searches are still scheduled.
 fn Analysis.run_down_to(edit self, waiting: Size) {
-  while @scheduled.size > waiting { @advance(@scheduled[@scheduled.size - 1]) }
+  claim if succeeds { @scheduled.size <= waiting }
+  claim if succeeds and (old self).is_in_order() { @is_in_order() and @extends(old self) }
+
+  while @scheduled.size > waiting {
+    invariant if (old self).is_in_order() { @is_in_order() and @extends(old self) }
+
+    @advance()
+  }
 }
 
 // Does one piece of the work of the last search that was scheduled, or else retires it.
-fn Analysis.advance(edit self, id: SearchId) {
-  edit search = @searches[id]
+fn Analysis.advance(edit self) {
+  claim if succeeds and (old self).is_in_order() { @is_in_order() and @extends(old self) }
+
+  id = @scheduled[@scheduled.size - 1]
+  search = @searches[id]
   if search.exits_announced < search.exits.size {
-    search.exits_announced += 1
-    @announce(ExitId { search: id, index: u32(search.exits_announced - 1) })
+    @announce_next(id)
   } else if search.facts_visited < search.facts.size {
-    search.facts_visited += 1
-    @visit(@cursor(NodeId { search: id, index: u32(search.facts_visited - 1) }))
+    @visit_next(id)
   } else {
-    search.is_scheduled = false
+    @searches[id].is_scheduled = false
     _ = @scheduled.pop()
+    proof stays_done(self, old self)
   }
+}
+
+fn Analysis.visit_next(edit self, id: SearchId) {
+  claim if succeeds and (old self).is_in_order() { @is_in_order() and @extends(old self) }
+
+  node = NodeId { search: id, index: u32(@searches[id].facts_visited) }
+  @visit(@cursor(node))
+  spec visited = self
+  @searches[id].facts_visited = Size(node.index) + 1
+  proof stays_done(self, visited)
+  proof if (old self).is_in_order() { stays_done(visited, old self) }
 }
 
 fn Analysis.schedule(edit self, id: SearchId) {
@@ -159,15 +202,35 @@ fn Analysis.schedule(edit self, id: SearchId) {
 
 // Returns the search for a context, and starts it if there's none yet.
 fn Analysis.search_for(edit self, context: Context, caller: NodeId?) -> SearchId {
+  claim @extends(old self) and @search_ids.get(context) == result
+  claim if (old self).is_in_order() { @is_in_order() }
+  claim every id, search in old @searches {
+    if search.is_scheduled { @searches[id].is_scheduled }
+  }
+
   id = @search_ids.get_or_insert(context, SearchId(@searches.size))
   if id < @searches.size { return id }
 
   @searches.push(@new_search(context, caller))
   @schedule(id)
+  proof stays_done(self, old self)
   id
 }
 
 fn Analysis.new_search(edit self, context: Context, caller: NodeId?) -> Search {
+  claim has_started(@subject, @live, result) and result.context == context
+  claim result.callers.is_empty()
+    and result.facts_visited == 0
+    and result.exits_announced == 0
+    and not result.is_scheduled
+  claim (old @live).is_prefix_of(@live)
+  claim identical(self, Analysis {
+    ..old self,
+    live: @live,
+    first_lives: @first_lives,
+    sites: @sites,
+  })
+
   subject = @subject
   code = subject.outline.code(context.function)
   first_live = @find_live(context.function, code)
@@ -190,6 +253,12 @@ fn Analysis.new_search(edit self, context: Context, caller: NodeId?) -> Search {
   if not search.is_borrowing() {
     parameters = @subject.outline.shapes[context.function].handles
     for slot in Int(parameters)..bytecode.bank_size {
+      invariant every done in Int(parameters)..slot {
+        if live.has(Slot(done)) {
+          search.facts.has(Fact { holders: only(Slot(done)), pc: 0, value: :null })
+        }
+      }
+
       if live.has(Slot(slot)) {
         search.facts[Fact { holders: only(Slot(slot)), pc: 0, value: :null }] = arrival
       }
@@ -235,7 +304,7 @@ fn Search.owns(self, value: Value) -> Bool { value != :nothing and not @is_borro
 
 // Takes an edge to another instruction of the same function.
 fn Analysis.go(edit self, cursor: Cursor, way: Way, pc: Pc) {
-  claim @remembers(old self)
+  claim @adds_to(old self, cursor.node.search)
   claim @has_noted(cursor.node, :reaches(pc, cursor.holders, cursor.value))
 
   search = @searches[cursor.node.search]
@@ -260,7 +329,7 @@ inline fn Analysis.spend(edit self, function: FunctionId, facts: Size) -> Bool {
 }
 
 fn Analysis.give_up(edit self, cursor: Cursor) {
-  claim @remembers(old self) and not @given_up.is_empty()
+  claim @adds_to(old self, cursor.node.search) and not @given_up.is_empty()
 
   handle = (cursor.node.search, cursor.history.origin)
   if @given_up.has(handle) { return }
@@ -276,7 +345,7 @@ fn Analysis.lose(edit self, cursor: Cursor, way: Way) {
 }
 
 fn Analysis.report(edit self, cursor: Cursor, way: Way, problem: Problem) {
-  claim @remembers(old self)
+  claim @adds_to(old self, cursor.node.search)
   claim has_finding(@findings, cursor.node, problem)
 
   @findings.push(Finding { problem, link: cursor.link(way), history: cursor.history })

@@ -18,7 +18,7 @@ pub fn Analysis.exit_link(self, id: ExitId) -> Link {
 
 // Takes an edge out of the function.
 fn Analysis.depart(edit self, cursor: Cursor, ending: Ending) {
-  claim @remembers(old self)
+  claim @adds_to(old self, cursor.node.search)
   claim @has_noted(cursor.node, cursor.fact().leaving(ending))
 
   way: Way = if ending == :failure { :failure } else { :leave }
@@ -34,48 +34,124 @@ fn Analysis.depart(edit self, cursor: Cursor, ending: Ending) {
 }
 
 fn Analysis.call_helper(edit self, cursor: Cursor, call: Op) {
+  proved require cursor.node.search < @searches.size and @code(cursor).op_at(cursor.at.pc) == call
+  claim if succeeds and (old self).is_working_on(cursor) {
+    @is_working_on(cursor)
+      and @extends(old self)
+      and @has_called(cursor.node, context_of((old self).code(cursor), call, cursor.fact()))
+  }
+
   holders = @code(cursor).passed(call, cursor.holders)
   value: Value = if holders.is_empty() { :nothing } else { cursor.value }
   context = Context { holders, function: call.callee, value }
+  prove if @is_on_track() { @guide is none and @rehearsal is none }
   if @rehearsal is not none { return @rehearse_call(cursor, call, context) }
   if not @is_wanted(context) { return @resume_all(cursor, call, @summary_for(context)) }
 
   is_new_loan = value != :nothing and not @search_ids.has(context)
-  if is_new_loan and not @spend(cursor.at.function, budget.context_cost) { return @give_up(cursor) }
+  is_paid = not is_new_loan or @spend(cursor.at.function, budget.context_cost)
+  if not is_paid { @give_up(cursor) }
+  proof stays_on_track(self, old self, cursor.node.search)
+  if not is_paid { return }
 
   // A path to one of an export's own handles starts at that export, whoever else calls it.
   is_root = value == :nothing and @subject.outline.shapes[call.callee].linkage == :exported
   first_caller: NodeId? = if is_root { none } else { cursor.node }
-  search = @search_for(context, first_caller)
+  @wait_on(cursor, call, @search_for(context, first_caller))
+}
 
-  // The caller is told of the later exits as they're announced.
-  @searches[search].callers.push(cursor.node)
+// The caller goes on by the exits that a search has announced, and is told of the later ones.
+fn Analysis.wait_on(edit self, cursor: Cursor, call: Op, search: SearchId) {
+  claim @extends(old self)
+    and search < @searches.size
+    and @searches[search].callers.has(cursor.node)
+  claim if (old self).is_working_on(cursor) and (old self).is_at_call(cursor, call) {
+    @is_working_on(cursor)
+  }
+
   @resume_all(cursor, call, search)
+  proof stays_on_track(self, old self, cursor.node.search)
+  spec resumed = self
+  @searches[search].callers.push(cursor.node)
+  proof stays_done(self, resumed)
 }
 
 fn Analysis.resume_all(edit self, cursor: Cursor, call: Op, search: SearchId) {
+  require search < @searches.size
+  spec callee = (old @searches)[search]
+  claim @adds_to(old self, cursor.node.search)
+  claim if (old self).is_at_call(cursor, call) and callee.exits_announced <= callee.exits.size {
+    @has_crossed_first(cursor.node, callee, callee.exits_announced)
+  }
+
   for index in 0..@searches[search].exits_announced {
+    invariant @adds_to(old self, cursor.node.search)
+    invariant if (old self).is_at_call(cursor, call)
+        and index <= (old @searches)[search].exits.size {
+      @has_crossed_first(cursor.node, (old @searches)[search], index)
+    }
+
+    spec before = self
     @resume(cursor, call, ExitId { search, index: u32(index) })
+    proof stays_done(self, before)
   }
 }
 
 // Lets every call that's waiting on a search go on by an exit that it has just found.
-fn Analysis.announce(edit self, exit: ExitId) {
-  for index in 0..@searches[exit.search].callers.size {
-    cursor = @cursor(@searches[exit.search].callers[index])
-    call = @code(cursor).op_at(cursor.at.pc) else panic("a caller is at a call")
-    @resume(cursor, call, exit)
-    @schedule(cursor.node.search)
+fn Analysis.announce_next(edit self, search: SearchId) {
+  proved require search < @searches.size
+    and @searches[search].exits_announced < @searches[search].exits.size
+  claim if (old self).is_in_order() { @is_in_order() and @extends(old self) }
+
+  spec callee = @searches[search]
+  exit = ExitId { search, index: u32(@searches[search].exits_announced) }
+  for index in 0..@searches[search].callers.size {
+    invariant @extends(old self) and if (old self).is_in_order() { @is_in_order() }
+    invariant @searches[search].callers == callee.callers
+      and @searches[search].has_progress_of(callee)
+    invariant every at in 0..index {
+      @has_crossed(callee.callers[at], callee.context, callee.exits.key_at(exit.index))
+    }
+
+    spec before = self
+    @tell(@searches[search].callers[index], exit)
+    proof stays_done(self, before)
   }
+
+  spec told = self
+  @searches[search].exits_announced += 1
+  proof stays_done(self, told)
+}
+
+fn Analysis.tell(edit self, caller: NodeId, exit: ExitId) {
+  proved require @has_exit(exit)
+  spec callee = (old @searches)[exit.search]
+  claim @extends(old self) and if (old self).is_in_order() { @is_in_order() }
+  claim @searches[exit.search].callers == callee.callers
+    and @searches[exit.search].has_progress_of(callee)
+  claim @has_crossed(caller, callee.context, callee.exits.key_at(exit.index))
+
+  cursor = @cursor(caller)
+  call = @code(cursor).op_at(cursor.at.pc) else panic("a caller is at a call")
+  @resume(cursor, call, exit)
+  proof stays_on_track(self, old self, caller.search)
+  spec resumed = self
+  @schedule(caller.search)
+  proof stays_done(self, resumed)
 }
 
 // Carries a fact across a call, by one of the callee's exits.
 fn Analysis.resume(edit self, caller: Cursor, call: Op, id: ExitId) {
+  claim @adds_to(old self, caller.node.search) and (old self).has_exit(id)
+  claim if (old self).is_at_call(caller, call) {
+    @has_crossed(caller.node, (old @searches)[id.search].context, (old self).exit(id))
+  }
+
   @cross(Cursor { ..caller, through: id }, call, @searches[id.search].context, @exit(id))
 }
 
 fn Analysis.cross(edit self, caller: Cursor, call: Op, callee: Context, exit: Exit) {
-  claim @remembers(old self)
+  claim @adds_to(old self, caller.node.search)
   claim @has_noted_all(caller.node, exit_effects(call, caller.fact(), callee, exit))
 
   var cursor = caller
