@@ -52,6 +52,18 @@ spec fn Analysis.has_exit(self, exit: ExitId) -> Bool {
   exit.search < @searches.size and exit.index < @searches[exit.search].exits.size
 }
 
+spec fn has_live_sets(
+  subject: Subject,
+  all_live: [Holders],
+  function: FunctionId,
+  first: Int,
+) -> Bool {
+  code_of(subject, function) is some(code) and liveness.has_live_sets(all_live, first, code)
+}
+
+// It's optional since a proof takes a call that doesn't return for none.
+fn code_of(subject: Subject, function: FunctionId) -> Code? { subject.outline.code(function) }
+
 // Whether a search is of its function's code, and has the facts that hold as that starts.
 spec fn has_started(subject: Subject, all_live: [Holders], search: Search) -> Bool {
   opaque
@@ -60,6 +72,7 @@ spec fn has_started(subject: Subject, all_live: [Holders], search: Search) -> Bo
   live = all_live.get(search.first_live) else return false
   parameters = subject.outline.shapes.get(function)?.handles else 0
   identical(search.code, subject.outline.code(function))
+    and liveness.has_live_sets(all_live, search.first_live, search.code)
     and search.facts.has(Fact { holders: holders.within(live), pc: 0, value })
     and every slot: Slot {
       if value == :nothing and slot >= parameters and live.has(slot) {

@@ -91,6 +91,9 @@ proof fn stays_started(now: Analysis, earlier: Analysis, id: Size) {
   require now.extends(earlier), id < earlier.searches.size
   require has_started(earlier.subject, earlier.live, earlier.searches[id])
   claim has_started(now.subject, now.live, now.searches[id])
+
+  spec search = earlier.searches[id]
+  liveness.live_sets_stay(earlier.live, now.live, search.first_live, search.code)
 }
 
 // Work that has been done stays done as the analysis grows.

@@ -24,7 +24,7 @@ pub data Site {
 // Fills in a site for each op, and an empty one at the end. The list may be longer, from an earlier
 // use.
 pub simd fn survey(code: Code, edit sites: List<Site>) {
-  claim sites.size > code.op_count
+  claim sites.size > code.op_count and sites[code.op_count] == Site {}
   claim every at in 0..code.op_count { sites[at].describes(code, code.words()[at], code.op(at)) }
 
   // A register is live if a path reads it, and only then.
@@ -53,6 +53,19 @@ pub simd fn survey(code: Code, edit sites: List<Site>) {
 
   _ = sweep(edit used)
   if has_loop and sweep(edit used) and sweep(edit used) and sweep(edit used) { settle(edit used) }
+}
+
+// Adds the live registers at each of a function's ops to a list. `sites` is scratch space.
+pub fn add_live_sets(code: Code, edit all: List<Holders>, edit sites: List<Site>) {
+  claim (old all).is_prefix_of(all) and has_live_sets(all, old all.size, code)
+
+  survey(code, edit sites)
+  for site in sites[..code.op_count] { all.push(site.live) }
+  spec added = all[old all.size..old all.size + code.op_count]
+  prove every at in 0..code.op_count { added[at] == sites[at].live }
+  prove every at in 0..code.op_count { is_enough_at(added, code, at) } by {
+    prove is_settled_at(sites[..code.op_count + 1], at)
+  }
 }
 
 inline fn spared_by(word: Word) -> Holders {

@@ -66,3 +66,40 @@ pub proof fn stays_live(sites: [Site], path: [Size], slot: Slot) {
 
   if path.size > 1 { stays_live(sites, path[1..], slot) }
 }
+
+// Whether a list has, from `first` on, at least the live registers at each of a function's ops.
+pub spec fn has_live_sets(all: [Holders], first: Int, code: Code) -> Bool {
+  0 <= first <= all.size - code.op_count and are_enough(all[first..first + code.op_count], code)
+}
+
+spec fn are_enough(live: [Holders], code: Code) -> Bool {
+  opaque
+
+  every at in 0..min(live.size, code.op_count) { is_enough_at(live, code, at) }
+}
+
+spec fn is_enough_at(live: [Holders], code: Code, at: Int) -> Bool {
+  require 0 <= at < min(live.size, code.op_count)
+
+  site = site_at(code, u32(at)) else return true
+  live[at].has_all(
+    site.live_given(live.get(at + 1) else Holders {}, live.get(site.target) else Holders {})
+  )
+}
+
+// It's optional since a proof takes a call that doesn't return for none.
+fn site_at(code: Code, at: u32) -> Site? {
+  op = code.op(at)
+  Site {
+    reads: code.reads(op),
+    spares: spared_by(code.words()[at]),
+    target: code.landing(op.target),
+  }
+}
+
+pub proof fn live_sets_stay(all: [Holders], longer: [Holders], first: Int, code: Code) {
+  require all.is_prefix_of(longer), has_live_sets(all, first, code)
+  claim has_live_sets(longer, first, code)
+
+  prove longer[first..first + code.op_count] == all[first..first + code.op_count]
+}

@@ -100,6 +100,7 @@ pub type Analysis {
   // its caller goes on, unless the two are recursive.
   scheduled: List<SearchId> = [],
 }
+  claim every function, first in @first_lives { has_live_sets(@subject, @live, function, first) }
   // It never gives up on a handle without reporting one as unchecked.
   claim @given_up.is_empty()
     or any finding in @findings { finding.problem == :unchecked(:over_budget) }
@@ -270,12 +271,25 @@ fn Analysis.new_search(edit self, context: Context, caller: NodeId?) -> Search {
 
 // Returns where a function's live registers start in `@live`, and works them out if need be.
 fn Analysis.find_live(edit self, function: FunctionId, code: Code) -> Size {
-  first = @first_lives.get_or_insert(function, @live.size)
-  if first == @live.size {
-    liveness.survey(code, edit @sites)
-    for site in @sites[..code.op_count] { @live.push(site.live) }
+  proved require code_of(@subject, function) is some(same) and identical(same, code)
+  claim liveness.has_live_sets(@live, result, code) and (old @live).is_prefix_of(@live)
+  claim identical(self, Analysis {
+    ..old self,
+    live: @live,
+    first_lives: @first_lives,
+    sites: @sites,
+  })
+
+  if @first_lives.get(function) is some(first) { return first }
+  first = @live.size
+  liveness.add_live_sets(code, edit @live, edit @sites)
+  prove every other, start in @first_lives { has_live_sets(@subject, @live, other, start) } by {
+    if code_of(@subject, other) is some(known) {
+      liveness.live_sets_stay(old @live, @live, start, known)
+    }
   }
 
+  @first_lives[function] = first
   first
 }
 
