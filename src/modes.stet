@@ -4,7 +4,7 @@
 // In its first mode that's none of them, and it only has the handles that it owns.
 import ./holders { Holders }
 import ./pieces { Shape }
-import ./protocol { Protocol }
+import ./protocol { Call, Move, Protocol }
 import ./roles { Role }
 import ./search { Ending, Value }
 
@@ -20,6 +20,8 @@ pub const null_only: Lanes = 1 << 31
 pub const every_lane: Lanes = u32.max_value()
 
 pub inline fn just(lane: Lane) -> Lanes { u32(1) << lane }
+
+pub spec fn has_lane(lanes: Lanes, lane: Lane) -> Bool { (lanes >> lane) & 1 == 1 }
 
 // A set about a first mode is either empty or full, so any lane can stand for `nothing`.
 pub fn lane_of(value: Value) -> Lane {
@@ -65,6 +67,22 @@ pub inline fn mode_index(handles: u8, passed: Holders) -> u32 fails TooHard {
   u32(passed.bits.bit_width())
 }
 
+// A call's mode is one of its callee's, and is the one that was walked for just those parameters.
+pub proof fn finds_its_mode(shape: Shape, passed: Holders) {
+  require passed.bits < 1 << shape.handles
+  claim if mode_index(shape.handles, passed) returns index {
+    index < mode_count(shape)
+      and holders_in(shape, index) == passed
+      and (index == 0) == passed.is_empty()
+  }
+
+  spec bits = passed.bits
+  prove if bits != 0 and bits.count_ones() <= 1 { bits & (bits -% 1) == 0 } by bits
+  prove if bits != 0 and bits & (bits -% 1) == 0 {
+    bits == u64(1) <<% (bits.bit_width() - 1)
+  } by bits
+}
+
 // A value that's lent in any of `lanes` can leave by `ending` in the lane `to`, which isn't one of
 // them.
 pub data Change { lanes: Lanes, ending: Ending, to: Lane }
@@ -78,7 +96,46 @@ pub data Summary {
   changes: List<Change> = [],  // They're sorted, so that equal summaries compare equal.
 }
 
+// Whether a value that's lent in one lane can leave by this ending in another, or in the same.
+pub spec fn Summary.leads(self, lent: Lane, ending: Ending, to: Lane) -> Bool {
+  (lent == to and has_lane(@kept[Int(ending)], lent)) or has_change(@changes, lent, ending, to)
+}
+
+spec fn has_change(changes: [Change], lent: Lane, ending: Ending, to: Lane) -> Bool {
+  any change in changes {
+    change.ending == ending and change.to == to and has_lane(change.lanes, lent)
+  }
+}
+
+pub fn Summary.lanes_after(self, lent: Lane, ending: Ending) -> Lanes {
+  claim every to: Lane { has_lane(result, to) == @leads(lent, ending, to) }
+
+  var lanes = @kept[Int(ending)] & just(lent)
+  for at, change in @changes {
+    invariant every to: Lane {
+      has_lane(lanes, to)
+        == ((lent == to and has_lane(@kept[Int(ending)], lent))
+          or has_change(@changes[..at], lent, ending, to))
+    }
+
+    if change.ending == ending and change.lanes & just(lent) != 0 { lanes |= just(change.to) }
+  }
+
+  lanes
+}
+
 pub fn Summary.add_change(edit self, lanes: Lanes, ending: Ending, to: Lane) {
+  claim @troubled == old @troubled
+  claim every lent: Lane {
+    every way: Ending {
+      every end: Lane {
+        @leads(lent, way, end)
+          == ((old self).leads(lent, way, end)
+            or (has_lane(lanes, lent) and way == ending and end == to))
+      }
+    }
+  }
+
   @kept[Int(ending)] |= lanes & just(to)
   changed = lanes & ~just(to)
   if changed == 0 { return }
@@ -135,6 +192,15 @@ fn Summaries.id_for(edit self, summary: Summary) -> u16 fails TooHard {
 
 // What a call of an import does, so that it can be treated like a call of a helper.
 pub fn import_summary(protocol: Protocol, role: Role, shape: Shape, is_lent: Bool) -> Summary {
+  // A handle never goes to an import that isn't in the table, or comes from one, without trouble.
+  claim if role == :foreign and (is_lent or shape.output == :handle) {
+    every lane: Lane { lane == null_lane or has_lane(result.troubled, lane) }
+  }
+
+  claim if role is :governed(id) and is_lent {
+    result.is_column(protocol.calls[id], protocol.states.size)
+  }
+
   :governed(id) = role else {
     if is_lent {
       return Summary { troubled: ~null_only, kept: [null_only, 0, null_only] }
@@ -150,8 +216,47 @@ pub fn import_summary(protocol: Protocol, role: Role, shape: Shape, is_lent: Boo
     return Summary { kept: [every_lane, opened, if rule.can_fail { every_lane } else { 0 }] }
   }
 
+  summary_of_moves(rule, protocol.states.size)
+}
+
+// The table's cell for a call on a value, or none if the call isn't allowed.
+spec fn cell_for(rule: Call, state_count: Int, lane: Lane) -> Move? {
+  :moves(cells) = rule.effect else return none
+  if lane < min(state_count, cells.size) { cells[lane] } else { none }
+}
+
+spec fn is_move(rule: Call, cell: Move?, ending: Ending, to: Lane) -> Bool {
+  move = cell else return false
+  match ending {
+    :returns => to == move.on_success
+    :failure => rule.can_fail and to == move.on_failure
+    :returns_value => false
+  }
+}
+
+spec fn Summary.is_column(self, rule: Call, state_count: Int) -> Bool {
+  (every lane: Lane {
+    has_lane(@troubled, lane) == (cell_for(rule, state_count, lane) is none)
+  })
+    and every lane: Lane {
+      every ending: Ending {
+        every to: Lane {
+          @leads(lane, ending, to) == is_move(rule, cell_for(rule, state_count, lane), ending, to)
+        }
+      }
+    }
+}
+
+fn summary_of_moves(rule: Call, state_count: Size) -> Summary {
+  require state_count <= null_lane
+
+  // The screen sees just the table's column, and a call on null is always trouble.
+  claim result.is_column(rule, state_count) and has_lane(result.troubled, null_lane)
+
   var summary = Summary { troubled: every_lane }
-  for state in 0..protocol.states.size {
+  for state in 0..state_count {
+    invariant summary.is_column(rule, state)
+
     move = rule.move_from(u16(state)) else continue
     lanes = just(Lane(state))
     summary.troubled &= ~lanes

@@ -3,8 +3,9 @@
 // That works if it uses only h0 to h7, and if each register that it reads holds the same value on
 // every path. A value is named by its home: the register that it was made in, or that it started in
 // as null. An export that's unusual, or that may have a problem, is left to the walker.
-import ./modes { Lanes, ModeId, Summaries, null_only }
+import ./modes { Lane, Lanes, ModeId, Summaries, Summary, has_lane, null_only }
 import ./ops { Word }
+import ./search { Ending }
 import ./walker { Call, Cases, Cost, Known }
 
 const register_count = 8
@@ -21,35 +22,59 @@ data Digest { refused: Lanes, made: Lanes, can_fail: Bool, outcomes: [Outcome; 3
 pub type Digests { list: List<Digest> }
 
 pub fn Digests.new(summaries: Summaries) -> Digests {
-  var list = List<Digest>()
-  for summary in summaries.distinct {
-    [returned, made, failed] = summary.kept
-    var digest = Digest {
-      refused: summary.troubled,
-      made,
-      can_fail: failed != 0,
-      outcomes: [Outcome {}; 33],
-    }
+  claim result.list.size == summaries.distinct.size
+  claim every id, digest in result.list { digest.has_all_of(summaries.distinct.key_at(id)) }
 
-    for lane in 0..32 {
-      digest.outcomes[lane] = Outcome {
-        returned: returned & (u32(1) << lane),
-        failed: failed & (u32(1) << lane),
+  distinct = summaries.distinct
+  Digests { list: List.filled_by(distinct.size, id => Digest(distinct.key_at(id))) }
+}
+
+spec fn Digest.leads(self, lent: Lane, ending: Ending, to: Lane) -> Bool {
+  match ending {
+    :returns => has_lane(@outcomes[lent].returned, to)
+    :failure => has_lane(@outcomes[lent].failed, to)
+    :returns_value => has_lane(@made, lent)
+  }
+}
+
+// Whether it has all of a summary's trouble, and all of its ways out.
+spec fn Digest.has_all_of(self, summary: Summary) -> Bool {
+  @refused == summary.troubled
+    and @can_fail == (summary.kept[Int(Ending.failure)] != 0)
+    and every lent: Lane {
+      every ending: Ending {
+        every to: Lane {
+          if summary.leads(lent, ending, to) { @leads(lent, ending, to) }
+        }
+      }
+    }
+}
+
+fn Digest.new(summary: Summary) -> Digest {
+  claim result.has_all_of(summary)
+
+  var outcomes = [Outcome {}; 33], made: Lanes = 0
+  for lane in 0..32 {
+    invariant every lent: Lane {
+      every to: Lane {
+        if lent < lane {
+          summary.leads(lent, :returns, to) == has_lane(outcomes[lent].returned, to)
+            and summary.leads(lent, :failure, to) == has_lane(outcomes[lent].failed, to)
+            and if summary.leads(lent, :returns_value, to) { has_lane(made, lent) }
+        }
       }
     }
 
-    for change in summary.changes {
-      modes.for_each_lane(change.lanes, lane => match change.ending {
-        :returns => digest.outcomes[lane].returned |= modes.just(change.to)
-        :failure => digest.outcomes[lane].failed |= modes.just(change.to)
-        :returns_value => digest.made |= modes.just(lane)
-      })
+    outcomes[lane] = Outcome {
+      returned: summary.lanes_after(Lane(lane), :returns),
+      failed: summary.lanes_after(Lane(lane), :failure),
     }
 
-    list.push(digest)
+    if summary.lanes_after(Lane(lane), :returns_value) != 0 { made |= modes.just(Lane(lane)) }
   }
 
-  Digests { list }
+  can_fail = summary.kept[Int(Ending.failure)] != 0
+  Digest { refused: summary.troubled, made, can_fail, outcomes }
 }
 
 // What's known at an op: each value's lanes, and a byte for each register with the values it may
