@@ -77,9 +77,11 @@ fn Digest.new(summary: Summary) -> Digest {
   Digest { refused: summary.troubled, made, can_fail, outcomes }
 }
 
+type LanesByHome = [Lanes; register_count]
+
 // What's known at an op: each value's lanes, and a byte for each register with the values it may
 // hold.
-data State { lanes: [Lanes; register_count] = [0; register_count], held: u64 = 0 }
+data State { lanes: LanesByHome = [0; register_count], held: u64 = 0 }
 
 const all_at_home: u64 = 0x8040_2010_0804_0201
 const lowest_bits: u64 = 0x0101_0101_0101_0101
@@ -109,62 +111,24 @@ pub simd fn Skimmer.clear(
   edit states = @states[..words.size + 1]
   states.fill(State {})
   edit loans = @loans[..]
-  var pass = Pass { known, digests: digests.list }
-  var lanes = [Lanes(0); register_count], held = all_at_home, at = 0, spare_steps = words.size
-  set_lanes(edit lanes, ever_read, null_only)
+  var pass = Pass { terms: Terms(known, digests) }
+  var state = State { held: all_at_home }, at = 0, spare_steps = words.size
+  set_lanes(edit state.lanes, ever_read, null_only)
   while at < words.size {
     word = words[at]
     stop = stops[at]
-    edit here = states[at]
-    for k in 0..register_count { lanes[k] |= here.lanes[k] }
-    for k in 0..register_count { here.lanes[k] = lanes[k] }
-    held |= here.held
-    here.held = held
-
-    // Most ops lend one value or none, and all of those take the same path through here.
-    is_call = word.does(:call)
-    own = pass.digest(stop.callee)
-    pass.doubts |= own.refused * u32(Int(is_call))
-    has_other_edge = (stop.target < words.size) | (not word.falls_through())
-    jumps = (is_call & own.can_fail) | ((not is_call) & has_other_edge)
-    first = pass.read(held, word.first(), word.handles() > 0)
-    first_lanes = lanes_of(here.lanes, first)
-    var outcome = Outcome { returned: first_lanes }, jumping = copy lanes
-    if word.handles() == 2 {
-      second = pass.read(held, word.second(), true)
-      outcome =
-        pass.lend(stop.callee + if second == first { 3 } else { 1 }, first_lanes, edit loans)
-      if second != first {
-        other = pass.lend(stop.callee + 2, lanes_of(here.lanes, second), edit loans)
-        set_lanes(edit lanes, second, other.returned)
-        set_lanes(edit jumping, second, other.failed)
-      }
-    } else if is_call | (word.handles() == 0) {
-      outcome = pass.lend(stop.callee + word.handles(), first_lanes, edit loans)
-    } else if not word.does(:assign) {
-      outcome = try test_for_null(word, first_lanes)
-    }
-
-    set_lanes(edit lanes, first, outcome.returned)
-    set_lanes(edit jumping, first, outcome.failed)
+    state.add(states[at])
+    states[at] = state
+    jumping =
+      try pass.step(word, stop.callee, stop.target < words.size, states[at], edit state, edit loans)
     edit there = states[stop.target]
-    has_grown = stop.target <= at and not there.covers(jumping, held)
-    for k in 0..register_count { there.lanes[k] |= jumping[k] & (0 -% u32(Int(jumps))) }
-    there.held |= held
-
-    if word.output() == :handle {
-      if word.does(:load) { return none }
-      if word.does(:assign) {
-        assign(edit lanes, edit held, word.to(), first)
-      } else {
-        pass.make(edit lanes, edit held, word.to(), if is_call { own.made } else { null_only })
-      }
-    }
+    has_grown = stop.target <= at and not there.covers(jumping)
+    there.add(jumping)
 
     // A loop that has something new is taken again.
     goes_on = word.falls_through() & (not has_grown)
-    for k in 0..register_count { lanes[k] &= 0 -% u32(Int(goes_on)) }
-    held &= 0 -% u64(Int(goes_on))
+    keep_if(edit state.lanes, goes_on)
+    state.held &= 0 -% u64(Int(goes_on))
     at += 1
     if has_grown {
       spare_steps -= replace(edit at, stop.target) - stop.target
@@ -172,7 +136,7 @@ pub simd fn Skimmer.clear(
     }
   }
 
-  for left in states[words.size].lanes { pass.doubts |= left & ~known.may_end }
+  for left in states[words.size].lanes { pass.doubts |= left & ~pass.terms.may_end }
   if pass.doubts != 0 { return none }
   calls.extend(loans[..pass.loan_count])
   var facts = 0
@@ -210,16 +174,92 @@ inline fn Skimmer.find_stops(edit self, known: Known) -> u32? {
   if is_unusual { none } else { u32(ever_read) }
 }
 
-// What a pass over an export has found. It can only clear the export if `doubts` stays zero.
-data Pass {
-  known: Known,
-  digests: [Digest],
-  doubts: u32 = 0,
-  loan_count: Int = 0,
-  lanes_lent: Int = 0,
+// What calls do, and where a value may end. A null always may.
+data Terms { ids: [u16], digests: [Digest], first_helper_mode: ModeId, may_end: Lanes }
+  where may_end & null_only != 0
+
+inline fn Terms.new(known: Known, digests: Digests) -> Terms {
+  Terms {
+    ids: known.earlier.ids,
+    digests: digests.list,
+    first_helper_mode: known.first_helper_mode,
+    may_end: known.may_end | null_only,
+  }
 }
 
-inline fn Pass.digest(self, mode: ModeId) -> read Digest { @digests[@known.earlier.ids[mode]] }
+// What a pass over an export has found. It can only clear the export if `doubts` stays zero.
+data Pass { terms: Terms, doubts: u32 = 0, loan_count: Int = 0, lanes_lent: Int = 0 }
+
+inline fn Pass.digest(self, mode: ModeId) -> read Digest { @terms.digests[@terms.ids[mode]] }
+
+// Carries `state`, which starts as a copy of `here`, on to the next op. Returns the one that jumps.
+inline fn Pass.step(
+  edit self,
+  word: Word,
+  callee: ModeId,
+  has_target: Bool,
+  here: State,
+  edit state: State,
+  edit loans: [Call],
+) -> State? {
+  is_call = word.does(:call)
+  own = @digest(callee)
+  (can_fail, made) = (own.can_fail, own.made)
+  @doubts |= own.refused * u32(Int(is_call))
+  first = @read(here.held, word.first(), word.handles() > 0)
+  var jumping = copy state
+  if not @cross(word, callee, first, here, edit state.lanes, edit jumping.lanes, edit loans) {
+    return none
+  }
+
+  has_other_edge = has_target | (not word.falls_through())
+  keep_if(edit jumping.lanes, (is_call & can_fail) | ((not is_call) & has_other_edge))
+
+  if word.output() == :handle {
+    if word.does(:load) { return none }
+    if word.does(:assign) {
+      state.assign(word.to(), first)
+    } else {
+      @make(edit state, word.to(), if is_call { made } else { null_only })
+    }
+  }
+
+  jumping
+}
+
+// Sets the lanes of the values that an op reads, as they go on and as they jump. `first` is the
+// value in its first register. Returns false for a handle that's stored or returned.
+inline fn Pass.cross(
+  edit self,
+  word: Word,
+  callee: ModeId,
+  first: u32,
+  here: State,
+  edit onward: LanesByHome,
+  edit jumping: LanesByHome,
+  edit loans: [Call],
+) -> Bool {
+  // Most ops lend one value or none, and all of those take the same path through here.
+  first_lanes = lanes_of(here.lanes, first)
+  var outcome = Outcome { returned: first_lanes }
+  if word.handles() == 2 {
+    second = @read(here.held, word.second(), true)
+    outcome = @lend(callee + if second == first { 3 } else { 1 }, first_lanes, edit loans)
+    if second != first {
+      other = @lend(callee + 2, lanes_of(here.lanes, second), edit loans)
+      set_lanes(edit onward, second, other.returned)
+      set_lanes(edit jumping, second, other.failed)
+    }
+  } else if word.does(:call) | (word.handles() == 0) {
+    outcome = @lend(callee + word.handles(), first_lanes, edit loans)
+  } else if not word.does(:assign) {
+    outcome = test_for_null(word, first_lanes) else return false
+  }
+
+  set_lanes(edit onward, first, outcome.returned)
+  set_lanes(edit jumping, first, outcome.failed)
+  true
+}
 
 // Returns a bit for the value in a register, or 0 if the op doesn't read it.
 inline fn Pass.read(edit self, held: u64, register: u8, is_read: Bool) -> u32 {
@@ -229,12 +269,12 @@ inline fn Pass.read(edit self, held: u64, register: u8, is_read: Bool) -> u32 {
 }
 
 inline fn Pass.lend(edit self, mode: ModeId, lanes: Lanes, edit loans: [Call]) -> Outcome {
-  is_loan = (mode >= @known.first_helper_mode) & (lanes != 0)
+  is_loan = (mode >= @terms.first_helper_mode) & (lanes != 0)
   loans[@loan_count] = Call { callee: mode, cases: Cases { lanes } }
   @loan_count += Int(is_loan)
   @lanes_lent += Int(is_loan) * lanes.count_ones()
 
-  digest = @digests[@known.earlier.ids[mode]]
+  digest = @digest(mode)
   @doubts |= lanes & (digest.refused | digest.made)
   var outcome = digest.outcomes[lanes.trailing_zeros()]
   modes.for_each_lane(lanes & (lanes -% 1), lane => {
@@ -247,28 +287,25 @@ inline fn Pass.lend(edit self, mode: ModeId, lanes: Lanes, edit loans: [Call]) -
 
 // Starts a new value. The one that was at home there has to be finished with, and its copies
 // mustn't be read, so they're marked as holding anything.
-inline fn Pass.make(
-  edit self,
-  edit lanes: [Lanes; register_count],
-  edit held: u64,
-  to: u8,
-  made: Lanes,
-) {
+inline fn Pass.make(edit self, edit state: State, to: u8, made: Lanes) {
   home = u32(1) << to
-  @doubts |= lanes_of(lanes, home) & ~@known.may_end
-  held |= ((held >> to) & lowest_bits) * 255
-  set_lanes(edit lanes, home, made)
-  assign(edit lanes, edit held, to, home)
+  @doubts |= lanes_of(state.lanes, home) & ~@terms.may_end
+  state.held = with_values(state.held | (((state.held >> to) & lowest_bits) * 255), to, home)
+  set_lanes(edit state.lanes, home, made)
 }
 
-inline fn assign(edit lanes: [Lanes; register_count], edit held: u64, to: u8, value: u32) {
-  held = (held & ~(u64(255) << (8 * to))) | (u64(value) << (8 * to))
+inline fn State.assign(edit self, to: u8, value: u32) {
+  @held = with_values(@held, to, value)
 
   // A null that's overwritten has no more facts.
-  if held & (lowest_bits << to) == 0 {
+  if @held & (lowest_bits << to) == 0 {
     home = u32(1) << to
-    set_lanes(edit lanes, home, lanes_of(lanes, home) & ~null_only)
+    set_lanes(edit @lanes, home, lanes_of(@lanes, home) & ~null_only)
   }
+}
+
+inline fn with_values(held: u64, register: u8, values: u32) -> u64 {
+  (held & ~(u64(255) << (8 * register))) | (u64(values) << (8 * register))
 }
 
 // The lanes that go on, and those that jump. It's none for a handle that's stored or returned.
@@ -281,17 +318,17 @@ inline fn test_for_null(word: Word, lanes: Lanes) -> Outcome? {
 }
 
 // `value` has one bit set, or none.
-inline fn lanes_of(lanes: [Lanes; register_count], value: u32) -> Lanes {
+inline fn lanes_of(lanes: LanesByHome, value: u32) -> Lanes {
   lanes[value.trailing_zeros() % register_count] * u32(Int(value != 0))
 }
 
-inline fn set_lanes(edit lanes: [Lanes; register_count], values: u32, to: Lanes) {
+inline fn set_lanes(edit lanes: LanesByHome, values: u32, to: Lanes) {
   for k in 0..register_count {
     lanes[k] = if values & (u32(1) << k) != 0 { to } else { lanes[k] }
   }
 }
 
-inline fn count_lanes(lanes: [Lanes; register_count]) -> Int {
+inline fn count_lanes(lanes: LanesByHome) -> Int {
   var count = 0
   for k in 0..register_count by 2 {
     count += (u64(lanes[k]) | (u64(lanes[k + 1]) << 32)).count_ones()
@@ -300,8 +337,17 @@ inline fn count_lanes(lanes: [Lanes; register_count]) -> Int {
   count
 }
 
-inline fn State.covers(self, lanes: [Lanes; register_count], held: u64) -> Bool {
+inline fn keep_if(edit lanes: LanesByHome, is_kept: Bool) {
+  for k in 0..register_count { lanes[k] &= 0 -% u32(Int(is_kept)) }
+}
+
+inline fn State.add(edit self, other: State) {
+  for k in 0..register_count { @lanes[k] |= other.lanes[k] }
+  @held |= other.held
+}
+
+inline fn State.covers(self, other: State) -> Bool {
   var missing: Lanes = 0
-  for k in 0..register_count { missing |= lanes[k] & ~@lanes[k] }
-  missing == 0 and held & ~@held == 0
+  for k in 0..register_count { missing |= other.lanes[k] & ~@lanes[k] }
+  missing == 0 and other.held & ~@held == 0
 }
