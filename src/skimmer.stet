@@ -3,10 +3,14 @@
 // That works if it uses only h0 to h7, and if each register that it reads holds the same value on
 // every path. A value is named by its home: the register that it was made in, or that it started in
 // as null. An export that's unusual, or that may have a problem, is left to the walker.
+import ./bytecode
+import ./holders { Holders, only }
 import ./modes { Lane, Lanes, ModeId, Summaries, Summary, has_lane, null_only }
 import ./ops { Word }
 import ./search { Ending }
 import ./walker { Call, Cases, Cost, Known }
+
+part skimmer_rules, skimmer_lemmas
 
 const register_count = 8
 
@@ -103,6 +107,28 @@ pub simd fn Skimmer.clear(
   digests: Digests,
   edit calls: List<Call>,
 ) -> Cost? {
+  // An export is only cleared if its states have every case that can arise, no op has a problem
+  // with any of them, and each that leaves may end there.
+  spec terms = Terms(known, digests)
+  spec ops = known.code.words()
+  claim if result is not none {
+    known.shape.handles == 0
+      and ops.size < @states.size
+      and terms.is_safe_before(
+        ops,
+        @stops[..min(ops.size, @stops.size)],
+        @states[..ops.size + 1],
+        ops.size,
+      )
+      and every home: Home { @states[ops.size].lanes[home] & ~terms.may_end == 0 }
+  }
+
+  claim if result is not none {
+    any registers: u32 {
+      are_stops(known, ops, @stops, registers) and @states[0].has_nulls(registers)
+    }
+  }
+
   if known.shape.handles > 0 { return none }
   ever_read = try @find_stops(known)
 
@@ -115,20 +141,43 @@ pub simd fn Skimmer.clear(
   var state = State { held: all_at_home }, at = 0, spare_steps = words.size
   set_lanes(edit state.lanes, ever_read, null_only)
   while at < words.size {
+    invariant 0 <= at <= words.size and identical(pass.terms, terms)
+    invariant (if at == 0 { state.union(states[0]) } else { states[0] }).has_nulls(ever_read)
+    invariant pass.doubts != 0
+      or terms.is_safe_before(words, stops, states.with_item_at(at, state.union(states[at])), at)
+
     word = words[at]
     stop = stops[at]
-    state.add(states[at])
+    state = state.union(states[at])
     states[at] = state
     jumping =
       try pass.step(word, stop.callee, stop.target < words.size, states[at], edit state, edit loans)
-    edit there = states[stop.target]
-    has_grown = stop.target <= at and not there.covers(jumping)
-    there.add(jumping)
+    spec before = states
+    spec onward = state
+    has_grown = stop.target <= at and not states[stop.target].covers(jumping)
+    states[stop.target] = states[stop.target].union(jumping)
 
     // A loop that has something new is taken again.
     goes_on = word.falls_through() & (not has_grown)
     keep_if(edit state.lanes, goes_on)
     state.held &= 0 -% u64(Int(goes_on))
+    spec next = if has_grown { Int(stop.target) } else { at + 1 }
+    spec joined = state.union(states[next])
+    proof stays_safe(
+      terms,
+      words,
+      stops,
+      before,
+      stop.target,
+      states[stop.target],
+      at,
+      min(at, next),
+    )
+    proof stays_safe(terms, words, stops, states, next, joined, min(at, next), min(at, next))
+    proof if pass.doubts == 0 and not has_grown {
+      one_more_is_safe(terms, words, stops, states.with_item_at(next, joined), at, onward, jumping)
+    }
+
     at += 1
     if has_grown {
       spare_steps -= replace(edit at, stop.target) - stop.target
@@ -136,8 +185,11 @@ pub simd fn Skimmer.clear(
     }
   }
 
-  for left in states[words.size].lanes { pass.doubts |= left & ~pass.terms.may_end }
-  if pass.doubts != 0 { return none }
+  states[words.size] = state.union(states[words.size])
+  if pass.doubts != 0 or states[words.size].lanes.any(left => left & ~pass.terms.may_end != 0) {
+    return none
+  }
+
   calls.extend(loans[..pass.loan_count])
   var facts = 0
   for index, stop in stops { facts += Int(stop.length) * count_lanes(states[index].lanes) }
@@ -146,6 +198,8 @@ pub simd fn Skimmer.clear(
 
 // Returns a bit for each register that's read, or none if the code is unusual.
 inline fn Skimmer.find_stops(edit self, known: Known) -> u32? {
+  claim if result is some(registers) { are_stops(known, known.code.words(), @stops, registers) }
+
   code = known.code
   words = code.words()
   if @stops.size < words.size {
@@ -157,6 +211,15 @@ inline fn Skimmer.find_stops(edit self, known: Known) -> u32? {
   edit stops = @stops[..words.size]
   var positions = code.op_positions(), start: u32 = 0, is_unusual = false, ever_read: u64 = 0
   for at, word in words {
+    invariant every done in 0..at {
+      stops[done].describes(known, words[done]) and (is_unusual or is_usual(words[done]))
+    }
+
+    invariant every done in 0..at {
+      Holders { bits: ever_read }.has(words[done].first())
+        and Holders { bits: ever_read }.has(words[done].second())
+    }
+
     if word.is_wide() { return none }
     target = code.landing(word.target())
     end = positions.next() + 1
@@ -202,6 +265,12 @@ inline fn Pass.step(
   edit state: State,
   edit loans: [Call],
 ) -> State? {
+  proved require state == here and is_usual(word)
+  claim @continues(old self)
+  claim if @doubts == 0 and result is some(jumped) {
+    @terms.is_safe_step(word, callee, has_target, here, state, jumped)
+  }
+
   is_call = word.does(:call)
   own = @digest(callee)
   (can_fail, made) = (own.can_fail, own.made)
@@ -212,19 +281,59 @@ inline fn Pass.step(
     return none
   }
 
+  spec crossed = state
+  spec failed = jumping
   has_other_edge = has_target | (not word.falls_through())
   keep_if(edit jumping.lanes, (is_call & can_fail) | ((not is_call) & has_other_edge))
-
   if word.output() == :handle {
     if word.does(:load) { return none }
-    if word.does(:assign) {
-      state.assign(word.to(), first)
-    } else {
-      @make(edit state, word.to(), if is_call { made } else { null_only })
+    @write(word, first, if is_call { made } else { null_only }, edit state)
+  }
+
+  prove if @terms.can_jump(word, callee, has_target) { jumping == failed }
+  prove every case: Case {
+    if @doubts == 0 and here.has(case, @terms.may_end) {
+      @terms.is_safe_case(word, callee, has_target, case, state, jumping)
+    }
+  } by {
+    prove @terms.outcome(word, callee, case) is some(outcome)
+      and crossed.has_each(case.home, case.holders, outcome.returned, @terms.may_end)
+      and failed.has_each(case.home, case.holders, outcome.failed, @terms.may_end)
+    prove every lane: Lane {
+      if crossed.has(Case { ..case, lane }, @terms.may_end) {
+        state.has(Case { ..case, lane, holders: holders_after(word, case.holders) }, @terms.may_end)
+      }
     }
   }
 
   jumping
+}
+
+inline fn is_copy(word: Word) -> Bool { word.does(:assign) & (word.handles() > 0) }
+
+// Writes an op's result: a copy of the value `first`, or else a new one in the lanes `made`.
+inline fn Pass.write(edit self, word: Word, first: u32, made: Lanes, edit state: State) {
+  proved require word.output() == :handle and is_usual(word)
+  proved require @doubts != 0 or is_value_in(first, state.held, word.first(), word.handles() > 0)
+  claim @continues(old self)
+  claim every case: Case {
+    if @doubts == 0 and (old state).has(case, @terms.may_end) {
+      state.has(Case { ..case, holders: holders_after(word, case.holders) }, @terms.may_end)
+    }
+  } by {
+    if is_copy(word) {
+      reading_finds(old state.held, word.first(), first, case.home, case.holders)
+      copying_tracks(old state.held, word.to(), first, case.home, case.holders)
+      unheld_is_retired(state.held, case.home, holders_after(word, case.holders))
+    }
+  }
+
+  claim if @doubts == 0 and is_reached(old state.held) {
+    is_reached(state.held)
+      and (is_copy(word) or state.has_each(word.to(), only(word.to()), made, @terms.may_end))
+  }
+
+  if is_copy(word) { state.assign(word.to(), first) } else { @make(edit state, word.to(), made) }
 }
 
 // Sets the lanes of the values that an op reads, as they go on and as they jump. `first` is the
@@ -239,6 +348,19 @@ inline fn Pass.cross(
   edit jumping: LanesByHome,
   edit loans: [Call],
 ) -> Bool {
+  proved require onward == here.lanes and jumping == here.lanes and is_usual(word)
+  proved require @doubts != 0 or is_value_in(first, here.held, word.first(), word.handles() > 0)
+  claim @continues(old self)
+  claim if result and @doubts == 0 {
+    @terms.carries(
+      word,
+      callee,
+      here,
+      State { ..here, lanes: onward },
+      State { ..here, lanes: jumping },
+    )
+  }
+
   // Most ops lend one value or none, and all of those take the same path through here.
   first_lanes = lanes_of(here.lanes, first)
   var outcome = Outcome { returned: first_lanes }
@@ -258,17 +380,57 @@ inline fn Pass.cross(
 
   set_lanes(edit onward, first, outcome.returned)
   set_lanes(edit jumping, first, outcome.failed)
+  prove every case: Case {
+    if @doubts == 0 and here.has(case, @terms.may_end) {
+      @terms.outcome(word, callee, case) is some(expected)
+        and if operands_with(word, case.holders) == 0 {
+          not is_tracked(here.held, case.home, case.holders)
+            or (onward[case.home] == here.lanes[case.home]
+              and jumping[case.home] == here.lanes[case.home])
+        } else {
+          is_tracked(here.held, case.home, case.holders)
+            and Outcome { returned: onward[case.home], failed: jumping[case.home] }.has_all(
+              expected
+            )
+        }
+    }
+  } by {
+    if word.handles() > 0 {
+      reading_finds(here.held, word.first(), first, case.home, case.holders)
+    }
+
+    if word.handles() == 2 {
+      reading_finds(
+        here.held,
+        word.second(),
+        values_in(here.held, word.second()),
+        case.home,
+        case.holders,
+      )
+    }
+  }
+
   true
 }
 
 // Returns a bit for the value in a register, or 0 if the op doesn't read it.
 inline fn Pass.read(edit self, held: u64, register: u8, is_read: Bool) -> u32 {
+  claim @continues(old self)
+  claim if @doubts == 0 { is_value_in(result, held, register, is_read) }
+
   values = u32((held >> (8 * (register % register_count))) & 255) * u32(Int(is_read))
   @doubts |= values & (values -% 1)
   values
 }
 
 inline fn Pass.lend(edit self, mode: ModeId, lanes: Lanes, edit loans: [Call]) -> Outcome {
+  claim @continues(old self)
+  claim every lane: Lane {
+    if @doubts == 0 and has_lane(lanes, lane) {
+      @terms.loan(mode, lane) is some(outcome) and result.has_all(outcome)
+    }
+  }
+
   is_loan = (mode >= @terms.first_helper_mode) & (lanes != 0)
   loans[@loan_count] = Call { callee: mode, cases: Cases { lanes } }
   @loan_count += Int(is_loan)
@@ -277,24 +439,60 @@ inline fn Pass.lend(edit self, mode: ModeId, lanes: Lanes, edit loans: [Call]) -
   digest = @digest(mode)
   @doubts |= lanes & (digest.refused | digest.made)
   var outcome = digest.outcomes[lanes.trailing_zeros()]
-  modes.for_each_lane(lanes & (lanes -% 1), lane => {
+  var rest = lanes & (lanes -% 1)
+  proof lowest_lane(lanes)
+  while rest != 0 {
+    invariant every lane: Lane {
+      if has_lane(lanes, lane) {
+        has_lane(rest, lane) or outcome.has_all(digest.outcomes[lane])
+      }
+    }
+
+    proof lowest_lane(rest)
+    lane = rest.trailing_zeros()
     outcome.returned |= digest.outcomes[lane].returned
     outcome.failed |= digest.outcomes[lane].failed
-  })
+    rest &= rest - 1
+  }
 
   outcome
 }
 
 // Starts a new value. The one that was at home there has to be finished with, and its copies
 // mustn't be read, so they're marked as holding anything.
-inline fn Pass.make(edit self, edit state: State, to: u8, made: Lanes) {
+inline fn Pass.make(edit self, edit state: State, to: Home, made: Lanes) {
+  claim @continues(old self)
+  claim every case: Case {
+    if @doubts == 0 and (old state).has(case, @terms.may_end) {
+      state.has(Case { ..case, holders: written(case.holders, to, false) }, @terms.may_end)
+    }
+  } by {
+    making_tracks(old state.held, to, case.home, case.holders)
+  }
+
+  claim if is_reached(old state.held) {
+    is_reached(state.held) and is_tracked(state.held, to, only(to))
+  }
+
+  claim state.lanes[to] == made
+
   home = u32(1) << to
   @doubts |= lanes_of(state.lanes, home) & ~@terms.may_end
-  state.held = with_values(state.held | (((state.held >> to) & lowest_bits) * 255), to, home)
+  state.held = with_new_value(state.held, to)
   set_lanes(edit state.lanes, home, made)
 }
 
-inline fn State.assign(edit self, to: u8, value: u32) {
+inline fn State.assign(edit self, to: Home, value: u32) {
+  claim @held == with_values(old @held, to, value)
+  claim every home: Home {
+    every lane: Lane {
+      if has_lane((old @lanes)[home], lane) {
+        has_lane(@lanes[home], lane)
+          or (lane == modes.null_lane and @held & (lowest_bits <<% home) == 0)
+      }
+    }
+  }
+
   @held = with_values(@held, to, value)
 
   // A null that's overwritten has no more facts.
@@ -304,12 +502,25 @@ inline fn State.assign(edit self, to: u8, value: u32) {
   }
 }
 
-inline fn with_values(held: u64, register: u8, values: u32) -> u64 {
-  (held & ~(u64(255) << (8 * register))) | (u64(values) << (8 * register))
+inline fn with_new_value(held: u64, home: Home) -> u64 {
+  copies = (held >> home) & lowest_bits
+  with_values(held | (copies * 255), home, u32(1) << home)
+}
+
+inline fn with_values(held: u64, register: Home, values: u32) -> u64 {
+  claim if is_reached(held) and 0 < values < 256 { is_reached(result) }
+
+  (held & ~(u64(255) << (8 * register))) | (u64(values % 256) << (8 * register))
 }
 
 // The lanes that go on, and those that jump. It's none for a handle that's stored or returned.
 inline fn test_for_null(word: Word, lanes: Lanes) -> Outcome? {
+  claim every lane: Lane {
+    if result is some(outcome) and has_lane(lanes, lane) {
+      outcome_of_test(word, lane) is some(expected) and outcome.has_all(expected)
+    }
+  }
+
   match word.action() {
     :if_set => Outcome { returned: lanes & null_only, failed: lanes & ~null_only }
     :if_null => Outcome { returned: lanes & ~null_only, failed: lanes & null_only }
@@ -319,10 +530,18 @@ inline fn test_for_null(word: Word, lanes: Lanes) -> Outcome? {
 
 // `value` has one bit set, or none.
 inline fn lanes_of(lanes: LanesByHome, value: u32) -> Lanes {
+  claim every home: Home {
+    if value == u32(1) << home { result == lanes[home] }
+  }
+
   lanes[value.trailing_zeros() % register_count] * u32(Int(value != 0))
 }
 
 inline fn set_lanes(edit lanes: LanesByHome, values: u32, to: Lanes) {
+  claim every home: Home {
+    lanes[home] == if has_home(values, home) { to } else { (old lanes)[home] }
+  }
+
   for k in 0..register_count {
     lanes[k] = if values & (u32(1) << k) != 0 { to } else { lanes[k] }
   }
@@ -338,15 +557,30 @@ inline fn count_lanes(lanes: LanesByHome) -> Int {
 }
 
 inline fn keep_if(edit lanes: LanesByHome, is_kept: Bool) {
+  claim if is_kept {
+    lanes == old lanes
+  } else {
+    every k in 0..8 { lanes[k] == 0 }
+  }
+
   for k in 0..register_count { lanes[k] &= 0 -% u32(Int(is_kept)) }
 }
 
-inline fn State.add(edit self, other: State) {
-  for k in 0..register_count { @lanes[k] |= other.lanes[k] }
-  @held |= other.held
+inline fn State.union(self, other: State) -> State {
+  claim result.includes(self) and result.includes(other)
+  claim if @includes(other) { result == self }
+  claim every registers: u32 {
+    if @has_nulls(registers) or other.has_nulls(registers) { result.has_nulls(registers) }
+  }
+
+  var both = State { held: @held | other.held }
+  for k in 0..register_count { both.lanes[k] = @lanes[k] | other.lanes[k] }
+  both
 }
 
 inline fn State.covers(self, other: State) -> Bool {
+  claim result == @includes(other)
+
   var missing: Lanes = 0
   for k in 0..register_count { missing |= other.lanes[k] & ~@lanes[k] }
   missing == 0 and other.held & ~@held == 0
