@@ -101,6 +101,19 @@ pub spec fn Summary.leads(self, lent: Lane, ending: Ending, to: Lane) -> Bool {
   (lent == to and has_lane(@kept[Int(ending)], lent)) or has_change(@changes, lent, ending, to)
 }
 
+pub spec fn Summary.includes(self, other: Summary) -> Bool {
+  (every lane: Lane {
+    if has_lane(other.troubled, lane) { has_lane(@troubled, lane) }
+  })
+    and every lent: Lane {
+      every ending: Ending {
+        every to: Lane {
+          if other.leads(lent, ending, to) { @leads(lent, ending, to) }
+        }
+      }
+    }
+}
+
 spec fn has_change(changes: [Change], lent: Lane, ending: Ending, to: Lane) -> Bool {
   any change in changes {
     change.ending == ending and change.to == to and has_lane(change.lanes, lent)

@@ -3,10 +3,13 @@
 import ./holders { Holders, only }
 import ./liveness { Site }
 import ./modes { Lane, Lanes, ModeId, Summaries, Summary, TooHard, every_lane, just, null_only }
+import ./modes { has_lane }
 import ./ops { Word }
 import ./pieces { Code, Shape }
 import ./search { Ending }
 import ./bytecode
+
+part walker_rules, walker_lemmas
 
 // The function to walk, and what's known about those that it calls.
 pub data Known {
@@ -21,6 +24,13 @@ pub data Known {
 
 inline fn Known.summary(self, mode: ModeId) -> read Summary {
   if mode < @recent.first { @earlier.of(mode) } else { @recent.of(mode) }
+}
+
+// The mode that a call is made in, if these registers hold the value.
+inline fn Known.mode_for(self, word: Word, first_mode: ModeId, holders: Holders) -> ModeId
+    fails TooHard {
+  (handles, passed) = @code.with_op(word, op => (op.handles, @code.passed(op, holders)))
+  first_mode + modes.mode_index(handles, passed)
 }
 
 // Some cases of a value. For one that's lent, `lanes` are those that it came in. It's still in
@@ -38,9 +48,18 @@ pub inline fn Cases.now(self, entered: Lanes) -> Lanes {
 
 // Those of its lanes that have led to one of `present`.
 pub inline fn Cases.leading_to(self, present: Lanes) -> Lanes {
+  claim every lane: Lane {
+    has_lane(result, lane)
+      == (has_lane(@lanes, lane)
+        and has_lane(present, if @moved == unmoved { lane } else { @moved % 32 }))
+  }
+
   if @moved == unmoved { return @lanes & present }
   if present & just(Lane(@moved)) == 0 { 0 } else { @lanes }
 }
+
+// Some cases that are being carried together, and the op that they've come to.
+data Flight { at: u32, holders: Holders, cases: Cases }
 
 pub data Call { callee: ModeId, cases: Cases }
 
@@ -83,6 +102,7 @@ pub type Walker {
   turns: List<Turn> = [],
   arrivals: List<Arrival> = [Arrival {}],  // The first stands for none.
   waiting: List<u32> = [],
+  trail: ProofOnly<List<Flight>> = proof_only([]),  // Every flight of this walk, at every op.
   unreached: List<u32> = [],
   has_own_trouble: Bool = false,
   facts_by_lane: [Int; 32] = [0; 32],
@@ -96,11 +116,12 @@ pub fn Walker.allow(edit self, code: Code) { @steps_left += Int(code.op_count) *
 
 // Walks a function's first mode.
 pub simd fn Walker.walk_own(edit self, known: Known) fails TooHard {
+  claim if succeeds { @is_complete(known, false) }
+
   shape = known.shape
   liveness.survey(known.code, edit @sites)
   @end = known.code.op_count
   @look_up_callees(known)
-  @arrivals.truncate(1)
   @start_mode()
   @spend(@end)
 
@@ -121,8 +142,15 @@ pub simd fn Walker.walk_own(edit self, known: Known) fails TooHard {
 
 // Walks another mode of the same function.
 pub simd fn Walker.walk_lent(edit self, known: Known, parameters: Holders) fails TooHard {
+  // It follows a value that's lent in any lane, to every problem and every way out.
+  claim if succeeds { @is_complete(known, true) }
+  claim every lane: Lane {
+    if succeeds {
+      @has_arrived(known, true, Item { at: 0, holders: parameters, moved: unmoved, lane })
+    }
+  }
+
   for arrival in @arrivals { @turns[arrival.at].last_arrival = 0 }
-  @arrivals.truncate(1)
   @start_mode()
   @enqueue(0, parameters.within(@sites[0].live), Cases { lanes: every_lane })
   @follow_all(known, true)
@@ -144,10 +172,15 @@ inline fn Walker.look_up_callees(edit self, known: Known) {
 }
 
 inline fn Walker.start_mode(edit self) {
+  claim @is_in_order() and @trail.is_empty()
+
   @summary.troubled = 0
   @summary.kept = [0; 3]
   @summary.changes.clear()
   @cost = Cost {}
+  @arrivals.clear()
+  @arrivals.push(Arrival {})
+  @trail = proof_only([])
 }
 
 inline fn Walker.spend(edit self, steps: Int) fails TooHard {
@@ -157,6 +190,9 @@ inline fn Walker.spend(edit self, steps: Int) fails TooHard {
 
 // Finds the ops that can be reached, and starts a value at each that makes one.
 inline fn Walker.find_turns(edit self, known: Known) {
+  proved require @is_in_order()
+  claim @is_in_order() and @trail == old @trail
+
   @unreached.push(0)
   while @unreached.pop() is some(first) {
     var at = first
@@ -208,15 +244,18 @@ inline fn ending_of(word: Word) -> Ending {
 }
 
 inline fn Walker.follow_all(edit self, known: Known, is_lent: Bool) fails TooHard {
+  proved require @is_in_order() and @trail.is_empty()
+  claim if succeeds { @extends(old self) and @is_complete(known, is_lent) }
+
   var has_moved = false
-  while @waiting.pop() is some(index) {
-    Arrival { holders, moved, at, waiting, .. } = @arrivals[index]
-    if waiting == 0 { continue }
-    @arrivals[index].waiting = 0
-    (lanes, facts) = @follow(known, is_lent, at, holders, Cases { lanes: waiting, moved })
+  while not @waiting.is_empty() {
+    invariant @extends(old self) and @has_crossed(known, is_lent, @trail.size)
+
+    flight = @take_off() else continue
+    (lanes, facts) = @follow(known, is_lent, flight)
 
     // Lanes that have moved to different states have different facts, so they're counted apart.
-    if moved == unmoved {
+    if flight.cases.moved == unmoved {
       @cost.facts += facts
     } else {
       modes.for_each_lane(lanes, lane => { @facts_by_lane[lane] += facts })
@@ -229,58 +268,136 @@ inline fn Walker.follow_all(edit self, known: Known, is_lent: Bool) fails TooHar
   }
 }
 
+// Takes the last arrival off the queue, and returns whatever is still waiting there.
+inline fn Walker.take_off(edit self) -> Flight? {
+  claim @extends(old self)
+  claim @trail == if result is some(flight) { old @trail + [flight] } else { old @trail }
+
+  index = try @waiting.pop()
+  Arrival { holders, moved, at, waiting, .. } = @arrivals[index]
+  if waiting == 0 { return none }
+  @arrivals[index].waiting = 0
+  taken = Flight { at, holders, cases: Cases { lanes: waiting, moved } }
+  @trail = proof_only(@trail + [taken])
+  proof stays_found(old @trail, old @arrivals, index, @arrivals[index], taken)
+  taken
+}
+
 // Carries a value down the code, until it stops or meets its own tracks. Its jumps wait, so that
 // those to one place go on together. Returns the lanes that it carried, and its count of facts.
-inline fn Walker.follow(
-  edit self,
-  known: Known,
-  is_lent: Bool,
-  start: u32,
-  first_holders: Holders,
-  first_cases: Cases,
-) -> (Lanes, Int) fails TooHard {
-  var at = start, holders = first_holders, cases = first_cases, carried = cases.lanes, facts = 0
+inline fn Walker.follow(edit self, known: Known, is_lent: Bool, start: Flight) -> (Lanes, Int)
+    fails TooHard {
+  proved require @is_in_order()
+    and @trail.last() == start
+    and @has_crossed(known, is_lent, @trail.size - 1)
+  claim if succeeds {
+    @extends(old self) and @has_crossed(known, is_lent, @trail.size)
+  }
+
+  var flight = start, carried = start.cases.lanes, facts = 0
   loop {
-    site = @sites[at]
-    facts += Int(site.length) * if is_lent { 1 } else { cases.lanes.count_ones() }
-    var onward = cases.lanes * u32(Int(@turns[at].goes_on))
-    var jumping = cases.lanes * u32(Int(@turns[at].jumps))
-    var next_holders = holders.within(site.spares)
-    if not holders.within(site.reads).is_empty() {
-      if site.word.does(:call) {
-        (onward, jumping) = @cross_call(known, is_lent, at, holders, cases)
-      } else if site.word.does(:assign) {
-        next_holders = holders.union(only(site.word.to()))
-      } else {
-        (onward, jumping) = @cross_other(known, is_lent, site.word, cases)
-      }
-    }
+    invariant @extends(old self) and @trail.last() == flight
+    invariant @has_crossed(known, is_lent, @trail.size - 1)
 
-    if jumping != 0 {
-      @jump(known, is_lent, at, holders, Cases { ..cases, lanes: jumping })
-    }
+    facts += Int(@sites[flight.at].length)
+      * if is_lent { 1 } else { flight.cases.lanes.count_ones() }
+    flight = @cross(known, is_lent, flight)
+    if flight.cases.lanes == 0 or not @go_on(known, is_lent, edit flight) { break }
+    carried |= flight.cases.lanes
+  }
 
-    if onward == 0 { break }
+  @spend(flight.at - start.at + 1)
+  (carried, facts)
+}
 
-    at += 1
-    holders = next_holders.within(@sites[at].live)
-    cases.lanes = onward
-    if not is_lent and holders.is_empty() {
-      @lose(known, onward)
-      break
-    }
-
-    if @turns[at].is_join {
-      edit arrival = @arrivals[@arrival_at(at, holders, cases.moved)]
-      cases.lanes = (onward & ~arrival.seen) | replace(edit arrival.waiting, 0)
-      arrival.seen |= onward
-      carried |= cases.lanes
-      if cases.lanes == 0 { break }
+// Takes a flight across its op, and returns the part of it that has yet to go on to the next.
+inline fn Walker.cross(edit self, known: Known, is_lent: Bool, flight: Flight) -> Flight
+    fails TooHard {
+  proved require @is_in_order()
+  claim if succeeds { @adds_to(old self) }
+  claim every effect: Effect {
+    if succeeds and @leads_to(known, is_lent, flight, effect) {
+      @has_noted(known, is_lent, effect) or (effect is :goes_on(item) and result.has(item))
     }
   }
 
-  @spend(at - start + 1)
-  (carried, facts)
+  Flight { at, holders, cases } = flight
+  site = @sites[at]
+  var onward = if @turns[at].goes_on { cases.lanes } else { 0 }
+  var jumping = if @turns[at].jumps { cases.lanes } else { 0 }
+  var next_holders = holders.within(site.spares)
+  if not holders.within(site.reads).is_empty() {
+    if site.word.does(:call) {
+      (onward, jumping) = @cross_call(known, is_lent, at, holders, cases)
+    } else if site.word.does(:assign) {
+      next_holders = holders.union(only(site.word.to()))
+    } else {
+      (onward, jumping) = @cross_other(known, is_lent, site.word, cases)
+    }
+  }
+
+  spec turn = Turn { ..@turns[at], last_arrival: 0 }
+  prove every lane: Lane {
+    every effect: Effect {
+      if has_lane(cases.lanes, lane)
+          and is_effect(known, is_lent, site, turn, flight.item(lane), effect) {
+        @has_noted(known, is_lent, effect)
+          or flight.is_left_with(effect, next_holders, onward, jumping)
+      }
+    }
+  }
+
+  if jumping != 0 {
+    @jump(known, is_lent, at, holders, Cases { ..cases, lanes: jumping })
+  }
+
+  Flight { at, holders: next_holders, cases: Cases { ..cases, lanes: onward } }
+}
+
+// Moves a flight to the next op. Returns false if none of it has to be carried further.
+inline fn Walker.go_on(edit self, known: Known, is_lent: Bool, edit flight: Flight) -> Bool {
+  proved require @is_in_order()
+  claim @extends(old self) and @trail == if result { old @trail + [flight] } else { old @trail }
+  claim every item: Item {
+    if (old flight).has(item) { @has_noted(known, is_lent, :goes_on(item)) }
+  }
+
+  flight.at += 1
+  flight.holders = flight.holders.within(@sites[flight.at].live)
+  if not is_lent and flight.holders.is_empty() {
+    @lose(known, flight.cases.lanes)
+    return false
+  }
+
+  if @turns[flight.at].is_join { return @join(edit flight) }
+  @trail = proof_only(@trail + [flight])
+  prove every item: Item { @has(item) == ((old self).has(item) or flight.has(item)) }
+  true
+}
+
+// Drops the lanes that have been at a flight's op before, and picks up those that are waiting
+// there.
+inline fn Walker.join(edit self, edit flight: Flight) -> Bool {
+  proved require @is_in_order()
+  claim @extends(old self) and @trail == if result { old @trail + [flight] } else { old @trail }
+  claim every item: Item {
+    if (old flight).has(item) { @has(item) }
+  }
+
+  index = @arrival_at(flight.at, flight.holders, flight.cases.moved)
+  spec before = @arrivals
+  edit arrival = @arrivals[index]
+  flight.cases.lanes = (flight.cases.lanes & ~arrival.seen) | arrival.waiting
+  prove every item: Item {
+    if (old flight).has(item) { flight.has(item) or has_lane(before[index].seen, item.lane) }
+  }
+
+  if flight.cases.lanes == 0 { return false }
+  arrival.seen |= flight.cases.lanes
+  arrival.waiting = 0
+  proof stays_found(@trail, before, index, @arrivals[index], flight)
+  @trail = proof_only(@trail + [flight])
+  true
 }
 
 // These two take an op that reads the value, and return the lanes that go on and those that jump.
@@ -291,6 +408,8 @@ inline fn Walker.cross_other(
   word: Word,
   cases: Cases,
 ) -> (Lanes, Lanes) {
+  claim @adds_to(old self)
+
   nulls = cases.leading_to(null_only)
   handles = cases.lanes & ~nulls
   match word.action() {
@@ -317,9 +436,25 @@ inline fn Walker.cross_call(
   holders: Holders,
   cases: Cases,
 ) -> (Lanes, Lanes) fails TooHard {
-  word = @sites[at].word
-  (handles, passed) = known.code.with_op(word, op => (op.handles, known.code.passed(op, holders)))
-  mode = @turns[at].callee + modes.mode_index(handles, passed)
+  proved require @is_in_order()
+  proved require at < @sites.size and at < @turns.size
+  spec flight = Flight { at, holders, cases }
+  spec site = (old @sites)[at]
+  claim if succeeds { @adds_to(old self) }
+  claim if succeeds
+      and callee_of(known, site.word, (old @turns)[at].callee, holders) is some(summary) {
+    every lane: Lane {
+      every effect: Effect {
+        if has_lane(cases.lanes, lane)
+            and is_call_effect(summary, is_lent, site, flight.item(lane), effect) {
+          @has_noted(known, is_lent, effect)
+            or flight.is_left_with(effect, holders.within(site.spares), result.0, result.1)
+        }
+      }
+    }
+  }
+
+  mode = known.mode_for(@sites[at].word, @turns[at].callee, holders)
   callee = known.summary(mode)
   @summary.troubled |= cases.leading_to(callee.troubled)
   if mode >= known.first_helper_mode {
@@ -329,7 +464,43 @@ inline fn Walker.cross_call(
 
   var after = [Lanes(0); 3]
   for ending in 0..3 { after[ending] = cases.leading_to(callee.kept[ending]) }
-  for change in callee.changes {
+  for done, change in callee.changes {
+    invariant @adds_to(old self)
+    invariant every lane: Lane {
+      if has_lane(cases.lanes, lane) and has_lane(callee.troubled, flight.item(lane).now()) {
+        has_lane(@summary.troubled, lane)
+      }
+    }
+
+    invariant every lane: Lane {
+      every ending: Ending {
+        if has_lane(cases.lanes, lane)
+            and has_lane(callee.kept[Int(ending)], flight.item(lane).now()) {
+          has_lane(after[Int(ending)], lane)
+        }
+      }
+    }
+
+    invariant every lane: Lane {
+      every earlier in callee.changes[..done] {
+        if has_lane(cases.lanes, lane) and has_lane(earlier.lanes, flight.item(lane).now()) {
+          if is_lent {
+            @has_noted(
+              known,
+              is_lent,
+              after_call(
+                @sites[at],
+                Item { ..flight.item(lane), moved: earlier.to },
+                earlier.ending,
+              ),
+            )
+          } else {
+            has_lane(after[Int(earlier.ending)], earlier.to)
+          }
+        }
+      }
+    }
+
     lanes = cases.leading_to(change.lanes)
     if not is_lent {
       after[Int(change.ending)] |= u32(Int(lanes != 0)) << change.to
@@ -343,7 +514,38 @@ inline fn Walker.cross_call(
     @resume(known, is_lent, at, :returns_value, holders, returned)
   }
 
-  (after[Int(Ending.returns)], after[Int(Ending.failure)])
+  (onward, jumping) = (after[Int(Ending.returns)], after[Int(Ending.failure)])
+  spec spared = holders.within(site.spares)
+  prove every lane: Lane {
+    every ending: Ending {
+      if has_lane(after[Int(ending)], lane) {
+        @has_noted(known, is_lent, after_call(site, flight.item(lane), ending))
+          or flight.is_left_with(
+            after_call(site, flight.item(lane), ending),
+            spared,
+            onward,
+            jumping,
+          )
+      }
+    }
+  }
+
+  prove every change in callee.changes {
+    every lane: Lane {
+      every effect: Effect {
+        if has_lane(cases.lanes, lane)
+            and is_change_effect(change, is_lent, site, flight.item(lane), effect) {
+          @has_noted(known, is_lent, effect) or flight.is_left_with(effect, spared, onward, jumping)
+        }
+      }
+    }
+  } by {
+    prove is_lent
+      or (has_lane(after[Int(change.ending)], change.to)
+        and effect == after_call(site, flight.item(change.to), change.ending))
+  }
+
+  (onward, jumping)
 }
 
 // Has a value wait on the far side of a call.
@@ -356,6 +558,16 @@ fn Walker.resume(
   holders: Holders,
   cases: Cases,
 ) {
+  proved require @is_in_order()
+
+  spec flight = Flight { at, holders, cases }
+  claim @adds_to(old self) and at < @sites.size
+  claim every lane: Lane {
+    if has_lane(cases.lanes, lane) {
+      @has_noted(known, is_lent, after_call(@sites[at], flight.item(lane), ending))
+    }
+  }
+
   if ending == :failure { return @jump(known, is_lent, at, holders, cases) }
   var after = holders.within(@sites[at].spares)
   if ending == :returns_value { after = after.union(only(@sites[at].word.to())) }
@@ -370,6 +582,14 @@ inline fn Walker.jump(
   holders: Holders,
   cases: Cases,
 ) {
+  proved require @is_in_order()
+
+  spec flight = Flight { at, holders, cases }
+  claim @adds_to(old self)
+  claim every lane: Lane {
+    if has_lane(cases.lanes, lane) { @has_jumped(known, is_lent, flight.item(lane)) }
+  }
+
   target = @sites[at].target
   if target != @end {
     @arrive(known, is_lent, target, holders, cases)
@@ -388,6 +608,14 @@ inline fn Walker.arrive(
   holders: Holders,
   cases: Cases,
 ) {
+  proved require @is_in_order()
+
+  spec flight = Flight { at, holders, cases }
+  claim @adds_to(old self)
+  claim every lane: Lane {
+    if has_lane(cases.lanes, lane) { @has_arrived(known, is_lent, flight.item(lane)) }
+  }
+
   live = holders.within(@sites[at].live)
   if not is_lent and live.is_empty() {
     @lose(known, cases.lanes)
@@ -397,10 +625,22 @@ inline fn Walker.arrive(
 }
 
 inline fn Walker.lose(edit self, known: Known, lanes: Lanes) {
+  claim @adds_to(old self)
+  claim every lane: Lane {
+    if has_lane(lanes, lane) { @has_judged(known, lane) }
+  }
+
   @summary.troubled |= lanes & ~known.may_end
 }
 
 inline fn Walker.add_exit(edit self, ending: Ending, cases: Cases) {
+  claim @adds_to(old self)
+  claim every lane: Lane {
+    if has_lane(cases.lanes, lane) {
+      @summary.leads(lane, ending, if cases.moved == unmoved { lane } else { cases.moved % 32 })
+    }
+  }
+
   if cases.moved == unmoved {
     @summary.kept[Int(ending)] |= cases.lanes
   } else {
@@ -409,7 +649,16 @@ inline fn Walker.add_exit(edit self, ending: Ending, cases: Cases) {
 }
 
 inline fn Walker.enqueue(edit self, at: u32, holders: Holders, cases: Cases) {
+  proved require @is_in_order()
+
+  spec flight = Flight { at, holders, cases }
+  claim @adds_to(old self)
+  claim every lane: Lane {
+    if has_lane(cases.lanes, lane) { @has(flight.item(lane)) }
+  }
+
   index = @arrival_at(at, holders, cases.moved)
+  proof finds_fresh(@trail, @arrivals, index, cases.lanes)
   edit arrival = @arrivals[index]
   fresh = cases.lanes & ~arrival.seen
   starts_waiting = (fresh != 0) & (arrival.waiting == 0)
@@ -419,10 +668,13 @@ inline fn Walker.enqueue(edit self, at: u32, holders: Holders, cases: Cases) {
 }
 
 inline fn Walker.arrival_at(edit self, at: u32, holders: Holders, moved: u8) -> u32 {
+  claim @adds_to(old self)
+  claim result < @arrivals.size and @arrivals[result].is_for(Item { at, holders, moved, lane: 0 })
+
   var index = @turns[at].last_arrival
   while index != 0 {
     arrival = @arrivals[index]
-    if (arrival.holders == holders) & (arrival.moved == moved) { return index }
+    if (arrival.at == at) & (arrival.holders == holders) & (arrival.moved == moved) { return index }
     index = arrival.previous
     @steps_left -= 1
   }

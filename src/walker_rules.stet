@@ -1,0 +1,202 @@
+// What it means for a walk to have missed nothing, in terms of one lane at a time. Nothing here is
+// compiled.
+part of walker
+
+// A value at an op. As in `Cases`, it came in `lane`, and is still there unless it has `moved`.
+data Item { at: u32, holders: Holders, moved: u8, lane: Lane }
+
+spec fn Item.now(self) -> Lane {
+  if @moved == unmoved { @lane } else { @moved % 32 }
+}
+
+spec fn Flight.item(self, lane: Lane) -> Item {
+  Item { at: @at, holders: @holders, moved: @cases.moved, lane }
+}
+
+spec fn Flight.has(self, item: Item) -> Bool {
+  has_lane(@cases.lanes, item.lane) and item == @item(item.lane)
+}
+
+spec fn Arrival.is_for(self, item: Item) -> Bool {
+  @at == item.at and @holders == item.holders and @moved == item.moved
+}
+
+// Whether an item has been carried to its op, or is waiting there.
+spec fn is_found(trail: [Flight], arrivals: [Arrival], item: Item) -> Bool {
+  opaque
+
+  (any flight in trail { flight.has(item) }) or any arrival in arrivals {
+    arrival.is_for(item) and has_lane(arrival.waiting, item.lane)
+  }
+}
+
+spec fn Walker.has(self, item: Item) -> Bool { is_found(@trail, @arrivals, item) }
+
+// Whether every item that it would skip as seen has really been found.
+spec fn is_honest(trail: [Flight], arrivals: [Arrival]) -> Bool {
+  opaque
+
+  every arrival in arrivals {
+    every item: Item {
+      if arrival.is_for(item) and has_lane(arrival.seen, item.lane) {
+        is_found(trail, arrivals, item)
+      }
+    }
+  }
+}
+
+spec fn Walker.has_judged(self, known: Known, lane: Lane) -> Bool {
+  has_lane(known.may_end, lane) or has_lane(@summary.troubled, lane)
+}
+
+spec fn Walker.has_arrived(self, known: Known, is_lent: Bool, item: Item) -> Bool {
+  site = @sites.get(item.at) else return false
+  holders = item.holders.within(site.live)
+  if not is_lent and holders.is_empty() {
+    @has_judged(known, item.lane)
+  } else {
+    @has(Item { ..item, holders })
+  }
+}
+
+spec fn Walker.has_jumped(self, known: Known, is_lent: Bool, item: Item) -> Bool {
+  site = @sites.get(item.at) else return false
+  if site.target != @end {
+    return @has_arrived(known, is_lent, Item { ..item, at: site.target })
+  }
+
+  if is_lent {
+    @summary.leads(item.lane, ending_of(site.word), item.now())
+  } else {
+    @has_judged(known, item.lane)
+  }
+}
+
+// What an op may do with an item.
+type Effect = goes_on(Item) | jumps(Item) | is_returned(Item) | is_trouble(Lane)
+
+spec fn Walker.has_noted(self, known: Known, is_lent: Bool, effect: Effect) -> Bool {
+  match effect {
+    :goes_on(item) =>
+      u32.of(item.at + 1) is some(at) and @has_arrived(known, is_lent, Item { ..item, at })
+    :jumps(item) => @has_jumped(known, is_lent, item)
+    :is_returned(item) => @summary.leads(item.lane, :returns_value, item.now())
+    :is_trouble(lane) => has_lane(@summary.troubled, lane)
+  }
+}
+
+spec fn is_effect(
+  known: Known,
+  is_lent: Bool,
+  site: Site,
+  turn: Turn,
+  item: Item,
+  effect: Effect,
+) -> Bool {
+  word = site.word
+  is_read = not item.holders.within(site.reads).is_empty()
+  if is_read and word.does(:call) {
+    callee = callee_of(known, word, turn.callee, item.holders) else return false
+    return is_call_effect(callee, is_lent, site, item, effect)
+  }
+
+  spared = Item { ..item, holders: item.holders.within(site.spares) }
+  if not is_read or word.does(:assign) {
+    after = if is_read {
+      Item { ..item, holders: item.holders.union(only(word.to())) }
+    } else {
+      spared
+    }
+
+    return (turn.goes_on and effect == :goes_on(after)) or (turn.jumps and effect == :jumps(item))
+  }
+
+  is_null = item.now() == modes.null_lane
+  escapes = not is_null and not is_lent and known.shape.linkage == :exported
+  match word.action() {
+    :if_set => effect == if is_null { Effect.goes_on(spared) } else { Effect.jumps(item) }
+    :if_null => effect == if is_null { Effect.jumps(item) } else { Effect.goes_on(spared) }
+    :store => effect == if is_null { Effect.goes_on(spared) } else { Effect.is_trouble(item.lane) }
+    else => effect == :is_returned(item) or (escapes and effect == :is_trouble(item.lane))
+  }
+}
+
+// It's optional since a proof takes a call that doesn't return for none.
+fn callee_of(known: Known, word: Word, first_mode: ModeId, holders: Holders) -> Summary? {
+  known.summary(known.mode_for(word, first_mode, holders) catch _ { return none })
+}
+
+spec fn is_call_effect(
+  callee: Summary,
+  is_lent: Bool,
+  site: Site,
+  item: Item,
+  effect: Effect,
+) -> Bool {
+  (has_lane(callee.troubled, item.now()) and effect == :is_trouble(item.lane))
+    or (any ending: Ending {
+      has_lane(callee.kept[Int(ending)], item.now()) and effect == after_call(site, item, ending)
+    })
+    or any change in callee.changes { is_change_effect(change, is_lent, site, item, effect) }
+}
+
+spec fn is_change_effect(
+  change: modes.Change,
+  is_lent: Bool,
+  site: Site,
+  item: Item,
+  effect: Effect,
+) -> Bool {
+  changed = if is_lent {
+    Item { ..item, moved: change.to }
+  } else {
+    Item { ..item, lane: change.to }
+  }
+
+  has_lane(change.lanes, item.now()) and effect == after_call(site, changed, change.ending)
+}
+
+spec fn after_call(site: Site, item: Item, ending: Ending) -> Effect {
+  spared = item.holders.within(site.spares)
+  match ending {
+    :returns => :goes_on(Item { ..item, holders: spared })
+    :returns_value => :goes_on(Item { ..item, holders: spared.union(only(site.word.to())) })
+    :failure => :jumps(item)
+  }
+}
+
+spec fn Walker.leads_to(self, known: Known, is_lent: Bool, flight: Flight, effect: Effect) -> Bool {
+  site = @sites.get(flight.at) else return true
+  turn = @turns.get(flight.at) else return true
+  has_effect(known, is_lent, site, Turn { ..turn, last_arrival: 0 }, flight, effect)
+}
+
+spec fn has_effect(
+  known: Known,
+  is_lent: Bool,
+  site: Site,
+  turn: Turn,
+  flight: Flight,
+  effect: Effect,
+) -> Bool {
+  opaque
+
+  any lane: Lane {
+    has_lane(flight.cases.lanes, lane)
+      and is_effect(known, is_lent, site, turn, flight.item(lane), effect)
+  }
+}
+
+// Whether every effect of the trail's first flights has been noted.
+spec fn Walker.has_crossed(self, known: Known, is_lent: Bool, count: Int) -> Bool {
+  every index in 0..min(count, @trail.size) {
+    every effect: Effect {
+      if @leads_to(known, is_lent, @trail[index], effect) { @has_noted(known, is_lent, effect) }
+    }
+  }
+}
+
+// Whether every item that it has found has been carried across its op.
+spec fn Walker.is_complete(self, known: Known, is_lent: Bool) -> Bool {
+  @has_crossed(known, is_lent, @trail.size) and every arrival in @arrivals { arrival.waiting == 0 }
+}
