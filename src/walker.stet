@@ -116,7 +116,14 @@ pub fn Walker.allow(edit self, code: Code) { @steps_left += Int(code.op_count) *
 
 // Walks a function's first mode.
 pub simd fn Walker.walk_own(edit self, known: Known) fails TooHard {
-  claim if succeeds { @is_complete(known, false) }
+  // It starts every value that the function can own, and follows each to every problem and way out.
+  claim if succeeds {
+    @has_nulls(known.shape.handles) and @has_all_turns(known) and @is_complete(known, false)
+  }
+
+  claim if succeeds and known.shape.linkage == :exported and known.shape.handles > 0 {
+    @summary.troubled != 0
+  }
 
   shape = known.shape
   liveness.survey(known.code, edit @sites)
@@ -124,20 +131,39 @@ pub simd fn Walker.walk_own(edit self, known: Known) fails TooHard {
   @look_up_callees(known)
   @start_mode()
   @spend(@end)
+  @start_nulls(shape.handles)
+  @find_turns(known)
+  spec turned = self
+  @follow_all(known, false)
+  @has_own_trouble = @summary.troubled != 0 or (shape.linkage == :exported and shape.handles > 0)
+  if @has_own_trouble { @summary.troubled = every_lane }
+  proof stays_turned(self, turned, known)
+}
 
-  // Each register that isn't a parameter starts with a null of its own.
-  var unwritten = @sites[0].live.bits
+// Each register that isn't a parameter starts with a null of its own.
+inline fn Walker.start_nulls(edit self, parameters: u8) {
+  proved require @is_in_order()
+  claim @adds_to(old self) and @has_nulls(parameters)
+
+  live = @sites[0].live
+  var unwritten = live.bits
   while unwritten != 0 {
+    invariant @adds_to(old self)
+    invariant every other: bytecode.Slot {
+      if other >= parameters and live.has(other) {
+        Holders { bits: unwritten }.has(other) or @has(null_in(other))
+      }
+    }
+
     slot = bytecode.Slot(unwritten.trailing_zeros())
-    if slot >= shape.handles { @enqueue(0, only(slot), Cases { lanes: null_only }) }
+    prove every other: bytecode.Slot {
+      Holders { bits: unwritten }.has(other)
+        == (other == slot or Holders { bits: unwritten & (unwritten -% 1) }.has(other))
+    }
+
+    if slot >= parameters { @enqueue(0, only(slot), Cases { lanes: null_only }) }
     unwritten &= unwritten - 1
   }
-
-  @find_turns(known)
-  @follow_all(known, false)
-  if shape.linkage == :exported and shape.handles > 0 { @summary.troubled = every_lane }
-  @has_own_trouble = @summary.troubled != 0
-  if @has_own_trouble { @summary.troubled = every_lane }
 }
 
 // Walks another mode of the same function.
@@ -162,8 +188,12 @@ pub simd fn Walker.walk_lent(edit self, known: Known, parameters: Holders) fails
 
 // The callees are seldom in the cache. This loop has no branches, so its misses overlap.
 inline fn Walker.look_up_callees(edit self, known: Known) {
-  if @turns.size < @end { @turns.grow_to(@end, Turn {}) }
-  edit turns = @turns[..@end]
+  proved require @end == known.code.op_count
+  claim every turn in @turns { not turn.is_reached and not turn.is_join }
+
+  @turns.grow_to(@end, Turn {})
+  @turns.truncate(@end)
+  edit turns = @turns[..]
   for at, word in known.code.words() {
     callee = known.first_modes[known.code.with_op(word, op => op.callee)]
     known.earlier.prefetch(callee)
@@ -191,52 +221,80 @@ inline fn Walker.spend(edit self, steps: Int) fails TooHard {
 // Finds the ops that can be reached, and starts a value at each that makes one.
 inline fn Walker.find_turns(edit self, known: Known) {
   proved require @is_in_order()
-  claim @is_in_order() and @trail == old @trail
+    and every turn in @turns { not turn.is_reached and not turn.is_join }
+  claim @remembers(old self) and @trail == old @trail and @has_all_turns(known)
 
   @unreached.push(0)
-  while @unreached.pop() is some(first) {
-    var at = first
+  loop {
+    invariant @remembers(old self) and @trail == old @trail and @has_turns_so_far(known, none)
+
+    spec earlier = self
+    var at = @unreached.pop() else return
+    proof stays_turned(self, earlier, known)
     while not @turns[at].is_reached {
-      word = @sites[at].word
-      target = @sites[at].target
-      var goes_on = word.falls_through()
-      var jumps = (target != @end) | (not goes_on)
-      var made: Lanes = 0
-      if word.does(:call) {
-        mode = @turns[at].callee
-        callee = known.summary(mode)
-        if mode >= known.first_helper_mode {
-          @calls.push(Call { callee: mode, cases: Cases { lanes: every_lane } })
-        }
+      invariant @remembers(old self) and @trail == old @trail and @has_turns_so_far(known, at)
 
-        @summary.troubled |= callee.troubled
-        goes_on = callee.kept[Int(Ending.returns)] != 0
-        jumps = callee.kept[Int(Ending.failure)] != 0
-        made = callee.kept[Int(Ending.returns_value)]
-      } else if word.does(:clear) {
-        made = null_only
-      } else if word.does(:load) {
-        @summary.troubled = every_lane
-      }
-
-      if made != 0 {
-        @arrive(known, false, at + 1, only(word.to()), Cases { lanes: made })
-      }
-
-      if jumps {
-        if target == @end {
-          @summary.kept[Int(ending_of(word))] = every_lane
-        } else if not replace(edit @turns[target].is_join, true) {
-          @unreached.push(target)
-        }
-      }
-
-      edit turn = @turns[at]
-      (turn.is_reached, turn.goes_on, turn.jumps) = (true, goes_on, jumps)
+      spec before = self
+      goes_on = @find_turn(known, at)
+      proof stays_turned(self, before, known)
       if not goes_on { break }
       at += 1
     }
   }
+}
+
+// Returns whether control can go on to the next op.
+inline fn Walker.find_turn(edit self, known: Known, at: u32) -> Bool {
+  proved require @is_in_order() and at < @turns.size
+  claim @remembers(old self) and @trail == old @trail and at < @sites.size
+  claim @has_turned(known, at) and @turns[at].is_reached and result == @turns[at].goes_on
+  claim every other, each in @turns { other == at or each.has_course_of((old @turns)[other]) }
+  claim every other in old @unreached { @unreached.has(other) }
+  claim every other: u32 {
+    if @turns.get(other)?.is_join == true { (old @turns)[other].is_join or @unreached.has(other) }
+  }
+
+  claim if @turns[at].jumps and @sites[at].target != @end {
+    @turns.get(@sites[at].target)?.is_join == true
+  }
+
+  word = @sites[at].word
+  target = @sites[at].target
+  var goes_on = word.falls_through()
+  var jumps = (target != @end) | (not goes_on)
+  var made: Lanes = 0
+  if word.does(:call) {
+    mode = @turns[at].callee
+    callee = known.summary(mode)
+    if mode >= known.first_helper_mode {
+      @calls.push(Call { callee: mode, cases: Cases { lanes: every_lane } })
+    }
+
+    @summary.troubled |= callee.troubled
+    goes_on = callee.kept[Int(Ending.returns)] != 0
+    jumps = callee.kept[Int(Ending.failure)] != 0
+    made = callee.kept[Int(Ending.returns_value)]
+  } else if word.does(:clear) {
+    made = null_only
+  } else if word.does(:load) {
+    @summary.troubled = every_lane
+  }
+
+  if made != 0 {
+    @arrive(known, false, at + 1, only(word.to()), Cases { lanes: made })
+  }
+
+  if jumps {
+    if target == @end {
+      @summary.kept[Int(ending_of(word))] = every_lane
+    } else if not replace(edit @turns[target].is_join, true) {
+      @unreached.push(target)
+    }
+  }
+
+  edit turn = @turns[at]
+  (turn.is_reached, turn.goes_on, turn.jumps) = (true, goes_on, jumps)
+  goes_on
 }
 
 inline fn ending_of(word: Word) -> Ending {

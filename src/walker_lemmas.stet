@@ -14,19 +14,22 @@ spec fn Walker.is_in_order(self) -> Bool {
 }
 
 // Whether it's walking the same code as before, and has forgotten nothing.
-spec fn Walker.extends(self, earlier: Walker) -> Bool {
+spec fn Walker.remembers(self, earlier: Walker) -> Bool {
   @sites == earlier.sites
     and @end == earlier.end
-    and @unreached == earlier.unreached
     and @turns.size == earlier.turns.size
-    and (every at, turn in @turns {
-      turn == Turn { ..earlier.turns[at], last_arrival: turn.last_arrival }
-    })
     and @summary.includes(earlier.summary)
     and (every item: Item {
       if earlier.has(item) { @has(item) }
     })
     and (@is_in_order() or not earlier.is_in_order())
+}
+
+// The same, with no change to the turns.
+spec fn Walker.extends(self, earlier: Walker) -> Bool {
+  @remembers(earlier) and @unreached == earlier.unreached and every at, turn in @turns {
+    turn == Turn { ..earlier.turns[at], last_arrival: turn.last_arrival }
+  }
 }
 
 spec fn Walker.adds_to(self, earlier: Walker) -> Bool {
@@ -125,4 +128,42 @@ proof fn finds_fresh(trail: [Flight], arrivals: [Arrival], index: Int, lanes: La
       is_found(trail, after, item)
     }
   }
+}
+
+spec fn Turn.has_course_of(self, other: Turn) -> Bool {
+  @goes_on == other.goes_on
+    and @jumps == other.jumps
+    and @callee == other.callee
+    and @is_reached == other.is_reached
+}
+
+proof fn stays_turned(now: Walker, earlier: Walker, known: Known) {
+  require now.remembers(earlier)
+  claim every at: u32 {
+    if earlier.has_turned(known, at)
+        and at < now.turns.size
+        and now.turns[at].has_course_of(earlier.turns[at]) {
+      now.has_turned(known, at)
+    }
+  }
+}
+
+// Whether an op has been reached, or will be.
+spec fn Walker.is_due(self, at: u32, next: u32?) -> Bool {
+  @turns.get(at)?.is_reached == true or @unreached.has(at) or next == at
+}
+
+spec fn Walker.has_turns_so_far(self, known: Known, next: u32?) -> Bool {
+  @is_due(0, next)
+    and (every at: u32 {
+      if @turns.get(at)?.is_reached == true { @has_turned(known, at) }
+    })
+    and (every at: u32 {
+      if @turns.get(at)?.is_join == true { @is_due(at, next) }
+    })
+    and every at: u32 {
+      every to: u32 {
+        if is_edge(@sites, @turns, @end, at, to) { @is_due(to, next) }
+      }
+    }
 }

@@ -200,3 +200,71 @@ spec fn Walker.has_crossed(self, known: Known, is_lent: Bool, count: Int) -> Boo
 spec fn Walker.is_complete(self, known: Known, is_lent: Bool) -> Bool {
   @has_crossed(known, is_lent, @trail.size) and every arrival in @arrivals { arrival.waiting == 0 }
 }
+
+// What an op does when it doesn't read the value. `made` has the lanes of the value that it starts.
+data Course { goes_on: Bool, jumps: Bool, made: Lanes = 0, troubled: Lanes = 0 }
+
+// It's optional since a proof takes a call that doesn't return for none.
+fn course_of(known: Known, site: Site, callee: ModeId, end: u32) -> Course? {
+  word = site.word
+  if word.does(:call) {
+    summary = known.summary(callee)
+    [returned, made, failed] = summary.kept
+    return Course { goes_on: returned != 0, jumps: failed != 0, made, troubled: summary.troubled }
+  }
+
+  Course {
+    goes_on: word.falls_through(),
+    jumps: site.target != end or not word.falls_through(),
+    made: if word.does(:clear) { null_only } else { 0 },
+    troubled: if word.does(:load) { every_lane } else { 0 },
+  }
+}
+
+// Whether an op's turn, its trouble, its new value and its way out have all been noted.
+spec fn Walker.has_turned(self, known: Known, at: u32) -> Bool {
+  opaque
+
+  site = @sites.get(at) else return false
+  turn = @turns.get(at) else return false
+  course = course_of(known, site, turn.callee, @end) else return true
+  made = Flight { at, holders: only(site.word.to()), cases: Cases { lanes: course.made } }
+  leaves = course.jumps and site.target == @end
+  turn.goes_on == course.goes_on and turn.jumps == course.jumps and every lane: Lane {
+    (not has_lane(course.troubled, lane) or has_lane(@summary.troubled, lane))
+      and (not has_lane(course.made, lane) or @has_noted(known, false, :goes_on(made.item(lane))))
+      and (not leaves or @summary.leads(lane, ending_of(site.word), lane))
+  }
+}
+
+spec fn is_edge(sites: [Site], turns: [Turn], end: u32, at: Int, to: Int) -> Bool {
+  turn = turns.get(at) else return false
+  turn.is_reached
+    and ((turn.goes_on and to == at + 1)
+      or (turn.jumps and to != end and sites.get(at)?.target == to))
+}
+
+// Whether it has been to every op that control can come to.
+spec fn Walker.has_all_turns(self, known: Known) -> Bool {
+  @turns.first()?.is_reached == true
+    and (every at: u32 {
+      if @turns.get(at)?.is_reached == true { @has_turned(known, at) }
+    })
+    and every at: u32 {
+      every to: u32 {
+        if is_edge(@sites, @turns, @end, at, to) { @turns.get(to)?.is_reached == true }
+      }
+    }
+}
+
+spec fn null_in(slot: bytecode.Slot) -> Item {
+  Item { at: 0, holders: only(slot), moved: unmoved, lane: modes.null_lane }
+}
+
+// Whether it has started with a null in each live register that isn't a parameter.
+spec fn Walker.has_nulls(self, parameters: u8) -> Bool {
+  first = @sites.first() else return false
+  every slot: bytecode.Slot {
+    if slot >= parameters and first.live.has(slot) { @has(null_in(slot)) }
+  }
+}
