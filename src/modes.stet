@@ -279,3 +279,20 @@ fn summary_of_moves(rule: Call, state_count: Size) -> Summary {
 
   summary
 }
+
+pub fn may_end_in(protocol: Protocol) -> Lanes {
+  claim every lane: Lane {
+    has_lane(result, lane) == (lane == null_lane or protocol.states.get(lane)?.may_end == true)
+  }
+
+  var lanes = null_only
+  for at, state in protocol.states {
+    invariant every lane: Lane {
+      has_lane(lanes, lane) == (lane == null_lane or (lane < at and protocol.states[lane].may_end))
+    }
+
+    if state.may_end { lanes |= just(Lane(at)) }
+  }
+
+  lanes
+}

@@ -51,6 +51,15 @@ pub fn screen(
   spare_facts: Size,
   batch_size: Int = default_batch_size,
 ) -> Screening fails TooHard {
+  // No export is skipped. Each is either cleared or a suspect.
+  claim every id in 0..subject.outline.shapes.size {
+    if succeeds and is_export(subject, id) {
+      (any list in result.suspects {
+        any suspect in list { suspect == id }
+      }) or has_cleared(id)
+    }
+  }
+
   // No suspect is lost between the cores.
   claim if succeeds {
     every Screening.walk_export_batch returned batch {
@@ -61,11 +70,7 @@ pub fn screen(
   }
 
   if subject.protocol.states.size > modes.null_lane { fail TooHard {} }
-  var may_end = null_only
-  for lane, state in subject.protocol.states {
-    if state.may_end { may_end |= just(Lane(lane)) }
-  }
-
+  may_end = modes.may_end_in(subject.protocol)
   first_modes = List.filled(subject.outline.shapes.size, no_mode)
   var screening = Screening { subject, may_end, first_modes, summaries: Summaries(0) }
   screening.add_imports()
@@ -225,6 +230,13 @@ data ExportBatch {
 }
 
 fn Screening.walk_exports(self, batch_size: Int) -> Tally {
+  require batch_size > 0
+  claim every id in 0..@first_modes.size {
+    if succeeds and is_export(@subject, id) {
+      (any suspect in result.suspects { suspect == id }) or has_cleared(id)
+    }
+  }
+
   claim if succeeds {
     every Screening.walk_export_batch returned batch {
       every suspect in batch.suspects { result.suspects.has(suspect.0) }
@@ -233,13 +245,41 @@ fn Screening.walk_exports(self, batch_size: Int) -> Tally {
 
   count = @first_modes.size
   digests = Digests(@summaries)
-  cores.fold(
-    List.filled_by(count.ceil_div(batch_size), number => number * batch_size),
+  firsts = List.filled_by(count.ceil_div(batch_size), number => number * batch_size)
+  prove every id in 0..count {
+    any first in firsts { first <= id < first + batch_size }
+  } by {
+    prove id / batch_size < firsts.size
+    prove firsts[id / batch_size] <= id < firsts[id / batch_size] + batch_size
+  }
+
+  total = cores.fold(
+    firsts,
     :in_order,
     Tally { lent: List.filled(@modes.size, 0), related: graph.UnionFind() },
     first => @walk_export_batch(digests, first, min(first + batch_size, count)),
     (edit tally, take batch) => @tally_batch(batch, edit tally),
   )
+
+  prove every start in firsts {
+    any Screening.walk_export_batch(first: low, end: high) returned _ {
+      low == start and high == min(start + batch_size, count)
+    }
+  }
+
+  prove every Screening.walk_export_batch(first: low, end: high) returned batch {
+    every id in low..high {
+      if is_export(@subject, id) {
+        (any suspect in batch.suspects { suspect.0 == id }) or has_cleared(id)
+      }
+    }
+  }
+
+  prove every Screening.walk_export_batch returned batch {
+    every suspect in batch.suspects { total.suspects.has(suspect.0) }
+  }
+
+  total
 }
 
 fn Screening.tally_batch(self, batch: ExportBatch, edit tally: Tally) {
@@ -254,27 +294,66 @@ fn Screening.tally_batch(self, batch: ExportBatch, edit tally: Tally) {
 }
 
 fn Screening.walk_export_batch(self, digests: Digests, first: Int, end: Int) -> ExportBatch {
+  claim every id in first..end {
+    if succeeds and is_export(@subject, id) {
+      (any suspect in result.suspects { suspect.0 == id }) or has_cleared(id)
+    }
+  }
+
   var batch = ExportBatch {}, walker = Walker(), skimmer = Skimmer()
   none_recent = Summaries(@summaries.end())
   for export in FunctionId(first)..FunctionId(end) {
-    if @first_modes[export] != no_mode { continue }
-    known = @known(export, none_recent)
-    if not @modes.is_empty() and skimmer.clear(known, digests, edit walker.calls) is some(cost) {
-      batch.estimate.add(budget.estimate(known.code.size, cost.facts, cost.loans, 0))
-      continue
-    }
-
+    if @subject.outline.shapes[export].linkage != :exported { continue }
     first_call = walker.calls.size
-    walker.allow(known.code)
-    walker.walk_own(known)
-    batch.estimate.add(budget.estimate(known.code.size, walker.cost.facts, walker.cost.loans, 0))
-    if walker.summary.troubled != 0 {
+    if not @clears(export, none_recent, digests, edit skimmer, edit walker, edit batch.estimate) {
       batch.suspects.push((export, copy walker.calls[first_call..]))
     }
   }
 
   batch.calls = take walker.calls
   batch
+}
+
+spec fn is_export(subject: Subject, id: Int) -> Bool {
+  subject.outline.shapes.get(id)?.linkage == :exported
+}
+
+spec fn has_cleared(id: Int) -> Bool {
+  any Screening.clears(export: cleared) returned true { cleared == id }
+}
+
+inline fn Screening.clears(
+  self,
+  export: FunctionId,
+  recent: Summaries,
+  digests: Digests,
+  edit skimmer: Skimmer,
+  edit walker: Walker,
+  edit estimate: Estimate,
+) -> Bool {
+  // It takes the skimmer's word, or that of a walk that met no trouble.
+  claim if succeeds and result {
+    if @first_modes[export] != no_mode {
+      @summaries.of(@first_modes[export]).troubled == 0
+    } else {
+      Skimmer.clear returned some(_)
+        or (Walker.walk_own returned _ and walker.summary.troubled == 0)
+    }
+  }
+
+  // One that the module calls has been walked along with the helpers.
+  if @first_modes[export] != no_mode { return @summaries.of(@first_modes[export]).troubled == 0 }
+
+  known = @known(export, recent)
+  if not @modes.is_empty() and skimmer.clear(known, digests, edit walker.calls) is some(cost) {
+    estimate.add(budget.estimate(known.code.size, cost.facts, cost.loans, 0))
+    return true
+  }
+
+  walker.allow(known.code)
+  walker.walk_own(known)
+  estimate.add(budget.estimate(known.code.size, walker.cost.facts, walker.cost.loans, 0))
+  walker.summary.troubled == 0
 }
 
 fn Screening.note_trouble(
@@ -334,7 +413,6 @@ fn Screening.tally_helpers(self, edit tally: Tally) {
       troubled = tally.lent[mode] & @summaries.of(mode).troubled
       if troubled == 0 { continue }
       @note_trouble(function, @calls_of(mode), troubled, edit tally)
-      if mode == first and outline.shapes[id].linkage == :exported { tally.suspects.push(function) }
     }
 
     tally.estimate.add(budget.estimate(outline.code(function).size, facts, loans, contexts - 1))

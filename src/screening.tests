@@ -71,3 +71,19 @@ test "the search stays within the least budget that the screen accepts" (seed: u
   expect_budget_is_enough(cyclic_table, random_tangle(edit rng))
   expect_budget_is_enough(cyclic_table, random_export(edit rng))
 }
+
+fn is_skimmed(body: Str) -> Bool {
+  subject = subject_of("export a();{body};return")
+  screened = screen(subject, 1000)
+  recent = Summaries(screened.summaries.end())
+  var skimmer = Skimmer(), calls = List<Call>()
+  skimmer.clear(screened.known(0, recent), Digests(screened.summaries), edit calls) is not none
+}
+
+test is_skimmed {
+  "h7 = open();abandon(h7)"                                         => true
+  "h8 = open();abandon(h8)"                                         => false
+  "h0 = open();h1 = h0;a:;n0 = amount(h1);if n0 goto a;abandon(h0)" => true
+  "h0 = open();a:;abandon(h0);if n0 goto a"                         => false
+  "h0 = open();log(n0);abandon(h0)"                                 => false
+}
