@@ -21,9 +21,17 @@ pub fn Holders.holds(self, register: Register) -> Bool {
 
 pub fn Holders.is_empty(self) -> Bool { @bits == 0 }
 
-pub fn Holders.union(self, other: Holders) -> Holders { Holders { bits: @bits | other.bits } }
+pub fn Holders.union(self, other: Holders) -> Holders {
+  claim every slot: Slot { result.has(slot) == (@has(slot) or other.has(slot)) }
 
-pub fn Holders.within(self, other: Holders) -> Holders { Holders { bits: @bits & other.bits } }
+  Holders { bits: @bits | other.bits }
+}
+
+pub fn Holders.within(self, other: Holders) -> Holders {
+  claim every slot: Slot { result.has(slot) == (@has(slot) and other.has(slot)) }
+
+  Holders { bits: @bits & other.bits }
+}
 
 pub spec fn Holders.has_all(self, other: Holders) -> Bool { @bits & other.bits == other.bits }
 

@@ -162,6 +162,19 @@ test "a target that's too far for a word is kept" {
   expect_agreement(assembled(text), 50_000)
 }
 
+test "a varint may be longer than it needs to be" {
+  long_one: List<u8> = concat([[129], List.filled(each(0..9), u8(128)), [0]])
+  one: List<u8> = [1]
+  field = each(0..6)
+  [count, name, size, callee, arguments, handler] =
+    List.filled_by(6, at => if at == field { long_one } else { one }) else panic("there are six")
+  function = concat([name, ['f', 2, 0, 1, 0, 2, 9], callee, arguments, [64, 255], handler, [11]])
+  helper = concat([[1, 'g', 1, 0, 0, 0], size, [11]])
+  bytes = concat([[0, 'c', 'o', 'r', 1, count[0] + 1], count[1..], helper, function])
+  expect binary.decode(bytes) succeeds
+  expect_agreement(bytes, 1000)
+}
+
 test "the largest target isn't taken for none" {
   expect_agreement([0, 'c', 'o', 'r', 1, 1, 1, 'f', 2, 0, 0, 0, 1, 6, 255, 255, 255, 255, 15], 1000)
 }

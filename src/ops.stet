@@ -64,12 +64,17 @@ inline fn Op.first_fields(self) -> u64 {
 
 // Returns none if the op is wide.
 pub inline fn Op.word(self) -> Word? {
+  claim if result is some(packed) { packed.op() == self and not packed.is_wide() }
+
   if not @fits() { return none }
   counts = (u64(@handles) << 24) | (u64(@numbers) << 26)
   Word { bits: @first_fields() | counts | (u64(@target +% 1) << 29) | (u64(@callee) << 43) }
 }
 
 pub fn Op.wide_word(self, position: u32) -> Word {
+  claim result.is_wide() and result.wide_position() == position
+  claim result.action() == @action and result.output() == @output and result.to() == @to
+
   Word { bits: @first_fields() | (3 << 24) | (u64(position) << 32) }
 }
 
@@ -120,11 +125,15 @@ pub inline fn Word.op(self) -> Op {
 
 // These two change one field, or return none if the op is then wide.
 pub inline fn Word.with_callee(self, callee: FunctionId) -> Word? {
+  claim if result is some(changed) { changed.op() == Op { ..@op(), callee } }
+
   if @is_wide() or callee >= 1 << 21 { return none }
   Word { bits: (@bits & ((1 << 43) - 1)) | (u64(callee) << 43) }
 }
 
 pub inline fn Word.with_target(self, target: Pc) -> Word? {
+  claim if result is some(changed) { changed.op() == Op { ..@op(), target } }
+
   if @is_wide() or target >= 0x3fff { return none }
   Word { bits: (@bits & ~(u64(0x3fff) << 29)) | (u64(target + 1) << 29) }
 }
