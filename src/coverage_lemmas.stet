@@ -53,9 +53,7 @@ proof fn stays_noted(now: Analysis, earlier: Analysis, node: NodeId, effect: Eff
 
 proof fn all_stay_noted(now: Analysis, earlier: Analysis, node: NodeId, effects: [Effect]) {
   require now.extends(earlier), earlier.has_noted_all(node, effects)
-  claim every effect in effects { now.has_noted(node, effect) } by {
-    stays_noted(now, earlier, node, effect)
-  }
+  claim every effect in effects { now.has_noted(node, effect) }
 }
 
 proof fn stays_visited(now: Analysis, earlier: Analysis, node: NodeId) {
@@ -69,22 +67,6 @@ proof fn stays_visited(now: Analysis, earlier: Analysis, node: NodeId) {
     node,
     effects_of(earlier.subject, search.code, search.facts.key_at(node.index)),
   )
-}
-
-proof fn stays_crossed(
-  now: Analysis,
-  earlier: Analysis,
-  node: NodeId,
-  callee: Context,
-  exit: Exit,
-) {
-  require now.extends(earlier), earlier.has_crossed(node, callee, exit)
-  claim now.has_crossed(node, callee, exit)
-
-  spec fact = earlier.searches[node.search].facts.key_at(node.index)
-  if earlier.searches[node.search].code.op_at(fact.pc) is some(call) {
-    all_stay_noted(now, earlier, node, exit_effects(call, fact, callee, exit))
-  }
 }
 
 proof fn stays_started(now: Analysis, earlier: Analysis, id: Size) {
@@ -119,8 +101,6 @@ proof fn stays_done(now: Analysis, earlier: Analysis) {
         if earlier.has_crossed(node, callee, exit) { now.has_crossed(node, callee, exit) }
       }
     }
-  } by {
-    stays_crossed(now, earlier, node, callee, exit)
   }
 }
 

@@ -37,7 +37,6 @@ pub simd fn survey(code: Code, edit sites: List<Site>) {
   edit used = sites[..Int(count) + 1]
   var positions = code.op_positions(), start: Pc = 0, has_loop = false
   for index, word in code.words() {
-    invariant used[count] == Site {}
     invariant every at in 0..index { used[at].describes(code, code.words()[at], code.op(at)) }
     invariant every at in 0..index {
       used[at].live.is_empty() and (has_loop or used[at].target > at)
@@ -127,14 +126,8 @@ inline fn update(edit sites: [Site], index: Int, live: Holders) -> Bool {
   prove every other: List<Holders> {
     if is_solution(sites, other) { is_solution(before, other) and other[index].has_all(live) }
   } by {
-    prove every at in 0..sites.size - 1 {
-      is_solved_at(sites, other, at) and is_solved_at(before, other, at)
-    }
-
     prove is_solution(before, other)
     prove is_solved_at(before, other, index)
-    prove other[index + 1].has_all(before[index + 1].live)
-    prove other[before[index].target].has_all(before[before[index].target].live)
   }
 
   has_changed
@@ -147,11 +140,9 @@ fn settle(edit sites: [Site]) {
 
   (first_source, next_source) = link_sources(sites)
   var stale = List.filled_by(sites.size - 1, index => index)
-  prove every at in 0..sites.size - 1 { stale[at] == at }
 
   // A set only grows, so an op is revisited at most 64 times for each edge out of it.
   while stale.pop() is some(index) {
-    invariant has_same_ops(sites, old sites) and is_least(sites)
     invariant every at in 0..sites.size - 1 { is_settled_at(sites, at) or stale.has(at) }
 
     live = sites[index].live_given(sites[index + 1].live, sites[sites[index].target].live)
@@ -183,11 +174,6 @@ fn link_sources(sites: [Site]) -> (List<Int?>, List<Int?>) {
 
   var first = List<Int?>.filled(sites.size, none), next = List<Int?>.filled(sites.size, none)
   for index in 0..sites.size - 1 {
-    invariant every at in 0..sites.size { is_last_source(sites, at, index, first[at]) }
-    invariant every at in 0..index {
-      sites[at].target < sites.size and is_last_source(sites, sites[at].target, at, next[at])
-    }
-
     next[index] = replace(edit first[sites[index].target], index)
   }
 

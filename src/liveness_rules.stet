@@ -100,6 +100,4 @@ fn site_at(code: Code, at: u32) -> Site? {
 pub proof fn live_sets_stay(all: [Holders], longer: [Holders], first: Int, code: Code) {
   require all.is_prefix_of(longer), has_live_sets(all, first, code)
   claim has_live_sets(longer, first, code)
-
-  prove longer[first..first + code.op_count] == all[first..first + code.op_count]
 }

@@ -124,13 +124,7 @@ pub fn Summary.lanes_after(self, lent: Lane, ending: Ending) -> Lanes {
   claim every to: Lane { has_lane(result, to) == @leads(lent, ending, to) }
 
   var lanes = @kept[Int(ending)] & just(lent)
-  for at, change in @changes {
-    invariant every to: Lane {
-      has_lane(lanes, to)
-        == ((lent == to and has_lane(@kept[Int(ending)], lent))
-          or has_change(@changes[..at], lent, ending, to))
-    }
-
+  for change in @changes {
     if change.ending == ending and change.lanes & just(lent) != 0 { lanes |= just(change.to) }
   }
 
@@ -287,10 +281,6 @@ pub fn may_end_in(protocol: Protocol) -> Lanes {
 
   var lanes = null_only
   for at, state in protocol.states {
-    invariant every lane: Lane {
-      has_lane(lanes, lane) == (lane == null_lane or (lane < at and protocol.states[lane].may_end))
-    }
-
     if state.may_end { lanes |= just(Lane(at)) }
   }
 

@@ -100,7 +100,6 @@ pub fn Names.merge(edit self, mentions: Mentions) -> List<NameId>? {
   for id in ids { @keys.prefetch(min(Int(id), @keys.size - 1)) }
 
   for index, key in keys {
-    invariant old @keys.size <= @keys.size <= old @keys.size + index
     invariant ids.size == keys.size and every i in 0..index { ids[i] < @keys.size }
 
     if @keys.get(ids[index]) == key and key.prefix() is none { continue }

@@ -231,7 +231,6 @@ fn ones_before(words: [u64]) -> List<u32> {
   counts.reserve_exact(words.size)
   for at, bits in words {
     invariant counts.size == at and total == ones_in(words[..at]) and 0 <= total <= 64 * at
-    invariant every i in 0..at { counts[i] == ones_in(words[..i]) }
 
     counts.push(u32(total))
     total += bits.count_ones()

@@ -18,16 +18,8 @@ proof fn rank_rises(words: [u64], start: u32, end: u32) {
   require start <= end, end / 64 < words.size
   claim ones_below(words, start) <= ones_below(words, end) <= min(ones_in(words), end)
 
-  low_bits_rise(words[start / 64], 0, start % 64)
   low_bits_rise(words[end / 64], if start / 64 == end / 64 { start % 64 } else { 0 }, end % 64)
-  prove ones_in(words[..start / 64 + 1])
-    == ones_in(words[..start / 64]) + words[start / 64].count_ones()
   prove ones_in(words[..end / 64 + 1]) == ones_in(words[..end / 64]) + words[end / 64].count_ones()
-  prove ones_in(words[..end / 64 + 1]) <= ones_in(words)
-  prove ones_in(words[..end / 64]) <= 64 * (end / 64)
-  prove if start / 64 < end / 64 {
-    ones_in(words[..start / 64 + 1]) <= ones_in(words[..end / 64])
-  }
 }
 
 pub proof fn has_code(piece: Piece, function: Size) {

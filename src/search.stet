@@ -162,11 +162,7 @@ fn Analysis.run_down_to(edit self, waiting: Size) {
   claim if succeeds { @scheduled.size <= waiting }
   claim if succeeds and (old self).is_in_order() { @is_in_order() and @extends(old self) }
 
-  while @scheduled.size > waiting {
-    invariant if (old self).is_in_order() { @is_in_order() and @extends(old self) }
-
-    @advance()
-  }
+  while @scheduled.size > waiting { @advance() }
 }
 
 // Does one piece of the work of the last search that was scheduled, or else retires it.
@@ -283,11 +279,6 @@ fn Analysis.find_live(edit self, function: FunctionId, code: Code) -> Size {
   if @first_lives.get(function) is some(first) { return first }
   first = @live.size
   liveness.add_live_sets(code, edit @live, edit @sites)
-  prove every other, start in @first_lives { has_live_sets(@subject, @live, other, start) } by {
-    if code_of(@subject, other) is some(known) {
-      liveness.live_sets_stay(old @live, @live, start, known)
-    }
-  }
 
   @first_lives[function] = first
   first

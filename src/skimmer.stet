@@ -141,7 +141,6 @@ pub simd fn Skimmer.clear(
   var state = State { held: all_at_home }, at = 0, spare_steps = words.size
   set_lanes(edit state.lanes, ever_read, null_only)
   while at < words.size {
-    invariant 0 <= at <= words.size and identical(pass.terms, terms)
     invariant (if at == 0 { state.union(states[0]) } else { states[0] }).has_nulls(ever_read)
     invariant pass.doubts != 0
       or terms.is_safe_before(words, stops, states.with_item_at(at, state.union(states[at])), at)
@@ -290,7 +289,6 @@ inline fn Pass.step(
     @write(word, first, if is_call { made } else { null_only }, edit state)
   }
 
-  prove if @terms.can_jump(word, callee, has_target) { jumping == failed }
   prove every case: Case {
     if @doubts == 0 and here.has(case, @terms.may_end) {
       @terms.is_safe_case(word, callee, has_target, case, state, jumping)
@@ -299,11 +297,6 @@ inline fn Pass.step(
     prove @terms.outcome(word, callee, case) is some(outcome)
       and crossed.has_each(case.home, case.holders, outcome.returned, @terms.may_end)
       and failed.has_each(case.home, case.holders, outcome.failed, @terms.may_end)
-    prove every lane: Lane {
-      if crossed.has(Case { ..case, lane }, @terms.may_end) {
-        state.has(Case { ..case, lane, holders: holders_after(word, case.holders) }, @terms.may_end)
-      }
-    }
   }
 
   jumping

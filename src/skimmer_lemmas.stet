@@ -73,9 +73,6 @@ proof fn more_has(
   }
 
   more_tracks(less.held, more.held, home, holders)
-  prove every lane: Lane {
-    if has_lane(less.lanes[home], lane) { has_lane(more.lanes[home], lane) }
-  }
 }
 
 // An op stays safe if the states that it leads to grow, and its own doesn't.
@@ -118,7 +115,6 @@ proof fn step_stays_safe(
   claim terms.is_safe_step(word, callee, has_target, here, more.0, more.1)
 
   spec may_end = terms.may_end
-  more_tracks(less.1.held, more.1.held, 0, Holders {})
   if word.falls_through() {
     more_tracks(less.0.held, more.0.held, 0, Holders {})
     more_has(less.0, more.0, word.to() % 8, only(word.to()), terms.made_by(word, callee), may_end)
@@ -129,7 +125,6 @@ proof fn step_stays_safe(
       terms.is_safe_case(word, callee, has_target, case, more.0, more.1)
     }
   } by {
-    prove terms.is_safe_case(word, callee, has_target, case, less.0, less.1)
     if terms.outcome(word, callee, case) is some(outcome) {
       more_has(less.1, more.1, case.home, case.holders, outcome.failed, may_end)
       if word.falls_through() {

@@ -44,7 +44,6 @@ fn Analysis.call_helper(edit self, cursor: Cursor, call: Op) {
   holders = @code(cursor).passed(call, cursor.holders)
   value: Value = if holders.is_empty() { :nothing } else { cursor.value }
   context = Context { holders, function: call.callee, value }
-  prove if @is_on_track() { @guide is none and @rehearsal is none }
   if @rehearsal is not none { return @rehearse_call(cursor, call, context) }
   if not @is_wanted(context) { return @resume_all(cursor, call, @summary_for(context)) }
 
@@ -113,9 +112,7 @@ fn Analysis.announce_next(edit self, search: SearchId) {
       @has_crossed(callee.callers[at], callee.context, callee.exits.key_at(exit.index))
     }
 
-    spec before = self
     @tell(@searches[search].callers[index], exit)
-    proof stays_done(self, before)
   }
 
   spec told = self

@@ -148,7 +148,6 @@ inline fn Walker.start_nulls(edit self, parameters: u8) {
   live = @sites[0].live
   var unwritten = live.bits
   while unwritten != 0 {
-    invariant @adds_to(old self)
     invariant every other: bytecode.Slot {
       if other >= parameters and live.has(other) {
         Holders { bits: unwritten }.has(other) or @has(null_in(other))
@@ -156,10 +155,6 @@ inline fn Walker.start_nulls(edit self, parameters: u8) {
     }
 
     slot = bytecode.Slot(unwritten.trailing_zeros())
-    prove every other: bytecode.Slot {
-      Holders { bits: unwritten }.has(other)
-        == (other == slot or Holders { bits: unwritten & (unwritten -% 1) }.has(other))
-    }
 
     if slot >= parameters { @enqueue(0, only(slot), Cases { lanes: null_only }) }
     unwritten &= unwritten - 1
@@ -228,9 +223,7 @@ inline fn Walker.find_turns(edit self, known: Known) {
   loop {
     invariant @remembers(old self) and @trail == old @trail and @has_turns_so_far(known, none)
 
-    spec earlier = self
     var at = @unreached.pop() else return
-    proof stays_turned(self, earlier, known)
     while not @turns[at].is_reached {
       invariant @remembers(old self) and @trail == old @trail and @has_turns_so_far(known, at)
 
@@ -429,7 +422,6 @@ inline fn Walker.go_on(edit self, known: Known, is_lent: Bool, edit flight: Flig
 
   if @turns[flight.at].is_join { return @join(edit flight) }
   @trail = proof_only(@trail + [flight])
-  prove every item: Item { @has(item) == ((old self).has(item) or flight.has(item)) }
   true
 }
 

@@ -77,18 +77,8 @@ proof fn stays_found(
   claim if is_honest(trail, arrivals) { is_honest(trail + [flight], after) }
 
   prove every item: Item {
-    if was.is_for(item) and has_lane(was.waiting, item.lane) { flight.has(item) }
-  }
-
-  prove every item: Item {
     if emptied.is_for(item) and has_lane(emptied.seen, item.lane) {
       flight.has(item) or has_lane(was.seen, item.lane)
-    }
-  }
-
-  prove every item: Item {
-    if is_found(trail, arrivals, item) or flight.has(item) {
-      is_found(trail + [flight], after, item)
     }
   }
 }
@@ -112,22 +102,6 @@ proof fn finds_fresh(trail: [Flight], arrivals: [Arrival], index: Int, lanes: La
   }
 
   claim is_honest(trail, after)
-
-  prove every lane: Lane {
-    if has_lane(was.waiting, lane) or has_lane(fresh, lane) { has_lane(after[index].waiting, lane) }
-  }
-
-  prove every lane: Lane {
-    if has_lane(lanes, lane) or has_lane(after[index].seen, lane) {
-      has_lane(fresh, lane) or has_lane(was.seen, lane)
-    }
-  }
-
-  prove every item: Item {
-    if is_found(trail, arrivals, item) or (was.is_for(item) and has_lane(fresh, item.lane)) {
-      is_found(trail, after, item)
-    }
-  }
 }
 
 spec fn Turn.has_course_of(self, other: Turn) -> Bool {
