@@ -2,7 +2,8 @@
 
 ## Open questions about the spec
 - **Does a path that never ends have to close its handle?** Decided: no, so long as the function
-  that owns the handle can still use it. If it never will, that's a leak, even in an endless loop.
+  that owns the handle can still use it. If no path in its code does, that's a leak, even in an
+  endless loop. So a handle that's lent to a helper that never returns isn't reported.
 - **Must a warning's path be one that real data can take?** Decided: no. The spec asks for real
   edges and *possible* violations, so a branch is taken both ways, even if an earlier one tested the
   same register. The one exception is a test of the very handle or null that's being followed. That

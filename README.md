@@ -102,23 +102,67 @@ about 0.7 s and 500 MB for each million instructions. That happens if:
 - the code is very tangled, or the report is over 64 MB.
 
 ## What's proved, and what's tested
-Proved:
-- Each problem that a search finds has a warning, and the verdict is "passed" only if there are no
-  warnings, not even for an unchecked handle. That the screen and the search miss no problem is only
-  tested, and so is gathering the warnings from several cores.
-- Writing a register, or passing arguments, changes the set of registers that hold a handle in
-  exactly the right way. That each instruction makes the right writes is only tested.
-- No bytes can crash the plain reader of binary modules, short of using up memory. `list` and
-  `assemble` use that one. `check` starts with a faster reader, which is only tested.
+That a passing module is safe in every real run isn't proved end to end. The stages below are
+proved, except where a line says "only tested". Only the first line rules out a crash.
 
-Tested, on random tables and modules, against a plain interpreter that has a real call stack:
-- Whatever goes wrong in the interpreter, on a path that it has time to try, has a warning.
+**Reading**
+- No bytes can crash a reader of binary modules, short of using up memory. That covers the one that
+  `check` calls, from cutting the file to checking the joined pieces, and the plain one. It's only
+  tested of tables and listings, of the fallback below, and of quoting instructions in a report.
+- Packing an instruction's op into a word loses nothing. That each instruction gets the right op,
+  and that the op is found again at its position, is only tested. All that follows starts from ops.
+
+**Registers**
+- Writing a register, or passing any number of arguments, changes the set of registers that hold a
+  handle in exactly the right way.
+- A register is live just if some path in its function reads it before writing it.
+
+**The screen**
+- Every export is cleared or becomes a suspect, and no suspect is lost between the cores.
+- The summary of a call on a handle says just what the table's column does. A handle that goes to
+  or comes from any other import is trouble.
+- The skimmer only clears an export if it has covered every case of every handle and null in it, no
+  op has a problem with one, and each may end where it leaves the function
+  (src/skimmer_rules.stet). That it doesn't clear a leak in an endless loop is only tested.
+- The walker reaches every op that control can, starts every handle and null, and follows each to
+  every problem and way out (src/walker_rules.stet).
+- Those two are about one function, given its callees' summaries. That they're handed the right
+  code and summaries, that recursion is repeated until it settles, and that a helper's own trouble
+  is passed on with every loan are only tested.
+
+**The search**
+- A whole search starts at every export. For each fact it notes all that the instruction can do
+  (src/effects.stet), and takes each call on by every exit of its callee. It leaves a fact out only
+  if the budget has run out, and then it has reported a handle as unchecked. That those rules cover
+  real runs, with a real call stack, is only tested.
+- A search of just the suspects shares the proof for each instruction. That it finds all that a
+  whole one would is only tested, but a slip there can't pass a module.
+
+**Warnings and the verdict**
+- Every suspect is searched, each problem that's found has a warning, and no warning is lost between
+  the cores. Printing them is only tested.
+- `check` exits with 0 only if the screen suspects nothing, or a whole search finds nothing. That a
+  correct module passes is only tested.
+
+**Checked on every run**
+- Before a path is printed, each step has to lead to the next by an edge of the code, and the last
+  has to be at the warning. If not, the whole module is searched, and if that path is wrong too, the
+  run breaks off with no verdict. That a return goes back to the very call that it came from, and
+  that the handle breaks the protocol at the end, are only tested.
+- If a fast reader refuses a module, the plain one reads it. It either says what's wrong, or the
+  module is checked from its reading.
+
+**Tested** on random tables and modules, with up to eight functions, six handle parameters,
+registers up to h63, and up to 70 states:
+- Whatever goes wrong in a plain interpreter with a real call stack, on a path that it has time to
+  try, has a warning.
 - The interpreter can take each warning's full path, edge by edge, and meets that problem there. The
   short path is a part of the full one.
-
-Tested against the plain checker in src/plain, and the plain readers:
-- The report is the same, byte for byte, on random modules, even where the budget runs out.
-- The fast readers accept and refuse the same modules, damaged ones included, and read them alike.
+- The screen suspects just the exports in which the plain checker in src/plain finds a problem, on
+  modules that are correct or one edit away from it.
+- The report is the same as the plain checker's, byte for byte, even where the budget runs out.
+- The fast and plain readers accept and refuse the same modules, damaged ones included, and read
+  them alike.
 
 Examples test the readers of tables and listings, the wording and the exit codes. test/large.py
 times modules of up to ten million instructions, calls 100,000 deep, and hostile ones.

@@ -97,6 +97,10 @@ test "what a helper does to a handle, its caller sees" {
   expect found_in("h0 = open();drop(h0);return;function drop(h0);return") == "1: leak when opened"
 }
 
+test "a handle that's lent to a helper that never returns hasn't leaked" {
+  expect found_in("h0 = open();spin(h0);return;function spin(h0);again:;goto again") == ""
+}
+
 test "a helper can open a handle, or hand one back" {
   make = "function make() -> handle;h5 = open();return h5"
   pass = "function pass(h0, h1) -> handle;return h1"
