@@ -139,8 +139,8 @@ proved, except where a line says "only tested". Only the first line rules out a 
   whole one would is only tested, but a slip there can't pass a module.
 
 **Warnings and the verdict**
-- Every suspect is searched, each problem that's found has a warning, and no warning is lost between
-  the cores. Printing them is only tested.
+- Every suspect is handed to a core, each problem that's found has a warning, and no warning is lost
+  between the cores. Printing them is only tested.
 - `check` exits with 0 only if the screen suspects nothing, or a whole search finds nothing. That a
   correct module passes is only tested.
 
