@@ -2,6 +2,7 @@
 """Measures what the built program spends on modules whose parts could multiply each other's cost."""
 import collections
 import os
+import random
 import resource
 import subprocess
 import sys
@@ -51,8 +52,8 @@ def measure(title, *arguments):
     return cost
 
 
-def expect_violations(title, count):
-    cost = measure(title, "check", os.path.join(EXAMPLES, "request.table"), "module")
+def expect_violations(title, count, *options):
+    cost = measure(title, "check", os.path.join(EXAMPLES, "request.table"), "module", *options)
     assert cost[:2] == (1, f"failed: {count:,} violations, 0 unchecked"), (title, cost)
     return cost
 
@@ -73,4 +74,45 @@ def check_shared_helper():
     expect_violations("a long helper with many callers", 100_000)
 
 
+# Ways to make a helper large. None of them changes what it does.
+BULKS = {
+    "calls": lambda: ["n1 = amount(h0)"] * 500_000,
+    "arithmetic": lambda: ["n1 = n1 + n0"] * 500_000,
+    "branches": lambda: (f"if n1 goto L{index}\nL{index}:" for index in range(300_000)),
+    "blank lines": lambda: [""] * 5_000_000,
+    "a comment": lambda: ["#" + "x" * 50_000_000],
+    "a comment on a call": lambda: ["n1 = amount(h0) #" + "x" * 10_000_000],
+}
+
+# Where in the helper that goes.
+PLACES = {
+    "on its path": ("", ""),
+    "on a longer path": ("if n0 goto end", "end:"),
+    "in dead code": ("goto end", "end:"),
+}
+
+# How the helper starts and ends. In the last case the fault is its own, and otherwise its callers'.
+HABITS = {
+    "returns": ("", ""),
+    "may fail": ("charge(n0)", ""),
+    "is recursive": ("", "if n0 goto out\nagain(h0)\nout:"),
+    "finishes too soon": ("", "finish(h0)"),
+}
+
+
+def check_sharing(rng):
+    """A helper's size and the number of its callers add to the time, and don't multiply."""
+    for bulk in BULKS:
+        for habit in HABITS:
+            place = rng.choice(list(PLACES))
+            (start, end), (before, after) = HABITS[habit], PLACES[place]
+            write_module([
+                *exports(100_000, "h0 = open()\nhelp(h0)"),
+                "function again(h0)\nhelp(h0)\nreturn",
+                *["function help(h0)", start, before, *BULKS[bulk](), after, end, "return"],
+            ])
+            expect_violations(f"a helper that {habit}, with {bulk} {place}", 100_000, "--steps", "8")
+
+
 check_shared_helper()
+check_sharing(random.Random(1))
