@@ -99,7 +99,7 @@ about 0.7 s and 500 MB for each million instructions. That happens if:
   a module like the one above gets there at about 28 million instructions, so raise it for those;
 - the table has over 31 states;
 - one handle is passed twice in a call that takes more than four; or
-- the code is very tangled, or the report is over 64 MB.
+- the code is very tangled, thousands of suspects share long helpers, or the report is over 64 MB.
 
 ## What's proved, and what's tested
 That a passing module is safe in every real run isn't proved end to end. The stages below are
@@ -165,7 +165,8 @@ registers up to h63, and up to 70 states:
   them alike.
 
 Examples test the readers of tables and listings, the wording and the exit codes. test/large.py
-times modules of up to ten million instructions, calls 100,000 deep, and hostile ones.
+times modules of up to ten million instructions, calls 100,000 deep, and hostile ones. test/costs.py
+measures modules whose parts could multiply each other's cost. No bound on time or memory is proved.
 
 A warning may be on a path that no real data takes. Each handle or null is followed alone, and only
 a test of that very value has a known outcome. Every other branch is taken both ways, whether it

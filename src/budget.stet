@@ -56,3 +56,11 @@ pub fn Estimate.add(edit self, other: Estimate) {
 pub fn Estimate.is_within(self, spare: Size) -> Bool {
   min(@charging_calls, @charging_pool) <= spare
 }
+
+// Each core searches its suspects from scratch, so what they share is worked on again and again.
+// That's their effort, and its unit is about the time that a fact takes. Past this much, a whole
+// search would have been quicker.
+pub fn max_effort(outline: Outline) -> Int { 32 * outline.instruction_count() + 1_000_000 }
+
+// For one pass over some bytes, or the small entries of a list.
+pub fn effort_to_scan(size: Size) -> Int { size / 16 }

@@ -94,7 +94,7 @@ fn check_shares(
     :in_order,
     Gathering {},
     share => check_share(subject, source, settings, screened, share.flatten()),
-    (edit gathering, take share) => gathering.add(share, screened.max_effort()),
+    (edit gathering, take share) => gathering.add(share, screened.max_effort),
   )
 
   gathered.in_order()
@@ -150,7 +150,7 @@ fn check_share(
     entries.push(Entry { warning, text })
   }
 
-  Share { entries, effort: analysis.effort() }
+  Share { entries, effort: analysis.effort() + wording.effort() }
 }
 
 fn check_whole(

@@ -1,21 +1,23 @@
 // Reads back the few functions that a report quotes, since an outline doesn't keep their text.
 import cursor
 import ./binary
+import ./budget
 import ./bytecode { FunctionId, Location }
 import ./disassembly
 import ./outline { Outline }
 import ./source { Source }
 import ./syntax { without_comment }
 
-// Where an instruction starts in an excerpt, and its line if the module is a listing.
-data Start { offset: Size, line: Int }
+// Where an instruction is in an excerpt, and its line if the module is a listing.
+data Span { start: Size, end: Size, line: Int }
 
-type Excerpt { name: Text, bytes: List<u8>, starts: List<Start> }
+type Excerpt { name: Text, bytes: List<u8>, spans: List<Span> }
 
 pub type Excerpts {
   source: read Source,
   outline: read Outline,
   known: Map<FunctionId, Excerpt> = Map(),
+  pub readonly effort: Int = 0,  // What reading them has taken.
 }
 
 pub fn Excerpts.new(source: Source, outline: Outline) -> Excerpts { Excerpts { source, outline } }
@@ -26,21 +28,22 @@ pub fn Excerpts.add_place(edit self, edit out: Text, at: Location) {
   excerpt = @known.value_at(position)
   match @outline.format {
     :bytecode => out.add("{excerpt.name}+{at.pc}")
-    :listing => out.add("{excerpt.name}:{excerpt.starts[at.pc].line}")
+    :listing => out.add("{excerpt.name}:{excerpt.spans[at.pc].line}")
   }
 }
 
 pub fn Excerpts.add_instruction(edit self, edit out: Text, at: Location) {
   position = @fetch(at.function)
   excerpt = @known.value_at(position)
-  rest = excerpt.bytes[excerpt.starts[at.pc].offset..]
+  span = excerpt.spans[at.pc]
+  bytes = excerpt.bytes[span.start..span.end]
   match @outline.format {
     :bytecode => {
-      var input = cursor.new(rest)
+      var input = cursor.new(bytes)
       instruction = binary.read_instruction(edit input) catch _ { panic("it has been read before") }
       out.add(disassembly.instruction_text(instruction, callee => @outline.name(callee)))
     }
-    :listing => out.add(without_comment(as_text(rest[..rest.find_or_end('\n')])).replace("\t", " "))
+    :listing => out.add(as_text(bytes).replace("\t", " "))
   }
 }
 
@@ -49,36 +52,39 @@ fn Excerpts.fetch(edit self, function: FunctionId) -> Int {
   if @known.position(function) is some(position) { return position }
 
   bytes = @source.read(@outline.offset(function), @outline.offset(function + 1))
-  starts = match @outline.format {
-    :bytecode => bytecode_starts(bytes) catch _ { panic("it has been read before") }
-    :listing => listing_starts(as_text(bytes), @outline.line(function))
+  spans = match @outline.format {
+    :bytecode => bytecode_spans(bytes) catch _ { panic("it has been read before") }
+    :listing => listing_spans(as_text(bytes), @outline.line(function))
   }
 
-  @known[function] = Excerpt { name: @outline.name(function), bytes, starts }
+  @effort += spans.size + budget.effort_to_scan(bytes.size)
+  @known[function] = Excerpt { name: @outline.name(function), bytes, spans }
   @known.size - 1
 }
 
 fn as_text(bytes: [u8]) -> Str { bytes.utf8() else panic("it has been read before") }
 
-fn bytecode_starts(bytes: [u8]) -> List<Start> {
+fn bytecode_spans(bytes: [u8]) -> List<Span> {
   var input = cursor.new(bytes)
   List.filled_by(binary.read_heading(edit input).size, _ => {
-    offset = input.position()
+    start = input.position()
     _ = binary.read_instruction(edit input)
-    Start { offset, line: 0 }
+    Span { start, end: input.position(), line: 0 }
   })
 }
 
-fn listing_starts(text: Str, heading_line: Int) -> List<Start> {
-  var starts = List<Start>(), next = Start { offset: 0, line: heading_line }
+fn listing_spans(text: Str, heading_line: Int) -> List<Span> {
+  var spans = List<Span>(), offset = 0, line = heading_line
   for raw in text.split('\n') {
-    line = without_comment(raw)
-    if next.line > heading_line and not line.is_empty() and not line.ends_with(":") {
-      starts.push(next)
+    code = without_comment(raw)
+    if line > heading_line and not code.is_empty() and not code.ends_with(":") {
+      start = offset + raw.size - raw.trim_start().size
+      spans.push(Span { start, end: start + code.size, line })
     }
 
-    next = Start { offset: next.offset + raw.size + 1, line: next.line + 1 }
+    offset += raw.size + 1
+    line += 1
   }
 
-  starts
+  spans
 }

@@ -36,13 +36,12 @@ pub fn analyze_suspects(subject: Subject, screening: Screening, exports: [Functi
 
 fn Analysis.guidance(self) -> edit Guide { @guide else panic("only a guided search has a need") }
 
-// The work that has gone into cycles, which a whole search wouldn't have needed.
-pub fn Analysis.effort(self) -> Int { @guidance().effort }
+// The work that another guided search may have to do again, and a whole one does once at most.
+pub fn Analysis.effort(self) -> Int { @guidance().effort + @live.size }
 
 fn Analysis.add_effort(edit self, effort: Int) fails TooHard {
-  edit guide = @guidance()
-  guide.effort += effort
-  if guide.effort > guide.screening.max_effort() { fail TooHard {} }
+  @guidance().effort += effort
+  if @effort() > @guidance().screening.max_effort { fail TooHard {} }
 }
 
 // Whether a call has to search the context, as it would with no guide.
@@ -91,7 +90,9 @@ fn Analysis.search_apart(edit self, context: Context) -> SearchId fails TooHard 
   _ = @search_for(entrance, none)
   @run_down_to(waiting)
   @guidance().depth -= 1
-  @search_ids.get(context) else panic("each member of a cycle leads to the rest")
+  id = @search_ids.get(context) else panic("each member of a cycle leads to the rest")
+  @add_effort(@searches[id].facts.size)
+  id
 }
 
 // A breadth-first search finds the nearest exit first, and how far each is doesn't depend on the
@@ -129,8 +130,9 @@ fn Analysis.start_rehearsal(edit self, context: Context) -> SearchId {
   SearchId(@searches.size - 1)
 }
 
-fn Analysis.end_rehearsal(edit self) -> Rehearsal {
-  @searches.pop()
+fn Analysis.end_rehearsal(edit self) -> Rehearsal fails TooHard {
+  search = @searches.pop() else panic("it was started")
+  @add_effort(search.facts.size)
   @rehearsal.take() else panic("it was started")
 }
 
@@ -180,7 +182,6 @@ fn Analysis.cycle_through(edit self, context: Context) -> Set<Context> fails Too
   while calls.node_count < contexts.size {
     id = @start_rehearsal(contexts.key_at(calls.node_count))
     while @searches[id].facts_visited < @searches[id].facts.size { @visit_level(id) }
-    @add_effort(@searches[id].facts.size)
     for callee in @end_rehearsal().recursive_callees {
       // One that has been searched is complete, so it's in some other cycle.
       if @search_ids.has(callee) { continue }
@@ -199,9 +200,9 @@ fn Analysis.cycle_through(edit self, context: Context) -> Set<Context> fails Too
 fn Analysis.scout_for(edit self, cycle: Set<Context>) -> Context fails TooHard {
   screening = @guidance().screening
   approaches = screening.approaches_to(cycle.key_at(0))
-  guide = Guide { screening, approaches, depth: @guidance().depth, effort: @effort() }
+  guide = Guide { screening, approaches, depth: @guidance().depth, effort: @guidance().effort }
   var scout = Analysis { subject: @subject, budget: none, guide }
-  scout.add_effort(approaches.work)
+  scout.add_effort(approaches.work + budget.effort_to_scan(@subject.outline.shapes.size))
   for id, shape in @subject.outline.shapes {
     if shape.linkage != :exported { continue }
     scout.add_effort(@subject.outline.code(FunctionId(id)).op_count)

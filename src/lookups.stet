@@ -41,14 +41,15 @@ pub fn Screening.may_recurse(self, function: FunctionId) -> Bool {
   @calls_of(mode).any(call => call.callee >= @modes[mode].group)
 }
 
-// Past about this many steps spent on cycles, a whole search would have been quicker.
-pub fn Screening.max_effort(self) -> Int { 256 * @first_modes.size + 1_000_000 }
-
 // The contexts from which calls can lead to a goal. With each context, it has all of its callers.
-pub type Approaches { by_mode: List<Lanes>, pub readonly work: Int = 0 }
+pub type Approaches { by_mode: List<Lanes>, pub readonly work: Int }
 
 pub fn Screening.approaches_to(self, goal: Context) -> Approaches fails TooHard {
-  var found = Approaches { by_mode: List.filled(@modes.size, 0) }
+  var found = Approaches {
+    by_mode: List.filled(@modes.size, 0),
+    work: budget.effort_to_scan(@modes.size),
+  }
+
   found.by_mode[@mode_of(goal)] = if goal.value == :nothing {
     every_lane
   } else {
@@ -57,7 +58,7 @@ pub fn Screening.approaches_to(self, goal: Context) -> Approaches fails TooHard 
 
   var mode = @modes[@mode_of(goal)].group, has_grown = false
   while mode < @modes.size {
-    if found.work > @max_effort() { fail TooHard {} }
+    if found.work > @max_effort { fail TooHard {} }
     var lanes = found.by_mode[mode] | found.by_mode[@first_modes[@modes[mode].function]]
     for call in @calls_of(mode) { lanes |= call.cases.leading_to(found.by_mode[call.callee]) }
     if lanes != found.by_mode[mode] {

@@ -26,6 +26,8 @@ pub inline fn Outline.code(self, function: FunctionId) -> Code {
   @pieces[piece].code(function - @starts[piece].function)
 }
 
+pub fn Outline.instruction_count(self) -> Int { @pieces.sum(piece => Int(piece.instruction_count)) }
+
 // Brings some scattered functions into the cache. Each loop's misses overlap.
 pub simd fn Outline.prefetch(self, functions: [FunctionId]) {
   for function in functions { @piece_of.prefetch(function) }

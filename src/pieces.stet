@@ -42,7 +42,7 @@ pub type Piece {
   // A bit for each instruction, set if it has an op, and the number of ops before each 64 of them.
   has_op: List<u64> = [],
   ops_before: List<u32> = [],
-  instruction_count: u32 = 0,
+  pub readonly instruction_count: u32 = 0,
 }
   claim every word in @words {
     if word.is_wide() { word.wide_position() < @wide_ops.size }

@@ -16,6 +16,8 @@ pub fn Report.new(subject: Subject, source: Source, detail: paths.Detail) -> Rep
   Report { subject, excerpts: Excerpts(source, subject.outline), detail }
 }
 
+pub fn Report.effort(self) -> Int { @excerpts.effort }
+
 // Where the three cells of a path's row start in a text, and where the last one ends.
 data Row { place: Size, instruction: Size, note: Size, end: Size }
 

@@ -30,6 +30,7 @@ data Mode {
 pub type Screening {
   subject: read Subject,
   may_end: Lanes,
+  pub readonly max_effort: Int,
   first_modes: List<ModeId>,  // For each function.
   first_helper_mode: ModeId = 0,
   summaries: Summaries,
@@ -72,7 +73,8 @@ pub fn screen(
   if subject.protocol.states.size > modes.null_lane { fail TooHard {} }
   may_end = modes.may_end_in(subject.protocol)
   first_modes = List.filled(subject.outline.shapes.size, no_mode)
-  var screening = Screening { subject, may_end, first_modes, summaries: Summaries(0) }
+  max_effort = budget.max_effort(subject.outline)
+  var screening = Screening { subject, may_end, max_effort, first_modes, summaries: Summaries(0) }
   screening.add_imports()
   screening.add_helpers(CallOrder(subject.outline), batch_size)
 
