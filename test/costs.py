@@ -114,5 +114,38 @@ def check_sharing(rng):
             expect_violations(f"a helper that {habit}, with {bulk} {place}", 100_000, "--steps", "8")
 
 
+SPARE_FACTS = 1_000_000
+MAX_MEMORY = 400 * SPARE_FACTS
+
+
+def registers(count):
+    return ", ".join(f"h{slot}" for slot in range(count))
+
+
+def scatter(count, then=""):
+    """Leaves the handle in h0, and in any set of the next registers."""
+    for slot in range(1, count):
+        yield f"if n0 goto skip{slot}\nh{slot} = h0\nskip{slot}:\n{then}"
+
+
+def expect_small(title, lines, expected_code):
+    write_module(lines)
+    table = os.path.join(EXAMPLES, "payment.table")
+    cost = measure(title, "check", table, "module", "--spare-facts", str(SPARE_FACTS))
+    assert cost.code == expected_code, (title, cost)
+    assert cost.memory <= MAX_MEMORY, f"{title}: it takes {cost.memory >> 20} MB"
+
+
+def check_many_contexts():
+    """A helper is lent a handle in very many sets of registers, and has no use for any of them."""
+    call = f"idle({registers(24)})"
+    lines = [
+        *["export pay(n0)\nh0 = open()", *scatter(24, call), "abandon(h0)\nreturn"],
+        *[f"function {call}\nreturn", *["n0 = 1"] * 64, "return"],
+    ]
+    expect_small("a helper with many contexts", lines, 3)
+
+
 check_shared_helper()
 check_sharing(random.Random(1))
+check_many_contexts()
