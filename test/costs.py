@@ -115,7 +115,7 @@ def check_sharing(rng):
 
 
 SPARE_FACTS = 1_000_000
-MAX_MEMORY = 400 * SPARE_FACTS
+MAX_MEMORY = 250 * SPARE_FACTS
 
 
 def registers(count):
@@ -146,6 +146,29 @@ def check_many_contexts():
     expect_small("a helper with many contexts", lines, 3)
 
 
+def tangle(rng, last_helper):
+    """An export lends a handle, in more ways than the budget allows, down a chain of helpers."""
+    count, depth = rng.randrange(22, 40), rng.randrange(3)
+    widths = sorted((rng.choice([1, 8, count, count]) for _ in range(depth + 1)), reverse=True)
+    calls = [f"f{level}({registers(width)})" for level, width in enumerate(widths)]
+    yield "export pay(n0)\nh0 = open()"
+    yield from scatter(count, f"{calls[0]} catch undo\n" * rng.choice([1, 8]))
+    yield f"idle({registers(count)}) catch undo\nundo:\nabandon(h0)\nreturn"
+    yield f"function idle({registers(count)})\nreturn"
+    for call, body in zip(calls, [*calls[1:], last_helper]):
+        bulk = "n1 = 1\n" * rng.choice([0, 10, 100, 1000])
+        yield f"function {call}"
+        yield rng.choice([f"{bulk}{body}\nreturn", f"{body}\nreturn\n{bulk}return"])
+
+
+def check_tangles(rng):
+    """A small module's memory depends on the budget, whatever the shape of its code."""
+    for number in range(20):
+        helper = rng.choice(["", "n0 = amount(h0)", "charge(n0)"])
+        expect_small(f"tangle {number}", tangle(rng, helper), 3)
+
+
 check_shared_helper()
 check_sharing(random.Random(1))
 check_many_contexts()
+check_tangles(random.Random(2))
