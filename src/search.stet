@@ -232,7 +232,6 @@ fn Analysis.new_search(edit self, context: Context, caller: NodeId?) -> Search {
   code = subject.outline.code(context.function)
   first_live = @find_live(context.function, code)
   var search = Search { context, first_caller: caller, code, first_live }
-  search.facts.reserve(min(Int(code.size), 64))
   entry = Location { function: context.function, pc: 0 }
   history = if search.is_borrowing() and caller is some(lender) {
     @arrival(lender).history
