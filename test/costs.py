@@ -10,13 +10,11 @@ import sys
 EXAMPLES = os.path.join(os.path.dirname(os.path.abspath(__file__)), "../examples")
 PROGRAM = os.environ["PROGRAM"]
 MAX_SECONDS = 12  # Of all cores together, so a busy machine doesn't matter. Each run takes about 2.
+STEPS = "validate screen authorize hold release capture annotate finish abandon".split()
 IMPORTS = """import open() -> handle
-import validate(h0)
 import amount(h0) -> number
-import finish(h0)
-import abandon(h0)
 import charge(n0)
-"""
+""" + "".join(f"import {step}(h0)\n" for step in STEPS)
 
 Cost = collections.namedtuple("Cost", "code last_line seconds memory output")
 
@@ -146,6 +144,22 @@ def check_many_contexts():
     expect_small("a helper with many contexts", lines, 3)
 
 
+def any_order(steps):
+    """Takes the steps any number of times and in any order, and so misuses h0 in every state."""
+    choices = "".join(f"if n0 goto no_{step}\n{step}(h0) catch top\nno_{step}:\n" for step in steps)
+    return f"top:\n{choices}if n0 goto top"
+
+
+def check_many_problems():
+    """A helper has nearly a hundred kinds of problem, and is called in very many cases."""
+    lines = [
+        *["export pay(n0)\nh0 = open()", *scatter(15), "again:\nmisuse(h0)\nif n0 goto again"],
+        f"idle({registers(15)})\nabandon(h0)\nreturn\nfunction idle({registers(15)})\nreturn",
+        f"function misuse(h0)\n{any_order(STEPS)}\nreturn",
+    ]
+    expect_small("a helper with many problems", lines, 1)
+
+
 def tangle(rng, last_helper):
     """An export lends a handle, in more ways than the budget allows, down a chain of helpers."""
     count, depth = rng.randrange(22, 40), rng.randrange(3)
@@ -171,4 +185,5 @@ def check_tangles(rng):
 check_shared_helper()
 check_sharing(random.Random(1))
 check_many_contexts()
+check_many_problems()
 check_tangles(random.Random(2))
