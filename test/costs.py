@@ -176,10 +176,13 @@ def tangle(rng, last_helper):
 
 
 def check_tangles(rng):
-    """A small module's memory depends on the budget, whatever the shape of its code."""
+    """A small module's memory depends on the budget, whatever its code and its faults."""
     for number in range(20):
         helper = rng.choice(["", "n0 = amount(h0)", "charge(n0)"])
         expect_small(f"tangle {number}", tangle(rng, helper), 3)
+    for number in range(20):
+        helper = any_order(rng.choice([STEPS, rng.sample(STEPS, 5)]))
+        expect_small(f"faulty tangle {number}", tangle(rng, helper), 1)
 
 
 check_shared_helper()
