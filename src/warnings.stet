@@ -4,7 +4,7 @@
 // fifty callers each finish a request twice through one helper, that's fifty bugs. So each kind of
 // problem is passed up from a helper to every call that lent it a handle.
 import ./bytecode { Location }
-import ./search { Analysis, History, Link, Problem, SearchId, Value }
+import ./search { Analysis, Finding, History, Link, Problem, SearchId }
 
 // `trail` is a position in `Warnings.trails`, from which the warning's path can be rebuilt.
 pub data Warning { problem: Problem, at: Location, history: History, trail: Size }
@@ -20,8 +20,8 @@ pub data Trail { link: Link, inner: Size? = none, depth: Size = 0 }
 
 pub data Warnings { all: List<Warning>, trails: List<Trail> }
 
-// A warning on its way up, and the value that it's about.
-data Candidate { warning: Warning, value: Value }
+// A warning on its way up. It started at a `finding`, and has been passed up by some `calls`.
+data Candidate { warning: Warning, finding: Size, calls: Size = 0 }
 
 spec fn has_warning(all: [Warning], at: Location, problem: Problem) -> Bool {
   any warning in all { warning.at == at and warning.problem == problem }
@@ -34,96 +34,137 @@ pub fn collect(analysis: Analysis, max_steps: Size) -> Warnings {
     has_warning(result.all, analysis.location(finding.link.node), finding.problem)
   }
 
-  var trails = List<Trail>(), candidates = List<Candidate>()
-  for index, finding in analysis.findings {
-    invariant candidates.size == index
-    invariant every i in 0..index {
-      candidates[i].warning.problem == analysis.findings[i].problem
-        and candidates[i].warning.at == analysis.location(analysis.findings[i].link.node)
-    }
+  var kinds = Map<Problem, List<Size>>()
+  for index, finding in analysis.findings { kinds.get_or_insert(finding.problem, []).push(index) }
 
-    node = finding.link.node
-    at = analysis.location(node)
-    warning = Warning { problem: finding.problem, at, history: finding.history, trail: trails.size }
-    candidates.push(Candidate { warning, value: analysis.fact(node).value })
-    trails.push(Trail { link: finding.link })
+  // The budget has paid for each call once, so only one kind of problem is on its way up at a time.
+  var trails = List<Trail>(), owned = List<Candidate>()
+  for _, findings in kinds {
+    owned.append(pass_up(analysis, findings, max_steps, edit trails))
   }
 
-  pass_up(analysis, max_steps, edit candidates, edit trails)
-  var all = choose(analysis, candidates, trails)
+  // Among warnings of the same rank, the one that's passed up by the fewest calls comes first.
+  owned.sort_by(candidate => (candidate.calls, candidate.finding))
+  var all = owned.map(candidate => candidate.warning)
+  add_others(analysis, edit all, edit trails)
   all.sort_by(warning => warning.rank())
   Warnings { all, trails }
 }
 
-// Adds a candidate at each call of a search that has a problem, and so on up to the owners.
+// Makes a warning at the step where its problem was found.
+fn warn_of(analysis: Analysis, finding: Finding, edit trails: List<Trail>) -> Warning {
+  at = analysis.location(finding.link.node)
+  trails.push(Trail { link: finding.link })
+  Warning { problem: finding.problem, at, history: finding.history, trail: trails.size - 1 }
+}
+
+// Passes one kind of problem to each call of a search that has it, and so on up. Returns the
+// candidates that reach an owner, without repeats.
 fn pass_up(
   analysis: Analysis,
+  findings: [Size],
   max_steps: Size,
-  edit candidates: List<Candidate>,
-  edit trails: List<Trail>,
-) {
-  claim candidates.size >= (old candidates).size
-    and candidates[..(old candidates).size] == old candidates
+  edit kept: List<Trail>,
+) -> List<Candidate> {
+  var ascent = Ascent {}
+  for finding in findings {
+    warning = warn_of(analysis, analysis.findings[finding], edit ascent.trails)
+    ascent.offer(analysis, Candidate { warning, finding })
+  }
 
-  var passed = Set<(SearchId, Problem)>(), next = 0
-  while next < candidates.size {
-    Candidate { warning, value } = candidates[next]
+  var next = 0
+  while next < ascent.borrowed.size {
+    search = analysis.searches[ascent.borrowed.key_at(next)]
+    Candidate { warning, finding, calls } = ascent.borrowed.value_at(next)
     next += 1
-    trail = trails[warning.trail]
-    id = trail.link.node.search
-    search = analysis.searches[id]
-    if not search.is_borrowing() or not passed.add((id, warning.problem)) { continue }
-
+    trail = ascent.trails[warning.trail]
+    value = analysis.fact(analysis.findings[finding].link.node).value
     for caller in search.callers {
       var history = analysis.arrival(caller).history
       if value != search.context.value { history.since = warning.history.since }
-      candidates.push(Candidate {
-        warning: Warning { ..warning, history, trail: trails.size },
-        value,
-      })
-
+      raised = Warning { ..warning, history, trail: ascent.trails.size }
       link = Link { node: caller, way: :enter }
-      trails.push(
+      ascent.trails.push(
         if trail.depth < max_steps {
           Trail { link, inner: warning.trail, depth: trail.depth + 1 }
         } else {
           Trail { ..trail, link }
         }
       )
+
+      ascent.offer(analysis, Candidate { warning: raised, finding, calls: calls + 1 })
     }
   }
+
+  ascent.finish(edit kept)
 }
 
-// Keeps the candidates that reached an owner, without repeats. Only one instruction is passed up
-// for each kind of problem, so a helper's others are then added, once each.
-fn choose(analysis: Analysis, candidates: [Candidate], trails: [Trail]) -> List<Warning> {
-  claim every candidate in candidates {
-    has_warning(result, candidate.warning.at, candidate.warning.problem)
+// One kind of problem, on its way up.
+type Ascent {
+  trails: List<Trail> = [],
+  // The first in each search that has been lent a value.
+  borrowed: Map<SearchId, Candidate> = Map(),
+  // The first for each handle's origin, each place in its owner, and each offending instruction.
+  owned: Map<(Location, Location, Location), Candidate> = Map(),
+}
+
+// Takes a candidate whose trail is the last one, unless it's a repeat.
+fn Ascent.offer(edit self, analysis: Analysis, candidate: Candidate) {
+  Warning { at, history, trail, .. } = candidate.warning
+  node = @trails[trail].link.node
+  first = if analysis.searches[node.search].is_borrowing() {
+    @borrowed.get_or_insert(node.search, candidate).warning.trail
+  } else {
+    @owned.get_or_insert((history.origin, analysis.location(node), at), candidate).warning.trail
   }
 
-  var chosen = List<Warning>(), covered = Set<(Location, Problem)>()
-  var seen = Set<(Location, Location, Location, Problem)>()
-  for candidate in candidates {
-    warning = candidate.warning
-    node = trails[warning.trail].link.node
-    if analysis.searches[node.search].is_borrowing() { continue }
-    if seen.add((warning.history.origin, analysis.location(node), warning.at, warning.problem)) {
-      chosen.push(warning)
-      covered.add((warning.at, warning.problem))
+  if first != trail { _ = @trails.pop() }
+}
+
+// Returns the owners' candidates, and moves just the trails that they need to `kept`.
+fn Ascent.finish(self, edit kept: List<Trail>) -> List<Candidate> {
+  var owned = @owned.values(), is_needed = List.filled(@trails.size, false)
+  for candidate in owned { is_needed[candidate.warning.trail] = true }
+  for index, trail in reverse @trails {
+    if is_needed[index] and trail.inner is some(inner) { is_needed[inner] = true }
+  }
+
+  var places = List<Size>()
+  for index, trail in @trails {
+    places.push(kept.size)
+    if is_needed[index] {
+      kept.push(Trail { ..trail, inner: trail.inner.map(at => places[at]) })
     }
   }
 
-  for index, candidate in candidates {
-    invariant every place in covered { has_warning(chosen, place.0, place.1) }
-    invariant every done in candidates[..index] {
-      covered.has((done.warning.at, done.warning.problem))
-    }
+  for edit candidate in owned { candidate.warning.trail = places[candidate.warning.trail] }
+  owned
+}
 
-    warning = candidate.warning
-    if covered.add((warning.at, warning.problem)) { chosen.push(warning) }
+// Only one instruction is passed up for each kind of problem, so this adds a helper's others, once
+// each.
+fn add_others(analysis: Analysis, edit all: List<Warning>, edit trails: List<Trail>) {
+  claim every finding in analysis.findings {
+    has_warning(all, analysis.location(finding.link.node), finding.problem)
   }
 
-  chosen
+  var covered = Set<(Location, Problem)>()
+  for warning in all {
+    invariant every place in covered { has_warning(all, place.0, place.1) }
+
+    covered.add((warning.at, warning.problem))
+  }
+
+  for index, finding in analysis.findings {
+    invariant every place in covered { has_warning(all, place.0, place.1) }
+    invariant every done in analysis.findings[..index] {
+      covered.has((analysis.location(done.link.node), done.problem))
+    }
+
+    if covered.add((analysis.location(finding.link.node), finding.problem)) {
+      all.push(warn_of(analysis, finding, edit trails))
+    }
+  }
 }
 
 pub type Verdict = passed | violated | unchecked
