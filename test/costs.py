@@ -185,8 +185,30 @@ def check_tangles(rng):
         expect_small(f"faulty tangle {number}", tangle(rng, helper), 1)
 
 
+MAX_WARNING_SIZE = 6000  # Those below have a heading and a dozen rows at most.
+
+
+def expect_short(title, count, *options):
+    cost = expect_violations(title, count, *options)
+    assert cost.output <= count * MAX_WARNING_SIZE, f"{title}: the report is {cost.output >> 20} MB"
+
+
+def expect_listed(title):
+    cost = measure(f"listing {title}", "list", "module")
+    assert cost.code == 0, (title, cost)
+    assert cost.memory <= MAX_MEMORY, f"listing {title}: it takes {cost.memory >> 20} MB"
+
+
+def check_long_name():
+    """An export has a long name, and each of its calls leaks the handle if it fails."""
+    write_module([f"export {'p' * 100_000}()\nh0 = open()", *["charge(n0)"] * 4000, "abandon(h0)\nreturn"])
+    expect_short("an export with a long name", 4000)
+    expect_listed("an export with a long name")
+
+
 check_shared_helper()
 check_sharing(random.Random(1))
 check_many_contexts()
 check_many_problems()
 check_tangles(random.Random(2))
+check_long_name()
