@@ -206,9 +206,33 @@ def check_long_name():
     expect_listed("an export with a long name")
 
 
+def quoted(helper="make", callee="log", label="on", gap=" ", digits="1"):
+    """Each export leaks a handle that it gets from the same helpers."""
+    yield from exports(30_000, "h0 = get()")
+    yield f"function get() -> handle\nh0 = {helper}()\nreturn h0\nimport {callee}(n0)"
+    yield f"function {helper}() -> handle\n{callee}(n0)\ngoto {label}\n{label}:\nn0 = {digits}"
+    yield f"h0 ={gap}open()\nreturn h0"
+    yield from ["fail"] * 300
+
+
+def check_quoting(rng):
+    """A warning is short, however long the parts of a line that it quotes."""
+    for part, letters in dict(helper="f", callee="g", label="L", gap=" \t", digits="0").items():
+        write_module(quoted(**{part: rng.choice(letters) * rng.randrange(1_000_000, 2_000_000)}))
+        for form in ["a listing", "bytecode"]:
+            if form == "bytecode":
+                bytecode = subprocess.check_output([PROGRAM, "assemble", "module"])
+                with open("module", "wb") as module:
+                    module.write(bytecode)
+            for options in [[], ["--full"]]:
+                expect_short(f"{form} with a long {part} {options}", 30_000, *options)
+        expect_listed(f"a long {part}")
+
+
 check_shared_helper()
 check_sharing(random.Random(1))
 check_many_contexts()
 check_many_problems()
 check_tangles(random.Random(2))
 check_long_name()
+check_quoting(random.Random(3))
