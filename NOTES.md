@@ -40,6 +40,8 @@
   handle may end in it and no call leads out of it.
 - Names are ASCII letters, digits, `_` and `.`, and don't begin with a digit. A table has at most
   65,536 states.
+- A report quotes at most 200 characters of a function's name or of an instruction. It leaves out
+  the middle of a longer one, and writes `...` there. `list` writes everything out.
 - A module of over 4 GB may be refused as too large, and is if one function takes that much.
 - If a module's file changes while it's being checked, the check starts again, and the report is
   about the new contents alone.

@@ -119,3 +119,20 @@ test "every warning is kept, in order, when the suspects fill several batches an
   expect text == expected(request_table, module, usual)
   expect text == guided(request_table, module, usual)
 }
+
+test "a name or an instruction of over 200 characters loses its middle" {
+  name = "first_{"x".repeat(each(180, 187, 188, 189, 190, 191, 1000))}_end"
+  text =
+    listing_of("export a();h0 = open();{name}(h0);return;function {name}(h0);finish(h0);return")
+  module = if each(true, false) {
+    copy text.bytes
+  } else {
+    binary.encode(listing.parse(text).module)
+  }
+
+  written = tuned(request_table, module, usual)
+  expect written == expected(request_table, module, usual)
+  expect written.contains("out of order at {name}") == (name.size <= 200)
+  expect written.contains("{name}(h0)") == (name.size + 4 <= 200)
+  expect written.contains("  first_x") and written.contains("x_end(h0)")
+}

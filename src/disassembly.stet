@@ -1,22 +1,22 @@
 // Writes a module out as a listing that reads back the same. Instruction 7 has the label L7.
+import io
 import ./bytecode { Function, FunctionId, Instruction, Kind, Module, Register, Slot }
 
 const comment_column = 40
 
-pub fn function_text(module: Module, function: Function) -> Text {
+// Each line may repeat a long name, so the text can be far larger than the module.
+pub fn write_function(module: Module, function: Function, write: fn([u8]) fails io.Error) {
   var is_target = List.filled(function.code.size, false)
   for instruction in function.code {
     if instruction.target() is some(target) { is_target[target] = true }
   }
 
-  var text = "{heading(function)}\n"
+  write("{heading(function)}\n")
   for pc, instruction in function.code {
-    if is_target[pc] { text.add("L{pc}:\n") }
+    if is_target[pc] { write("L{pc}:\n") }
     written = instruction_text(instruction, callee => module.functions[callee].name)
-    text.add("  {written.pad_end(comment_column)} # {function.name}+{pc}\n")
+    write("  {written.pad_end(comment_column)} # {function.name}+{pc}\n")
   }
-
-  text
 }
 
 fn heading(function: Function) -> Text {

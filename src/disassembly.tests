@@ -4,7 +4,11 @@ import ./listing
 
 fn reads_back(text: Str) -> Bool {
   module = listing.parse(text).module
-  written = module.functions.map(function => function_text(module, function)).join("")
+  var written = ""
+  for function in module.functions {
+    write_function(module, function, line => written.add(line.utf8_lossy()))
+  }
+
   listing.parse(written).module.functions == module.functions
 }
 

@@ -123,7 +123,7 @@ fn list(file: cli.File) {
   bytes = read_file(file)
   module = parse_module(file, bytes).module
   io.with_stdout(
-    add => for function in module.functions { add(disassembly.function_text(module, function)) }
+    add => for function in module.functions { disassembly.write_function(module, function, add) }
   )
 }
 

@@ -23,7 +23,7 @@ pub fn Report.warning(self, warning: Warning, route: Route) -> Text {
     }
 
     if @detail == :full or not note.is_empty() {
-      rows.push(["  {@place(step.at)}", @instruction_text(step.at), note])
+      rows.push(["  {@place(step.at)}", shortened(@instruction_text(step.at)), note])
     }
   }
 
@@ -109,9 +109,13 @@ fn Report.state_name(self, state: StateId) -> Str { @subject.protocol.states[sta
 
 fn Report.call_name(self, call: CallId) -> Str { @subject.protocol.calls[call].name }
 
+fn shortened(text: Str) -> Text {
+  if text.size > 200 { "{text[..98]}...{text[text.size - 98..]}" } else { text }
+}
+
 // This is `pay:12` for line 12 of a listing, or `pay+3` for instruction 3 of a binary function.
 fn Report.place(self, at: Location) -> Text {
-  name = @subject.module.functions[at.function].name
+  name = shortened(@subject.module.functions[at.function].name)
   if @sources.is_empty() { return "{name}+{at.pc}" }
   "{name}:{@sources[at.function].body[at.pc].number}"
 }
