@@ -126,9 +126,8 @@ def scatter(count, then=""):
         yield f"if n0 goto skip{slot}\nh{slot} = h0\nskip{slot}:\n{then}"
 
 
-def expect_small(title, lines, expected_code):
+def expect_small(title, lines, expected_code, table=os.path.join(EXAMPLES, "payment.table")):
     write_module(lines)
-    table = os.path.join(EXAMPLES, "payment.table")
     cost = measure(title, "check", table, "module", "--spare-facts", str(SPARE_FACTS))
     assert cost.code == expected_code, (title, cost)
     assert cost.memory <= MAX_MEMORY, f"{title}: it takes {cost.memory >> 20} MB"
@@ -158,6 +157,28 @@ def check_many_problems():
         f"function misuse(h0)\n{any_order(STEPS)}\nreturn",
     ]
     expect_small("a helper with many problems", lines, 1)
+
+
+def ring_table(count):
+    """Writes a table in which `hold` leads around a ring of states, and returns its name."""
+    with open("ring", "w") as table:
+        table.write("state ends open hold abandon\nnew - s0 - -\nclosed yes - - -\n")
+        table.writelines(f"s{state} no - s{(state + 1) % count} closed\n" for state in range(count))
+    return "ring"
+
+
+SPIN = "top:\nhold(h0)\nif n0 goto top\nfail"  # It may fail in any state of a ring.
+
+
+def check_many_exits():
+    """Calls that are made in very many cases each leak the handle, in any of thirty states."""
+    lines = [
+        *["export pay(n0)\nh0 = open()", *scatter(13)],
+        *[f"if n0 goto on{index}\nspin(h0)\non{index}:" for index in range(100)],
+        f"idle({registers(13)})\nabandon(h0)\nreturn\nfunction idle({registers(13)})\nreturn",
+        f"function spin(h0)\n{SPIN}",
+    ]
+    expect_small("a helper with many exits", lines, 1, ring_table(30))
 
 
 def tangle(rng, last_helper):
@@ -233,6 +254,7 @@ check_shared_helper()
 check_sharing(random.Random(1))
 check_many_contexts()
 check_many_problems()
+check_many_exits()
 check_tangles(random.Random(2))
 check_long_name()
 check_quoting(random.Random(3))
