@@ -181,18 +181,21 @@ def check_many_exits():
     expect_small("a helper with many exits", lines, 1, ring_table(30))
 
 
-def tangle(rng, last_helper):
+def tangle(rng, last_helper, call="{helper} catch undo", max_depth=2):
     """An export lends a handle, in more ways than the budget allows, down a chain of helpers."""
-    count, depth = rng.randrange(22, 40), rng.randrange(3)
+    count, depth = rng.randrange(22, 40), rng.randrange(max_depth + 1)
     widths = sorted((rng.choice([1, 8, count, count]) for _ in range(depth + 1)), reverse=True)
-    calls = [f"f{level}({registers(width)})" for level, width in enumerate(widths)]
+    helpers = [f"f{level}({registers(width)})" for level, width in enumerate(widths)]
     yield "export pay(n0)\nh0 = open()"
-    yield from scatter(count, f"{calls[0]} catch undo\n" * rng.choice([1, 8]))
+    repeats = rng.choice([1, 8])
+    for slot, step in enumerate(scatter(count)):
+        yield step
+        yield from (call.format(helper=helpers[0], label=f"on{slot}_{at}") for at in range(repeats))
     yield f"idle({registers(count)}) catch undo\nundo:\nabandon(h0)\nreturn"
     yield f"function idle({registers(count)})\nreturn"
-    for call, body in zip(calls, [*calls[1:], last_helper]):
+    for helper, body in zip(helpers, [*helpers[1:], last_helper]):
         bulk = "n1 = 1\n" * rng.choice([0, 10, 100, 1000])
-        yield f"function {call}"
+        yield f"function {helper}"
         yield rng.choice([f"{bulk}{body}\nreturn", f"{body}\nreturn\n{bulk}return"])
 
 
@@ -204,6 +207,10 @@ def check_tangles(rng):
     for number in range(20):
         helper = any_order(rng.choice([STEPS, rng.sample(STEPS, 5)]))
         expect_small(f"faulty tangle {number}", tangle(rng, helper), 1)
+    # These have no helpers in between, whose summaries do grow with the table (see NOTES.md).
+    for number in range(10):
+        lines = tangle(rng, SPIN, call="if n0 goto {label}\n{helper}\n{label}:", max_depth=0)
+        expect_small(f"leaky tangle {number}", lines, 1, ring_table(rng.randrange(2, 100)))
 
 
 MAX_WARNING_SIZE = 6000  # Those below have a heading and a dozen rows at most.
