@@ -8,6 +8,10 @@
   edges and *possible* violations, so a branch is taken both ways, even if an earlier one tested the
   same register. The one exception is a test of the very handle or null that's being followed. That
   can refuse a correct module, but can't pass a wrong one.
+- **Should the budget count a helper's exits?** Decided: no. A summary has an exit for each state
+  that the helper can leave a handle in, so hostile code can take more memory with a larger table
+  (README.md has the figures). Counting them would stop that, but some modules that now get a verdict
+  would be unchecked.
 - **Does an unchecked handle fail the module?** Decided: yes, with an exit code of its own.
 
 ## Rules that must always hold

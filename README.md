@@ -75,8 +75,9 @@ In a table or a listing, `#` begins a comment. src/binary.stet describes the bin
 A handle is unchecked if it's stored in memory or loaded from it, if it goes to or comes from an
 import that isn't in the table, or if an export is given it or returns it. So is one that may be in
 too many combinations of registers. A fact is one case of a handle at an instruction. Each function
-is allowed 8 for each of its instructions, and then draws on `--spare-facts`. That bounds the search's
-time and memory, even on hostile code.
+is allowed 8 for each of its instructions, and then draws on `--spare-facts`. That limits the search's
+time and memory, even on hostile code, but the limit grows with the table. With the default, the worst
+small modules that have been tried take about 7 seconds, or 0.4 GB and 45 MB more for each state.
 
 ## Speed
 test/payments.py writes a module of 10 million instructions in 270,000 functions, for the twelve

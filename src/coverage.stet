@@ -1,14 +1,19 @@
 // What it means for a search to have missed nothing. Nothing here is compiled.
 part of search
 
-spec fn has_finding(findings: [Finding], node: NodeId, problem: Problem) -> Bool {
-  any finding in findings { finding.link.node == node and finding.problem == problem }
+spec fn has_finding_at(findings: [Finding], at: Location, problem: Problem) -> Bool {
+  any finding in findings { finding.at == at and finding.problem == problem }
+}
+
+// Whether the problem has been found at a fact's instruction.
+spec fn Analysis.has_finding(self, node: NodeId, problem: Problem) -> Bool {
+  @has_node(node) and has_finding_at(@findings, @location(node), problem)
 }
 
 // Whether a value that has ended was allowed to, or else has been found to leak.
 spec fn Analysis.has_judged(self, node: NodeId, value: Value) -> Bool {
   :handle(state) = value else return true
-  @subject.protocol.states.get(state)?.may_end == true or has_finding(@findings, node, :leak(state))
+  @subject.protocol.states.get(state)?.may_end == true or @has_finding(node, :leak(state))
 }
 
 // Whether an effect of the fact at `node` has become a fact, an exit or a finding. The budget can
@@ -17,7 +22,7 @@ spec fn Analysis.has_noted(self, node: NodeId, effect: Effect) -> Bool {
   opaque
 
   match effect {
-    :meets(problem) => has_finding(@findings, node, problem)
+    :meets(problem) => @has_finding(node, problem)
     :reaches(position, all_holders, value) => {
       search = @searches.get(node.search) else return false
       pc = Pc.of(position) else return false
@@ -32,8 +37,7 @@ spec fn Analysis.has_noted(self, node: NodeId, effect: Effect) -> Bool {
       if exit.ending != :returns_value { return @has_judged(node, exit.value) }
       is_exported = @subject.outline.shapes.get(search.context.function)?.linkage == :exported
       escapes = is_exported and exit.value != :null
-      search.exits.has(exit)
-        and (not escapes or has_finding(@findings, node, :unchecked(:returned_to_host)))
+      search.exits.has(exit) and (not escapes or @has_finding(node, :unchecked(:returned_to_host)))
     }
   }
 }
@@ -182,5 +186,5 @@ pub spec fn Analysis.is_complete(self) -> Bool {
 pub spec fn Analysis.has_entered(self, function: FunctionId) -> Bool {
   search = @search_ids.get(Context { function }) else return false
   @subject.outline.shapes.get(function)?.handles == 0
-    or has_finding(@findings, NodeId { search, index: 0 }, :unchecked(:given_by_host))
+    or @has_finding(NodeId { search, index: 0 }, :unchecked(:given_by_host))
 }

@@ -60,7 +60,10 @@ pub type Blind =
 
 pub type Problem = misuse(CallId, StateId) | null_use(CallId) | leak(StateId) | unchecked(Blind)
 
-pub data Finding { problem: Problem, link: Link, history: History }
+pub data Finding { problem: Problem, at: Location, link: Link, history: History }
+
+// Many facts can meet a problem in the same way. Only the first of them has a finding.
+data Meeting { search: SearchId, at: Location, origin: Location, problem: Problem }
 
 // What a function is lent: the parameters that hold the value, or none and `nothing`.
 pub data Context { holders: Holders = Holders {}, function: FunctionId, value: Value = :nothing }
@@ -86,6 +89,7 @@ pub type Analysis {
   pub readonly subject: read Subject,
   pub readonly searches: List<Search> = [],
   pub readonly findings: List<Finding> = [],
+  met: Set<Meeting> = Set(),
   // The live registers at each op of the functions that have been searched.
   live: List<Holders> = [],
   first_lives: Map<FunctionId, Size> = Map(),
@@ -101,6 +105,7 @@ pub type Analysis {
   scheduled: List<SearchId> = [],
 }
   claim every function, first in @first_lives { has_live_sets(@subject, @live, function, first) }
+  claim every meeting in @met { has_finding_at(@findings, meeting.at, meeting.problem) }
   // It never gives up on a handle without reporting one as unchecked.
   claim @given_up.is_empty()
     or any finding in @findings { finding.problem == :unchecked(:over_budget) }
@@ -350,7 +355,11 @@ fn Analysis.lose(edit self, cursor: Cursor, way: Way) {
 
 fn Analysis.report(edit self, cursor: Cursor, way: Way, problem: Problem) {
   claim @adds_to(old self, cursor.node.search)
-  claim has_finding(@findings, cursor.node, problem)
+  claim @has_finding(cursor.node, problem)
 
-  @findings.push(Finding { problem, link: cursor.link(way), history: cursor.history })
+  at = @location(cursor.node)
+  meeting = Meeting { search: cursor.node.search, at, origin: cursor.history.origin, problem }
+  if @met.has(meeting) { return }
+  @findings.push(Finding { problem, at, link: cursor.link(way), history: cursor.history })
+  @met.add(meeting)
 }

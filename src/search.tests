@@ -17,7 +17,7 @@ fn found(code: Str) -> Text {
         :unchecked(blind) => "{blind.name}"
       }
 
-      "{analysis.location(finding.link.node).pc}: {what}"
+      "{finding.at.pc}: {what}"
     })
     .join(", ")
 }

@@ -30,9 +30,7 @@ spec fn has_warning(all: [Warning], at: Location, problem: Problem) -> Bool {
 // A trail skips the calls that are too far up to be among its path's last `max_steps` steps.
 pub fn collect(analysis: Analysis, max_steps: Size) -> Warnings {
   // Removing repeats never hides a problem: each one that was found has a warning at its place.
-  claim every finding in analysis.findings {
-    has_warning(result.all, analysis.location(finding.link.node), finding.problem)
-  }
+  claim every finding in analysis.findings { has_warning(result.all, finding.at, finding.problem) }
 
   var kinds = Map<Problem, List<Size>>()
   for index, finding in analysis.findings { kinds.get_or_insert(finding.problem, []).push(index) }
@@ -46,16 +44,16 @@ pub fn collect(analysis: Analysis, max_steps: Size) -> Warnings {
   // Among warnings of the same rank, the one that's passed up by the fewest calls comes first.
   owned.sort_by(candidate => (candidate.calls, candidate.finding))
   var all = owned.map(candidate => candidate.warning)
-  add_others(analysis, edit all, edit trails)
+  add_others(analysis.findings, edit all, edit trails)
   all.sort_by(warning => warning.rank())
   Warnings { all, trails }
 }
 
 // Makes a warning at the step where its problem was found.
-fn warn_of(analysis: Analysis, finding: Finding, edit trails: List<Trail>) -> Warning {
-  at = analysis.location(finding.link.node)
-  trails.push(Trail { link: finding.link })
-  Warning { problem: finding.problem, at, history: finding.history, trail: trails.size - 1 }
+fn warn_of(finding: Finding, edit trails: List<Trail>) -> Warning {
+  Finding { problem, at, link, history } = finding
+  trails.push(Trail { link })
+  Warning { problem, at, history, trail: trails.size - 1 }
 }
 
 // Passes one kind of problem to each call of a search that has it, and so on up. Returns the
@@ -68,7 +66,7 @@ fn pass_up(
 ) -> List<Candidate> {
   var ascent = Ascent {}
   for finding in findings {
-    warning = warn_of(analysis, analysis.findings[finding], edit ascent.trails)
+    warning = warn_of(analysis.findings[finding], edit ascent.trails)
     ascent.offer(analysis, Candidate { warning, finding })
   }
 
@@ -143,10 +141,8 @@ fn Ascent.finish(self, edit kept: List<Trail>) -> List<Candidate> {
 
 // Only one instruction is passed up for each kind of problem, so this adds a helper's others, once
 // each.
-fn add_others(analysis: Analysis, edit all: List<Warning>, edit trails: List<Trail>) {
-  claim every finding in analysis.findings {
-    has_warning(all, analysis.location(finding.link.node), finding.problem)
-  }
+fn add_others(findings: [Finding], edit all: List<Warning>, edit trails: List<Trail>) {
+  claim every finding in findings { has_warning(all, finding.at, finding.problem) }
 
   var covered = Set<(Location, Problem)>()
   for warning in all {
@@ -155,15 +151,11 @@ fn add_others(analysis: Analysis, edit all: List<Warning>, edit trails: List<Tra
     covered.add((warning.at, warning.problem))
   }
 
-  for index, finding in analysis.findings {
+  for index, finding in findings {
     invariant every place in covered { has_warning(all, place.0, place.1) }
-    invariant every done in analysis.findings[..index] {
-      covered.has((analysis.location(done.link.node), done.problem))
-    }
+    invariant every done in findings[..index] { covered.has((done.at, done.problem)) }
 
-    if covered.add((analysis.location(finding.link.node), finding.problem)) {
-      all.push(warn_of(analysis, finding, edit trails))
-    }
+    if covered.add((finding.at, finding.problem)) { all.push(warn_of(finding, edit trails)) }
   }
 }
 
