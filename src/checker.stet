@@ -20,10 +20,14 @@ pub fn check(
   settings: Settings,
   write: fn([u8]) fails io.Error,
 ) -> Verdict {
-  // A module passes only if the screen suspects nothing, or a whole search finds nothing.
+  // A module passes only if the screen suspects nothing in it, or a whole search finds nothing.
   claim if succeeds and result == :passed {
-    (any screening.screen returned screened { screened.suspects.is_empty() })
-      or (any search.analyze returned analysis { analysis.findings.is_empty() })
+    (any screening.screen(subject: screened) returned screen {
+      identical(screened, subject) and screen.suspects.is_empty()
+    })
+      or (any search.analyze returned analysis {
+        identical(analysis.subject, subject) and analysis.findings.is_empty()
+      })
   }
 
   entries = check_suspects(subject, source, settings) catch TooHard(_) {
