@@ -3,11 +3,17 @@
 ## Open questions about the spec
 - **Does a path that never ends have to close its handle?** Decided: no, so long as the function
   that owns the handle can still use it. If no path in its code does, that's a leak, even in an
-  endless loop. So a handle that's lent to a helper that never returns isn't reported.
+  endless loop. So a plugin passes with a request that's never finished if it lends the handle to
+  a helper that never returns, calls such a helper before it would close it, recurses without end,
+  or goes on using it in an endless loop. The other choice is to report a handle from which no path
+  leads to an end. That would also refuse an event loop that keeps one open on purpose.
 - **Must a warning's path be one that real data can take?** Decided: no. The spec asks for real
   edges and *possible* violations, so a branch is taken both ways, even if an earlier one tested the
   same register. The one exception is a test of the very handle or null that's being followed. That
   can refuse a correct module, but can't pass a wrong one.
+- **May a plugin make its own check slow?** Decided: yes, within the limits in README.md. One call
+  that passes a handle twice among five has the whole module searched, so ten million instructions
+  take 10 s and 5 GB, and not 0.2 s and 100 MB. The other choice is to call such a handle unchecked.
 - **Should the budget count a helper's exits?** Decided: no. A summary has an exit for each state
   that the helper can leave a handle in, so hostile code can take more memory with a larger table
   (README.md has the figures). Counting them would stop that, but some modules that now get a verdict
@@ -47,5 +53,6 @@
 - A report quotes at most 200 characters of a function's name or of an instruction. It leaves out
   the middle of a longer one, and writes `...` there. `list` writes everything out.
 - A module of over 4 GB may be refused as too large, and is if one function takes that much.
-- If a module's file changes while it's being checked, the check starts again, and the report is
-  about the new contents alone.
+- If a module's size or time of change is different at one of its reads, the check starts again, and
+  the report is about the new contents alone. A write that keeps both, or comes after the last read,
+  isn't noticed, so check a copy that the plugin's author can't write to.

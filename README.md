@@ -77,7 +77,7 @@ import that isn't in the table, or if an export is given it or returns it. So is
 too many combinations of registers. A fact is one case of a handle at an instruction. Each function
 is allowed 8 for each of its instructions, and then draws on `--spare-facts`. That limits the search's
 time and memory, even on hostile code, but the limit grows with the table. With the default, the worst
-small modules that have been tried take about 7 seconds, or 0.4 GB and 45 MB more for each state.
+small modules that have been tried take 10 seconds, or 0.4 GB plus 45 MB for each state.
 
 ## Speed
 test/payments.py writes a module of 10 million instructions in 270,000 functions, for the twelve
@@ -141,9 +141,10 @@ proved, except where a line says "only tested". Only the first line rules out a 
 
 **Warnings and the verdict**
 - Every suspect is handed to a core, each problem that's found has a warning, and no warning is lost
-  between the cores. Printing them is only tested.
+  between the cores. That each call that leads into a helper's problem has a warning of its own, and
+  printing them, are only tested.
 - `check` exits with 0 only if the screen suspects nothing, or a whole search finds nothing. That a
-  correct module passes is only tested.
+  correct module passes is only tested. A path that never ends needn't close its handle (see NOTES.md).
 
 **Checked on every run**
 - Before a path is printed, each step has to lead to the next by an edge of the code, and the last
