@@ -16,7 +16,7 @@
   take 10 s and 5 GB, and not 0.2 s and 100 MB. The other choice is to call such a handle unchecked.
 - **Should the budget count a helper's exits?** Decided: no. A summary has an exit for each state
   that the helper can leave a handle in, so hostile code can take more memory with a larger table
-  (README.md has the figures). Counting them would stop that, but some modules that now get a verdict
+  (README.md has the figures). Counting them would stop that, but some modules that now pass or fail
   would be unchecked.
 - **Does an unchecked handle fail the module?** Decided: yes, with an exit code of its own.
 
