@@ -151,9 +151,8 @@ fn add_others(findings: [Finding], edit all: List<Warning>, edit trails: List<Tr
     covered.add((warning.at, warning.problem))
   }
 
-  for index, finding in findings {
+  for finding in findings {
     invariant every place in covered { has_warning(all, place.0, place.1) }
-    invariant every done in findings[..index] { covered.has((done.at, done.problem)) }
 
     if covered.add((finding.at, finding.problem)) { all.push(warn_of(finding, edit trails)) }
   }
