@@ -73,6 +73,9 @@ fn Analysis.wait_on(edit self, cursor: Cursor, call: Op, search: SearchId) {
   spec resumed = self
   @searches[search].callers.push(cursor.node)
   proof stays_done(self, resumed)
+  prove if (old self).is_working_on(cursor) and (old self).is_at_call(cursor, call) {
+    @is_up_to_date(search, @searches[search])
+  }
 }
 
 fn Analysis.resume_all(edit self, cursor: Cursor, call: Op, search: SearchId) {
