@@ -171,3 +171,32 @@ test "a large file is read in pieces, and quoted from the disk" with scenarios {
     expect run_command("check table module") == refusal("module:494: this isn't an instruction")
   })
 }
+
+const mark = "\u{feff}"
+
+// The imports of examples/request.table, which take up lines 1 to 5.
+const request_imports = """
+  import open() -> handle
+  import validate(h0)
+  import amount(h0) -> number
+  import finish(h0)
+  import abandon(h0)
+  """
+
+fn plugin(code: Str) -> Text { "{request_imports}\n{code.replace(";", "\n")}\n" }
+
+fn failure(lines: [Str]) -> CommandResult {
+  CommandResult { exit_code: 1, stdout: "{lines.join("\n")}\n" }
+}
+
+test "a listing may begin with a byte-order mark" with scenarios {
+  with_tool(() => {
+    write_file("module", "{mark}{plugin("export pay();  h0 = open();  return")}")
+    expect run_command("check table module") == failure([
+      "leak at pay:7: the handle from pay:7 is left opened",
+      "  pay:7  h0 = open()  now opened <- never used again",
+      "",
+      "failed: 1 violation, 0 unchecked",
+    ])
+  })
+}
