@@ -3,6 +3,7 @@ import random { Rng }
 import ./bytecode { Module }
 import ./generator { Scale, random_listing }
 import ./ops
+import ./syntax
 
 // Instructions at and past the limits of the fast paths.
 const unusual = """
@@ -139,6 +140,19 @@ test "so is a listing that's cut short, or has a byte changed, added or removed"
         expect_agreement(concat([whole[..at], [byte], whole[rest..]]), 1000)
       }
     }
+  }
+}
+
+test "both readers skip a byte-order mark, and only at the very start" (seed: u64) {
+  var rng = random.new(seed)
+  text = random_listing(edit rng)
+  marked = "\u{feff}{text}"
+  piece_size = rng.between(1, 400)
+  expect_same(load(:memory(copy marked.bytes), 1, piece_size), listing.parse(text).module)
+  expect_agreement(marked, piece_size)
+  for misplaced in ["\u{feff}{marked}", marked.replace("\nfunction", "\n\u{feff}function")] {
+    expect listing.parse(misplaced) fails syntax.Mistake { .. }
+    expect_agreement(misplaced, piece_size)
   }
 }
 

@@ -200,3 +200,35 @@ test "a listing may begin with a byte-order mark" with scenarios {
     ])
   })
 }
+
+// Half of them are cut short, and so are usually wrong.
+fn random_text(edit rng: random.Rng) -> Text {
+  whole = "{generator.pick(edit rng, ["", "\n", "  ", "# note\n"])}{random_listing(edit rng)}"
+  if rng.chance(0.5) { whole } else { whole[..rng.below(whole.size)] }
+}
+
+test "no command can tell that a listing or a table has the mark" (seed: u64) with scenarios {
+  var rng = random.new(seed)
+  text = random_text(edit rng)
+  with_tool(() => {
+    for command in ["check table module", "list module", "assemble module"] {
+      write_file("table", request_table)
+      write_file("module", text)
+      unmarked = run_command(command)
+      write_file("table", "{mark}{request_table}")
+      write_file("module", "{mark}{text}")
+      expect run_command(command) == unmarked
+    }
+  })
+}
+
+test "a mark anywhere else is refused" with scenarios {
+  with_tool(() => {
+    write_file("module", "{each(mark, " ")}{mark}export a()\nreturn")
+    expect run_command("check table module")
+      == refusal("module:1: expected `import`, `function` or `export`")
+    write_file("module", "export a()\nreturn\n{mark}export b()\nreturn")
+    expect run_command("check table module")
+      == refusal("module:3: there's a character that isn't allowed outside a comment")
+  })
+}
