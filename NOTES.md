@@ -50,6 +50,7 @@
   handle may end in it and no call leads out of it.
 - Names are ASCII letters, digits, `_` and `.`, and don't begin with a digit. A table has at most
   65,536 states.
+- A listing or a table may begin with one byte-order mark, and is read as if it weren't there.
 - A report quotes at most 200 characters of a function's name or of an instruction. It leaves out
   the middle of a longer one, and writes `...` there. `list` writes everything out.
 - A module of over 4 GB may be refused as too large, and is if one function takes that much.

@@ -13,8 +13,15 @@ pub type Source { pub readonly heading: Line, pub readonly body: List<Line>, lab
 
 pub data Listing { module: Module, sources: List<Source> }
 
+// Some editors begin a file with this. It's no part of the listing's first line.
+pub const byte_order_mark = "\u{feff}"
+
+pub fn first_line_start(bytes: [u8]) -> Size {
+  if bytes.starts_with(byte_order_mark) { byte_order_mark.size } else { 0 }
+}
+
 pub fn parse(text: Str) -> Listing fails Mistake {
-  sources = split_functions(text)
+  sources = split_functions(text[first_line_start(text)..])
   var tokens = List<Str>(), functions = List<Function>(), ids = Map<Text, FunctionId>()
   for id, source in sources {
     function = source.heading.function(edit tokens)

@@ -17,11 +17,11 @@ pub const default_piece_size = 256 * 1024
 pub type PieceSize = Int where 1 <= it <= max_piece_size
 
 pub fn load(source: Source, seed: u64, piece_size: PieceSize = default_piece_size) -> Outline {
-  if binary.is_binary(source.read(0, min(source.size(), 1))) {
-    load_bytecode(source, seed, piece_size)
-  } else {
-    read_pieces(source, :listing, split(source, :listing, 0, piece_size), seed).finish_listing()
-  }
+  beginning = source.read(0, min(source.size(), listing.byte_order_mark.size))
+  if binary.is_binary(beginning) { return load_bytecode(source, seed, piece_size) }
+
+  ranges = split(source, :listing, listing.first_line_start(beginning), piece_size)
+  read_pieces(source, :listing, ranges, seed).finish_listing()
 }
 
 fn load_bytecode(source: Source, seed: u64, piece_size: PieceSize) -> Outline {
@@ -150,7 +150,7 @@ fn bytecode_starts(bytes: [u8]) -> List<(Size, u32)> {
 }
 
 fn listing_starts(bytes: [u8], parsed: Listing) -> List<(Size, u32)> {
-  var starts = List<(Size, u32)>(), offset: Size = 0, line: u32 = 0
+  var starts = List<(Size, u32)>(), offset = listing.first_line_start(bytes), line: u32 = 0
   for source in parsed.sources {
     while line + 1 < source.heading.number {
       offset += bytes[offset..].find_or_end('\n') + 1
