@@ -1,6 +1,7 @@
 // Compares the checker with the plain interpreter, in both directions, on random modules.
 import random
-import ./generator { Scale, random_listing, random_table }
+import ./bytecode { Location }
+import ./generator { Scale, random_idling_table, random_listing, random_loops, random_table }
 import ./listing
 import ./machine { Event, Machine }
 import ./paths { Step }
@@ -16,8 +17,15 @@ const no_cut = 1_000_000
 
 // Returns one table and module, in the interpreter's form and in the checker's.
 fn random_subjects(edit rng: random.Rng, scale: Scale) -> (Subject, roles.Subject) {
-  rules = protocol.parse(random_table(edit rng, scale))
-  text = random_listing(edit rng, scale)
+  subjects_of(random_table(edit rng, scale), random_listing(edit rng, scale))
+}
+
+fn looping_subjects(edit rng: random.Rng) -> (Subject, roles.Subject) {
+  subjects_of(random_idling_table(edit rng), random_loops(edit rng))
+}
+
+fn subjects_of(table_text: Str, text: Str) -> (Subject, roles.Subject) {
+  rules = protocol.parse(table_text)
   (Subject(rules, listing.parse(text).module), roles.Subject(rules, outline_of(text)))
 }
 
@@ -49,6 +57,37 @@ test "whatever goes wrong in the interpreter has a warning" (seed: u64) {
       if event.problem is not none { expect found.any(warning => reports(warning, event)) }
     }
   }
+}
+
+test "wherever the interpreter can leave a handle open forever, there's a warning" (seed: u64) {
+  set_time_limit(120s)
+  var rng = random.new(seed)
+  for round in 0..modules_per_seed {
+    (subject, outlined) = if round == 0 {
+      random_subjects(edit rng, :small)
+    } else {
+      looping_subjects(edit rng)
+    }
+
+    found = warnings.collect(search.analyze(outlined), no_cut).all
+    for place in traps_in(subject) {
+      // If the loop never reads the handle, it has leaked already.
+      expect found.any(warning => if warning.problem is :leak(_) {
+        warning.at.function == place.function
+      } else {
+        warning.at == place
+      })
+    }
+  }
+}
+
+fn traps_in(subject: Subject) -> List<Location> {
+  var opened = List<Machine>()
+  for id, function in subject.module.functions {
+    if function.linkage == :exported { opened += machine.openings(subject, u32(id), 100) }
+  }
+
+  machine.future_of(subject, opened, 300).traps
 }
 
 test "the interpreter can take each warning's path, and meets its problem there" (seed: u64) {
@@ -124,4 +163,15 @@ fn is_doomed(subject: Subject, state: Machine, warning: Warning) -> Bool {
   }
 
   false
+}
+
+test "looping modules often have a trap, and are often correct" {
+  var rng = random.new(1), trapped = 0, correct = 0
+  for _ in 0..300 {
+    (subject, outlined) = looping_subjects(edit rng)
+    trapped += Int(not traps_in(subject).is_empty())
+    correct += Int(search.analyze(outlined).findings.is_empty())
+  }
+
+  expect trapped > 45 and correct > 45
 }

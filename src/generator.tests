@@ -239,3 +239,79 @@ const export_helpers = """
   function renew(h0) -> handle;drop(h0);h0 = open();return h0
   function spin();again:;goto again
   """
+
+// `validate` moves a handle among two open states and `idle`, in which it may end.
+pub fn random_idling_table(edit rng: Rng) -> Text {
+  var text = "state ends open validate! amount finish abandon\n"
+  text.add("new - {pick(edit rng, ["a", "a", "a", "idle"])} - - - -\n")
+  for state in ["a no", "b no", "idle yes"] {
+    targets = ["a", "a", "b", "b", "idle"]
+    validate = "{pick(edit rng, targets)}/{pick(edit rng, targets)}"
+    text.add("{state} - {validate} {state.cut(' ').0} {pick(edit rng, ["-", "a", "b"])} closed\n")
+  }
+
+  "{text}closed yes - - - - -\n"
+}
+
+// A module for such a table, in which a loop or a recursion that has no way out is common, and is
+// often all that's wrong.
+pub fn random_loops(edit rng: Rng) -> Text {
+  var shapes = List<Shape>()
+  exports = rng.between(1, 2)
+  for id in 0..exports + rng.between(1, 4) {
+    handles = if id < exports { 0 } else { pick(edit rng, [0, 1, 1, 1, 2, 3]) }
+    owned = if id < exports { rng.between(1, 2) } else { Int(rng.chance(0.25)) }
+    slots = List.filled_by(handles + owned, slot => slot)
+    returns_handle = id >= exports and not slots.is_empty() and rng.chance(0.3)
+    shapes.push(Shape { handles, returns_handle, slots })
+  }
+
+  var text = "{imports}\n"
+  for id, shape in shapes {
+    text.add("{shape.heading(id < exports, id)}\n")
+    owned = shape.slots[shape.handles..]
+    for slot in owned { text.add("h{slot} = open()\n") }
+    size = rng.between(1, 6)
+    for pc in 0..size {
+      label = "L{rng.between(if rng.chance(0.55) { 0 } else { pc + 1 }, size)}"
+      text.add("L{pc}:\n{looping_line(edit rng, shapes, id, label)}\n")
+    }
+
+    text.add("L{size}:\n")
+    if shape.returns_handle {
+      text.add("return h{shape.slots.size - 1}\n")
+    } else {
+      text.add("{owned.map(slot => "abandon(h{slot})\n").join("")}return\n")
+    }
+  }
+
+  text
+}
+
+fn looping_line(edit rng: Rng, shapes: [Shape], id: Int, label: Str) -> Text {
+  own = shapes[id]
+  handler = if own.slots.size > own.handles or rng.chance(0.6) { " catch {label}" } else { "" }
+  if rng.chance(0.35) {
+    callee = rng.between(if rng.chance(0.15) { 0 } else { id + 1 }, shapes.size)
+    if shapes.get(callee) is some(shape) and (shape.slots.is_empty() or not own.slots.is_empty()) {
+      return "{random_call(edit rng, own, shape, callee)}{handler}"
+    }
+  }
+
+  if own.slots.is_empty() or rng.chance(0.45) {
+    return pick(edit rng, ["goto {label}", "goto {label}", "if n0 goto {label}", "log(n0){handler}"])
+  }
+
+  a = register(edit rng, own.slots)
+  match rng.below(16) {
+    0..=3 => "validate({a}){handler}"
+    4..=6 => "n0 = amount({a})"
+    7 => "finish({a})"
+    8 => "abandon({a})"
+    9 => "abandon({a})\n{a} = open()"
+    10 => "h7 = {a}\n{a} = null\nif n0 goto {label}\n{a} = h7"
+    11 => "store n0, {a}"
+    12..=13 => "if {a} goto {label}"
+    else => "unless {a} goto {label}"
+  }
+}

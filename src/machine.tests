@@ -1,6 +1,7 @@
 // A plain interpreter, to test the search against. It keeps a real call stack and every register,
 // and has no summaries, liveness or sets of holders. Numbers aren't modeled, so a branch or a call
 // may go either way.
+import graph
 import ./bytecode { Call, Function, FunctionId, Location, Register, Slot }
 import ./protocol { StateId }
 import ./plain/roles { Subject }
@@ -271,4 +272,95 @@ pub fn explore(subject: Subject, first: Machine, limit: Int, edit events: List<E
       }
     }
   }
+}
+
+// The same machine, following just one of its objects, or none.
+pub fn Machine.following(self, object: Int) -> Machine {
+  var alone = Machine { ..self, follows_new_objects: false }
+  for other in 0..alone.objects.size { alone.objects[other].is_followed = other == object }
+  alone.tidied()
+}
+
+// Each machine that's one edge further, with the events on that edge.
+fn Machine.successors(self, subject: Subject) -> List<(Machine, List<Event>)> {
+  var all = List<(Machine, List<Event>)>()
+  if @frames.is_empty() { return all }
+  for way in [Way.next, :jump, :failure, :enter, :leave] {
+    var moved = copy self, events = List<Event>()
+    if moved.step(subject, way, edit events) { all.push((moved, events)) }
+  }
+
+  all
+}
+
+// Machines that have just opened a handle, and follow it alone. It looks at `limit` others.
+pub fn openings(subject: Subject, export: FunctionId, limit: Int) -> List<Machine> {
+  var ignored = List<Event>(), opened = List<Machine>(), next = 0
+  var seen = Set.of([start(subject, export, edit ignored).following(unknown)])
+  while next < min(seen.size, limit) {
+    for (moved, _) in Machine { ..seen.key_at(next), follows_new_objects: true }.successors(
+      subject
+    ) {
+      seen.add(moved.following(unknown))
+      for object in 0..moved.objects.size {
+        if moved.is_handle(object) { opened.push(moved.following(object)) }
+      }
+    }
+
+    next += 1
+  }
+
+  opened
+}
+
+// What can become of a handle. It's relieved if it comes to a state in which it may end, or to a
+// problem. A trap is a set of machines that lead only to each other, and never relieve it. Its
+// place is the last instruction that it runs of the outermost function that holds the handle.
+pub data Future { can_be_relieved: Bool, traps: List<Location>, is_complete: Bool }
+
+// Each of `firsts` follows one handle. It looks at `limit` machines.
+pub fn future_of(subject: Subject, firsts: [Machine], limit: Int) -> Future {
+  var seen = Set.of(firsts), edges = graph.Graph(), relieves = List<Bool>()
+  while edges.node_count < min(seen.size, limit) {
+    machine = copy seen.key_at(edges.node_count)
+    var is_relieved = machine.may_end(subject)
+    for (moved, events) in machine.successors(subject) {
+      is_relieved |= moved.may_end(subject)
+      is_relieved |= events.any(event => event.object == 0 and event.problem is not none)
+      if moved.is_followed(0) { edges.add(position_in(edit seen, moved.tidied())) }
+    }
+
+    relieves.push(is_relieved)
+    edges.end_node()
+  }
+
+  // Anything may become of the machines that it hasn't looked at.
+  while edges.node_count < seen.size { edges.end_node() }
+  has_hope = edges.ancestors(List.filled_by(seen.size, node => relieves.get(node) else true))
+  components = edges.strongly_connected_components()
+  var traps = List<Location>()
+  for component in 0..components.count {
+    members = components.members(component)
+    is_closed =
+      members.all(node => edges.successors(node).all(to => components.labels[to] == component))
+    if has_hope[members[0]] or not is_closed { continue }
+    places = members.map(node => seen.key_at(node).outermost_holder())
+    traps.push(places.max_by(at => at.pc) else panic("a component has a member"))
+  }
+
+  Future { can_be_relieved: relieves.has(true), traps, is_complete: seen.size <= limit }
+}
+
+fn position_in(edit seen: Set<Machine>, machine: Machine) -> Int {
+  seen.add(machine)
+  seen.position(machine) else panic("it was just added")
+}
+
+// These two are about a machine that has been tidied while it followed one handle.
+fn Machine.may_end(self, subject: Subject) -> Bool {
+  @objects[0].state is some(state) and subject.protocol.states[state].may_end
+}
+
+fn Machine.outermost_holder(self) -> Location {
+  (@frames.first_where(frame => frame.registers.has(0)) else @top()).at
 }
