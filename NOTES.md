@@ -1,33 +1,21 @@
 # Notes
 
 ## Open questions about the spec
-- **Does a path that never ends have to close its handle?** Decided: no, so long as the function
-  that owns the handle can still use it. If no path in its code does, that's a leak, even in an
-  endless loop. So a plugin passes with a request that's never finished if it lends the handle to
-  a helper that never returns, calls such a helper before it would close it, recurses without end,
-  or goes on using it in an endless loop. The other choice is to report a handle from which no path
-  leads to an end. That would also refuse an event loop that keeps one open on purpose.
-- **Must a warning's path be one that real data can take?** Decided: no. The spec asks for real
-  edges and *possible* violations, so a branch is taken both ways, even if an earlier one tested the
-  same register. The one exception is a test of the very handle or null that's being followed. That
-  can refuse a correct module, but can't pass a wrong one.
-- **May a plugin make its own check slow?** Decided: yes, within the limits in README.md. One call
-  that passes a handle twice among five has the whole module searched, so ten million instructions
-  take 10 s and 5 GB, and not 0.2 s and 100 MB. The other choice is to call such a handle unchecked.
-- **Should the budget count a helper's exits?** Decided: no. A summary has an exit for each state
-  that the helper can leave a handle in, so hostile code can take more memory with a larger table
-  (README.md has the figures). Counting them would stop that, but some modules that now pass or fail
-  would be unchecked.
-- **Does an unchecked handle fail the module?** Decided: yes, with an exit code of its own.
+- **Does a loop that can't be left get its own warning, if a call in it may never come back?**
+  Decided: no. The warning is at the call "or else" in the loop, so it's at the call alone, and the
+  loop's comes once that is mended. The module fails either way.
 
 ## Rules that must always hold
 1. A module passes only if every handle ends in an allowed state on every path, error exits
    included, and no call is made out of order.
-2. A handle that can't be followed is reported as unchecked, and its module never passes.
-3. Each warning's path follows real edges in the code, and the handle really breaks the protocol
-   at the end of it.
-4. A large module takes only seconds, however often its helpers are called.
-5. A damaged table or module is refused with a reason. It never crashes the checker, and never
+2. A module never passes if a path leads a handle to where it's stuck, in a loop of its own function
+   or at any depth of helpers. A handle is stuck where it's in a state in which it may not end, and
+   no path onward brings it to one in which it may, or to another warning about it.
+3. A handle that can't be followed is reported as unchecked, and its module never passes.
+4. Each warning's path follows real edges in the code, and the handle really breaks the protocol
+   at the end of it. A handle is only called stuck if it is.
+5. A large module takes only seconds, however often its helpers are called.
+6. A damaged table or module is refused with a reason. It never crashes the checker, and never
    passes.
 
 ## Other rules
@@ -38,16 +26,27 @@
   of a register that holds it goes one way, so cleanup code may test a handle and skip it if it was
   never opened. A test of any other handle register goes both ways, so code that closes one handle
   only if another is set gets a warning, even if the two are always opened together.
+- A warning's path needn't be one that real data takes. A branch is taken both ways, even if an
+  earlier one tested the same register. That can refuse a correct module.
 - After a violation or an escape, that handle isn't followed further on that path. Mending one
   warning can uncover another.
 - A leak is reported at the step after which nothing reads the handle, in the outermost function
   that holds it.
+- A stuck handle is reported in the outermost function that holds it, at each call that may never
+  come back, or else at a step that goes back in the loop that it can't leave. Of several such steps,
+  that's the last in the function that the handle can go on taking. It has one warning at a place,
+  whatever its states. One that nothing reads in an endless loop of its own function is a leak.
 - Each call that leads a handle into a helper's problem has a warning for each kind of problem, and
   each offending instruction has at least one. Handles that come to be in the same registers and
   state at the same instruction share their later warnings.
 - A misuse is a "double finish" if the handle is closed and the call is one that closes handles, a
   "use after closing" if it's any other call, and otherwise "out of order". A state is closed if a
   handle may end in it and no call leads out of it.
+- An unchecked handle fails the module, with an exit code of its own.
+- A handle that's passed twice among five is still checked, though that has the whole module
+  searched: ten million instructions then take about 10 s and 5 GB.
+- The budget doesn't count a helper's exits, so hostile code can take more memory with a larger
+  table. README.md has the figures.
 - Names are ASCII letters, digits, `_` and `.`, and don't begin with a digit. A table has at most
   65,536 states.
 - A listing or a table may begin with one byte-order mark, and is read as if it weren't there.
