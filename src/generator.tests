@@ -299,7 +299,12 @@ fn looping_line(edit rng: Rng, shapes: [Shape], id: Int, label: Str) -> Text {
   }
 
   if own.slots.is_empty() or rng.chance(0.45) {
-    return pick(edit rng, ["goto {label}", "goto {label}", "if n0 goto {label}", "log(n0){handler}"])
+    return pick(edit rng, [
+      "goto {label}",
+      "goto {label}",
+      "if n0 goto {label}",
+      "log(n0){handler}",
+    ])
   }
 
   a = register(edit rng, own.slots)

@@ -1,4 +1,5 @@
 // The plain search, which follows every fact of every export in turn.
+import graph { Graph }
 import ./budget { Budget }
 import ../bytecode { Call, FunctionId, Instruction, Location, Pc, Register, Slot }
 import ../holders { Holders, only }
@@ -43,7 +44,12 @@ pub type Blind =
   | given_by_host
   | over_budget
 
-pub type Problem = misuse(CallId, StateId) | null_use(CallId) | leak(StateId) | unchecked(Blind)
+pub type Problem =
+  | misuse(CallId, StateId)
+  | null_use(CallId)
+  | leak(StateId)
+  | stuck
+  | unchecked(Blind)
 
 pub data Finding { problem: Problem, link: Link, history: History }
 
@@ -77,6 +83,10 @@ pub type Analysis {
   // The searches that have work left. The last goes first, so a callee's summary is complete before
   // its caller goes on, unless the two are recursive.
   scheduled: List<SearchId> = [],
+  // The steps between facts about one value, and the facts where it's warned of or lets go.
+  steps: List<(NodeId, NodeId)> = [],
+  settled: Set<NodeId> = Set(),
+  leaving: Set<NodeId> = Set(),
 }
 
 pub fn analyze(subject: Subject, spare_facts: Size = budget.default_spare_facts) -> Analysis {
@@ -91,6 +101,7 @@ pub fn analyze(subject: Subject, spare_facts: Size = budget.default_spare_facts)
     if function.linkage == :exported { analysis.search_export(FunctionId(id)) }
   }
 
+  for node in analysis.stuck_places() { analysis.report(analysis.cursor(node), :stop, :stuck) }
   analysis
 }
 
@@ -198,16 +209,28 @@ fn Analysis.go(edit self, cursor: Cursor, way: Way, pc: Pc) {
   fact = Fact { holders, pc, value: cursor.value }
   edit facts = @searches[cursor.node.search].facts
   known = facts.size
-  is_new = facts.position_or_insert(fact, arrival) == known
+  index = u32(facts.position_or_insert(fact, arrival))
+  is_new = index == known
 
   // Reaching an instruction is free, so other code is still checked once the budget has run out.
   if is_new and fact.value != :nothing and not @budget.spend(cursor.at.function, 1) {
     facts.swap_remove(fact)
     @give_up(cursor)
+  } else if not @is_starting(cursor) {
+    @steps.push((cursor.node, NodeId { ..cursor.node, index }))
   }
 }
 
+fn Analysis.is_starting(self, cursor: Cursor) -> Bool {
+  cursor.value != :nothing and @fact(cursor.node).value == :nothing
+}
+
+fn Analysis.settle(edit self, cursor: Cursor) {
+  if @fact(cursor.node).value != :nothing { @settled.add(cursor.node) }
+}
+
 fn Analysis.give_up(edit self, cursor: Cursor) {
+  @settle(cursor)
   if @given_up.add((cursor.node.search, cursor.history.origin)) {
     @report(Cursor { ..cursor, through: none }, :stop, :unchecked(:over_budget))
   }
@@ -215,12 +238,14 @@ fn Analysis.give_up(edit self, cursor: Cursor) {
 
 // Nothing can use the handle after this step, so it has ended in the state that it's in.
 fn Analysis.lose(edit self, cursor: Cursor, way: Way) {
+  @settle(cursor)
   if cursor.value is :handle(state) and not @subject.protocol.states[state].may_end {
     @report(cursor, way, :leak(state))
   }
 }
 
 fn Analysis.report(edit self, cursor: Cursor, way: Way, problem: Problem) {
+  @settle(cursor)
   @findings.push(Finding { problem, link: cursor.link(way), history: cursor.history })
 }
 
@@ -346,6 +371,7 @@ pub fn Analysis.exit_link(self, id: ExitId) -> Link {
 
 // Takes an edge out of the function.
 fn Analysis.depart(edit self, cursor: Cursor, ending: Ending) {
+  @leaving.add(cursor.node)
   way: Way = if ending == :failure { :failure } else { :leave }
   if @owns(cursor) {
     if ending != :returns_value { return @lose(cursor, way) }
@@ -408,4 +434,62 @@ fn Analysis.resume(edit self, caller: Cursor, call: Call, id: ExitId) {
   }
 
   @go_on(cursor)
+}
+
+// The facts at which an owner's handle is reported as stuck.
+fn Analysis.stuck_places(self) -> List<NodeId> {
+  var nodes = List<NodeId>(), firsts = List<Int>()
+  for id, search in @searches {
+    firsts.push(nodes.size)
+    for index in 0..search.facts.size { nodes.push(NodeId { search: u32(id), index: u32(index) }) }
+  }
+
+  // A call's edge leads to its callee's first fact, if the callee has a say in the handle's fate.
+  may_end = nodes.map(node => @may_end(@fact(node).value))
+  steps = @steps.map(((a, b)) => (firsts[a.search] + a.index, firsts[b.search] + b.index))
+  var loans = List<(Int, Int)>(), calls = List<(Int, Int)>()
+  for id, search in @searches {
+    for caller in search.callers {
+      call = (firsts[caller.search] + caller.index, firsts[id])
+      if search.is_borrowing() { loans.push(call) }
+      if search.is_borrowing() or not may_end[call.0] { calls.push(call) }
+    }
+  }
+
+  within = graph_of(nodes.size, steps)
+  can_leave = within.ancestors(nodes.map(node => @leaving.has(node)))
+  can_settle = graph_of(nodes.size, steps + loans)
+    .ancestors(List.filled_by(nodes.size, at => may_end[at] or @settled.has(nodes[at])))
+  is_trapped = List.filled_by(nodes.size, at => not can_leave[at] and not can_settle[at])
+  can_be_trapped = graph_of(nodes.size, steps + calls).ancestors(is_trapped)
+  bad_calls = Set.of(calls.filter(call => can_be_trapped[call.1]).map(call => call.0))
+
+  var places = List<NodeId>()
+  for at, node in nodes {
+    if not @owns(@cursor(node)) { continue }
+    if bad_calls.has(at) {
+      places.push(node)
+    } else if is_trapped[at] {
+      ahead = within.reached([at])
+      behind = within.reversed().reached([at])
+      ends_loop = every other in 0..nodes.size {
+        not ahead[other]
+          or (behind[other]
+            and not bad_calls.has(other)
+            and @fact(nodes[other]).pc <= @fact(node).pc)
+      }
+
+      if ends_loop { places.push(node) }
+    }
+  }
+
+  places
+}
+
+fn Analysis.may_end(self, value: Value) -> Bool {
+  if value is :handle(state) { @subject.protocol.states[state].may_end } else { value == :null }
+}
+
+fn graph_of(size: Size, edges: [(Int, Int)]) -> Graph {
+  Graph.from_edges(size, edges) else panic("a test's module is small")
 }
