@@ -75,7 +75,7 @@ test "wherever the interpreter can leave a handle open forever, there's a warnin
       expect found.any(warning => if warning.problem is :leak(_) {
         warning.at.function == place.function
       } else {
-        warning.at == place
+        warning.problem == :stuck and warning.at == place
       })
     }
   }
@@ -94,8 +94,13 @@ test "the interpreter can take each warning's path, and meets its problem there"
   set_time_limit(120s)
   scale = each(Scale.all)
   var rng = random.new(seed)
-  for _ in 0..modules_per_seed {
-    (subject, outlined) = random_subjects(edit rng, scale)
+  for round in 0..2 * modules_per_seed {
+    (subject, outlined) = if round % 2 == 0 {
+      random_subjects(edit rng, scale)
+    } else {
+      looping_subjects(edit rng)
+    }
+
     var analysis = search.analyze(outlined)
     found = warnings.collect(analysis, no_cut)
     for warning in found.all {
@@ -105,7 +110,7 @@ test "the interpreter can take each warning's path, and meets its problem there"
 
       short = paths.route_to(edit analysis, found, warning, :short, no_cut).steps
       expect short.last() == full.steps.last() and is_subsequence(short, full.steps)
-      if warning.problem is :leak(_) | :misuse(_, _) {
+      if warning.problem is :leak(_) | :stuck | :misuse(_, _) {
         expect short[0].before == :nothing and short[0].after is :handle(_)
         expect short.any(step => step.at == warning.history.origin)
         expect short.any(step => step.at == warning.history.since)
@@ -142,11 +147,32 @@ fn replay(subject: Subject, warning: Warning, steps: [Step]) {
 
   for step in steps {
     expect state.location() == step.at
+    if warning.problem == :stuck and step.way == :stop {
+      expect has_stuck_handle(subject, state, step)
+      return
+    }
+
     events.clear()
     expect state.step(subject, if step.way == :stop { :next } else { step.way }, edit events)
   }
 
   expect events.any(event => reports(warning, event)) or is_doomed(subject, state, warning)
+}
+
+// Whether the handle that the step is about can come to a trap that's reported there. The
+// interpreter can't see the end of a recursion, so then it's enough that the step calls a helper.
+fn has_stuck_handle(subject: Subject, state: Machine, step: Step) -> Bool {
+  frame = state.frames[state.frames.size - 1]
+  holder = frame.slots.find_where(slot => step.holders.has(slot)) else return false
+  id = frame.registers[holder]
+  if id == machine.unknown or not state.objects[id].is_followed { return false }
+  if state.frames[..state.frames.size - 1].any(outer => outer.registers.has(id)) { return false }
+
+  future = machine.future_of(subject, [state.following(id)], 200)
+  if future.is_complete and not future.traps.has(step.at) { return false }
+  instruction = subject.module.instruction(step.at)
+  if instruction is :call(call) and subject.roles[call.callee] == :helper { return true }
+  not future.can_be_relieved and instruction.target() is some(target) and target <= step.at.pc
 }
 
 // Whether the machine has a handle in the leak's state that nothing ahead will use.

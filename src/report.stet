@@ -95,6 +95,7 @@ fn Report.heading(edit self, warning: Warning) -> Text {
   handle = "the handle from {@place(warning.history.origin)}"
   match warning.problem {
     :leak(state) => "leak at {place}: {handle} is left {@state_name(state)}"
+    :stuck => "stuck at {place}: {handle} can be left open forever"
     :null_use(call) => "null handle at {place}: `{@call_name(call)}` is called on null"
     :unchecked(blind) => "unchecked at {place}: {blind_reason(blind, handle)}"
     :misuse(call, state) => {

@@ -12,6 +12,7 @@ import ./budget { Budget }
 import ./bytecode { FunctionId, Location, Pc, Register, Slot }
 import ./holders { Holders, only }
 import ./liveness { Site }
+import ./loops
 import ./modes { TooHard }
 import ./ops { Op, no_target }
 import ./pieces { Code }
@@ -19,7 +20,7 @@ import ./protocol { CallId, StateId }
 import ./roles { Subject }
 import ./screening { Approaches, Screening }
 
-part flow, summaries, guidance, effects, coverage, coverage_lemmas
+part flow, summaries, stuck, guidance, effects, coverage, coverage_lemmas
 
 // What a fact is about. With `nothing` it only says that the instruction can be reached, and those
 // are the facts from which new handles start. Each null is followed as a handle is.
@@ -58,7 +59,12 @@ pub type Blind =
   | given_by_host
   | over_budget
 
-pub type Problem = misuse(CallId, StateId) | null_use(CallId) | leak(StateId) | unchecked(Blind)
+pub type Problem =
+  | misuse(CallId, StateId)
+  | null_use(CallId)
+  | leak(StateId)
+  | stuck
+  | unchecked(Blind)
 
 pub data Finding { problem: Problem, at: Location, link: Link, history: History }
 
@@ -76,7 +82,8 @@ pub type Search {
   pub readonly facts: Map<Fact, Arrival> = Map(),
   pub readonly exits: Map<Exit, Link> = Map(),
   code: Code,
-  first_live: Size,  // Where its function's entries start in `Analysis.live`.
+  first_live: Size,           // Where its function's entries start in `Analysis.live`.
+  moves: List<Move>? = none,  // They're only kept if its function may have a loop with no way out.
   facts_visited: Size = 0,
   exits_announced: Size = 0,
   is_scheduled: Bool = false,
@@ -93,8 +100,9 @@ pub type Analysis {
   // The live registers at each op of the functions that have been searched.
   live: List<Holders> = [],
   first_lives: Map<FunctionId, Size> = Map(),
+  loopers: Set<FunctionId> = Set(),  // Those of them that may have a loop with no way out.
   sites: List<Site> = [],  // Scratch space.
-  budget: Budget?,         // A guided search needs none, as the screen has counted its facts.
+  budget: Budget?,  // A guided search needs none, as the screen has counted its facts.
   guide: Guide? = none,
   rehearsal: Rehearsal? = none,
   // The origins of the handles that each search has given up on.
@@ -136,6 +144,7 @@ pub fn analyze(subject: Subject, spare_facts: Size = budget.default_spare_facts)
     }
   }
 
+  analysis.report_stuck()
   analysis
 }
 
@@ -230,6 +239,7 @@ fn Analysis.new_search(edit self, context: Context, caller: NodeId?) -> Search {
     ..old self,
     live: @live,
     first_lives: @first_lives,
+    loopers: @loopers,
     sites: @sites,
   })
 
@@ -237,6 +247,7 @@ fn Analysis.new_search(edit self, context: Context, caller: NodeId?) -> Search {
   code = subject.outline.code(context.function)
   first_live = @find_live(context.function, code)
   var search = Search { context, first_caller: caller, code, first_live }
+  if @loopers.has(context.function) { search.moves = List<Move>() }
   entry = Location { function: context.function, pc: 0 }
   history = if search.is_borrowing() and caller is some(lender) {
     @arrival(lender).history
@@ -277,12 +288,14 @@ fn Analysis.find_live(edit self, function: FunctionId, code: Code) -> Size {
     ..old self,
     live: @live,
     first_lives: @first_lives,
+    loopers: @loopers,
     sites: @sites,
   })
 
   if @first_lives.get(function) is some(first) { return first }
   first = @live.size
   liveness.add_live_sets(code, edit @live, edit @sites)
+  if not loops.can_all_be_left(@sites[..Int(code.op_count) + 1]) { @loopers.add(function) }
 
   @first_lives[function] = first
   first
@@ -318,16 +331,21 @@ fn Analysis.go(edit self, cursor: Cursor, way: Way, pc: Pc) {
 
   search = @searches[cursor.node.search]
   holders = cursor.holders.within(@live[search.first_live + search.code.op_index(pc)])
-  if holders.is_empty() and search.owns(cursor.value) { return @lose(cursor, way) }
+  if holders.is_empty() and search.owns(cursor.value) {
+    @searches[cursor.node.search].note_move(cursor, way_out)
+    return @lose(cursor, way)
+  }
 
   arrival = Arrival { link: cursor.link(way), history: cursor.history }
   fact = Fact { holders, pc, value: cursor.value }
   edit facts = @searches[cursor.node.search].facts
   known = facts.size
-  is_new = facts.position_or_insert(fact, arrival) == known
+  index = facts.position_or_insert(fact, arrival)
 
   // Reaching an instruction is free, so other code is still checked once the budget has run out.
-  if is_new and fact.value != :nothing and not @spend(cursor.at.function, 1) {
+  is_paid = index < known or fact.value == :nothing or @spend(cursor.at.function, 1)
+  @searches[cursor.node.search].note_move(cursor, if is_paid { u32(index) } else { way_out })
+  if not is_paid {
     @searches[cursor.node.search].facts.swap_remove(fact)
     @give_up(cursor)
   }

@@ -14,6 +14,7 @@ fn found(code: Str) -> Text {
         :misuse(call, state) => "{calls[call].name} when {states[state].name}"
         :null_use(call) => "{calls[call].name} on null"
         :leak(state) => "leak when {states[state].name}"
+        :stuck => "stuck"
         :unchecked(blind) => "{blind.name}"
       }
 
@@ -97,8 +98,40 @@ test "what a helper does to a handle, its caller sees" {
   expect found_in("h0 = open();drop(h0);return;function drop(h0);return") == "1: leak when opened"
 }
 
-test "a handle that's lent to a helper that never returns hasn't leaked" {
-  expect found_in("h0 = open();spin(h0);return;function spin(h0);again:;goto again") == ""
+test "a handle that's lent to a helper that never returns hasn't leaked, but is stuck" {
+  expect found_in("h0 = open();spin(h0);return;function spin(h0);again:;goto again") == "1: stuck"
+}
+
+test "a handle is stuck at its loop's last step back, once for all of its states" {
+  expect found_in("h0 = open();a:;n0 = amount(h0);if n0 goto a;goto a") == "3: stuck"
+  expect found_in("h0 = open();validate(h0) catch a;a:;n0 = amount(h0);goto a") == "3: stuck"
+  expect found_in("h0 = open();a:;log(n0) catch a;if h0 goto a;goto a") == "2: stuck"
+
+  // The first of these loops can be left, though only for the second.
+  expect found_in("h0 = open();a:;if n0 goto a;b:;n0 = amount(h0);goto b") == "3: stuck"
+}
+
+test "a handle isn't stuck if a path leads it to another warning" {
+  expect found_in("h0 = open();a:;n0 = amount(h0);log(n0);goto a") == "2: leak when opened"
+  helper = "function f(h0);if n0 goto on;store n0, h0;on:;return"
+  expect found_in("h0 = open();a:;f(h0);goto a;{helper}") == "1: stored"
+}
+
+test "another handle's warning doesn't free one that's stuck" {
+  halt = "function halt();a:;h0 = load n0;h0 = open();goto a"
+  expect found_in("h0 = open();halt();abandon(h0);return;{halt}")
+    == "0: loaded, 1: leak when opened, 1: stuck"
+}
+
+test "a handle is stuck at a call that may never come back, and not at the loop around it" {
+  wait = "function wait();a:;if n0 goto b;return;b:;goto b"
+  expect found_in("h0 = open();a:;wait();n0 = amount(h0);goto a;{wait}") == "1: stuck"
+  expect found_in("h0 = open();abandon(h0);wait();unless h0 goto a;a:;return;{wait}") == ""
+}
+
+test "a handle is stuck in the function that holds it by then" {
+  make = "function make() -> handle;h0 = open();if n0 goto a;return h0;a:;if h0 goto a;fail"
+  expect found_in("h0 = make();a:;n0 = amount(h0);goto a;{make}") == "2: stuck, 3: stuck"
 }
 
 test "a helper can open a handle, or hand one back" {

@@ -22,6 +22,7 @@ fn Analysis.depart(edit self, cursor: Cursor, ending: Ending) {
   claim @has_noted(cursor.node, cursor.fact().leaving(ending))
 
   way: Way = if ending == :failure { :failure } else { :leave }
+  @searches[cursor.node.search].note_move(cursor, way_out)
   search = @searches[cursor.node.search]
   if search.owns(cursor.value) {
     if ending != :returns_value { return @lose(cursor, way) }
