@@ -54,6 +54,19 @@ test "so it does where good exports lead into cycles first" (seed: u64) {
   }
 }
 
+test "so it does where loops and recursions have no way out" (seed: u64) {
+  var rng = random.new(seed)
+  for _ in 0..10 {
+    rules = generator.random_idling_table(edit rng)
+    module = either_form(edit rng, generator.random_loops(edit rng))
+    settings = random_settings(edit rng, 1_000_000)
+    expect guided(rules, module, settings) == expected(rules, module, settings)
+
+    starved = Settings { ..settings, spare_facts: rng.below(4) }
+    expect tuned(rules, module, starved) == expected(rules, module, starved)
+  }
+}
+
 test "wide tables and modules get the plain report, whether or not they're screened" (seed: u64) {
   var rng = random.new(seed)
   for _ in 0..5 {

@@ -1,10 +1,10 @@
 // A guided search has the same findings and paths as a whole one, but skips nearly all of the work.
 //
 // It searches the troubled contexts as usual. All of their callers are troubled too, so it meets
-// them in the usual order. Of any other context it only needs the exits, which the screen knows.
-// But it needs them in the order that a search finds them, since that decides between paths of the
-// same length. A short rehearsal usually tells that order. If not, or if a path that's printed goes
-// into the context, it's searched apart from its callers.
+// them in the usual order. Of any other context it only needs the exits and what can become of a
+// handle, which the screen knows. But it needs the exits in the order that a search finds them,
+// since that decides between paths of the same length. A short rehearsal usually tells that order.
+// If not, or if a path that's printed goes into the context, it's searched apart from its callers.
 part of search
 
 type Guide {
@@ -31,6 +31,7 @@ pub fn analyze_suspects(subject: Subject, screening: Screening, exports: [Functi
     analysis.run_down_to(0)
   }
 
+  analysis.report_stuck()
   analysis
 }
 

@@ -11,6 +11,16 @@ pub fn Screening.is_troubled(self, context: Context) -> Bool {
   @summaries.of(@mode_of(context)).troubled & just(lane_of(context.value)) != 0
 }
 
+// These two are for a context that isn't troubled, and say what stuck.stet would find in its facts.
+pub fn Screening.can_relieve(self, context: Context) -> Bool {
+  @summaries.of(@mode_of(context)).relieved & just(lane_of(context.value)) != 0
+}
+
+pub fn Screening.has_trap(self, context: Context) -> Bool {
+  lanes = if context.value == :nothing { every_lane } else { just(lane_of(context.value)) }
+  @summaries.of(@mode_of(context)).trapped & lanes != 0
+}
+
 // Adds the exits that a search of the context would find, though not in the order that it would.
 pub fn Screening.list_exits(self, context: Context, edit exits: List<Exit>) {
   summary = @summaries.of(@mode_of(context))

@@ -90,6 +90,11 @@ pub data Change { lanes: Lanes, ending: Ending, to: Lane }
 pub data Summary {
   // The lanes in which the search may find a problem, in this function or one that it calls.
   troubled: Lanes = 0,
+  // The lanes from which a call in it may move the value to a state in which it may end.
+  relieved: Lanes = 0,
+  // The untroubled lanes in which the value may get stuck in it. In a first mode, that's a handle
+  // that a caller is holding. Either way, it's only trouble for the handle's owner.
+  trapped: Lanes = 0,
   // For each ending, the lanes that can leave that way as they came. In a first mode, the ones for
   // `returns_value` are those of the function's own values that it can return.
   kept: [Lanes; 3] = [0; 3],
@@ -223,7 +228,12 @@ pub fn import_summary(protocol: Protocol, role: Role, shape: Shape, is_lent: Boo
     return Summary { kept: [every_lane, opened, if rule.can_fail { every_lane } else { 0 }] }
   }
 
-  summary_of_moves(rule, protocol.states.size)
+  var summary = summary_of_moves(rule, protocol.states.size)
+  for change in summary.changes {
+    if protocol.states[change.to].may_end { summary.relieved |= change.lanes }
+  }
+
+  summary
 }
 
 // The table's cell for a call on a value, or none if the call isn't allowed.

@@ -8,6 +8,7 @@ import parallel
 import ./budget { Estimate }
 import ./bytecode { FunctionId }
 import ./call_order { CallOrder }
+import ./holders { Holders }
 import ./modes { Lane, Lanes, ModeId, Summaries, Summary, TooHard, every_lane, just, null_only }
 import ./modes { lane_of, value_in }
 import ./roles { Subject }
@@ -166,7 +167,8 @@ fn Screening.sum_up(self, order: CallOrder, first_group: Int, end_group: Int) ->
   batch
 }
 
-// A recursive group starts out with no exits, and is walked until its summaries stop growing.
+// A recursive group starts out with no exits, and is walked until its summaries stop growing. Only
+// then can its traps be told, so if it may have any, it's walked until those stop growing too.
 fn Screening.sum_up_group(self, functions: [FunctionId], edit walker: Walker, edit batch: Batch) {
   outline = @subject.outline
   group = batch.summaries.end()
@@ -176,18 +178,18 @@ fn Screening.sum_up_group(self, functions: [FunctionId], edit walker: Walker, ed
   }
 
   first_call = walker.calls.size
+  var seeks_traps = false
   loop {
-    var has_changed = false
+    var has_changed = false, may_trap = false
     for function in functions {
       shape = outline.shapes[function]
       for index in 0..modes.mode_count(shape) {
         known = @known(function, batch.summaries)
-        if index == 0 {
-          walker.walk_own(known)
-        } else {
-          walker.walk_lent(known, modes.holders_in(shape, index))
-        }
+        parameters = modes.holders_in(shape, index)
+        if index == 0 { walker.walk_own(known) } else { walker.walk_lent(known, parameters) }
+        if seeks_traps { walker.find_traps(known, parameters) }
 
+        may_trap |= walker.may_trap(known)
         has_changed |= batch.summaries.update(@first_modes[function] + index, walker.summary)
         batch.modes.push(Mode {
           function,
@@ -199,7 +201,11 @@ fn Screening.sum_up_group(self, functions: [FunctionId], edit walker: Walker, ed
       }
     }
 
-    if not has_changed or walker.calls[first_call..].all(call => call.callee < group) { return }
+    if not has_changed or walker.calls[first_call..].all(call => call.callee < group) {
+      if seeks_traps or not may_trap { return }
+      seeks_traps = true
+    }
+
     walker.calls.truncate(first_call)
     batch.modes.truncate(group - batch.summaries.first)
   }
@@ -354,6 +360,7 @@ inline fn Screening.clears(
 
   walker.allow(known.code)
   walker.walk_own(known)
+  if walker.may_trap(known) { walker.find_traps(known, Holders {}) }
   estimate.add(budget.estimate(known.code.size, walker.cost.facts, walker.cost.loans, 0))
   walker.summary.troubled == 0
 }

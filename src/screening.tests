@@ -35,6 +35,16 @@ test "there's a suspect just if the search finds a problem" (seed: u64) {
   }
 }
 
+test "so there is where loops and recursions have no way out" (seed: u64) {
+  var rng = random.new(seed)
+  for _ in 0..30 {
+    rules = protocol.parse(generator.random_idling_table(edit rng))
+    subject = Subject(rules, outline_of(generator.random_loops(edit rng)))
+    expect screen(subject, 1_000_000, batch_size: rng.between(1, 3)).suspects.is_empty()
+      == search.analyze(subject).findings.is_empty()
+  }
+}
+
 test "the suspects are just the exports in which the plain search finds a problem" (seed: u64) {
   set_time_limit(120s)
   var rng = random.new(seed)

@@ -17,9 +17,9 @@ const register_count = 8
 // The lanes that a value can be in as a call returns, and as it fails.
 data Outcome { returned: Lanes = 0, failed: Lanes = 0 }
 
-// A summary, laid out for the skimmer. `refused` has its troubled lanes. `made` has those of the
-// function's own results, or if it's lent a value, those in which it may hand that back. There's an
-// outcome for each lane, and an empty one for no lane.
+// A summary, laid out for the skimmer. `refused` has its troubled and trapped lanes. `made` has
+// those of the function's own results, or if it's lent a value, those in which it may hand that
+// back. There's an outcome for each lane, and an empty one for no lane.
 data Digest { refused: Lanes, made: Lanes, can_fail: Bool, outcomes: [Outcome; 33] }
 
 // There's one for each distinct summary.
@@ -41,9 +41,9 @@ spec fn Digest.leads(self, lent: Lane, ending: Ending, to: Lane) -> Bool {
   }
 }
 
-// Whether it has all of a summary's trouble, and all of its ways out.
+// Whether it has all of a summary's trouble and traps, and all of its ways out.
 spec fn Digest.has_all_of(self, summary: Summary) -> Bool {
-  @refused == summary.troubled
+  @refused == summary.troubled | summary.trapped
     and @can_fail == (summary.kept[Int(Ending.failure)] != 0)
     and every lent: Lane {
       every ending: Ending {
@@ -78,7 +78,7 @@ fn Digest.new(summary: Summary) -> Digest {
   }
 
   can_fail = summary.kept[Int(Ending.failure)] != 0
-  Digest { refused: summary.troubled, made, can_fail, outcomes }
+  Digest { refused: summary.troubled | summary.trapped, made, can_fail, outcomes }
 }
 
 type LanesByHome = [Lanes; register_count]
@@ -227,8 +227,8 @@ inline fn Skimmer.find_stops(edit self, known: Known) -> u32? {
     stops[at] = Stop { target, length: end - replace(edit start, end), callee }
     ever_read |= (u64(1) << word.first()) | (u64(1) << word.second())
 
-    // A leak is only noticed at an exit, so every loop has to have a way on that any value can
-    // take.
+    // A leak is only noticed at an exit, and a stuck handle not at all, so every loop has to have a
+    // way on that any value can take.
     registers = word.first() | word.second() | (word.to() * u8(Int(word.output() == :handle)))
     is_unusual |= (registers >= register_count) | ((target <= at) & (not word.does(:fork)))
   }

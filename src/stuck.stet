@@ -68,7 +68,13 @@ fn Analysis.stuck_facts(self) -> List<NodeId> {
   var traps = Set<SearchId>(), owners_loops = List<List<NodeId>>()
   for position, search in @searches {
     id = SearchId(position)
-    if search.exits.is_empty() and not relief.searches[id] { traps.add(id) }
+    is_trap = if @screen_for(search) is some(screen) {
+      screen.has_trap(search.context)
+    } else {
+      search.exits.is_empty() and not relief.searches[id]
+    }
+
+    if is_trap { traps.add(id) }
     for members in search.closed_loops() {
       nodes = members.map(index => NodeId { search: id, index })
       if nodes.any(node => @may_end(@fact(node).value) or relief.calls.has(node)) { continue }
@@ -89,6 +95,11 @@ fn Analysis.stuck_facts(self) -> List<NodeId> {
   places.sorted_by(node => (node.search, node.index))
 }
 
+// A guided search's stand-ins have no facts, so the screen speaks for them.
+fn Analysis.screen_for(self, search: Search) -> read Screening? {
+  if search.facts.is_empty() { @guidance().screening } else { none }
+}
+
 // A null always may. A fact about `nothing` stands for whichever handle a caller is holding.
 fn Analysis.may_end(self, value: Value) -> Bool {
   if value is :handle(state) { @subject.protocol.states[state].may_end } else { value == :null }
@@ -103,9 +114,14 @@ data Relief { searches: List<Bool>, calls: Set<NodeId> = Set() }
 fn Analysis.relief(self) -> Relief {
   var pending = @findings.map(finding => finding.link.node.search)
   for id, search in @searches {
-    if search.is_borrowing() and search.facts.any((fact, _) => @may_end(fact.value)) {
-      pending.push(SearchId(id))
+    if not search.is_borrowing() { continue }
+    is_relieved = if @screen_for(search) is some(screen) {
+      screen.can_relieve(search.context)
+    } else {
+      search.facts.any((fact, _) => @may_end(fact.value))
     }
+
+    if is_relieved { pending.push(SearchId(id)) }
   }
 
   var relief = Relief { searches: List.filled(@searches.size, false) }

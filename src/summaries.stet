@@ -46,7 +46,7 @@ fn Analysis.call_helper(edit self, cursor: Cursor, call: Op) {
   value: Value = if holders.is_empty() { :nothing } else { cursor.value }
   context = Context { holders, function: call.callee, value }
   if @rehearsal is not none { return @rehearse_call(cursor, call, context) }
-  if not @is_wanted(context) { return @resume_all(cursor, call, @summary_for(context)) }
+  if not @is_wanted(context) { return @wait_on(cursor, call, @summary_for(context)) }
 
   is_new_loan = value != :nothing and not @search_ids.has(context)
   is_paid = not is_new_loan or @spend(cursor.at.function, budget.context_cost)

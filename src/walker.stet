@@ -2,6 +2,7 @@
 // time, in whatever order is quickest, and without keeping the paths to them.
 import ./holders { Holders, only }
 import ./liveness { Site }
+import ./loops
 import ./modes { Lane, Lanes, ModeId, Summaries, Summary, TooHard, every_lane, just, null_only }
 import ./modes { has_lane }
 import ./ops { Word }
@@ -9,7 +10,7 @@ import ./pieces { Code, Shape }
 import ./search { Ending }
 import ./bytecode
 
-part walker_rules, walker_lemmas
+part traps, walker_rules, walker_lemmas
 
 // The function to walk, and what's known about those that it calls.
 pub data Known {
@@ -105,6 +106,8 @@ pub type Walker {
   trail: ProofOnly<List<Flight>> = proof_only([]),  // Every flight of this walk, at every op.
   unreached: List<u32> = [],
   has_own_trouble: Bool = false,
+  may_loop: Bool = false,  // Whether the function may have a loop with no way out.
+  callees_traps: Lanes = 0,
   facts_by_lane: [Int; 32] = [0; 32],
   steps_left: Int = spare_steps,
 }
@@ -128,6 +131,7 @@ pub simd fn Walker.walk_own(edit self, known: Known) fails TooHard {
   shape = known.shape
   liveness.survey(known.code, edit @sites)
   @end = known.code.op_count
+  @may_loop = not loops.can_all_be_left(@sites[..Int(@end) + 1])
   @look_up_callees(known)
   @start_mode()
   @spend(@end)
@@ -200,6 +204,9 @@ inline fn Walker.start_mode(edit self) {
   claim @is_in_order() and @trail.is_empty()
 
   @summary.troubled = 0
+  @summary.relieved = 0
+  @summary.trapped = 0
+  @callees_traps = 0
   @summary.kept = [0; 3]
   @summary.changes.clear()
   @cost = Cost {}
@@ -264,6 +271,7 @@ inline fn Walker.find_turn(edit self, known: Known, at: u32) -> Bool {
     }
 
     @summary.troubled |= callee.troubled
+    @callees_traps |= callee.trapped
     goes_on = callee.kept[Int(Ending.returns)] != 0
     jumps = callee.kept[Int(Ending.failure)] != 0
     made = callee.kept[Int(Ending.returns_value)]
@@ -507,6 +515,8 @@ inline fn Walker.cross_call(
   mode = known.mode_for(@sites[at].word, @turns[at].callee, holders)
   callee = known.summary(mode)
   @summary.troubled |= cases.leading_to(callee.troubled)
+  if is_lent { @summary.relieved |= cases.leading_to(callee.relieved) }
+  @callees_traps |= callee.trapped
   if mode >= known.first_helper_mode {
     @calls.push(Call { callee: mode, cases })
     @cost.loans += if is_lent { 1 } else { cases.lanes.count_ones() }

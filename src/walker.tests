@@ -40,6 +40,7 @@ test "a helper that closes a handle is only troubled by one that's closed alread
   expect own == Summary { kept: [every_lane, 0, 0] }
   expect lent == Summary {
     troubled: ~(still_open | null_only),
+    relieved: still_open,
     kept: [null_only, 0, 0],
     changes: [Change { lanes: still_open, ending: :returns, to: abandoned }],
   }
