@@ -223,6 +223,9 @@ pub fn random_export(edit rng: Rng) -> Text {
       "unless {a} goto {label}",
       "goto {label}",
       "spin()",
+      "require()",
+      "poll({a})",
+      "die_second({a}, {b})",
     ]
     code.add(";L{pc}:;{choices[rng.below(choices.size)]}")
   }
@@ -238,6 +241,9 @@ const export_helpers = """
   function pass(h0) -> handle;return h0
   function renew(h0) -> handle;drop(h0);h0 = open();return h0
   function spin();again:;goto again
+  function require();if n0 goto on;spin();on:;return
+  function poll(h0);if n0 goto on;again:;if h0 goto again;on:;return
+  function die_second(h0, h1);if n0 goto on;drop(h1);spin();on:;return
   """
 
 // `validate` moves a handle among two open states and `idle`, in which it may end.

@@ -82,8 +82,13 @@ test "the search stays within the least budget that the screen accepts" (seed: u
   expect_budget_is_enough(cyclic_table, random_export(edit rng))
 }
 
+const halting_helpers = """
+  function require();if n0 goto a;return;a:;goto a
+  function die(h0);abandon(h0);a:;goto a
+  """
+
 fn is_skimmed(body: Str) -> Bool {
-  subject = subject_of("export a();{body};return")
+  subject = subject_of("export a();{body};return;{halting_helpers}")
   screened = screen(subject, 1000)
   recent = Summaries(screened.summaries.end())
   var skimmer = Skimmer(), calls = List<Call>()
@@ -91,9 +96,13 @@ fn is_skimmed(body: Str) -> Bool {
 }
 
 test is_skimmed {
-  "h7 = open();abandon(h7)"                                         => true
-  "h8 = open();abandon(h8)"                                         => false
+  "h7 = open();abandon(h7)"                     => true
+  "h8 = open();abandon(h8)"                     => false
   "h0 = open();h1 = h0;a:;n0 = amount(h1);if n0 goto a;abandon(h0)" => true
-  "h0 = open();a:;abandon(h0);if n0 goto a"                         => false
-  "h0 = open();log(n0);abandon(h0)"                                 => false
+  "h0 = open();a:;abandon(h0);if n0 goto a"     => false
+  "require();h0 = open();abandon(h0);require()" => true
+  "h0 = open();require();abandon(h0)"           => false
+  "h0 = open();die(h0)"                         => true
+  "h0 = open();h1 = open();die(h0)"             => false
+  "h0 = open();log(n0);abandon(h0)"             => false
 }

@@ -17,10 +17,10 @@ const register_count = 8
 // The lanes that a value can be in as a call returns, and as it fails.
 data Outcome { returned: Lanes = 0, failed: Lanes = 0 }
 
-// A summary, laid out for the skimmer. `refused` has its troubled and trapped lanes. `made` has
+// A summary, laid out for the skimmer. `refused` has its troubled lanes. `made` has
 // those of the function's own results, or if it's lent a value, those in which it may hand that
 // back. There's an outcome for each lane, and an empty one for no lane.
-data Digest { refused: Lanes, made: Lanes, can_fail: Bool, outcomes: [Outcome; 33] }
+data Digest { refused: Lanes, trapped: Lanes, made: Lanes, can_fail: Bool, outcomes: [Outcome; 33] }
 
 // There's one for each distinct summary.
 pub type Digests { list: List<Digest> }
@@ -43,7 +43,8 @@ spec fn Digest.leads(self, lent: Lane, ending: Ending, to: Lane) -> Bool {
 
 // Whether it has all of a summary's trouble and traps, and all of its ways out.
 spec fn Digest.has_all_of(self, summary: Summary) -> Bool {
-  @refused == summary.troubled | summary.trapped
+  @refused == summary.troubled
+    and @trapped == summary.trapped
     and @can_fail == (summary.kept[Int(Ending.failure)] != 0)
     and every lent: Lane {
       every ending: Ending {
@@ -78,7 +79,7 @@ fn Digest.new(summary: Summary) -> Digest {
   }
 
   can_fail = summary.kept[Int(Ending.failure)] != 0
-  Digest { refused: summary.troubled | summary.trapped, made, can_fail, outcomes }
+  Digest { refused: summary.troubled, trapped: summary.trapped, made, can_fail, outcomes }
 }
 
 type LanesByHome = [Lanes; register_count]
@@ -272,9 +273,10 @@ inline fn Pass.step(
 
   is_call = word.does(:call)
   own = @digest(callee)
-  (can_fail, made) = (own.can_fail, own.made)
+  (can_fail, made, trapped) = (own.can_fail, own.made, own.trapped)
   @doubts |= own.refused * u32(Int(is_call))
   first = @read(here.held, word.first(), word.handles() > 0)
+  if is_call & (trapped != 0) { @doubts |= lanes_of_others(here.lanes, first) & trapped }
   var jumping = copy state
   if not @cross(word, callee, first, here, edit state.lanes, edit jumping.lanes, edit loans) {
     return none
@@ -430,7 +432,7 @@ inline fn Pass.lend(edit self, mode: ModeId, lanes: Lanes, edit loans: [Call]) -
   @lanes_lent += Int(is_loan) * lanes.count_ones()
 
   digest = @digest(mode)
-  @doubts |= lanes & (digest.refused | digest.made)
+  @doubts |= lanes & (digest.refused | digest.trapped | digest.made)
   var outcome = digest.outcomes[lanes.trailing_zeros()]
   var rest = lanes & (lanes -% 1)
   proof lowest_lane(lanes)
@@ -528,6 +530,16 @@ inline fn lanes_of(lanes: LanesByHome, value: u32) -> Lanes {
   }
 
   lanes[value.trailing_zeros() % register_count] * u32(Int(value != 0))
+}
+
+// The lanes of every value but this one.
+inline fn lanes_of_others(lanes: LanesByHome, value: u32) -> Lanes {
+  var others: Lanes = 0
+  for k in 0..register_count {
+    if value & (u32(1) << k) == 0 { others |= lanes[k] }
+  }
+
+  others
 }
 
 inline fn set_lanes(edit lanes: LanesByHome, values: u32, to: Lanes) {

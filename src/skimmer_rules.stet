@@ -58,7 +58,11 @@ spec fn Terms.digest(self, mode: Int) -> Digest? { @digests.get(try @ids.get(mod
 // back.
 spec fn Terms.loan(self, mode: Int, lane: Lane) -> Outcome? {
   digest = try @digest(mode)
-  if has_lane(digest.refused | digest.made, lane) { none } else { digest.outcomes[lane] }
+  if has_lane(digest.refused | digest.trapped | digest.made, lane) {
+    none
+  } else {
+    digest.outcomes[lane]
+  }
 }
 
 // What an op does to a value's lane, or none if that may be a problem.
