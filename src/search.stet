@@ -119,8 +119,11 @@ pub type Analysis {
     or any finding in @findings { finding.problem == :unchecked(:over_budget) }
 
 pub fn analyze(subject: Subject, spare_facts: Size = budget.default_spare_facts) -> Analysis {
-  // It starts at every export, and leaves no effect unnoted unless it reports that it gave up.
+  // It starts at every export, and leaves no effect unnoted unless it reports that it gave up. Each
+  // handle that's then found to be stuck is reported.
   claim identical(result.subject, subject) and result.is_complete()
+  claim last Analysis.stuck_facts returned nodes
+    and every node in nodes { result.has_finding(node, :stuck) }
   claim every id, shape in subject.outline.shapes {
     if shape.linkage == :exported {
       FunctionId.of(id) is some(export) and result.has_entered(export)

@@ -277,6 +277,19 @@ inline fn Pass.step(
   @doubts |= own.refused * u32(Int(is_call))
   first = @read(here.held, word.first(), word.handles() > 0)
   if is_call & (trapped != 0) { @doubts |= lanes_of_others(here.lanes, first) & trapped }
+  prove every case: Case {
+    if @doubts == 0
+        and is_call
+        and here.has(case, @terms.may_end)
+        and operands_with(word, case.holders) == 0 {
+      not has_lane(trapped & ~@terms.may_end, case.lane)
+    }
+  } by {
+    if word.handles() > 0 {
+      reading_finds(here.held, word.first(), first, case.home, case.holders)
+    }
+  }
+
   var jumping = copy state
   if not @cross(word, callee, first, here, edit state.lanes, edit jumping.lanes, edit loans) {
     return none
@@ -534,6 +547,8 @@ inline fn lanes_of(lanes: LanesByHome, value: u32) -> Lanes {
 
 // The lanes of every value but this one.
 inline fn lanes_of_others(lanes: LanesByHome, value: u32) -> Lanes {
+  claim every home: Home { has_home(value, home) or lanes[home] & ~result == 0 }
+
   var others: Lanes = 0
   for k in 0..register_count {
     if value & (u32(1) << k) == 0 { others |= lanes[k] }

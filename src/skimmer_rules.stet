@@ -142,6 +142,16 @@ spec fn Terms.made_by(self, word: Word, callee: ModeId) -> Lanes {
   if word.does(:call) { @digest(callee)?.made else 0 } else { null_only }
 }
 
+// Whether a call that may never come back can leave open a handle that it isn't passed.
+spec fn Terms.may_strand(self, word: Word, callee: ModeId, here: State) -> Bool {
+  digest = @digest(callee) else return true
+  any case: Case {
+    here.has(case, @may_end)
+      and operands_with(word, case.holders) == 0
+      and has_lane(digest.trapped & ~@may_end, case.lane)
+  }
+}
+
 // Whether an op has no problem, and all that it leads to is in the states on its two edges.
 spec fn Terms.is_safe_step(
   self,
@@ -156,6 +166,7 @@ spec fn Terms.is_safe_step(
 
   if word.does(:call) and @digest(callee)?.refused != 0 { return false }
   if word.does(:load) and word.output() == :handle { return false }
+  if word.does(:call) and @may_strand(word, callee, here) { return false }
   goes_on = is_reached(onward.held)
     and onward.has_each(word.to() % 8, only(word.to()), @made_by(word, callee), @may_end)
   if is_reached(here.held)

@@ -58,6 +58,8 @@ fn graph_of(take moves: List<Move>, fact_count: Size) -> graph.Graph {
 
 fn Analysis.report_stuck(edit self) {
   claim @extends(old self) and if (old self).is_complete() { @is_complete() }
+  claim last Analysis.stuck_facts returned nodes
+    and every node in nodes { @has_finding(node, :stuck) }
 
   for node in @stuck_facts() { @report(@cursor(node), :stop, :stuck) }
 }
