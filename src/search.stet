@@ -82,8 +82,8 @@ pub type Search {
   pub readonly facts: Map<Fact, Arrival> = Map(),
   pub readonly exits: Map<Exit, Link> = Map(),
   code: Code,
-  first_live: Size,           // Where its function's entries start in `Analysis.live`.
-  moves: List<Move>? = none,  // They're only kept if its function may have a loop with no way out.
+  first_live: Size,      // Where its function's entries start in `Analysis.live`.
+  moves: Moves? = none,  // They're only kept if its function may have a loop with no way out.
   facts_visited: Size = 0,
   exits_announced: Size = 0,
   is_scheduled: Bool = false,
@@ -250,7 +250,7 @@ fn Analysis.new_search(edit self, context: Context, caller: NodeId?) -> Search {
   code = subject.outline.code(context.function)
   first_live = @find_live(context.function, code)
   var search = Search { context, first_caller: caller, code, first_live }
-  if @loopers.has(context.function) { search.moves = List<Move>() }
+  if @loopers.has(context.function) { search.moves = Moves {} }
   entry = Location { function: context.function, pc: 0 }
   history = if search.is_borrowing() and caller is some(lender) {
     @arrival(lender).history

@@ -7,26 +7,47 @@
 // the owner.
 part of search
 
-// A step between two facts of a search, by their positions.
-data Move { source: u32, target: u32 }
+// The steps between a search's facts, by their positions. Each fact's are chained, from its last.
+type Moves { lasts: List<u32> = [], all: List<Move> = [] }
+
+data Move { target: u32, previous: u32 }
+
+const no_move = u32.max_value()
 
 // The target of a step that leaves the function, or after which the value isn't followed.
 const way_out = u32.max_value()
+
+fn Moves.add(edit self, source: u32, target: u32) {
+  @lasts.grow_to(Int(source) + 1, no_move)
+  if @all.get(@lasts[source])?.target == target { return }
+  @all.push(Move { target, previous: replace(edit @lasts[source], u32(@all.size)) })
+}
+
+// It has a node for each fact, and a last one for the way out.
+fn Moves.as_graph(self, fact_count: Size) -> graph.Graph {
+  graph.Graph.filled_by(fact_count + 1, (edit edges, source) => {
+    var next = @lasts.get(source) else no_move
+    while next != no_move {
+      edges.add(min(Int(@all[next].target), fact_count))
+      next = @all[next].previous
+    }
+  })
+}
 
 inline fn Search.note_move(edit self, cursor: Cursor, target: u32) {
   edit moves = @moves else return
 
   // A step that starts a value isn't a move of the fact that it starts from.
   source = cursor.node.index
-  is_start = cursor.value != :nothing and @facts.key_at(source).value == :nothing
-  move = Move { source, target }
-  if not is_start and moves.last() != move { moves.push(move) }
+  if cursor.value == :nothing or @facts.key_at(source).value != :nothing {
+    moves.add(source, target)
+  }
 }
 
 // Each is a set of facts that lead to each other, and nowhere else.
 fn Search.closed_loops(self) -> List<List<u32>> {
   moves = @moves else return []
-  steps = graph_of(moves, @facts.size)
+  steps = moves.as_graph(@facts.size)
   components = steps.strongly_connected_components()
   var is_closed = List.filled(components.count, true)
   for source, component in components.labels {
@@ -42,18 +63,6 @@ fn Search.closed_loops(self) -> List<List<u32>> {
   }
 
   loops
-}
-
-// It has a node for each fact, and a last one for the way out.
-fn graph_of(take moves: List<Move>, fact_count: Size) -> graph.Graph {
-  moves.sort_by_int(move => move.source)
-  var next = 0
-  graph.Graph.filled_by(fact_count + 1, (edit steps, source) => {
-    while moves.get(next) is some(move) and move.source == source {
-      steps.add(min(Int(move.target), fact_count))
-      next += 1
-    }
-  })
 }
 
 fn Analysis.report_stuck(edit self) {

@@ -181,6 +181,36 @@ def check_many_exits():
     expect_small("a helper with many exits", lines, 1, ring_table(30))
 
 
+def check_loop_of_exits():
+    """Those calls are in a loop that can't be left, and each returns in any of the thirty states."""
+    lines = [
+        *["export pay(n0)\nh0 = open()", *scatter(10), "again:", *["turn(h0)"] * 100],
+        f"idle({registers(10)})\ngoto again\nfunction idle({registers(10)})\nreturn",
+        "function turn(h0)\ntop:\nhold(h0)\nif n0 goto top\nreturn",
+    ]
+    write_module(lines)
+    options = ["--spare-facts", str(SPARE_FACTS)]
+    cost = measure("a loop of calls with many exits", "check", ring_table(30), "module", *options)
+    assert cost.code == 3, cost
+
+    # The budget doesn't count exits (see NOTES.md), and in such a loop each takes 12 bytes a fact.
+    assert cost.memory <= MAX_MEMORY + 12 * 30 * SPARE_FACTS, f"the loop takes {cost.memory >> 20} MB"
+
+
+def check_event_loops():
+    """Endless loops and halting helpers don't have a module searched whole, which takes over 1 GB."""
+    work = "\n".join(["n0 = amount(h0)"] * 20)
+    serve = f"require()\ntop:\nh0 = open()\n{work}\nvalidate(h0) catch bad\nfinish(h0)\ngoto top\nbad:"
+    write_module([
+        *exports(100_000, f"{serve}\ndie(h0)"),
+        *(f"export stuck{index}()\n{serve}\nrequire()\ndie(h0)\nreturn" for index in range(1000)),
+        "function require()\nif n0 goto on\nhalt:\ngoto halt\non:\nreturn",
+        "function die(h0)\nabandon(h0)\nhalt:\ngoto halt",
+    ])
+    cost = expect_violations("event loops", 1000)
+    assert cost.memory <= MAX_MEMORY, f"event loops: they take {cost.memory >> 20} MB"
+
+
 def tangle(rng, last_helper, call="{helper} catch undo", max_depth=2):
     """An export lends a handle, in more ways than the budget allows, down a chain of helpers."""
     count, depth = rng.randrange(22, 40), rng.randrange(max_depth + 1)
@@ -262,6 +292,8 @@ check_sharing(random.Random(1))
 check_many_contexts()
 check_many_problems()
 check_many_exits()
+check_loop_of_exits()
+check_event_loops()
 check_tangles(random.Random(2))
 check_long_name()
 check_quoting(random.Random(3))
