@@ -48,27 +48,27 @@ def plugins(planted_bugs):
         yield "drop(h0)\ndrop(h1)\nfail" if index < planted_bugs else "drop(h1)\nfail"
 
 
-def deep_calls(depth=100_000):
+def deep_calls(bottom, depth=100_000):
     """Many callers share one very deep chain of helpers, with a violation at the bottom."""
     for index in range(1000):
         yield f"export pay{index}()\nh0 = open()\nf0(h0)\nreturn"
     for level in range(depth):
         yield f"function f{level}(h0)\nf{level + 1}(h0)\nreturn"
-    yield f"function f{depth}(h0)\nfinish(h0)\nreturn"
+    yield f"function f{depth}(h0)\n{bottom}\nreturn"
 
 
-def recursion(count=100_000):
+def recursion(way_out="if n0 goto out", count=100_000):
     """All the helpers call one another."""
     rng = random.Random(2)
     yield "export pay(n0)\nh0 = open()\nf0(h0, n0) catch undo\nundo:\nabandon(h0)\nreturn"
     for index in range(count):
-        yield f"function f{index}(h0, n0)\nif n0 goto out\nf{(index + 1) % count}(h0, n0)"
+        yield f"function f{index}(h0, n0)\n{way_out}\nf{(index + 1) % count}(h0, n0)"
         yield f"f{rng.randrange(count)}(h0, n0)\ncharge(n0)\nout:\nreturn"
 
 
-def backward_jumps(count=1_000_000):
+def backward_jumps(first="abandon(h0)", count=1_000_000):
     """One function, which runs from its last instruction to its first."""
-    yield f"export pay()\nh0 = open()\ngoto L{count}\nL0:\nabandon(h0)\nreturn"
+    yield f"export pay()\nh0 = open()\nstart:\ngoto L{count}\nL0:\n{first}\nreturn"
     for index in range(count):
         yield f"L{index + 1}:\ngoto L{index}"
 
@@ -78,6 +78,21 @@ def many_leaks(count=100_000):
     yield "export pay(n0)\nh0 = open()"
     yield from ["charge(n0)"] * count
     yield "abandon(h0)\nreturn"
+
+
+def many_halts(count=100_000):
+    """Every call may never come back."""
+    yield "function require(n0)\nif n0 goto on\nhalt:\ngoto halt\non:\nreturn"
+    yield "export pay(n0)\nh0 = open()"
+    yield from ["require(n0)"] * count
+    yield "abandon(h0)\nreturn"
+
+
+def nested_loops(count=100_000):
+    """The only way out of each loop leads into the one around it."""
+    yield f"export pay(n0)\nh0 = open()\ngoto L{count}\nL0:\nabandon(h0)\nreturn"
+    for index in range(count):
+        yield f"L{index + 1}:\nif n0 goto L{index}\ngoto L{min(index + 2, count)}"
 
 
 def scattered_copies():
@@ -126,9 +141,14 @@ check_payments()
 for name, lines, code, last_line in [
     ("plugins", plugins(0), 0, PASSED),
     ("planted_bugs", plugins(500), 1, "failed: 500 violations, 0 unchecked"),
-    ("deep_calls", deep_calls(), 1, "failed: 1,000 violations, 0 unchecked"),
+    ("deep_calls", deep_calls("finish(h0)"), 1, "failed: 1,000 violations, 0 unchecked"),
+    ("deep_trap", deep_calls("again:\nif h0 goto again"), 1, "failed: 1,000 violations, 0 unchecked"),
     ("recursion", recursion(), 0, PASSED),
+    ("endless_recursion", recursion("n0 = 1"), 1, "failed: 1 violation, 0 unchecked"),
     ("backward_jumps", backward_jumps(), 0, PASSED),
+    ("endless_jumps", backward_jumps("if h0 goto start"), 1, "failed: 1 violation, 0 unchecked"),
+    ("nested_loops", nested_loops(), 0, PASSED),
+    ("many_halts", many_halts(), 1, "failed: 100,000 violations, 0 unchecked"),
     ("many_leaks", many_leaks(), 1, "failed: 100,000 violations, 0 unchecked"),
     ("scattered_copies", scattered_copies(), 3, "not passed: 0 violations, 1 unchecked"),
 ]:
