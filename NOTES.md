@@ -33,9 +33,10 @@
 - A leak is reported at the step after which nothing reads the handle, in the outermost function
   that holds it.
 - A stuck handle is reported in the outermost function that holds it, at each call that may never
-  come back, or else at a step that goes back in the loop that it can't leave. Of several such steps,
-  that's the last in the function that the handle can go on taking. It has one warning at a place,
-  whatever its states. One that nothing reads in an endless loop of its own function is a leak.
+  come back, or else at a step that goes back in the loop that it can't leave. Of several such
+  steps, that's the last in the function that the handle can go on taking. It has one warning at a
+  place, whatever its states. One that nothing reads in an endless loop of its own function is a
+  leak.
 - Each call that leads a handle into a helper's problem has a warning for each kind of problem, and
   each offending instruction has at least one. Handles that come to be in the same registers and
   state at the same instruction share their later warnings.

@@ -2,8 +2,9 @@
 
 Checks that a plugin's calls come in the order that a protocol allows. You give it a state table and
 a module of bytecode. It follows every handle through copies, branches, error exits and helper
-calls, and prints a short path to each leak, double finish, use after closing or call out of order.
-A module of ten million instructions takes 0.1 to 0.2 seconds on four cores, and about 100 MB.
+calls, and prints a short path to each leak, double finish, use after closing, call out of order or
+stuck handle. A module of ten million instructions takes 0.1 to 0.2 seconds on four cores, and about
+100 MB.
 
     stet build -o tmp/callorder
     tmp/callorder check examples/request.table examples/good.listing
@@ -71,13 +72,27 @@ In a table or a listing, `#` begins a comment. src/binary.stet describes the bin
 | `f(h0)`, `r0 = f(h0) catch label` | Calls. If `f` fails and there's no `catch`, the caller fails too |
 | `return`, `return r0`, `fail` | Leaves the function, normally or by an error exit |
 
+## Stuck handles
+A handle is stuck where it's in a state in which it may not end, and no path onward brings it to one
+in which it may, or to another warning about it. That can be in a loop with no way out, in a helper
+that never returns, or in a recursion without end. It's a violation if any path leads there:
+
+    stuck at pay:16: the handle from pay:15 can be left open forever
+      pay:15  h0 = open()  now opened
+      pay:16  price(n0)    <- here
+
+The warning is in the outermost function that holds the handle, at the call that may never come back
+or else at the loop's last step back. **Whether a loop really ends isn't checked.** A loop passes if
+it has a way out, whether or not real data takes it. So does an endless one that closes each handle
+that it opens, or in which a handle keeps coming back to a state in which it may end.
+
 ## Unchecked handles
 A handle is unchecked if it's stored in memory or loaded from it, if it goes to or comes from an
 import that isn't in the table, or if an export is given it or returns it. So is one that may be in
 too many combinations of registers. A fact is one case of a handle at an instruction. Each function
 is allowed 8 for each of its instructions, and then draws on `--spare-facts`. That limits the search's
 time and memory, even on hostile code, but the limit grows with the table. With the default, the worst
-small modules that have been tried take 10 seconds, or 0.4 GB plus 45 MB for each state.
+small modules that have been tried take 10 seconds, or 0.4 GB plus 50 MB for each state.
 
 ## Speed
 test/payments.py writes a module of 10 million instructions in 270,000 functions, for the twelve
@@ -87,6 +102,9 @@ states of examples/payment.table. It has about 1,800 warnings.
 |-|-|-|-|
 | Bytecode, 56 MB | 0.11 s | 0.37 s | 105 MB |
 | Listing, 203 MB | 0.18 s | 0.65 s | 100 MB |
+
+Code that may hold a handle forever takes a closer look (src/traps.stet and src/stuck.stet). If every
+export is an endless loop, or every loop is left only by a failure, that nearly doubles the time.
 
 1. **Loading** (src/loading.stet) reads the file in pieces, and keeps a word for each instruction
    that isn't just arithmetic.
@@ -124,18 +142,21 @@ proved, except where a line says "only tested". Only the first line rules out a 
   or comes from any other import is trouble.
 - The skimmer only clears an export if it has covered every case of every handle and null in it, no
   op has a problem with one, and each may end where it leaves the function
-  (src/skimmer_rules.stet). That it doesn't clear a leak in an endless loop is only tested.
+  (src/skimmer_rules.stet). Nor may one be open at a call whose summary says that it can get stuck
+  there. That it doesn't clear a leak or a stuck handle in the export's own loops is only tested.
 - The walker reaches every op that control can, starts every handle and null, and follows each to
   every problem and way out (src/walker_rules.stet).
 - Those two are about one function, given its callees' summaries. That they're handed the right
   code and summaries, that recursion is repeated until it settles, and that a helper's own trouble
-  is passed on with every loan are only tested.
+  is passed on with every loan are only tested. So is finding where a handle can get stuck.
 
 **The search**
 - A whole search starts at every export. For each fact it notes all that the instruction can do
   (src/effects.stet), and takes each call on by every exit of its callee. It leaves a fact out only
   if the budget has run out, and then it has reported a handle as unchecked. That those rules cover
   real runs, with a real call stack, is only tested.
+- Each handle that a whole search finds to be stuck is reported. That it finds them all, and no
+  others, is only tested.
 - A search of just the suspects shares the proof for each instruction. That it finds all that a
   whole one would is only tested, but a slip there can't pass a module.
 
@@ -144,7 +165,7 @@ proved, except where a line says "only tested". Only the first line rules out a 
   between the cores. That each call that leads into a helper's problem has a warning of its own, and
   printing them, are only tested.
 - `check` exits with 0 only if the screen suspects nothing, or a whole search finds nothing. That a
-  correct module passes is only tested. A path that never ends needn't close its handle (see NOTES.md).
+  correct module passes is only tested.
 
 **Checked on every run**
 - Before a path is printed, each step has to lead to the next by an edge of the code, and the last
@@ -158,6 +179,9 @@ proved, except where a line says "only tested". Only the first line rules out a 
 registers up to h63, and up to 70 states:
 - Whatever goes wrong in a plain interpreter with a real call stack, on a path that it has time to
   try, has a warning.
+- Wherever the interpreter finds a handle in a loop that it can't leave or be closed in, at any
+  depth of calls, there's a warning at the right place. It can't see the end of a recursion, so
+  handles that are stuck in those are tested against the plain checker, and by examples.
 - The interpreter can take each warning's full path, edge by edge, and meets that problem there. The
   short path is a part of the full one.
 - The screen suspects just the exports in which the plain checker in src/plain finds a problem, on
