@@ -104,6 +104,16 @@ test "a table can have more states than the screen has lanes" {
   expect tuned(rules, module, usual) == expected(rules, module, usual)
 }
 
+test "a suspect's other handle isn't stuck if a helper that's skipped can close it" {
+  body = each("drop(h0)", "n0 = amount(h0)")
+  helpers =
+    "function f(h0);if n0 goto on;{body};a:;goto a;on:;return;function drop(h0);abandon(h0);return"
+  module = listing_of("export a();h1 = open();h0 = open();a:;f(h0);goto a;{helpers}")
+  text = guided(request_table, module, usual)
+  expect text.contains("stuck at a:5") == (body != "drop(h0)")
+  expect text == expected(request_table, module, usual)
+}
+
 test "a helper with many parameters can be lent a handle in one of them, or in two" {
   helper = "function f(h0, h1, h2, h3, h4);abandon(h4);unless h2 goto on;abandon(h2);on:;return"
   module = listing_of(
