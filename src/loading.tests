@@ -150,7 +150,7 @@ test "both readers skip a byte-order mark, and only at the very start" (seed: u6
   piece_size = rng.between(1, 400)
   expect_same(load(:memory(copy marked.bytes), 1, piece_size), listing.parse(text).module)
   expect_agreement(marked, piece_size)
-  for misplaced in ["\u{feff}{marked}", marked.replace("\nfunction", "\n\u{feff}function")] {
+  for misplaced in ["\u{feff}{marked}", marked.replace("\nexport", "\n\u{feff}export")] {
     expect listing.parse(misplaced) fails syntax.Mistake { .. }
     expect_agreement(misplaced, piece_size)
   }
