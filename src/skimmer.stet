@@ -17,9 +17,9 @@ const register_count = 8
 // The lanes that a value can be in as a call returns, and as it fails.
 data Outcome { returned: Lanes = 0, failed: Lanes = 0 }
 
-// A summary, laid out for the skimmer. `refused` has its troubled lanes. `made` has
-// those of the function's own results, or if it's lent a value, those in which it may hand that
-// back. There's an outcome for each lane, and an empty one for no lane.
+// A summary, laid out for the skimmer. `refused` has its troubled lanes. `made` has those of the
+// function's own results, or if it's lent a value, those in which it may hand that back. There's an
+// outcome for each lane, and an empty one for no lane.
 data Digest { refused: Lanes, trapped: Lanes, made: Lanes, can_fail: Bool, outcomes: [Outcome; 33] }
 
 // There's one for each distinct summary.
