@@ -104,7 +104,7 @@ states of examples/payment.table. It has about 1,800 warnings.
 | Listing, 203 MB | 0.18 s | 0.65 s | 100 MB |
 
 Code that may hold a handle forever takes a closer look (src/traps.stet and src/stuck.stet). If every
-export is an endless loop, or every loop is left only by a failure, that nearly doubles the time.
+export is an endless loop, or every loop is left only by a failure, that about doubles the time.
 
 1. **Loading** (src/loading.stet) reads the file in pieces, and keeps a word for each instruction
    that isn't just arithmetic.
