@@ -1,9 +1,9 @@
 # Notes
 
 ## Open questions about the spec
-- **Does a loop that can't be left get its own warning, if a call in it may never come back?**
-  Decided: no. The warning is at the call "or else" in the loop, so it's at the call alone, and the
-  loop's comes once that is mended. The module fails either way.
+- **With `--flags`, do two handles share a warning if only what's known tells them apart?**
+  Decided: yes. If they meet the same problem at the same place, in the same registers and state,
+  there's one warning, about the first, as there is without the option.
 
 ## Rules that must always hold
 1. A module passes only if every handle ends in an allowed state on every path, error exits
@@ -17,6 +17,9 @@
 5. A large module takes only seconds, however often its helpers are called.
 6. A damaged table or module is refused with a reason. It never crashes the checker, and never
    passes.
+7. `--flags` never hides what a real run can do. A path is left out only if no data can take it, and
+   a module never passes because the checker gave up. Rules 1 to 4 are about the paths that remain.
+8. With `--flags`, no warning's path takes a branch against what's known on it, from its export on.
 
 ## Other rules
 - An import that isn't in the table may fail. To say that one is harmless to a handle, give it a
@@ -24,19 +27,27 @@
 - Only code that an export can reach is checked. A module with no exports is refused.
 - Calling the protocol on null is a violation. Each handle, and each null, is followed alone. A test
   of a register that holds it goes one way, so cleanup code may test a handle and skip it if it was
-  never opened. A test of any other handle register goes both ways, so code that closes one handle
-  only if another is set gets a warning, even if the two are always opened together.
-- A warning's path needn't be one that real data takes. A branch is taken both ways, even if an
-  earlier one tested the same register. That can refuse a correct module.
+  never opened. Without `--flags`, a test of any other handle register goes both ways, so code that
+  closes one handle only if another is set gets a warning, even if they're always opened together.
+- A warning's path needn't be one that real data takes. Without `--flags`, a branch is taken both
+  ways, even if an earlier one tested the same register. That can refuse a correct module.
+- With `--flags`, a branch on a known register goes one way. README.md says what's known. A loop
+  whose way out is known never to be taken has none, so the option can refuse a module that passes
+  without it.
+- Paths that differ only in what's known share one warning.
+- `--spare-facts` bounds following the flags too. Where it runs out, there's an unchecked warning,
+  even if no handle is open, and so there is at each call that leads there. A value that can no
+  longer decide a branch costs nothing.
 - After a violation or an escape, that handle isn't followed further on that path. Mending one
   warning can uncover another.
 - A leak is reported at the step after which nothing reads the handle, in the outermost function
-  that holds it.
+  that holds it. That's judged from the code alone, even with `--flags`.
 - A stuck handle is reported in the outermost function that holds it, at each call that may never
   come back, or else at a step that goes back in the loop that it can't leave. Of several such
   steps, that's the last in the function that the handle can go on taking. It has one warning at a
   place, whatever its states. One that nothing reads in an endless loop of its own function is a
   leak.
+- A loop that can't be left, and has a call that may never come back, is warned of at the call alone.
 - Each call that leads a handle into a helper's problem has a warning for each kind of problem, and
   each offending instruction has at least one. Handles that come to be in the same registers and
   state at the same instruction share their later warnings.
