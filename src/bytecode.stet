@@ -153,3 +153,14 @@ pub fn Instruction.target(self) -> Pc? {
     else => none
   }
 }
+
+// The register that it writes, if control goes on to the next instruction.
+pub fn Instruction.written(self) -> Register? {
+  match self {
+    :constant(slot, _) | :compute(slot, _, _, _) => Register { kind: :number, slot }
+    :null(slot) => Register { kind: :handle, slot }
+    :assign(to, _) | :load(to, _) => to
+    :call(call) => call.result
+    :store(_, _) | :jump(_) | :branch(_) | :leave(_) | :raise => none
+  }
+}
