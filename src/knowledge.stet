@@ -60,7 +60,7 @@ pub fn Registers.union(self, other: Registers) -> Registers {
   Registers { handles: @handles | other.handles, numbers: @numbers | other.numbers }
 }
 
-fn Registers.within(self, other: Registers) -> Registers {
+pub fn Registers.within(self, other: Registers) -> Registers {
   claim every register: Register {
     result.has(register) == (@has(register) and other.has(register))
   }

@@ -75,7 +75,7 @@ inline fn is_edge(subject: Subject, code: Code, step: Step, next: Step) -> Bool 
     (:jump, :jump | :fork | :if_set | :if_null) => is_target
     (:enter, :call) => next.at == Location { function: op.callee, pc: 0 }
     (:leave, :leave) => next.way == :next and is_call_of(subject, next.at, function)
-    (:failure, :call) if not can_fail(subject, op.callee) => false
+    (:failure, :call) if not subject.can_fail(op.callee) => false
     (:failure, :call) if op.target != no_target => is_target
     (:failure, :call | :raise) => next.way == :failure and is_call_of(subject, next.at, function)
     else => false
@@ -86,11 +86,6 @@ fn is_call_of(subject: Subject, at: Location, callee: FunctionId) -> Bool {
   subject.outline.code(at.function).op_at(at.pc) is some(op)
     and op.action == :call
     and op.callee == callee
-}
-
-fn can_fail(subject: Subject, callee: FunctionId) -> Bool {
-  :governed(id) = subject.role(callee) else return true
-  subject.protocol.calls[id].can_fail
 }
 
 // A call can change a handle's state and lose it in the same step.

@@ -44,6 +44,11 @@ pub fn Subject.new(take protocol: Protocol, take outline: Outline) -> Subject fa
 
 pub fn Subject.role(self, function: FunctionId) -> Role { @imports.get(function) else :helper }
 
+pub fn Subject.can_fail(self, callee: FunctionId) -> Bool {
+  :governed(id) = @role(callee) else return true
+  @protocol.calls[id].can_fail
+}
+
 fn role_of(name: Str, shape: pieces.Shape, protocol: Protocol, columns: Map<Text, CallId>) -> Role {
   id = columns.get(name) else return :foreign
   opens = protocol.calls[id].effect is :opens(_)

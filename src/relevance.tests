@@ -1,0 +1,53 @@
+import ./listing
+import ./samples { listing_of, subject_of }
+
+// Lists the registers that are needed as an export starts. One whose value is needed has a `=`.
+fn needed(body: Str) -> Text {
+  code = "export main(n0);{body}"
+  subject = subject_of(code)
+  bodies = listing.parse(listing_of(code)).module.functions.map(function => function.code)
+  var relevance = Relevance(subject, bodies), names = List<Text>()
+  chart = relevance.chart_for(Use { function: 0, result: :nothing })
+  for kind in bytecode.Kind.all {
+    for slot in 0..bytecode.bank_size {
+      need = relevance.needs_at(chart, 0).of(Register { kind, slot: Slot(slot) })
+      if need != :nothing {
+        names.push("{kind.letter}{slot}{if need == :value { "=" } else { "" }}")
+      }
+    }
+  }
+
+  names.join(" ")
+}
+
+const test_n1 = "if n1 goto end;end:;return"
+
+test "a value is needed if it can get to a branch" {
+  expect needed("h0 = h5;n1 = n2;unless h0 goto end;{test_n1}") == "h5 n2"
+  expect needed("n1 = n2 < n3;{test_n1}") == "n2= n3="
+  expect needed("again:;n1 = n2;n2 = n3;if n1 goto again;return") == "n2 n3"
+}
+
+test "it isn't if it's only added, stored, logged or compared to no end" {
+  expect needed("n1 = n2 + n3;store n4, n5;log(n6);n7 = n8 == n9;abandon(h0);{test_n1}") == ""
+}
+
+test "nor is one that's compared with a number that's never exact" {
+  expect needed("n1 = n2 == n0;{test_n1}") == ""
+  expect needed("{each("n3 = load n3", "n3 = n3 + n3", "n3 = amount(h0)")};n1 = n3 < n2;{test_n1}")
+    == ""
+  expect needed("if n0 goto end;n1 = n2 == n0;{test_n1}") == "n0= n2="
+}
+
+test "a call that fails leaves the old value to be tested" {
+  expect needed("n1 = f() catch on;on:;{test_n1};function f() -> number;fail") == "n1"
+  expect needed("n1 = amount(h0) catch on;on:;{test_n1}") == ""
+}
+
+test "an argument is needed as far as this call's helper needs it" {
+  helper = "function f(h0, n0, n1, n2) -> number;if n1 goto on;on:;return n2"
+  expect needed("n9 = f(h0, n2, n3, n4);n1 = f(h0, n5, n6, n7);{test_n1};{helper}") == "n3 n6 n7"
+
+  rotating = "function f(n0, n1, n2, n3);if n0 goto on;f(n1, n2, n0, n3);on:;return"
+  expect needed("f(n4, n5, n6, n7);return;{rotating}") == "n4 n5 n6"
+}
