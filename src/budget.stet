@@ -31,6 +31,11 @@ pub fn Budget.spend(edit self, function: FunctionId, facts: Size) -> Bool {
   true
 }
 
+// The same, but before it draws on the pool it tries the export that the work is being done for.
+pub fn Budget.spend_for(edit self, export: FunctionId, function: FunctionId, facts: Size) -> Bool {
+  @spend(if @allowances[function] >= facts { function } else { export }, facts)
+}
+
 // Two upper bounds on the spare facts that a search would draw. Which call pays for a context
 // depends on the search's order, so one bound charges every call that might, and the other takes
 // them all from the pool.

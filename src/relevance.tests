@@ -1,11 +1,10 @@
-import ./listing
-import ./samples { listing_of, subject_of }
+import ./samples { bodies_of, subject_of }
 
 // Lists the registers that are needed as an export starts. One whose value is needed has a `=`.
 fn needed(body: Str) -> Text {
   code = "export main(n0);{body}"
   subject = subject_of(code)
-  bodies = listing.parse(listing_of(code)).module.functions.map(function => function.code)
+  bodies = bodies_of(code)
   var relevance = Relevance(subject, bodies), names = List<Text>()
   chart = relevance.chart_for(Use { function: 0, result: :nothing })
   for kind in bytecode.Kind.all {

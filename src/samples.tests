@@ -1,4 +1,6 @@
 // Helpers for tests that check small modules against the request protocol.
+import ./bytecode { Instruction }
+import ./listing
 import ./loading
 import ./protocol
 import ./roles { Subject }
@@ -24,4 +26,17 @@ pub fn outline_of(module: [u8]) -> outline.Outline { loading.load(:memory(copy m
 
 pub fn subject_of(code: Str) -> Subject {
   Subject(protocol.parse(request_table), outline_of(listing_of(code)))
+}
+
+pub fn bodies_of(code: Str) -> List<List<Instruction>> {
+  listing.parse(listing_of(code)).module.functions.map(function => function.code)
+}
+
+// Code that loads the first `count` number registers, and code that tests each of them.
+pub fn loading_flags(count: Int) -> Text {
+  List.filled_by(count, slot => "n{slot} = load n{slot}").join(";")
+}
+
+pub fn testing_flags(count: Int, label: Str) -> Text {
+  List.filled_by(count, slot => "if n{slot} goto {label}{slot};{label}{slot}:").join(";")
 }
