@@ -164,13 +164,3 @@ pub fn Instruction.written(self) -> Register? {
     :store(_, _) | :jump(_) | :branch(_) | :leave(_) | :raise => none
   }
 }
-
-// Visits each argument, along with the callee's register that it arrives in.
-pub inline fn Call.for_each_argument(self, visit: fn(Register, Register)) {
-  var handles = 0
-  for position, argument in @arguments {
-    slot = if argument.kind == :handle { position } else { position - handles }
-    visit(argument, Register { kind: argument.kind, slot: Slot(slot) })
-    handles += Int(argument.kind == :handle)
-  }
-}

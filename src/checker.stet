@@ -67,6 +67,7 @@ fn check_suspects(
       }
   }
 
+  if subject.follows_flags() { fail TooHard {} }
   screened = screening.screen(subject, settings.spare_facts)
   check_shares(subject, source, settings, screened, screened.suspects.chunks(share_size).list())
 }

@@ -17,25 +17,29 @@ spec fn Analysis.has_judged(self, node: NodeId, value: Value) -> Bool {
 }
 
 // Whether an effect of the fact at `node` has become a fact, an exit or a finding. The budget can
-// prevent a new fact, but then a handle has been reported as unchecked.
+// prevent a new fact, but then a handle has been reported as unchecked. A step that the flags rule
+// out has no effect.
 spec fn Analysis.has_noted(self, node: NodeId, effect: Effect) -> Bool {
   opaque
 
+  if not @has_node(node) { return false }
   match effect {
     :meets(problem) => @has_finding(node, problem)
-    :reaches(position, all_holders, value) => {
+    :reaches(way, returned, position, all_holders, value) => {
       search = @searches.get(node.search) else return false
       pc = Pc.of(position) else return false
+      point = @landing(node, way, returned, pc) else return true
       live = @live.get(search.first_live + search.code.ops_before(pc)) else return false
       holders = all_holders.within(live)
       if holders.is_empty() and search.owns(value) { return @has_judged(node, value) }
-      search.facts.has(Fact { holders, pc, value }) or not @given_up.is_empty()
+      search.facts.has(Fact { holders, point, value }) or not @given_up.is_empty()
     }
-    :leaves(exit) => {
+    :leaves(ending, value) => {
+      exit = Exit { ending, value, result: @result_at(node) }
       search = @searches.get(node.search) else return false
       if not search.owns(exit.value) { return search.exits.has(exit) }
       if exit.ending != :returns_value { return @has_judged(node, exit.value) }
-      is_exported = @subject.outline.shapes.get(search.context.function)?.linkage == :exported
+      is_exported = @subject.is_called_by_host(search.context.variant)
       escapes = is_exported and exit.value != :null
       search.exits.has(exit) and (not escapes or @has_finding(node, :unchecked(:returned_to_host)))
     }
@@ -46,7 +50,16 @@ spec fn Analysis.has_noted_all(self, node: NodeId, effects: [Effect]) -> Bool {
   every effect in effects { @has_noted(node, effect) }
 }
 
-spec fn Cursor.fact(self) -> Fact { Fact { holders: @holders, pc: @at.pc, value: @value } }
+spec fn Cursor.fact(self) -> Case {
+  Case { holders: @holders, pc: @at.pc, value: @value, result: @result }
+}
+
+spec fn Analysis.case_at(self, node: NodeId) -> Case {
+  require @has_node(node)
+
+  fact = @searches[node.search].facts.key_at(node.index)
+  Case { holders: fact.holders, pc: @pc_of(node), value: fact.value }
+}
 
 spec fn Analysis.has_node(self, node: NodeId) -> Bool {
   node.search < @searches.size and node.index < @searches[node.search].facts.size
@@ -72,36 +85,41 @@ fn code_of(subject: Subject, function: FunctionId) -> Code? { subject.outline.co
 spec fn has_started(subject: Subject, all_live: [Holders], search: Search) -> Bool {
   opaque
 
-  Context { holders, function, value } = search.context
+  Context { holders, function, value, .. } = search.context
   live = all_live.get(search.first_live) else return false
   parameters = subject.outline.shapes.get(function)?.handles else 0
   identical(search.code, subject.outline.code(function))
     and liveness.has_live_sets(all_live, search.first_live, search.code)
-    and search.facts.has(Fact { holders: holders.within(live), pc: 0, value })
+    and search.facts.has(Fact { holders: holders.within(live), point: 0, value })
     and every slot: Slot {
       if value == :nothing and slot >= parameters and live.has(slot) {
-        search.facts.has(Fact { holders: only(slot), pc: 0, value: :null })
+        search.facts.has(Fact { holders: only(slot), point: 0, value: :null })
       }
     }
 }
 
 // Whether a fact's effects are noted. At a call of a helper, it has to be among that one's callers.
+// Where the flags weren't followed to the end, it has to have been reported as unchecked.
 spec fn Analysis.has_visited(self, node: NodeId) -> Bool {
   opaque
 
   if not @has_node(node) { return false }
   code = @searches[node.search].code
-  fact = @searches[node.search].facts.key_at(node.index)
+  fact = @case_at(node)
+  if @is_cut(node) and fact.value != :null and @given_up.is_empty() { return false }
   @has_noted_all(node, effects_of(@subject, code, fact))
-    and if helper_called(@subject, code, fact) is some(context) {
-      @has_called(node, context)
+    and if helper_call(@subject, code, fact) is some(call) {
+      @has_called(node, call, fact)
     } else {
       true
     }
 }
 
-spec fn Analysis.has_called(self, node: NodeId, context: Context) -> Bool {
+spec fn Analysis.has_called(self, node: NodeId, call: Op, fact: Case) -> Bool {
+  if not @has_node(node) { return false }
   if not @given_up.is_empty() { return true }
+  variant = @callee_at(node, call) else return true
+  context = context_of(@searches[node.search].code, call, variant, fact)
   @search_ids.get(context) is some(id) and id < @searches.size and @searches[id].callers.has(node)
 }
 
@@ -110,7 +128,7 @@ spec fn Analysis.has_crossed(self, node: NodeId, callee: Context, exit: Exit) ->
   opaque
 
   if not @has_node(node) { return false }
-  fact = @searches[node.search].facts.key_at(node.index)
+  fact = @case_at(node)
   call = @searches[node.search].code.op_at(fact.pc) else return false
   @has_noted_all(node, exit_effects(call, fact, callee, exit))
 }
@@ -164,8 +182,7 @@ spec fn Analysis.has_all_scheduled(self) -> Bool {
 spec fn Analysis.is_in_order(self) -> Bool { @is_on_track() and @has_all_scheduled() }
 
 spec fn Analysis.is_at(self, cursor: Cursor) -> Bool {
-  @has_node(cursor.node)
-    and cursor.fact() == @searches[cursor.node.search].facts.key_at(cursor.node.index)
+  @has_node(cursor.node) and cursor.fact() == @case_at(cursor.node)
 }
 
 spec fn Analysis.is_at_call(self, cursor: Cursor, call: Op) -> Bool {
@@ -184,7 +201,7 @@ pub spec fn Analysis.is_complete(self) -> Bool {
 
 // Whether the host's call of an export has been searched.
 pub spec fn Analysis.has_entered(self, function: FunctionId) -> Bool {
-  search = @search_ids.get(Context { function }) else return false
+  search = @search_ids.get(Context { function, variant: function }) else return false
   @subject.outline.shapes.get(function)?.handles == 0
     or @has_finding(NodeId { search, index: 0 }, :unchecked(:given_by_host))
 }

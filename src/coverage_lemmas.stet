@@ -65,7 +65,7 @@ proof fn stays_visited(now: Analysis, earlier: Analysis, node: NodeId) {
     now,
     earlier,
     node,
-    effects_of(earlier.subject, search.code, search.facts.key_at(node.index)),
+    effects_of(earlier.subject, search.code, earlier.case_at(node)),
   )
 }
 

@@ -7,6 +7,7 @@ fn Analysis.visit(edit self, cursor: Cursor) {
     @is_working_on(cursor) and @extends(old self) and @has_visited(cursor.node)
   }
 
+  if @is_cut(cursor.node) { @stop_short(cursor) }
   if @code(cursor).op_at(cursor.at.pc) is some(op) {
     if not @apply(cursor, op) {
       proof stays_on_track(self, old self, cursor.node.search)
@@ -17,6 +18,19 @@ fn Analysis.visit(edit self, cursor: Cursor) {
   }
 
   proof stays_on_track(self, old self, cursor.node.search)
+}
+
+// The flags weren't followed everywhere that this point leads, so any value may have a way out.
+fn Analysis.stop_short(edit self, cursor: Cursor) {
+  claim @adds_to(old self, cursor.node.search)
+  claim cursor.value == :null or not @given_up.is_empty()
+
+  @searches[cursor.node.search].note_move(cursor, way_out)
+  match cursor.value {
+    :nothing => @give_up(cursor, :tangled_flags)
+    :handle(_) => @give_up(cursor, :over_budget)
+    :null => {}  // The warning about the flags covers it.
+  }
 }
 
 // Returns false, and does nothing, if the op is a call of a helper.

@@ -7,6 +7,7 @@ import ./binary
 import ./budget
 import ./checker
 import ./disassembly
+import ./instructions
 import ./listing { Listing }
 import ./loading
 import ./outline { Outline }
@@ -25,6 +26,7 @@ type Command =
   | list(module: cli.File)  // print a module as a listing
 
 data CheckOptions {
+  flags: Bool,  // follow flags and status codes, and leave out the paths that they rule out
   full: Bool,  // start each path at an export, and show every instruction and call
   steps: StepLimit = 100,  // show no more than the last N steps of a path
   spare_facts: Size = budget.default_spare_facts,  // how much extra work tangled code may take
@@ -106,7 +108,11 @@ fn load_module(file: cli.File, source: Source) -> Outline {
 fn check_source(rules: Protocol, file: cli.File, source: Source, options: CheckOptions) -> Verdict {
   if source.size() >= min_size_for_huge_pages { cores.use_huge_pages() }
   outline = load_module(file, source)
-  subject = Subject(rules, outline) catch e { fail problem_in(file, "{e}") }
+  var subject = Subject(rules, outline) catch e { fail problem_in(file, "{e}") }
+  if options.flags {
+    subject.follow_flags(instructions.read_all(subject.outline, source), options.spare_facts)
+  }
+
   detail: paths.Detail = if options.full { :full } else { :short }
   settings = checker.Settings { detail, max_steps: options.steps, spare_facts: options.spare_facts }
   var verdict = Verdict.unchecked

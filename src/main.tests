@@ -428,3 +428,257 @@ test "a loop passes if its handle keeps coming back to a state in which it may e
     expect run_command("check table module") == passed
   })
 }
+
+// This adds an import, so the code starts at line 7.
+fn check_flags(code: Str, options: Str = "--flags") -> CommandResult {
+  check_plugin("import charge(n0);{code}", options)
+}
+
+fn unchecked(lines: [Str]) -> CommandResult { CommandResult { ..failure(lines), exit_code: 3 } }
+
+test "with --flags, a flag says whether a request is still open" with scenarios {
+  code = """
+    export pay()
+      h0 = open()
+      validate(h0) catch out
+      finish(h0)
+      n1 = 1
+    out:
+      if n1 goto end
+      abandon(h0)
+    end:
+      return
+    export maybe(n0)
+      unless n0 goto later
+      h0 = open()
+    later:
+      unless n0 goto end
+      abandon(h0)
+    end:
+      return
+    export quiet()
+      n0 = 0
+      h0 = open()
+      unless n0 goto end
+      store n0, h0
+    end:
+      abandon(h0)
+      return
+    """
+
+  with_tool(() => { expect check_flags(code) == passed })
+}
+
+test "with --flags, a helper's status code says what it did" with scenarios {
+  code = """
+    function attempt(h0) -> number
+      n0 = amount(h0)
+      unless n0 goto empty
+      validate(h0) catch no
+      n0 = 200
+      return n0
+    no:
+      n0 = 402
+      return n0
+    empty:
+      abandon(h0)
+      n0 = -1
+      return n0
+    function close(h0, n0)
+      if n0 goto good
+      abandon(h0)
+      return
+    good:
+      finish(h0)
+      return
+    export pay()
+      h0 = open()
+      n0 = attempt(h0)
+      n2 = n0 < n1
+      if n2 goto end
+      n1 = 200
+      n2 = n0 == n1
+      close(h0, n2)
+    end:
+      return
+    """
+
+  with_tool(() => { expect check_flags(code) == passed })
+}
+
+test "with --flags, a test of one handle register can say something of another" with scenarios {
+  code = """
+    export pair(n0)
+      unless n0 goto out
+      h0 = open()
+      h1 = open()
+    out:
+      unless h0 goto end
+      abandon(h0)
+      abandon(h1)
+    end:
+      return
+    export marker()
+      h0 = open()
+      h1 = h0
+      validate(h0) catch out
+      finish(h0)
+      h1 = null
+    out:
+      unless h1 goto end
+      abandon(h0)
+    end:
+      return
+    """
+
+  with_tool(() => { expect check_flags(code) == passed })
+}
+
+test "with --flags, the path that's printed is possible, even if an impossible one is shorter"
+    with scenarios {
+  code = """
+    export pay(n0)
+      h0 = open()
+      validate(h0) catch out
+      finish(h0)
+      n1 = 1
+      charge(n0) catch reset
+    out:
+      if n1 goto end
+      abandon(h0)
+    end:
+      return
+    reset:
+      n1 = 0
+      goto out
+    """
+
+  with_tool(() => {
+    expect check_flags(code, "--flags --full") == failure([
+      "double finish at pay:15: `abandon` is called on the handle from pay:8, which became finished at pay:10",
+      "  pay:8   h0 = open()             now opened",
+      "  pay:9   validate(h0) catch out  now validated",
+      "  pay:10  finish(h0)              now finished",
+      "  pay:11  n1 = 1",
+      "  pay:12  charge(n0) catch reset  fails, and is caught",
+      "  pay:19  n1 = 0",
+      "  pay:20  goto out                jumps",
+      "  pay:14  if n1 goto end          doesn't jump",
+      "  pay:15  abandon(h0)             <- here",
+      "",
+      "failed: 1 violation, 0 unchecked",
+    ])
+    expect check_flags(code, "") == failure([
+      "leak at pay:14: the handle from pay:8 is left rejected",
+      "  pay:8   h0 = open()             now opened",
+      "  pay:9   validate(h0) catch out  fails, and is caught; now rejected",
+      "  pay:14  if n1 goto end          jumps <- never used again",
+      "",
+      "double finish at pay:15: `abandon` is called on the handle from pay:8, which became finished at pay:10",
+      "  pay:8   h0 = open()             now opened",
+      "  pay:9   validate(h0) catch out  now validated",
+      "  pay:10  finish(h0)              now finished",
+      "  pay:14  if n1 goto end          doesn't jump",
+      "  pay:15  abandon(h0)             <- here",
+      "",
+      "failed: 2 violations, 0 unchecked",
+    ])
+  })
+}
+
+test "with --flags, a loop has no way out if that's known never to be taken" with scenarios {
+  code = """
+    export poll()
+      h0 = open()
+    again:
+      n0 = amount(h0)
+      unless n1 goto again
+      abandon(h0)
+      return
+    export count()
+      h0 = open()
+      n1 = 1
+      n2 = 1000000000
+    again:
+      n0 = n0 + n1
+      n3 = n0 < n2
+      if n3 goto again
+      abandon(h0)
+      return
+    """
+
+  with_tool(() => {
+    expect check_flags(code) == failure([
+      "stuck at poll:11: the handle from poll:8 can be left open forever",
+      "  poll:8   h0 = open()           now opened",
+      "  poll:10  n0 = amount(h0)       still opened",
+      "  poll:11  unless n1 goto again  <- here",
+      "",
+      "failed: 1 violation, 0 unchecked",
+    ])
+  })
+}
+
+test "with --flags, a call that fails doesn't write its result" with scenarios {
+  code = """
+    function settle(h0) -> number
+      validate(h0)
+      finish(h0)
+      n0 = 1
+      return n0
+    export good()
+      h0 = open()
+      n0 = settle(h0) catch out
+    out:
+      if n0 goto end
+      abandon(h0)
+    end:
+      return
+    export stale()
+      n0 = 1
+      h0 = open()
+      n0 = settle(h0) catch out
+    out:
+      if n0 goto end
+      abandon(h0)
+    end:
+      return
+    """
+
+  with_tool(() => {
+    expect check_flags(code) == failure([
+      "leak at stale:25: the handle from stale:22 is left rejected",
+      "  stale:22  h0 = open()                now opened",
+      "  stale:23  n0 = settle(h0) catch out  calls",
+      "  settle:8  validate(h0)               error exit; now rejected",
+      "  stale:23  n0 = settle(h0) catch out  fails, and is caught; now rejected",
+      "  stale:25  if n0 goto end             jumps <- never used again",
+      "",
+      "failed: 1 violation, 0 unchecked",
+    ])
+  })
+}
+
+test "with --flags, a sum is unknown" with scenarios {
+  code = """
+    export pay()
+      h0 = open()
+      n0 = n1 + n2
+      unless n0 goto end
+      store n0, h0
+    end:
+      abandon(h0)
+      return
+    """
+
+  with_tool(() => {
+    expect check_flags(code) == unchecked([
+      "unchecked at pay:11: the handle from pay:8 is stored in memory",
+      "  pay:8   h0 = open()         now opened",
+      "  pay:10  unless n0 goto end  doesn't jump",
+      "  pay:11  store n0, h0        <- here",
+      "",
+      "not passed: 0 violations, 1 unchecked",
+    ])
+  })
+}

@@ -141,7 +141,7 @@ fn Relevance.add_arguments(edit self, id: SiteId, call: Call, result: Need, edit
   callee = @start_chart(Use { function: call.callee, result })
   if replace(edit @site(id).asked, result) != result { @charts.value_at(callee).callers.push(id) }
   parameters = @needs_at(callee, 0)
-  call.for_each_argument((argument, parameter) => needs.add(argument, parameters.of(parameter)))
+  for_each_argument(call, (argument, parameter) => needs.add(argument, parameters.of(parameter)))
 }
 
 // For each instruction that can be reached, the registers that no path there knows exactly. The
@@ -178,5 +178,15 @@ fn is_inexact(subject: Subject, instruction: Instruction, inexact: Registers) ->
     :assign(_, source) => inexact.has(source)
     :call(call) => subject.role(call.callee) != :helper
     else => true
+  }
+}
+
+// Visits each argument, along with the callee's register that it arrives in.
+pub inline fn for_each_argument(call: Call, visit: fn(Register, Register)) {
+  var handles = 0
+  for position, argument in call.arguments {
+    slot = if argument.kind == :handle { position } else { position - handles }
+    visit(argument, Register { kind: argument.kind, slot: Slot(slot) })
+    handles += Int(argument.kind == :handle)
   }
 }

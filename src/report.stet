@@ -120,6 +120,7 @@ fn blind_reason(blind: Blind, handle: Str) -> Text {
     :returned_to_host => "{handle} is returned to the host"
     :given_by_host => "the host passes a handle to this export"
     :over_budget => "there are too many cases to follow for {handle} (--spare-facts allows more)"
+    :tangled_flags => "there are too many cases to follow for the flags (--spare-facts allows more)"
   }
 }
 

@@ -1,8 +1,9 @@
 // Matches a module's imports with the protocol's calls, by name.
-import ./bytecode { FunctionId }
+import ./bytecode { FunctionId, Instruction }
 import ./outline { Outline }
 import ./protocol { CallId, Protocol }
 import ./pieces
+import ./unfolding { Variant, VariantId }
 
 // What a call of a function means to the checker.
 pub type Role =
@@ -15,6 +16,7 @@ pub type Subject {
   pub readonly protocol: Protocol,
   pub readonly outline: Outline,
   pub readonly imports: Map<FunctionId, Role>,
+  pub readonly variants: List<Variant> = [],  // There are none unless its flags are followed.
 }
 
 // An import whose signature doesn't suit its column.
@@ -40,6 +42,17 @@ pub fn Subject.new(take protocol: Protocol, take outline: Outline) -> Subject fa
   }
 
   Subject { protocol, outline, imports }
+}
+
+// Leaves just the paths that agree with what's known. `bodies` has each function's instructions.
+pub fn Subject.follow_flags(edit self, bodies: [List<Instruction>], spare_facts: Size) {
+  @variants = unfolding.unfold(self, bodies, spare_facts)
+}
+
+pub fn Subject.follows_flags(self) -> Bool { not @variants.is_empty() }
+
+pub fn Subject.is_called_by_host(self, variant: VariantId) -> Bool {
+  @outline.shapes.get(variant)?.linkage == :exported
 }
 
 pub fn Subject.role(self, function: FunctionId) -> Role { @imports.get(function) else :helper }

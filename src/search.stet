@@ -7,6 +7,9 @@
 // A function is searched once for the handles that it owns, which are those that it opens or that a
 // callee returns to it. It's searched once more for each context in which it's lent a handle. The
 // ways out that a search finds are its summary, which every call in that context reuses.
+//
+// If flags are followed, it goes from point to point of a function's variants (unfolding.stet).
+// Otherwise a function is its own only variant, and an instruction's only point is its pc.
 import graph
 import ./budget { Budget }
 import ./bytecode { FunctionId, Location, Pc, Register, Slot }
@@ -19,14 +22,15 @@ import ./pieces { Code }
 import ./protocol { CallId, StateId }
 import ./roles { Subject }
 import ./screening { Approaches, Screening }
+import ./unfolding { PointId, Variant, VariantId }
 
-part flow, summaries, stuck, guidance, effects, coverage, coverage_lemmas
+part flow, points, summaries, stuck, guidance, effects, coverage, coverage_lemmas
 
 // What a fact is about. With `nothing` it only says that the instruction can be reached, and those
 // are the facts from which new handles start. Each null is followed as a handle is.
 pub type Value = nothing | null | handle(StateId)
 
-pub data Fact { holders: Holders, pc: Pc, value: Value }
+pub data Fact { holders: Holders, point: PointId, value: Value }
 
 pub type SearchId = u32
 pub data NodeId { search: SearchId, index: u32 }
@@ -58,6 +62,7 @@ pub type Blind =
   | returned_to_host
   | given_by_host
   | over_budget
+  | tangled_flags
 
 pub type Problem =
   | misuse(CallId, StateId)
@@ -72,7 +77,12 @@ pub data Finding { problem: Problem, at: Location, link: Link, history: History 
 data Meeting { search: SearchId, at: Location, origin: Location, problem: Problem }
 
 // What a function is lent: the parameters that hold the value, or none and `nothing`.
-pub data Context { holders: Holders = Holders {}, function: FunctionId, value: Value = :nothing }
+pub data Context {
+  holders: Holders = Holders {},
+  function: FunctionId,
+  variant: VariantId,
+  value: Value = :nothing,
+}
 
 // The search of one function in one context. The maps keep their order, so they're the queues too.
 pub type Search {
@@ -105,8 +115,8 @@ pub type Analysis {
   budget: Budget?,  // A guided search needs none, as the screen has counted its facts.
   guide: Guide? = none,
   rehearsal: Rehearsal? = none,
-  // The origins of the handles that each search has given up on.
-  given_up: Set<(SearchId, Location)> = Set(),
+  // The origins of the handles that each search has given up on, and why.
+  given_up: Set<(SearchId, Location, Blind)> = Set(),
   search_ids: Map<Context, SearchId> = Map(),
   // The searches that have work left. The last goes first, so a callee's summary is complete before
   // its caller goes on, unless the two are recursive.
@@ -116,7 +126,7 @@ pub type Analysis {
   claim every meeting in @met { has_finding_at(@findings, meeting.at, meeting.problem) }
   // It never gives up on a handle without reporting one as unchecked.
   claim @given_up.is_empty()
-    or any finding in @findings { finding.problem == :unchecked(:over_budget) }
+    or any finding in @findings { finding.problem is :unchecked(:over_budget | :tangled_flags) }
 
 pub fn analyze(subject: Subject, spare_facts: Size = budget.default_spare_facts) -> Analysis {
   // It starts at every export, and leaves no effect unnoted unless it reports that it gave up. Each
@@ -158,7 +168,7 @@ pub fn Analysis.arrival(self, node: NodeId) -> Arrival {
 }
 
 pub fn Analysis.location(self, node: NodeId) -> Location {
-  Location { function: @searches[node.search].context.function, pc: @fact(node).pc }
+  Location { function: @searches[node.search].context.function, pc: @pc_of(node) }
 }
 
 fn Analysis.start_export(edit self, function: FunctionId) {
@@ -166,7 +176,7 @@ fn Analysis.start_export(edit self, function: FunctionId) {
     @is_in_order() and @extends(old self) and @has_entered(function)
   }
 
-  search = @search_for(Context { function }, none)
+  search = @search_for(Context { function, variant: function }, none)
   if @subject.outline.shapes[function].handles > 0 {
     spec started = self
     @report(@cursor(NodeId { search, index: 0 }), :stop, :unchecked(:given_by_host))
@@ -250,7 +260,7 @@ fn Analysis.new_search(edit self, context: Context, caller: NodeId?) -> Search {
   code = subject.outline.code(context.function)
   first_live = @find_live(context.function, code)
   var search = Search { context, first_caller: caller, code, first_live }
-  if @loopers.has(context.function) { search.moves = Moves {} }
+  if subject.follows_flags() or @loopers.has(context.function) { search.moves = Moves {} }
   entry = Location { function: context.function, pc: 0 }
   history = if search.is_borrowing() and caller is some(lender) {
     @arrival(lender).history
@@ -260,7 +270,7 @@ fn Analysis.new_search(edit self, context: Context, caller: NodeId?) -> Search {
 
   arrival = Arrival { link: none, history }
   live = @live[first_live]
-  search.facts[Fact { holders: context.holders.within(live), pc: 0, value: context.value }] =
+  search.facts[Fact { holders: context.holders.within(live), point: 0, value: context.value }] =
     arrival
 
   // Each register starts with a null of its own. If they shared one, every way of overwriting some
@@ -270,12 +280,12 @@ fn Analysis.new_search(edit self, context: Context, caller: NodeId?) -> Search {
     for slot in Int(parameters)..bytecode.bank_size {
       invariant every done in Int(parameters)..slot {
         if live.has(Slot(done)) {
-          search.facts.has(Fact { holders: only(Slot(done)), pc: 0, value: :null })
+          search.facts.has(Fact { holders: only(Slot(done)), point: 0, value: :null })
         }
       }
 
       if live.has(Slot(slot)) {
-        search.facts[Fact { holders: only(Slot(slot)), pc: 0, value: :null }] = arrival
+        search.facts[Fact { holders: only(Slot(slot)), point: 0, value: :null }] = arrival
       }
     }
   }
@@ -312,6 +322,7 @@ data Cursor {
   value: Value,
   history: History,
   through: ExitId? = none,
+  result: u32 = 0,  // That of the exit by which it's crossing a call of a helper.
 }
 
 fn Cursor.link(self, way: Way) -> Link { Link { node: @node, way, through: @through } }
@@ -330,8 +341,9 @@ fn Search.owns(self, value: Value) -> Bool { value != :nothing and not @is_borro
 // Takes an edge to another instruction of the same function.
 fn Analysis.go(edit self, cursor: Cursor, way: Way, pc: Pc) {
   claim @adds_to(old self, cursor.node.search)
-  claim @has_noted(cursor.node, :reaches(pc, cursor.holders, cursor.value))
+  claim @has_noted(cursor.node, :reaches(way, cursor.result, pc, cursor.holders, cursor.value))
 
+  point = @landing(cursor.node, way, cursor.result, pc) else return
   search = @searches[cursor.node.search]
   holders = cursor.holders.within(@live[search.first_live + search.code.op_index(pc)])
   if holders.is_empty() and search.owns(cursor.value) {
@@ -340,7 +352,7 @@ fn Analysis.go(edit self, cursor: Cursor, way: Way, pc: Pc) {
   }
 
   arrival = Arrival { link: cursor.link(way), history: cursor.history }
-  fact = Fact { holders, pc, value: cursor.value }
+  fact = Fact { holders, point, value: cursor.value }
   edit facts = @searches[cursor.node.search].facts
   known = facts.size
   index = facts.position_or_insert(fact, arrival)
@@ -350,7 +362,7 @@ fn Analysis.go(edit self, cursor: Cursor, way: Way, pc: Pc) {
   @searches[cursor.node.search].note_move(cursor, if is_paid { u32(index) } else { way_out })
   if not is_paid {
     @searches[cursor.node.search].facts.swap_remove(fact)
-    @give_up(cursor)
+    @give_up(cursor, :over_budget)
   }
 }
 
@@ -358,12 +370,13 @@ inline fn Analysis.spend(edit self, function: FunctionId, facts: Size) -> Bool {
   if edit @budget is some(account) { account.spend(function, facts) } else { true }
 }
 
-fn Analysis.give_up(edit self, cursor: Cursor) {
+fn Analysis.give_up(edit self, cursor: Cursor, reason: Blind) {
+  proved require reason is :over_budget | :tangled_flags
   claim @adds_to(old self, cursor.node.search) and not @given_up.is_empty()
 
-  handle = (cursor.node.search, cursor.history.origin)
+  handle = (cursor.node.search, cursor.history.origin, reason)
   if @given_up.has(handle) { return }
-  @report(Cursor { ..cursor, through: none }, :stop, :unchecked(:over_budget))
+  @report(Cursor { ..cursor, through: none }, :stop, :unchecked(reason))
   @given_up.add(handle)
 }
 

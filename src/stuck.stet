@@ -82,7 +82,7 @@ fn Analysis.stuck_facts(self) -> List<NodeId> {
     is_trap = if @screen_for(search) is some(screen) {
       screen.has_trap(search.context)
     } else {
-      search.exits.is_empty() and not relief.searches[id]
+      search.exits.is_empty() and not relief.searches[id] and @variant_of(id)?.is_cut != true
     }
 
     if is_trap { traps.add(id) }
@@ -99,8 +99,8 @@ fn Analysis.stuck_facts(self) -> List<NodeId> {
     if nodes.any(node => calls.has(node)) { continue }
 
     // A loop's last instruction can only go back.
-    last = nodes.map(node => @fact(node).pc).max()
-    places.extend(nodes.filter(node => @fact(node).pc == last))
+    last = nodes.map(node => @pc_of(node)).max()
+    places.extend(nodes.filter(node => @pc_of(node) == last))
   }
 
   places.sorted_by(node => (node.search, node.index))

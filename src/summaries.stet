@@ -4,8 +4,9 @@ part of search
 // `returns_value` is a return whose result is the value that's being followed.
 pub type Ending = returns | returns_value | failure
 
-// One way out of a function, and what has become of the value by then.
-pub data Exit { ending: Ending, value: Value }
+// One way out of a function, and what has become of the value by then. `result` is a position among
+// the variant's results.
+pub data Exit { ending: Ending, value: Value, result: u32 = 0 }
 
 pub data ExitId { search: SearchId, index: u32 }
 
@@ -26,38 +27,43 @@ fn Analysis.depart(edit self, cursor: Cursor, ending: Ending) {
   search = @searches[cursor.node.search]
   if search.owns(cursor.value) {
     if ending != :returns_value { return @lose(cursor, way) }
-    is_exported = @subject.outline.shapes[search.context.function].linkage == :exported
+    is_exported = @subject.is_called_by_host(search.context.variant)
     if is_exported and cursor.value != :null { @report(cursor, way, :unchecked(:returned_to_host)) }
   }
 
-  exit = Exit { ending, value: cursor.value }
+  exit = Exit { ending, value: cursor.value, result: @result_at(cursor.node) }
   _ = @searches[cursor.node.search].exits.position_or_insert(exit, cursor.link(way))
 }
 
 fn Analysis.call_helper(edit self, cursor: Cursor, call: Op) {
   proved require cursor.node.search < @searches.size and @code(cursor).op_at(cursor.at.pc) == call
   claim if succeeds and (old self).is_working_on(cursor) {
-    @is_working_on(cursor)
-      and @extends(old self)
-      and @has_called(cursor.node, context_of((old self).code(cursor), call, cursor.fact()))
+    @is_working_on(cursor) and @extends(old self) and @has_called(cursor.node, call, cursor.fact())
   }
 
+  variant = @callee_at(cursor.node, call) else return
   holders = @code(cursor).passed(call, cursor.holders)
   value: Value = if holders.is_empty() { :nothing } else { cursor.value }
-  context = Context { holders, function: call.callee, value }
+  context = Context { holders, function: call.callee, variant, value }
+  is_paid = @spend(cursor.at.function, @cost_of_call(cursor, context))
+  if not is_paid { @give_up(cursor, :over_budget) }
+  proof stays_on_track(self, old self, cursor.node.search)
+  if not is_paid { return }
   if @rehearsal is not none { return @rehearse_call(cursor, call, context) }
   if not @is_wanted(context) { return @wait_on(cursor, call, @summary_for(context)) }
 
-  is_new_loan = value != :nothing and not @search_ids.has(context)
-  is_paid = not is_new_loan or @spend(cursor.at.function, budget.context_cost)
-  if not is_paid { @give_up(cursor) }
-  proof stays_on_track(self, old self, cursor.node.search)
-  if not is_paid { return }
-
   // A path to one of an export's own handles starts at that export, whoever else calls it.
-  is_root = value == :nothing and @subject.outline.shapes[call.callee].linkage == :exported
+  is_root = value == :nothing and @subject.is_called_by_host(variant)
   first_caller: NodeId? = if is_root { none } else { cursor.node }
   @wait_on(cursor, call, @search_for(context, first_caller))
+}
+
+// A value pays for lending itself in a new context, and for each of the callee's results but one.
+fn Analysis.cost_of_call(self, cursor: Cursor, callee: Context) -> Size {
+  if cursor.value == :nothing or @budget is none { return 0 }
+  is_new_loan = callee.value != :nothing and not @search_ids.has(callee)
+  results = @subject.variants.get(callee.variant)?.results.size else 1
+  max(results - 1, 0) + if is_new_loan { budget.context_cost } else { 0 }
 }
 
 // The caller goes on by the exits that a search has announced, and is told of the later ones.
@@ -155,7 +161,7 @@ fn Analysis.cross(edit self, caller: Cursor, call: Op, callee: Context, exit: Ex
   claim @adds_to(old self, caller.node.search)
   claim @has_noted_all(caller.node, exit_effects(call, caller.fact(), callee, exit))
 
-  var cursor = caller
+  var cursor = Cursor { ..caller, result: exit.result }
   if callee.value != :nothing {
     cursor = cursor.with_value(exit.value)
   } else if exit.value != :nothing {

@@ -24,6 +24,7 @@ pub type Point {
   pub readonly pc: Pc,
   pub readonly is_cut: Bool = false,
   pub readonly callee: VariantId? = none,
+  pub readonly result: u32 = 0,  // At a `return`, the position of its result in `results`.
   next: PointId = nowhere,  // At a call of a helper, it's where its entries start in `returns`.
   target: PointId = nowhere,
 }
@@ -37,7 +38,7 @@ pub type Variant {
   pub readonly results: Set<Known> = Set(),  // As far as its callers need to tell them apart.
   returns: List<Return> = [],
   can_fail: Bool = false,
-  is_cut: Bool = false,
+  pub readonly is_cut: Bool = false,  // Whether any of its points is.
 }
 
 // These two return none if that way is never taken. `result` is only for a call of a helper.
@@ -180,15 +181,15 @@ fn Unfolder.visit(edit self, spot: Spot) {
       if jumping.assume(tested, jumps_if_set) { @jump(spot, target, jumping) }
     }
     :call(call) if @subject.role(call.callee) == :helper => @call_helper(spot, call)
+    :call(call) => {
+      opens = @subject.role(call.callee) != :foreign and call.result?.kind == :handle
+      @go_on(spot, @known_after(spot, instruction, if opens { :set } else { :unknown }))
+      if @subject.can_fail(call.callee) { @fail_call(spot, instruction) }
+    }
     :leave(some(source)) => @add_result(spot, @known(spot).of(source))
     :leave(none) => @add_result(spot, :unknown)
     :raise => @raise(spot)
-    else => {
-      @go_on(spot, @known_after(spot, instruction, :unknown))
-      if instruction is :call(call) and @subject.can_fail(call.callee) {
-        @fail_call(spot, instruction)
-      }
-    }
+    else => @go_on(spot, @known_after(spot, instruction, :unknown))
   }
 }
 
@@ -251,7 +252,10 @@ fn Unfolder.raise(edit self, spot: Spot) {
 fn Unfolder.add_result(edit self, spot: Spot, known: Known) {
   result = known.as_needed(@draft(spot).use.result)
   edit results = @variants[@draft(spot).id].results
-  if results.add(result) { @announce(spot, :returns(u32(results.size - 1))) }
+  is_new = results.add(result)
+  position = u32(results.position(result) else panic("it was just added"))
+  @point(spot).result = position
+  if is_new { @announce(spot, :returns(position)) }
 }
 
 fn Unfolder.announce(edit self, spot: Spot, outcome: Outcome) {
@@ -280,8 +284,9 @@ fn Unfolder.call_helper(edit self, spot: Spot, call: Call) {
 // Starts the variant if it's new, or returns none if that can't be paid for.
 fn Unfolder.variant_for(edit self, spot: Spot, call: Call) -> VariantId? {
   var passed = Knowledge()
-  call.for_each_argument(
-    (argument, parameter) => passed.write(parameter, @known(spot).of(argument))
+  relevance.for_each_argument(
+    call,
+    (argument, parameter) => passed.write(parameter, @known(spot).of(argument)),
   )
   needs = @relevance.needs_at(@draft(spot).chart, @point(spot).pc + 1)
   result: Need = if call.result is some(to) { needs.of(to) } else { :nothing }
