@@ -3,7 +3,7 @@ import random
 import server/scenarios { CommandResult, run_command, write_file }
 import ./generator { random_listing, random_table }
 import ./plain/untuned { plain_report }
-import ./samples { listing_of, request_table }
+import ./samples { listing_of, loading_flags, request_table, testing_flags }
 
 const good_listing: Str = embed "../examples/good.listing"
 const bad_listing: Str = embed "../examples/bad.listing"
@@ -680,5 +680,102 @@ test "with --flags, a sum is unknown" with scenarios {
       "",
       "not passed: 0 violations, 1 unchecked",
     ])
+  })
+}
+
+fn headings(result: CommandResult) -> List<Text> {
+  result.stdout.lines()
+    .filter(line => not line.is_empty() and not line.starts_with(" "))
+    .map(line => "{line}")
+}
+
+test "paths that differ only in what's known share one warning" with scenarios {
+  ending = "on:;if n0 goto end;end:;abandon(h0);return"
+  twice = "export a(n0);h0 = open();if n0 goto on;on:;f(h0, n0);return"
+  code = each(
+    "export a(n0);h0 = open();if n0 goto b;b:;charge(n0);{ending}",
+    "export a(n0);if n0 goto b;h0 = open();goto c;b:;h0 = open();c:;charge(n0);{ending}",
+    "export a();f(n0) catch b;b:;n0 = 1;f(n0);return;function f(n0);h0 = open();charge(n0);{ending}",
+    "{twice};{twice.replace(" a(", " b(")};function f(h0, n0);if n0 goto b;finish(h0);b:;finish(h0);return",
+  )
+
+  with_tool(() => {
+    expect headings(check_flags(code)) == headings(check_flags(code, ""))
+  })
+}
+
+test "with --flags, a path starts at the nearest export that it can" with scenarios {
+  caller = "export a();b(n0);return;export b(n0);h0 = open()"
+  with_tool(() => {
+    leak = check_flags("{caller};if n0 goto on;on:;finish(h0);return", "--flags --full")
+    expect leak.stdout.lines()[1].starts_with("  b:11 ") and headings(leak).size == 2
+
+    // The host can't make this loop endless, as far as is known.
+    stuck =
+      check_flags("{caller};a:;n1 = n0 == n2;if n1 goto a;abandon(h0);return", "--flags --full")
+    expect stuck.stdout.lines()[1].starts_with("  a:8 ") and headings(stuck).size == 2
+  })
+}
+
+test "with --flags, a leak is still placed by the code alone" with scenarios {
+  with_tool(() => {
+    expect headings(
+      check_flags("export a();h0 = open();n1 = 1;if n1 goto end;abandon(h0);end:;return")
+    )[0] == "leak at a:10: the handle from a:8 is left opened"
+  })
+}
+
+test "sixty flags that are tested in turn need no spare facts" with scenarios {
+  var code = "export a();h0 = open();n63 = load n63", afterward = ""
+  later_use = each(
+    "n60 = n60 + N",
+    "store n60, N",
+    "n60 = N == N",
+    "n60 = same(N)",
+    "n60 = N < n63;if n60 goto end",
+  )
+  for slot in 0..60 {
+    tests = "if n{slot} goto a{slot};a{slot}:;unless n{slot} goto b{slot};b{slot}:"
+    code.add(";n{slot} = amount(h0);{tests}")
+    afterward.add(";{later_use.replace("N", "n{slot}")}")
+  }
+
+  code.add("{afterward};end:;abandon(h0);n0 = same(n61);if n0 goto out;out:;return")
+  with_tool(() => {
+    expect check_flags("{code};function same(n0) -> number;return n0", "--flags --spare-facts 0")
+      == passed
+  })
+}
+
+test "flags that are too much work don't pass, even if no handle is open" with scenarios {
+  tangle = "export a();{loading_flags(10)};{testing_flags(10, "a")};{testing_flags(10, "b")};return"
+  with_tool(() => {
+    starved = check_flags(tangle, "--flags --spare-facts 100")
+    expect starved.exit_code == 3
+    expect headings(starved) == [
+      "unchecked at a:32: there are too many cases to follow for the flags (--spare-facts allows more)",
+      "not passed: 0 violations, 1 unchecked",
+    ]
+    expect check_flags(tangle, "--flags --spare-facts 5000") == passed
+
+    // Other functions are still checked.
+    expect check_flags("{tangle};export b();h0 = open();return", "--flags --spare-facts 0").stdout
+      .ends_with("failed: 1 violation, 1 unchecked\n")
+  })
+}
+
+test "a handle isn't called stuck because a helper's flags were too much work" with scenarios {
+  tangle = "{loading_flags(10)};{testing_flags(10, "a")};{testing_flags(10, "b")};n20 = 1"
+  helper = "function f() -> number;n0 = load n0;{each("n0 = 0", "if n0 goto end")};{tangle};end:;return n20"
+  with_tool(() => {
+    result = check_flags(
+      "export a();n0 = 0;h0 = open();a:;n0 = f();unless n0 goto a;abandon(h0);return;{helper}",
+      "--flags --spare-facts 0",
+    )
+
+    expect result.exit_code == 3
+    expect result.stdout.contains(
+      "a:11: there are too many cases to follow for the handle from a:9"
+    )
   })
 }

@@ -4,7 +4,8 @@
 // fifty callers each finish a request twice through one helper, that's fifty bugs. So each kind of
 // problem is passed up from a helper to every call that lent it a handle.
 import ./bytecode { Location }
-import ./search { Analysis, Finding, History, Link, Problem, SearchId }
+import ./holders { Holders }
+import ./search { Analysis, Finding, History, Link, NodeId, Problem, SearchId, Value }
 
 // `trail` is a position in `Warnings.trails`, from which the warning's path can be rebuilt.
 pub data Warning { problem: Problem, at: Location, history: History, trail: Size }
@@ -97,26 +98,57 @@ fn pass_up(
   ascent.finish(edit kept)
 }
 
+// A handle's origin, a place in its owner, and an offending instruction.
+data Cause { origin: Location, place: Location, at: Location }
+
 // One kind of problem, on its way up.
 type Ascent {
   trails: List<Trail> = [],
   // The first in each search that has been lent a value.
   borrowed: Map<SearchId, Candidate> = Map(),
-  // The first for each handle's origin, each place in its owner, and each offending instruction.
-  owned: Map<(Location, Location, Location), Candidate> = Map(),
+  owned: Map<Cause, Candidate> = Map(),
+  // Owners' facts that differ only in what's known count as one, with the first one's cause.
+  causes: Map<(Location, Holders, Value), Cause> = Map(),
 }
 
 // Takes a candidate whose trail is the last one, unless it's a repeat.
 fn Ascent.offer(edit self, analysis: Analysis, candidate: Candidate) {
-  Warning { at, history, trail, .. } = candidate.warning
+  trail = candidate.warning.trail
   node = @trails[trail].link.node
-  first = if analysis.searches[node.search].is_borrowing() {
+  kept = if analysis.searches[node.search].is_borrowing() {
     @borrowed.get_or_insert(node.search, candidate).warning.trail
   } else {
-    @owned.get_or_insert((history.origin, analysis.location(node), at), candidate).warning.trail
+    @offer_to_owner(analysis, node, candidate).warning.trail
   }
 
-  if first != trail { _ = @trails.pop() }
+  if kept != trail { _ = @trails.pop() }
+}
+
+// Returns the candidate that's kept for its cause. That's the first, except that a path to one of
+// an export's own handles starts at that export if it can, whoever else calls it.
+fn Ascent.offer_to_owner(
+  edit self,
+  analysis: Analysis,
+  node: NodeId,
+  candidate: Candidate,
+) -> Candidate {
+  Warning { at, history, .. } = candidate.warning
+  cause = Cause { origin: history.origin, place: analysis.location(node), at }
+  if not analysis.subject.follows_flags() { return @owned.get_or_insert(cause, candidate) }
+
+  fact = analysis.fact(node)
+  common = @causes.get_or_insert((cause.place, fact.holders, fact.value), cause)
+  edit kept = @owned.get_or_insert(common, candidate)
+  rival = @trails[kept.warning.trail].link.node
+  if common == cause and is_hosts(analysis, node) and not is_hosts(analysis, rival) {
+    kept = candidate
+  }
+
+  kept
+}
+
+fn is_hosts(analysis: Analysis, node: NodeId) -> Bool {
+  analysis.subject.is_called_by_host(analysis.searches[node.search].context.variant)
 }
 
 // Returns the owners' candidates, and moves just the trails that they need to `kept`.
