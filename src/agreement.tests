@@ -2,8 +2,9 @@
 import random
 import ./bytecode { Location }
 import ./generator { Scale, random_idling_table, random_listing, random_loops, random_table }
+import ./instructions
 import ./listing
-import ./machine { Event, Machine }
+import ./machine { Event, Machine, Sight }
 import ./paths { Step }
 import ./protocol
 import ./plain/roles as plain_roles { Subject }
@@ -29,6 +30,17 @@ fn subjects_of(table_text: Str, text: Str) -> (Subject, roles.Subject) {
   (Subject(rules, listing.parse(text).module), roles.Subject(rules, outline_of(text)))
 }
 
+fn flagged_subjects(edit rng: random.Rng) -> (Subject, roles.Subject) {
+  (rules, text) = generator.random_flagged(edit rng)
+  var both = subjects_of(rules, text)
+  both.1.follow_flags(instructions.read_all(both.1.outline, :memory(copy text.bytes)), 1_000_000)
+  both
+}
+
+fn sight_of(outlined: roles.Subject) -> Sight {
+  if outlined.follows_flags() { :flags } else { :blind }
+}
+
 // The checker reports a leak once it's certain, which can be before the last copy goes.
 fn reports(warning: Warning, event: Event) -> Bool {
   if event.problem != warning.problem { return false }
@@ -45,17 +57,21 @@ test "whatever goes wrong in the interpreter has a warning" (seed: u64) {
   var rng = random.new(seed)
   for _ in 0..modules_per_seed {
     (subject, outlined) = random_subjects(edit rng, scale)
-    found = warnings.collect(search.analyze(outlined), no_cut).all
-    var events = List<Event>()
-    for id, function in subject.module.functions {
-      if function.linkage != :exported { continue }
-      first = machine.start(subject, u32(id), edit events)
-      machine.explore(subject, first, 400, edit events)
-    }
+    expect_all_found(subject, outlined, :blind)
+  }
+}
 
-    for event in events {
-      if event.problem is not none { expect found.any(warning => reports(warning, event)) }
-    }
+fn expect_all_found(subject: Subject, outlined: roles.Subject, sight: Sight) {
+  found = warnings.collect(search.analyze(outlined), no_cut).all
+  var events = List<Event>()
+  for id, function in subject.module.functions {
+    if function.linkage != :exported { continue }
+    first = machine.start(subject, u32(id), sight, edit events)
+    machine.explore(subject, first, 400, edit events)
+  }
+
+  for event in events {
+    if event.problem is not none { expect found.any(warning => reports(warning, event)) }
   }
 }
 
@@ -69,22 +85,26 @@ test "wherever the interpreter can leave a handle open forever, there's a warnin
       looping_subjects(edit rng)
     }
 
-    found = warnings.collect(search.analyze(outlined), no_cut).all
-    for place in traps_in(subject) {
-      // If the loop never reads the handle, it has leaked already.
-      expect found.any(warning => if warning.problem is :leak(_) {
-        warning.at.function == place.function
-      } else {
-        warning.problem == :stuck and warning.at == place
-      })
-    }
+    expect_traps_found(subject, outlined)
   }
 }
 
-fn traps_in(subject: Subject) -> List<Location> {
+fn expect_traps_found(subject: Subject, outlined: roles.Subject) {
+  found = warnings.collect(search.analyze(outlined), no_cut).all
+  for place in traps_in(subject, sight_of(outlined)) {
+    // If the loop never reads the handle, it has leaked already.
+    expect found.any(warning => if warning.problem is :leak(_) {
+      warning.at.function == place.function
+    } else {
+      warning.problem == :stuck and warning.at == place
+    })
+  }
+}
+
+fn traps_in(subject: Subject, sight: Sight) -> List<Location> {
   var opened = List<Machine>()
   for id, function in subject.module.functions {
-    if function.linkage == :exported { opened += machine.openings(subject, u32(id), 100) }
+    if function.linkage == :exported { opened += machine.openings(subject, u32(id), sight, 100) }
   }
 
   machine.future_of(subject, opened, 300).traps
@@ -101,27 +121,31 @@ test "the interpreter can take each warning's path, and meets its problem there"
       looping_subjects(edit rng)
     }
 
-    var analysis = search.analyze(outlined)
-    found = warnings.collect(analysis, no_cut)
-    for warning in found.all {
-      full = paths.route_to(edit analysis, found, warning, :full, no_cut)
-      expect not full.is_cut
-      replay(subject, warning, full.steps)
+    expect_real_paths(subject, outlined)
+  }
+}
 
-      short = paths.route_to(edit analysis, found, warning, :short, no_cut).steps
-      expect short.last() == full.steps.last() and is_subsequence(short, full.steps)
-      if warning.problem is :leak(_) | :stuck | :misuse(_, _) {
-        expect short[0].before == :nothing and short[0].after is :handle(_)
-        expect short.any(step => step.at == warning.history.origin)
-        expect short.any(step => step.at == warning.history.since)
-      }
+fn expect_real_paths(subject: Subject, outlined: roles.Subject) {
+  var analysis = search.analyze(outlined)
+  found = warnings.collect(analysis, no_cut)
+  for warning in found.all {
+    full = paths.route_to(edit analysis, found, warning, :full, no_cut)
+    expect not full.is_cut
+    replay(subject, sight_of(outlined), warning, full.steps)
 
-      // A path that's cut is the end of the whole one.
-      few = warnings.collect(analysis, 2)
-      twin = few.all[found.all.find(warning) else panic("it's in the list")]
-      cut = paths.route_to(edit analysis, few, twin, :short, 2)
-      expect cut.steps == short.last_items(2) and cut.is_cut == (short.size > 2)
+    short = paths.route_to(edit analysis, found, warning, :short, no_cut).steps
+    expect short.last() == full.steps.last() and is_subsequence(short, full.steps)
+    if warning.problem is :leak(_) | :stuck | :misuse(_, _) {
+      expect short[0].before == :nothing and short[0].after is :handle(_)
+      expect short.any(step => step.at == warning.history.origin)
+      expect short.any(step => step.at == warning.history.since)
     }
+
+    // A path that's cut is the end of the whole one.
+    few = warnings.collect(analysis, 2)
+    twin = few.all[found.all.find(warning) else panic("it's in the list")]
+    cut = paths.route_to(edit analysis, few, twin, :short, 2)
+    expect cut.steps == short.last_items(2) and cut.is_cut == (short.size > 2)
   }
 }
 
@@ -134,12 +158,12 @@ fn is_subsequence(part_of: [Step], whole: [Step]) -> Bool {
   matched == part_of.size
 }
 
-fn replay(subject: Subject, warning: Warning, steps: [Step]) {
+fn replay(subject: Subject, sight: Sight, warning: Warning, steps: [Step]) {
   expect subject.module.functions[steps[0].at.function].linkage == :exported
   expect steps.last()?.at == warning.at
 
   var events = List<Event>()
-  var state = machine.start(subject, steps[0].at.function, edit events)
+  var state = machine.start(subject, steps[0].at.function, sight, edit events)
   if warning.problem == :unchecked(:given_by_host) {
     expect steps.size == 1 and events.any(event => reports(warning, event))
     return
@@ -195,9 +219,45 @@ test "looping modules often have a trap, and are often correct" {
   var rng = random.new(1), trapped = 0, correct = 0
   for _ in 0..300 {
     (subject, outlined) = looping_subjects(edit rng)
-    trapped += Int(not traps_in(subject).is_empty())
+    trapped += Int(not traps_in(subject, :blind).is_empty())
     correct += Int(search.analyze(outlined).findings.is_empty())
   }
 
   expect trapped > 45 and correct > 45
+}
+
+test "following flags hides nothing that can go wrong, with what's known or with real data" (
+  seed: u64,
+) {
+  set_time_limit(120s)
+  var rng = random.new(seed)
+  for _ in 0..modules_per_seed {
+    (subject, outlined) = flagged_subjects(edit rng)
+    expect_all_found(subject, outlined, :flags)
+    expect_all_found(subject, outlined, :real(seed))
+    expect_traps_found(subject, outlined)
+  }
+}
+
+test "with flags, each warning's path agrees with all that's known on it" (seed: u64) {
+  set_time_limit(120s)
+  var rng = random.new(seed)
+  for _ in 0..2 * modules_per_seed {
+    (subject, outlined) = flagged_subjects(edit rng)
+    expect_real_paths(subject, outlined)
+  }
+}
+
+test "flags often take a warning away, and often add one" {
+  var rng = random.new(1), fewer = 0, more = 0
+  for _ in 0..300 {
+    outlined = flagged_subjects(edit rng).1
+    followed = warnings.collect(search.analyze(outlined), no_cut).all.size
+    plain = roles.Subject(outlined.protocol, outlined.outline)
+    ignored = warnings.collect(search.analyze(plain), no_cut).all.size
+    fewer += Int(followed < ignored)
+    more += Int(followed > ignored)
+  }
+
+  expect fewer > 30 and more > 10
 }

@@ -326,3 +326,62 @@ fn looping_line(edit rng: Rng, shapes: [Shape], id: Int, label: Str) -> Text {
     else => "unless {a} goto {label}"
   }
 }
+
+// Gives one of these modules flags in n0 to n2. Each function whose name is `f` and a number comes
+// to take two numbers, and to return one unless it returns a handle.
+pub fn with_flags(edit rng: Rng, plain: Str) -> Text {
+  var text = "", returns_number = false
+  for line in plain.lines() {
+    (head, tail) = line.cut('(')
+    name = head.words().last() else ""
+    is_changed = tail is not none and name.strip_prefix("f")?.to_int() is not none
+    comma = if line.contains("()") { "" } else { ", " }
+    if line.starts_with("export ") or line.starts_with("function ") {
+      returns_number = is_changed and not line.contains("->")
+      text.add(if is_changed { line.replace(")", "{comma}n0, n1)") } else { "{line}" })
+      text.add(if returns_number { " -> number\n" } else { "\n" })
+      if rng.chance(0.5) { text.add("n2 = load n2\n") }
+      continue
+    }
+
+    is_code = not line.is_empty() and not line.starts_with("import ") and not line.ends_with(":")
+    while is_code and rng.chance(0.35) { text.add("{flag_line(edit rng)}\n") }
+    (a, b, c) = (flag(edit rng), flag(edit rng), flag(edit rng))
+    if is_changed {
+      text.add(
+        "{if line.contains("=") { "" } else { "{a} = " }}{line.replace(")", "{comma}{b}, {c})")}\n"
+      )
+    } else if line == "return" and returns_number {
+      text.add("return {a}\n")
+    } else {
+      text.add("{line.replace("if n0", "{pick(edit rng, ["if", "unless"])} {a}")}\n")
+    }
+  }
+
+  text
+}
+
+fn flag(edit rng: Rng) -> Text { "n{rng.below(3)}" }
+
+fn flag_line(edit rng: Rng) -> Text {
+  (a, b, c) = (flag(edit rng), flag(edit rng), flag(edit rng))
+  match rng.below(10) {
+    0..=2 => "{a} = {rng.between(-1, 2)}"
+    3..=4 => "{a} = {b}"
+    5..=7 => "{a} = {b} {pick(edit rng, ["<", "=="])} {c}"
+    8 => "{a} = {b} {pick(edit rng, ["+", "-", "*"])} {c}"
+    else => "{a} = load {b}"
+  }
+}
+
+// A table and a module with flags, of any of the kinds above.
+pub fn random_flagged(edit rng: Rng) -> (Text, Text) {
+  (rules, plain) = match rng.below(8) {
+    0..=2 => (random_table(edit rng), random_listing(edit rng))
+    3 => (random_table(edit rng), random_listing(edit rng, :wide))
+    4 => ("{cyclic_table}", random_tangle(edit rng))
+    else => (random_idling_table(edit rng), random_loops(edit rng))
+  }
+
+  (rules, with_flags(edit rng, plain))
+}

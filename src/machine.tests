@@ -1,8 +1,8 @@
 // A plain interpreter, to test the search against. It keeps a real call stack and every register,
-// and has no summaries, liveness or sets of holders. Numbers aren't modeled, so a branch or a call
-// may go either way.
+// and has no summaries, liveness or sets of holders. A call may go either way, and so may a branch,
+// unless it follows flags and knows the register. It never forgets what it knows.
 import graph
-import ./bytecode { Call, Function, FunctionId, Location, Register, Slot }
+import ./bytecode { Call, Function, FunctionId, Location, Operator, Register, Slot }
 import ./protocol { StateId }
 import ./plain/roles { Subject }
 import ./search { Problem, Way }
@@ -10,8 +10,19 @@ import ./search { Problem, Way }
 // What a register holds if it's a handle of unknown origin, or one that's no longer followed.
 pub const unknown = -1
 
-// There's a register for each of `slots`, and it holds a position in `Machine.objects`.
-pub data Frame { at: Location, slots: List<Slot>, registers: List<Int> }
+pub type Belief = anything | nonzero | just(Int)
+
+// With `real` data, every register has a value. Whatever comes from outside is drawn from the seed.
+pub type Sight = blind | flags | real(seed: u64)
+
+// There's a register for each of `slots`, and it holds a position in `Machine.objects`. `beliefs`
+// is in order, and leaves out the registers that are just 0.
+pub data Frame {
+  at: Location,
+  slots: List<Slot>,
+  registers: List<Int>,
+  beliefs: List<(Register, Belief)> = [],
+}
 
 // An object is a null if it has no state.
 pub data Object { state: StateId?, is_followed: Bool = true }
@@ -24,20 +35,68 @@ pub data Machine {
   objects: List<Object> = [],
   outcome: Outcome? = none,
   follows_new_objects: Bool = true,
+  sight: Sight = :blind,
+  result: Belief = :anything,  // It goes with `outcome`.
 }
 
 // An event with no problem is a call that the protocol allows.
 pub data Event { at: Location, problem: Problem?, object: Int }
 
-pub fn start(subject: Subject, function: FunctionId, edit events: List<Event>) -> Machine {
-  var machine = Machine {}
-  handles = subject.module.functions[function].signature.handles
+pub fn start(
+  subject: Subject,
+  function: FunctionId,
+  sight: Sight,
+  edit events: List<Event>,
+) -> Machine {
+  var machine = Machine { sight }
+  signature = subject.module.functions[function].signature
+  handles = signature.handles
   machine.enter(subject, function, List.filled(handles, unknown))
+  for parameter in parameters_of(signature) { machine.believe(parameter, :anything) }
   if handles > 0 {
     machine.note(:unchecked(:given_by_host), unknown, edit events)
   }
 
   machine
+}
+
+fn parameters_of(signature: bytecode.Signature) -> List<Register> {
+  List.filled_by(signature.handles, slot => Register { kind: :handle, slot: Slot(slot) })
+    + List.filled_by(signature.numbers, slot => number(Slot(slot)))
+}
+
+fn number(slot: Slot) -> Register { Register { kind: :number, slot } }
+
+fn Machine.belief(self, register: Register) -> Belief {
+  if @sight == :blind { return :anything }
+  (_, belief) = @top().beliefs.first_where(entry => entry.0 == register) else return :just(0)
+  belief
+}
+
+fn Machine.believe(edit self, register: Register, given: Belief) {
+  if @sight == :blind { return }
+  var belief = given
+  if given == :anything and @sight is :real(seed) {
+    belief = :just(Int(seed >> 62) - 1)
+    @sight = :real(seed *% 6364136223846793005 +% 1442695040888963407)
+  }
+
+  edit beliefs = @top().beliefs
+  beliefs.retain(entry => entry.0 != register)
+  if belief != :just(0) { beliefs.push((register, belief)) }
+  beliefs.sort_by(entry => (Int(entry.0.kind), entry.0.slot))
+}
+
+fn Machine.computed(self, left: Slot, operator: Operator, right: Slot) -> Belief {
+  (:just(a), :just(b)) = (@belief(number(left)), @belief(number(right))) else return :anything
+  match operator {
+    :less => :just(if a < b { 1 } else { 0 })
+    :equal => :just(if a == b { 1 } else { 0 })
+    _ if @sight == :flags => :anything
+    :add => :just(a +% b)
+    :subtract => :just(a -% b)
+    :multiply => :just(a *% b)
+  }
 }
 
 fn Machine.top(self) -> edit Frame { @frames[@frames.size - 1] }
@@ -85,8 +144,10 @@ fn Machine.read(self, register: Register) -> Int {
   if register.kind == :handle { @top().register(register.slot) } else { unknown }
 }
 
-fn Machine.write(edit self, register: Register?, object: Int) {
-  if register is some(to) and to.kind == :handle { @top().register(to.slot) = object }
+fn Machine.write(edit self, register: Register?, object: Int, belief: Belief) {
+  to = register else return
+  if to.kind == :handle { @top().register(to.slot) = object }
+  @believe(to, belief)
 }
 
 fn Machine.is_followed(self, object: Int) -> Bool {
@@ -122,15 +183,17 @@ pub fn Machine.step(edit self, subject: Subject, way: Way, edit events: List<Eve
 
 fn Machine.execute(edit self, subject: Subject, way: Way, edit events: List<Event>) -> Bool {
   match subject.module.instruction(@top().at) {
-    :constant(_, _) | :compute(_, _, _, _) => {}
+    :constant(to, value) => @believe(number(to), :just(value))
+    :compute(to, left, operator, right) => @believe(number(to), @computed(left, operator, right))
     :null(slot) => {
       object = @create(none)
       @top().register(slot) = object
+      @believe(Register { kind: :handle, slot }, :just(0))
     }
-    :assign(to, source) => @write(to, @read(source))
+    :assign(to, source) => @write(to, @read(source), @belief(source))
     :load(to, _) => {
       if to.kind == :handle { @note(:unchecked(:loaded), unknown, edit events) }
-      @write(to, unknown)
+      @write(to, unknown, :anything)
     }
     :store(_, source) => if @is_handle(@read(source)) {
       @note(:unchecked(:stored), @read(source), edit events)
@@ -140,9 +203,15 @@ fn Machine.execute(edit self, subject: Subject, way: Way, edit events: List<Even
       return way == :jump
     }
     :branch(branch) => {
+      was_set = (way == :jump) == branch.jumps_if_set
+      if @belief(branch.tested) == :anything {
+        @believe(branch.tested, if was_set { :nonzero } else { :just(0) })
+      } else if (@belief(branch.tested) == :just(0)) == was_set {
+        return false
+      }
+
       // A path that goes against a test of some value says nothing about that value.
       tested = @read(branch.tested)
-      was_set = (way == :jump) == branch.jumps_if_set
       if @is_followed(tested) and @is_handle(tested) != was_set {
         @objects[tested].is_followed = false
       }
@@ -159,6 +228,7 @@ fn Machine.execute(edit self, subject: Subject, way: Way, edit events: List<Even
         @note(:unchecked(:returned_to_host), object, edit events)
       }
 
+      if result is some(source) { @result = @belief(source) }
       @end_frame(:returned(object))
       return way == :leave
     }
@@ -186,10 +256,12 @@ fn Machine.call(
 ) -> Bool {
   callee = subject.module.functions[call.callee]
   arguments = call.arguments[..callee.signature.handles].map(argument => @read(argument))
-  var result = unknown
+  var result = unknown, belief = replace(edit @result, :anything)
   if callee.linkage != :imported {
     outcome = @outcome.take() else {
+      passed = call.arguments.map(argument => @belief(argument))
       @enter(subject, call.callee, arguments)
+      for at, parameter in parameters_of(callee.signature) { @believe(parameter, passed[at]) }
       return way == :enter
     }
 
@@ -199,7 +271,7 @@ fn Machine.call(
     rule = subject.protocol.calls[id]
     if way == :failure and not rule.can_fail { return false }
     match rule.effect {
-      :opens(state) => if way == :next { result = @create(state) }
+      :opens(state) => if way == :next { (result, belief) = (@create(state), :nonzero) }
       :moves(moves) => if @is_followed(arguments[0]) {
         @apply(u32(id), moves, arguments[0], way, edit events)
       }
@@ -217,7 +289,7 @@ fn Machine.call(
     return true
   }
 
-  @write(call.result, result)
+  @write(call.result, result, belief)
   @top().at.pc += 1
   way == :next
 }
@@ -294,9 +366,9 @@ fn Machine.successors(self, subject: Subject) -> List<(Machine, List<Event>)> {
 }
 
 // Machines that have just opened a handle, and follow it alone. It looks at `limit` others.
-pub fn openings(subject: Subject, export: FunctionId, limit: Int) -> List<Machine> {
+pub fn openings(subject: Subject, export: FunctionId, sight: Sight, limit: Int) -> List<Machine> {
   var ignored = List<Event>(), opened = List<Machine>(), next = 0
-  var seen = Set.of([start(subject, export, edit ignored).following(unknown)])
+  var seen = Set.of([start(subject, export, sight, edit ignored).following(unknown)])
   while next < min(seen.size, limit) {
     for (moved, _) in Machine { ..seen.key_at(next), follows_new_objects: true }.successors(
       subject
