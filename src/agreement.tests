@@ -2,7 +2,6 @@
 import random
 import ./bytecode { Location }
 import ./generator { Scale, random_idling_table, random_listing, random_loops, random_table }
-import ./instructions
 import ./listing
 import ./machine { Event, Machine, Sight }
 import ./paths { Step }
@@ -32,9 +31,7 @@ fn subjects_of(table_text: Str, text: Str) -> (Subject, roles.Subject) {
 
 fn flagged_subjects(edit rng: random.Rng) -> (Subject, roles.Subject) {
   (rules, text) = generator.random_flagged(edit rng)
-  var both = subjects_of(rules, text)
-  both.1.follow_flags(instructions.read_all(both.1.outline, :memory(copy text.bytes)), 1_000_000)
-  both
+  (subjects_of(rules, text).0, samples.flagged_subject(rules, text, 1_000_000))
 }
 
 fn sight_of(outlined: roles.Subject) -> Sight {

@@ -99,6 +99,7 @@ pub data Summary {
   // `returns_value` are those of the function's own values that it can return.
   kept: [Lanes; 3] = [0; 3],
   changes: List<Change> = [],  // They're sorted, so that equal summaries compare equal.
+  is_dead_end: Bool = false,   // It has no exits, but stands for a way out of its caller.
 }
 
 // Whether a value that's lent in one lane can leave by this ending in another, or in the same.

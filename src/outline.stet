@@ -130,7 +130,8 @@ fn Joiner.functions_by_name(self) -> List<FunctionId> fails Refused {
   functions
 }
 
-fn Joiner.into_checked_outline(take self) -> Outline fails Refused {
+// This leaves out the rules about names.
+pub fn Joiner.into_checked_outline(take self) -> Outline fails Refused {
   claim never panics
 
   shapes = @shapes()

@@ -141,6 +141,13 @@ pub inline fn Piece.add(edit self, position: u32, op: Op) {
   @add_word(position, op.word() else @widened(op))
 }
 
+// Adds an op that's from some other piece's code.
+pub fn Piece.add_copy(edit self, position: u32, op: Op, code: Code) {
+  if op.handles <= 2 { return @add(position, op) }
+  @add(position, Op { ..op, more: u32(@more_handles.size) })
+  @more_handles.extend(code.more_handles(op))
+}
+
 fn Piece.widened(edit self, op: Op) -> Word {
   @wide_ops.push(op)
   op.wide_word(u32(@wide_ops.size - 1))

@@ -1,5 +1,6 @@
 // Matches a module's imports with the protocol's calls, by name.
 import ./bytecode { FunctionId, Instruction }
+import ./flattening { Copies }
 import ./outline { Outline }
 import ./protocol { CallId, Protocol }
 import ./pieces
@@ -17,6 +18,7 @@ pub type Subject {
   pub readonly outline: Outline,
   pub readonly imports: Map<FunctionId, Role>,
   pub readonly variants: List<Variant> = [],  // There are none unless its flags are followed.
+  pub readonly copies: Copies = Copies(),     // There are none unless it has been flattened.
 }
 
 // An import whose signature doesn't suit its column.
@@ -47,6 +49,13 @@ pub fn Subject.new(take protocol: Protocol, take outline: Outline) -> Subject fa
 // Leaves just the paths that agree with what's known. `bodies` has each function's instructions.
 pub fn Subject.follow_flags(edit self, bodies: [List<Instruction>], spare_facts: Size) {
   @variants = unfolding.unfold(self, bodies, spare_facts)
+}
+
+// The same protocol, with a flat module in place of this one.
+pub fn Subject.with_copies(self, take outline: Outline, take copies: Copies) -> Subject {
+  var imports = copy @imports
+  for handles in 0..u8(2) { imports[copies.dead_end(handles)] = :foreign }
+  Subject { protocol: @protocol, outline, imports, copies }
 }
 
 pub fn Subject.follows_flags(self) -> Bool { not @variants.is_empty() }

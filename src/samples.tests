@@ -1,5 +1,6 @@
 // Helpers for tests that check small modules against the request protocol.
 import ./bytecode { Instruction }
+import ./instructions
 import ./listing
 import ./loading
 import ./protocol
@@ -39,4 +40,10 @@ pub fn loading_flags(count: Int) -> Text {
 
 pub fn testing_flags(count: Int, label: Str) -> Text {
   List.filled_by(count, slot => "if n{slot} goto {label}{slot};{label}{slot}:").join(";")
+}
+
+pub fn flagged_subject(table_text: Str, module: [u8], spare_facts: Size) -> Subject {
+  var subject = Subject(protocol.parse(table_text), outline_of(module))
+  subject.follow_flags(instructions.read_all(subject.outline, :memory(copy module)), spare_facts)
+  subject
 }

@@ -109,9 +109,11 @@ fn Screening.add_imports(edit self) {
   subject = @subject
   for function, role in subject.imports {
     shape = subject.outline.shapes[function]
+    is_dead_end = subject.copies.is_dead_end(function)
     @first_modes[function] = @summaries.end()
     for index in 0..modes.mode_count(shape) {
-      @summaries.push(modes.import_summary(subject.protocol, role, shape, index > 0))
+      summary = modes.import_summary(subject.protocol, role, shape, index > 0)
+      @summaries.push(if is_dead_end { Summary { is_dead_end } } else { summary })
       @modes.push(Mode { function, group: @first_modes[function] })
     }
   }
@@ -374,7 +376,8 @@ fn Screening.note_trouble(
 ) {
   for call in calls {
     if call.cases.now(lanes) & @summaries.of(call.callee).troubled != 0 {
-      _ = tally.related.union(function, @modes[call.callee].function)
+      copies = @subject.copies
+      _ = tally.related.union(copies.origin(function), copies.origin(@modes[call.callee].function))
     }
   }
 }

@@ -113,7 +113,7 @@ inline fn Maze.add_call(edit self, source: u32, is_passed: Bool) fails TooHard {
   (known, word) = (@known, @sites[at].word)
   first_mode = known.first_modes[known.code.with_op(word, op => op.callee)]
   callee = known.summary(known.mode_for(word, first_mode, holders))
-  @free[source] |= callee.relieved | callee.troubled
+  @free[source] |= if callee.is_dead_end { every_lane } else { callee.relieved | callee.troubled }
   @trapped[source] = callee.trapped
 
   [returned, handed_back, failed] = callee.kept

@@ -44,10 +44,12 @@ pub type Variant {
 // These two return none if that way is never taken. `result` is only for a call of a helper.
 pub fn Variant.next(self, point: PointId, result: u32) -> PointId? {
   Point { callee, next, .. } = @points[point]
-  if_taken(if callee is none { next } else { @returns[next + result].next })
+  if_taken(if callee is none or next == nowhere { next } else { @returns[next + result].next })
 }
 
 pub fn Variant.target(self, point: PointId) -> PointId? { if_taken(@points[point].target) }
+
+pub fn Variant.step_count(self) -> Int { @points.size + @returns.size }
 
 fn if_taken(point: PointId) -> PointId? {
   if point == nowhere { none } else { point }
