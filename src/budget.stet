@@ -12,22 +12,32 @@ pub const default_spare_facts = 4_000_000
 // Searching a helper in a new context takes about as much memory as this many facts.
 pub const context_cost = 4
 
-pub type Budget { allowances: List<Size>, spare: Size }
+pub type Budget { allowances: List<Int>, spare: Int, pub readonly spent: Int = 0 }
 
 pub fn Budget.new(outline: Outline, spare: Size) -> Budget {
   Budget {
-    allowances: List.filled_by(outline.shapes.size, id => {
-      Size(Int(outline.code(FunctionId(id)).size) * facts_per_instruction)
-    }),
+    allowances: List.filled_by(outline.shapes.size, id => allowance(outline, FunctionId(id))),
     spare,
   }
 }
 
+// For a search of just some exports. Their allowances are added to the pool, and there are no
+// others.
+pub fn Budget.pooled(outline: Outline, exports: [FunctionId], spare: Size) -> Budget {
+  Budget { allowances: [], spare: spare + exports.sum(export => allowance(outline, export)) }
+}
+
+fn allowance(outline: Outline, function: FunctionId) -> Int {
+  Int(outline.code(function).size) * facts_per_instruction
+}
+
 // Pays for work in a function, or returns false if there's too little left to pay with.
 pub fn Budget.spend(edit self, function: FunctionId, facts: Size) -> Bool {
-  edit account = if @allowances[function] >= facts { @allowances[function] } else { @spare }
+  has_enough = @allowances.get(function) is some(left) and left >= facts
+  edit account = if has_enough { @allowances[function] } else { @spare }
   if account < facts { return false }
   account -= facts
+  @spent += facts
   true
 }
 

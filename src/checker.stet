@@ -2,6 +2,7 @@
 import cores
 import io
 import ./bytecode { FunctionId }
+import ./flattening
 import ./modes { TooHard }
 import ./paths
 import ./report { Report }
@@ -21,9 +22,17 @@ pub fn check(
   write: fn([u8]) fails io.Error,
 ) -> Verdict {
   // A module passes only if the screen suspects nothing in it, or a whole search finds nothing.
+  // With flags, it has to be the flat module that was screened.
   claim if succeeds and result == :passed {
     (any screening.screen(subject: screened) returned screen {
-      identical(screened, subject) and screen.suspects.is_empty()
+      screen.suspects.is_empty()
+        and if subject.follows_flags() {
+          any flattening.flatten(subject: given) returned flat {
+            identical(given, subject) and identical(screened, flat)
+          }
+        } else {
+          identical(screened, subject)
+        }
     })
       or (any search.analyze returned analysis {
         identical(analysis.subject, subject) and analysis.findings.is_empty()
@@ -58,6 +67,24 @@ fn check_suspects(
   settings: Settings,
   share_size: Int = default_share_size,
 ) -> List<Entry> {
+  if not subject.follows_flags() {
+    return screen_and_search(subject, subject, settings.spare_facts, source, settings, share_size)
+  }
+
+  // What the screen clears isn't searched, so with flags it needn't fit in the search's budget.
+  flat = flattening.flatten(subject, settings.spare_facts)
+  screen_and_search(subject, flat, Size.largest(), source, settings, share_size)
+}
+
+// `flat` is the subject as the screen takes it.
+fn screen_and_search(
+  subject: Subject,
+  flat: Subject,
+  max_spare_facts: Size,
+  source: Source,
+  settings: Settings,
+  share_size: Int,
+) -> List<Entry> {
   // Every suspect is searched.
   claim if succeeds {
     last screening.screen returned screen
@@ -67,8 +94,7 @@ fn check_suspects(
       }
   }
 
-  if subject.follows_flags() { fail TooHard {} }
-  screened = screening.screen(subject, settings.spare_facts)
+  screened = screening.screen(flat, max_spare_facts)
   check_shares(subject, source, settings, screened, screened.suspects.chunks(share_size).list())
 }
 
@@ -141,7 +167,7 @@ fn check_share(
     last warnings.collect returned found and result.entries.map(entry => entry.warning) == found.all
   }
 
-  var analysis = search.analyze_suspects(subject, screened, exports)
+  var analysis = search.analyze_suspects(subject, screened, exports, settings.spare_facts)
   found = warnings.collect(analysis, settings.max_steps)
 
   // Only a whole search may clear what the screen suspects.

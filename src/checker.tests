@@ -6,7 +6,7 @@ import ./growth
 import ./listing
 import ./plain/untuned { plain_report }
 import ./protocol
-import ./samples { listing_of, outline_of, request_table }
+import ./samples { flagged_subject, listing_of, outline_of, request_table }
 
 fn expected(rules: Str, module: [u8], settings: Settings) -> Text {
   plain_report(rules, module, settings.detail == :full, settings.max_steps, settings.spare_facts)
@@ -21,7 +21,10 @@ fn tuned(rules: Str, module: [u8], settings: Settings) -> Text {
 
 // This never falls back on a whole search, and puts as few suspects together as it can.
 fn guided(rules: Str, module: [u8], settings: Settings) -> Text {
-  subject = Subject(protocol.parse(rules), outline_of(module))
+  guided_report(Subject(protocol.parse(rules), outline_of(module)), module, settings)
+}
+
+fn guided_report(subject: Subject, module: [u8], settings: Settings) -> Text {
   entries = check_suspects(subject, :memory(copy module), settings, share_size: 1)
   entries.map(entry => entry.text).join("") + report.conclusion(entries.map(entry => entry.warning))
 }
@@ -158,4 +161,60 @@ test "a name or an instruction of over 200 characters loses its middle" {
   expect written.contains("out of order at {name}") == (name.size <= 200)
   expect written.contains("{name}(h0)") == (name.size + 4 <= 200)
   expect written.contains("  first_x") and written.contains("x_end(h0)")
+}
+
+fn whole_report(subject: Subject, module: [u8], settings: Settings) -> Text {
+  var text = ""
+  _ = check_whole(subject, :memory(copy module), settings, bytes => text.add(bytes.utf8_lossy()))
+  text
+}
+
+test "with flags, a guided search gives the report of a whole one" (seed: u64) {
+  var rng = random.new(seed)
+  for _ in 0..20 {
+    (rules, text) = generator.random_flagged(edit rng)
+    module = either_form(edit rng, text)
+    settings = random_settings(edit rng, 10_000_000)
+    subject = flagged_subject(rules, module, settings.spare_facts)
+    written = guided_report(subject, module, settings) catch TooHard(_) {
+      expect subject.outline.shapes.any(shape => shape.handles > 4)
+      continue
+    }
+
+    expect written == whole_report(subject, module, settings)
+  }
+}
+
+test "following flags changes nothing if no branch is ever known" (seed: u64) {
+  var rng = random.new(seed)
+  for _ in 0..10 {
+    (rules, text) = generator.random_flagged(edit rng)
+    lines = text.lines().map(line => if line.cut_text(" goto ").1 is some(label) {
+      "n9 = load n9\nif n9 goto {label}"
+    } else {
+      "{line}"
+    })
+
+    module = lines.join("\n")
+    settings = random_settings(edit rng, 1_000_000)
+    expect whole_report(flagged_subject(rules, module, 1_000_000), module, settings)
+      == expected(rules, module, settings)
+  }
+}
+
+test "with flags, a guided search keeps to a budget" {
+  // The copies are only tested, so the flat module never reads them.
+  scatter = List.filled_by(
+    12,
+    at => "n0 = load n0;if n0 goto a{at};h{at + 1} = h0;goto b{at};a{at}:;h{at + 1} = h13;b{at}:",
+  )
+  tests = List.filled_by(12, at => "if h{at + 1} goto c{at};c{at}:")
+  module = listing_of(
+    "export a();h0 = open();h13 = open();{(scatter + tests).join(";")};abandon(h13);return"
+  )
+  settings = Settings { ..usual, spare_facts: 100 }
+  subject = flagged_subject(request_table, module, 100)
+  expect guided_report(subject, module, settings) fails TooHard {}
+  expect whole_report(subject, module, settings).contains("too many cases to follow for the handle")
+  expect guided_report(subject, module, usual) == whole_report(subject, module, usual)
 }

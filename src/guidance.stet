@@ -23,9 +23,18 @@ const max_depth = 200
 // What a rehearsal has met. It takes its callees' exits from the screen, in any order.
 data Rehearsal { has_guessed: Bool = false, recursive_callees: List<Context> = [] }
 
-pub fn analyze_suspects(subject: Subject, screening: Screening, exports: [FunctionId]) -> Analysis
-    fails TooHard {
+// The screen's count of facts doesn't hold for a flat module, so a search with flags has a budget.
+pub fn analyze_suspects(
+  subject: Subject,
+  screening: Screening,
+  exports: [FunctionId],
+  spare_facts: Size,
+) -> Analysis fails TooHard {
   var analysis = Analysis { subject, budget: none, guide: Guide { screening } }
+  if subject.follows_flags() {
+    analysis.budget = Budget.pooled(subject.outline, exports, spare_facts)
+  }
+
   for export in exports {
     analysis.start_export(export)
     analysis.run_down_to(0)
@@ -38,11 +47,16 @@ pub fn analyze_suspects(subject: Subject, screening: Screening, exports: [Functi
 fn Analysis.guidance(self) -> edit Guide { @guide else panic("only a guided search has a need") }
 
 // The work that another guided search may have to do again, and a whole one does once at most.
-pub fn Analysis.effort(self) -> Int { @guidance().effort + @live.size }
+pub fn Analysis.effort(self) -> Int { @guidance().effort + @live.size + (@budget?.spent else 0) }
 
 fn Analysis.add_effort(edit self, effort: Int) fails TooHard {
   @guidance().effort += effort
   if @effort() > @guidance().screening.max_effort { fail TooHard {} }
+}
+
+// Only a whole search reports that the budget has run out.
+inline fn Analysis.check_budget(self) fails TooHard {
+  if @guide is not none and not @given_up.is_empty() { fail TooHard {} }
 }
 
 // Whether a call has to search the context, as it would with no guide.
@@ -145,6 +159,8 @@ fn Analysis.visit_level(edit self, id: SearchId) fails TooHard {
   for index in replace(edit @searches[id].facts_visited, end)..end {
     @visit(@cursor(NodeId { search: id, index: u32(index) }))
   }
+
+  @check_budget()
 }
 
 fn Analysis.rehearse_call(edit self, cursor: Cursor, call: Op, context: Context) {
@@ -153,7 +169,7 @@ fn Analysis.rehearse_call(edit self, cursor: Cursor, call: Op, context: Context)
   screening.list_exits(context, edit exits)
   edit rehearsal = @rehearsal else panic("it was started")
   rehearsal.has_guessed |= exits.size > 1
-  if screening.is_recursive(cursor.at.function, call.callee) {
+  if screening.is_recursive(@searches[cursor.node.search].context.variant, context.variant) {
     rehearsal.recursive_callees.push(context)
   }
 
@@ -166,7 +182,9 @@ fn Analysis.crosses_recursion(self, last: Link) -> Bool {
     cursor = @cursor(link.node)
     if @code(cursor).op_at(cursor.at.pc) is some(op)
         and op.action == :call
-        and @guidance().screening.is_recursive(cursor.at.function, op.callee) {
+        and @callee_at(link.node, op) is some(callee)
+        and @guidance().screening
+          .is_recursive(@searches[link.node.search].context.variant, callee) {
       return true
     }
 
@@ -179,7 +197,7 @@ fn Analysis.crosses_recursion(self, last: Link) -> Bool {
 // The contexts that both lead to this one and follow from it, along with itself.
 fn Analysis.cycle_through(edit self, context: Context) -> Set<Context> fails TooHard {
   var contexts = Set.of([context]), calls = graph.Graph()
-  if not @guidance().screening.may_recurse(context.function) { return contexts }
+  if not @guidance().screening.may_recurse(context.variant) { return contexts }
   while calls.node_count < contexts.size {
     id = @start_rehearsal(contexts.key_at(calls.node_count))
     while @searches[id].facts_visited < @searches[id].facts.size { @visit_level(id) }
@@ -202,7 +220,7 @@ fn Analysis.scout_for(edit self, cycle: Set<Context>) -> Context fails TooHard {
   screening = @guidance().screening
   approaches = screening.approaches_to(cycle.key_at(0))
   guide = Guide { screening, approaches, depth: @guidance().depth, effort: @guidance().effort }
-  var scout = Analysis { subject: @subject, budget: none, guide }
+  var scout = Analysis { subject: @subject, budget: @budget, guide }
   scout.add_effort(approaches.work + budget.effort_to_scan(@subject.outline.shapes.size))
   for id, shape in @subject.outline.shapes {
     if shape.linkage != :exported { continue }

@@ -1,10 +1,11 @@
 // What a guided search asks the screen about a context.
 part of screening
 
-fn Screening.mode_of(self, context: Context) -> ModeId {
-  handles = @subject.outline.shapes[context.function].handles
+// A variant's copies differ only in their exits, so the first speaks for it in all else.
+fn Screening.mode_of(self, context: Context, result: u32 = 0) -> ModeId {
+  handles = @subject.outline.shapes[context.variant].handles
   index = modes.mode_index(handles, context.holders) catch _ { panic("the screen saw every call") }
-  @first_modes[context.function] + index
+  @first_modes[@subject.copies.of(context.variant, result)] + index
 }
 
 pub fn Screening.is_troubled(self, context: Context) -> Bool {
@@ -23,31 +24,39 @@ pub fn Screening.has_trap(self, context: Context) -> Bool {
 
 // Adds the exits that a search of the context would find, though not in the order that it would.
 pub fn Screening.list_exits(self, context: Context, edit exits: List<Exit>) {
-  summary = @summaries.of(@mode_of(context))
+  for result in 0..@subject.copies.count(context.variant) {
+    @list_exits_with(context, result, edit exits)
+  }
+}
+
+// Every copy has the failures, which count as having the first result.
+fn Screening.list_exits_with(self, context: Context, result: u32, edit exits: List<Exit>) {
+  summary = @summaries.of(@mode_of(context, result))
   lane = just(lane_of(context.value))
   for ending in Ending.all {
+    if ending == :failure and result > 0 { continue }
     kept = summary.kept[Int(ending)]
     if context.value == :nothing and ending == :returns_value {
-      modes.for_each_lane(kept, made => exits.push(Exit { ending, value: value_in(made) }))
+      modes.for_each_lane(kept, made => exits.push(Exit { ending, value: value_in(made), result }))
     } else if kept & lane != 0 {
-      exits.push(Exit { ending, value: context.value })
+      exits.push(Exit { ending, value: context.value, result })
     }
   }
 
   for change in summary.changes {
-    if change.lanes & lane != 0 {
-      exits.push(Exit { ending: change.ending, value: value_in(change.to) })
+    if change.lanes & lane != 0 and (change.ending != :failure or result == 0) {
+      exits.push(Exit { ending: change.ending, value: value_in(change.to), result })
     }
   }
 }
 
 // Whether a helper that's called can lead back to its caller.
-pub fn Screening.is_recursive(self, caller: FunctionId, callee: FunctionId) -> Bool {
+pub fn Screening.is_recursive(self, caller: VariantId, callee: VariantId) -> Bool {
   @first_modes[callee] >= @modes[@first_modes[caller]].group
 }
 
-pub fn Screening.may_recurse(self, function: FunctionId) -> Bool {
-  mode = @first_modes[function]
+pub fn Screening.may_recurse(self, variant: VariantId) -> Bool {
+  mode = @first_modes[variant]
   @calls_of(mode).any(call => call.callee >= @modes[mode].group)
 }
 

@@ -14,6 +14,7 @@ import ./modes { lane_of, value_in }
 import ./roles { Subject }
 import ./search { Context, Ending, Exit }
 import ./skimmer { Digests, Skimmer }
+import ./unfolding { VariantId }
 import ./walker { Call, Known, Walker }
 
 part lookups

@@ -112,7 +112,7 @@ pub type Analysis {
   first_lives: Map<FunctionId, Size> = Map(),
   loopers: Set<FunctionId> = Set(),  // Those of them that may have a loop with no way out.
   sites: List<Site> = [],  // Scratch space.
-  budget: Budget?,  // A guided search needs none, as the screen has counted its facts.
+  budget: Budget?,  // A guided search needs none if the screen has counted its facts.
   guide: Guide? = none,
   rehearsal: Rehearsal? = none,
   // The origins of the handles that each search has given up on, and why.
@@ -196,6 +196,7 @@ fn Analysis.run_down_to(edit self, waiting: Size) {
 fn Analysis.advance(edit self) {
   claim if succeeds and (old self).is_in_order() { @is_in_order() and @extends(old self) }
 
+  @check_budget()
   id = @scheduled[@scheduled.size - 1]
   search = @searches[id]
   if search.exits_announced < search.exits.size {
