@@ -2,6 +2,7 @@
 //
 // The rest are forgotten, so that paths which differ only in those come together again. A value is
 // needed if it can get to a branch by copies, comparisons, arguments and results.
+import parallel
 import ./bytecode { Call, FunctionId, Instruction, Pc, Register, Slot }
 import ./knowledge { Need, Needs, Registers, number }
 import ./roles { Subject }
@@ -9,9 +10,7 @@ import ./roles { Subject }
 // A function, and how much its caller needs of its result.
 pub data Use { function: FunctionId, result: Need }
 
-pub type ChartId = u32
-
-data SiteId { chart: ChartId, pc: Pc }
+data SiteId { use: Use, pc: Pc }
 
 const no_site: Pc = u32.max_value()
 
@@ -21,96 +20,126 @@ data Site {
   first_source: Pc = no_site,
   next_source: Pc = no_site,
   asked: Need? = none,  // At a call of a helper, the use of it that was last looked up.
-  has_exact_operands: Bool = false,  // Whether both of them may be.
+  is_stale: Bool = true,
 }
 
-// The needs in one use of a function, and the calls whose arguments depend on them.
-type Chart { sites: List<Site>, callers: List<SiteId> = [] }
+// The needs in one use of a function. The first site's are repeated here, which saves each call a
+// cache miss. Until the chart is settled, it has the calls whose arguments depend on them.
+type Chart {
+  at_start: Needs = Needs {},
+  sites: List<Site> = [],
+  callers: List<SiteId> = [],
+  is_settled: Bool = false,
+}
 
 pub type Relevance {
   subject: read Subject,
   bodies: [List<Instruction>],
   called_exports: Set<FunctionId>,
-  charts: Map<Use, Chart> = Map(),
+  // For each function, the comparisons whose operands may both be exact.
+  comparisons: List<List<Bool>> = [],
+  charts: List<[Chart; 3]>,  // For each function and need. Each is empty until it's asked for.
+  unsettled: List<Use> = [],
   stale: List<SiteId> = [],
 }
 
 pub fn Relevance.new(subject: Subject, bodies: [List<Instruction>]) -> Relevance {
-  Relevance { subject, bodies, called_exports: Set.of(subject.outline.called_exports) }
+  var relevance = Relevance {
+    subject,
+    bodies,
+    called_exports: Set.of(subject.outline.called_exports),
+    charts: List.filled_by(bodies.size, _ => [Chart {}, Chart {}, Chart {}]),
+  }
+
+  comparisons = parallel.filled_by(bodies.size, id => relevance.find_comparisons(FunctionId(id)))
+  relevance.comparisons = comparisons
+  relevance
 }
 
-pub fn Relevance.chart_for(edit self, use: Use) -> ChartId {
-  id = @start_chart(use)
+fn Relevance.find_comparisons(self, function: FunctionId) -> List<Bool> {
+  body = @bodies[function]
+  if body.is_empty() { return [] }
+  given = if @is_only_for_host(function) { @subject.outline.shapes[function].numbers } else { 0 }
+  found = never_exact(@subject, body, given)
+  List.filled_by(body.size, pc => {
+    body[pc] is :compute(_, _, _, _)
+      and found[pc] is some(inexact)
+      and not is_inexact(@subject, body[pc], inexact)
+  })
+}
+
+// Works out the needs in a use if that hasn't been done, and returns those at its start.
+pub fn Relevance.settle(edit self, use: Use) -> Needs {
+  @start_chart(use)
 
   // Needs only grow, so each site changes at most twice for each register.
   while @stale.pop() is some(site) { @update(site) }
-  id
+  while @unsettled.pop() is some(settled) {
+    @chart(settled).is_settled = true
+    @chart(settled).callers = []
+  }
+
+  @chart(use).at_start
 }
 
-pub fn Relevance.needs_at(self, chart: ChartId, pc: Pc) -> Needs {
-  @charts.value_at(chart).sites[pc].needs
-}
+pub inline fn Relevance.needs_at(self, use: Use, pc: Pc) -> Needs { @chart(use).sites[pc].needs }
 
 // Frees a chart, unless a call may still ask for it.
-pub fn Relevance.release(edit self, chart: ChartId) {
-  if @is_only_for_host(@charts.key_at(chart).function) { @charts.value_at(chart).sites = [] }
+pub fn Relevance.release(edit self, use: Use) {
+  if @is_only_for_host(use.function) { @chart(use) = Chart {} }
 }
 
 fn Relevance.is_only_for_host(self, function: FunctionId) -> Bool {
   @subject.outline.shapes[function].linkage == :exported and not @called_exports.has(function)
 }
 
-fn Relevance.site(self, id: SiteId) -> edit Site { @charts.value_at(id.chart).sites[id.pc] }
+inline fn Relevance.chart(self, use: Use) -> edit Chart { @charts[use.function][Int(use.result)] }
 
-fn Relevance.start_chart(edit self, use: Use) -> ChartId {
-  if @charts.position(use) is some(id) { return ChartId(id) }
+inline fn Relevance.site(self, id: SiteId) -> edit Site { @chart(id.use).sites[id.pc] }
+
+fn Relevance.start_chart(edit self, use: Use) {
+  if not @chart(use).sites.is_empty() { return }
 
   bodies = @bodies
   body = bodies[use.function]
-  chart = ChartId(@charts.size)
-  given = if @is_only_for_host(use.function) {
-    @subject.outline.shapes[use.function].numbers
-  } else {
-    0
-  }
-
   var sites = List.filled(body.size, Site {})
-  for pc, inexact in never_exact(@subject, body, given) {
-    if body[pc].target() is some(target) {
+  for pc, instruction in body {
+    if instruction.target() is some(target) {
       sites[pc].next_source = replace(edit sites[target].first_source, Pc(pc))
     }
 
-    if body[pc] is :compute(_, left, _, right) and inexact is some(registers) {
-      sites[pc].has_exact_operands =
-        not registers.has(number(left)) and not registers.has(number(right))
-    }
-
-    @stale.push(SiteId { chart, pc: Pc(pc) })
+    @stale.push(SiteId { use, pc: Pc(pc) })
   }
 
-  @charts[use] = Chart { sites }
-  chart
+  @chart(use).sites = sites
+  @unsettled.push(use)
 }
 
 fn Relevance.update(edit self, id: SiteId) {
   bodies = @bodies
-  body = bodies[@charts.key_at(id.chart).function]
+  body = bodies[id.use.function]
+  @site(id).is_stale = false
   needs = @needs_before(id, body[id.pc]).union(@site(id).needs)
   if replace(edit @site(id).needs, needs) == needs { return }
 
-  chart = @charts.value_at(id.chart)
-  if id.pc == 0 { @stale.extend(chart.callers) }
-  var source = chart.sites[id.pc].first_source
+  var source = @site(id).first_source
   while source != no_site {
-    @stale.push(SiteId { ..id, pc: source })
-    source = chart.sites[source].next_source
+    @mark_stale(SiteId { ..id, pc: source })
+    source = @site(SiteId { ..id, pc: source }).next_source
   }
 
-  if id.pc > 0 { @stale.push(SiteId { ..id, pc: id.pc - 1 }) }
+  if id.pc > 0 { return @mark_stale(SiteId { ..id, pc: id.pc - 1 }) }
+  @chart(id.use).at_start = needs
+  for index in 0..@chart(id.use).callers.size { @mark_stale(@chart(id.use).callers[index]) }
+}
+
+inline fn Relevance.mark_stale(edit self, id: SiteId) {
+  if not replace(edit @site(id).is_stale, true) { @stale.push(id) }
 }
 
 fn Relevance.needs_before(edit self, id: SiteId, instruction: Instruction) -> Needs {
-  var needs = if instruction.falls_through() { @needs_at(id.chart, id.pc + 1) } else { Needs {} }
+  var needs = if instruction.falls_through() { @needs_at(id.use, id.pc + 1) } else { Needs {} }
+  use = id.use
   var output: Need = :nothing
   if instruction.written() is some(to) {
     output = needs.of(to)
@@ -118,14 +147,13 @@ fn Relevance.needs_before(edit self, id: SiteId, instruction: Instruction) -> Ne
   }
 
   match instruction {
-    :compute(_, left, :less | :equal, right)
-        if output != :nothing and @site(id).has_exact_operands => {
+    :compute(_, left, _, right) if output != :nothing and @comparisons[use.function][id.pc] => {
       needs.add(number(left), :value)
       needs.add(number(right), :value)
     }
     :assign(_, source) => needs.add(source, output)
     :branch(branch) => needs.add(branch.tested, :truth)
-    :leave(some(source)) => needs.add(source, @charts.key_at(id.chart).result)
+    :leave(some(source)) => needs.add(source, use.result)
     :call(call) if @subject.role(call.callee) == :helper =>
       @add_arguments(id, call, output, edit needs)
     :call(call) if not @subject.can_fail(call.callee) => return needs
@@ -134,13 +162,15 @@ fn Relevance.needs_before(edit self, id: SiteId, instruction: Instruction) -> Ne
 
   // A call that fails hasn't written its result.
   target = instruction.target() else return needs
-  needs.union(@needs_at(id.chart, target))
+  needs.union(@needs_at(id.use, target))
 }
 
 fn Relevance.add_arguments(edit self, id: SiteId, call: Call, result: Need, edit needs: Needs) {
-  callee = @start_chart(Use { function: call.callee, result })
-  if replace(edit @site(id).asked, result) != result { @charts.value_at(callee).callers.push(id) }
-  parameters = @needs_at(callee, 0)
+  callee = Use { function: call.callee, result }
+  @start_chart(callee)
+  is_new_use = replace(edit @site(id).asked, result) != result
+  if is_new_use and not @chart(callee).is_settled { @chart(callee).callers.push(id) }
+  parameters = @chart(callee).at_start
   for_each_argument(call, (argument, parameter) => needs.add(argument, parameters.of(parameter)))
 }
 

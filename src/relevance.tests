@@ -6,10 +6,10 @@ fn needed(body: Str) -> Text {
   subject = subject_of(code)
   bodies = bodies_of(code)
   var relevance = Relevance(subject, bodies), names = List<Text>()
-  chart = relevance.chart_for(Use { function: 0, result: :nothing })
+  needs = relevance.settle(Use { function: 0, result: :nothing })
   for kind in bytecode.Kind.all {
     for slot in 0..bytecode.bank_size {
-      need = relevance.needs_at(chart, 0).of(Register { kind, slot: Slot(slot) })
+      need = needs.of(Register { kind, slot: Slot(slot) })
       if need != :nothing {
         names.push("{kind.letter}{slot}{if need == :value { "=" } else { "" }}")
       }

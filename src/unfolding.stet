@@ -7,7 +7,7 @@ import ./budget { Budget }
 import ./bytecode { Branch, Call, FunctionId, Instruction, Pc, Register, Slot }
 import ./holders { Holders }
 import ./knowledge { Knowledge, Known, Need, number }
-import ./relevance { ChartId, Relevance, Use }
+import ./relevance { Relevance, Use }
 import ./roles { Subject }
 
 // The variant in which the host calls an export has the export's own id. No other has a function's.
@@ -85,7 +85,6 @@ type Outcome = returns(u32) | failure | cut
 type Draft {
   id: VariantId,
   use: Use,
-  chart: ChartId,
   places: Map<Place, Point> = Map(),
   visited: Size = 0,
   callers: List<Spot> = [],
@@ -136,12 +135,13 @@ fn Unfolder.hosts_entrance(edit self, export: FunctionId) -> Entrance {
 }
 
 fn Unfolder.entrance(edit self, use: Use, take known: Knowledge) -> Entrance {
-  known.keep(@relevance.needs_at(@relevance.chart_for(use), 0))
+  known.keep(@relevance.settle(use))
   Entrance { use, known }
 }
 
 fn Unfolder.start(edit self, id: VariantId, entrance: Entrance) {
-  var draft = Draft { id, use: entrance.use, chart: @relevance.chart_for(entrance.use) }
+  var draft = Draft { id, use: entrance.use }
+  draft.places.reserve(min(@bodies[entrance.use.function].size, 64))
   draft.places[Place { pc: 0, known: entrance.known }] = Point { pc: 0 }
   @groups.push(@drafts.size)
   @scheduled.push(@drafts.size)
@@ -160,7 +160,7 @@ fn Unfolder.complete_group(edit self) {
       if entry.result == 0 and call.callee is not none { call.next = PointId(position) }
     }
 
-    @relevance.release(draft.chart)
+    @relevance.release(draft.use)
   }
 }
 
@@ -220,7 +220,7 @@ fn cost_of(known: Knowledge) -> Size { 1 + known.constant_count() / 4 }
 
 // Returns the point that a step comes to, and adds it if it's new.
 fn Unfolder.reach(edit self, spot: Spot, pc: Pc, take known: Knowledge) -> PointId {
-  known.keep(@relevance.needs_at(@draft(spot).chart, pc))
+  known.keep(@relevance.needs_at(@draft(spot).use, pc))
   cost = cost_of(known)
   place = Place { pc, known }
   count = @draft(spot).places.size
@@ -290,7 +290,7 @@ fn Unfolder.variant_for(edit self, spot: Spot, call: Call) -> VariantId? {
     call,
     (argument, parameter) => passed.write(parameter, @known(spot).of(argument)),
   )
-  needs = @relevance.needs_at(@draft(spot).chart, @point(spot).pc + 1)
+  needs = @relevance.needs_at(@draft(spot).use, @point(spot).pc + 1)
   result: Need = if call.result is some(to) { needs.of(to) } else { :nothing }
   entrance = @entrance(Use { function: call.callee, result }, passed)
   if @variant_ids.get(entrance) is some(id) { return id }
