@@ -243,6 +243,58 @@ def check_tangles(rng):
         expect_small(f"leaky tangle {number}", lines, 1, ring_table(rng.randrange(2, 100)))
 
 
+def choices(slots, value="1"):
+    """Leaves each of these numbers as it is, or sets it."""
+    for slot in slots:
+        yield f"n63 = load n63\nif n63 goto keep{slot}\nn{slot} = {value}\nkeep{slot}:"
+
+
+def tests(slots, kind="n"):
+    return (f"if {kind}{slot} goto past_{kind}{slot}\npast_{kind}{slot}:" for slot in slots)
+
+
+def comparisons(slots):
+    return (f"n63 = n{slot} < n62\nif n63 goto less{slot}\nless{slot}:" for slot in slots)
+
+
+def flag_tangles():
+    """Each has far more cases of what's known than the budget allows."""
+    start, end = "export pay()\nh0 = open()", "abandon(h0)\nreturn"
+    numbers = ", ".join(f"n{slot}" for slot in range(60))
+    constants = [f"n{slot} = 5" for slot in range(60)]
+    picks = [f"n0 = {code}\nn1 = load n1\nif n1 goto out" for code in range(3000)]
+    codes = ["function code() -> number", *picks, "out:\nreturn n0"]
+    calls = [f"{choice}\nuse({numbers})" for choice in choices(range(60), "7")]
+    yield "many flags", [start, *choices(range(60)), *tests(range(60)), end]
+    yield "many flags and no handle", ["export pay()", *choices(range(60)), *tests(range(60)), "return"]
+    yield "many exact numbers", [start, *constants, *choices(range(60), "7"), *comparisons(range(60)), end]
+    yield "many variants", [
+        *[start, *constants, *calls, end, f"function use({numbers})"],
+        *["unless n61 goto out", *comparisons(range(60)), *tests(range(64), "h"), "out:\nreturn"],
+    ]
+    yield "many results at many calls", [
+        *[start, *choices(range(16)), "n20 = code() catch undo", *comparisons([20]), end],
+        *["undo:", *tests(range(16)), end, *codes],
+    ]
+    scattered = [f"n0 = load n0\nh{slot} = h20\nif n0 goto on{slot}\nh{slot} = h0\non{slot}:" for slot in range(1, 16)]
+    yield "many results for many facts", [
+        *[start, "h20 = open()", *scattered, "n20 = code() catch undo", *comparisons([20]), end],
+        *["undo:", *tests(range(16), "h"), end, *codes],
+    ]
+    body = "\n".join([*choices(range(30)), *tests(range(30))])
+    yield "many tangled exports", exports(300, body)
+
+
+def check_flag_tangles():
+    """Following flags and searching each have the budget, so together they may take twice as much."""
+    for title, lines in flag_tangles():
+        write_module(lines)
+        table = os.path.join(EXAMPLES, "payment.table")
+        cost = measure(title, "check", table, "module", "--flags", "--spare-facts", str(SPARE_FACTS))
+        assert cost.code == (1 if "facts" in title else 3), (title, cost)
+        assert cost.memory <= 2 * MAX_MEMORY, f"{title}: it takes {cost.memory >> 20} MB"
+
+
 MAX_WARNING_SIZE = 6000  # Those below have a heading and a dozen rows at most.
 
 
@@ -295,5 +347,6 @@ check_many_exits()
 check_loop_of_exits()
 check_event_loops()
 check_tangles(random.Random(2))
+check_flag_tangles()
 check_long_name()
 check_quoting(random.Random(3))

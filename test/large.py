@@ -109,35 +109,38 @@ def run(arguments, output):
     start = time.monotonic()
     with open(output, "wb") as out:
         code = subprocess.run([PROGRAM, *arguments], stdout=out, timeout=MAX_SECONDS).returncode
-    print(f"{time.monotonic() - start:5.2f} s  {arguments[0]} {arguments[-1]}")
+    print(f"{time.monotonic() - start:5.2f} s  {' '.join(word for word in arguments if '/' not in word)}")
     return code
 
 
-def expect_verdict(module, expected_code, expected_line, table="request.table"):
-    code = run(["check", os.path.join(EXAMPLES, table), module], "report")
+def expect_verdict(module, expected_code, expected_line, table="request.table", options=()):
+    code = run(["check", os.path.join(EXAMPLES, table), module, *options], "report")
     with open("report") as report:
         last_line = report.read().splitlines()[-1]
     assert (code, last_line) == (expected_code, expected_line), (module, code, last_line)
 
 
-def check_payments():
+def check_payments(module, max_memory, options=()):
     """Ten million instructions, in both forms. Each planted bug has exactly one warning."""
-    module = payments.Module(270_000)
     with open("payments", "w") as listing:
         module.write(listing)
     unchecked = module.planted["unchecked"]
     verdict = f"failed: {sum(module.planted.values()) - unchecked:,} violations, {unchecked:,} unchecked"
-    expect_verdict("payments", 1, verdict, "payment.table")
+    expect_verdict("payments", 1, verdict, "payment.table", options)
 
-    # This is the first run, so the peak is its own. A search of the whole module takes over 4 GB.
+    # No earlier run takes as much as the limit. A search of the whole module takes over 4 GB.
     peak = resource.getrusage(resource.RUSAGE_CHILDREN).ru_maxrss * (1 if sys.platform == "darwin" else 1024)
-    assert peak < 500 << 20, f"checking took {peak >> 20} MB, so the screen seems to have given up"
+    assert peak < max_memory, f"checking took {peak >> 20} MB, so the screen seems to have given up"
 
     assert run(["assemble", "payments"], "payments.bin") == 0
-    expect_verdict("payments.bin", 1, verdict, "payment.table")
+    expect_verdict("payments.bin", 1, verdict, "payment.table", options)
 
 
-check_payments()
+# With --flags, these two test a number that never changes, and so may go on forever.
+ENDLESS = ["recursion", "nested_loops"]
+
+check_payments(payments.Module(270_000), 500 << 20)
+check_payments(payments.Module(236_000, has_flags=True), 2_000_000_000, ["--flags"])
 for name, lines, code, last_line in [
     ("plugins", plugins(0), 0, PASSED),
     ("planted_bugs", plugins(500), 1, "failed: 500 violations, 0 unchecked"),
@@ -155,6 +158,10 @@ for name, lines, code, last_line in [
     with open(name, "w") as listing:
         listing.write(IMPORTS + "\n".join(lines))
     expect_verdict(name, code, last_line)
+    with_flags = (1, "failed: 1 violation, 0 unchecked") if name in ENDLESS else (code, last_line)
+    if name == "scattered_copies":  # Its branches all go the same way.
+        with_flags = (0, PASSED)
+    expect_verdict(name, *with_flags, options=["--flags"])
 
 assert run(["assemble", "plugins"], "plugins.bin") == 0
 expect_verdict("plugins.bin", 0, PASSED)

@@ -1,8 +1,9 @@
 """Writes the listing of a large payment module, for examples/payment.table.
 
-    python3 test/payments.py FUNCTIONS [SEED] > tmp/payments.listing
+    python3 test/payments.py FUNCTIONS [SEED [FLAGS]] > tmp/payments.listing
 
 270,000 functions come to about ten million instructions. One export in a hundred has a bug.
+If FLAGS is 1, its loops count, and nine exports in ten are only correct if flags are followed.
 """
 import random
 import sys
@@ -26,13 +27,17 @@ LAYERS = 25
 STAGES = ["validate({})", "screen({})", "authorize({}, n1)", "capture({}, n2)"]
 BUGS = ["leak", "double finish", "use after closing", "unchecked"]
 VERBS = ["audit", "price", "route", "convert", "tally", "review_limits", "notify", "apply_fees"]
+FLAG_HELPERS = [
+    ("attempt_{}(h0) -> number", "annotate(h0, n0) catch no;n0 = 200;return n0;no:;abandon(h0);n0 = 402;return n0"),
+    ("drop_if_{}(h0, n0)", "unless n40 goto done;abandon(h0);done:;return"),
+]
 
 
 class Body:
     """The lines of one function."""
 
-    def __init__(self, rng, heading):
-        self.rng, self.lines, self.labels = rng, [heading], 0
+    def __init__(self, module, heading):
+        self.rng, self.counts, self.lines, self.labels = module.rng, module.has_flags, [heading], 0
 
     def size(self):
         return len(self.lines) - 1 - self.labels
@@ -83,12 +88,15 @@ class Body:
                 again = self.label("again")
                 self.place(again)
                 self.work(inner, action)
-                self.add(f"if {self.number()} goto {again}")
+                tested = self.number()
+                if self.counts:
+                    self.add("n31 = 1", "n30 = n30 + n31", f"n31 = n30 < {tested}")
+                self.add(f"if {'n31' if self.counts else tested} goto {again}")
 
 
 class Module:
-    def __init__(self, functions, seed=1):
-        self.rng = random.Random(seed)
+    def __init__(self, functions, seed=1, has_flags=False):
+        self.rng, self.has_flags = random.Random(seed), has_flags
         self.width = max(10, functions * 3 // 10 // LAYERS // 10 * 10)  # helpers in each layer
         self.specialists = max(1, functions // 100)  # helpers that open, and so on, of each kind
         self.exports = max(1, functions - self.width * LAYERS - 4 * self.specialists)
@@ -125,7 +133,7 @@ class Module:
     def helper(self, layer, index):
         rng = self.rng
         parameters = ["h0", "h1"] if index % 10 == 9 else ["h0"]
-        body = Body(rng, f"function {VERBS[index % len(VERBS)]}_{layer}_{index}({', '.join(parameters)}, n0)")
+        body = Body(self, f"function {VERBS[index % len(VERBS)]}_{layer}_{index}({', '.join(parameters)}, n0)")
         handles = list(parameters)
         if rng.random() < 0.4:
             body.add("h2 = h0")
@@ -139,7 +147,9 @@ class Module:
         partner = index ^ 1 if index % 200 < 2 else index if index % 50 == 5 else None
         if partner is not None:
             done = body.label("done")
-            body.add(f"unless n0 goto {done}", self.helper_call(layer, partner, handles, "n0") + catch)
+            count_down = ["n31 = 1", "n0 = n0 - n31"] if self.has_flags else []
+            body.add(*count_down, f"unless n0 goto {done}")
+            body.add(self.helper_call(layer, partner, handles, "n0") + catch)
             body.place(done)
         body.work(size, lambda: self.use(body, handles, below, catch))
         body.add("return")
@@ -155,8 +165,10 @@ class Module:
             ("approve_{}(h0)", ";".join(stage.format("h0") for stage in STAGES[:3]) + ";return"),
             ("settle_{}(h0)", "n1 = amount(h0);finish(h0);return"),
             ("cancel_{}(h0)", "unless h0 goto done;abandon(h0);done:;return"),
-        ]:
-            body = Body(self.rng, "function " + heading.format(index))
+        ] + (FLAG_HELPERS if self.has_flags else []):
+            body = Body(self, "function " + heading.format(index))
+            if "n40" in ending:
+                body.add("n40 = n0")
             body.work(self.rng.randint(7, 25), body.arithmetic)
             body.lines += [line if line.endswith(":") else "  " + line for line in ending.split(";")]
             yield body
@@ -164,9 +176,24 @@ class Module:
     def close(self, handle, direct, helper):
         return f"{direct if self.rng.random() < 0.5 else self.specialist(helper)}({handle})"
 
+    def use_flag(self, body):
+        """May abandon h0, and then goes to `dropped` just if it has."""
+        roll = self.rng.random()
+        if roll < 0.4:
+            body.add(f"n40 = {self.specialist('attempt')}(h0)", "n41 = 402", "n40 = n40 == n41")
+        elif roll < 0.7:
+            body.add("n40 = 1", "charge(n0) catch decided", "n40 = 0")
+            body.lines.append("decided:")
+            body.add(f"{self.specialist('drop_if')}(h0, n40)")
+        else:
+            body.add("n40 = amount(h0)", "unless n40 goto decided", "abandon(h0)")
+            body.lines.append("decided:")
+        body.arithmetic()
+        body.add("if n40 goto dropped")
+
     def export(self, index):
         rng = self.rng
-        body = Body(rng, f"export payment_{index}(n0, n1)")
+        body = Body(self, f"export payment_{index}(n0, n1)")
         requests = [f"h{slot}" for slot in range(rng.choice([1, 1, 2, 2, 3]))]
         handles, steps = list(requests), []
         for slot, request in enumerate(requests):
@@ -186,6 +213,8 @@ class Module:
                 body.add(f"hold({step[8:10]})", f"release({step[8:10]})")
             body.add(step)
 
+        if self.has_flags and rng.random() < 0.9:
+            self.use_flag(body)
         bug = rng.choice(BUGS) if rng.random() < 0.01 else None
         if bug:
             self.planted[bug] += 1
@@ -199,6 +228,8 @@ class Module:
         body.add(*[self.close(request, "finish", "settle") for request in requests[1:]], "return")
         body.place("undo")
         body.add(*[f"{self.specialist('cancel')}({request})" for request in requests], "fail")
+        if self.has_flags:
+            body.lines.insert(-len(requests), "dropped:")
         return body
 
     def bodies(self):
