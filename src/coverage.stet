@@ -7,7 +7,9 @@ spec fn has_finding_at(findings: [Finding], at: Location, problem: Problem) -> B
 
 // Whether the problem has been found at a fact's instruction.
 spec fn Analysis.has_finding(self, node: NodeId, problem: Problem) -> Bool {
-  @has_node(node) and has_finding_at(@findings, @location(node), problem)
+  if not @has_node(node) { return false }
+  at = Location { function: @searches[node.search].context.function, pc: @case_at(node).pc }
+  has_finding_at(@findings, at, problem)
 }
 
 // Whether a value that has ended was allowed to, or else has been found to leak.
@@ -28,14 +30,15 @@ spec fn Analysis.has_noted(self, node: NodeId, effect: Effect) -> Bool {
     :reaches(way, returned, position, all_holders, value) => {
       search = @searches.get(node.search) else return false
       pc = Pc.of(position) else return false
-      point = @landing(node, way, returned, pc) else return true
+      point = listed_landing(@subject, @address_of(node), way, returned, pc) else return true
       live = @live.get(search.first_live + search.code.ops_before(pc)) else return false
       holders = all_holders.within(live)
       if holders.is_empty() and search.owns(value) { return @has_judged(node, value) }
       search.facts.has(Fact { holders, point, value }) or not @given_up.is_empty()
     }
     :leaves(ending, value) => {
-      exit = Exit { ending, value, result: @result_at(node) }
+      returned = listed_point(@subject, @address_of(node))?.result else 0
+      exit = Exit { ending, value, result: returned }
       search = @searches.get(node.search) else return false
       if not search.owns(exit.value) { return search.exits.has(exit) }
       if exit.ending != :returns_value { return @has_judged(node, exit.value) }
@@ -58,7 +61,15 @@ spec fn Analysis.case_at(self, node: NodeId) -> Case {
   require @has_node(node)
 
   fact = @searches[node.search].facts.key_at(node.index)
-  Case { holders: fact.holders, pc: @pc_of(node), value: fact.value }
+  pc = listed_point(@subject, @address_of(node))?.pc else fact.point
+  Case { holders: fact.holders, pc, value: fact.value }
+}
+
+spec fn Analysis.address_of(self, node: NodeId) -> Address {
+  require @has_node(node)
+
+  search = @searches[node.search]
+  Address { variant: search.context.variant, point: search.facts.key_at(node.index).point }
 }
 
 spec fn Analysis.has_node(self, node: NodeId) -> Bool {
@@ -106,7 +117,12 @@ spec fn Analysis.has_visited(self, node: NodeId) -> Bool {
   if not @has_node(node) { return false }
   code = @searches[node.search].code
   fact = @case_at(node)
-  if @is_cut(node) and fact.value != :null and @given_up.is_empty() { return false }
+  if listed_point(@subject, @address_of(node))?.is_cut == true
+      and fact.value != :null
+      and @given_up.is_empty() {
+    return false
+  }
+
   @has_noted_all(node, effects_of(@subject, code, fact))
     and if helper_call(@subject, code, fact) is some(call) {
       @has_called(node, call, fact)
@@ -118,7 +134,7 @@ spec fn Analysis.has_visited(self, node: NodeId) -> Bool {
 spec fn Analysis.has_called(self, node: NodeId, call: Op, fact: Case) -> Bool {
   if not @has_node(node) { return false }
   if not @given_up.is_empty() { return true }
-  variant = @callee_at(node, call) else return true
+  variant = listed_callee(@subject, @address_of(node), call) else return true
   context = context_of(@searches[node.search].code, call, variant, fact)
   @search_ids.get(context) is some(id) and id < @searches.size and @searches[id].callers.has(node)
 }

@@ -43,12 +43,21 @@ spec fn Analysis.adds_to(self, earlier: Analysis, changed: SearchId) -> Bool {
     }
 }
 
+proof fn stays_put(now: Analysis, earlier: Analysis, node: NodeId) {
+  require now.extends(earlier), earlier.has_node(node)
+  claim now.has_node(node)
+    and now.address_of(node) == earlier.address_of(node)
+    and now.case_at(node) == earlier.case_at(node)
+}
+
 proof fn stays_noted(now: Analysis, earlier: Analysis, node: NodeId, effect: Effect) {
   about now.extends(earlier), earlier.has_noted(node, effect)
 
   require now.extends(earlier), earlier.has_noted(node, effect)
 
   claim now.has_noted(node, effect)
+
+  stays_put(now, earlier, node)
 }
 
 proof fn all_stay_noted(now: Analysis, earlier: Analysis, node: NodeId, effects: [Effect]) {
@@ -60,6 +69,7 @@ proof fn stays_visited(now: Analysis, earlier: Analysis, node: NodeId) {
   require now.extends(earlier), earlier.has_visited(node)
   claim now.has_visited(node)
 
+  stays_put(now, earlier, node)
   spec search = earlier.searches[node.search]
   all_stay_noted(
     now,

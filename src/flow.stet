@@ -7,7 +7,7 @@ fn Analysis.visit(edit self, cursor: Cursor) {
     @is_working_on(cursor) and @extends(old self) and @has_visited(cursor.node)
   }
 
-  if @is_cut(cursor.node) { @stop_short(cursor) }
+  if point_at(@subject, @address(cursor.node))?.is_cut == true { @stop_short(cursor) }
   if @code(cursor).op_at(cursor.at.pc) is some(op) {
     if not @apply(cursor, op) {
       proof stays_on_track(self, old self, cursor.node.search)

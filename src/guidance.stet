@@ -182,7 +182,7 @@ fn Analysis.crosses_recursion(self, last: Link) -> Bool {
     cursor = @cursor(link.node)
     if @code(cursor).op_at(cursor.at.pc) is some(op)
         and op.action == :call
-        and @callee_at(link.node, op) is some(callee)
+        and callee_at(@subject, @address(link.node), op) is some(callee)
         and @guidance().screening
           .is_recursive(@searches[link.node.search].context.variant, callee) {
       return true

@@ -1,30 +1,65 @@
 // What the search asks about a fact's point, whether or not flags are followed.
 part of search
 
-inline fn Analysis.variant_of(self, search: SearchId) -> read Variant? {
-  @subject.variants.get(@searches[search].context.variant)
+data Address { variant: VariantId, point: PointId }
+
+inline fn Analysis.address(self, node: NodeId) -> Address {
+  require node.search < @searches.size, node.index < @searches[node.search].facts.size
+
+  Address { variant: @searches[node.search].context.variant, point: @fact(node).point }
 }
 
-inline fn Analysis.point_of(self, node: NodeId) -> read unfolding.Point? {
-  variant = try @variant_of(node.search)
-  variant.points[@fact(node).point]
+// Returns none if flags aren't followed.
+inline fn point_at(subject: Subject, address: Address) -> unfolding.Point? {
+  claim result == listed_point(subject, address)
+
+  variant = try subject.variants.get(address.variant)
+  variant.points[address.point]
 }
 
-inline fn Analysis.pc_of(self, node: NodeId) -> Pc { @point_of(node)?.pc else @fact(node).point }
-
-inline fn Analysis.is_cut(self, node: NodeId) -> Bool { @point_of(node)?.is_cut else false }
-
-fn Analysis.result_at(self, node: NodeId) -> u32 { @point_of(node)?.result else 0 }
+inline fn Analysis.pc_of(self, node: NodeId) -> Pc {
+  address = @address(node)
+  point_at(@subject, address)?.pc else address.point
+}
 
 // Returns none if the point was cut before its helper was unfolded.
-fn Analysis.callee_at(self, node: NodeId, call: Op) -> VariantId? {
-  point = @point_of(node) else return call.callee
+fn callee_at(subject: Subject, address: Address, call: Op) -> VariantId? {
+  claim result == listed_callee(subject, address, call)
+
+  point = point_at(subject, address) else return call.callee
   point.callee
 }
 
 // The point that a step to `pc` comes to, or none if it's never taken.
-inline fn Analysis.landing(self, node: NodeId, way: Way, returned: u32, pc: Pc) -> PointId? {
-  variant = @variant_of(node.search) else return pc
-  point = @fact(node).point
-  if way == :next { variant.next(point, returned) } else { variant.target(point) }
+inline fn landing(subject: Subject, address: Address, way: Way, returned: u32, pc: Pc) -> PointId? {
+  claim result == listed_landing(subject, address, way, returned, pc)
+  claim if not subject.follows_flags() { result == pc }
+
+  variant = subject.variants.get(address.variant) else return pc
+  if way == :next { variant.next(address.point, returned) } else { variant.target(address.point) }
+}
+
+// These three are for claims, which need an answer for any address.
+spec fn listed_point(subject: Subject, address: Address) -> unfolding.Point? {
+  opaque
+
+  (try subject.variants.get(address.variant)).points.get(address.point)
+}
+
+spec fn listed_callee(subject: Subject, address: Address, call: Op) -> VariantId? {
+  point = listed_point(subject, address) else return call.callee
+  point.callee
+}
+
+spec fn listed_landing(
+  subject: Subject,
+  address: Address,
+  way: Way,
+  returned: u32,
+  pc: Pc,
+) -> PointId? {
+  opaque
+
+  variant = subject.variants.get(address.variant) else return pc
+  variant.listed_step(address.point, way == :next, returned)
 }

@@ -344,7 +344,7 @@ fn Analysis.go(edit self, cursor: Cursor, way: Way, pc: Pc) {
   claim @adds_to(old self, cursor.node.search)
   claim @has_noted(cursor.node, :reaches(way, cursor.result, pc, cursor.holders, cursor.value))
 
-  point = @landing(cursor.node, way, cursor.result, pc) else return
+  point = landing(@subject, @address(cursor.node), way, cursor.result, pc) else return
   search = @searches[cursor.node.search]
   holders = cursor.holders.within(@live[search.first_live + search.code.op_index(pc)])
   if holders.is_empty() and search.owns(cursor.value) {

@@ -70,7 +70,13 @@ fn Analysis.report_stuck(edit self) {
   claim last Analysis.stuck_facts returned nodes
     and every node in nodes { @has_finding(node, :stuck) }
 
-  for node in @stuck_facts() { @report(@cursor(node), :stop, :stuck) }
+  for node in @stuck_facts() {
+    invariant @extends(old self) and if (old self).is_complete() { @is_complete() }
+
+    spec before = self
+    @report(@cursor(node), :stop, :stuck)
+    proof stays_on_track(self, before, node.search)
+  }
 }
 
 // The owners' facts at which a handle is reported, with the nearest to its start first.
@@ -82,7 +88,8 @@ fn Analysis.stuck_facts(self) -> List<NodeId> {
     is_trap = if @screen_for(search) is some(screen) {
       screen.has_trap(search.context)
     } else {
-      search.exits.is_empty() and not relief.searches[id] and @variant_of(id)?.is_cut != true
+      is_cut = @subject.variants.get(search.context.variant)?.is_cut == true
+      search.exits.is_empty() and not relief.searches[id] and not is_cut
     }
 
     if is_trap { traps.add(id) }

@@ -22,6 +22,7 @@ fn Analysis.depart(edit self, cursor: Cursor, ending: Ending) {
   claim @adds_to(old self, cursor.node.search)
   claim @has_noted(cursor.node, cursor.fact().leaving(ending))
 
+  returned = point_at(@subject, @address(cursor.node))?.result else 0
   way: Way = if ending == :failure { :failure } else { :leave }
   @searches[cursor.node.search].note_move(cursor, way_out)
   search = @searches[cursor.node.search]
@@ -31,7 +32,7 @@ fn Analysis.depart(edit self, cursor: Cursor, ending: Ending) {
     if is_exported and cursor.value != :null { @report(cursor, way, :unchecked(:returned_to_host)) }
   }
 
-  exit = Exit { ending, value: cursor.value, result: @result_at(cursor.node) }
+  exit = Exit { ending, value: cursor.value, result: returned }
   _ = @searches[cursor.node.search].exits.position_or_insert(exit, cursor.link(way))
 }
 
@@ -41,7 +42,7 @@ fn Analysis.call_helper(edit self, cursor: Cursor, call: Op) {
     @is_working_on(cursor) and @extends(old self) and @has_called(cursor.node, call, cursor.fact())
   }
 
-  variant = @callee_at(cursor.node, call) else return
+  variant = callee_at(@subject, @address(cursor.node), call) else return
   holders = @code(cursor).passed(call, cursor.holders)
   value: Value = if holders.is_empty() { :nothing } else { cursor.value }
   context = Context { holders, function: call.callee, variant, value }

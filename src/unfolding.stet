@@ -49,6 +49,20 @@ pub fn Variant.next(self, point: PointId, result: u32) -> PointId? {
 
 pub fn Variant.target(self, point: PointId) -> PointId? { if_taken(@points[point].target) }
 
+// This is `next` or `target`, for claims that need an answer at any point.
+pub spec fn Variant.listed_step(self, id: PointId, is_next: Bool, returned: u32) -> PointId? {
+  point = try @points.get(id)
+  step = if not is_next {
+    point.target
+  } else if point.callee is none or point.next == nowhere {
+    point.next
+  } else {
+    (try @returns.get(point.next + returned)).next
+  }
+
+  if step == nowhere { none } else { step }
+}
+
 pub fn Variant.step_count(self) -> Int { @points.size + @returns.size }
 
 fn if_taken(point: PointId) -> PointId? {
