@@ -8,7 +8,7 @@ import ./paths { Step }
 import ./protocol
 import ./plain/roles as plain_roles { Subject }
 import ./roles
-import ./samples { outline_of }
+import ./samples { loading_flags, outline_of, testing_flags }
 import ./search
 import ./warnings { Warning }
 
@@ -168,6 +168,7 @@ fn replay(subject: Subject, sight: Sight, warning: Warning, steps: [Step]) {
 
   for step in steps {
     expect state.location() == step.at
+    if warning.problem is :unchecked(:over_budget | :tangled_flags) and step.way == :stop { return }
     if warning.problem == :stuck and step.way == :stop {
       expect has_stuck_handle(subject, state, step)
       return
@@ -242,6 +243,26 @@ test "with flags, each warning's path agrees with all that's known on it" (seed:
   for _ in 0..2 * modules_per_seed {
     (subject, outlined) = flagged_subjects(edit rng)
     expect_real_paths(subject, outlined)
+  }
+}
+
+test "wherever the flags are too much work, that's reported, and the other warnings are real" (
+  seed: u64,
+) {
+  set_time_limit(120s)
+  var rng = random.new(seed)
+  tangle = "{loading_flags(9)};{testing_flags(9, "A")};{testing_flags(9, "B")}".replace(";", "\n")
+  for _ in 0..modules_per_seed {
+    (rules, plain) = generator.random_flagged(edit rng)
+    var lines = plain.lines()
+    labels = List.filled_by(lines.size, at => at).filter(at => lines[at].ends_with(":"))
+    lines.insert(generator.pick(edit rng, labels) + 1, tangle)
+    text = lines.join("\n")
+    starved = samples.flagged_subject(rules, text, rng.below(50))
+    expect_real_paths(subjects_of(rules, text).0, starved)
+    expect search.analyze(starved).findings
+        .any(found => found.problem == :unchecked(:tangled_flags))
+      == starved.variants.any(variant => variant.is_cut)
   }
 }
 
