@@ -185,6 +185,17 @@ test "with flags, a guided search gives the report of a whole one" (seed: u64) {
   }
 }
 
+test "so it does where good exports lead into cycles of variants first" (seed: u64) {
+  var rng = random.new(seed)
+  for _ in 0..5 {
+    // Each branch goes both ways, as it does without flags.
+    module = random_tangle(edit rng).replace("if n0", "n0 = load n0\nif n0")
+    settings = random_settings(edit rng, 1_000_000)
+    expect guided_report(flagged_subject(cyclic_table, module, 1_000_000), module, settings)
+      == expected(cyclic_table, module, settings)
+  }
+}
+
 test "following flags changes nothing if no branch is ever known" (seed: u64) {
   var rng = random.new(seed)
   for _ in 0..10 {

@@ -32,6 +32,14 @@ test "a dead end is a way out of its helper, and doesn't relieve a handle" {
   expect suspects_in("{start};goto a;{helper}") == [[0]]
 }
 
+test "so it is in a helper that's looked at for traps" {
+  helper = "function f(h0) -> number;n0 = amount(h0);if n0 goto b;abandon(h0);a:;goto a;b:"
+  ending = "n0 = amount(h0);if n0 goto c;abandon(h0);c:;return n0"
+  expect suspects_in(
+    "export a();h0 = open();n0 = f(h0);unless n0 goto b;abandon(h0);b:;return;{helper};{ending}"
+  ) == []
+}
+
 test "a handle that's returned at a dead end hasn't leaked" {
   maybe = "function maybe(n0) -> handle;if n0 goto on;h0 = open();on:;return h0"
   expect suspects_in("export a(n0);h0 = maybe(n0);unless h0 goto on;abandon(h0);on:;return;{maybe}")

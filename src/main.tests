@@ -725,6 +725,18 @@ test "with --flags, a leak is still placed by the code alone" with scenarios {
   })
 }
 
+test "with --flags, a handle from the host may be null or set" with scenarios {
+  start = each(
+    "export a(h0);n0 = 0",
+    "export a();h0 = load n0",
+    "import get() -> handle;export a();h0 = get()",
+  )
+  with_tool(() => {
+    expect check_flags("{start};if h0 goto on;h1 = open();return;on:;h1 = open();return").stdout
+      .ends_with("failed: 2 violations, 1 unchecked\n")
+  })
+}
+
 test "sixty flags that are tested in turn need no spare facts" with scenarios {
   var code = "export a();h0 = open();n63 = load n63", afterward = ""
   later_use = each(
