@@ -27,6 +27,9 @@ pub fn Budget.pooled(outline: Outline, exports: [FunctionId], spare: Size) -> Bu
   Budget { allowances: [], spare: spare + exports.sum(export => allowance(outline, export)) }
 }
 
+// A budget of what this one has left.
+pub fn Budget.rest(self) -> Budget { Budget { ..self, spent: 0 } }
+
 fn allowance(outline: Outline, function: FunctionId) -> Int {
   Int(outline.code(function).size) * facts_per_instruction
 }

@@ -170,6 +170,14 @@ fn whole_report(subject: Subject, module: [u8], settings: Settings) -> Text {
 }
 
 test "with flags, a guided search gives the report of a whole one" (seed: u64) {
+  compare_searches(seed)
+}
+
+test "a scout doesn't count what was spent before it as its own effort" {
+  compare_searches(18369198500815757868)
+}
+
+fn compare_searches(seed: u64) {
   var rng = random.new(seed)
   for _ in 0..20 {
     (rules, text) = generator.random_flagged(edit rng)

@@ -220,7 +220,7 @@ fn Analysis.scout_for(edit self, cycle: Set<Context>) -> Context fails TooHard {
   screening = @guidance().screening
   approaches = screening.approaches_to(cycle.key_at(0))
   guide = Guide { screening, approaches, depth: @guidance().depth, effort: @guidance().effort }
-  var scout = Analysis { subject: @subject, budget: @budget, guide }
+  var scout = Analysis { subject: @subject, budget: @budget?.rest(), guide }
   scout.add_effort(approaches.work + budget.effort_to_scan(@subject.outline.shapes.size))
   for id, shape in @subject.outline.shapes {
     if shape.linkage != :exported { continue }
