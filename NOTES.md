@@ -37,7 +37,7 @@
 - Paths that differ only in what's known share one warning.
 - `--spare-facts` bounds following the flags too. Where it runs out, there's an unchecked warning,
   even if no handle is open, and so there is at each call that leads there. A value that can no
-  longer decide a branch costs nothing.
+  longer decide a branch, judged from the code alone, doesn't multiply the work.
 - After a violation or an escape, that handle isn't followed further on that path. Mending one
   warning can uncover another.
 - A leak is reported at the step after which nothing reads the handle, in the outermost function

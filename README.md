@@ -27,6 +27,7 @@ instruction 3 of a binary function.
 
 | Option of `check` | What it does |
 |-|-|
+| `--flags` | Follows flags and status codes, and leaves out the paths that they rule out (see "Following flags") |
 | `--full` | Starts each path at an export, and shows every instruction and call. Otherwise a path starts with its handle, and shows just the turns and what happens to the handle |
 | `--steps N` | Keeps the last N instructions of a path, shown or not. The default is 100 |
 | `--spare-facts N` | Allows more work on tangled code (see "Unchecked handles"). The default is 4000000 |
@@ -86,13 +87,44 @@ or else at the loop's last step back. **Whether a loop really ends isn't checked
 it has a way out, whether or not real data takes it. So does an endless one that closes each handle
 that it opens, or in which a handle keeps coming back to a state in which it may end.
 
+## Following flags
+With `--flags`, the checker follows what's known about each register along each path, and a branch
+on a known register goes only the way that it really would. So a plugin may keep a "done" flag, have
+a helper return a status code, or close two requests after testing just one. This is all that's known:
+
+- A number is known exactly if it's a constant or the starting 0. `==` and the signed `<` of two
+  exact numbers give exactly 1 or 0. Any other comparison is unknown, and so is every result of `+`,
+  `-` or `*`.
+- A handle register is null at the start or after `= null`, and set once a handle is opened into it.
+  Closing the handle leaves it set. That holds whichever handle is being followed.
+- An export's arguments from the host, loaded values and imports' other results are unknown.
+- A branch on an unknown register goes both ways. On one side that register is then exactly 0 or
+  null. On the other it's set, which decides branches but not comparisons. Only that register learns
+  this: earlier copies don't, nor does the caller's.
+- What's known goes along with copies, helpers' arguments and helpers' results, at any depth,
+  recursion included. It lasts until the register is written. A call that fails doesn't write its
+  result.
+- A helper's result stays tied to what it did to each handle on that path. What one call passes
+  never affects another call.
+
+Every warning, and the path that's printed for it, is on the paths that remain. A leak is still
+placed where the code alone says that nothing reads the handle. A loop whose way out is known never
+to be taken has none, so **the option can refuse a module that passes without it.**
+
+A value is forgotten once the code alone shows that it can't decide another branch, so only flags
+that are pending together multiply the work. Following them has a budget as large as the search's
+(below). Where it runs out, that's reported as unchecked even if no handle is open:
+
+    unchecked at pay:32: there are too many cases to follow for the flags (--spare-facts allows more)
+
 ## Unchecked handles
 A handle is unchecked if it's stored in memory or loaded from it, if it goes to or comes from an
 import that isn't in the table, or if an export is given it or returns it. So is one that may be in
 too many combinations of registers. A fact is one case of a handle at an instruction. Each function
 is allowed 8 for each of its instructions, and then draws on `--spare-facts`. That limits the search's
 time and memory, even on hostile code, but the limit grows with the table. With the default, the worst
-small modules that have been tried take 10 seconds, or 0.4 GB plus 50 MB for each state.
+small modules that have been tried take 10 seconds, or 0.4 GB plus 50 MB for each state. The worst
+flags that have been tried take 5 seconds and 1 GB.
 
 ## Speed
 test/payments.py writes a module of 10 million instructions in 270,000 functions, for the twelve
@@ -120,6 +152,20 @@ about 0.7 s and 500 MB for each million instructions. That happens if:
 - one handle is passed twice in a call that takes more than four; or
 - the code is very tangled, thousands of suspects share long helpers, or the report is over 64 MB.
 
+With `--flags`, the module is first unfolded into the paths that remain (src/unfolding.stet), on one
+core. The screen then takes those as a module with no flags (src/flattening.stet).
+`test/payments.py 236000 1 1` writes 10 million instructions whose loops count, and in which nine
+exports in ten rely on a flag or a status code. It needs under a quarter of the default spare facts.
+
+| Form, with `--flags` | Time | Memory |
+|-|-|-|
+| Bytecode, 54 MB | 6 s | 1.4 GB |
+| Listing, 199 MB | 6 s | 1.3 GB |
+
+Those times are from a busier machine, on which the first table's bytecode took 0.4 s.
+A whole search is also made if the flags use up their budget, or unfold the module to many
+times its size. But only the suspects' facts have to fit within `--spare-facts`.
+
 ## What's proved, and what's tested
 That a passing module is safe in every real run isn't proved end to end. The stages below are
 proved, except where a line says "only tested". Only the first line rules out a crash.
@@ -135,6 +181,16 @@ proved, except where a line says "only tested". Only the first line rules out a 
 - Writing a register, or passing any number of arguments, changes the set of registers that hold a
   handle in exactly the right way.
 - A register is live just if some path in its function reads it before writing it.
+
+**Flags**
+- Whatever the registers really hold, what's known of them stays true across an instruction, across
+  a branch, and when values are forgotten. A side of a branch is only ruled out if no data can take
+  it, and a branch on a known register goes only its real way (src/knowledge.stet).
+- A module whose flags weren't followed to the end is never screened. A whole search that comes to
+  such a place reports something as unchecked.
+- That the unfolding applies those rules at every step and call, forgets only what can't decide a
+  branch, and marks each place where it gave up, is only tested. So is that the flat module has the
+  same paths. The claims below take both as given.
 
 **The screen**
 - Every export is cleared or becomes a suspect, and no suspect is lost between the cores.
@@ -170,8 +226,8 @@ proved, except where a line says "only tested". Only the first line rules out a 
 **Checked on every run**
 - Before a path is printed, each step has to lead to the next by an edge of the code, and the last
   has to be at the warning. If not, the whole module is searched, and if that path is wrong too, the
-  run breaks off with no verdict. That a return goes back to the very call that it came from, and
-  that the handle breaks the protocol at the end, are only tested.
+  run breaks off with no verdict. That a return goes back to the very call that it came from, that
+  the handle breaks the protocol at the end, and that the path agrees with the flags are only tested.
 - If a fast reader refuses a module, the plain one reads it. It either says what's wrong, or the
   module is checked from its reading.
 
@@ -187,6 +243,9 @@ registers up to h63, and up to 70 states:
 - The screen suspects just the exports in which the plain checker in src/plain finds a problem, on
   modules that are correct or one edit away from it.
 - The report is the same as the plain checker's, byte for byte, even where the budget runs out.
+- With `--flags`, the first three hold of an interpreter that follows flags and forgets nothing, and
+  the first also of one that runs on real numbers. A search of the suspects gives the report of a
+  whole one, and that's the plain checker's if no branch is ever known.
 - The fast and plain readers accept and refuse the same modules, damaged ones included, and read
   them alike.
 
@@ -194,7 +253,7 @@ Examples test the readers of tables and listings, the wording and the exit codes
 times modules of up to ten million instructions, calls 100,000 deep, and hostile ones. test/costs.py
 measures modules whose parts could multiply each other's cost. No bound on time or memory is proved.
 
-A warning may be on a path that no real data takes. Each handle or null is followed alone, and only
-a test of that very value has a known outcome. Every other branch is taken both ways, whether it
-tests a number or another handle register. The tests' interpreter allows the same.
+A warning may be on a path that no real data takes. Without `--flags`, each handle or null is followed
+alone, and only a test of that very value has a known outcome. Every other branch is taken both ways,
+whether it tests a number or another handle register. The tests' interpreter allows the same.
 [NOTES.md](NOTES.md) has the other decisions.
