@@ -71,8 +71,6 @@ fn Analysis.report_stuck(edit self) {
     and every node in nodes { @has_finding(node, :stuck) }
 
   for node in @stuck_facts() {
-    invariant @extends(old self) and if (old self).is_complete() { @is_complete() }
-
     spec before = self
     @report(@cursor(node), :stop, :stuck)
     proof stays_on_track(self, before, node.search)
