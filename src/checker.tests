@@ -170,27 +170,35 @@ fn whole_report(subject: Subject, module: [u8], settings: Settings) -> Text {
 }
 
 test "with flags, a guided search gives the report of a whole one" (seed: u64) {
-  compare_searches(seed)
+  // Very rarely, scouting many cycles of variants takes more effort than a whole search.
+  expect compare_searches(seed) <= 1
 }
 
 test "a scout doesn't count what was spent before it as its own effort" {
-  compare_searches(18369198500815757868)
+  expect compare_searches(18369198500815757868) == 0
 }
 
-fn compare_searches(seed: u64) {
-  var rng = random.new(seed)
+test "a guided search gives way to a whole one if its scouts nest too deeply" {
+  expect compare_searches(270582939695) == 1
+}
+
+// Returns how many of its modules were too hard to guide, apart from those with wide calls.
+fn compare_searches(seed: u64) -> Int {
+  var rng = random.new(seed), too_hard = 0
   for _ in 0..20 {
     (rules, text) = generator.random_flagged(edit rng)
     module = either_form(edit rng, text)
     settings = random_settings(edit rng, 10_000_000)
     subject = flagged_subject(rules, module, settings.spare_facts)
     written = guided_report(subject, module, settings) catch TooHard(_) {
-      expect subject.outline.shapes.any(shape => shape.handles > 4)
+      too_hard += Int(subject.outline.shapes.all(shape => shape.handles <= 4))
       continue
     }
 
     expect written == whole_report(subject, module, settings)
   }
+
+  too_hard
 }
 
 test "so it does where good exports lead into cycles of variants first" (seed: u64) {
