@@ -67,24 +67,6 @@ fn check_suspects(
   settings: Settings,
   share_size: Int = default_share_size,
 ) -> List<Entry> {
-  if not subject.follows_flags() {
-    return screen_and_search(subject, subject, settings.spare_facts, source, settings, share_size)
-  }
-
-  // What the screen clears isn't searched, so with flags it needn't fit in the search's budget.
-  flat = flattening.flatten(subject, settings.spare_facts)
-  screen_and_search(subject, flat, Size.largest(), source, settings, share_size)
-}
-
-// `flat` is the subject as the screen takes it.
-fn screen_and_search(
-  subject: Subject,
-  flat: Subject,
-  max_spare_facts: Size,
-  source: Source,
-  settings: Settings,
-  share_size: Int,
-) -> List<Entry> {
   // Every suspect is searched.
   claim if succeeds {
     last screening.screen returned screen
@@ -94,7 +76,19 @@ fn screen_and_search(
       }
   }
 
-  screened = screening.screen(flat, max_spare_facts)
+  // What the screen clears isn't searched, so with flags it needn't fit in the search's budget.
+  flattened: Subject? = if subject.follows_flags() {
+    flattening.flatten(subject, settings.spare_facts)
+  } else {
+    none
+  }
+
+  screened = if flattened is some(flat) {
+    screening.screen(flat, Size.largest())
+  } else {
+    screening.screen(subject, settings.spare_facts)
+  }
+
   check_shares(subject, source, settings, screened, screened.suspects.chunks(share_size).list())
 }
 
