@@ -47,7 +47,8 @@
   steps, that's the last in the function that the handle can go on taking. It has one warning at a
   place, whatever its states. One that nothing reads in an endless loop of its own function is a
   leak.
-- A loop that can't be left, and has a call that may never come back, is warned of at the call alone.
+- A loop that can't be left, and has a call that may never come back, is warned of at the call
+  alone.
 - Each call that leads a handle into a helper's problem has a warning for each kind of problem, and
   each offending instruction has at least one. Handles that come to be in the same registers and
   state at the same instruction share their later warnings.

@@ -57,8 +57,8 @@ instruction 3 of a binary function.
 
 ## The bytecode
 A function has the handle registers `h0` to `h63` and the number registers `n0` to `n63`. Arguments
-arrive in the lowest ones, handles first, and the rest start as null or 0. Below, `r` is either kind.
-In a table or a listing, `#` begins a comment. src/binary.stet describes the binary form.
+arrive in the lowest ones, handles first, and the rest start as null or 0. Below, `r` is either
+kind. In a table or a listing, `#` begins a comment. src/binary.stet describes the binary form.
 
 | Line | Meaning |
 |-|-|
@@ -90,7 +90,8 @@ that it opens, or in which a handle keeps coming back to a state in which it may
 ## Following flags
 With `--flags`, the checker follows what's known about each register along each path, and a branch
 on a known register goes only the way that it really would. So a plugin may keep a "done" flag, have
-a helper return a status code, or close two requests after testing just one. This is all that's known:
+a helper return a status code, or close two requests after testing just one. This is all that's
+known:
 
 - A number is known exactly if it's a constant or the starting 0. `==` and the signed `<` of two
   exact numbers give exactly 1 or 0. Any other comparison is unknown, and so is every result of `+`,
@@ -121,10 +122,10 @@ that are pending together multiply the work. Following them has a budget as larg
 A handle is unchecked if it's stored in memory or loaded from it, if it goes to or comes from an
 import that isn't in the table, or if an export is given it or returns it. So is one that may be in
 too many combinations of registers. A fact is one case of a handle at an instruction. Each function
-is allowed 8 for each of its instructions, and then draws on `--spare-facts`. That limits the search's
-time and memory, even on hostile code, but the limit grows with the table. With the default, the worst
-small modules that have been tried take 10 seconds, or 0.4 GB plus 50 MB for each state. The worst
-flags that have been tried take 5 seconds and 1 GB.
+is allowed 8 for each of its instructions, and then draws on `--spare-facts`. That limits the
+search's time and memory, even on hostile code, but the limit grows with the table. With the
+default, the worst small modules that have been tried take 10 seconds, or 0.4 GB plus 50 MB for each
+state. The worst flags that have been tried take 5 seconds and 1 GB.
 
 ## Speed
 test/payments.py writes a module of 10 million instructions in 270,000 functions, for the twelve
@@ -135,8 +136,9 @@ states of examples/payment.table. It has about 1,800 warnings.
 | Bytecode, 56 MB | 0.11 s | 0.37 s | 105 MB |
 | Listing, 203 MB | 0.18 s | 0.65 s | 100 MB |
 
-Code that may hold a handle forever takes a closer look (src/traps.stet and src/stuck.stet). If every
-export is an endless loop, or every loop is left only by a failure, that about doubles the time.
+Code that may hold a handle forever takes a closer look (src/traps.stet and src/stuck.stet). If
+every export is an endless loop, or every loop is left only by a failure, that about doubles the
+time.
 
 1. **Loading** (src/loading.stet) reads the file in pieces, and keeps a word for each instruction
    that isn't just arithmetic.
@@ -186,8 +188,8 @@ proved, except where a line says "only tested". Only the first line rules out a 
 - Whatever the registers really hold, what's known of them stays true across an instruction, across
   a branch, and when values are forgotten. A side of a branch is only ruled out if no data can take
   it, and a branch on a known register goes only its real way (src/knowledge.stet).
-- A module whose flags weren't followed to the end is never screened. A whole search that comes to
-  such a place reports something as unchecked.
+- A module whose flags weren't followed to the end can't pass by the screen. A whole search that
+  comes to such a place, with a handle or with none, reports something as unchecked.
 - That the unfolding applies those rules at every step and call, forgets only what can't decide a
   branch, and marks each place where it gave up, is only tested. So is that the flat module has the
   same paths. The claims below take both as given.
@@ -227,7 +229,8 @@ proved, except where a line says "only tested". Only the first line rules out a 
 - Before a path is printed, each step has to lead to the next by an edge of the code, and the last
   has to be at the warning. If not, the whole module is searched, and if that path is wrong too, the
   run breaks off with no verdict. That a return goes back to the very call that it came from, that
-  the handle breaks the protocol at the end, and that the path agrees with the flags are only tested.
+  the handle breaks the protocol at the end, and that the path agrees with the flags are only
+  tested.
 - If a fast reader refuses a module, the plain one reads it. It either says what's wrong, or the
   module is checked from its reading.
 
@@ -253,7 +256,7 @@ Examples test the readers of tables and listings, the wording and the exit codes
 times modules of up to ten million instructions, calls 100,000 deep, and hostile ones. test/costs.py
 measures modules whose parts could multiply each other's cost. No bound on time or memory is proved.
 
-A warning may be on a path that no real data takes. Without `--flags`, each handle or null is followed
-alone, and only a test of that very value has a known outcome. Every other branch is taken both ways,
-whether it tests a number or another handle register. The tests' interpreter allows the same.
-[NOTES.md](NOTES.md) has the other decisions.
+A warning may be on a path that no real data takes. Without `--flags`, each handle or null is
+followed alone, and only a test of that very value has a known outcome. Every other branch is taken
+both ways, whether it tests a number or another handle register. The tests' interpreter allows the
+same. [NOTES.md](NOTES.md) has the other decisions.
