@@ -254,7 +254,8 @@ registers up to h63, and up to 70 states:
 
 Examples test the readers of tables and listings, the wording and the exit codes. test/large.py
 times modules of up to ten million instructions, calls 100,000 deep, and hostile ones. test/costs.py
-measures modules whose parts could multiply each other's cost. No bound on time or memory is proved.
+measures modules whose parts could multiply each other's cost, and test/large_flags.py the large
+module with flags. No bound on time or memory is proved.
 
 A warning may be on a path that no real data takes. Without `--flags`, each handle or null is
 followed alone, and only a test of that very value has a known outcome. Every other branch is taken

@@ -139,31 +139,31 @@ def check_payments(module, max_memory, options=()):
 # With --flags, these two test a number that never changes, and so may go on forever.
 ENDLESS = ["recursion", "nested_loops"]
 
-check_payments(payments.Module(270_000), 500 << 20)
-check_payments(payments.Module(236_000, has_flags=True), 2_000_000_000, ["--flags"])
-for name, lines, code, last_line in [
-    ("plugins", plugins(0), 0, PASSED),
-    ("planted_bugs", plugins(500), 1, "failed: 500 violations, 0 unchecked"),
-    ("deep_calls", deep_calls("finish(h0)"), 1, "failed: 1,000 violations, 0 unchecked"),
-    ("deep_trap", deep_calls("again:\nif h0 goto again"), 1, "failed: 1,000 violations, 0 unchecked"),
-    ("recursion", recursion(), 0, PASSED),
-    ("endless_recursion", recursion("n0 = 1"), 1, "failed: 1 violation, 0 unchecked"),
-    ("backward_jumps", backward_jumps(), 0, PASSED),
-    ("endless_jumps", backward_jumps("if h0 goto start"), 1, "failed: 1 violation, 0 unchecked"),
-    ("nested_loops", nested_loops(), 0, PASSED),
-    ("many_halts", many_halts(), 1, "failed: 100,000 violations, 0 unchecked"),
-    ("many_leaks", many_leaks(), 1, "failed: 100,000 violations, 0 unchecked"),
-    ("scattered_copies", scattered_copies(), 3, "not passed: 0 violations, 1 unchecked"),
-]:
-    with open(name, "w") as listing:
-        listing.write(IMPORTS + "\n".join(lines))
-    expect_verdict(name, code, last_line)
-    with_flags = (1, "failed: 1 violation, 0 unchecked") if name in ENDLESS else (code, last_line)
-    if name == "scattered_copies":  # Its branches all go the same way.
-        with_flags = (0, PASSED)
-    expect_verdict(name, *with_flags, options=["--flags"])
+if __name__ == "__main__":
+    check_payments(payments.Module(270_000), 500 << 20)
+    for name, lines, code, last_line in [
+        ("plugins", plugins(0), 0, PASSED),
+        ("planted_bugs", plugins(500), 1, "failed: 500 violations, 0 unchecked"),
+        ("deep_calls", deep_calls("finish(h0)"), 1, "failed: 1,000 violations, 0 unchecked"),
+        ("deep_trap", deep_calls("again:\nif h0 goto again"), 1, "failed: 1,000 violations, 0 unchecked"),
+        ("recursion", recursion(), 0, PASSED),
+        ("endless_recursion", recursion("n0 = 1"), 1, "failed: 1 violation, 0 unchecked"),
+        ("backward_jumps", backward_jumps(), 0, PASSED),
+        ("endless_jumps", backward_jumps("if h0 goto start"), 1, "failed: 1 violation, 0 unchecked"),
+        ("nested_loops", nested_loops(), 0, PASSED),
+        ("many_halts", many_halts(), 1, "failed: 100,000 violations, 0 unchecked"),
+        ("many_leaks", many_leaks(), 1, "failed: 100,000 violations, 0 unchecked"),
+        ("scattered_copies", scattered_copies(), 3, "not passed: 0 violations, 1 unchecked"),
+    ]:
+        with open(name, "w") as listing:
+            listing.write(IMPORTS + "\n".join(lines))
+        expect_verdict(name, code, last_line)
+        with_flags = (1, "failed: 1 violation, 0 unchecked") if name in ENDLESS else (code, last_line)
+        if name == "scattered_copies":  # Its branches all go the same way.
+            with_flags = (0, PASSED)
+        expect_verdict(name, *with_flags, options=["--flags"])
 
-assert run(["assemble", "plugins"], "plugins.bin") == 0
-expect_verdict("plugins.bin", 0, PASSED)
-assert run(["list", "plugins.bin"], "listed") == 0
-expect_verdict("listed", 0, PASSED)
+    assert run(["assemble", "plugins"], "plugins.bin") == 0
+    expect_verdict("plugins.bin", 0, PASSED)
+    assert run(["list", "plugins.bin"], "listed") == 0
+    expect_verdict("listed", 0, PASSED)
