@@ -1,9 +1,9 @@
 # Notes
 
 ## Open questions about the spec
-- **With `--flags`, do two handles share a warning if only what's known tells them apart?**
-  Decided: yes. If they meet the same problem at the same place, in the same registers and state,
-  there's one warning, about the first, as there is without the option.
+- **What if `--never-fails` names a call that the table marks with `!`?** Decided: the table wins,
+  and the call may still fail. The option is for imports that aren't in the table, and shouldn't
+  pass a module that ignores a failure in the protocol. The name isn't refused.
 
 ## Rules that must always hold
 1. A module passes only if every handle ends in an allowed state on every path, error exits
@@ -20,10 +20,15 @@
 7. `--flags` never hides what a real run can do. A path is left out only if no data can take it, and
    a module never passes because the checker gave up. Rules 1 to 4 are about the paths that remain.
 8. With `--flags`, no warning's path takes a branch against what's known on it, from its export on.
+9. No warning's path relies on a failure that `--never-fails` has ruled out. The option rules out
+   nothing else, and rules 1 to 4 are about the paths that remain.
 
 ## Other rules
-- An import that isn't in the table may fail. To say that one is harmless to a handle, give it a
-  column that leaves the state alone.
+- An import that isn't in the table may fail, unless `--never-fails` names it. To say that one is
+  harmless to a handle, give it a column that leaves the state alone.
+- `--never-fails` says nothing about a helper or an export that has one of its names.
+- A failure that's ruled out is no way out of a loop or a helper, so `--never-fails` can refuse a
+  module that passes without it.
 - Only code that an export can reach is checked. A module with no exports is refused.
 - Calling the protocol on null is a violation. Each handle, and each null, is followed alone. A test
   of a register that holds it goes one way, so cleanup code may test a handle and skip it if it was
@@ -34,14 +39,16 @@
 - With `--flags`, a branch on a known register goes one way. README.md says what's known. A loop
   whose way out is known never to be taken has none, so the option can refuse a module that passes
   without it.
-- Paths that differ only in what's known share one warning.
+- Paths that differ only in what's known share one warning. So do two handles, if only what's known
+  tells them apart: they meet the same problem at the same place, in the same registers and state.
+  The warning is about the first.
 - `--spare-facts` bounds following the flags too. Where it runs out, there's an unchecked warning,
   even if no handle is open, and so there is at each call that leads there. A value that can no
   longer decide a branch, judged from the code alone, doesn't multiply the work.
 - After a violation or an escape, that handle isn't followed further on that path. Mending one
   warning can uncover another.
 - A leak is reported at the step after which nothing reads the handle, in the outermost function
-  that holds it. That's judged from the code alone, even with `--flags`.
+  that holds it. That's judged from the code alone, even with `--flags` or `--never-fails`.
 - A stuck handle is reported in the outermost function that holds it, at each call that may never
   come back, or else at a step that goes back in the loop that it can't leave. Of several such
   steps, that's the last in the function that the handle can go on taking. It has one warning at a
