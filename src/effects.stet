@@ -29,7 +29,7 @@ spec fn effects_of(subject: Subject, code: Code, fact: Case) -> List<Effect> {
     :raise => [fact.leaving(:failure)]
     :call => match subject.role(op.callee) {
       :governed(id) => governed_effects(subject.protocol, id, op, fact)
-      :foreign => foreign_effects(code, op, fact)
+      :foreign(can_fail) => foreign_effects(code, op, can_fail, fact)
       :helper => []
     }
   }
@@ -56,13 +56,14 @@ spec fn governed_effects(
   }
 }
 
-spec fn foreign_effects(code: Code, call: Op, fact: Case) -> List<Effect> {
+spec fn foreign_effects(code: Code, call: Op, can_fail: Bool, fact: Case) -> List<Effect> {
   if fact.value is :handle(_) and not code.passed(call, fact.holders).is_empty() {
     return [:meets(:unchecked(:sent_to_host))]
   }
 
-  if call.output != :handle { return [fact.going_on(), fact.failing(call)] }
-  fact.receiving(call.to, :got_from_host) + [fact.failing(call)]
+  failure: List<Effect> = if can_fail { [fact.failing(call)] } else { [] }
+  if call.output != :handle { return [fact.going_on()] + failure }
+  fact.receiving(call.to, :got_from_host) + failure
 }
 
 spec fn helper_call(subject: Subject, code: Code, fact: Case) -> Op? {

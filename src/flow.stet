@@ -63,7 +63,7 @@ inline fn Analysis.apply(edit self, cursor: Cursor, op: Op) -> Bool {
     }
     :call => match @subject.role(op.callee) {
       :governed(id) => @call_governed(cursor, op, id)
-      :foreign => @call_foreign(cursor, op)
+      :foreign(can_fail) => @call_foreign(cursor, op, can_fail)
       :helper => return false
     }
     :leave => @depart(cursor, if is_read { :returns_value } else { :returns })
@@ -94,9 +94,12 @@ fn Analysis.call_governed(edit self, cursor: Cursor, call: Op, id: CallId) {
   if rule.can_fail { @fail_call(failed, call) }
 }
 
-fn Analysis.call_foreign(edit self, cursor: Cursor, call: Op) {
+fn Analysis.call_foreign(edit self, cursor: Cursor, call: Op, can_fail: Bool) {
   claim @adds_to(old self, cursor.node.search)
-  claim @has_noted_all(cursor.node, foreign_effects((old self).code(cursor), call, cursor.fact()))
+  claim @has_noted_all(
+    cursor.node,
+    foreign_effects((old self).code(cursor), call, can_fail, cursor.fact()),
+  )
 
   if cursor.value is :handle(_) and not @code(cursor).passed(call, cursor.holders).is_empty() {
     return @report(cursor, :stop, :unchecked(:sent_to_host))
@@ -108,7 +111,7 @@ fn Analysis.call_foreign(edit self, cursor: Cursor, call: Op) {
     @go_on(cursor)
   }
 
-  @fail_call(cursor, call)
+  if can_fail { @fail_call(cursor, call) }
 }
 
 fn Analysis.fail_call(edit self, cursor: Cursor, call: Op) {

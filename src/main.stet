@@ -28,14 +28,16 @@ type Command =
 data CheckOptions {
   flags: Bool,  // follow flags and status codes, and leave out the paths that they rule out
   full: Bool,  // start each path at an export, and show every instruction and call
+  never_fails: NameList?,  // imports outside the table that never fail, separated by commas
   steps: StepLimit = 100,  // show no more than the last N steps of a path
   spare_facts: Size = budget.default_spare_facts,  // how much extra work tangled code may take
 }
 
 type StepLimit = u32 where it >= 1
+type NameList = Text where not it.split(',').has(""), "a name is empty"
 
 Command is cli.Cli
-CheckOptions is cli.Cli
+CheckOptions is cli.Cli { never_fails as "--never-fails NAMES" }
 
 // An input that can't be read, or isn't what it should be.
 type BadInput { message: Text }
@@ -108,7 +110,12 @@ fn load_module(file: cli.File, source: Source) -> Outline {
 fn check_source(rules: Protocol, file: cli.File, source: Source, options: CheckOptions) -> Verdict {
   if source.size() >= min_size_for_huge_pages { cores.use_huge_pages() }
   outline = load_module(file, source)
-  var subject = Subject(rules, outline) catch e { fail problem_in(file, "{e}") }
+  var never_fails = Set<Text>()
+  if options.never_fails is some(names) {
+    for name in names.split(',') { never_fails.add(name) }
+  }
+
+  var subject = Subject(rules, outline, never_fails) catch e { fail problem_in(file, "{e}") }
   if options.flags {
     subject.follow_flags(instructions.read_all(subject.outline, source), options.spare_facts)
   }

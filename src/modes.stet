@@ -206,7 +206,7 @@ fn Summaries.id_for(edit self, summary: Summary) -> u16 fails TooHard {
 // What a call of an import does, so that it can be treated like a call of a helper.
 pub fn import_summary(protocol: Protocol, role: Role, shape: Shape, is_lent: Bool) -> Summary {
   // A handle never goes to an import that isn't in the table, or comes from one, without trouble.
-  claim if role == :foreign and (is_lent or shape.output == :handle) {
+  claim if role is :foreign(_) and (is_lent or shape.output == :handle) {
     every lane: Lane { lane == null_lane or has_lane(result.troubled, lane) }
   }
 
@@ -215,12 +215,13 @@ pub fn import_summary(protocol: Protocol, role: Role, shape: Shape, is_lent: Boo
   }
 
   :governed(id) = role else {
+    failed: Lanes = if role is :foreign(can_fail: false) { 0 } else { every_lane }
     if is_lent {
-      return Summary { troubled: ~null_only, kept: [null_only, 0, null_only] }
+      return Summary { troubled: ~null_only, kept: [null_only, 0, failed & null_only] }
     }
 
     troubled = if shape.output == :handle { every_lane } else { 0 }
-    return Summary { troubled, kept: [every_lane, 0, every_lane] }
+    return Summary { troubled, kept: [every_lane, 0, failed] }
   }
 
   rule = protocol.calls[id]

@@ -8,9 +8,9 @@ import ./unfolding { Variant, VariantId }
 
 // What a call of a function means to the checker.
 pub type Role =
-  | helper            // Its code is in the module.
-  | governed(CallId)  // It's an import that has a column in the table.
-  | foreign           // It's any other import. It may fail, and do anything with a handle.
+  | helper                   // Its code is in the module.
+  | governed(CallId)         // It's an import that has a column in the table.
+  | foreign(can_fail: Bool)  // It's any other import. It may do anything with a handle.
 
 // A module, and the protocol that it has to follow.
 pub type Subject {
@@ -34,12 +34,18 @@ Mismatch is Shown {
   }
 }
 
-pub fn Subject.new(take protocol: Protocol, take outline: Outline) -> Subject fails Mismatch {
+// `never_fails` only counts for imports that aren't in the table.
+pub fn Subject.new(
+  take protocol: Protocol,
+  take outline: Outline,
+  never_fails: Set<Text> = Set(),
+) -> Subject fails Mismatch {
   var columns = Map<Text, CallId>(), imports = Map<FunctionId, Role>()
   for id, call in protocol.calls { columns[call.name] = CallId(id) }
   for id, shape in outline.shapes {
     if shape.linkage == :imported {
-      imports[FunctionId(id)] = role_of(outline.name(FunctionId(id)), shape, protocol, columns)
+      name = outline.name(FunctionId(id))
+      imports[FunctionId(id)] = role_of(name, shape, protocol, columns, never_fails)
     }
   }
 
@@ -54,7 +60,7 @@ pub fn Subject.follow_flags(edit self, bodies: [List<Instruction>], spare_facts:
 // The same protocol, with a flat module in place of this one.
 pub fn Subject.with_copies(self, take outline: Outline, take copies: Copies) -> Subject {
   var imports = copy @imports
-  for handles in 0..u8(2) { imports[copies.dead_end(handles)] = :foreign }
+  for handles in 0..u8(2) { imports[copies.dead_end(handles)] = :foreign(can_fail: true) }
   Subject { protocol: @protocol, outline, imports, copies }
 }
 
@@ -67,12 +73,21 @@ pub fn Subject.is_called_by_host(self, variant: VariantId) -> Bool {
 pub fn Subject.role(self, function: FunctionId) -> Role { @imports.get(function) else :helper }
 
 pub fn Subject.can_fail(self, callee: FunctionId) -> Bool {
-  :governed(id) = @role(callee) else return true
-  @protocol.calls[id].can_fail
+  match @role(callee) {
+    :helper => true
+    :governed(id) => @protocol.calls[id].can_fail
+    :foreign(can_fail) => can_fail
+  }
 }
 
-fn role_of(name: Str, shape: pieces.Shape, protocol: Protocol, columns: Map<Text, CallId>) -> Role {
-  id = columns.get(name) else return :foreign
+fn role_of(
+  name: Str,
+  shape: pieces.Shape,
+  protocol: Protocol,
+  columns: Map<Text, CallId>,
+  never_fails: Set<Text>,
+) -> Role {
+  id = columns.get(name) else return :foreign(can_fail: not never_fails.has(name))
   opens = protocol.calls[id].effect is :opens(_)
   handles = if opens { 0 } else { 1 }
   if shape.handles != handles or (shape.output == :handle) != opens {

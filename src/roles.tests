@@ -12,7 +12,7 @@ fn roles_of(subject: Subject) -> List<Role> {
 test "an import is governed if the table has its name" {
   expect roles_of(subject_of("export main();return"))[..3] == [:helper, :governed(0), :governed(1)]
   expect roles_in("import finish(h0, n0) -> number")[0] == :governed(3)
-  expect roles_in("import finish_all(h0)")[0] == :foreign
+  expect roles_in("import finish_all(h0)")[0] == :foreign(can_fail: true)
 }
 
 test "a module can't stand in for the host by defining its own `finish`" {

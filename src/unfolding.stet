@@ -198,7 +198,7 @@ fn Unfolder.visit(edit self, spot: Spot) {
     }
     :call(call) if @subject.role(call.callee) == :helper => @call_helper(spot, call)
     :call(call) => {
-      opens = @subject.role(call.callee) != :foreign and call.result?.kind == :handle
+      opens = @subject.role(call.callee) is :governed(_) and call.result?.kind == :handle
       @go_on(spot, @known_after(spot, instruction, if opens { :set } else { :unknown }))
       if @subject.can_fail(call.callee) { @fail_call(spot, instruction) }
     }
