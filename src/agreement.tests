@@ -279,3 +279,32 @@ test "flags often take a warning away, and often add one" {
 
   expect fewer > 30 and more > 10
 }
+
+test "--never-fails hides nothing else, and no path takes a failure that it rules out" (seed: u64) {
+  set_time_limit(120s)
+  var rng = random.new(seed)
+  for round in 0..modules_per_seed {
+    hosted = generator.random_hosted(edit rng)
+    outlined = hosted.subject(hosted.text, follows_flags: round % 2 == 0)
+    subject = Subject(outlined.protocol, listing.parse(hosted.text).module, hosted.never_fails)
+    expect_all_found(subject, outlined, sight_of(outlined))
+    expect_all_found(subject, outlined, :real(seed))
+    expect_traps_found(subject, outlined)
+    expect_real_paths(subject, outlined)
+  }
+}
+
+test "--never-fails often takes a warning away, and sometimes leaves a handle stuck" {
+  var rng = random.new(1), fewer = 0, newly_stuck = 0
+  for _ in 0..300 {
+    hosted = generator.random_hosted(edit rng)
+    named = hosted.subject(hosted.text, follows_flags: false)
+    unnamed = roles.Subject(named.protocol, named.outline)
+    before = search.analyze(unnamed).findings.map(finding => finding.problem)
+    after = search.analyze(named).findings.map(finding => finding.problem)
+    fewer += Int(after.size < before.size)
+    newly_stuck += Int(after.has(:stuck) and not before.has(:stuck))
+  }
+
+  expect fewer > 30 and newly_stuck > 3
+}

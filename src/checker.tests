@@ -13,7 +13,10 @@ fn expected(rules: Str, module: [u8], settings: Settings) -> Text {
 }
 
 fn tuned(rules: Str, module: [u8], settings: Settings) -> Text {
-  subject = Subject(protocol.parse(rules), outline_of(module))
+  tuned_report(Subject(protocol.parse(rules), outline_of(module)), module, settings)
+}
+
+fn tuned_report(subject: Subject, module: [u8], settings: Settings) -> Text {
   var text = ""
   _ = check(subject, :memory(copy module), settings, bytes => text.add(bytes.utf8_lossy()))
   text
@@ -244,4 +247,28 @@ test "with flags, a guided search keeps to a budget" {
   expect guided_report(subject, module, settings) fails TooHard {}
   expect whole_report(subject, module, settings).contains("too many cases to follow for the handle")
   expect guided_report(subject, module, usual) == whole_report(subject, module, usual)
+}
+
+test "with --never-fails, the report is the plain one, or with flags that of a whole search" (
+  seed: u64,
+) {
+  var rng = random.new(seed)
+  for _ in 0..10 {
+    hosted = generator.random_hosted(edit rng)
+    module = either_form(edit rng, hosted.text)
+    settings = random_settings(edit rng, 10_000_000)
+    Settings { detail, max_steps, spare_facts } = settings
+    plain = plain_report(
+      hosted.rules,
+      module,
+      detail == :full,
+      max_steps,
+      spare_facts,
+      hosted.never_fails,
+    )
+    expect tuned_report(hosted.subject(module, follows_flags: false), module, settings) == plain
+
+    flagged = hosted.subject(module, follows_flags: true)
+    expect tuned_report(flagged, module, settings) == whole_report(flagged, module, settings)
+  }
 }

@@ -1,6 +1,9 @@
 // Makes random tables and modules. With few registers and functions, copies overlap and helpers
 // recurse often.
 import random { Rng }
+import ./instructions
+import ./protocol
+import ./roles { Subject }
 import ./samples { imports, request_table }
 
 // A wide table or module falls on either side of the limits at which the tuned code changes course:
@@ -384,4 +387,43 @@ pub fn random_flagged(edit rng: Rng) -> (Text, Text) {
   }
 
   (rules, with_flags(edit rng, plain))
+}
+
+// A table, a module with flags that often calls the host, and some names for `--never-fails`.
+pub data Hosted { rules: Text, text: Text, never_fails: List<Text> }
+
+pub fn random_hosted(edit rng: Rng) -> Hosted {
+  (rules, flagged) = random_flagged(edit rng)
+  var text = "import now() -> number\n"
+  for line in flagged.lines() {
+    call = match rng.below(20) {
+      0 => "h9 = fetch()"
+      1..=2 => "keep(h{rng.below(3)})"
+      3..=10 => "{flag(edit rng)} = now()"
+      else => "log(n0)"
+    }
+
+    if line.cut_text(" goto ").1 is some(label) and rng.chance(0.4) {
+      text.add("{call} catch {label}\n")
+    } else {
+      text.add("{line}\n")
+      if line.ends_with(":") and rng.chance(0.1) { text.add("{call}\n") }
+    }
+  }
+
+  var never_fails = List<Text>()
+  for name in ["log", "now", "keep", "keep_all", "fetch", "open", "validate", "f1", "absent"] {
+    if rng.chance(0.7) { never_fails.push(name) }
+  }
+
+  Hosted { rules, text, never_fails }
+}
+
+pub fn Hosted.subject(self, module: [u8], follows_flags: Bool) -> Subject {
+  var subject = Subject(protocol.parse(@rules), samples.outline_of(module), Set.of(@never_fails))
+  if follows_flags {
+    subject.follow_flags(instructions.read_all(subject.outline, :memory(copy module)), 1_000_000)
+  }
+
+  subject
 }

@@ -1,6 +1,7 @@
 // A plain interpreter, to test the search against. It keeps a real call stack and every register,
-// and has no summaries, liveness or sets of holders. A call may go either way, and so may a branch,
-// unless it follows flags and knows the register. It never forgets what it knows.
+// and has no summaries, liveness or sets of holders. A call may go either way, unless it's said
+// never to fail. So may a branch, unless it follows flags and knows the register. It never forgets
+// what it knows.
 import graph
 import ./bytecode { Call, Function, FunctionId, Location, Operator, Register, Slot }
 import ./protocol { StateId }
@@ -277,6 +278,7 @@ fn Machine.call(
       }
     }
   } else {
+    if way == :failure and subject.never_fails.has(callee.name) { return false }
     for object in arguments {
       if @is_handle(object) { @note(:unchecked(:sent_to_host), object, edit events) }
     }

@@ -1,4 +1,5 @@
 import random
+import ./flattening
 import ./generator { cyclic_table, random_export, random_listing, random_table, random_tangle }
 import ./growth
 import ./samples { outline_of, subject_of }
@@ -42,6 +43,22 @@ test "so there is where loops and recursions have no way out" (seed: u64) {
     subject = Subject(rules, outline_of(generator.random_loops(edit rng)))
     expect screen(subject, 1_000_000, batch_size: rng.between(1, 3)).suspects.is_empty()
       == search.analyze(subject).findings.is_empty()
+  }
+}
+
+test "so there is where some imports never fail, with flags or without" (seed: u64) {
+  var rng = random.new(seed)
+  for round in 0..30 {
+    hosted = generator.random_hosted(edit rng)
+    subject = hosted.subject(hosted.text, follows_flags: round % 2 == 0)
+    flat = if subject.follows_flags() { flattening.flatten(subject, 1 << 30) } else { subject }
+    screened = screen(flat, 1 << 30) catch _ {
+      // It gives up on a handle that's passed twice among five.
+      expect subject.outline.shapes.any(shape => shape.handles > 4)
+      continue
+    }
+
+    expect screened.suspects.is_empty() == search.analyze(subject).findings.is_empty()
   }
 }
 

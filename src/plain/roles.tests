@@ -6,13 +6,14 @@ import ../protocol { CallId, Protocol }
 pub type Role =
   | helper            // Its code is in the module.
   | governed(CallId)  // It's an import that has a column in the table.
-  | foreign           // It's any other import. It may fail, and do anything with a handle.
+  | foreign           // It's any other import. It may do anything with a handle.
 
 // A module, and the protocol that it has to follow. `roles` has an entry for each function.
 pub type Subject {
   pub readonly protocol: Protocol,
   pub readonly module: Module,
   pub readonly roles: List<Role>,
+  pub readonly never_fails: List<Text>,
 }
 
 // An import whose signature doesn't suit its column.
@@ -28,11 +29,15 @@ Mismatch is Shown {
   }
 }
 
-pub fn Subject.new(take protocol: Protocol, take module: Module) -> Subject fails Mismatch {
+pub fn Subject.new(
+  take protocol: Protocol,
+  take module: Module,
+  take never_fails: List<Text> = [],
+) -> Subject fails Mismatch {
   var columns = Map<Text, CallId>()
   for id, call in protocol.calls { columns[call.name] = CallId(id) }
   roles = module.functions.map(function => role_of(function, protocol, columns))
-  Subject { protocol, module, roles }
+  Subject { protocol, module, roles, never_fails }
 }
 
 fn role_of(function: Function, protocol: Protocol, columns: Map<Text, CallId>) -> Role {

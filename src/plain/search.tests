@@ -311,7 +311,8 @@ fn Analysis.call_foreign(edit self, cursor: Cursor, call: Call) {
     @go_on(cursor)
   }
 
-  @fail_call(cursor, call)
+  name = @subject.module.functions[call.callee].name
+  if not @subject.never_fails.has(name) { @fail_call(cursor, call) }
 }
 
 fn Analysis.fail_call(edit self, cursor: Cursor, call: Call) {

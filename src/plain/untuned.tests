@@ -15,6 +15,7 @@ pub fn plain_report(
   is_full: Bool,
   max_steps: Size,
   spare_facts: Size,
+  never_fails: List<Text> = [],
 ) -> Text {
   parsed = if binary.is_binary(module) {
     Listing { module: binary.decode(module), sources: [] }
@@ -22,7 +23,7 @@ pub fn plain_report(
     listing.parse(module.utf8() else panic("a test's listing is text"))
   }
 
-  subject = Subject(protocol.parse(table_text), parsed.module)
+  subject = Subject(protocol.parse(table_text), parsed.module, never_fails)
   analysis = search.analyze(subject, spare_facts)
   found = warnings.collect(analysis, max_steps)
   detail: paths.Detail = if is_full { :full } else { :short }
