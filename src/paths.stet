@@ -33,6 +33,11 @@ pub fn route_to(
   claim if succeeds { follows_edges(analysis.subject, result.steps) }
   claim if succeeds and max_steps > 0 { result.steps.last()?.at == warning.at }
 
+  // No step relies on a failure that's ruled out. That includes the last, which leads nowhere.
+  claim if succeeds {
+    every step in result.steps { not is_ruled_out(analysis.subject, step) }
+  }
+
   var callers = List<NodeId>(), trail = found.trails[warning.trail]
   while trail.inner is some(inner) {
     callers.push(trail.link.node)
@@ -48,7 +53,15 @@ pub fn route_to(
   walk.steps.reverse()
   ends_at_warning = max_steps == 0 or walk.steps.last()?.at == warning.at
   if not ends_at_warning or not follows_edges(analysis.subject, walk.steps) { fail TooHard {} }
+  if walk.steps.any(step => is_ruled_out(analysis.subject, step)) { fail TooHard {} }
   Route { steps: take walk.steps, is_cut: next is not none }
+}
+
+fn is_ruled_out(subject: Subject, step: Step) -> Bool {
+  step.way == :failure
+    and subject.outline.code(step.at.function).op_at(step.at.pc) is some(op)
+    and op.action == :call
+    and not subject.can_fail(op.callee)
 }
 
 simd fn follows_edges(subject: Subject, steps: [Step]) -> Bool {

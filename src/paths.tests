@@ -1,3 +1,4 @@
+import ./protocol
 import ./samples { subject_of }
 
 // Writes out the path to the module's only warning.
@@ -92,3 +93,12 @@ test "just the code's own edges count as edges" {
 }
 
 fn name_of(at: Location) -> Text { "{["a", "b"][at.function]}{at.pc}" }
+
+test "a failure is ruled out just if its import is named" {
+  module = samples.listing_of("export a();log(n0);keep(h0);fail")
+  rules = protocol.parse(samples.request_table)
+  subject = Subject(rules, samples.outline_of(module), Set.of(["log"]))
+  at = Location { function: 0, pc: each(0, 1, 2) }
+  step = Step { at, way: each(Way.all), holders: Holders {}, before: :null, after: :null }
+  expect is_ruled_out(subject, step) == (at.pc == 0 and step.way == :failure)
+}
