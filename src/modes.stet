@@ -210,6 +210,15 @@ pub fn import_summary(protocol: Protocol, role: Role, shape: Shape, is_lent: Boo
     every lane: Lane { lane == null_lane or has_lane(result.troubled, lane) }
   }
 
+  // Such an import can always return, and has an error exit just if it can fail.
+  claim every lane: Lane {
+    if role is :foreign(can_fail) and not has_lane(result.troubled, lane) {
+      result.leads(lane, :returns, lane) and every to: Lane {
+        result.leads(lane, :failure, to) == (can_fail and to == lane)
+      }
+    }
+  }
+
   claim if role is :governed(id) and is_lent {
     result.is_column(protocol.calls[id], protocol.states.size)
   }

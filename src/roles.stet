@@ -34,15 +34,39 @@ Mismatch is Shown {
   }
 }
 
-// `never_fails` only counts for imports that aren't in the table.
 pub fn Subject.new(
   take protocol: Protocol,
   take outline: Outline,
   never_fails: Set<Text> = Set(),
 ) -> Subject fails Mismatch {
+  claim if succeeds {
+    identical(result.protocol, old protocol) and identical(result.outline, old outline)
+  }
+
+  // Whether an import can fail is up to the table if it has a column, and else up to `never_fails`.
+  claim every function: FunctionId {
+    if succeeds and function < result.outline.shapes.size {
+      is_role(result.role(function), result.protocol, result.outline, function, never_fails)
+    }
+  }
+
   var columns = Map<Text, CallId>(), imports = Map<FunctionId, Role>()
-  for id, call in protocol.calls { columns[call.name] = CallId(id) }
+  for id, call in protocol.calls {
+    invariant every name, column in columns { protocol.calls.get(column)?.name == name }
+    invariant every done in 0..id { columns.has(protocol.calls[done].name) }
+
+    columns[call.name] = CallId(id)
+  }
+
   for id, shape in outline.shapes {
+    invariant every function: FunctionId {
+      if function < id {
+        is_role(imports.get(function) else :helper, protocol, outline, function, never_fails)
+      } else {
+        not imports.has(function)
+      }
+    }
+
     if shape.linkage == :imported {
       name = outline.name(FunctionId(id))
       imports[FunctionId(id)] = role_of(name, shape, protocol, columns, never_fails)
@@ -50,6 +74,23 @@ pub fn Subject.new(
   }
 
   Subject { protocol, outline, imports }
+}
+
+spec fn is_role(
+  role: Role,
+  protocol: Protocol,
+  outline: Outline,
+  function: FunctionId,
+  never_fails: Set<Text>,
+) -> Bool {
+  if outline.shapes[function].linkage != :imported { return role == :helper }
+  name = outline.name(function)
+  match role {
+    :helper => false
+    :governed(id) => protocol.calls.get(id)?.name == name
+    :foreign(can_fail) => can_fail != never_fails.has(name)
+      and every call in protocol.calls { call.name != name }
+  }
 }
 
 // Leaves just the paths that agree with what's known. `bodies` has each function's instructions.
