@@ -29,6 +29,7 @@ instruction 3 of a binary function.
 |-|-|
 | `--flags` | Follows flags and status codes, and leaves out the paths that they rule out (see "Following flags") |
 | `--full` | Starts each path at an export, and shows every instruction and call. Otherwise a path starts with its handle, and shows just the turns and what happens to the handle |
+| `--never-fails NAMES` | Names imports outside the table that never fail, separated by commas (see "Imports that never fail") |
 | `--steps N` | Keeps the last N instructions of a path, shown or not. The default is 100 |
 | `--spare-facts N` | Allows more work on tangled code (see "Unchecked handles"). The default is 4000000 |
 
@@ -72,6 +73,21 @@ kind. In a table or a listing, `#` begins a comment. src/binary.stet describes t
 | `if r0 goto label`, `unless r0 goto label` | Jumps if `r0` isn't null or 0, or if it is |
 | `f(h0)`, `r0 = f(h0) catch label` | Calls. If `f` fails and there's no `catch`, the caller fails too |
 | `return`, `return r0`, `fail` | Leaves the function, normally or by an error exit |
+
+## Imports that never fail
+An import that isn't in the table may fail, so calling one with no `catch` while a request is open
+is a leak. If your host's `log` and `now` never do, say so with `--never-fails log,now`. That works
+for listings and bytecode, with or without `--flags`.
+
+- A call of a named import always comes back normally. It doesn't go to its `catch` label, and
+  doesn't make its caller fail. A warning stays if some other path leads to its problem.
+- Its result is still unknown, and a handle that goes to it or comes from it is still unchecked. A
+  leak is still placed by the code alone, which includes the `catch` that's never taken.
+- Names match exactly. One that's repeated, or that the module doesn't import, does no harm. An
+  empty one is refused with exit code 2. If the option is given twice, the last counts.
+- Naming a call that's in the table changes nothing. If it's marked `!`, it may still fail.
+- A loop that's only left by such a failure now has no way out, so **the option can refuse a module
+  that passes without it.**
 
 ## Stuck handles
 A handle is stuck where it's in a state in which it may not end, and no path onward brings it to one
@@ -179,6 +195,11 @@ proved, except where a line says "only tested". Only the first line rules out a 
 - Packing an instruction's op into a word loses nothing. That each instruction gets the right op,
   and that the op is found again at its position, is only tested. All that follows starts from ops.
 
+**Imports**
+- An import goes by the table if that has a column of its name. Any other is taken never to fail
+  just if its name is one of those given. Splitting `--never-fails` into names is only tested, and
+  so is that the unfolding and the flat module of `--flags` keep to them.
+
 **Registers**
 - Writing a register, or passing any number of arguments, changes the set of registers that hold a
   handle in exactly the right way.
@@ -197,7 +218,8 @@ proved, except where a line says "only tested". Only the first line rules out a 
 **The screen**
 - Every export is cleared or becomes a suspect, and no suspect is lost between the cores.
 - The summary of a call on a handle says just what the table's column does. A handle that goes to
-  or comes from any other import is trouble.
+  or comes from any other import is trouble. Apart from that, such an import's summary always
+  returns, and has an error exit unless it's taken never to fail.
 - The skimmer only clears an export if it has covered every case of every handle and null in it, no
   op has a problem with one, and each may end where it leaves the function
   (src/skimmer_rules.stet). Nor may one be open at a call whose summary says that it can get stuck
@@ -227,10 +249,10 @@ proved, except where a line says "only tested". Only the first line rules out a 
 
 **Checked on every run**
 - Before a path is printed, each step has to lead to the next by an edge of the code, and the last
-  has to be at the warning. If not, the whole module is searched, and if that path is wrong too, the
-  run breaks off with no verdict. That a return goes back to the very call that it came from, that
-  the handle breaks the protocol at the end, and that the path agrees with the flags are only
-  tested.
+  has to be at the warning. No step may be the failure of an import that never fails. Otherwise the
+  whole module is searched, and if that path is wrong too, the run breaks off with no verdict. That
+  a return goes back to the very call that it came from, that the handle breaks the protocol at the
+  end, and that the path agrees with the flags are only tested.
 - If a fast reader refuses a module, the plain one reads it. It either says what's wrong, or the
   module is checked from its reading.
 
@@ -249,13 +271,16 @@ registers up to h63, and up to 70 states:
 - With `--flags`, the first three hold of an interpreter that follows flags and forgets nothing, and
   the first also of one that runs on real numbers. A search of the suspects gives the report of a
   whole one, and that's the plain checker's if no branch is ever known.
+- With `--never-fails`, the first three hold of an interpreter in which the named imports can't
+  fail, with flags or without. The report is the plain checker's, or with flags a whole search's.
 - The fast and plain readers accept and refuse the same modules, damaged ones included, and read
   them alike.
 
 Examples test the readers of tables and listings, the wording and the exit codes. test/large.py
 times modules of up to ten million instructions, calls 100,000 deep, and hostile ones. test/costs.py
-measures modules whose parts could multiply each other's cost, and test/large_flags.py the large
-module with flags. No bound on time or memory is proved.
+measures modules whose parts could multiply each other's cost. test/large_flags.py and
+test/large_never_fails.py check the large module with those options. No bound on time or memory is
+proved.
 
 A warning may be on a path that no real data takes. Without `--flags`, each handle or null is
 followed alone, and only a test of that very value has a known outcome. Every other branch is taken
