@@ -186,40 +186,48 @@ times its size. But only the suspects' facts have to fit within `--spare-facts`.
 
 ## What's proved, and what's tested
 That a passing module is safe in every real run isn't proved end to end. The stages below are
-proved, except where a line says "only tested". Only the first line rules out a crash.
+proved, except where a line says "only tested". Only the first line rules out a crash. The
+proofs start from the table and the module as they were read, and that they're read rightly is only
+tested. So is that a correct module passes.
 
 **Reading**
-- No bytes can crash a reader of binary modules, short of using up memory. That covers the one that
-  `check` calls, from cutting the file to checking the joined pieces, and the plain one. It's only
-  tested of tables and listings, of the fallback below, and of quoting instructions in a report.
-- Packing an instruction's op into a word loses nothing. That each instruction gets the right op,
-  and that the op is found again at its position, is only tested. All that follows starts from ops.
+- No bytes can crash the loading of a binary module, short of using up memory. That covers the fast
+  reader that `check` uses, and the plain one. It's only tested of tables and listings, of the
+  fallback below, and of reading instructions again for `--flags` or to quote them in a report.
+- The checker keeps a digest of each instruction, called an op, and packing that into a word loses
+  nothing. That each instruction gets the right op, and that it's found again, is only tested.
 
 **Imports**
 - An import goes by the table if that has a column of its name. Any other is taken never to fail
   just if its name is one of those given. Splitting `--never-fails` into names is only tested, and
-  so is that the unfolding and the flat module of `--flags` keep to them.
+  so is that `--flags` keeps to them.
 
 **Registers**
 - Writing a register, or passing any number of arguments, changes the set of registers that hold a
   handle in exactly the right way.
-- A register is live just if some path in its function reads it before writing it.
+- A handle register counts as still in use just if some path in its function reads it before writing
+  it.
 
 **Flags**
 - Whatever the registers really hold, what's known of them stays true across an instruction, across
   a branch, and when values are forgotten. A side of a branch is only ruled out if no data can take
-  it, and a branch on a known register goes only its real way (src/knowledge.stet).
+  it, and a branch on a known register goes only its real way (src/knowledge.stet). That as much
+  is known as "Following flags" says is only tested.
 - A module whose flags weren't followed to the end can't pass by the screen. A whole search that
   comes to such a place, with a handle or with none, reports something as unchecked.
 - That the unfolding applies those rules at every step and call, forgets only what can't decide a
-  branch, and marks each place where it gave up, is only tested. So is that the flat module has the
-  same paths. The claims below take both as given.
+  branch, and marks each place where it gave up, is only tested. So is that the screen is given
+  those same paths. The claims below take both as given.
 
-**The screen**
-- Every export is cleared or becomes a suspect, and no suspect is lost between the cores.
-- The summary of a call on a handle says just what the table's column does. A handle that goes to
-  or comes from any other import is trouble. Apart from that, such an import's summary always
-  returns, and has an error exit unless it's taken never to fail.
+**The screen** has a quick skimmer for ordinary exports, and a walker for all other functions. Both
+go by a summary of what each call can do.
+- Every export is cleared or becomes a suspect, to be searched. No suspect is lost between the
+  cores.
+- A call in the table does just what its column says to the handle that it's passed. **The rest of
+  its summary is only tested:** that a call such as `open` starts a handle, in the right state, and
+  that the caller's other handles are followed past the call and its failure.
+- A handle that goes to or comes from any other import counts as a problem. Apart from that, such an
+  import can always return, and has an error exit unless it's taken never to fail.
 - The skimmer only clears an export if it has covered every case of every handle and null in it, no
   op has a problem with one, and each may end where it leaves the function
   (src/skimmer_rules.stet). Nor may one be open at a call whose summary says that it can get stuck
@@ -227,14 +235,14 @@ proved, except where a line says "only tested". Only the first line rules out a 
 - The walker reaches every op that control can, starts every handle and null, and follows each to
   every problem and way out (src/walker_rules.stet).
 - Those two are about one function, given its callees' summaries. That they're handed the right
-  code and summaries, that recursion is repeated until it settles, and that a helper's own trouble
-  is passed on with every loan are only tested. So is finding where a handle can get stuck.
+  code and summaries, that recursion is repeated until it settles, and that a helper's own problems
+  reach all of its callers are only tested. So is finding where a handle can get stuck.
 
 **The search**
 - A whole search starts at every export. For each fact it notes all that the instruction can do
-  (src/effects.stet), and takes each call on by every exit of its callee. It leaves a fact out only
-  if the budget has run out, and then it has reported a handle as unchecked. That those rules cover
-  real runs, with a real call stack, is only tested.
+  (src/effects.stet), and takes each call on by every exit of its callee. If it leaves a fact out,
+  it reports something as unchecked. That it does so only when the budget has run out is only
+  tested, and so is that those rules cover real runs, with a real call stack.
 - Each handle that a whole search finds to be stuck is reported. That it finds them all, and no
   others, is only tested.
 - A search of just the suspects shares the proof for each instruction. That it finds all that a
@@ -243,16 +251,17 @@ proved, except where a line says "only tested". Only the first line rules out a 
 **Warnings and the verdict**
 - Every suspect is handed to a core, each problem that's found has a warning, and no warning is lost
   between the cores. That each call that leads into a helper's problem has a warning of its own, and
-  printing them, are only tested.
-- `check` exits with 0 only if the screen suspects nothing, or a whole search finds nothing. That a
-  correct module passes is only tested.
+  printing them, are only tested. [REVIEWS.md](REVIEWS.md) has a case in which a call has none.
+- Apart from `--help`, `check` exits with 0 only if the screen suspects nothing, or a whole search
+  finds nothing.
 
 **Checked on every run**
 - Before a path is printed, each step has to lead to the next by an edge of the code, and the last
   has to be at the warning. No step may be the failure of an import that never fails. Otherwise the
-  whole module is searched, and if that path is wrong too, the run breaks off with no verdict. That
-  a return goes back to the very call that it came from, that the handle breaks the protocol at the
-  end, and that the path agrees with the flags are only tested.
+  whole module is searched, and if that path is wrong too, the run breaks off with no verdict.
+- The rest of a path is only tested: that a return goes back to the very call that it came from,
+  that a helper which the path doesn't enter can really return or fail as shown, that the handle
+  breaks the protocol at the end, and that the path agrees with the flags.
 - If a fast reader refuses a module, the plain one reads it. It either says what's wrong, or the
   module is checked from its reading.
 
@@ -270,7 +279,8 @@ registers up to h63, and up to 70 states:
 - The report is the same as the plain checker's, byte for byte, even where the budget runs out.
 - With `--flags`, the first three hold of an interpreter that follows flags and forgets nothing, and
   the first also of one that runs on real numbers. A search of the suspects gives the report of a
-  whole one, and that's the plain checker's if no branch is ever known.
+  whole one, and that's the plain checker's if no branch is ever known. The two searches can differ
+  where the whole one runs out of budget (see [REVIEWS.md](REVIEWS.md)).
 - With `--never-fails`, the first three hold of an interpreter in which the named imports can't
   fail, with flags or without. The report is the plain checker's, or with flags a whole search's.
 - The fast and plain readers accept and refuse the same modules, damaged ones included, and read
