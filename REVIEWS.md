@@ -100,3 +100,82 @@ With examples/request.table:
 - **`--never-fails` says nothing when a name has no effect.** That's so for `validate`, which the
   table marks `!` (the open question in NOTES.md), and for `log` in `"now, log"`, because of the
   space. The warnings stay, so it errs on the safe side.
+
+## 2027-01-08, a second review, at f9dfbb1
+There are two more bugs, and neither passes a bad module. The code hasn't changed, so bugs 1 and 2
+are still open.
+
+### What I tried
+- The printed paths of 43,000 random modules, replayed in an interpreter of my own: 520,000
+  warnings, with and without `--flags` and `--never-fails`. Each path followed real edges and
+  returns, kept to the flags, and ended with the handle and state that it named. Short paths,
+  `--steps` and both forms agreed with `--full`.
+- 21,000 modules rewritten to cross the readers' limits: high registers, over 60 handle parameters,
+  jumps past instruction 16,383, long names, names like keywords, and 64-bit constants. The kinds
+  and places of the warnings stayed, and `list` and then `assemble` gave the same bytes.
+- Two million functions, a dispatcher of 200,000 cases, deeply nested loops, long recursions, and
+  README.md's large module with a typo, cut short, or against tables that it doesn't suit.
+- Odd tables, swapped arguments, a module given twice over, and modules with very many warnings.
+
+### Bug 3: a small hostile module takes minutes, or over 12 GB, with no options
+This Python writes a module of 2,600 instructions, which is 10 KB as bytecode:
+
+    bits, calls = 8, 500
+    steps = "validate screen authorize hold release capture amount annotate finish abandon".split()
+    print("import open() -> handle")
+    for s in steps: print(f"import {s}(h0)")
+    print("function f(h0)\nn0 = load n0\nif n0 goto top\nreturn\ntop:")
+    for s in steps: print(f"n0 = load n0\nif n0 goto {s}\n{s}(h0) catch top\n{s}:")
+    print("goto top\nexport pay()")
+    for i in range(2 ** bits):
+        print(f"n0 = load n0\nif n0 goto a{i}\nh0 = open()")
+        for b in range(bits):
+            if i >> b & 1: print(f"h{b + 1} = h0")
+        print(f"goto work\na{i}:")
+    print("return\nwork:\n" + "f(h0)\n" * calls)
+    for b in range(bits): print(f"if h{b + 1} goto end")
+    print("end:\nabandon(h0)\nreturn")
+
+Assemble it, and run `check examples/payment.table MODULE | tail -1`. **Don't save the report.**
+
+- **The right answer:** it's refused within seconds, and in about 1 GB. README.md ("Unchecked
+  handles") says that the budget limits time and memory "even on hostile code", and gives 10 s or
+  1 GB as the worst for a small module and twelve states. Rule 5 of NOTES.md says that a module
+  takes only seconds, "however often its helpers are called".
+- **What it did:** it took 190 s (160 s to /dev/null) and 1.6 GB, and wrote a report of 47 GB, with
+  11,392,000 violations. The budget never ran out.
+- **With `bits, calls = 10, 2000`** (43 KB), it had reached 12 GB after 30 s and printed nothing,
+  so I stopped it.
+
+### Bug 4: with `--flags`, values that can't decide a branch still use up the budget
+This correct module has 123 instructions. It picks 20 limits, and compares a loaded value with each:
+
+    print("function get() -> number\nn0 = load n0\nreturn n0\nexport pay()")
+    for i in range(20): print(f"n40 = load n40\nif n40 goto a{i}\nn{i} = 100\na{i}:")
+    for i in range(20): print(f"n40 = get()\nn41 = n40 < n{i}\nif n41 goto b{i}\nb{i}:")
+    print("return")
+
+- **The right answer:** `check examples/request.table MODULE --flags` passes it. The code alone
+  shows that `get` returns an unknown, so each comparison is unknown, whatever its limit. NOTES.md
+  says "A value that can no longer decide a branch, judged from the code alone, doesn't multiply the
+  work", and README.md says that it's forgotten. With `load n40` in place of `get()`, the module
+  passes at once.
+- **What it did:** `not passed: 0 violations, 1 unchecked`, with exit code 3, in 1 s and 360 MB.
+
+### Gaps, for the owner to decide
+- **A module can pass that was never correct at any moment,** if its author can write to it through
+  a memory mapping, which needn't change the file's time. I took a listing of 300,000 exports, and
+  moved one leak from the last to the first during the check. It passed in 30 runs of 40. NOTES.md
+  says to check a copy that the author can't write to, but README.md doesn't.
+- **With `--flags`, 16 optional requests are too many.** A correct export that may open each of h0
+  to h15, and then abandons those that are set, gets 17 unchecked. It passes with 15, or without the
+  option. README.md does say that flags which are pending together multiply the work.
+- **One `!` in the table can take the large module from 0.1 GB to 6 GB.** With `abandon!`, the
+  module from `test/payments.py 270000` takes 29 s, and has a report of 2.3 GB. README.md says that
+  a long report has the whole module searched. Nothing limits the number of warnings.
+- **"Which became ... at" can name an earlier change than the last.** With examples/payment.table,
+  lend an authorized request to a helper that calls `hold`, `release` and `finish`. The heading
+  names the `authorize`. With those calls in the export, it names the `release`. The path is right.
+- **A lone CR doesn't end a comment.** A listing with `abandon(h0) # done`, a CR and `abandon(h0)`
+  passes. That matters only if some other assembler takes the CR as a line's end, so again it's
+  safer to check the bytecode that will run.
