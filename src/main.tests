@@ -996,3 +996,20 @@ test "a handle is stuck if its only way out is a failure that's ruled out" with 
     ]
   })
 }
+
+test "a negative constant needs no space before its sign" with scenarios {
+  with_tool(() => {
+    code =
+      "export pay();h0 = open();n0=-5;n1 =-7;n2=n1<n0;unless n2 goto end;abandon(h0);end:;return"
+    expect check_flags(code) == passed
+
+    write_file("spaced", "export pay()\n  n0 = -5\n  return\n")
+    write_file("module", "export pay()\n  {each("n0=-5", "n0 =-5")}\n  return\n")
+    expect run_command("list module").stdout.lines() == [
+      "export pay()",
+      "  n0 = -5                                  # pay+0",
+      "  return                                   # pay+1",
+    ]
+    expect run_command("assemble module") == run_command("assemble spaced")
+  })
+}
