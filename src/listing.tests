@@ -1,3 +1,5 @@
+import random
+
 const h0 = Register { kind: :handle, slot: 0 }
 const h63 = Register { kind: :handle, slot: 63 }
 const n1 = Register { kind: :number, slot: 1 }
@@ -46,6 +48,21 @@ test "reads every kind of instruction" {
 test "tabs and CR LF line endings are allowed" {
   listing = parse("export\tf()\r\n\tn0\t=\t1\r\n\treturn\r\n")
   expect listing.module.functions[0].code == [:constant(0, 1), :leave(none)]
+}
+
+test "a space only matters between two words" (seed: u64) {
+  var rng = random.new(seed), respaced = ""
+  for at, byte in sample.bytes {
+    if byte != ' ' {
+      respaced.push_char(Char(byte))
+      continue
+    }
+
+    is_needed = name_chars.has(sample[at - 1]) and name_chars.has(sample[at + 1])
+    respaced.add(" ".repeat(rng.between(Int(is_needed), 2)))
+  }
+
+  expect parse(respaced).module == parse(sample).module
 }
 
 // In these listings, a semicolon stands for a line break.
