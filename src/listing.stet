@@ -167,7 +167,8 @@ pub fn Line.instruction(
     [to, "=", _, "(", ..] => :call(@call(tokens[2..], @register(to), labels, ids))
     [to, "=", "null"] => :null(@slot(to, :handle))
     [to, "=", "load", address] => :load(@register(to), @slot(address, :number))
-    [to, "=", "-", digits] => :constant(@slot(to, :number), @integer("-{digits}"))
+    [to, "=", "-", digits] | [to, "=-", digits] =>
+      :constant(@slot(to, :number), @integer("-{digits}"))
     [to, "=", digits] if digits[0].is_digit() => :constant(@slot(to, :number), @integer(digits))
     [to, "=", source] => :assign(@register(to), @register(source))
     [to, "=", left, symbol, right] => {
