@@ -1013,3 +1013,37 @@ test "a negative constant needs no space before its sign" with scenarios {
     expect run_command("assemble module") == run_command("assemble spaced")
   })
 }
+
+// An export that picks twenty limits, and compares each with what `get` returns.
+fn comparing_limits(ending: Str) -> Text {
+  picks = List.filled_by(20, at => "n40 = load n40;if n40 goto a{at};n{at} = 100;a{at}:")
+  tests = List.filled_by(20, at => "n40 = get();n41 = n40 < n{at};if n41 goto b{at};b{at}:")
+  "export pay();{(picks + tests).join(";")};{ending}"
+}
+
+test "limits that are compared with a helper's unknown result need no spare facts" with scenarios {
+  options = "--flags --spare-facts 0"
+  with_tool(() => {
+    loading = "function get() -> number;n0 = load n0;return n0"
+    expect check_flags("{loading};{comparing_limits("return")}", options) == passed
+
+    clock = "import now() -> number;function clock() -> number;n0 = now();return n0"
+    helpers = "{clock};function get() -> number;n0 = clock();return n0"
+    ending = "h0 = open();if n41 goto late;abandon(h0);late:;return"
+    expect check_flags("{helpers};{comparing_limits(ending)}", options) == failure([
+      "leak at pay:176: the handle from pay:175 is left opened",
+      "  pay:175  h0 = open()       now opened",
+      "  pay:176  if n41 goto late  jumps <- never used again",
+      "",
+      "failed: 1 violation, 0 unchecked",
+    ])
+  })
+}
+
+test "a helper's known result still decides a comparison" with scenarios {
+  start = "function same(n0) -> number;return n0;export pay(n0);n0 = same(n0);h0 = open()"
+  comparing = "n1 = 100;n2 = 5;n2 = same(n2);n3 = n2 < n1"
+  with_tool(() => {
+    expect check_flags("{start};{comparing};unless n3 goto end;abandon(h0);end:;return") == passed
+  })
+}
