@@ -45,6 +45,9 @@
 - `--spare-facts` bounds following the flags too. Where it runs out, there's an unchecked warning,
   even if no handle is open, and so there is at each call that leads there. A value that can no
   longer decide a branch, judged from the code alone, doesn't multiply the work.
+- That includes one that's only compared with numbers that are never exact, such as the result of a
+  helper that loads or adds, at any depth. A result that depends on a helper's numbers is taken as
+  never exact only if none that the call passes can be.
 - After a violation or an escape, that handle isn't followed further on that path. Mending one
   warning can uncover another.
 - A leak is reported at the step after which nothing reads the handle, in the outermost function

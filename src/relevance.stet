@@ -4,7 +4,8 @@
 // needed if it can get to a branch by copies, comparisons, arguments and results.
 import parallel
 import ./bytecode { Call, FunctionId, Instruction, Pc, Register, Slot }
-import ./knowledge { Need, Needs, Registers, number }
+import ./exactness { Entry, Exactness }
+import ./knowledge { Need, Needs, number }
 import ./roles { Subject }
 
 // A function, and how much its caller needs of its result.
@@ -51,21 +52,19 @@ pub fn Relevance.new(subject: Subject, bodies: [List<Instruction>]) -> Relevance
     charts: List.filled_by(bodies.size, _ => [Chart {}, Chart {}, Chart {}]),
   }
 
-  comparisons = parallel.filled_by(bodies.size, id => relevance.find_comparisons(FunctionId(id)))
+  functions = List.filled_by(bodies.size, id => FunctionId(id))
+  callable =
+    functions.filter(id => not bodies[id].is_empty() and not relevance.is_only_for_host(id))
+  exact = Exactness(subject, bodies, callable)
+  comparisons = parallel.map(functions, function => {
+    exact.comparisons(Entry {
+      function,
+      has_exact_argument: not relevance.is_only_for_host(function),
+    })
+  })
+
   relevance.comparisons = comparisons
   relevance
-}
-
-fn Relevance.find_comparisons(self, function: FunctionId) -> List<Bool> {
-  body = @bodies[function]
-  if body.is_empty() { return [] }
-  given = if @is_only_for_host(function) { @subject.outline.shapes[function].numbers } else { 0 }
-  found = never_exact(@subject, body, given)
-  List.filled_by(body.size, pc => {
-    body[pc] is :compute(_, _, _, _)
-      and found[pc] is some(inexact)
-      and not is_inexact(@subject, body[pc], inexact)
-  })
 }
 
 // Works out the needs in a use if that hasn't been done, and returns those at its start.
@@ -172,43 +171,6 @@ fn Relevance.add_arguments(edit self, id: SiteId, call: Call, result: Need, edit
   if is_new_use and not @chart(callee).is_settled { @chart(callee).callers.push(id) }
   parameters = @chart(callee).at_start
   for_each_argument(call, (argument, parameter) => needs.add(argument, parameters.of(parameter)))
-}
-
-// For each instruction that can be reached, the registers that no path there knows exactly. The
-// first `given` numbers come from the host.
-fn never_exact(subject: Subject, body: [Instruction], given: Int) -> List<Registers?> {
-  var parameters = Registers {}
-  for slot in 0..given { parameters.put(number(Slot(slot)), true) }
-
-  var found = List<Registers?>.filled(body.size, none)
-  var pending: List<(Pc, Registers)> = [(0, parameters)]
-  while pending.pop() is some((pc, arriving)) {
-    var inexact = arriving.within(found[pc] else arriving)
-    if replace(edit found[pc], inexact) == inexact { continue }
-
-    instruction = body[pc]
-    if instruction is :branch(branch) { inexact.put(branch.tested, false) }
-    if instruction.target() is some(target) { pending.push((target, inexact)) }
-    if instruction.written() is some(to) {
-      inexact.put(to, is_inexact(subject, instruction, inexact))
-    }
-
-    if instruction.falls_through() { pending.push((pc + 1, inexact)) }
-  }
-
-  found
-}
-
-// Whether what an instruction writes can't be known exactly.
-fn is_inexact(subject: Subject, instruction: Instruction, inexact: Registers) -> Bool {
-  match instruction {
-    :constant(_, _) | :null(_) => false
-    :compute(_, left, :less | :equal, right) =>
-      inexact.has(number(left)) or inexact.has(number(right))
-    :assign(_, source) => inexact.has(source)
-    :call(call) => subject.role(call.callee) != :helper
-    else => true
-  }
 }
 
 // Visits each argument, along with the callee's register that it arrives in.
