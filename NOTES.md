@@ -1,9 +1,7 @@
 # Notes
 
 ## Open questions about the spec
-- **What if `--never-fails` names a call that the table marks with `!`?** Decided: the table wins,
-  and the call may still fail. The option is for imports that aren't in the table, and shouldn't
-  pass a module that ignores a failure in the protocol. The name isn't refused.
+None.
 
 ## Rules that must always hold
 1. A module passes only if every handle ends in an allowed state on every path, error exits
@@ -26,6 +24,8 @@
 ## Other rules
 - An import that isn't in the table may fail, unless `--never-fails` names it. To say that one is
   harmless to a handle, give it a column that leaves the state alone.
+- The table's `!` wins over `--never-fails`: a call that's marked with it may still fail, and its
+  name isn't refused.
 - `--never-fails` says nothing about a helper or an export that has one of its names.
 - A failure that's ruled out is no way out of a loop or a helper, so `--never-fails` can refuse a
   module that passes without it.
