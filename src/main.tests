@@ -1047,3 +1047,69 @@ test "a helper's known result still decides a comparison" with scenarios {
     expect check_flags("{start};{comparing};unless n3 goto end;abandon(h0);end:;return") == passed
   })
 }
+
+// This has just two imports, so the code starts at line 3.
+fn check_bare(code: Str, options: Str) -> CommandResult {
+  write_file("module", "import open() -> handle;import abandon(h0);{code}".replace(";", "\n"))
+  run_command("check table module {options}")
+}
+
+test "each of two bad calls in a helper has a warning, if a path takes it" with scenarios {
+  drop = "function drop(h0);abandon(h0);return"
+  settle =
+    "function settle(h0, n0);abandon(h0);if n0 goto other;drop(h0);return;other:;drop(h0);return"
+  pay = "h0 = open();settle(h0, n0);return"
+  heading = "double finish at drop:4: `abandon` is called on the handle from pay:15, which became abandoned at settle:7"
+  first: List<Str> = [
+    heading,
+    "  pay:15    h0 = open()       now opened",
+    "  pay:16    settle(h0, n0)    calls",
+    "  settle:7  abandon(h0)       now abandoned",
+    "  settle:8  if n0 goto other  doesn't jump",
+    "  settle:9  drop(h0)          calls",
+    "  drop:4    abandon(h0)       <- here",
+    "",
+  ]
+  with_tool(() => {
+    expect check_bare("{drop};{settle};export pay(n0);{pay}", each("", "--flags")) == failure(
+      first + [
+        heading,
+        "  pay:15     h0 = open()       now opened",
+        "  pay:16     settle(h0, n0)    calls",
+        "  settle:7   abandon(h0)       now abandoned",
+        "  settle:8   if n0 goto other  jumps",
+        "  settle:12  drop(h0)          calls",
+        "  drop:4     abandon(h0)       <- here",
+        "",
+        "failed: 2 violations, 0 unchecked",
+      ]
+    )
+    expect check_bare("{drop};{settle};export pay();{pay}", "--flags")
+      == failure(first + ["failed: 1 violation, 0 unchecked"])
+  })
+}
+
+test "so has each of two calls that let a handle escape" with scenarios {
+  keep = "function keep(h0);store n0, h0;return"
+  park = "function park(h0, n0);if n0 goto other;keep(h0);return;other:;keep(h0);return"
+  with_tool(() => {
+    expect check_bare("{keep};{park};export pay(n0);h0 = open();park(h0, n0);return", "--flags")
+      == unchecked([
+        "unchecked at keep:4: the handle from pay:14 is stored in memory",
+        "  pay:14  h0 = open()       now opened",
+        "  pay:15  park(h0, n0)      calls",
+        "  park:7  if n0 goto other  doesn't jump",
+        "  park:8  keep(h0)          calls",
+        "  keep:4  store n0, h0      <- here",
+        "",
+        "unchecked at keep:4: the handle from pay:14 is stored in memory",
+        "  pay:14   h0 = open()       now opened",
+        "  pay:15   park(h0, n0)      calls",
+        "  park:7   if n0 goto other  jumps",
+        "  park:11  keep(h0)          calls",
+        "  keep:4   store n0, h0      <- here",
+        "",
+        "not passed: 0 violations, 2 unchecked",
+      ])
+  })
+}
