@@ -8,8 +8,8 @@ import ./paths { Step }
 import ./protocol
 import ./plain/roles as plain_roles { Subject }
 import ./roles
-import ./samples { loading_flags, outline_of, testing_flags }
-import ./search
+import ./samples { loading_flags, outline_of, request_table, testing_flags }
+import ./search { Problem }
 import ./warnings { Warning }
 
 const modules_per_seed = 10
@@ -59,7 +59,13 @@ test "whatever goes wrong in the interpreter has a warning" (seed: u64) {
 }
 
 fn expect_all_found(subject: Subject, outlined: roles.Subject, sight: Sight) {
-  found = warnings.collect(search.analyze(outlined), no_cut).all
+  var analysis = search.analyze(outlined), lenders = Set<(Problem, Location)>()
+  found = warnings.collect(analysis, no_cut)
+  for warning in found.all {
+    steps = paths.route_to(edit analysis, found, warning, :full, no_cut).steps
+    for call in lenders_on(steps) { lenders.add((warning.problem, call)) }
+  }
+
   var events = List<Event>()
   for id, function in subject.module.functions {
     if function.linkage != :exported { continue }
@@ -68,7 +74,39 @@ fn expect_all_found(subject: Subject, outlined: roles.Subject, sight: Sight) {
   }
 
   for event in events {
-    if event.problem is not none { expect found.any(warning => reports(warning, event)) }
+    problem = event.problem else continue
+    expect found.all.any(warning => reports(warning, event))
+    expect event.lenders.all(call => lenders.has((problem, call)))
+  }
+}
+
+// The calls that a path has lent its handle by, and is still inside at its end.
+fn lenders_on(steps: [Step]) -> List<Location> {
+  var entered = List<Step>()
+  for at, step in steps[..steps.size - 1] {
+    next = steps[at + 1]
+    is_back = step.way is :leave | :failure and entered.last()?.at == next.at and next.way != :enter
+    if step.way == :enter { entered.push(step) } else if is_back { _ = entered.pop() }
+  }
+
+  entered.filter(step => step.before != :nothing).map(step => step.at)
+}
+
+test "each call that leads a handle into a problem is on the path of such a warning" (seed: u64) {
+  set_time_limit(120s)
+  var rng = random.new(seed)
+  for round in 0..modules_per_seed {
+    relay = generator.random_relay(edit rng)
+    text = if round % 2 == 0 { relay } else { generator.with_flags(edit rng, relay) }
+    (subject, unflagged) = subjects_of(request_table, text)
+    outlined = if round % 2 == 0 {
+      unflagged
+    } else {
+      samples.flagged_subject(request_table, text, 1_000_000)
+    }
+
+    expect_all_found(subject, outlined, sight_of(outlined))
+    expect_real_paths(subject, outlined)
   }
 }
 

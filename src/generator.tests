@@ -203,7 +203,31 @@ fn harmless_code(edit rng: Rng, helpers: Int, always_catches: Bool) -> Text {
   "{text}L{size}:\n"
 }
 
-// One export for that table, and some correct helpers. It's often correct, or one slip away.
+// A module for the request table, whose helpers pass a handle on by many different calls, and often
+// misuse it.
+pub fn random_relay(edit rng: Rng) -> Text {
+  (exports, helpers) = (rng.between(1, 2), rng.between(2, 5))
+  var text = "{imports}\n"
+  for id in 0..exports + helpers {
+    text.add(if id < exports { "export f{id}()\nh0 = open()\n" } else { "function f{id}(h0)\n" })
+    for pc in 0..rng.between(1, 4) {
+      callee = rng.between(if rng.chance(0.1) { exports } else { max(id + 1, exports) }, exports + helpers)
+      line = if callee < exports + helpers {
+        "f{callee}(h{Int(rng.chance(0.1))})"
+      } else {
+        pick(edit rng, ["abandon(h0)", "abandon(h0)", "finish(h0)", "validate(h0)", "keep(h0)"])
+      }
+
+      text.add("if n0 goto L{pc}\n{line}\n{pick(edit rng, ["", "return\n"])}L{pc}:\n")
+    }
+
+    text.add("return\n")
+  }
+
+  text
+}
+
+// One export for the cyclic table, and some correct helpers. It's often correct, or one slip away.
 pub fn random_export(edit rng: Rng) -> Text {
   size = rng.between(1, 6)
   var code = "export e();h0 = open()"

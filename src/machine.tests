@@ -40,8 +40,9 @@ pub data Machine {
   result: Belief = :anything,  // It goes with `outcome`.
 }
 
-// An event with no problem is a call that the protocol allows.
-pub data Event { at: Location, problem: Problem?, object: Int }
+// An event with no problem is a call that the protocol allows. `lenders` are the calls that have
+// led the object to a problem in a helper.
+pub data Event { at: Location, problem: Problem?, object: Int, lenders: List<Location> = [] }
 
 pub fn start(
   subject: Subject,
@@ -160,7 +161,8 @@ fn Machine.is_handle(self, object: Int) -> Bool {
 }
 
 fn Machine.note(edit self, problem: Problem, object: Int, edit events: List<Event>) {
-  events.push(Event { at: @top().at, problem, object })
+  holding = @frames[..@frames.size - 1].filter(frame => object != unknown and frame.registers.has(object))
+  events.push(Event { at: @top().at, problem, object, lenders: holding.map(frame => frame.at) })
   if object != unknown { @objects[object].is_followed = false }
 }
 
