@@ -1,7 +1,8 @@
 # Notes
 
 ## Open questions about the spec
-None.
+- **Does each call inside a helper that leads a handle to where it's stuck need a warning?** Decided:
+  no. A stuck handle is its owner's problem, and its path still ends at the owner's call.
 
 ## Rules that must always hold
 1. A module passes only if every handle ends in an allowed state on every path, error exits
@@ -59,9 +60,13 @@ None.
   leak.
 - A loop that can't be left, and has a call that may never come back, is warned of at the call
   alone.
-- Each call that leads a handle into a helper's problem has a warning for each kind of problem, and
-  each offending instruction has at least one. Handles that come to be in the same registers and
-  state at the same instruction share their later warnings.
+- Each call that leads a handle into a helper's problem, at any depth, has a warning of that kind
+  whose whole path ends inside the call. A misuse's kind is its import and state. Each offending
+  instruction has at least one warning too.
+- A call in a helper gets a warning of its own only if no other of that kind serves, whichever
+  handle that's about. It follows the others for the same place and handle.
+- Handles that come to be in the same registers and state at the same instruction share their later
+  warnings.
 - A misuse is a "double finish" if the handle is closed and the call is one that closes handles, a
   "use after closing" if it's any other call, and otherwise "out of order". A state is closed if a
   handle may end in it and no call leads out of it.

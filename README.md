@@ -250,8 +250,8 @@ go by a summary of what each call can do.
 
 **Warnings and the verdict**
 - Every suspect is handed to a core, each problem that's found has a warning, and no warning is lost
-  between the cores. That each call that leads into a helper's problem has a warning of its own, and
-  printing them, are only tested. [REVIEWS.md](REVIEWS.md) has a case in which a call has none.
+  between the cores. That each call that leads into a helper's problem is on the path of one, and
+  printing them, are only tested.
 - Apart from `--help`, `check` exits with 0 only if the screen suspects nothing, or a whole search
   finds nothing.
 
@@ -268,7 +268,7 @@ go by a summary of what each call can do.
 **Tested** on random tables and modules, with up to eight functions, six handle parameters,
 registers up to h63, and up to 70 states:
 - Whatever goes wrong in a plain interpreter with a real call stack, on a path that it has time to
-  try, has a warning.
+  try, has a warning. Each call that lent the handle there is on the path of a warning of that kind.
 - Wherever the interpreter finds a handle in a loop that it can't leave or be closed in, at any
   depth of calls, there's a warning at the right place. It can't see the end of a recursion, so
   handles that are stuck in those are tested against the plain checker, and by examples.

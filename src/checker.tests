@@ -73,6 +73,15 @@ test "so it does where loops and recursions have no way out" (seed: u64) {
   }
 }
 
+test "so it does where helpers pass a handle on by many calls" (seed: u64) {
+  var rng = random.new(seed)
+  for _ in 0..10 {
+    module = either_form(edit rng, generator.random_relay(edit rng))
+    settings = random_settings(edit rng, 1_000_000)
+    expect guided(request_table, module, settings) == expected(request_table, module, settings)
+  }
+}
+
 test "wide tables and modules get the plain report, whether or not they're screened" (seed: u64) {
   var rng = random.new(seed)
   for _ in 0..5 {

@@ -211,7 +211,8 @@ pub fn random_relay(edit rng: Rng) -> Text {
   for id in 0..exports + helpers {
     text.add(if id < exports { "export f{id}()\nh0 = open()\n" } else { "function f{id}(h0)\n" })
     for pc in 0..rng.between(1, 4) {
-      callee = rng.between(if rng.chance(0.1) { exports } else { max(id + 1, exports) }, exports + helpers)
+      callee =
+        rng.between(if rng.chance(0.1) { exports } else { max(id + 1, exports) }, exports + helpers)
       line = if callee < exports + helpers {
         "f{callee}(h{Int(rng.chance(0.1))})"
       } else {

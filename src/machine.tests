@@ -161,7 +161,8 @@ fn Machine.is_handle(self, object: Int) -> Bool {
 }
 
 fn Machine.note(edit self, problem: Problem, object: Int, edit events: List<Event>) {
-  holding = @frames[..@frames.size - 1].filter(frame => object != unknown and frame.registers.has(object))
+  holding =
+    @frames[..@frames.size - 1].filter(frame => object != unknown and frame.registers.has(object))
   events.push(Event { at: @top().at, problem, object, lenders: holding.map(frame => frame.at) })
   if object != unknown { @objects[object].is_followed = false }
 }

@@ -7,6 +7,8 @@ import ./bytecode { Location }
 import ./holders { Holders }
 import ./search { Analysis, Finding, History, Link, NodeId, Problem, SearchId, Value }
 
+part lenders
+
 // `trail` is a position in `Warnings.trails`, from which the warning's path can be rebuilt.
 pub data Warning { problem: Problem, at: Location, history: History, trail: Size }
 
@@ -21,11 +23,33 @@ pub data Trail { link: Link, inner: Size? = none, depth: Size = 0 }
 
 pub data Warnings { all: List<Warning>, trails: List<Trail> }
 
-// A warning on its way up. It started at a `finding`, and has been passed up by some `calls`.
-data Candidate { warning: Warning, finding: Size, calls: Size = 0 }
+// Why a warning is in the report. Among those of the same rank, this comes first in their order.
+type Reason = owners_step | offending_instruction | lenders_call
+
+// A warning on its way up. It started at a `finding`, and has been passed up by some `calls`, the
+// last of them from `callee`.
+data Candidate {
+  warning: Warning,
+  finding: Size,
+  calls: Size = 0,
+  callee: SearchId? = none,
+  reason: Reason = :owners_step,
+}
 
 spec fn has_warning(all: [Warning], at: Location, problem: Problem) -> Bool {
   any warning in all { warning.at == at and warning.problem == problem }
+}
+
+spec fn has_candidate(all: [Candidate], at: Location, problem: Problem) -> Bool {
+  any candidate in all {
+    candidate.warning.at == at and candidate.warning.problem == problem
+  }
+}
+
+// Whether the finding at some position has a candidate at its place.
+spec fn is_chosen(all: [Candidate], analysis: Analysis, position: Int) -> Bool {
+  analysis.findings.get(position) is some(finding)
+    and has_candidate(all, finding.at, finding.problem)
 }
 
 // A trail skips the calls that are too far up to be among its path's last `max_steps` steps.
@@ -34,68 +58,52 @@ pub fn collect(analysis: Analysis, max_steps: Size) -> Warnings {
   claim every finding in analysis.findings { has_warning(result.all, finding.at, finding.problem) }
 
   var kinds = Map<Problem, List<Size>>()
-  for index, finding in analysis.findings { kinds.get_or_insert(finding.problem, []).push(index) }
+  for index, finding in analysis.findings {
+    invariant every done in 0..index {
+      kinds.get(analysis.findings[done].problem)?.has(done) == true
+    }
 
-  // The budget has paid for each call once, so only one kind of problem is on its way up at a time.
-  var trails = List<Trail>(), owned = List<Candidate>()
-  for _, findings in kinds {
-    owned.append(pass_up(analysis, findings, max_steps, edit trails))
+    kinds.get_or_insert(finding.problem, []).push(index)
   }
 
-  // Among warnings of the same rank, the one that's passed up by the fewest calls comes first.
-  owned.sort_by(candidate => (candidate.calls, candidate.finding))
-  var all = owned.map(candidate => candidate.warning)
-  add_others(analysis.findings, edit all, edit trails)
-  all.sort_by(warning => warning.rank())
-  Warnings { all, trails }
+  // The budget has paid for each call once, so only one kind of problem is on its way up at a time.
+  var trails = List<Trail>(), chosen = List<Candidate>()
+  for _, findings in kinds {
+    invariant every problem, done in kinds {
+      _rest.has(problem) or every finding in done { is_chosen(chosen, analysis, finding) }
+    }
+
+    chosen.append(choose(analysis, findings, max_steps, edit trails))
+  }
+
+  prove every finding in 0..analysis.findings.size { is_chosen(chosen, analysis, finding) }
+  chosen.sort_by(
+    candidate => (
+      candidate.warning.rank(),
+      Int(candidate.reason),
+      candidate.calls,
+      candidate.finding,
+    )
+  )
+  Warnings { all: chosen.map(candidate => candidate.warning), trails }
 }
 
-// Makes a warning at the step where its problem was found.
-fn warn_of(finding: Finding, edit trails: List<Trail>) -> Warning {
-  Finding { problem, at, link, history } = finding
-  trails.push(Trail { link })
-  Warning { problem, at, history, trail: trails.size - 1 }
-}
-
-// Passes one kind of problem to each call of a search that has it, and so on up. Returns the
-// candidates that reach an owner, without repeats.
-fn pass_up(
+// Returns the candidates for one kind of problem, without repeats, and adds their trails to `kept`.
+fn choose(
   analysis: Analysis,
   findings: [Size],
   max_steps: Size,
   edit kept: List<Trail>,
 ) -> List<Candidate> {
-  var ascent = Ascent {}
-  for finding in findings {
-    warning = warn_of(analysis.findings[finding], edit ascent.trails)
-    ascent.offer(analysis, Candidate { warning, finding })
-  }
+  claim every finding in findings { is_chosen(result, analysis, finding) }
 
-  var next = 0
-  while next < ascent.borrowed.size {
-    search = analysis.searches[ascent.borrowed.key_at(next)]
-    Candidate { warning, finding, calls } = ascent.borrowed.value_at(next)
-    next += 1
-    trail = ascent.trails[warning.trail]
-    value = analysis.fact(analysis.findings[finding].link.node).value
-    for caller in search.callers {
-      var history = analysis.arrival(caller).history
-      if value != search.context.value { history.since = warning.history.since }
-      raised = Warning { ..warning, history, trail: ascent.trails.size }
-      link = Link { node: caller, way: :enter }
-      ascent.trails.push(
-        if trail.depth < max_steps {
-          Trail { link, inner: warning.trail, depth: trail.depth + 1 }
-        } else {
-          Trail { ..trail, link }
-        }
-      )
-
-      ascent.offer(analysis, Candidate { warning: raised, finding, calls: calls + 1 })
-    }
-  }
-
-  ascent.finish(edit kept)
+  var ascent = Ascent { analysis, max_steps }
+  ascent.pass_up(findings)
+  var chosen = ascent.owned.values()
+  ascent.add_others(findings, edit chosen)
+  chosen.append(ascent.missing_lenders(chosen))
+  ascent.move_trails(edit chosen, edit kept)
+  chosen
 }
 
 // A handle's origin, a place in its owner, and an offending instruction.
@@ -103,6 +111,8 @@ data Cause { origin: Location, place: Location, at: Location }
 
 // One kind of problem, on its way up.
 type Ascent {
+  analysis: read Analysis,
+  max_steps: Size,
   trails: List<Trail> = [],
   // The first in each search that has been lent a value.
   borrowed: Map<SearchId, Candidate> = Map(),
@@ -111,27 +121,67 @@ type Ascent {
   causes: Map<(Location, Holders, Value), Cause> = Map(),
 }
 
+// Passes the findings to each call of a search that has one, and so on up to the owners.
+fn Ascent.pass_up(edit self, findings: [Size]) {
+  for finding in findings { @offer(@start(finding)) }
+
+  analysis = @analysis
+  var next = 0
+  while next < @borrowed.size {
+    for caller in analysis.searches[@borrowed.key_at(next)].callers { @offer(@raise(next, caller)) }
+    next += 1
+  }
+}
+
+// Makes a candidate at the step where its problem was found.
+fn Ascent.start(edit self, finding: Size) -> Candidate {
+  Finding { problem, at, link, history } = @analysis.findings[finding]
+  @trails.push(Trail { link })
+  Candidate { warning: Warning { problem, at, history, trail: @trails.size - 1 }, finding }
+}
+
+// Makes one at a call of the search that's at some position in `borrowed`.
+inline fn Ascent.raise(edit self, position: Size, caller: NodeId) -> Candidate {
+  analysis = @analysis
+  callee = @borrowed.key_at(position)
+  Candidate { warning, finding, calls, .. } = @borrowed.value_at(position)
+  var history = analysis.arrival(caller).history
+  value = analysis.fact(analysis.findings[finding].link.node).value
+  if value != analysis.searches[callee].context.value { history.since = warning.history.since }
+
+  trail = @trails[warning.trail]
+  link = Link { node: caller, way: :enter }
+  @trails.push(
+    if trail.depth < @max_steps {
+      Trail { link, inner: warning.trail, depth: trail.depth + 1 }
+    } else {
+      Trail { ..trail, link }
+    }
+  )
+
+  raised = Warning { ..warning, history, trail: @trails.size - 1 }
+  Candidate { warning: raised, finding, calls: calls + 1, callee }
+}
+
+// The fact that a candidate has been passed up to.
+fn Ascent.node(self, candidate: Candidate) -> NodeId { @trails[candidate.warning.trail].link.node }
+
 // Takes a candidate whose trail is the last one, unless it's a repeat.
-fn Ascent.offer(edit self, analysis: Analysis, candidate: Candidate) {
-  trail = candidate.warning.trail
-  node = @trails[trail].link.node
-  kept = if analysis.searches[node.search].is_borrowing() {
+fn Ascent.offer(edit self, candidate: Candidate) {
+  node = @node(candidate)
+  kept = if @analysis.searches[node.search].is_borrowing() {
     @borrowed.get_or_insert(node.search, candidate).warning.trail
   } else {
-    @offer_to_owner(analysis, node, candidate).warning.trail
+    @offer_to_owner(node, candidate).warning.trail
   }
 
-  if kept != trail { _ = @trails.pop() }
+  if kept != candidate.warning.trail { _ = @trails.pop() }
 }
 
 // Returns the candidate that's kept for its cause. That's the first, except that a path to one of
 // an export's own handles starts at that export if it can, whoever else calls it.
-fn Ascent.offer_to_owner(
-  edit self,
-  analysis: Analysis,
-  node: NodeId,
-  candidate: Candidate,
-) -> Candidate {
+fn Ascent.offer_to_owner(edit self, node: NodeId, candidate: Candidate) -> Candidate {
+  analysis = @analysis
   Warning { at, history, .. } = candidate.warning
   cause = Cause { origin: history.origin, place: analysis.location(node), at }
   if not analysis.subject.follows_flags() { return @owned.get_or_insert(cause, candidate) }
@@ -151,10 +201,35 @@ fn is_hosts(analysis: Analysis, node: NodeId) -> Bool {
   analysis.subject.is_called_by_host(analysis.searches[node.search].context.variant)
 }
 
-// Returns the owners' candidates, and moves just the trails that they need to `kept`.
-fn Ascent.finish(self, edit kept: List<Trail>) -> List<Candidate> {
-  var owned = @owned.values(), is_needed = List.filled(@trails.size, false)
-  for candidate in owned { is_needed[candidate.warning.trail] = true }
+// Only one instruction is passed up from each search, so this adds a helper's others, once each.
+fn Ascent.add_others(edit self, findings: [Size], edit chosen: List<Candidate>) {
+  claim every finding in findings { is_chosen(chosen, old @analysis, finding) }
+
+  var covered = Set<(Location, Problem)>()
+  for candidate in chosen {
+    invariant every place in covered { has_candidate(chosen, place.0, place.1) }
+
+    covered.add((candidate.warning.at, candidate.warning.problem))
+  }
+
+  for finding in findings {
+    invariant every place in covered { has_candidate(chosen, place.0, place.1) }
+
+    Finding { at, problem, .. } = @analysis.findings[finding]
+    if covered.add((at, problem)) {
+      chosen.push(Candidate { ..@start(finding), reason: :offending_instruction })
+    }
+  }
+}
+
+// Moves just the trails that the chosen candidates need to `kept`.
+fn Ascent.move_trails(self, edit chosen: List<Candidate>, edit kept: List<Trail>) {
+  claim every candidate in old chosen {
+    has_candidate(chosen, candidate.warning.at, candidate.warning.problem)
+  }
+
+  var is_needed = List.filled(@trails.size, false)
+  for candidate in chosen { is_needed[candidate.warning.trail] = true }
   for index, trail in reverse @trails {
     if is_needed[index] and trail.inner is some(inner) { is_needed[inner] = true }
   }
@@ -167,27 +242,7 @@ fn Ascent.finish(self, edit kept: List<Trail>) -> List<Candidate> {
     }
   }
 
-  for edit candidate in owned { candidate.warning.trail = places[candidate.warning.trail] }
-  owned
-}
-
-// Only one instruction is passed up for each kind of problem, so this adds a helper's others, once
-// each.
-fn add_others(findings: [Finding], edit all: List<Warning>, edit trails: List<Trail>) {
-  claim every finding in findings { has_warning(all, finding.at, finding.problem) }
-
-  var covered = Set<(Location, Problem)>()
-  for warning in all {
-    invariant every place in covered { has_warning(all, place.0, place.1) }
-
-    covered.add((warning.at, warning.problem))
-  }
-
-  for finding in findings {
-    invariant every place in covered { has_warning(all, place.0, place.1) }
-
-    if covered.add((finding.at, finding.problem)) { all.push(warn_of(finding, edit trails)) }
-  }
+  for edit candidate in chosen { candidate.warning.trail = places[candidate.warning.trail] }
 }
 
 pub type Verdict = passed | violated | unchecked

@@ -26,6 +26,31 @@ test "each bad instruction in a helper has a warning" {
     == ["either+1 a+0 a+0", "either+3 a+0 a+0"]
 }
 
+// A helper that lends its handle to another by one of two calls.
+fn forking(name: Str, callee: Str) -> Text {
+  "function {name}(h0);if n0 goto b;{callee}(h0);return;b:;{callee}(h0);return"
+}
+
+test "a call that's missing gets one warning, and not one for each way of coming to it" {
+  var code = "export a();h0 = open();f0(h0);return;export b();h0 = open();f0(h0);return"
+  for level in 0..40 { code.add(";{forking("f{level}", "f{level + 1}")}") }
+  expect places("{code};function f40(h0);finish(h0);return")
+    == List<Text>.filled(41, "f40+0 a+0 a+0") + ["f40+0 b+0 b+0"]
+}
+
+test "a call gets none if it's on the path that's added for another" {
+  // Each export meets a different `finish` first, which leaves out the calls in `outer` and
+  // `inner`.
+  either = "if n0 goto b;finish(h0);return;b:"
+  outer = "function outer(h0);{either};inner(h0, h1);return"
+  inner = "function inner(h0, h1);{either};early(h0);return"
+  exports = [("a", "outer(h0)"), ("b", "inner(h0, h0)"), ("c", "early(h0)")].map(
+    ((name, call)) => "export {name}();h0 = open();{call};return"
+  )
+  expect places("{exports.join(";")};{outer};{inner};function early(h0);finish(h0);return")
+    == ["outer+1 a+0 a+0", "inner+1 b+0 b+0", "early+0 a+0 a+0", "early+0 c+0 c+0"]
+}
+
 test "a state that a helper set is traced to the helper" {
   twice = "function twice(h0);abandon(h0);abandon(h0);return"
   expect places("export a();h0 = open();twice(h0);return;{twice}") == ["twice+1 a+0 twice+0"]

@@ -11,8 +11,8 @@ pub data Trail { link: Link, inner: Size? = none, depth: Size = 0 }
 
 pub data Warnings { all: List<Warning>, trails: List<Trail> }
 
-// A warning on its way up, and the value that it's about.
-data Candidate { warning: Warning, value: Value }
+// A warning on its way up, the value that it's about, and the calls that have passed it up.
+data Candidate { warning: Warning, value: Value, calls: List<Location> = [] }
 
 // A trail skips the calls that are too far up to be among its path's last `max_steps` steps.
 pub fn collect(analysis: Analysis, max_steps: Size) -> Warnings {
@@ -26,7 +26,8 @@ pub fn collect(analysis: Analysis, max_steps: Size) -> Warnings {
   }
 
   pass_up(analysis, max_steps, edit candidates, edit trails)
-  var all = choose(analysis, candidates, trails)
+  chosen = choose(analysis, candidates, trails)
+  var all = (chosen + missing(analysis, candidates, chosen, trails)).map(each => each.warning)
   all.sort_by(warning => {
     origin = warning.history.origin
     (warning.at.function, warning.at.pc, origin.function, origin.pc)
@@ -44,7 +45,7 @@ fn pass_up(
 ) {
   var passed = Set<(SearchId, Problem)>(), next = 0
   while next < candidates.size {
-    Candidate { warning, value } = candidates[next]
+    Candidate { warning, value, calls } = copy candidates[next]
     next += 1
     trail = trails[warning.trail]
     id = trail.link.node.search
@@ -57,6 +58,7 @@ fn pass_up(
       candidates.push(Candidate {
         warning: Warning { ..warning, history, trail: trails.size },
         value,
+        calls: calls + [analysis.location(caller)],
       })
 
       link = Link { node: caller, way: :enter }
@@ -73,25 +75,67 @@ fn pass_up(
 
 // Keeps the candidates that reached an owner, without repeats. Only one instruction is passed up
 // for each kind of problem, so a helper's others are then added, once each.
-fn choose(analysis: Analysis, candidates: [Candidate], trails: [Trail]) -> List<Warning> {
-  var chosen = List<Warning>(), covered = Set<(Location, Problem)>()
+fn choose(analysis: Analysis, candidates: [Candidate], trails: [Trail]) -> List<Candidate> {
+  var chosen = List<Candidate>(), covered = Set<(Location, Problem)>()
   var seen = Set<(Location, Location, Location, Problem)>()
   for candidate in candidates {
     warning = candidate.warning
     node = trails[warning.trail].link.node
     if analysis.searches[node.search].is_borrowing() { continue }
     if seen.add((warning.history.origin, analysis.location(node), warning.at, warning.problem)) {
-      chosen.push(warning)
+      chosen.push(candidate)
       covered.add((warning.at, warning.problem))
     }
   }
 
   for index, candidate in candidates {
     warning = candidate.warning
-    if covered.add((warning.at, warning.problem)) { chosen.push(warning) }
+    if covered.add((warning.at, warning.problem)) { chosen.push(candidate) }
   }
 
   chosen
+}
+
+// Adds each candidate whose last call is on no path to its kind of problem. Then, from the last,
+// it drops those whose calls are all on other paths.
+fn missing(
+  analysis: Analysis,
+  candidates: [Candidate],
+  chosen: [Candidate],
+  trails: [Trail],
+) -> List<Candidate> {
+  var paths = Map<(Problem, Location), Int>(), added = List<Candidate>()
+  for candidate in chosen {
+    for call in lenders(analysis, candidate, trails) { paths.increment(call) }
+  }
+
+  for candidate in candidates {
+    if candidate.calls.last() is some(last) and not paths.has((candidate.warning.problem, last)) {
+      added.push(candidate)
+      for call in lenders(analysis, candidate, trails) { paths.increment(call) }
+    }
+  }
+
+  for at in reverse 0..added.size {
+    calls = lenders(analysis, added[at], trails)
+    if calls.any((call) => paths.get(call) == 1) { continue }
+    for call in calls { paths.get_or_insert(call, 0) -= 1 }
+    _ = added.remove(at)
+  }
+
+  added
+}
+
+// All the calls that lend the value on a candidate's path, each with its problem.
+fn lenders(analysis: Analysis, candidate: Candidate, trails: [Trail]) -> Set<(Problem, Location)> {
+  var calls = copy candidate.calls, search = trails[candidate.warning.trail].link.node.search
+  while analysis.searches[search].is_borrowing() {
+    caller = analysis.searches[search].first_caller else panic("a call has lent it the value")
+    calls.push(analysis.location(caller))
+    search = caller.search
+  }
+
+  Set.of(calls.map(call => (candidate.warning.problem, call)))
 }
 
 pub type Verdict = passed | violated | unchecked
