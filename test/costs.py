@@ -339,14 +339,15 @@ def check_quoting(rng):
         expect_listed(f"a long {part}")
 
 
-check_shared_helper()
-check_sharing(random.Random(1))
-check_many_contexts()
-check_many_problems()
-check_many_exits()
-check_loop_of_exits()
-check_event_loops()
-check_tangles(random.Random(2))
-check_flag_tangles()
-check_long_name()
-check_quoting(random.Random(3))
+if __name__ == "__main__":
+    check_shared_helper()
+    check_sharing(random.Random(1))
+    check_many_contexts()
+    check_many_problems()
+    check_many_exits()
+    check_loop_of_exits()
+    check_event_loops()
+    check_tangles(random.Random(2))
+    check_flag_tangles()
+    check_long_name()
+    check_quoting(random.Random(3))
