@@ -155,7 +155,6 @@ fn Unfolder.entrance(edit self, use: Use, take known: Knowledge) -> Entrance {
 
 fn Unfolder.start(edit self, id: VariantId, entrance: Entrance) {
   var draft = Draft { id, use: entrance.use }
-  draft.places.reserve(min(@bodies[entrance.use.function].size, 64))
   draft.places[Place { pc: 0, known: entrance.known }] = Point { pc: 0 }
   @groups.push(@drafts.size)
   @scheduled.push(@drafts.size)
