@@ -34,5 +34,32 @@ def shifting_flags(padding):
     yield from ["fail"] * padding
 
 
+def many_origins(bits, calls):
+    """Each of many handles is in its own set of registers, and is lent to `f` by every call."""
+    yield "export pay()"
+    for origin in range(2 ** bits):
+        yield f"n0 = load n0\nif n0 goto a{origin}\nh0 = open()"
+        yield from (f"h{bit + 1} = h0" for bit in range(bits) if origin >> bit & 1)
+        yield f"goto work\na{origin}:"
+    yield "return\nwork:"
+    yield from ["f(h0)"] * calls
+    yield from (f"if h{bit + 1} goto end" for bit in range(bits))
+    yield "end:\nabandon(h0)\nreturn"
+
+
+def misusing(steps):
+    """It returns at once, or else takes the steps in any order, for ever."""
+    yield "function f(h0)\nn0 = load n0\nif n0 goto top\nreturn\ntop:"
+    for step in steps:
+        result = "n1 = " if step == "amount" else ""
+        yield f"n0 = load n0\nif n0 goto {step}\n{result}{step}(h0) catch top\n{step}:"
+    yield "goto top"
+
+
+for bits, calls in [(8, 500), (10, 2000)]:
+    lines = [*misusing([*costs.STEPS, "amount"]), *many_origins(bits, calls)]
+    cost = expect_refused(f"{2 ** bits} handles that are misused by {calls} calls", lines, 1)
+    assert cost.last_line == "failed: 100,000 violations, 0 unchecked, and more not shown", cost
+
 expect_refused("a recursion that shifts its flags", shifting_flags(0), 3, "--flags")
 expect_refused("the same with dead code", shifting_flags(500_000), 3, "--flags")
