@@ -1,6 +1,8 @@
 #!/usr/bin/env python3
 """Checks that small hostile modules end in seconds and within 2 GB, with the default options."""
 import os
+import random
+import re
 import subprocess
 import sys
 
@@ -56,6 +58,34 @@ def misusing(steps):
     yield "goto top"
 
 
+def leaking():
+    """It returns at once, or else fails in any of the states that a request goes through."""
+    yield "function f(h0)\nn0 = load n0\nif n0 goto on\nreturn\non:"
+    for step in ["validate", "screen", "authorize", "hold", "release", "capture"]:
+        yield f"n0 = load n0\nif n0 goto out\n{step}(h0)"
+    yield "out:\nfail"
+
+
+def storing():
+    yield "function f(h0)\nn0 = load n0\nunless n0 goto out\nstore n0, h0\nout:\nreturn"
+
+
+def check_floods(rng):
+    """However the warnings multiply, a report holds 100,000 of them, and says that there are more."""
+    for title, helper, code in [
+        ("misused", list(misusing(rng.sample(costs.STEPS, 4))), 1),
+        ("leaked", list(leaking()), 1),
+        ("stored", list(storing()), 3),
+    ]:
+        for options in [[], ["--flags"]]:
+            bits = rng.randrange(7, 12)
+            calls = rng.randrange(3_000_000, 6_000_000) >> bits
+            heading = f"{2 ** bits} handles that are {title} by {calls} calls {options}"
+            cost = expect_refused(heading, [*helper, *many_origins(bits, calls)], code, *options)
+            counts = re.search("([0-9,]+) violations?, ([0-9,]+) unchecked, and more not shown", cost.last_line)
+            assert counts and sum(int(count.replace(",", "")) for count in counts.groups()) == 100_000, cost
+
+
 for bits, calls in [(8, 500), (10, 2000)]:
     lines = [*misusing([*costs.STEPS, "amount"]), *many_origins(bits, calls)]
     cost = expect_refused(f"{2 ** bits} handles that are misused by {calls} calls", lines, 1)
@@ -63,3 +93,4 @@ for bits, calls in [(8, 500), (10, 2000)]:
 
 expect_refused("a recursion that shifts its flags", shifting_flags(0), 3, "--flags")
 expect_refused("the same with dead code", shifting_flags(500_000), 3, "--flags")
+check_floods(random.Random(1))
