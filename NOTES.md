@@ -21,6 +21,8 @@
 8. With `--flags`, no warning's path takes a branch against what's known on it, from its export on.
 9. No warning's path relies on a failure that `--never-fails` has ruled out. The option rules out
    nothing else, and rules 1 to 4 are about the paths that remain.
+10. A module with any problem never passes, and a report that leaves warnings out says so. If a
+    violation was found, the report has one.
 
 ## Other rules
 - An import that isn't in the table may fail, unless `--never-fails` names it. To say that one is
@@ -70,6 +72,9 @@
 - A misuse is a "double finish" if the handle is closed and the call is one that closes handles, a
   "use after closing" if it's any other call, and otherwise "out of order". A state is closed if a
   handle may end in it and no call leads out of it.
+- A report with too many warnings takes whole kinds of problem in the order that they were found,
+  violations first, and part of the last kind. The rules on which calls and instructions have a
+  warning are about a report that's whole.
 - An unchecked handle fails the module, with an exit code of its own.
 - A handle that's passed twice among five is still checked, though that has the whole module
   searched: ten million instructions then take about 10 s and 5 GB.

@@ -41,6 +41,11 @@ instruction 3 of a binary function.
 | 3 | No violation was found, but a handle is unchecked |
 | 4 or over 100 | The output was lost or the run broke off, so there's no verdict |
 
+A report holds at most 100,000 warnings. If there are more, it prints that many in the usual order,
+and its last line counts just those. An unchecked handle never takes a violation's place.
+
+    failed: 100,000 violations, 0 unchecked, and more not shown
+
 ## The state table
     state      ends  open    validate!           amount     finish    abandon
     new        -     opened  -                   -          -         -
@@ -249,9 +254,11 @@ go by a summary of what each call can do.
   whole one would is only tested, but a slip there can't pass a module.
 
 **Warnings and the verdict**
-- Every suspect is handed to a core, each problem that's found has a warning, and no warning is lost
-  between the cores. That each call that leads into a helper's problem is on the path of one, and
-  printing them, are only tested.
+- Every suspect is handed to a core, and no warning is lost between the cores.
+- Each problem that a search finds has a warning, unless there are 100,000 already and they're
+  marked as having more. If it finds a violation, at least one warning is a violation.
+- That each call that leads into a helper's problem is on the path of a warning is only tested. So
+  is printing them, with a last line that says if there are more.
 - Apart from `--help`, `check` exits with 0 only if the screen suspects nothing, or a whole search
   finds nothing.
 

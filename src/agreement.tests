@@ -8,7 +8,7 @@ import ./paths { Step }
 import ./protocol
 import ./plain/roles as plain_roles { Subject }
 import ./roles
-import ./samples { loading_flags, outline_of, request_table, testing_flags }
+import ./samples { is_subsequence, loading_flags, outline_of, request_table, testing_flags }
 import ./search { Problem }
 import ./warnings { Warning }
 
@@ -182,15 +182,6 @@ fn expect_real_paths(subject: Subject, outlined: roles.Subject) {
     cut = paths.route_to(edit analysis, few, twin, :short, 2)
     expect cut.steps == short.last_items(2) and cut.is_cut == (short.size > 2)
   }
-}
-
-fn is_subsequence(part_of: [Step], whole: [Step]) -> Bool {
-  var matched = 0
-  for step in whole {
-    if part_of.get(matched) == step { matched += 1 }
-  }
-
-  matched == part_of.size
 }
 
 fn replay(subject: Subject, sight: Sight, warning: Warning, steps: [Step]) {

@@ -12,7 +12,12 @@ import ./search
 import ./source { Source }
 import ./warnings { Verdict, Warning }
 
-pub data Settings { detail: paths.Detail, max_steps: Size, spare_facts: Size }
+pub data Settings {
+  detail: paths.Detail,
+  max_steps: Size,
+  spare_facts: Size,
+  max_warnings: warnings.Limit = warnings.default_limit,
+}
 
 // If it fails to read the source, it hasn't written anything.
 pub fn check(
@@ -44,11 +49,11 @@ pub fn check(
   }
 
   for entry in entries { write(entry.text) }
-  conclude(entries.map(entry => entry.warning), write)
+  conclude(entries.map(entry => entry.warning), false, write)
 }
 
-fn conclude(all: [Warning], write: fn([u8]) fails io.Error) -> Verdict {
-  write(report.conclusion(all))
+fn conclude(all: [Warning], has_more: Bool, write: fn([u8]) fails io.Error) -> Verdict {
+  write(report.conclusion(all, has_more))
   warnings.verdict(all)
 }
 
@@ -119,7 +124,9 @@ fn check_shares(
     :in_order,
     Gathering {},
     share => check_share(subject, source, settings, screened, share.flatten()),
-    (edit gathering, take share) => gathering.add(share, screened.max_effort),
+    (edit gathering, take share) => gathering.add(
+      share, screened.max_effort, settings.max_warnings,
+    ),
   )
 
   gathered.in_order()
@@ -131,13 +138,14 @@ data Share { entries: List<Entry>, effort: Int }
 // Collects the shares' entries.
 type Gathering { entries: List<Entry> = [], bytes: Int = 0, effort: Int = 0 }
 
-fn Gathering.add(edit self, take share: Share, max_effort: Int) fails TooHard {
+fn Gathering.add(edit self, take share: Share, max_effort: Int, max_warnings: Int) fails TooHard {
   claim if succeeds { @entries == old @entries + old share.entries }
 
   @effort += share.effort
   @bytes += share.entries.sum(entry => entry.text.size)
   if @effort > max_effort or @bytes > max_held_bytes { fail TooHard {} }
   @entries.append(take share.entries)
+  if @entries.size > max_warnings { fail TooHard {} }
 }
 
 fn Gathering.in_order(take self) -> List<Entry> {
@@ -162,10 +170,13 @@ fn check_share(
   }
 
   var analysis = search.analyze_suspects(subject, screened, exports, settings.spare_facts)
-  found = warnings.collect(analysis, settings.max_steps)
+  found = warnings.collect(analysis, settings.max_steps, settings.max_warnings)
 
   // Only a whole search may clear what the screen suspects.
   if found.all.is_empty() { fail TooHard {} }
+
+  // Which warnings to leave out is decided for all of the suspects at once.
+  if found.has_more { fail TooHard {} }
   var wording = Report(subject, source, settings.detail), entries = List<Entry>(), bytes = 0
   for warning in found.all {
     route = paths.route_to(edit analysis, found, warning, settings.detail, settings.max_steps)
@@ -185,7 +196,7 @@ fn check_whole(
   write: fn([u8]) fails io.Error,
 ) -> Verdict {
   var analysis = search.analyze(subject, settings.spare_facts)
-  found = warnings.collect(analysis, settings.max_steps)
+  found = warnings.collect(analysis, settings.max_steps, settings.max_warnings)
   if not found.all.is_empty() {
     snapshot = Source.memory(source.read(0, source.size()))
     var wording = Report(subject, snapshot, settings.detail)
@@ -204,5 +215,5 @@ fn check_whole(
     }
   }
 
-  conclude(found.all, write)
+  conclude(found.all, found.has_more, write)
 }

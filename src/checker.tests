@@ -266,7 +266,7 @@ test "with --never-fails, the report is the plain one, or with flags that of a w
     hosted = generator.random_hosted(edit rng)
     module = either_form(edit rng, hosted.text)
     settings = random_settings(edit rng, 10_000_000)
-    Settings { detail, max_steps, spare_facts } = settings
+    Settings { detail, max_steps, spare_facts, max_warnings: _ } = settings
     plain = plain_report(
       hosted.rules,
       module,
@@ -279,5 +279,39 @@ test "with --never-fails, the report is the plain one, or with flags that of a w
 
     flagged = hosted.subject(module, follows_flags: true)
     expect tuned_report(flagged, module, settings) == whole_report(flagged, module, settings)
+  }
+}
+
+// Splits a report into its warnings and its last line.
+fn parts_of(text: Str) -> (List<Text>, Text) {
+  var parts = text.split_text("\n\n").map(part => "{part}")
+  last = parts.pop() else panic("a report has a last line")
+  (parts, last)
+}
+
+test "a report with too many warnings has some of them, in order, and says so" (seed: u64) {
+  var rng = random.new(seed)
+  for round in 0..10 {
+    (rules, module) = if round % 2 == 0 {
+      generator.random_flagged(edit rng)
+    } else {
+      ("{request_table}", generator.random_relay(edit rng))
+    }
+
+    settings = Settings { ..random_settings(edit rng, 1_000_000), max_warnings: rng.between(1, 8) }
+    whole = expected(rules, module, settings)
+    written = tuned(rules, module, settings)
+    (all, verdict) = parts_of(whole)
+    if all.size <= settings.max_warnings {
+      expect written == whole
+      continue
+    }
+
+    (shown, last) = parts_of(written)
+    expect shown.size == settings.max_warnings and samples.is_subsequence(shown, all)
+    unchecked = shown.count(warning => warning.starts_with("unchecked"))
+    counts =
+      "{(shown.size - unchecked).with_noun("violation", "violations")}, {unchecked} unchecked"
+    expect last == "{verdict.cut(':').0}: {counts}, and more not shown\n"
   }
 }

@@ -80,13 +80,14 @@ fn pad_to(edit text: Text, size: Int) {
 }
 
 // The last line of the report.
-pub fn conclusion(all: [Warning]) -> Text {
+pub fn conclusion(all: [Warning], has_more: Bool = false) -> Text {
   unchecked = all.count(warning => warning.problem is :unchecked(_))
   counts = "{(all.size - unchecked).with_noun("violation", "violations")}, {unchecked.with_commas()} unchecked"
+  ending = if has_more { ", and more not shown\n" } else { "\n" }
   match warnings.verdict(all) {
     :passed => "passed: every handle follows the protocol\n"
-    :violated => "failed: {counts}\n"
-    :unchecked => "not passed: {counts}\n"
+    :violated => "failed: {counts}{ending}"
+    :unchecked => "not passed: {counts}{ending}"
   }
 }
 

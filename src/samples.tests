@@ -47,3 +47,12 @@ pub fn flagged_subject(table_text: Str, module: [u8], spare_facts: Size) -> Subj
   subject.follow_flags(instructions.read_all(subject.outline, :memory(copy module)), spare_facts)
   subject
 }
+
+pub fn is_subsequence<T: Equal>(part_of: [T], whole: [T]) -> Bool {
+  var matched = 0
+  for item in whole {
+    if matched < part_of.size and part_of[matched] == item { matched += 1 }
+  }
+
+  matched == part_of.size
+}

@@ -21,7 +21,12 @@ pub fn Warning.rank(self) -> (u32, u32, u32, u32) {
 // down, and `depth` is how many there are below.
 pub data Trail { link: Link, inner: Size? = none, depth: Size = 0 }
 
-pub data Warnings { all: List<Warning>, trails: List<Trail> }
+// If `has_more`, there were too many for one report, and `all` has just some of them.
+pub data Warnings { all: List<Warning>, trails: List<Trail>, has_more: Bool }
+
+// The most warnings that a report holds.
+pub type Limit = Size where it >= 1
+pub const default_limit: Limit = 100_000
 
 // Why a warning is in the report. Among those of the same rank, this comes first in their order.
 type Reason = owners_step | offending_instruction | lenders_call
@@ -29,33 +34,45 @@ type Reason = owners_step | offending_instruction | lenders_call
 // A warning on its way up. It started at a `finding`, and has been passed up by some `calls`, the
 // last of them from `callee`.
 data Candidate {
-  warning: Warning,
+  at: Location,
+  history: History,
+  trail: Size,
   finding: Size,
   calls: Size = 0,
   callee: SearchId? = none,
   reason: Reason = :owners_step,
 }
 
+// A warning, and where it goes among those of the same rank.
+data Choice { warning: Warning, order: (Int, Size, Size) }
+
 spec fn has_warning(all: [Warning], at: Location, problem: Problem) -> Bool {
   any warning in all { warning.at == at and warning.problem == problem }
 }
 
-spec fn has_candidate(all: [Candidate], at: Location, problem: Problem) -> Bool {
-  any candidate in all {
-    candidate.warning.at == at and candidate.warning.problem == problem
+// Whether each of the findings at these positions has a warning of this problem at its place.
+spec fn are_chosen(all: [Choice], analysis: Analysis, findings: [Size], problem: Problem) -> Bool {
+  every finding in findings {
+    any choice in all {
+      choice.warning.at == analysis.findings.get(finding)?.at and choice.warning.problem == problem
+    }
   }
 }
 
-// Whether the finding at some position has a candidate at its place.
-spec fn is_chosen(all: [Candidate], analysis: Analysis, position: Int) -> Bool {
-  analysis.findings.get(position) is some(finding)
-    and has_candidate(all, finding.at, finding.problem)
-}
-
 // A trail skips the calls that are too far up to be among its path's last `max_steps` steps.
-pub fn collect(analysis: Analysis, max_steps: Size) -> Warnings {
-  // Removing repeats never hides a problem: each one that was found has a warning at its place.
-  claim every finding in analysis.findings { has_warning(result.all, finding.at, finding.problem) }
+pub fn collect(analysis: Analysis, max_steps: Size, limit: Limit = default_limit) -> Warnings {
+  // Each problem that was found has a warning at its place, or else the report is full and says so.
+  claim result.all.size <= limit
+    and if result.has_more {
+      result.all.size == limit
+    } else {
+      every finding in analysis.findings { has_warning(result.all, finding.at, finding.problem) }
+    }
+
+  // Leaving some out never hides that there's a violation.
+  claim if analysis.findings.any(finding => finding.problem is not :unchecked(_)) {
+    result.all.any(warning => warning.problem is not :unchecked(_))
+  }
 
   var kinds = Map<Problem, List<Size>>()
   for index, finding in analysis.findings {
@@ -67,43 +84,58 @@ pub fn collect(analysis: Analysis, max_steps: Size) -> Warnings {
   }
 
   // The budget has paid for each call once, so only one kind of problem is on its way up at a time.
-  var trails = List<Trail>(), chosen = List<Candidate>()
-  for _, findings in kinds {
-    invariant every problem, done in kinds {
-      _rest.has(problem) or every finding in done { is_chosen(chosen, analysis, finding) }
+  var trails = List<Trail>(), violations = List<Choice>(), unchecked = List<Choice>()
+  for problem, findings in kinds {
+    invariant every choice in violations { choice.warning.problem is not :unchecked(_) }
+    invariant every kind, done in kinds {
+      _rest.has(kind)
+        or if kind is :unchecked(_) {
+          unchecked.size > limit or are_chosen(unchecked, analysis, done, kind)
+        } else {
+          violations.size > limit or are_chosen(violations, analysis, done, kind)
+        }
     }
 
-    chosen.append(choose(analysis, findings, max_steps, edit trails))
+    edit gathered = if problem is :unchecked(_) { unchecked } else { violations }
+    if gathered.size > limit { continue }
+    room = limit - gathered.size
+    gathered.append(choose(analysis, problem, findings, max_steps, room, edit trails))
   }
 
-  prove every finding in 0..analysis.findings.size { is_chosen(chosen, analysis, finding) }
-  chosen.sort_by(
-    candidate => (
-      candidate.warning.rank(),
-      Int(candidate.reason),
-      candidate.calls,
-      candidate.finding,
-    )
-  )
-  Warnings { all: chosen.map(candidate => candidate.warning), trails }
+  var chosen = violations + unchecked
+  has_more = chosen.size > limit
+  chosen.truncate(limit)
+  chosen.sort_by(choice => (choice.warning.rank(), choice.order))
+  Warnings { all: chosen.map(choice => choice.warning), trails, has_more }
 }
 
-// Returns the candidates for one kind of problem, without repeats, and adds their trails to `kept`.
+// Returns the warnings of one kind of problem, without repeats, and adds their trails to `kept`. It
+// may stop short once it has more than there's `room` for.
 fn choose(
   analysis: Analysis,
+  problem: Problem,
   findings: [Size],
   max_steps: Size,
+  room: Int,
   edit kept: List<Trail>,
-) -> List<Candidate> {
-  claim every finding in findings { is_chosen(result, analysis, finding) }
+) -> List<Choice> {
+  claim are_chosen(result, analysis, findings, problem)
+  claim every choice in result { choice.warning.problem == problem }
 
   var ascent = Ascent { analysis, max_steps }
-  ascent.pass_up(findings)
+  ascent.pass_up(findings, room)
   var chosen = ascent.owned.values()
   ascent.add_others(findings, edit chosen)
   chosen.append(ascent.missing_lenders(chosen))
-  ascent.move_trails(edit chosen, edit kept)
-  chosen
+
+  places = ascent.copy_trails(chosen, edit kept)
+  chosen.map(candidate => {
+    Candidate { at, history, trail, finding, calls, reason, .. } = candidate
+    Choice {
+      warning: Warning { problem, at, history, trail: places[trail] },
+      order: (Int(reason), calls, finding),
+    }
+  })
 }
 
 // A handle's origin, a place in its owner, and an offending instruction.
@@ -122,74 +154,80 @@ type Ascent {
 }
 
 // Passes the findings to each call of a search that has one, and so on up to the owners.
-fn Ascent.pass_up(edit self, findings: [Size]) {
-  for finding in findings { @offer(@start(finding)) }
+fn Ascent.pass_up(edit self, findings: [Size], room: Int) {
+  for finding in findings {
+    if @owned.size > room { return }
+    @offer(@start(finding))
+  }
 
   analysis = @analysis
   var next = 0
   while next < @borrowed.size {
-    for caller in analysis.searches[@borrowed.key_at(next)].callers { @offer(@raise(next, caller)) }
+    for caller in analysis.searches[@borrowed.key_at(next)].callers {
+      if @owned.size > room { return }
+      @offer(@raise(next, caller))
+    }
+
     next += 1
   }
 }
 
 // Makes a candidate at the step where its problem was found.
 fn Ascent.start(edit self, finding: Size) -> Candidate {
-  Finding { problem, at, link, history } = @analysis.findings[finding]
+  Finding { at, link, history, .. } = @analysis.findings[finding]
   @trails.push(Trail { link })
-  Candidate { warning: Warning { problem, at, history, trail: @trails.size - 1 }, finding }
+  Candidate { at, history, trail: @trails.size - 1, finding }
 }
 
 // Makes one at a call of the search that's at some position in `borrowed`.
 inline fn Ascent.raise(edit self, position: Size, caller: NodeId) -> Candidate {
   analysis = @analysis
   callee = @borrowed.key_at(position)
-  Candidate { warning, finding, calls, .. } = @borrowed.value_at(position)
+  inner = @borrowed.value_at(position)
   var history = analysis.arrival(caller).history
-  value = analysis.fact(analysis.findings[finding].link.node).value
-  if value != analysis.searches[callee].context.value { history.since = warning.history.since }
+  value = analysis.fact(analysis.findings[inner.finding].link.node).value
+  if value != analysis.searches[callee].context.value { history.since = inner.history.since }
 
-  trail = @trails[warning.trail]
+  trail = @trails[inner.trail]
   link = Link { node: caller, way: :enter }
   @trails.push(
     if trail.depth < @max_steps {
-      Trail { link, inner: warning.trail, depth: trail.depth + 1 }
+      Trail { link, inner: inner.trail, depth: trail.depth + 1 }
     } else {
       Trail { ..trail, link }
     }
   )
 
-  raised = Warning { ..warning, history, trail: @trails.size - 1 }
-  Candidate { warning: raised, finding, calls: calls + 1, callee }
+  Candidate { ..inner, history, trail: @trails.size - 1, calls: inner.calls + 1, callee }
 }
 
 // The fact that a candidate has been passed up to.
-fn Ascent.node(self, candidate: Candidate) -> NodeId { @trails[candidate.warning.trail].link.node }
+fn Ascent.node(self, candidate: Candidate) -> NodeId { @trails[candidate.trail].link.node }
 
 // Takes a candidate whose trail is the last one, unless it's a repeat.
 fn Ascent.offer(edit self, candidate: Candidate) {
   node = @node(candidate)
   kept = if @analysis.searches[node.search].is_borrowing() {
-    @borrowed.get_or_insert(node.search, candidate).warning.trail
+    @borrowed.get_or_insert(node.search, candidate).trail
   } else {
-    @offer_to_owner(node, candidate).warning.trail
+    @offer_to_owner(node, candidate).trail
   }
 
-  if kept != candidate.warning.trail { _ = @trails.pop() }
+  if kept != candidate.trail { _ = @trails.pop() }
 }
 
 // Returns the candidate that's kept for its cause. That's the first, except that a path to one of
 // an export's own handles starts at that export if it can, whoever else calls it.
 fn Ascent.offer_to_owner(edit self, node: NodeId, candidate: Candidate) -> Candidate {
   analysis = @analysis
-  Warning { at, history, .. } = candidate.warning
+  Candidate { at, history, .. } = candidate
   cause = Cause { origin: history.origin, place: analysis.location(node), at }
   if not analysis.subject.follows_flags() { return @owned.get_or_insert(cause, candidate) }
 
   fact = analysis.fact(node)
   common = @causes.get_or_insert((cause.place, fact.holders, fact.value), cause)
   edit kept = @owned.get_or_insert(common, candidate)
-  rival = @trails[kept.warning.trail].link.node
+  rival = @trails[kept.trail].link.node
   if common == cause and is_hosts(analysis, node) and not is_hosts(analysis, rival) {
     kept = candidate
   }
@@ -203,33 +241,26 @@ fn is_hosts(analysis: Analysis, node: NodeId) -> Bool {
 
 // Only one instruction is passed up from each search, so this adds a helper's others, once each.
 fn Ascent.add_others(edit self, findings: [Size], edit chosen: List<Candidate>) {
-  claim every finding in findings { is_chosen(chosen, old @analysis, finding) }
-
-  var covered = Set<(Location, Problem)>()
-  for candidate in chosen {
-    invariant every place in covered { has_candidate(chosen, place.0, place.1) }
-
-    covered.add((candidate.warning.at, candidate.warning.problem))
+  claim every finding in findings {
+    any candidate in chosen { candidate.at == (old @analysis).findings.get(finding)?.at }
   }
 
+  var covered = Set.of(chosen.map(candidate => candidate.at))
   for finding in findings {
-    invariant every place in covered { has_candidate(chosen, place.0, place.1) }
+    invariant every place in covered {
+      any candidate in chosen { candidate.at == place }
+    }
 
-    Finding { at, problem, .. } = @analysis.findings[finding]
-    if covered.add((at, problem)) {
+    if covered.add(@analysis.findings[finding].at) {
       chosen.push(Candidate { ..@start(finding), reason: :offending_instruction })
     }
   }
 }
 
-// Moves just the trails that the chosen candidates need to `kept`.
-fn Ascent.move_trails(self, edit chosen: List<Candidate>, edit kept: List<Trail>) {
-  claim every candidate in old chosen {
-    has_candidate(chosen, candidate.warning.at, candidate.warning.problem)
-  }
-
+// Copies just the trails that some candidates need to `kept`, and returns where each one went.
+fn Ascent.copy_trails(self, chosen: [Candidate], edit kept: List<Trail>) -> List<Size> {
   var is_needed = List.filled(@trails.size, false)
-  for candidate in chosen { is_needed[candidate.warning.trail] = true }
+  for candidate in chosen { is_needed[candidate.trail] = true }
   for index, trail in reverse @trails {
     if is_needed[index] and trail.inner is some(inner) { is_needed[inner] = true }
   }
@@ -242,7 +273,7 @@ fn Ascent.move_trails(self, edit chosen: List<Candidate>, edit kept: List<Trail>
     }
   }
 
-  for edit candidate in chosen { candidate.warning.trail = places[candidate.warning.trail] }
+  places
 }
 
 pub type Verdict = passed | violated | unchecked
