@@ -78,6 +78,8 @@
 - An unchecked handle fails the module, with an exit code of its own.
 - A handle that's passed twice among five is still checked, though that has the whole module
   searched: ten million instructions then take about 10 s and 5 GB.
+- With `--flags`, `--spare-facts` also bounds the leaks that a search tells apart, beyond the first
+  100,000. Past that, each place still has its leak, and the handles are reported as unchecked too.
 - The budget doesn't count a helper's exits, so hostile code can take more memory with a larger
   table. README.md has the figures.
 - Names are ASCII letters, digits, `_` and `.`, and don't begin with a digit. A table has at most

@@ -5,6 +5,7 @@
 // others. Beyond that, they share a pool of spare facts.
 import ./bytecode { FunctionId }
 import ./outline { Outline }
+import ./warnings
 
 const facts_per_instruction = 8
 pub const default_spare_facts = 4_000_000
@@ -47,6 +48,12 @@ pub fn Budget.spend(edit self, function: FunctionId, facts: Size) -> Bool {
 // The same, but before it draws on the pool it tries the export that the work is being done for.
 pub fn Budget.spend_for(edit self, export: FunctionId, function: FunctionId, facts: Size) -> Bool {
   @spend(if @allowances[function] >= facts { function } else { export }, facts)
+}
+
+// One fact can leak its handle by each exit of a call, so leaks are counted too. Without flags each
+// is a warning, so any more than these wouldn't be shown. With flags, many may share a warning.
+pub fn max_leaks(follows_flags: Bool, spare: Size) -> Int {
+  warnings.default_limit + 1 + if follows_flags { spare } else { 0 }
 }
 
 // Two upper bounds on the spare facts that a search would draw. Which call pays for a context

@@ -30,7 +30,8 @@ pub fn analyze_suspects(
   exports: [FunctionId],
   spare_facts: Size,
 ) -> Analysis fails TooHard {
-  var analysis = Analysis { subject, budget: none, guide: Guide { screening } }
+  spare_leaks = budget.max_leaks(subject.follows_flags(), spare_facts)
+  var analysis = Analysis { subject, budget: none, spare_leaks, guide: Guide { screening } }
   if subject.follows_flags() {
     analysis.budget = Budget.pooled(subject.outline, exports, spare_facts)
   }
@@ -220,7 +221,13 @@ fn Analysis.scout_for(edit self, cycle: Set<Context>) -> Context fails TooHard {
   screening = @guidance().screening
   approaches = screening.approaches_to(cycle.key_at(0))
   guide = Guide { screening, approaches, depth: @guidance().depth, effort: @guidance().effort }
-  var scout = Analysis { subject: @subject, budget: @budget?.rest(), guide }
+  var scout = Analysis {
+    subject: @subject,
+    budget: @budget?.rest(),
+    spare_leaks: @spare_leaks,
+    guide,
+  }
+
   scout.add_effort(approaches.work + budget.effort_to_scan(@subject.outline.shapes.size))
   for id, shape in @subject.outline.shapes {
     if shape.linkage != :exported { continue }

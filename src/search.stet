@@ -113,6 +113,7 @@ pub type Analysis {
   loopers: Set<FunctionId> = Set(),  // Those of them that may have a loop with no way out.
   sites: List<Site> = [],  // Scratch space.
   budget: Budget?,  // A guided search needs none if the screen has counted its facts.
+  spare_leaks: Int,  // How many more may have a finding of their own.
   guide: Guide? = none,
   rehearsal: Rehearsal? = none,
   // The origins of the handles that each search has given up on, and why.
@@ -140,7 +141,8 @@ pub fn analyze(subject: Subject, spare_facts: Size = budget.default_spare_facts)
     }
   }
 
-  var analysis = Analysis { subject, budget: Budget(subject.outline, spare_facts) }
+  spare_leaks = budget.max_leaks(subject.follows_flags(), spare_facts)
+  var analysis = Analysis { subject, budget: Budget(subject.outline, spare_facts), spare_leaks }
   for id, shape in subject.outline.shapes {
     invariant identical(analysis.subject, subject)
       and analysis.is_in_order()
@@ -383,9 +385,22 @@ fn Analysis.give_up(edit self, cursor: Cursor, reason: Blind) {
 
 // Nothing can use the handle after this step, so it has ended in the state that it's in.
 fn Analysis.lose(edit self, cursor: Cursor, way: Way) {
-  if cursor.value is :handle(state) and not @subject.protocol.states[state].may_end {
+  claim @adds_to(old self, cursor.node.search)
+  claim @has_judged(cursor.node, cursor.value)
+
+  :handle(state) = cursor.value else return
+  if @subject.protocol.states[state].may_end { return }
+  if @spare_leaks > 0 {
+    known = @findings.size
     @report(cursor, way, :leak(state))
+    @spare_leaks -= @findings.size - known
+    return
   }
+
+  // From here on, the handles that leak at a place in the same state share a finding.
+  @give_up(cursor, :over_budget)
+  at = @location(cursor.node)
+  @add_finding(Meeting { search: 0, at, origin: at, problem: :leak(state) }, cursor, way)
 }
 
 fn Analysis.report(edit self, cursor: Cursor, way: Way, problem: Problem) {
@@ -393,8 +408,16 @@ fn Analysis.report(edit self, cursor: Cursor, way: Way, problem: Problem) {
   claim @has_finding(cursor.node, problem)
 
   at = @location(cursor.node)
-  meeting = Meeting { search: cursor.node.search, at, origin: cursor.history.origin, problem }
+  @add_finding(
+    Meeting { search: cursor.node.search, at, origin: cursor.history.origin, problem },
+    cursor,
+    way,
+  )
+}
+
+inline fn Analysis.add_finding(edit self, meeting: Meeting, cursor: Cursor, way: Way) {
   if @met.has(meeting) { return }
+  Meeting { at, problem, .. } = meeting
   @findings.push(Finding { problem, at, link: cursor.link(way), history: cursor.history })
   @met.add(meeting)
 }

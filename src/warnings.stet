@@ -25,8 +25,8 @@ pub data Trail { link: Link, inner: Size? = none, depth: Size = 0 }
 pub data Warnings { all: List<Warning>, trails: List<Trail>, has_more: Bool }
 
 // The most warnings that a report holds.
-pub type Limit = Size where it >= 1
-pub const default_limit: Limit = 100_000
+pub const default_limit = 100_000
+pub type Limit = Size where 1 <= it <= default_limit
 
 // Why a warning is in the report. Among those of the same rank, this comes first in their order.
 type Reason = owners_step | offending_instruction | lenders_call

@@ -1,5 +1,5 @@
 #!/usr/bin/env python3
-"""Checks that small hostile modules end in seconds and within 2 GB, with the default options."""
+"""Checks that small hostile modules end in seconds and within 2 GB, with the default budget."""
 import os
 import random
 import re
@@ -70,6 +70,16 @@ def storing():
     yield "function f(h0)\nn0 = load n0\nunless n0 goto out\nstore n0, h0\nout:\nreturn"
 
 
+def flagged_origins(count, calls):
+    """Only what's known tells the handles apart, so their leaks share a few warnings."""
+    yield "export pay()"
+    for origin in range(count):
+        yield f"n0 = load n0\nif n0 goto a{origin}\nh0 = open()\nn1 = {origin}\ngoto work\na{origin}:"
+    yield "return\nwork:"
+    yield from ["f(h0)"] * calls
+    yield "n0 = n1 < n2\nif n0 goto end\nend:\nabandon(h0)\nreturn"
+
+
 def check_floods(rng):
     """However the warnings multiply, a report holds 100,000 of them, and says that there are more."""
     for title, helper, code in [
@@ -81,7 +91,7 @@ def check_floods(rng):
             bits = rng.randrange(7, 12)
             calls = rng.randrange(3_000_000, 6_000_000) >> bits
             heading = f"{2 ** bits} handles that are {title} by {calls} calls {options}"
-            cost = expect_refused(heading, [*helper, *many_origins(bits, calls)], code, *options)
+            cost = expect_refused(heading, [*helper, *many_origins(bits, calls)], code, "--steps", "8", *options)
             counts = re.search("([0-9,]+) violations?, ([0-9,]+) unchecked, and more not shown", cost.last_line)
             assert counts and sum(int(count.replace(",", "")) for count in counts.groups()) == 100_000, cost
 
@@ -93,4 +103,5 @@ for bits, calls in [(8, 500), (10, 2000)]:
 
 expect_refused("a recursion that shifts its flags", shifting_flags(0), 3, "--flags")
 expect_refused("the same with dead code", shifting_flags(500_000), 3, "--flags")
+expect_refused("leaks that share warnings", [*leaking(), *flagged_origins(1000, 3000)], 1, "--flags", "--steps", "8")
 check_floods(random.Random(1))
