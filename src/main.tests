@@ -1113,3 +1113,32 @@ test "so has each of two calls that let a handle escape" with scenarios {
       ])
   })
 }
+
+// Each export is correct, and has 64 cases of its flags while it holds eight handles.
+fn busy_exports(count: Int) -> Text {
+  opening = List.filled_by(8, at => "h{at} = open()")
+  picks = List.filled_by(6, at => "n9 = load n9;if n9 goto a{at};n{at} = 1;a{at}:")
+  closing = List.filled_by(8, at => "abandon(h{at})")
+  body = "{(opening + picks).join(";")};{testing_flags(6, "b")};{closing.join(";")};return"
+  List.filled_by(count, id => "export pay{id}();{body}").join(";")
+}
+
+// That's enough to follow the flags of twenty such exports, but not to search them all.
+const scant = "--flags --spare-facts 10000"
+
+test "with --flags, unused states don't change the verdict" with scenarios {
+  with_tool(() => {
+    expect check_flags(busy_exports(20), scant) == passed
+    unused = List.filled_by(30, state => "p{state} no - - - - -\n").join("")
+    write_file("table", request_table + unused)
+    expect check_flags(busy_exports(20), scant) == passed
+  })
+}
+
+test "nor does a harmless call that passes a handle twice among five" with scenarios {
+  five = "function five(h0, h1, h2, h3, h4);return"
+  extra = "export extra();h0 = open();five(h0, h1, h1, h1, h1);abandon(h0);return"
+  with_tool(() => {
+    expect check_flags("{busy_exports(20)};{five};{extra}", scant) == passed
+  })
+}
