@@ -1142,3 +1142,59 @@ test "nor does a harmless call that passes a handle twice among five" with scena
     expect check_flags("{busy_exports(20)};{five};{extra}", scant) == passed
   })
 }
+
+// The request table with more states, which at most a call that isn't imported leads to.
+fn padded_table(edit rng: random.Rng) -> Text {
+  count = rng.between(1, 70)
+  var rows = request_table.lines()
+    .filter(line => not line.is_blank() and not line.starts_with("#"))
+    .map(line => "{line}")
+  for state in 0..count {
+    cells = List.filled_by(4, _ => generator.pick(edit rng, ["-", "opened", "p{rng.below(count)}"]))
+    rows.insert(rng.between(2, rows.size), "p{state} no - {cells.join(" ")}")
+  }
+
+  for at, edit row in rows {
+    is_closed = row.contains("yes")
+    row.add(
+      if at == 0 { " park" } else if at == 1 or is_closed { " -" } else { " p{rng.below(count)}" }
+    )
+  }
+
+  rows.join("\n")
+}
+
+// A correct export that passes two handles and a null on in any parameters, through some helpers.
+fn wide_calls(edit rng: random.Rng) -> Text {
+  (width, depth) = (generator.pick(edit rng, [5, 6, 9, 64]), rng.between(1, 6))
+  parameters = List.filled_by(width, slot => "h{slot}").join(", ")
+  arguments = List.filled_by(width, _ => "h{rng.below(3)}").join(", ")
+  var code =
+    "export extra();h0 = open();h1 = open();wide0({arguments});abandon(h0);abandon(h1);return"
+  for level in 0..depth {
+    onward = List.filled_by(width, _ => "h{rng.below(width)}").join(", ")
+    code.add(";function wide{level}({parameters});wide{level + 1}({onward});return")
+  }
+
+  "{code};function wide{depth}({parameters});return"
+}
+
+test "nor do any such states or calls change a report" (seed: u64) with scenarios {
+  set_time_limit(120s)
+  var rng = random.new(seed)
+  faulty = generator.random_relay(edit rng).replace("if n0", "n0 = load n0\nif n0")
+  module = "{faulty}{busy_exports(10)};".replace(";", "\n")
+  command = "check table module --flags --spare-facts 10000"
+  with_tool(() => {
+    write_file("module", module)
+    before = run_command(command)
+    expect not before.stdout.contains("too many cases")
+
+    write_file("module", module + wide_calls(edit rng).replace(";", "\n"))
+    expect run_command(command) == before
+
+    write_file("module", module)
+    write_file("table", padded_table(edit rng))
+    expect run_command(command) == before
+  })
+}

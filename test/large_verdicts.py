@@ -5,6 +5,7 @@ import os
 import sys
 
 sys.dont_write_bytecode = True
+import costs
 import large
 import payments
 
@@ -26,4 +27,29 @@ def check_harmless_changes():
     assert filecmp.cmp("report", "changed", shallow=False), "the changes have altered the report"
 
 
+def busy_exports():
+    """They're correct, and their flags are followed, but a search of them all runs out of budget."""
+    for index in range(2000):
+        yield f"export busy{index}()"
+        yield from (f"h{slot} = open()" for slot in range(8))
+        yield from costs.choices(range(6))
+        yield from costs.tests(range(6))
+        yield from (f"abandon(h{slot})" for slot in range(8))
+        yield "return"
+
+
+def check_long_reports():
+    """Those exports get no warnings, however long the paths of others are, or however many."""
+    for leaks, options, last_line in [
+        (3000, [], "failed: 3,000 violations, 0 unchecked"),
+        (3000, ["--full", "--steps", "5000"], "failed: 3,000 violations, 0 unchecked"),
+        (99_999, ["--steps", "50", "--full"], "failed: 99,999 violations, 0 unchecked"),
+        (100_001, ["--steps", "1"], "failed: 100,000 violations, 0 unchecked, and more not shown"),
+    ]:
+        with open("module", "w") as listing:
+            listing.write(large.IMPORTS + "\n".join([*busy_exports(), *large.many_leaks(leaks)]))
+        large.expect_verdict("module", 1, last_line, options=["--flags", *options])
+
+
+check_long_reports()
 check_harmless_changes()
