@@ -116,6 +116,7 @@ fn check_source(rules: Protocol, file: cli.File, source: Source, options: CheckO
   }
 
   var subject = Subject(rules, outline, never_fails) catch e { fail problem_in(file, "{e}") }
+  subject.drop_unused_states()
   if options.flags {
     subject.follow_flags(instructions.read_all(subject.outline, source), options.spare_facts)
   }

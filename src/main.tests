@@ -154,6 +154,23 @@ test "the command prints the plain checker's report" (seed: u64) with scenarios 
   })
 }
 
+test "so it does if the module imports just some of a wide table's calls" (seed: u64)
+    with scenarios {
+  var rng = random.new(seed)
+  rules = random_table(edit rng, each(generator.Scale.all))
+  var text = random_listing(edit rng)
+  for name in ["open", "validate", "amount", "finish", "abandon"] {
+    if rng.chance(0.3) { text = text.replace("{name}(", "other_{name}(") }
+  }
+
+  with_tool(() => {
+    write_file("rules", rules)
+    write_file("module", text)
+    expect run_command("check rules module").stdout
+      == plain_report(rules, text, false, 100, budget.default_spare_facts)
+  })
+}
+
 // This is too large to be read whole, and fills two pieces.
 fn large_listing() -> Text {
   padding = "# {"-".repeat(2000)}\n"

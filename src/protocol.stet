@@ -12,14 +12,17 @@ import ./syntax { Mistake, is_name, without_comment }
 pub type StateId = u16
 pub type CallId = u32
 
-pub data State { name: Text, may_end: Bool }
+// A handle is closed once it may end and no call can change its state again.
+pub data State { name: Text, may_end: Bool, is_closed: Bool = false }
 pub data Move { on_success: StateId, on_failure: StateId }
 
 pub type Effect =
   | opens(StateId)
   | moves(List<Move?>)  // For each state, where the call leads, or none if it isn't allowed.
 
-pub data Call { name: Text, can_fail: Bool, effect: Effect }
+// A call `closes` if it leads some handle to a closed state, as `finish` and `abandon` do.
+pub data Call { name: Text, can_fail: Bool, effect: Effect, closes: Bool = false }
+
 pub type Protocol { pub readonly states: List<State>, pub readonly calls: List<Call> }
 
 // A line of the table, split into words.
@@ -61,7 +64,13 @@ pub fn parse(text: Str) -> Protocol fails Mistake {
     fail new_row.mistake("no call opens a handle")
   }
 
-  Protocol { states: state_rows.map(parse_state), calls }
+  var states = state_rows.map(parse_state)
+  for id, edit state in states {
+    state.is_closed = state.may_end and is_final(StateId(id), calls)
+  }
+
+  for edit call in calls { call.closes = leads_to_closed(call, states) }
+  Protocol { states, calls }
 }
 
 fn split_rows(text: Str) -> List<Row> {
@@ -146,20 +155,67 @@ pub fn Call.move_from(self, state: StateId) -> Move? {
   moves[state]
 }
 
-// A handle is closed once it may end and no call can change its state again.
-pub fn Protocol.is_closed(self, state: StateId) -> Bool {
+fn is_final(state: StateId, calls: [Call]) -> Bool {
   stays = Move { on_success: state, on_failure: state }
-  @states[state].may_end and @calls.all(call => (call.move_from(state) else stays) == stays)
+  calls.all(call => (call.move_from(state) else stays) == stays)
 }
 
-// Whether the call closes handles, as `finish` and `abandon` do.
-pub fn Protocol.closes(self, call: Call) -> Bool {
+fn leads_to_closed(call: Call, states: [State]) -> Bool {
   :moves(moves) = call.effect else return false
   for state, cell in moves {
-    if cell is some(move) and move.on_success != state and @is_closed(move.on_success) {
+    if cell is some(move) and move.on_success != state and states[move.on_success].is_closed {
       return true
     }
   }
 
   false
+}
+
+// Leaves out the states that no handle can come to, if just some of the calls are made. The other
+// calls' columns are then of no use.
+pub fn Protocol.narrowed_to(self, made: [CallId]) -> Protocol {
+  @with_states(@states_reached(made))
+}
+
+fn Protocol.states_reached(self, made: [CallId]) -> Set<StateId> {
+  var reached = Set<StateId>(), next = 0
+  for id in made {
+    if @calls[id].effect is :opens(state) { reached.add(state) }
+  }
+
+  while next < reached.size {
+    for id in made {
+      move = @calls[id].move_from(reached.key_at(next)) else continue
+      reached.extend([move.on_success, move.on_failure])
+    }
+
+    next += 1
+  }
+
+  reached
+}
+
+// The same table with just some of its rows, in their order in `kept`. A cell that leads to any
+// other is blanked.
+fn Protocol.with_states(self, kept: Set<StateId>) -> Protocol {
+  rows = kept.keys()
+  calls = @calls.map(call => {
+    effect: Effect = if call.effect is :opens(state) and kept.position(state) is some(row) {
+      :opens(StateId(row))
+    } else {
+      :moves(rows.map(state => renumbered(call.move_from(state), kept)))
+    }
+
+    Call { ..call, effect }
+  })
+
+  Protocol { states: rows.map(state => @states[state]), calls }
+}
+
+fn renumbered(cell: Move?, kept: Set<StateId>) -> Move? {
+  move = try cell
+  Move {
+    on_success: StateId(try kept.position(move.on_success)),
+    on_failure: StateId(try kept.position(move.on_failure)),
+  }
 }

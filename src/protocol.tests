@@ -26,8 +26,16 @@ test "a state that may end is closed only if nothing leads out of it" {
     held   no    -     -     idle    -      held
     gone   yes   -     -     -       -      gone
     """)
-  expect [u16(0), 1, 2].map(state => protocol.is_closed(state)) == [false, false, true]
-  expect protocol.calls.map(call => protocol.closes(call)) == [false, false, false, true, false]
+  expect protocol.states.map(state => state.is_closed) == [false, false, true]
+  expect protocol.calls.map(call => call.closes) == [false, false, false, true, false]
+}
+
+test "a narrowed table has just the states that its calls reach, and still knows what closes" {
+  narrowed = parse(request_table).narrowed_to([0, 3, 4])
+  expect narrowed.states.map(state => "{state.name} {state.is_closed}")
+    == ["opened false", "abandoned true"]
+  expect narrowed.calls[4].move_from(0) == Move { on_success: 1, on_failure: 0 }
+  expect narrowed.calls[3].effect == :moves([none, none]) and narrowed.calls[3].closes
 }
 
 // In these tables, a semicolon stands for a line break.

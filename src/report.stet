@@ -108,8 +108,8 @@ fn Report.heading(edit self, warning: Warning) -> Text {
 
 fn Report.misuse_title(self, call: CallId, state: StateId) -> Str {
   rules = @subject.protocol
-  if not rules.is_closed(state) { return "out of order" }
-  if rules.closes(rules.calls[call]) { "double finish" } else { "use after closing" }
+  if not rules.states[state].is_closed { return "out of order" }
+  if rules.calls[call].closes { "double finish" } else { "use after closing" }
 }
 
 fn blind_reason(blind: Blind, handle: Str) -> Text {

@@ -93,6 +93,12 @@ spec fn is_role(
   }
 }
 
+// The screen only has room for so many states, so it's spared those that the imports can't lead to.
+pub fn Subject.drop_unused_states(edit self) {
+  made = @imports.filter_map((_, role) => if role is :governed(id) { id } else { none })
+  @protocol = @protocol.narrowed_to(made)
+}
+
 // Leaves just the paths that agree with what's known. `bodies` has each function's instructions.
 pub fn Subject.follow_flags(edit self, bodies: [List<Instruction>], spare_facts: Size) {
   @variants = unfolding.unfold(self, bodies, spare_facts)
