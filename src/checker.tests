@@ -134,7 +134,7 @@ test "a helper with many parameters can be lent a handle in one of them, or in t
   module = listing_of(
     "export a();h0 = open();f(h1, h1, {each("h0", "h1")}, h1, h0);finish(h0);return;{helper}"
   )
-  expect tuned(request_table, module, usual) == expected(request_table, module, usual)
+  expect guided(request_table, module, usual) == expected(request_table, module, usual)
 }
 
 test "ties can go deeper than searches may nest" {
@@ -194,7 +194,7 @@ test "a guided search gives way to a whole one if its scouts nest too deeply" {
   expect compare_searches(270582939695) == 1
 }
 
-// Returns how many of its modules were too hard to guide, apart from those with wide calls.
+// Returns how many of its modules were too hard to guide.
 fn compare_searches(seed: u64) -> Int {
   var rng = random.new(seed), too_hard = 0
   for _ in 0..20 {
@@ -203,7 +203,7 @@ fn compare_searches(seed: u64) -> Int {
     settings = random_settings(edit rng, 10_000_000)
     subject = flagged_subject(rules, module, settings.spare_facts)
     written = guided_report(subject, module, settings) catch TooHard(_) {
-      too_hard += Int(subject.outline.shapes.all(shape => shape.handles <= 4))
+      too_hard += 1
       continue
     }
 

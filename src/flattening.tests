@@ -15,12 +15,7 @@ test "the screen has a suspect just if a search with flags finds a problem" (see
     (rules, text) = generator.random_flagged(edit rng)
     subject = flagged_subject(rules, text, 1_000_000)
     flat = flatten(subject, 1 << 30)
-    screened = screening.screen(flat, 1 << 30) catch _ {
-      // As without flags, it gives up on a handle that's passed twice among five.
-      expect subject.outline.shapes.any(shape => shape.handles > 4)
-      continue
-    }
-
+    screened = screening.screen(flat, 1 << 30)
     expect screened.suspects.is_empty() == search.analyze(subject).findings.is_empty()
   }
 }

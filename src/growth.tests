@@ -30,7 +30,7 @@ pub fn grow(edit rng: Rng, edits: Int) -> Family {
   rules = lenient_table(edit rng, state_count)
   var bodies = List<Body>()
   for id in 0..export_count + rng.between(1, 4) { bodies.push(first_body(edit rng, id)) }
-  is_hard = state_count > 31 or bodies.any(body => body.shape.handles > 4)
+  is_hard = state_count > 31
 
   parsed = protocol.parse(rules)
   var variants = List<Variant>(), reached = List.filled_by(export_count, id => id), facts = 0

@@ -4,8 +4,10 @@ part of screening
 // A variant's copies differ only in their exits, so the first speaks for it in all else.
 fn Screening.mode_of(self, context: Context, result: u32 = 0) -> ModeId {
   handles = @subject.outline.shapes[context.variant].handles
-  index = modes.mode_index(handles, context.holders) catch _ { panic("the screen saw every call") }
-  @first_modes[@subject.copies.of(context.variant, result)] + index
+  function = @subject.copies.of(context.variant, result)
+  index =
+    @overlaps.mode_index(function, handles, context.holders) else panic("the screen saw every call")
+  @first_modes[function] + index
 }
 
 pub fn Screening.is_troubled(self, context: Context) -> Bool {
@@ -107,7 +109,7 @@ pub fn Screening.may_approach(self, approaches: Approaches, export: FunctionId) 
     op = code.op(index)
     if op.action != :call { continue }
     first = @first_modes[op.callee]
-    count = modes.mode_count(outline.shapes[op.callee])
+    count = @mode_count(op.callee)
     if approaches.by_mode[first..first + count].any(lanes => lanes != 0) { return true }
   }
 

@@ -2,6 +2,7 @@
 //
 // A mode is a way of calling a function: the set of parameters that hold the value being followed.
 // In its first mode that's none of them, and it only has the handles that it owns.
+import ./bytecode { FunctionId }
 import ./holders { Holders }
 import ./pieces { Shape }
 import ./protocol { Call, Move, Protocol }
@@ -44,6 +45,7 @@ pub inline fn for_each_lane<E>(lanes: Lanes, visit: fn(Lane) fails E) {
 pub type ModeId = u32
 
 // With more handle parameters than this, there's a mode for each, but not for each set of them.
+// `Overlaps` adds the sets that are needed.
 const max_for_every_set = 4
 
 pub fn mode_count(shape: Shape) -> u32 {
@@ -61,16 +63,16 @@ pub fn holders_in(shape: Shape, index: u32) -> Holders {
   }
 }
 
-pub inline fn mode_index(handles: u8, passed: Holders) -> u32 fails TooHard {
+pub inline fn mode_index(handles: u8, passed: Holders) -> u32? {
   if handles <= max_for_every_set { return u32(passed.bits) }
-  if passed.bits.count_ones() > 1 { fail TooHard {} }
+  if passed.bits.count_ones() > 1 { return none }
   u32(passed.bits.bit_width())
 }
 
 // A call's mode is one of its callee's, and is the one that was walked for just those parameters.
 pub proof fn finds_its_mode(shape: Shape, passed: Holders) {
   require passed.bits < 1 << shape.handles
-  claim if mode_index(shape.handles, passed) returns index {
+  claim if mode_index(shape.handles, passed) is some(index) {
     index < mode_count(shape)
       and holders_in(shape, index) == passed
       and (index == 0) == passed.is_empty()
@@ -81,6 +83,47 @@ pub proof fn finds_its_mode(shape: Shape, passed: Holders) {
   prove if bits != 0 and bits & (bits -% 1) == 0 {
     bits == u64(1) <<% (bits.bit_width() - 1)
   } by bits
+}
+
+// A function with many handle parameters, and several of them that a call lends one value in.
+pub data Overlap { function: FunctionId, passed: Holders }
+
+// The overlaps that have a mode. Those come after their function's usual ones.
+pub type Overlaps { by_function: Map<FunctionId, List<Holders>> = Map() }
+
+// Hostile code could have any number.
+const max_overlaps_per_function = 256
+
+pub fn Overlaps.new() -> Overlaps { Overlaps {} }
+
+pub fn Overlaps.add(edit self, overlap: Overlap) fails TooHard {
+  edit sets = @by_function.get_or_insert(overlap.function, [])
+  _ = sets.push_unique(overlap.passed)
+  if sets.size > max_overlaps_per_function { fail TooHard {} }
+}
+
+// These three are as above, for all of a function's modes.
+pub inline fn Overlaps.mode_count(self, function: FunctionId, shape: Shape) -> u32 {
+  if shape.handles <= max_for_every_set { return mode_count(shape) }
+  mode_count(shape) + u32(@by_function.get(function)?.size else 0)
+}
+
+pub fn Overlaps.holders_in(self, function: FunctionId, shape: Shape, index: u32) -> Holders {
+  if index < mode_count(shape) { return holders_in(shape, index) }
+  (@by_function.get(function) else panic("it has more modes"))[index - mode_count(shape)]
+}
+
+pub inline fn Overlaps.mode_index(
+  self,
+  function: FunctionId,
+  handles: u8,
+  passed: Holders,
+) -> u32? {
+  mode_index(handles, passed) else @added_index(function, handles, passed)
+}
+
+fn Overlaps.added_index(self, function: FunctionId, handles: u8, passed: Holders) -> u32? {
+  u32(handles) + 1 + u32(try (try @by_function.get(function)).find(passed))
 }
 
 // A value that's lent in any of `lanes` can leave by `ending` in the lane `to`, which isn't one of

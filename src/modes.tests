@@ -2,8 +2,18 @@ import ./samples { request_table }
 
 test "a mode's parameters lead back to it" {
   shape = Shape { linkage: :private, handles: each(0, 1, 4, 5, 64), numbers: 0, output: :nothing }
-  for index in 0..mode_count(shape) {
-    expect mode_index(shape.handles, holders_in(shape, index)) == index
+  var overlaps = Overlaps()
+  if shape.handles > 4 {
+    for bits in [u64(3), 30, 3] {
+      overlaps.add(Overlap { function: 7, passed: Holders { bits } })
+    }
+
+    expect overlaps.mode_count(7, shape) == mode_count(shape) + 2
+    expect overlaps.mode_index(8, shape.handles, Holders { bits: 3 }) is none
+  }
+
+  for index in 0..overlaps.mode_count(7, shape) {
+    expect overlaps.mode_index(7, shape.handles, overlaps.holders_in(7, shape, index)) == index
   }
 }
 

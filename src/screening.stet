@@ -10,7 +10,7 @@ import ./bytecode { FunctionId }
 import ./call_order { CallOrder }
 import ./holders { Holders }
 import ./modes { Lane, Lanes, ModeId, Summaries, Summary, TooHard, every_lane, just, null_only }
-import ./modes { lane_of, value_in }
+import ./modes { Overlap, Overlaps, lane_of, value_in }
 import ./roles { Subject }
 import ./search { Context, Ending, Exit }
 import ./skimmer { Digests, Skimmer }
@@ -35,6 +35,8 @@ pub type Screening {
   pub readonly max_effort: Int,
   first_modes: List<ModeId>,  // For each function.
   first_helper_mode: ModeId = 0,
+  overlaps: Overlaps,
+  missing: List<Overlap> = [],  // If there are any, the rest is of no use.
   summaries: Summaries,
   modes: List<Mode> = [],
   calls: List<Call> = [],
@@ -48,12 +50,40 @@ const no_mode: ModeId = u32.max_value()
 // How many functions a core takes at a time.
 pub const default_batch_size = 256
 
+// Each round finds the overlaps that are one call deeper.
+const max_rounds = 32
+
 // Fails unless it's sure that a search of the whole module would stay within its budget.
 pub fn screen(
   subject: Subject,
   spare_facts: Size,
   batch_size: Int = default_batch_size,
 ) -> Screening fails TooHard {
+  claim if succeeds {
+    last screen_with(subject: screened) returned screening
+      and identical(screened, subject)
+      and result.suspects == screening.suspects
+      and screening.missing.is_empty()
+  }
+
+  var overlaps = Overlaps()
+  for _ in 0..max_rounds {
+    screening = screen_with(subject, overlaps, spare_facts, batch_size)
+    if screening.missing.is_empty() { return screening }
+    for overlap in screening.missing { overlaps.add(overlap) }
+  }
+
+  fail TooHard {}
+}
+
+fn screen_with(
+  subject: Subject,
+  overlaps: Overlaps,
+  spare_facts: Size,
+  batch_size: Int,
+) -> Screening fails TooHard {
+  from subject
+
   // No export is skipped. Each is either cleared or a suspect.
   claim every id in 0..subject.outline.shapes.size {
     if succeeds and is_export(subject, id) {
@@ -76,11 +106,20 @@ pub fn screen(
   may_end = modes.may_end_in(subject.protocol)
   first_modes = List.filled(subject.outline.shapes.size, no_mode)
   max_effort = budget.max_effort(subject.outline)
-  var screening = Screening { subject, may_end, max_effort, first_modes, summaries: Summaries(0) }
+  var screening = Screening {
+    subject,
+    may_end,
+    max_effort,
+    first_modes,
+    overlaps,
+    summaries: Summaries(0),
+  }
+
   screening.add_imports()
   screening.add_helpers(CallOrder(subject.outline), batch_size)
 
   var tally = screening.walk_exports(4 * batch_size)
+  screening.missing.extend(tally.missing)
   screening.lend_down(edit tally)
   screening.tally_helpers(edit tally)
   if not tally.estimate.is_within(spare_facts) { fail TooHard {} }
@@ -106,13 +145,17 @@ fn grouped(exports: [FunctionId], edit related: graph.UnionFind) -> List<List<Fu
   by_root.values()
 }
 
+inline fn Screening.mode_count(self, function: FunctionId) -> u32 {
+  @overlaps.mode_count(function, @subject.outline.shapes[function])
+}
+
 fn Screening.add_imports(edit self) {
   subject = @subject
   for function, role in subject.imports {
     shape = subject.outline.shapes[function]
     is_dead_end = subject.copies.is_dead_end(function)
     @first_modes[function] = @summaries.end()
-    for index in 0..modes.mode_count(shape) {
+    for index in 0..@mode_count(function) {
       summary = modes.import_summary(subject.protocol, role, shape, index > 0)
       @summaries.push(if is_dead_end { Summary { is_dead_end } } else { summary })
       @modes.push(Mode { function, group: @first_modes[function] })
@@ -123,7 +166,12 @@ fn Screening.add_imports(edit self) {
 }
 
 // What was found about the modes of some consecutive groups.
-data Batch { summaries: Summaries, modes: List<Mode> = [], calls: List<Call> = [] }
+data Batch {
+  summaries: Summaries,
+  modes: List<Mode> = [],
+  calls: List<Call> = [],
+  missing: List<Overlap> = [],
+}
 
 fn Screening.add_helpers(edit self, order: CallOrder, batch_size: Int) {
   levels = order.level_starts
@@ -131,7 +179,7 @@ fn Screening.add_helpers(edit self, order: CallOrder, batch_size: Int) {
   for group in 0..levels[levels.size - 1] {
     for function in order.group(group) {
       @first_modes[function] = next_mode
-      next_mode += modes.mode_count(@subject.outline.shapes[function])
+      next_mode += @mode_count(function)
     }
   }
 
@@ -157,6 +205,7 @@ fn Screening.add_helpers(edit self, order: CallOrder, batch_size: Int) {
       }
 
       @calls.extend(batch.calls)
+      @missing.extend(batch.missing)
     }
   }
 }
@@ -167,6 +216,7 @@ fn Screening.sum_up(self, order: CallOrder, first_group: Int, end_group: Int) ->
   var walker = Walker()
   for group in first_group..end_group { @sum_up_group(order.group(group), edit walker, edit batch) }
   batch.calls = take walker.calls
+  batch.missing = take walker.missing
   batch
 }
 
@@ -177,7 +227,7 @@ fn Screening.sum_up_group(self, functions: [FunctionId], edit walker: Walker, ed
   group = batch.summaries.end()
   for function in functions {
     walker.allow(outline.code(function))
-    batch.summaries.push_empty(modes.mode_count(outline.shapes[function]))
+    batch.summaries.push_empty(@mode_count(function))
   }
 
   first_call = walker.calls.size
@@ -186,9 +236,9 @@ fn Screening.sum_up_group(self, functions: [FunctionId], edit walker: Walker, ed
     var has_changed = false, may_trap = false
     for function in functions {
       shape = outline.shapes[function]
-      for index in 0..modes.mode_count(shape) {
+      for index in 0..@mode_count(function) {
         known = @known(function, batch.summaries)
-        parameters = modes.holders_in(shape, index)
+        parameters = @overlaps.holders_in(function, shape, index)
         if index == 0 { walker.walk_own(known) } else { walker.walk_lent(known, parameters) }
         if seeks_traps { walker.find_traps(known, parameters) }
 
@@ -221,6 +271,7 @@ inline fn Screening.known(self, function: FunctionId, recent: Summaries) -> Know
     may_end: @may_end,
     first_modes: @first_modes,
     first_helper_mode: @first_helper_mode,
+    overlaps: @overlaps,
     earlier: @summaries,
     recent,
   }
@@ -230,6 +281,7 @@ type Tally {
   lent: List<Lanes>,  // For each mode, the lanes that it's called in.
   estimate: Estimate = Estimate {},
   suspects: List<FunctionId> = [],
+  missing: List<Overlap> = [],
   related: graph.UnionFind,  // Joins each function to those that it calls and meets trouble in.
 }
 
@@ -238,6 +290,7 @@ data ExportBatch {
   calls: List<Call> = [],
   estimate: Estimate = Estimate {},
   suspects: List<(FunctionId, List<Call>)> = [],
+  missing: List<Overlap> = [],
 }
 
 fn Screening.walk_exports(self, batch_size: Int) -> Tally {
@@ -298,6 +351,7 @@ fn Screening.tally_batch(self, batch: ExportBatch, edit tally: Tally) {
 
   for call in batch.calls { tally.lent[call.callee] |= call.cases.lanes }
   tally.estimate.add(batch.estimate)
+  tally.missing.extend(batch.missing)
   for (export, calls) in batch.suspects {
     tally.suspects.push(export)
     @note_trouble(export, calls, every_lane, edit tally)
@@ -322,6 +376,7 @@ fn Screening.walk_export_batch(self, digests: Digests, first: Int, end: Int) -> 
   }
 
   batch.calls = take walker.calls
+  batch.missing = take walker.missing
   batch
 }
 
@@ -418,7 +473,7 @@ fn Screening.tally_helpers(self, edit tally: Tally) {
     if first == no_mode or first < @first_helper_mode { continue }
     function = FunctionId(id)
     var facts = 0, loans = 0, contexts = 0
-    for mode in first..first + modes.mode_count(outline.shapes[id]) {
+    for mode in first..first + @mode_count(function) {
       searches = if mode == first { 1 } else { tally.lent[mode].count_ones() }
       facts += searches * @modes[mode].facts
       loans += searches * @modes[mode].loans

@@ -52,12 +52,7 @@ test "so there is where some imports never fail, with flags or without" (seed: u
     hosted = generator.random_hosted(edit rng)
     subject = hosted.subject(hosted.text, follows_flags: round % 2 == 0)
     flat = if subject.follows_flags() { flattening.flatten(subject, 1 << 30) } else { subject }
-    screened = screen(flat, 1 << 30) catch _ {
-      // It gives up on a handle that's passed twice among five.
-      expect subject.outline.shapes.any(shape => shape.handles > 4)
-      continue
-    }
-
+    screened = screen(flat, 1 << 30)
     expect screened.suspects.is_empty() == search.analyze(subject).findings.is_empty()
   }
 }
@@ -95,8 +90,25 @@ test "the search stays within the least budget that the screen accepts" (seed: u
     expect_budget_is_enough(random_table(edit rng), random_listing(edit rng))
   }
 
+  expect_budget_is_enough(cyclic_table, random_listing(edit rng, :wide))
   expect_budget_is_enough(cyclic_table, random_tangle(edit rng))
   expect_budget_is_enough(cyclic_table, random_export(edit rng))
+}
+
+test "the screen gives up on a handle that's passed twice among five too deeply" {
+  depth = each(31, 32)
+  parameters = "h0, h1, h2, h3, h4"
+  var code = "export a();h0 = open();f1(h0, h0, h0, h0, h0);abandon(h0);return"
+  for level in 1..depth {
+    code.add(";function f{level}({parameters});f{level + 1}({parameters});return")
+  }
+
+  code.add(";function f{depth}({parameters});return")
+  if depth < max_rounds {
+    expect suspects_in(code) == []
+  } else {
+    expect suspects_in(code) fails TooHard {}
+  }
 }
 
 const halting_helpers = """

@@ -27,6 +27,7 @@ type Maze {
   free: List<Lanes> = [],
   trapped: List<Lanes> = [],
   starts: List<(u32, Lanes)> = [],  // Where the function's own handles start, and in which lanes.
+  missing: List<Overlap> = [],
   steps: Int = 0,
 }
 
@@ -52,7 +53,8 @@ pub fn Walker.find_traps(edit self, known: Known, parameters: Holders) fails Too
   entry = maze.node_at(0, parameters)
   maze.solve(@steps_left)
   is_stuck = maze.starts.any(((node, lanes)) => maze.trapped[node] & lanes != 0)
-  (trapped, steps) = (maze.trapped[entry], maze.steps)
+  (trapped, steps, missing) = (maze.trapped[entry], maze.steps, take maze.missing)
+  @missing.append(missing)
   @spend(steps)
   if is_stuck { (@has_own_trouble, @summary.troubled) = (true, every_lane) }
   @summary.trapped = trapped & ~@summary.troubled
@@ -90,7 +92,7 @@ fn spread_back(edges: [Edge], edit marks: [Lanes], max_steps: Int) -> Int fails 
 }
 
 // A null is never stuck, so a test of the value goes the way that a handle would.
-inline fn Maze.add_edges(edit self, source: u32) fails TooHard {
+inline fn Maze.add_edges(edit self, source: u32) {
   Node { at, holders, .. } = @nodes[source]
   site = @sites[at]
   is_read = not holders.within(site.reads).is_empty()
@@ -108,11 +110,16 @@ inline fn Maze.add_edges(edit self, source: u32) fails TooHard {
   }
 }
 
-inline fn Maze.add_call(edit self, source: u32, is_passed: Bool) fails TooHard {
+inline fn Maze.add_call(edit self, source: u32, is_passed: Bool) {
   Node { at, holders, .. } = @nodes[source]
   (known, word) = (@known, @sites[at].word)
   first_mode = known.first_modes[known.code.with_op(word, op => op.callee)]
-  callee = known.summary(known.mode_for(word, first_mode, holders))
+  mode = known.mode_for(word, first_mode, holders) else {
+    @missing.push(known.overlap_at(word, holders))
+    return @go_on(source, false, every_case)
+  }
+
+  callee = known.summary(mode)
   @free[source] |= if callee.is_dead_end { every_lane } else { callee.relieved | callee.troubled }
   @trapped[source] = callee.trapped
 

@@ -4,7 +4,7 @@ import ./holders { Holders, only }
 import ./liveness { Site }
 import ./loops
 import ./modes { Lane, Lanes, ModeId, Summaries, Summary, TooHard, every_lane, just, null_only }
-import ./modes { has_lane }
+import ./modes { Overlap, Overlaps, has_lane }
 import ./ops { Word }
 import ./pieces { Code, Shape }
 import ./search { Ending }
@@ -19,6 +19,7 @@ pub data Known {
   may_end: Lanes,
   first_modes: [ModeId],
   first_helper_mode: ModeId,  // The imports' come before it.
+  overlaps: read Overlaps,
   earlier: read Summaries,
   recent: read Summaries,
 }
@@ -27,11 +28,15 @@ inline fn Known.summary(self, mode: ModeId) -> read Summary {
   if mode < @recent.first { @earlier.of(mode) } else { @recent.of(mode) }
 }
 
-// The mode that a call is made in, if these registers hold the value.
-inline fn Known.mode_for(self, word: Word, first_mode: ModeId, holders: Holders) -> ModeId
-    fails TooHard {
-  (handles, passed) = @code.with_op(word, op => (op.handles, @code.passed(op, holders)))
-  first_mode + modes.mode_index(handles, passed)
+// The mode that a call is made in, if these registers hold the value. An overlap may not have one.
+inline fn Known.mode_for(self, word: Word, first_mode: ModeId, holders: Holders) -> ModeId? {
+  (callee, handles, passed) =
+    @code.with_op(word, op => (op.callee, op.handles, @code.passed(op, holders)))
+  first_mode + (try @overlaps.mode_index(callee, handles, passed))
+}
+
+fn Known.overlap_at(self, word: Word, holders: Holders) -> Overlap {
+  @code.with_op(word, op => Overlap { function: op.callee, passed: @code.passed(op, holders) })
 }
 
 // Some cases of a value. For one that's lent, `lanes` are those that it came in. It's still in
@@ -97,8 +102,9 @@ pub type Walker {
   // These two are about the last mode that was walked.
   pub readonly summary: Summary = Summary {},
   pub readonly cost: Cost = Cost {},
-  pub calls: List<Call> = [],  // Each walk adds its calls of helpers.
-  end: u32 = 0,                // The number of ops.
+  pub calls: List<Call> = [],       // Each walk adds its calls of helpers.
+  pub missing: List<Overlap> = [],  // And the overlaps that it met, and found no mode for.
+  end: u32 = 0,                     // The number of ops.
   sites: List<Site> = [],
   turns: List<Turn> = [],
   arrivals: List<Arrival> = [Arrival {}],  // The first stands for none.
@@ -499,6 +505,12 @@ inline fn Walker.cross_call(
   spec flight = Flight { at, holders, cases }
   spec site = (old @sites)[at]
   claim if succeeds { @adds_to(old self) }
+  claim if succeeds and callee_of(known, site.word, (old @turns)[at].callee, holders) is none {
+    every lane: Lane {
+      if has_lane(cases.lanes, lane) { has_lane(@summary.troubled, lane) }
+    }
+  }
+
   claim if succeeds
       and callee_of(known, site.word, (old @turns)[at].callee, holders) is some(summary) {
     every lane: Lane {
@@ -512,7 +524,13 @@ inline fn Walker.cross_call(
     }
   }
 
-  mode = known.mode_for(@sites[at].word, @turns[at].callee, holders)
+  mode = known.mode_for(@sites[at].word, @turns[at].callee, holders) else {
+    // Nothing can be cleared by this walk, but it goes on to find what else is missing.
+    @missing.push(known.overlap_at(@sites[at].word, holders))
+    @summary.troubled |= cases.lanes
+    return (cases.lanes, cases.lanes)
+  }
+
   callee = known.summary(mode)
   @summary.troubled |= cases.leading_to(callee.troubled)
   if is_lent { @summary.relieved |= cases.leading_to(callee.relieved) }

@@ -18,12 +18,14 @@ fn summaries_of(code: Str) -> (Summary, Summary) {
   }
 
   recent = Summaries(imports.end())
+  overlaps = Overlaps()
   known = Known {
     shape: outline.shapes[0],
     code: outline.code(0),
     may_end: ~still_open,
     first_modes,
     first_helper_mode: imports.end(),
+    overlaps,
     earlier: imports,
     recent,
   }

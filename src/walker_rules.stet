@@ -96,7 +96,8 @@ spec fn is_effect(
   word = site.word
   is_read = not item.holders.within(site.reads).is_empty()
   if is_read and word.does(:call) {
-    callee = callee_of(known, word, turn.callee, item.holders) else return false
+    callee =
+      callee_of(known, word, turn.callee, item.holders) else return effect == :is_trouble(item.lane)
     return is_call_effect(callee, is_lent, site, item, effect)
   }
 
@@ -121,9 +122,9 @@ spec fn is_effect(
   }
 }
 
-// It's optional since a proof takes a call that doesn't return for none.
+// It's none for an overlap that has no mode.
 fn callee_of(known: Known, word: Word, first_mode: ModeId, holders: Holders) -> Summary? {
-  known.summary(known.mode_for(word, first_mode, holders) catch _ { return none })
+  known.summary(try known.mode_for(word, first_mode, holders))
 }
 
 spec fn is_call_effect(
