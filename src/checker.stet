@@ -8,9 +8,9 @@ import ./paths
 import ./report { Report }
 import ./roles { Subject }
 import ./screening { Screening }
-import ./search
+import ./search { Analysis }
 import ./source { Source }
-import ./warnings { Verdict, Warning }
+import ./warnings { Verdict, Warning, Warnings }
 
 pub data Settings {
   detail: paths.Detail,
@@ -44,7 +44,12 @@ pub fn check(
       })
   }
 
-  entries = check_suspects(subject, source, settings) catch TooHard(_) {
+  entries = {
+    check_suspects(subject, source, settings) catch TooLong(_) {
+      if not subject.follows_flags() { fail TooHard {} }
+      return check_together(subject, source, settings, write)
+    }
+  } catch TooHard(_) {
     return check_whole(subject, source, settings, write)
   }
 
@@ -63,8 +68,11 @@ data Entry { warning: Warning, text: Text }
 // A core takes about this many lists of suspects at a time.
 const default_share_size = 32
 
-// A report that's longer than this is left to `check_whole`, which doesn't hold it in memory.
+// A report that's longer than this is left to one search, which doesn't hold it in memory.
 const max_held_bytes = 64 << 20
+
+// The shares' entries are too many to hold or to print, or have taken too much effort.
+data TooLong {}
 
 fn check_suspects(
   subject: Subject,
@@ -138,14 +146,14 @@ data Share { entries: List<Entry>, effort: Int }
 // Collects the shares' entries.
 type Gathering { entries: List<Entry> = [], bytes: Int = 0, effort: Int = 0 }
 
-fn Gathering.add(edit self, take share: Share, max_effort: Int, max_warnings: Int) fails TooHard {
+fn Gathering.add(edit self, take share: Share, max_effort: Int, max_warnings: Int) fails TooLong {
   claim if succeeds { @entries == old @entries + old share.entries }
 
   @effort += share.effort
   @bytes += share.entries.sum(entry => entry.text.size)
-  if @effort > max_effort or @bytes > max_held_bytes { fail TooHard {} }
+  if @effort > max_effort or @bytes > max_held_bytes { fail TooLong {} }
   @entries.append(take share.entries)
-  if @entries.size > max_warnings { fail TooHard {} }
+  if @entries.size > max_warnings { fail TooLong {} }
 }
 
 fn Gathering.in_order(take self) -> List<Entry> {
@@ -176,17 +184,43 @@ fn check_share(
   if found.all.is_empty() { fail TooHard {} }
 
   // Which warnings to leave out is decided for all of the suspects at once.
-  if found.has_more { fail TooHard {} }
+  if found.has_more { fail TooLong {} }
   var wording = Report(subject, source, settings.detail), entries = List<Entry>(), bytes = 0
   for warning in found.all {
     route = paths.route_to(edit analysis, found, warning, settings.detail, settings.max_steps)
     text = wording.warning(warning, route)
     bytes += text.size
-    if bytes > max_held_bytes { fail TooHard {} }
+    if bytes > max_held_bytes { fail TooLong {} }
     entries.push(Entry { warning, text })
   }
 
   Share { entries, effort: analysis.effort() + wording.effort() }
+}
+
+// With flags, a whole search may run out of budget on what the screen has cleared. So this searches
+// just the suspects, all at once. If it finds that too hard, it hasn't written anything.
+fn check_together(
+  subject: Subject,
+  source: Source,
+  settings: Settings,
+  write: fn([u8]) fails io.Error,
+) -> Verdict {
+  claim if succeeds { result != :passed }
+
+  flat = flattening.flatten(subject, settings.spare_facts)
+  screened = screening.screen(flat, Size.largest())
+  exports = screened.suspects.flatten().sorted()
+  var analysis = search.analyze_suspects(subject, screened, exports, settings.spare_facts)
+  found = warnings.collect(analysis, settings.max_steps, settings.max_warnings)
+  if found.all.is_empty() { fail TooHard {} }
+
+  // A path may go into helpers that haven't been searched yet.
+  for warning in found.all {
+    _ = paths.route_to(edit analysis, found, warning, settings.detail, settings.max_steps)
+  }
+
+  write_warnings(edit analysis, found, source, settings, write)
+  conclude(found.all, found.has_more, write)
 }
 
 fn check_whole(
@@ -198,22 +232,34 @@ fn check_whole(
   var analysis = search.analyze(subject, settings.spare_facts)
   found = warnings.collect(analysis, settings.max_steps, settings.max_warnings)
   if not found.all.is_empty() {
-    snapshot = Source.memory(source.read(0, source.size()))
-    var wording = Report(subject, snapshot, settings.detail)
-    for warning in found.all {
-      route = paths.route_to(
-        edit analysis,
-        found,
-        warning,
-        settings.detail,
-        settings.max_steps,
-      ) catch _ {
-        panic("a whole search's paths follow real edges")
-      }
-
-      write(wording.warning(warning, route))
-    }
+    write_warnings(edit analysis, found, source, settings, write)
   }
 
   conclude(found.all, found.has_more, write)
+}
+
+// All that the paths go into has to have been searched.
+fn write_warnings(
+  edit analysis: Analysis,
+  found: Warnings,
+  source: Source,
+  settings: Settings,
+  write: fn([u8]) fails io.Error,
+) {
+  snapshot = Source.memory(source.read(0, source.size()))
+  subject = analysis.subject
+  var wording = Report(subject, snapshot, settings.detail)
+  for warning in found.all {
+    route = paths.route_to(
+      edit analysis,
+      found,
+      warning,
+      settings.detail,
+      settings.max_steps,
+    ) catch _ {
+      panic("a search's paths follow real edges")
+    }
+
+    write(wording.warning(warning, route))
+  }
 }

@@ -202,7 +202,7 @@ fn compare_searches(seed: u64) -> Int {
     module = either_form(edit rng, text)
     settings = random_settings(edit rng, 10_000_000)
     subject = flagged_subject(rules, module, settings.spare_facts)
-    written = guided_report(subject, module, settings) catch TooHard(_) {
+    written = guided_report(subject, module, settings) catch _ {
       too_hard += 1
       continue
     }
@@ -313,5 +313,15 @@ test "a report with too many warnings has some of them, in order, and says so" (
     counts =
       "{(shown.size - unchecked).with_noun("violation", "violations")}, {unchecked} unchecked"
     expect last == "{verdict.cut(':').0}: {counts}, and more not shown\n"
+  }
+}
+
+test "with flags, the same warnings are left out whether or not all of it is searched" (seed: u64) {
+  var rng = random.new(seed)
+  for _ in 0..10 {
+    (rules, module) = generator.random_flagged(edit rng)
+    settings = Settings { ..random_settings(edit rng, 10_000_000), max_warnings: rng.between(1, 4) }
+    subject = flagged_subject(rules, module, settings.spare_facts)
+    expect tuned_report(subject, module, settings) == whole_report(subject, module, settings)
   }
 }
