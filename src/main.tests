@@ -154,10 +154,9 @@ test "the command prints the plain checker's report" (seed: u64) with scenarios 
   })
 }
 
-test "so it does if the module imports just some of a wide table's calls" (seed: u64)
-    with scenarios {
+test "so it does if the module makes just some of a wide table's calls" (seed: u64) with scenarios {
   var rng = random.new(seed)
-  rules = random_table(edit rng, each(generator.Scale.all))
+  rules = random_table(edit rng, :wide)
   var text = random_listing(edit rng)
   for name in ["open", "validate", "amount", "finish", "abandon"] {
     if rng.chance(0.3) { text = text.replace("{name}(", "other_{name}(") }
@@ -1160,7 +1159,7 @@ test "nor does a harmless call that passes a handle twice among five" with scena
   })
 }
 
-// The request table with more states, which at most a call that isn't imported leads to.
+// The request table with more states, which only a new call `park` leads to.
 fn padded_table(edit rng: random.Rng) -> Text {
   count = rng.between(1, 70)
   var rows = request_table.lines()
@@ -1210,7 +1209,7 @@ test "nor do any such states or calls change a report" (seed: u64) with scenario
     write_file("module", module + wide_calls(edit rng).replace(";", "\n"))
     expect run_command(command) == before
 
-    write_file("module", module)
+    write_file("module", module + generator.pick(edit rng, ["", "import park(h0)"]))
     write_file("table", padded_table(edit rng))
     expect run_command(command) == before
   })

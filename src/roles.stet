@@ -1,6 +1,7 @@
 // Matches a module's imports with the protocol's calls, by name.
 import ./bytecode { FunctionId, Instruction }
 import ./flattening { Copies }
+import ./modes
 import ./outline { Outline }
 import ./protocol { CallId, Protocol }
 import ./pieces
@@ -93,9 +94,23 @@ spec fn is_role(
   }
 }
 
-// The screen only has room for so many states, so it's spared those that the imports can't lead to.
+// If the table is too large for the screen, this leaves just the states that the module's calls can
+// lead to.
 pub fn Subject.drop_unused_states(edit self) {
-  made = @imports.filter_map((_, role) => if role is :governed(id) { id } else { none })
+  if @protocol.states.size <= modes.null_lane { return }
+
+  var is_called = List.filled(@outline.shapes.size, false)
+  for function in 0..FunctionId(@outline.shapes.size) {
+    code = @outline.code(function)
+    for index in 0..code.op_count {
+      op = code.op(index)
+      if op.action == :call { is_called[op.callee] = true }
+    }
+  }
+
+  made = @imports.filter_map(
+    (import_id, role) => if is_called[import_id] and role is :governed(id) { id } else { none }
+  )
   @protocol = @protocol.narrowed_to(made)
 }
 
