@@ -198,6 +198,11 @@ fn Protocol.states_reached(self, made: [CallId]) -> Set<StateId> {
 // The same table with just some of its rows, in their order in `kept`. A cell that leads to any
 // other is blanked.
 fn Protocol.with_states(self, kept: Set<StateId>) -> Protocol {
+  // It allows nothing new: each row and each cell that's left says what it did before.
+  claim result.states == kept.keys().map(state => @states[state])
+    and result.calls.size == @calls.size
+  claim every id, call in result.calls { call.is_part_of(@calls[id], kept) }
+
   rows = kept.keys()
   calls = @calls.map(call => {
     effect: Effect = if call.effect is :opens(state) and kept.position(state) is some(row) {
@@ -217,5 +222,21 @@ fn renumbered(cell: Move?, kept: Set<StateId>) -> Move? {
   Move {
     on_success: StateId(try kept.position(move.on_success)),
     on_failure: StateId(try kept.position(move.on_failure)),
+  }
+}
+
+// Whether a call only does what `whole` does, if its states are positions in `kept`.
+spec fn Call.is_part_of(self, whole: Call, kept: Set<StateId>) -> Bool {
+  @can_fail == whole.can_fail and match @effect {
+    :opens(row) => row < kept.size and whole.effect == :opens(kept.key_at(row))
+    :moves(cells) => every row, cell in cells {
+      if cell is some(Move { on_success, on_failure }) {
+        row < kept.size
+          and on_success < kept.size
+          and on_failure < kept.size
+          and whole.move_from(kept.key_at(row))
+            == Move { on_success: kept.key_at(on_success), on_failure: kept.key_at(on_failure) }
+      }
+    }
   }
 }
