@@ -1,8 +1,8 @@
 # Notes
 
 ## Open questions about the spec
-- **Does each call inside a helper that leads a handle to where it's stuck need a warning?** Decided:
-  no. A stuck handle is its owner's problem, and its path still ends at the owner's call.
+- **Does each call inside a helper need a warning if it leads a handle to where it's stuck?**
+  Decided: no. A stuck handle is its owner's problem, and its path still ends at the owner's call.
 
 ## Rules that must always hold
 1. A module passes only if every handle ends in an allowed state on every path, error exits
@@ -76,8 +76,6 @@
   violations first, and part of the last kind. The rules on which calls and instructions have a
   warning are about a report that's whole.
 - An unchecked handle fails the module, with an exit code of its own.
-- A handle that's passed twice among five is still checked, though that has the whole module
-  searched: ten million instructions then take about 10 s and 5 GB.
 - With `--flags`, `--spare-facts` also bounds the leaks that a search tells apart, beyond the first
   100,000. Past that, each place still has its leak, and the handles are reported as unchecked too.
 - The budget doesn't count a helper's exits, so hostile code can take more memory with a larger

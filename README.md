@@ -133,9 +133,10 @@ Every warning, and the path that's printed for it, is on the paths that remain. 
 placed where the code alone says that nothing reads the handle. A loop whose way out is known never
 to be taken has none, so **the option can refuse a module that passes without it.**
 
-A value is forgotten once the code alone shows that it can't decide another branch, so only flags
-that are pending together multiply the work. Following them has a budget as large as the search's
-(below). Where it runs out, that's reported as unchecked even if no handle is open:
+A value is forgotten once the code alone shows that it can't decide another branch, as when it's
+only compared with a number that's loaded, in place or by a helper. So only flags that are pending
+together multiply the work. Following them has a budget as large as the search's (below). Where it
+runs out, that's reported as unchecked even if no handle is open:
 
     unchecked at pay:32: there are too many cases to follow for the flags (--spare-facts allows more)
 
@@ -143,10 +144,23 @@ that are pending together multiply the work. Following them has a budget as larg
 A handle is unchecked if it's stored in memory or loaded from it, if it goes to or comes from an
 import that isn't in the table, or if an export is given it or returns it. So is one that may be in
 too many combinations of registers. A fact is one case of a handle at an instruction. Each function
-is allowed 8 for each of its instructions, and then draws on `--spare-facts`. That limits the
-search's time and memory, even on hostile code, but the limit grows with the table. With the
-default, the worst small modules that have been tried take 10 seconds, or 0.4 GB plus 50 MB for each
-state. The worst flags that have been tried take 5 seconds and 1 GB.
+is allowed 8 for each of its instructions, and then draws on `--spare-facts`.
+
+## Hostile code
+The budget and the limit on warnings bound the time and the memory, but no bound is proved. These
+are the worst that have been tried, with the default options, examples/payment.table and modules of
+up to 300 KB as bytecode:
+
+| | Time | Memory | Report |
+|-|-|-|-|
+| Without `--flags` | 15 s | 1 GB | 0.4 GB, or 4 GB if the names are long |
+| With `--flags` | 40 s | 2.2 GB | the same |
+
+**A larger module is allowed more, so limit a plugin's size or the checker's memory.** Each half
+million instructions adds as much as the default `--spare-facts`, even as dead code, which
+takes one byte for each. With `--flags`, a hostile module of 1.1 MB has taken 4 GB. A larger table
+allows more too: about 50 MB for each state, and more time for each `-` in it. A report grows with
+`--steps`.
 
 ## Speed
 test/payments.py writes a module of 10 million instructions in 270,000 functions, for the twelve
@@ -167,13 +181,16 @@ time.
    exports that may have a problem.
 3. **The search** (src/search.stet and src/guidance.stet) follows just those, and finds the paths.
 
-Sometimes the whole module is searched instead, on one core. The report is the same, but it takes
-about 0.7 s and 500 MB for each million instructions. That happens if:
+Sometimes the whole module is searched instead, on one core. That takes about 0.7 s and 500 MB for
+each million instructions. Without `--flags`, the report is the same. It happens if:
 - the screen can't be sure that a whole search would stay within `--spare-facts`. With the default,
   a module like the one above gets there at about 28 million instructions, so raise it for those;
-- the table has over 31 states;
-- one handle is passed twice in a call that takes more than four; or
-- the code is very tangled, thousands of suspects share long helpers, or the report is over 64 MB.
+- by the table, the calls that the module makes could lead to over 31 states, in some order;
+- a helper that takes over four handles is passed one handle in several of them, in over 256 ways or
+  through 32 or more such calls in a row;
+- the code is very tangled; or
+- without `--flags`, thousands of suspects share long helpers, or the report is over 64 MB or leaves
+  warnings out.
 
 With `--flags`, the module is first unfolded into the paths that remain (src/unfolding.stet), on one
 core. The screen then takes those as a module with no flags (src/flattening.stet).
@@ -186,8 +203,20 @@ exports in ten rely on a flag or a status code. It needs under a quarter of the 
 | Listing, 199 MB | 6 s | 1.3 GB |
 
 Those times are from a busier machine, on which the first table's bytecode took 0.4 s.
-A whole search is also made if the flags use up their budget, or unfold the module to many
-times its size. But only the suspects' facts have to fit within `--spare-facts`.
+A whole search is also made if the flags use up their budget or unfold the module to many times its
+size, or if the suspects, and the helpers that their printed paths go into, don't fit within
+`--spare-facts`.
+
+**With `--flags`, a whole search can change the verdict.** Usually only the suspects' facts have to
+fit within `--spare-facts`, but then the whole module's have to. If they don't, there are unchecked
+warnings about "too many cases", and violations may be missing. A bad module still never passes, and
+more spare facts bring the report back: the large module above has enough with 40000000. So these
+can still alter a verdict:
+- states that the module never comes to, if its calls could lead to them and they make over 31;
+- harmless code that has the module searched whole, or that takes the last of the spare facts; and
+- `--full` or `--steps`, if the helpers that they add to the paths don't fit in the budget.
+
+Other unused states change nothing, and nor does a call that just passes a handle twice.
 
 ## What's proved, and what's tested
 That a passing module is safe in every real run isn't proved end to end. The stages below are
@@ -201,6 +230,10 @@ tested. So is that a correct module passes.
   fallback below, and of reading instructions again for `--flags` or to quote them in a report.
 - The checker keeps a digest of each instruction, called an op, and packing that into a word loses
   nothing. That each instruction gets the right op, and that it's found again, is only tested.
+
+**The table**
+- If a large table's unused states are dropped, each row and cell that's left says what it did
+  before. That only unused ones are dropped is only tested.
 
 **Imports**
 - An import goes by the table if that has a column of its name. Any other is taken never to fail
@@ -238,7 +271,8 @@ go by a summary of what each call can do.
   (src/skimmer_rules.stet). Nor may one be open at a call whose summary says that it can get stuck
   there. That it doesn't clear a leak or a stuck handle in the export's own loops is only tested.
 - The walker reaches every op that control can, starts every handle and null, and follows each to
-  every problem and way out (src/walker_rules.stet).
+  every problem and way out (src/walker_rules.stet). A call that has no summary yet counts as a
+  problem.
 - Those two are about one function, given its callees' summaries. That they're handed the right
   code and summaries, that recursion is repeated until it settles, and that a helper's own problems
   reach all of its callers are only tested. So is finding where a handle can get stuck.
@@ -287,7 +321,10 @@ registers up to h63, and up to 70 states:
 - With `--flags`, the first three hold of an interpreter that follows flags and forgets nothing, and
   the first also of one that runs on real numbers. A search of the suspects gives the report of a
   whole one, and that's the plain checker's if no branch is ever known. The two searches can differ
-  where the whole one runs out of budget (see [REVIEWS.md](REVIEWS.md)).
+  where the whole one runs out of budget (see "Speed"), but unused states and wide calls don't
+  change a report even there.
+- With a small limit on warnings, the report is a part of the plain checker's, in order, and has the
+  same verdict. Its last line counts that part, and says that there's more.
 - With `--never-fails`, the first three hold of an interpreter in which the named imports can't
   fail, with flags or without. The report is the plain checker's, or with flags a whole search's.
 - The fast and plain readers accept and refuse the same modules, damaged ones included, and read
@@ -295,9 +332,10 @@ registers up to h63, and up to 70 states:
 
 Examples test the readers of tables and listings, the wording and the exit codes. test/large.py
 times modules of up to ten million instructions, calls 100,000 deep, and hostile ones. test/costs.py
-measures modules whose parts could multiply each other's cost. test/large_flags.py and
-test/large_never_fails.py check the large module with those options. No bound on time or memory is
-proved.
+measures modules whose parts could multiply each other's cost, and test/hostile.py small ones with
+floods of warnings or flags. test/large_flags.py and test/large_never_fails.py check the large
+module with those options, and test/large_verdicts.py that harmless changes leave its report alone.
+No bound on time or memory is proved.
 
 A warning may be on a path that no real data takes. Without `--flags`, each handle or null is
 followed alone, and only a test of that very value has a known outcome. Every other branch is taken
