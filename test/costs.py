@@ -285,26 +285,9 @@ def flag_tangles():
     yield "many tangled exports", exports(300, body)
 
 
-def flag_recursion(rng):
-    """Some helpers call each other in a ring, with new flags each time, so no variant gets finished."""
-    count, helpers = rng.randrange(24, 60), rng.choice([1, 2, 20])
-    handles = rng.choice([[], ["h0"]])
-    parameters = ", ".join([*handles, *(f"n{slot}" for slot in range(count))])
-    shifted = ", ".join([*handles, *(f"n{slot}" for slot in range(1, count)), "n61"])
-    yield f"export pay()\nh0 = open()\nf0({parameters})\nabandon(h0)\nreturn"
-    for index in range(helpers):
-        call = f"f{(index + 1) % helpers}({shifted})"
-        yield f"function f{index}({parameters})"
-        yield from ["n50 = n50 + n50"] * rng.choice([0, 0, 3, 30])
-        yield f"n61 = load n61\nif n61 goto on\n{call}\non:\n{rng.choice(['', 'n61 = 7'])}\n{call}"
-        yield from rng.choice([tests, tests, comparisons])(range(count))
-        yield from ["return"] * rng.choice([1, 100, 1000])
-
-
-def check_flag_tangles(rng):
+def check_flag_tangles(tangles):
     """Following flags and searching each have the budget, so together they may take twice as much."""
-    recursions = [(f"recursion {number} with flags", flag_recursion(rng)) for number in range(12)]
-    for title, lines in [*flag_tangles(), *recursions]:
+    for title, lines in tangles:
         write_module(lines)
         table = os.path.join(EXAMPLES, "payment.table")
         cost = measure(title, "check", table, "module", "--flags", "--spare-facts", str(SPARE_FACTS))
@@ -365,6 +348,6 @@ if __name__ == "__main__":
     check_loop_of_exits()
     check_event_loops()
     check_tangles(random.Random(2))
-    check_flag_tangles(random.Random(4))
+    check_flag_tangles(flag_tangles())
     check_long_name()
     check_quoting(random.Random(3))

@@ -1,5 +1,5 @@
 #!/usr/bin/env python3
-"""Checks that small hostile modules end in seconds and within 2 GB, with the default budget."""
+"""Checks that small hostile modules end in seconds and within 2 GB."""
 import os
 import random
 import re
@@ -34,6 +34,26 @@ def shifting_flags(padding):
     yield from (f"if n{slot} goto b{slot}\nb{slot}:\nn50 = 1" for slot in range(30))
     yield "return"
     yield from ["fail"] * padding
+
+
+def flag_recursion(rng):
+    """Some helpers call each other in a ring, with new flags each time, so no variant gets finished."""
+    count, helpers = rng.randrange(24, 60), rng.choice([1, 2, 20])
+    handles = rng.choice([[], ["h0"]])
+    parameters = ", ".join([*handles, *(f"n{slot}" for slot in range(count))])
+    shifted = ", ".join([*handles, *(f"n{slot}" for slot in range(1, count)), "n61"])
+    yield f"export pay()\nh0 = open()\nf0({parameters})\nabandon(h0)\nreturn"
+    for index in range(helpers):
+        call = f"f{(index + 1) % helpers}({shifted})"
+        yield f"function f{index}({parameters})"
+        yield from ["n50 = n50 + n50"] * rng.choice([0, 0, 3, 30])
+        yield f"n61 = load n61\nif n61 goto on\n{call}\non:\n{rng.choice(['', 'n61 = 7'])}\n{call}"
+        yield from rng.choice([costs.tests, costs.tests, costs.comparisons])(range(count))
+        yield from ["return"] * rng.choice([1, 100, 1000])
+
+
+def check_flag_recursions(rng):
+    costs.check_flag_tangles((f"recursion {number} with flags", flag_recursion(rng)) for number in range(12))
 
 
 def many_origins(bits, calls):
@@ -105,3 +125,4 @@ expect_refused("a recursion that shifts its flags", shifting_flags(0), 3, "--fla
 expect_refused("the same with dead code", shifting_flags(500_000), 3, "--flags")
 expect_refused("leaks that share warnings", [*leaking(), *flagged_origins(1000, 3000)], 1, "--flags", "--steps", "8")
 check_floods(random.Random(1))
+check_flag_recursions(random.Random(4))
