@@ -9,15 +9,31 @@ fn suspects_in(code: Str, spare_facts: Size = 1000) -> List<List<FunctionId>> {
   screening.screen(flatten(subject, spare_facts), spare_facts).suspects
 }
 
-test "the screen has a suspect just if a search with flags finds a problem" (seed: u64) {
-  var rng = random.new(seed)
+// Returns how many of its modules the screen gave up on.
+fn compare_with_search(seed: u64) -> Int {
+  var rng = random.new(seed), too_hard = 0
   for _ in 0..30 {
     (rules, text) = generator.random_flagged(edit rng)
     subject = flagged_subject(rules, text, 1_000_000)
     flat = flatten(subject, 1 << 30)
-    screened = screening.screen(flat, 1 << 30)
+    screened = screening.screen(flat, 1 << 30) catch _ {
+      expect samples.is_very_tangled(subject, flat)
+      too_hard += 1
+      continue
+    }
+
     expect screened.suspects.is_empty() == search.analyze(subject).findings.is_empty()
   }
+
+  too_hard
+}
+
+test "the screen has a suspect just if a search with flags finds a problem" (seed: u64) {
+  _ = compare_with_search(seed)
+}
+
+test "it gives up on a recursion of six handles that unfolds to 770 times its size" {
+  expect compare_with_search(2147483649) == 1
 }
 
 test "a dead end is a way out of its helper, and doesn't relieve a handle" {

@@ -56,3 +56,10 @@ pub fn is_subsequence<T: Equal>(part_of: [T], whole: [T]) -> Bool {
 
   matched == part_of.size
 }
+
+// Whether the screen may find a flat module too tangled. That takes helpers with many handle
+// parameters, which the flags have also unfolded to many times their size.
+pub fn is_very_tangled(subject: Subject, flat: Subject) -> Bool {
+  subject.outline.shapes.any(shape => shape.handles > 4)
+    and flat.outline.instruction_count() > 16 * subject.outline.instruction_count()
+}
