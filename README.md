@@ -90,7 +90,8 @@ for listings and bytecode, with or without `--flags`.
   leak is still placed by the code alone, which includes the `catch` that's never taken.
 - Names match exactly. One that's repeated, or that the module doesn't import, does no harm. An
   empty one is refused with exit code 2. If the option is given twice, the last counts.
-- Naming a call that's in the table changes nothing. If it's marked `!`, it may still fail.
+- Naming a helper, an export or a call that's in the table changes nothing. If the call is marked
+  `!`, it may still fail.
 - A loop that's only left by such a failure now has no way out, so **the option can refuse a module
   that passes without it.**
 
@@ -144,7 +145,8 @@ runs out, that's reported as unchecked even if no handle is open:
 A handle is unchecked if it's stored in memory or loaded from it, if it goes to or comes from an
 import that isn't in the table, or if an export is given it or returns it. So is one that may be in
 too many combinations of registers. A fact is one case of a handle at an instruction. Each function
-is allowed 8 for each of its instructions, and then draws on `--spare-facts`.
+is allowed 8 for each of its instructions, and then draws on `--spare-facts`. To say that an import
+is harmless to a handle, give it a column that leaves the state alone.
 
 ## Hostile code
 The budget and the limit on warnings bound the time and the memory, but no bound is proved. These
@@ -340,4 +342,4 @@ No bound on time or memory is proved.
 A warning may be on a path that no real data takes. Without `--flags`, each handle or null is
 followed alone, and only a test of that very value has a known outcome. Every other branch is taken
 both ways, whether it tests a number or another handle register. The tests' interpreter allows the
-same. [NOTES.md](NOTES.md) has the other decisions.
+same. Calling the protocol on null is a violation. [NOTES.md](NOTES.md) has the other decisions.
