@@ -14,15 +14,15 @@ fn with_tool(scene: fn()) {
   scenarios.run(main, autostart: false, files: files.map(x => (x.0, x.1.bytes)), scene)
 }
 
+// The code starts at line 1. It can call the imports in `samples.imports`, and `charge` and `now`.
 fn check_code(code: Str, options: Str = "") -> CommandResult {
-  write_file("module", listing_of(code))
+  write_file("module", listing_of("{code};import charge(n0);import now() -> number"))
   run_command("check table module {options}")
 }
 
 test "the examples" with scenarios {
   with_tool(() => {
-    expect run_command("check table good")
-      == CommandResult { stdout: "passed: every handle follows the protocol\n" }
+    expect run_command("check table good") == passed
     expect run_command("check table bad") == CommandResult { exit_code: 1, stdout: bad_report }
   })
 }
@@ -32,15 +32,14 @@ test "a module whose handles can't be followed doesn't pass" with scenarios {
   with_tool(() => {
     result = check_code(code)
     expect result.exit_code == 3
-    expect result.stdout.lines().filter(line => not line.is_empty() and not line.starts_with(" "))
-      == [
-        "unchecked at a:2: the host passes a handle to this export",
-        "unchecked at a:2: a handle is loaded from memory",
-        "unchecked at a:3: a handle comes from an import that isn't in the table",
-        "unchecked at a:6: the handle from a:4 is passed to an import that isn't in the table",
-        "unchecked at a:8: the handle from a:4 is returned to the host",
-        "not passed: 0 violations, 5 unchecked",
-      ]
+    expect headings(result) == [
+      "unchecked at a:2: the host passes a handle to this export",
+      "unchecked at a:2: a handle is loaded from memory",
+      "unchecked at a:3: a handle comes from an import that isn't in the table",
+      "unchecked at a:6: the handle from a:4 is passed to an import that isn't in the table",
+      "unchecked at a:8: the handle from a:4 is returned to the host",
+      "not passed: 0 violations, 5 unchecked",
+    ]
   })
 }
 
@@ -190,27 +189,16 @@ test "a large file is read in pieces, and quoted from the disk" with scenarios {
 
 const mark = "\u{feff}"
 
-// The imports of examples/request.table, which take up lines 1 to 5.
-const request_imports = """
-  import open() -> handle
-  import validate(h0)
-  import amount(h0) -> number
-  import finish(h0)
-  import abandon(h0)
-  """
-
-fn plugin(code: Str) -> Text { "{request_imports}\n{code.replace(";", "\n")}\n" }
-
 fn failure(lines: [Str]) -> CommandResult {
   CommandResult { exit_code: 1, stdout: "{lines.join("\n")}\n" }
 }
 
 test "a listing may begin with a byte-order mark" with scenarios {
   with_tool(() => {
-    write_file("module", "{mark}{plugin("export pay();  h0 = open();  return")}")
+    write_file("module", "{mark}{listing_of("export pay();  h0 = open();  return")}")
     expect run_command("check table module") == failure([
-      "leak at pay:7: the handle from pay:7 is left opened",
-      "  pay:7  h0 = open()  now opened <- never used again",
+      "leak at pay:2: the handle from pay:2 is left opened",
+      "  pay:2  h0 = open()  now opened <- never used again",
       "",
       "failed: 1 violation, 0 unchecked",
     ])
@@ -251,11 +239,6 @@ test "a mark anywhere else is refused" with scenarios {
 
 const passed = CommandResult { stdout: "passed: every handle follows the protocol\n" }
 
-fn check_plugin(code: Str, options: Str = "") -> CommandResult {
-  write_file("module", plugin(code))
-  run_command("check table module {options}")
-}
-
 test "a request that's lent to a helper that never returns is stuck" with scenarios {
   code = """
     function spin(h0)
@@ -268,10 +251,10 @@ test "a request that's lent to a helper that never returns is stuck" with scenar
     """
 
   with_tool(() => {
-    expect check_plugin(code) == failure([
-      "stuck at pay:11: the handle from pay:10 can be left open forever",
-      "  pay:10  h0 = open()  now opened",
-      "  pay:11  spin(h0)     <- here",
+    expect check_code(code) == failure([
+      "stuck at pay:6: the handle from pay:5 can be left open forever",
+      "  pay:5  h0 = open()  now opened",
+      "  pay:6  spin(h0)     <- here",
       "",
       "failed: 1 violation, 0 unchecked",
     ])
@@ -295,11 +278,11 @@ test "so is one that's held across a call of such a helper" with scenarios {
     """
 
   with_tool(() => {
-    expect check_plugin(code) == failure([
-      "stuck at pay:15: the handle from pay:10 can be left open forever",
-      "  pay:10  h0 = open()             now opened",
-      "  pay:11  validate(h0) catch bad  fails, and is caught; now rejected",
-      "  pay:15  halt()                  <- here",
+    expect check_code(code) == failure([
+      "stuck at pay:10: the handle from pay:5 can be left open forever",
+      "  pay:5   h0 = open()             now opened",
+      "  pay:6   validate(h0) catch bad  fails, and is caught; now rejected",
+      "  pay:10  halt()                  <- here",
       "",
       "failed: 1 violation, 0 unchecked",
     ])
@@ -322,15 +305,15 @@ test "so is one in a loop with no way out" with scenarios {
     """
 
   with_tool(() => {
-    expect check_plugin(code) == failure([
-      "stuck at poll:10: the handle from poll:7 can be left open forever",
-      "  poll:7   h0 = open()      now opened",
-      "  poll:9   n0 = amount(h0)  still opened",
-      "  poll:10  goto again       <- here",
+    expect check_code(code) == failure([
+      "stuck at poll:5: the handle from poll:2 can be left open forever",
+      "  poll:2  h0 = open()      now opened",
+      "  poll:4  n0 = amount(h0)  still opened",
+      "  poll:5  goto again       <- here",
       "",
-      "stuck at wait:14: the handle from wait:12 can be left open forever",
-      "  wait:12  h0 = open()       now opened",
-      "  wait:14  if h0 goto again  <- here",
+      "stuck at wait:9: the handle from wait:7 can be left open forever",
+      "  wait:7  h0 = open()       now opened",
+      "  wait:9  if h0 goto again  <- here",
       "",
       "failed: 2 violations, 0 unchecked",
     ])
@@ -355,10 +338,10 @@ test "so is one that's held across a helper that returns on its other paths" wit
     """
 
   with_tool(() => {
-    expect check_plugin(code) == failure([
-      "stuck at pay:16: the handle from pay:15 can be left open forever",
-      "  pay:15  h0 = open()  now opened",
-      "  pay:16  price(n0)    <- here",
+    expect check_code(code) == failure([
+      "stuck at pay:11: the handle from pay:10 can be left open forever",
+      "  pay:10  h0 = open()  now opened",
+      "  pay:11  price(n0)    <- here",
       "",
       "failed: 1 violation, 0 unchecked",
     ])
@@ -380,11 +363,11 @@ test "so is one in a recursion without end" with scenarios {
     """
 
   with_tool(() => {
-    expect check_plugin(code, "--full") == failure([
-      "stuck at pay:13: the handle from pay:12 can be left open forever",
-      "  pay:11  n1 = 7",
-      "  pay:12  h0 = open()  now opened",
-      "  pay:13  retry(h0)    <- here",
+    expect check_code(code, "--full") == failure([
+      "stuck at pay:8: the handle from pay:7 can be left open forever",
+      "  pay:6  n1 = 7",
+      "  pay:7  h0 = open()  now opened",
+      "  pay:8  retry(h0)    <- here",
       "",
       "failed: 1 violation, 0 unchecked",
     ])
@@ -415,7 +398,7 @@ test "a loop passes if it has a way out, or if each of its requests gets closed"
       fail
     """
 
-  with_tool(() => { expect check_plugin(code) == passed })
+  with_tool(() => { expect check_code(code) == passed })
 }
 
 test "a loop passes if its handle keeps coming back to a state in which it may end" with scenarios {
@@ -443,11 +426,6 @@ test "a loop passes if its handle keeps coming back to a state in which it may e
     write_file("module", code)
     expect run_command("check table module") == passed
   })
-}
-
-// This adds an import, so the code starts at line 7.
-fn check_flags(code: Str, options: Str = "--flags") -> CommandResult {
-  check_plugin("import charge(n0);{code}", options)
 }
 
 fn unchecked(lines: [Str]) -> CommandResult { CommandResult { ..failure(lines), exit_code: 3 } }
@@ -482,7 +460,7 @@ test "with --flags, a flag says whether a request is still open" with scenarios 
       return
     """
 
-  with_tool(() => { expect check_flags(code) == passed })
+  with_tool(() => { expect check_code(code, "--flags") == passed })
 }
 
 test "with --flags, a helper's status code says what it did" with scenarios {
@@ -519,7 +497,7 @@ test "with --flags, a helper's status code says what it did" with scenarios {
       return
     """
 
-  with_tool(() => { expect check_flags(code) == passed })
+  with_tool(() => { expect check_code(code, "--flags") == passed })
 }
 
 test "with --flags, a test of one handle register can say something of another" with scenarios {
@@ -547,7 +525,7 @@ test "with --flags, a test of one handle register can say something of another" 
       return
     """
 
-  with_tool(() => { expect check_flags(code) == passed })
+  with_tool(() => { expect check_code(code, "--flags") == passed })
 }
 
 test "with --flags, the path that's printed is possible, even if an impossible one is shorter"
@@ -570,32 +548,32 @@ test "with --flags, the path that's printed is possible, even if an impossible o
     """
 
   with_tool(() => {
-    expect check_flags(code, "--flags --full") == failure([
-      "double finish at pay:15: `abandon` is called on the handle from pay:8, which became finished at pay:10",
-      "  pay:8   h0 = open()             now opened",
-      "  pay:9   validate(h0) catch out  now validated",
-      "  pay:10  finish(h0)              now finished",
-      "  pay:11  n1 = 1",
-      "  pay:12  charge(n0) catch reset  fails, and is caught",
-      "  pay:19  n1 = 0",
-      "  pay:20  goto out                jumps",
-      "  pay:14  if n1 goto end          doesn't jump",
-      "  pay:15  abandon(h0)             <- here",
+    expect check_code(code, "--flags --full") == failure([
+      "double finish at pay:9: `abandon` is called on the handle from pay:2, which became finished at pay:4",
+      "  pay:2   h0 = open()             now opened",
+      "  pay:3   validate(h0) catch out  now validated",
+      "  pay:4   finish(h0)              now finished",
+      "  pay:5   n1 = 1",
+      "  pay:6   charge(n0) catch reset  fails, and is caught",
+      "  pay:13  n1 = 0",
+      "  pay:14  goto out                jumps",
+      "  pay:8   if n1 goto end          doesn't jump",
+      "  pay:9   abandon(h0)             <- here",
       "",
       "failed: 1 violation, 0 unchecked",
     ])
-    expect check_flags(code, "") == failure([
-      "leak at pay:14: the handle from pay:8 is left rejected",
-      "  pay:8   h0 = open()             now opened",
-      "  pay:9   validate(h0) catch out  fails, and is caught; now rejected",
-      "  pay:14  if n1 goto end          jumps <- never used again",
+    expect check_code(code) == failure([
+      "leak at pay:8: the handle from pay:2 is left rejected",
+      "  pay:2  h0 = open()             now opened",
+      "  pay:3  validate(h0) catch out  fails, and is caught; now rejected",
+      "  pay:8  if n1 goto end          jumps <- never used again",
       "",
-      "double finish at pay:15: `abandon` is called on the handle from pay:8, which became finished at pay:10",
-      "  pay:8   h0 = open()             now opened",
-      "  pay:9   validate(h0) catch out  now validated",
-      "  pay:10  finish(h0)              now finished",
-      "  pay:14  if n1 goto end          doesn't jump",
-      "  pay:15  abandon(h0)             <- here",
+      "double finish at pay:9: `abandon` is called on the handle from pay:2, which became finished at pay:4",
+      "  pay:2  h0 = open()             now opened",
+      "  pay:3  validate(h0) catch out  now validated",
+      "  pay:4  finish(h0)              now finished",
+      "  pay:8  if n1 goto end          doesn't jump",
+      "  pay:9  abandon(h0)             <- here",
       "",
       "failed: 2 violations, 0 unchecked",
     ])
@@ -624,11 +602,11 @@ test "with --flags, a loop has no way out if that's known never to be taken" wit
     """
 
   with_tool(() => {
-    expect check_flags(code) == failure([
-      "stuck at poll:11: the handle from poll:8 can be left open forever",
-      "  poll:8   h0 = open()           now opened",
-      "  poll:10  n0 = amount(h0)       still opened",
-      "  poll:11  unless n1 goto again  <- here",
+    expect check_code(code, "--flags") == failure([
+      "stuck at poll:5: the handle from poll:2 can be left open forever",
+      "  poll:2  h0 = open()           now opened",
+      "  poll:4  n0 = amount(h0)       still opened",
+      "  poll:5  unless n1 goto again  <- here",
       "",
       "failed: 1 violation, 0 unchecked",
     ])
@@ -662,13 +640,13 @@ test "with --flags, a call that fails doesn't write its result" with scenarios {
     """
 
   with_tool(() => {
-    expect check_flags(code) == failure([
-      "leak at stale:25: the handle from stale:22 is left rejected",
-      "  stale:22  h0 = open()                now opened",
-      "  stale:23  n0 = settle(h0) catch out  calls",
-      "  settle:8  validate(h0)               error exit; now rejected",
-      "  stale:23  n0 = settle(h0) catch out  fails, and is caught; now rejected",
-      "  stale:25  if n0 goto end             jumps <- never used again",
+    expect check_code(code, "--flags") == failure([
+      "leak at stale:19: the handle from stale:16 is left rejected",
+      "  stale:16  h0 = open()                now opened",
+      "  stale:17  n0 = settle(h0) catch out  calls",
+      "  settle:2  validate(h0)               error exit; now rejected",
+      "  stale:17  n0 = settle(h0) catch out  fails, and is caught; now rejected",
+      "  stale:19  if n0 goto end             jumps <- never used again",
       "",
       "failed: 1 violation, 0 unchecked",
     ])
@@ -688,11 +666,11 @@ test "with --flags, a sum is unknown" with scenarios {
     """
 
   with_tool(() => {
-    expect check_flags(code) == unchecked([
-      "unchecked at pay:11: the handle from pay:8 is stored in memory",
-      "  pay:8   h0 = open()         now opened",
-      "  pay:10  unless n0 goto end  doesn't jump",
-      "  pay:11  store n0, h0        <- here",
+    expect check_code(code, "--flags") == unchecked([
+      "unchecked at pay:5: the handle from pay:2 is stored in memory",
+      "  pay:2  h0 = open()         now opened",
+      "  pay:4  unless n0 goto end  doesn't jump",
+      "  pay:5  store n0, h0        <- here",
       "",
       "not passed: 0 violations, 1 unchecked",
     ])
@@ -716,28 +694,28 @@ test "paths that differ only in what's known share one warning" with scenarios {
   )
 
   with_tool(() => {
-    expect headings(check_flags(code)) == headings(check_flags(code, ""))
+    expect headings(check_code(code, "--flags")) == headings(check_code(code))
   })
 }
 
 test "with --flags, a path starts at the nearest export that it can" with scenarios {
   caller = "export a();b(n0);return;export b(n0);h0 = open()"
   with_tool(() => {
-    leak = check_flags("{caller};if n0 goto on;on:;finish(h0);return", "--flags --full")
-    expect leak.stdout.lines()[1].starts_with("  b:11 ") and headings(leak).size == 2
+    leak = check_code("{caller};if n0 goto on;on:;finish(h0);return", "--flags --full")
+    expect leak.stdout.lines()[1].starts_with("  b:5 ") and headings(leak).size == 2
 
     // The host can't make this loop endless, as far as is known.
     stuck =
-      check_flags("{caller};a:;n1 = n0 == n2;if n1 goto a;abandon(h0);return", "--flags --full")
-    expect stuck.stdout.lines()[1].starts_with("  a:8 ") and headings(stuck).size == 2
+      check_code("{caller};a:;n1 = n0 == n2;if n1 goto a;abandon(h0);return", "--flags --full")
+    expect stuck.stdout.lines()[1].starts_with("  a:2 ") and headings(stuck).size == 2
   })
 }
 
 test "with --flags, a leak is still placed by the code alone" with scenarios {
   with_tool(() => {
     expect headings(
-      check_flags("export a();h0 = open();n1 = 1;if n1 goto end;abandon(h0);end:;return")
-    )[0] == "leak at a:10: the handle from a:8 is left opened"
+      check_code("export a();h0 = open();n1 = 1;if n1 goto end;abandon(h0);end:;return", "--flags")
+    )[0] == "leak at a:4: the handle from a:2 is left opened"
   })
 }
 
@@ -748,8 +726,10 @@ test "with --flags, a handle from the host may be null or set" with scenarios {
     "import get() -> handle;export a();h0 = get()",
   )
   with_tool(() => {
-    expect check_flags("{start};if h0 goto on;h1 = open();return;on:;h1 = open();return").stdout
-      .ends_with("failed: 2 violations, 1 unchecked\n")
+    expect check_code(
+      "{start};if h0 goto on;h1 = open();return;on:;h1 = open();return",
+      "--flags",
+    ).stdout.ends_with("failed: 2 violations, 1 unchecked\n")
   })
 }
 
@@ -770,7 +750,7 @@ test "sixty flags that are tested in turn need no spare facts" with scenarios {
 
   code.add("{afterward};end:;abandon(h0);n0 = same(n61);if n0 goto out;out:;return")
   with_tool(() => {
-    expect check_flags("{code};function same(n0) -> number;return n0", "--flags --spare-facts 0")
+    expect check_code("{code};function same(n0) -> number;return n0", "--flags --spare-facts 0")
       == passed
   })
 }
@@ -778,16 +758,16 @@ test "sixty flags that are tested in turn need no spare facts" with scenarios {
 test "flags that are too much work don't pass, even if no handle is open" with scenarios {
   tangle = "export a();{loading_flags(10)};{testing_flags(10, "a")};{testing_flags(10, "b")};return"
   with_tool(() => {
-    starved = check_flags(tangle, "--flags --spare-facts 100")
+    starved = check_code(tangle, "--flags --spare-facts 100")
     expect starved.exit_code == 3
     expect headings(starved) == [
-      "unchecked at a:32: there are too many cases to follow for the flags (--spare-facts allows more)",
+      "unchecked at a:26: there are too many cases to follow for the flags (--spare-facts allows more)",
       "not passed: 0 violations, 1 unchecked",
     ]
-    expect check_flags(tangle, "--flags --spare-facts 5000") == passed
+    expect check_code(tangle, "--flags --spare-facts 5000") == passed
 
     // Other functions are still checked.
-    expect check_flags("{tangle};export b();h0 = open();return", "--flags --spare-facts 0").stdout
+    expect check_code("{tangle};export b();h0 = open();return", "--flags --spare-facts 0").stdout
       .ends_with("failed: 1 violation, 1 unchecked\n")
   })
 }
@@ -796,22 +776,14 @@ test "a handle isn't called stuck because a helper's flags were too much work" w
   tangle = "{loading_flags(10)};{testing_flags(10, "a")};{testing_flags(10, "b")};n20 = 1"
   helper = "function f() -> number;n0 = load n0;{each("n0 = 0", "if n0 goto end")};{tangle};end:;return n20"
   with_tool(() => {
-    result = check_flags(
+    result = check_code(
       "export a();n0 = 0;h0 = open();a:;n0 = f();unless n0 goto a;abandon(h0);return;{helper}",
       "--flags --spare-facts 0",
     )
 
     expect result.exit_code == 3
-    expect result.stdout.contains(
-      "a:11: there are too many cases to follow for the handle from a:9"
-    )
+    expect result.stdout.contains("a:5: there are too many cases to follow for the handle from a:3")
   })
-}
-
-// This adds four imports that aren't in the table, so the code starts at line 10.
-fn check_with_host(code: Str, options: Str) -> CommandResult {
-  imports = "import charge(n0);import log(n0);import now() -> number;import trace(h0)"
-  check_plugin("{imports};{code}", options)
 }
 
 const logging_code = """
@@ -834,11 +806,11 @@ const logging_code = """
 
 test "an import that --never-fails names doesn't fail, and the others still may" with scenarios {
   with_tool(() => {
-    expect check_with_host(logging_code, "--never-fails log,now,random") == passed
-    expect check_with_host(logging_code, "--never-fails log") == failure([
-      "leak at pay:12: the handle from pay:11 is left opened",
-      "  pay:11  h0 = open()  now opened",
-      "  pay:12  n0 = now()   error exit <- never used again",
+    expect check_code(logging_code, "--never-fails log,now,random") == passed
+    expect check_code(logging_code, "--never-fails log") == failure([
+      "leak at pay:3: the handle from pay:2 is left opened",
+      "  pay:2  h0 = open()  now opened",
+      "  pay:3  n0 = now()   error exit <- never used again",
       "",
       "failed: 1 violation, 0 unchecked",
     ])
@@ -862,14 +834,14 @@ test "a warning stays if a failure that isn't ruled out leads to it" with scenar
     """
 
   with_tool(() => {
-    expect check_with_host(code, "--never-fails log") == failure([
-      "leak at pay:12: the handle from pay:11 is left opened",
-      "  pay:11     h0 = open()          now opened",
-      "  pay:12     settle(h0, n0)       calls",
-      "  settle:17  n1 = amount(h0)      still opened",
-      "  settle:18  unless n1 goto free  doesn't jump",
-      "  settle:19  charge(n1)           error exit",
-      "  pay:12     settle(h0, n0)       error exit; still opened <- never used again",
+    expect check_code(code, "--never-fails log") == failure([
+      "leak at pay:3: the handle from pay:2 is left opened",
+      "  pay:2      h0 = open()          now opened",
+      "  pay:3      settle(h0, n0)       calls",
+      "  settle:8   n1 = amount(h0)      still opened",
+      "  settle:9   unless n1 goto free  doesn't jump",
+      "  settle:10  charge(n1)           error exit",
+      "  pay:3      settle(h0, n0)       error exit; still opened <- never used again",
       "",
       "failed: 1 violation, 0 unchecked",
     ])
@@ -889,7 +861,7 @@ test "an import that never fails doesn't go to its `catch` label" with scenarios
       fail
     """
 
-  with_tool(() => { expect check_with_host(code, "--never-fails log") == passed })
+  with_tool(() => { expect check_code(code, "--never-fails log") == passed })
 }
 
 test "a handle that's passed to an import that never fails is still unchecked" with scenarios {
@@ -897,17 +869,17 @@ test "a handle that's passed to an import that never fails is still unchecked" w
     export pay()
       h0 = open()
       h1 = open()
-      trace(h0)
+      keep(h0)
       abandon(h0)
       abandon(h1)
       return
     """
 
   with_tool(() => {
-    expect check_with_host(code, "--never-fails trace") == unchecked([
-      "unchecked at pay:13: the handle from pay:11 is passed to an import that isn't in the table",
-      "  pay:11  h0 = open()  now opened",
-      "  pay:13  trace(h0)    <- here",
+    expect check_code(code, "--never-fails keep") == unchecked([
+      "unchecked at pay:4: the handle from pay:2 is passed to an import that isn't in the table",
+      "  pay:2  h0 = open()  now opened",
+      "  pay:4  keep(h0)     <- here",
       "",
       "not passed: 0 violations, 1 unchecked",
     ])
@@ -938,10 +910,10 @@ test "with --flags, the result of an import that never fails is still unknown" w
     """
 
   with_tool(() => {
-    expect check_with_host(code, "--never-fails now,log --flags") == failure([
-      "leak at expire:25: the handle from expire:23 is left opened",
-      "  expire:23  h0 = open()      now opened",
-      "  expire:25  if n0 goto late  jumps <- never used again",
+    expect check_code(code, "--never-fails now,log --flags") == failure([
+      "leak at expire:16: the handle from expire:14 is left opened",
+      "  expire:14  h0 = open()      now opened",
+      "  expire:16  if n0 goto late  jumps <- never used again",
       "",
       "failed: 1 violation, 0 unchecked",
     ])
@@ -959,7 +931,7 @@ test "so is a handle from one, which may be null or set" with scenarios {
 test "--never-fails refuses an empty name" with scenarios {
   option = "--never-fails{each(" log,,now", " log,", " ,log", " ,", "=")}"
   with_tool(() => {
-    expect check_with_host(logging_code, option)
+    expect check_code(logging_code, option)
       == refusal("--never-fails: a name is empty (see --help)")
   })
 }
@@ -971,12 +943,11 @@ test "--never-fails matches names exactly, and its last use counts" with scenari
       "charge --never-fails log,now",
       ", --never-fails log,now",
     ] {
-      expect check_with_host(logging_code, "--never-fails {names}") == passed
+      expect check_code(logging_code, "--never-fails {names}") == passed
     }
 
     for names in ["LOG,Now", "lo,no", "logs,now.", "log,now --never-fails charge"] {
-      expect check_with_host(logging_code, "--never-fails {names}")
-        == check_with_host(logging_code, "")
+      expect check_code(logging_code, "--never-fails {names}") == check_code(logging_code)
     }
   })
 }
@@ -1017,7 +988,7 @@ test "a negative constant needs no space before its sign" with scenarios {
   with_tool(() => {
     code =
       "export pay();h0 = open();n0=-5;n1 =-7;n2=n1<n0;unless n2 goto end;abandon(h0);end:;return"
-    expect check_flags(code) == passed
+    expect check_code(code, "--flags") == passed
 
     write_file("spaced", "export pay()\n  n0 = -5\n  return\n")
     write_file("module", "export pay()\n  {each("n0=-5", "n0 =-5")}\n  return\n")
@@ -1041,15 +1012,15 @@ test "limits that are compared with a helper's unknown result need no spare fact
   options = "--flags --spare-facts 0"
   with_tool(() => {
     loading = "function get() -> number;n0 = load n0;return n0"
-    expect check_flags("{loading};{comparing_limits("return")}", options) == passed
+    expect check_code("{loading};{comparing_limits("return")}", options) == passed
 
-    clock = "import now() -> number;function clock() -> number;n0 = now();return n0"
+    clock = "function clock() -> number;n0 = now();return n0"
     helpers = "{clock};function get() -> number;n0 = clock();return n0"
     ending = "h0 = open();if n41 goto late;abandon(h0);late:;return"
-    expect check_flags("{helpers};{comparing_limits(ending)}", options) == failure([
-      "leak at pay:176: the handle from pay:175 is left opened",
-      "  pay:175  h0 = open()       now opened",
-      "  pay:176  if n41 goto late  jumps <- never used again",
+    expect check_code("{helpers};{comparing_limits(ending)}", options) == failure([
+      "leak at pay:169: the handle from pay:168 is left opened",
+      "  pay:168  h0 = open()       now opened",
+      "  pay:169  if n41 goto late  jumps <- never used again",
       "",
       "failed: 1 violation, 0 unchecked",
     ])
@@ -1060,14 +1031,9 @@ test "a helper's known result still decides a comparison" with scenarios {
   start = "function same(n0) -> number;return n0;export pay(n0);n0 = same(n0);h0 = open()"
   comparing = "n1 = 100;n2 = 5;n2 = same(n2);n3 = n2 < n1"
   with_tool(() => {
-    expect check_flags("{start};{comparing};unless n3 goto end;abandon(h0);end:;return") == passed
+    expect check_code("{start};{comparing};unless n3 goto end;abandon(h0);end:;return", "--flags")
+      == passed
   })
-}
-
-// This has just two imports, so the code starts at line 3.
-fn check_bare(code: Str, options: Str) -> CommandResult {
-  write_file("module", "import open() -> handle;import abandon(h0);{code}".replace(";", "\n"))
-  run_command("check table module {options}")
 }
 
 test "each of two bad calls in a helper has a warning, if a path takes it" with scenarios {
@@ -1075,55 +1041,55 @@ test "each of two bad calls in a helper has a warning, if a path takes it" with 
   settle =
     "function settle(h0, n0);abandon(h0);if n0 goto other;drop(h0);return;other:;drop(h0);return"
   pay = "h0 = open();settle(h0, n0);return"
-  heading = "double finish at drop:4: `abandon` is called on the handle from pay:15, which became abandoned at settle:7"
+  heading = "double finish at drop:2: `abandon` is called on the handle from pay:13, which became abandoned at settle:5"
   first: List<Str> = [
     heading,
-    "  pay:15    h0 = open()       now opened",
-    "  pay:16    settle(h0, n0)    calls",
-    "  settle:7  abandon(h0)       now abandoned",
-    "  settle:8  if n0 goto other  doesn't jump",
-    "  settle:9  drop(h0)          calls",
-    "  drop:4    abandon(h0)       <- here",
+    "  pay:13    h0 = open()       now opened",
+    "  pay:14    settle(h0, n0)    calls",
+    "  settle:5  abandon(h0)       now abandoned",
+    "  settle:6  if n0 goto other  doesn't jump",
+    "  settle:7  drop(h0)          calls",
+    "  drop:2    abandon(h0)       <- here",
     "",
   ]
   with_tool(() => {
-    expect check_bare("{drop};{settle};export pay(n0);{pay}", each("", "--flags")) == failure(
+    expect check_code("{drop};{settle};export pay(n0);{pay}", each("", "--flags")) == failure(
       first + [
         heading,
-        "  pay:15     h0 = open()       now opened",
-        "  pay:16     settle(h0, n0)    calls",
-        "  settle:7   abandon(h0)       now abandoned",
-        "  settle:8   if n0 goto other  jumps",
-        "  settle:12  drop(h0)          calls",
-        "  drop:4     abandon(h0)       <- here",
+        "  pay:13     h0 = open()       now opened",
+        "  pay:14     settle(h0, n0)    calls",
+        "  settle:5   abandon(h0)       now abandoned",
+        "  settle:6   if n0 goto other  jumps",
+        "  settle:10  drop(h0)          calls",
+        "  drop:2     abandon(h0)       <- here",
         "",
         "failed: 2 violations, 0 unchecked",
       ]
     )
-    expect check_bare("{drop};{settle};export pay();{pay}", "--flags")
+    expect check_code("{drop};{settle};export pay();{pay}", "--flags")
       == failure(first + ["failed: 1 violation, 0 unchecked"])
   })
 }
 
 test "so has each of two calls that let a handle escape" with scenarios {
-  keep = "function keep(h0);store n0, h0;return"
-  park = "function park(h0, n0);if n0 goto other;keep(h0);return;other:;keep(h0);return"
+  save = "function save(h0);store n0, h0;return"
+  park = "function park(h0, n0);if n0 goto other;save(h0);return;other:;save(h0);return"
   with_tool(() => {
-    expect check_bare("{keep};{park};export pay(n0);h0 = open();park(h0, n0);return", "--flags")
+    expect check_code("{save};{park};export pay(n0);h0 = open();park(h0, n0);return", "--flags")
       == unchecked([
-        "unchecked at keep:4: the handle from pay:14 is stored in memory",
-        "  pay:14  h0 = open()       now opened",
-        "  pay:15  park(h0, n0)      calls",
-        "  park:7  if n0 goto other  doesn't jump",
-        "  park:8  keep(h0)          calls",
-        "  keep:4  store n0, h0      <- here",
+        "unchecked at save:2: the handle from pay:12 is stored in memory",
+        "  pay:12  h0 = open()       now opened",
+        "  pay:13  park(h0, n0)      calls",
+        "  park:5  if n0 goto other  doesn't jump",
+        "  park:6  save(h0)          calls",
+        "  save:2  store n0, h0      <- here",
         "",
-        "unchecked at keep:4: the handle from pay:14 is stored in memory",
-        "  pay:14   h0 = open()       now opened",
-        "  pay:15   park(h0, n0)      calls",
-        "  park:7   if n0 goto other  jumps",
-        "  park:11  keep(h0)          calls",
-        "  keep:4   store n0, h0      <- here",
+        "unchecked at save:2: the handle from pay:12 is stored in memory",
+        "  pay:12  h0 = open()       now opened",
+        "  pay:13  park(h0, n0)      calls",
+        "  park:5  if n0 goto other  jumps",
+        "  park:9  save(h0)          calls",
+        "  save:2  store n0, h0      <- here",
         "",
         "not passed: 0 violations, 2 unchecked",
       ])
@@ -1144,10 +1110,10 @@ const scant = "--flags --spare-facts 10000"
 
 test "with --flags, unused states don't change the verdict" with scenarios {
   with_tool(() => {
-    expect check_flags(busy_exports(20), scant) == passed
+    expect check_code(busy_exports(20), scant) == passed
     unused = List.filled_by(30, state => "p{state} no - - - - -\n").join("")
     write_file("table", request_table + unused)
-    expect check_flags(busy_exports(20), scant) == passed
+    expect check_code(busy_exports(20), scant) == passed
   })
 }
 
@@ -1155,7 +1121,7 @@ test "nor does a harmless call that passes a handle twice among five" with scena
   five = "function five(h0, h1, h2, h3, h4);return"
   extra = "export extra();h0 = open();five(h0, h1, h1, h1, h1);abandon(h0);return"
   with_tool(() => {
-    expect check_flags("{busy_exports(20)};{five};{extra}", scant) == passed
+    expect check_code("{busy_exports(20)};{five};{extra}", scant) == passed
   })
 }
 

@@ -20,7 +20,7 @@ pub const imports = """
   import fetch() -> handle
   """
 
-// A semicolon in the code stands for a line break.
+// A semicolon in the code stands for a line break. The imports go last, so it starts at line 1.
 pub fn listing_of(code: Str) -> Text { "{code.replace(";", "\n")}\n{imports}" }
 
 pub fn outline_of(module: [u8]) -> outline.Outline { loading.load(:memory(copy module), 1) }
