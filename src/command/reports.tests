@@ -1,0 +1,148 @@
+// What a report says, and which warnings it has.
+import random
+import server/scenarios { run_command, write_file }
+import ../binary
+import ../budget
+import ../generator { random_listing, random_table }
+import ../listing
+import ../main { check_code, failure, headings, unchecked, with_tool }
+import ../plain/untuned { plain_report }
+
+test "a call on null" with scenarios {
+  with_tool(() => {
+    expect check_code("export a();finish(h0);return").stdout.lines()[0]
+      == "null handle at a:2: `finish` is called on null"
+  })
+}
+
+test "a module whose handles can't be followed doesn't pass" with scenarios {
+  code = "export a(h0) -> handle;h1 = load n0;h1 = fetch();h2 = open();if n0 goto b;keep(h2);b:;return h2"
+  with_tool(() => {
+    result = check_code(code)
+    expect result.exit_code == 3
+    expect headings(result) == [
+      "unchecked at a:2: the host passes a handle to this export",
+      "unchecked at a:2: a handle is loaded from memory",
+      "unchecked at a:3: a handle comes from an import that isn't in the table",
+      "unchecked at a:6: the handle from a:4 is passed to an import that isn't in the table",
+      "unchecked at a:8: the handle from a:4 is returned to the host",
+      "not passed: 0 violations, 5 unchecked",
+    ]
+  })
+}
+
+test "a leak's last step is shown even if it doesn't involve the handle" with scenarios {
+  with_tool(() => {
+    code = "export a();h0 = open();log(n0) catch undo;return;undo:;abandon(h0);fail"
+    expect check_code(code).stdout.lines()[2] == "  a:3  log(n0) catch undo  <- never used again"
+  })
+}
+
+test "--full shows every instruction, and --steps cuts a path" with scenarios {
+  code = "export a();n0 = 1;h0 = open();n0 = 2;finish(h0);return"
+  heading =
+    "out of order at a:5: `finish` is called on the handle from a:3, which became opened at a:3"
+  ending = "\nfailed: 1 violation, 0 unchecked\n"
+  with_tool(() => {
+    expect check_code(code).stdout
+      == "{heading}\n  a:3  h0 = open()  now opened\n  a:5  finish(h0)   <- here\n{ending}"
+    expect check_code(code, "--full").stdout.lines()[1..5] == [
+      "  a:2  n0 = 1",
+      "  a:3  h0 = open()  now opened",
+      "  a:4  n0 = 2",
+      "  a:5  finish(h0)   <- here",
+    ]
+    expect check_code(code, "--steps 2").stdout
+      == "{heading}\n  ... (--steps shows more of the path)\n  a:5  finish(h0)  <- here\n{ending}"
+  })
+}
+
+test "each of two bad calls in a helper has a warning, if a path takes it" with scenarios {
+  drop = "function drop(h0);abandon(h0);return"
+  settle =
+    "function settle(h0, n0);abandon(h0);if n0 goto other;drop(h0);return;other:;drop(h0);return"
+  pay = "h0 = open();settle(h0, n0);return"
+  heading = "double finish at drop:2: `abandon` is called on the handle from pay:13, which became abandoned at settle:5"
+  first: List<Str> = [
+    heading,
+    "  pay:13    h0 = open()       now opened",
+    "  pay:14    settle(h0, n0)    calls",
+    "  settle:5  abandon(h0)       now abandoned",
+    "  settle:6  if n0 goto other  doesn't jump",
+    "  settle:7  drop(h0)          calls",
+    "  drop:2    abandon(h0)       <- here",
+    "",
+  ]
+  with_tool(() => {
+    expect check_code("{drop};{settle};export pay(n0);{pay}", each("", "--flags")) == failure(
+      first + [
+        heading,
+        "  pay:13     h0 = open()       now opened",
+        "  pay:14     settle(h0, n0)    calls",
+        "  settle:5   abandon(h0)       now abandoned",
+        "  settle:6   if n0 goto other  jumps",
+        "  settle:10  drop(h0)          calls",
+        "  drop:2     abandon(h0)       <- here",
+        "",
+        "failed: 2 violations, 0 unchecked",
+      ]
+    )
+    expect check_code("{drop};{settle};export pay();{pay}", "--flags")
+      == failure(first + ["failed: 1 violation, 0 unchecked"])
+  })
+}
+
+test "so has each of two calls that let a handle escape" with scenarios {
+  save = "function save(h0);store n0, h0;return"
+  park = "function park(h0, n0);if n0 goto other;save(h0);return;other:;save(h0);return"
+  with_tool(() => {
+    expect check_code("{save};{park};export pay(n0);h0 = open();park(h0, n0);return", "--flags")
+      == unchecked([
+        "unchecked at save:2: the handle from pay:12 is stored in memory",
+        "  pay:12  h0 = open()       now opened",
+        "  pay:13  park(h0, n0)      calls",
+        "  park:5  if n0 goto other  doesn't jump",
+        "  park:6  save(h0)          calls",
+        "  save:2  store n0, h0      <- here",
+        "",
+        "unchecked at save:2: the handle from pay:12 is stored in memory",
+        "  pay:12  h0 = open()       now opened",
+        "  pay:13  park(h0, n0)      calls",
+        "  park:5  if n0 goto other  jumps",
+        "  park:9  save(h0)          calls",
+        "  save:2  store n0, h0      <- here",
+        "",
+        "not passed: 0 violations, 2 unchecked",
+      ])
+  })
+}
+
+test "the command prints the plain checker's report" (seed: u64) with scenarios {
+  var rng = random.new(seed)
+  rules = random_table(edit rng)
+  text = random_listing(edit rng)
+  with_tool(() => {
+    write_file("rules", rules)
+    for module in [copy text.bytes, binary.encode(listing.parse(text).module)] {
+      write_file("module", module)
+      expect run_command("check rules module").stdout
+        == plain_report(rules, module, false, 100, budget.default_spare_facts)
+    }
+  })
+}
+
+test "so it does if the module makes just some of a wide table's calls" (seed: u64) with scenarios {
+  var rng = random.new(seed)
+  rules = random_table(edit rng, :wide)
+  var text = random_listing(edit rng)
+  for name in ["open", "validate", "amount", "finish", "abandon"] {
+    if rng.chance(0.3) { text = text.replace("{name}(", "other_{name}(") }
+  }
+
+  with_tool(() => {
+    write_file("rules", rules)
+    write_file("module", text)
+    expect run_command("check rules module").stdout
+      == plain_report(rules, text, false, 100, budget.default_spare_facts)
+  })
+}
