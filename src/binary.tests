@@ -15,7 +15,7 @@ const small = """
 
 fn small_bytes() -> List<u8> { encode(listing.parse(small).module) }
 
-test "the format, worked by hand" {
+test "the binary format matches an example that's worked by hand" {
   expect small_bytes() == concat([
     [0, 'c', 'o', 'r', 1, 2],
     [4, 'o', 'p', 'e', 'n', 0, 0, 0, 1, 0],

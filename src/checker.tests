@@ -51,7 +51,7 @@ test "a guided search gives the plain report" (seed: u64) {
   }
 }
 
-test "so it does where good exports lead into cycles first" (seed: u64) {
+test "a guided search gives the plain report if good exports lead into cycles first" (seed: u64) {
   var rng = random.new(seed)
   for _ in 0..3 {
     module = either_form(edit rng, random_tangle(edit rng))
@@ -60,7 +60,7 @@ test "so it does where good exports lead into cycles first" (seed: u64) {
   }
 }
 
-test "so it does where loops and recursions have no way out" (seed: u64) {
+test "a guided search gives the plain report if loops and recursions have no way out" (seed: u64) {
   var rng = random.new(seed)
   for _ in 0..10 {
     rules = generator.random_idling_table(edit rng)
@@ -73,7 +73,9 @@ test "so it does where loops and recursions have no way out" (seed: u64) {
   }
 }
 
-test "so it does where helpers pass a handle on by many calls" (seed: u64) {
+test "a guided search gives the plain report if helpers pass a handle on by many calls" (
+  seed: u64,
+) {
   var rng = random.new(seed)
   for _ in 0..10 {
     module = either_form(edit rng, generator.random_relay(edit rng))
@@ -92,7 +94,7 @@ test "wide tables and modules get the plain report, whether or not they're scree
   }
 }
 
-test "so do modules that are one edit away from correct" (seed: u64) {
+test "modules that are one edit away from correct get the plain report" (seed: u64) {
   set_time_limit(120s)
   var rng = random.new(seed)
   family = growth.grow(edit rng, 60)
@@ -137,7 +139,7 @@ test "a helper with many parameters can be lent a handle in one of them, or in t
   expect guided(request_table, module, usual) == expected(request_table, module, usual)
 }
 
-test "ties can go deeper than searches may nest" {
+test "a whole search takes over if ties between exits go deeper than searches may nest" {
   var code = "export a();h0 = open();f0(h0);return;function f300(h0);log(n0);return"
   for level in 0..300 {
     code.add(";function f{level}(h0);f{level + 1}(h0) catch no;return;no:;fail")
@@ -213,7 +215,7 @@ fn compare_searches(seed: u64) -> Int {
   too_hard
 }
 
-test "so it does where good exports lead into cycles of variants first" (seed: u64) {
+test "a guided search gives the plain report if good exports enter cycles of variants" (seed: u64) {
   var rng = random.new(seed)
   for _ in 0..5 {
     // Each branch goes both ways, as it does without flags.

@@ -17,7 +17,7 @@ test "a module's listing reads back as the same module" (seed: u64) {
   expect reads_back(random_listing(edit rng))
 }
 
-test "so does one whose functions are named like keywords and registers" {
+test "a listing reads back the same if its functions are named like keywords and registers" {
   name = each("import", "export", "return", "goto", "if", "null", "load", "h0", "catch")
   expect reads_back("export {name}() -> handle\nh0 = {name}()\nfail")
   expect reads_back("export {name}(n0)\n{name}(n0)\nn0 = -9223372036854775808\nfail")

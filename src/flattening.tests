@@ -32,7 +32,7 @@ test "the screen has a suspect just if a search with flags finds a problem" (see
   _ = compare_with_search(seed)
 }
 
-test "it gives up on a recursion of six handles that unfolds to 770 times its size" {
+test "the screen gives up on a recursion of six handles that unfolds to 770 times its size" {
   expect compare_with_search(2147483649) == 1
 }
 
@@ -43,7 +43,7 @@ test "a dead end is a way out of its helper, and doesn't relieve a handle" {
   expect suspects_in("{start};goto a;{helper}") == [[0]]
 }
 
-test "so it is in a helper that's looked at for traps" {
+test "a dead end is a way out of a helper that's looked at for traps" {
   helper = "function f(h0) -> number;n0 = amount(h0);if n0 goto b;abandon(h0);a:;goto a;b:"
   ending = "n0 = amount(h0);if n0 goto c;abandon(h0);c:;return n0"
   expect suspects_in(

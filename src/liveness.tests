@@ -27,7 +27,7 @@ test "liveness goes round loops, and along a chain of backward jumps" {
   expect live_sets("goto c;a:;store n0, h2;fail;b:;goto a;c:;goto b") == "2|2||2|2"
 }
 
-test "so it does where a few sweeps aren't enough" {
+test "liveness follows a chain of backward jumps that takes more than a few sweeps" {
   chain = List.filled_by(8, step => "L{step + 1}:;goto L{step}").join(";")
   expect live_sets("h1 = null;goto L8;L0:;store n0, h2;fail;{chain}") == "2|2|2||2|2|2|2|2|2|2|2"
 }

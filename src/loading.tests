@@ -96,7 +96,7 @@ test "bytecode is read as the plain reader reads it, however it's cut" (seed: u6
   expect_agreement(assembled(random_listing(edit rng, each(Scale.all))), rng.between(20, 200))
 }
 
-test "so is bytecode that's cut short, or has a byte changed" {
+test "both readers agree on bytecode that's cut short, or has a byte changed" {
   whole = assembled(unusual)
   for at in 0..whole.size {
     expect_agreement(whole[..at], 1000)
@@ -129,7 +129,7 @@ test "a listing is read as the plain reader reads it, however it's cut and space
   expect_agreement(text.replace(from, to), rng.between(20, 400))
 }
 
-test "so is a listing that's cut short, or has a byte changed, added or removed" {
+test "both readers agree on a listing that's cut short, or has a byte changed, added or removed" {
   set_time_limit(120s)
   whole = unusual.bytes
   for at in 0..whole.size {

@@ -38,7 +38,7 @@ pub fn headings(result: CommandResult) -> List<Text> {
     .map(line => "{line}")
 }
 
-test "the examples" with scenarios {
+test "the good example passes, and the bad one gets its saved report" with scenarios {
   with_tool(() => {
     expect run_command("check table good") == passed
     expect run_command("check table bad") == CommandResult { exit_code: 1, stdout: bad_report }

@@ -29,11 +29,11 @@ test "a value is needed if it can get to a branch" {
   expect needed("again:;n1 = n2;n2 = n3;if n1 goto again;return") == "n2 n3"
 }
 
-test "it isn't if it's only added, stored, logged or compared to no end" {
+test "a value isn't needed if it's only added, stored, logged or compared to no end" {
   expect needed("n1 = n2 + n3;store n4, n5;log(n6);n7 = n8 == n9;abandon(h0);{test_n1}") == ""
 }
 
-test "nor is one that's compared with a number that's never exact" {
+test "a value isn't needed if it's only compared with a number that's never exact" {
   expect needed("n1 = n2 == n0;{test_n1}") == ""
   expect needed("{each("n3 = load n3", "n3 = n3 + n3", "n3 = amount(h0)")};n1 = n3 < n2;{test_n1}")
     == ""

@@ -36,7 +36,7 @@ test "there's a suspect just if the search finds a problem" (seed: u64) {
   }
 }
 
-test "so there is where loops and recursions have no way out" (seed: u64) {
+test "the screen agrees with the search where loops and recursions have no way out" (seed: u64) {
   var rng = random.new(seed)
   for _ in 0..30 {
     rules = protocol.parse(generator.random_idling_table(edit rng))
@@ -46,7 +46,7 @@ test "so there is where loops and recursions have no way out" (seed: u64) {
   }
 }
 
-test "so there is where some imports never fail, with flags or without" (seed: u64) {
+test "the screen agrees with the search on imports that never fail, with flags or not" (seed: u64) {
   var rng = random.new(seed)
   for round in 0..30 {
     hosted = generator.random_hosted(edit rng)

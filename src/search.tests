@@ -28,7 +28,7 @@ test "a request that's finished or abandoned on every path passes" {
     == ""
 }
 
-test "calls out of order" {
+test "a call that the table doesn't allow in a handle's state is found" {
   expect found_in("h0 = open();finish(h0);return") == "1: finish when opened"
   expect found_in("h0 = open();abandon(h0);abandon(h0);return") == "2: abandon when abandoned"
   expect found_in("h0 = open();abandon(h0);n0 = amount(h0);return") == "2: amount when abandoned"

@@ -105,7 +105,7 @@ fn random_text(edit rng: random.Rng) -> Text {
   if rng.chance(0.5) { whole } else { whole[..rng.below(whole.size)] }
 }
 
-test "no command can tell that a listing or a table has the mark" (seed: u64) with scenarios {
+test "no command can tell that its input has a byte-order mark" (seed: u64) with scenarios {
   var rng = random.new(seed)
   text = random_text(edit rng)
   with_tool(() => {
@@ -120,7 +120,7 @@ test "no command can tell that a listing or a table has the mark" (seed: u64) wi
   })
 }
 
-test "a mark anywhere else is refused" with scenarios {
+test "a byte-order mark is refused anywhere but at the very start" with scenarios {
   with_tool(() => {
     write_file("module", "{each(mark, " ")}{mark}export a()\nreturn")
     expect run_command("check table module")

@@ -170,7 +170,7 @@ test "with --flags, the result of an import that never fails is still unknown" w
   })
 }
 
-test "so is a handle from one, which may be null or set" with scenarios {
+test "a handle from an import that never fails may still be null or set" with scenarios {
   code = "export a();h0 = fetch();if h0 goto on;h1 = open();return;on:;h1 = open();return"
   with_tool(() => {
     expect check_code(code, "--never-fails fetch {each("", "--flags")}").stdout

@@ -8,7 +8,7 @@ import ../listing
 import ../main { check_code, failure, headings, unchecked, with_tool }
 import ../plain/untuned { plain_report }
 
-test "a call on null" with scenarios {
+test "a call of the protocol on null is reported as a null handle" with scenarios {
   with_tool(() => {
     expect check_code("export a();finish(h0);return").stdout.lines()[0]
       == "null handle at a:2: `finish` is called on null"
@@ -92,7 +92,7 @@ test "each of two bad calls in a helper has a warning, if a path takes it" with 
   })
 }
 
-test "so has each of two calls that let a handle escape" with scenarios {
+test "each of two calls in a helper that let a handle escape has a warning" with scenarios {
   save = "function save(h0);store n0, h0;return"
   park = "function park(h0, n0);if n0 goto other;save(h0);return;other:;save(h0);return"
   with_tool(() => {
@@ -131,7 +131,8 @@ test "the command prints the plain checker's report" (seed: u64) with scenarios 
   })
 }
 
-test "so it does if the module makes just some of a wide table's calls" (seed: u64) with scenarios {
+test "a module that makes just some of a wide table's calls gets the plain report" (seed: u64)
+    with scenarios {
   var rng = random.new(seed)
   rules = random_table(edit rng, :wide)
   var text = random_listing(edit rng)

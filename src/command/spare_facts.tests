@@ -123,7 +123,7 @@ test "with --flags, unused states don't change the verdict" with scenarios {
   })
 }
 
-test "nor does a harmless call that passes a handle twice among five" with scenarios {
+test "with --flags, passing a handle twice among five doesn't change the verdict" with scenarios {
   five = "function five(h0, h1, h2, h3, h4);return"
   extra = "export extra();h0 = open();five(h0, h1, h1, h1, h1);abandon(h0);return"
   with_tool(() => {
@@ -167,7 +167,7 @@ fn wide_calls(edit rng: random.Rng) -> Text {
   "{code};function wide{depth}({parameters});return"
 }
 
-test "nor do any such states or calls change a report" (seed: u64) with scenarios {
+test "with --flags, no unused states or wide calls change a report" (seed: u64) with scenarios {
   set_time_limit(120s)
   var rng = random.new(seed)
   faulty = generator.random_relay(edit rng).replace("if n0", "n0 = load n0\nif n0")

@@ -24,7 +24,7 @@ test "a request that's lent to a helper that never returns is stuck" with scenar
   })
 }
 
-test "so is one that's held across a call of such a helper" with scenarios {
+test "a request that's held across a helper that never returns is stuck" with scenarios {
   code = """
     function halt()
     again:
@@ -52,7 +52,7 @@ test "so is one that's held across a call of such a helper" with scenarios {
   })
 }
 
-test "so is one that's held across a helper that returns on its other paths" with scenarios {
+test "a request that's held across a helper that only sometimes returns is stuck" with scenarios {
   code = """
     function require(n0)
       unless n0 goto die
@@ -80,7 +80,7 @@ test "so is one that's held across a helper that returns on its other paths" wit
   })
 }
 
-test "so is one in a loop with no way out" with scenarios {
+test "a request in a loop with no way out is stuck" with scenarios {
   code = """
     export poll()
       h0 = open()
@@ -111,7 +111,7 @@ test "so is one in a loop with no way out" with scenarios {
   })
 }
 
-test "so is one in a recursion without end" with scenarios {
+test "a request in a recursion without end is stuck" with scenarios {
   code = """
     function retry(h0)
       n0 = amount(h0)
