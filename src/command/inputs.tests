@@ -23,6 +23,15 @@ test "input that's missing or wrong is refused" with scenarios {
   })
 }
 
+test "an import in the table is refused if it takes two handles" with scenarios {
+  with_tool(() => {
+    write_file("module", "import open() -> handle\nimport finish(h0, h1)\nexport pay()\nreturn\n")
+    expect run_command("check table module") == refusal(
+      "module: the table says that `finish` acts on a handle, so it has to take one and return none"
+    )
+  })
+}
+
 test "a binary module is checked, and its places are counted in instructions" with scenarios {
   bytes = binary.encode(listing.parse(bad_listing).module)
   with_tool(() => {
@@ -65,6 +74,36 @@ test "a large file is read in pieces, and quoted from the disk" with scenarios {
       == plain_report(request_table, module, false, 100, budget.default_spare_facts)
     write_file("module", "{module}halt\n")
     expect run_command("check table module") == refusal("module:494: this isn't an instruction")
+  })
+}
+
+test "comments, labels and blank lines don't shift the lines that a path quotes" with scenarios {
+  code = """
+    export pay()  # line 6
+
+      h0 = open()
+      # not a label:
+    first:  # a label
+    \th1 = h0  # a copy
+      n0 = 7
+    second:
+      abandon(h1)
+
+      abandon(h0)  # again:
+      return
+    """
+
+  with_tool(() => {
+    expect check_code(code, "--flags --full --steps 4") == failure([
+      "double finish at pay:11: `abandon` is called on the handle from pay:3, which became abandoned at pay:9",
+      "  ... (--steps shows more of the path)",
+      "  pay:6   h1 = h0      copied",
+      "  pay:7   n0 = 7",
+      "  pay:9   abandon(h1)  now abandoned",
+      "  pay:11  abandon(h0)  <- here",
+      "",
+      "failed: 1 violation, 0 unchecked",
+    ])
   })
 }
 

@@ -8,6 +8,41 @@ import ../listing
 import ../main { check_code, failure, headings, unchecked, with_tool }
 import ../plain/untuned { plain_report }
 
+test "each kind of misuse has its own heading" with scenarios {
+  code = """
+    export hasty()
+      h0 = open()
+      finish(h0)
+      return
+    export late()
+      h0 = open()
+      abandon(h0)
+      n0 = amount(h0)
+      return
+    export empty()
+      abandon(h0)
+      return
+    """
+
+  with_tool(() => {
+    expect check_code(code) == failure([
+      "out of order at hasty:3: `finish` is called on the handle from hasty:2, which became opened at hasty:2",
+      "  hasty:2  h0 = open()  now opened",
+      "  hasty:3  finish(h0)   <- here",
+      "",
+      "use after closing at late:8: `amount` is called on the handle from late:6, which became abandoned at late:7",
+      "  late:6  h0 = open()      now opened",
+      "  late:7  abandon(h0)      now abandoned",
+      "  late:8  n0 = amount(h0)  <- here",
+      "",
+      "null handle at empty:11: `abandon` is called on null",
+      "  empty:11  abandon(h0)  <- here",
+      "",
+      "failed: 3 violations, 0 unchecked",
+    ])
+  })
+}
+
 test "a call of the protocol on null is reported as a null handle" with scenarios {
   with_tool(() => {
     expect check_code("export a();finish(h0);return").stdout.lines()[0]
@@ -28,6 +63,59 @@ test "a module whose handles can't be followed doesn't pass" with scenarios {
       "unchecked at a:8: the handle from a:4 is returned to the host",
       "not passed: 0 violations, 5 unchecked",
     ]
+  })
+}
+
+test "an unchecked handle has a path to where it comes in or escapes" with scenarios {
+  code = """
+    export given(h0)
+      return
+    export loaded()
+      h0 = load n0
+      return
+    export returned() -> handle
+      h0 = open()
+      return h0
+    """
+
+  with_tool(() => {
+    expect check_code(code) == unchecked([
+      "unchecked at given:2: the host passes a handle to this export",
+      "  given:2  return  <- here",
+      "",
+      "unchecked at loaded:4: a handle is loaded from memory",
+      "  loaded:4  h0 = load n0  <- here",
+      "",
+      "unchecked at returned:8: the handle from returned:7 is returned to the host",
+      "  returned:7  h0 = open()  now opened",
+      "  returned:8  return h0    returns <- here",
+      "",
+      "not passed: 0 violations, 3 unchecked",
+    ])
+  })
+}
+
+test "a leak's path starts in the helper that opened the handle" with scenarios {
+  code = """
+    function begin() -> handle
+      h3 = open()
+      return h3
+    export pay()
+      h0 = begin()
+      n0 = amount(h0)
+      return
+    """
+
+  with_tool(() => {
+    expect check_code(code) == failure([
+      "leak at pay:6: the handle from pay:5 is left opened",
+      "  begin:2  h3 = open()      now opened",
+      "  begin:3  return h3        returns",
+      "  pay:5    h0 = begin()     now opened",
+      "  pay:6    n0 = amount(h0)  still opened <- never used again",
+      "",
+      "failed: 1 violation, 0 unchecked",
+    ])
   })
 }
 
@@ -117,6 +205,36 @@ test "each of two calls in a helper that let a handle escape has a warning" with
   })
 }
 
+test "with --flags, a handle that's passed twice among five is followed in both" with scenarios {
+  code = """
+    function five(h0, h1, h2, h3, h4)
+      abandon(h1)
+      abandon(h4)
+      return
+    export good()
+      h0 = open()
+      h1 = open()
+      five(h0, h0, h0, h1, h1)
+      return
+    export bad()
+      h0 = open()
+      five(h1, h0, h1, h1, h0)
+      return
+    """
+
+  with_tool(() => {
+    expect check_code(code, "--flags") == failure([
+      "double finish at five:3: `abandon` is called on the handle from bad:11, which became abandoned at five:2",
+      "  bad:11  h0 = open()               now opened",
+      "  bad:12  five(h1, h0, h1, h1, h0)  calls",
+      "  five:2  abandon(h1)               now abandoned",
+      "  five:3  abandon(h4)               <- here",
+      "",
+      "failed: 1 violation, 0 unchecked",
+    ])
+  })
+}
+
 test "the command prints the plain checker's report" (seed: u64) with scenarios {
   var rng = random.new(seed)
   rules = random_table(edit rng)
@@ -128,6 +246,32 @@ test "the command prints the plain checker's report" (seed: u64) with scenarios 
       expect run_command("check rules module").stdout
         == plain_report(rules, module, false, 100, budget.default_spare_facts)
     }
+  })
+}
+
+test "a state isn't called closed if only an unused call leads out of it" with scenarios {
+  ring = List.filled_by(30, state => "p{state} no - - p{(state + 1) % 30} abandoned").join(";")
+  used = "opened no - parked - abandoned;parked yes - - p0 -;abandoned yes - - - -"
+  rules = "state ends open park resume abandon;new - opened - - -;{ring};{used}"
+  code = """
+    export pay()
+      h0 = open()
+      park(h0)
+      abandon(h0)
+      return
+    import park(h0)
+    """
+
+  with_tool(() => {
+    write_file("table", rules.replace(";", "\n"))
+    expect check_code(code) == failure([
+      "out of order at pay:4: `abandon` is called on the handle from pay:2, which became parked at pay:3",
+      "  pay:2  h0 = open()  now opened",
+      "  pay:3  park(h0)     now parked",
+      "  pay:4  abandon(h0)  <- here",
+      "",
+      "failed: 1 violation, 0 unchecked",
+    ])
   })
 }
 

@@ -137,6 +137,36 @@ test "a request in a recursion without end is stuck" with scenarios {
   })
 }
 
+test "a stuck request is its owner's problem, and calls in helpers get no warnings" with scenarios {
+  code = """
+    function spin(h0)
+    again:
+      goto again
+    function wait(h0, n0)
+      if n0 goto other
+      spin(h0)
+      return
+    other:
+      spin(h0)
+      return
+    export pay(n0)
+      h0 = open()
+      wait(h0, n0)
+      abandon(h0)
+      return
+    """
+
+  with_tool(() => {
+    expect check_code(code) == failure([
+      "stuck at pay:13: the handle from pay:12 can be left open forever",
+      "  pay:12  h0 = open()   now opened",
+      "  pay:13  wait(h0, n0)  <- here",
+      "",
+      "failed: 1 violation, 0 unchecked",
+    ])
+  })
+}
+
 test "a loop passes if it has a way out, or if each of its requests gets closed" with scenarios {
   code = """
     function die(h0)
