@@ -4,7 +4,7 @@ import io
 import ./bytecode { FunctionId }
 import ./flattening
 import ./modes { TooHard }
-import ./paths
+import ./paths { WrongPath }
 import ./report { Report }
 import ./roles { Subject }
 import ./screening { Screening }
@@ -49,7 +49,7 @@ pub fn check(
       if not subject.follows_flags() { fail TooHard {} }
       return check_together(subject, source, settings, write)
     }
-  } catch TooHard(_) {
+  } catch TooHard(_) | WrongPath(_) {
     return check_whole(subject, source, settings, write)
   }
 

@@ -9,7 +9,8 @@ import ./protocol { Call, Move, Protocol }
 import ./roles { Role }
 import ./search { Ending, Value }
 
-// The screen can't vouch for this module, or not quickly, so all of it has to be searched.
+// The screen, or the search that it guides, can't vouch for this module, or not quickly. So all of
+// it has to be searched.
 pub data TooHard {}
 
 // A lane is one of the states, or null. A set of them has a bit for each.

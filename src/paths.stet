@@ -1,7 +1,6 @@
 // Rebuilds the path to a warning, by walking back along the steps that first led to each fact.
 import ./bytecode { FunctionId, Location }
 import ./holders { Holders }
-import ./modes { TooHard }
 import ./ops { no_target }
 import ./pieces { Code }
 import ./roles { Subject }
@@ -21,8 +20,13 @@ pub data Route { steps: List<Step>, is_cut: Bool }
 // one starts at an export and goes into every call.
 pub type Detail = short | full
 
+// A path that was rebuilt leaves the code's edges, misses its warning or takes a failure that's
+// ruled out. Only a bug in the checker can cause that.
+pub data WrongPath {}
+
 // Returns at most the last `max_steps` steps. A whole path can be exponentially long, if each
-// helper calls the next twice. It fails sooner than return a path that jumps off the code's edges.
+// helper calls the next twice. A guided search may have to search a helper that the path goes into,
+// and find that too hard.
 pub fn route_to(
   edit analysis: Analysis,
   found: Warnings,
@@ -52,8 +56,8 @@ pub fn route_to(
 
   walk.steps.reverse()
   ends_at_warning = max_steps == 0 or walk.steps.last()?.at == warning.at
-  if not ends_at_warning or not follows_edges(analysis.subject, walk.steps) { fail TooHard {} }
-  if walk.steps.any(step => is_ruled_out(analysis.subject, step)) { fail TooHard {} }
+  if not ends_at_warning or not follows_edges(analysis.subject, walk.steps) { fail WrongPath {} }
+  if walk.steps.any(step => is_ruled_out(analysis.subject, step)) { fail WrongPath {} }
   Route { steps: take walk.steps, is_cut: next is not none }
 }
 
