@@ -1,10 +1,17 @@
 // Checks a module, and writes the report.
+//
+// The screen clears most exports, and the rest are its suspects. The report then comes from the
+// first of these searches that can give it:
+// 1. `search_in_shares` divides the suspects among the cores, and holds the report in memory.
+// 2. `check_together` searches them all on one core, and writes as it goes. It's only used with
+//    flags, and only if the report was too long for the first.
+// 3. `check_whole` searches every export, without the screen. It always has an answer.
 import cores
 import io
 import ./bytecode { FunctionId }
 import ./flattening
 import ./modes { TooHard }
-import ./paths { WrongPath }
+import ./paths { Route, WrongPath }
 import ./report { Report }
 import ./roles { Subject }
 import ./screening { Screening }
@@ -44,22 +51,53 @@ pub fn check(
       })
   }
 
-  entries = {
-    check_suspects(subject, source, settings) catch TooLong(_) {
-      if not subject.follows_flags() { fail TooHard {} }
-      return check_together(subject, source, settings, write)
-    }
-  } catch TooHard(_) | WrongPath(_) {
-    return check_whole(subject, source, settings, write)
-  }
-
-  for entry in entries { write(entry.text) }
-  conclude(entries.map(entry => entry.warning), false, write)
+  check_suspects(subject, source, settings, write)
+    else check_whole(subject, source, settings, write)
 }
 
-fn conclude(all: [Warning], has_more: Bool, write: fn([u8]) fails io.Error) -> Verdict {
-  write(report.conclusion(all, has_more))
-  warnings.verdict(all)
+// Returns none if the whole module has to be searched, and then it hasn't written anything.
+fn check_suspects(
+  subject: Subject,
+  source: Source,
+  settings: Settings,
+  write: fn([u8]) fails io.Error,
+) -> Verdict? {
+  // The suspects that are searched are those that the screen found.
+  claim if succeeds and result is not none {
+    last screening.screen returned screen
+      and last search_in_shares(screened: searched) returned _
+      and searched.suspects == screen.suspects
+  }
+
+  {
+    flat = flat_form(subject, settings.spare_facts)
+    screened = find_suspects(subject, flat, settings.spare_facts)
+    if search_in_shares(subject, source, settings, screened) is some(entries) {
+      write_entries(entries, write)
+    } else if subject.follows_flags() {
+      // With flags, a whole search may run out of budget on what the screen has cleared.
+      check_together(subject, source, settings, screened, write)
+    } else {
+      none
+    }
+  } catch TooHard(_) | WrongPath(_) {
+    none
+  }
+}
+
+// The screen knows nothing of flags, so a subject that follows them needs a flat form.
+fn flat_form(subject: Subject, spare_facts: Size) -> Subject? {
+  if subject.follows_flags() { flattening.flatten(subject, spare_facts) } else { none }
+}
+
+// What the screen clears isn't searched, so with flags it needn't fit in the search's budget.
+fn find_suspects(subject: Subject, flat: Subject?, spare_facts: Size) -> Screening {
+  from subject, flat
+
+  match flat {
+    some(flattened) => screening.screen(flattened, Size.largest())
+    none => screening.screen(subject, spare_facts)
+  }
 }
 
 // A warning, and its part of the report.
@@ -74,38 +112,30 @@ const max_held_bytes = 64 << 20
 // The shares' entries are too many to hold or to print, or have taken too much effort.
 data TooLong {}
 
-fn check_suspects(
+// Returns none if the report is too long to be made this way.
+fn search_in_shares(
   subject: Subject,
   source: Source,
   settings: Settings,
+  screened: Screening,
   share_size: Int = default_share_size,
-) -> List<Entry> {
+) -> List<Entry>? {
+  claim if succeeds and result is some(entries) and entries.is_empty() {
+    screened.suspects.is_empty()
+  }
+
   // Every suspect is searched.
-  claim if succeeds {
-    last screening.screen returned screen
-      and last check_shares(shares: searched) returned _
-      and every list in screen.suspects {
-        any share in searched { share.has(list) }
-      }
+  claim if succeeds and result is not none {
+    last gather_shares(shares: searched) returned _ and every list in screened.suspects {
+      any share in searched { share.has(list) }
+    }
   }
 
-  // What the screen clears isn't searched, so with flags it needn't fit in the search's budget.
-  flattened: Subject? = if subject.follows_flags() {
-    flattening.flatten(subject, settings.spare_facts)
-  } else {
-    none
-  }
-
-  screened = if flattened is some(flat) {
-    screening.screen(flat, Size.largest())
-  } else {
-    screening.screen(subject, settings.spare_facts)
-  }
-
-  check_shares(subject, source, settings, screened, screened.suspects.chunks(share_size).list())
+  shares = screened.suspects.chunks(share_size).list()
+  gather_shares(subject, source, settings, screened, shares) catch TooLong(_) { none }
 }
 
-fn check_shares(
+fn gather_shares(
   subject: Subject,
   source: Source,
   settings: Settings,
@@ -117,12 +147,12 @@ fn check_shares(
   // Every share is checked, and no warning is lost between the cores.
   claim if succeeds {
     every lists in shares {
-      any check_share(exports: searched) returned _ { searched == lists.flat_map(list => list) }
+      any search_share(exports: searched) returned _ { searched == lists.flat_map(list => list) }
     }
   }
 
   claim if succeeds {
-    every check_share returned share {
+    every search_share returned share {
       every entry in share.entries { result.has(entry) }
     }
   }
@@ -131,7 +161,7 @@ fn check_shares(
     shares,
     :in_order,
     Gathering {},
-    share => check_share(subject, source, settings, screened, share.flatten()),
+    share => search_share(subject, source, settings, screened, share.flatten()),
     (edit gathering, take share) => gathering.add(
       share, screened.max_effort, settings.max_warnings,
     ),
@@ -163,7 +193,7 @@ fn Gathering.in_order(take self) -> List<Entry> {
   take @entries
 }
 
-fn check_share(
+fn search_share(
   subject: Subject,
   source: Source,
   settings: Settings,
@@ -177,50 +207,42 @@ fn check_share(
     last warnings.collect returned found and result.entries.map(entry => entry.warning) == found.all
   }
 
-  var analysis = search.analyze_suspects(subject, screened, exports, settings.spare_facts)
-  found = warnings.collect(analysis, settings.max_steps, settings.max_warnings)
-
-  // Only a whole search may clear what the screen suspects.
-  if found.all.is_empty() { fail TooHard {} }
+  var outcome = search_suspects(subject, settings, screened, exports)
 
   // Which warnings to leave out is decided for all of the suspects at once.
-  if found.has_more { fail TooLong {} }
+  if outcome.found.has_more { fail TooLong {} }
   var wording = Report(subject, source, settings.detail), entries = List<Entry>(), bytes = 0
-  for warning in found.all {
-    route = paths.route_to(edit analysis, found, warning, settings.detail, settings.max_steps)
+  outcome.each_route(settings, (warning, route) => {
     text = wording.warning(warning, route)
     bytes += text.size
     if bytes > max_held_bytes { fail TooLong {} }
     entries.push(Entry { warning, text })
-  }
+  })
 
-  Share { entries, effort: analysis.effort() + wording.effort() }
+  Share { entries, effort: outcome.analysis.effort() + wording.effort() }
 }
 
-// With flags, a whole search may run out of budget on what the screen has cleared. So this searches
-// just the suspects, all at once. If it finds that too hard, it hasn't written anything.
+fn write_entries(entries: [Entry], write: fn([u8]) fails io.Error) -> Verdict {
+  claim if succeeds { (result == :passed) == entries.is_empty() }
+
+  for entry in entries { write(entry.text) }
+  conclude(entries.map(entry => entry.warning), false, write)
+}
+
 fn check_together(
   subject: Subject,
   source: Source,
   settings: Settings,
+  screened: Screening,
   write: fn([u8]) fails io.Error,
 ) -> Verdict {
   claim if succeeds { result != :passed }
 
-  flat = flattening.flatten(subject, settings.spare_facts)
-  screened = screening.screen(flat, Size.largest())
-  exports = screened.suspects.flatten().sorted()
-  var analysis = search.analyze_suspects(subject, screened, exports, settings.spare_facts)
-  found = warnings.collect(analysis, settings.max_steps, settings.max_warnings)
-  if found.all.is_empty() { fail TooHard {} }
+  var outcome = search_suspects(subject, settings, screened, screened.suspects.flatten().sorted())
 
-  // A path may go into helpers that haven't been searched yet.
-  for warning in found.all {
-    _ = paths.route_to(edit analysis, found, warning, settings.detail, settings.max_steps)
-  }
-
-  write_warnings(edit analysis, found, source, settings, write)
-  conclude(found.all, found.has_more, write)
+  // Any path may prove too hard, so all of them are found once before the first is written.
+  outcome.each_route(settings, (_, _) => {})
+  outcome.write_report(source, settings, write)
 }
 
 fn check_whole(
@@ -229,37 +251,66 @@ fn check_whole(
   settings: Settings,
   write: fn([u8]) fails io.Error,
 ) -> Verdict {
-  var analysis = search.analyze(subject, settings.spare_facts)
-  found = warnings.collect(analysis, settings.max_steps, settings.max_warnings)
-  if not found.all.is_empty() {
-    write_warnings(edit analysis, found, source, settings, write)
-  }
+  var outcome = Outcome(search.analyze(subject, settings.spare_facts), settings)
+  outcome.write_report(source, settings, write)
+}
 
-  conclude(found.all, found.has_more, write)
+// A search that has ended, and its warnings.
+data Outcome { analysis: Analysis, found: Warnings }
+
+fn Outcome.new(take analysis: Analysis, settings: Settings) -> Outcome {
+  claim identical(result.analysis, old analysis)
+  claim if result.found.all.is_empty() { result.analysis.findings.is_empty() }
+
+  found = warnings.collect(analysis, settings.max_steps, settings.max_warnings)
+  Outcome { analysis, found }
+}
+
+fn search_suspects(
+  subject: Subject,
+  settings: Settings,
+  screened: Screening,
+  exports: [FunctionId],
+) -> Outcome {
+  analysis = search.analyze_suspects(subject, screened, exports, settings.spare_facts)
+  outcome = Outcome(analysis, settings)
+
+  // Only a whole search may clear what the screen suspects.
+  if outcome.found.all.is_empty() { fail TooHard {} }
+  outcome
+}
+
+inline fn Outcome.each_route<E>(edit self, settings: Settings, visit: fn(Warning, Route) fails E) {
+  for warning in @found.all {
+    route = paths.route_to(edit @analysis, @found, warning, settings.detail, settings.max_steps)
+    visit(warning, route)
+  }
 }
 
 // All that the paths go into has to have been searched.
-fn write_warnings(
-  edit analysis: Analysis,
-  found: Warnings,
+fn Outcome.write_report(
+  edit self,
   source: Source,
   settings: Settings,
   write: fn([u8]) fails io.Error,
-) {
-  snapshot = Source.memory(source.read(0, source.size()))
-  subject = analysis.subject
-  var wording = Report(subject, snapshot, settings.detail)
-  for warning in found.all {
-    route = paths.route_to(
-      edit analysis,
-      found,
-      warning,
-      settings.detail,
-      settings.max_steps,
-    ) catch _ {
+) -> Verdict {
+  claim if succeeds { (result == :passed) == (old @found).all.is_empty() }
+
+  if not @found.all.is_empty() {
+    snapshot = Source.memory(source.read(0, source.size()))
+    subject = @analysis.subject
+    var wording = Report(subject, snapshot, settings.detail)
+    {
+      @each_route(settings, (warning, route) => write(wording.warning(warning, route)))
+    } catch TooHard(_) | WrongPath(_) {
       panic("a search's paths follow real edges")
     }
-
-    write(wording.warning(warning, route))
   }
+
+  conclude(@found.all, @found.has_more, write)
+}
+
+fn conclude(all: [Warning], has_more: Bool, write: fn([u8]) fails io.Error) -> Verdict {
+  write(report.conclusion(all, has_more))
+  warnings.verdict(all)
 }

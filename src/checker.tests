@@ -28,7 +28,10 @@ fn guided(rules: Str, module: [u8], settings: Settings) -> Text {
 }
 
 fn guided_report(subject: Subject, module: [u8], settings: Settings) -> Text {
-  entries = check_suspects(subject, :memory(copy module), settings, share_size: 1)
+  flat = flat_form(subject, settings.spare_facts)
+  screened = find_suspects(subject, flat, settings.spare_facts)
+  held = search_in_shares(subject, :memory(copy module), settings, screened, share_size: 1)
+  entries = held else fail TooLong {}
   entries.map(entry => entry.text).join("") + report.conclusion(entries.map(entry => entry.warning))
 }
 
