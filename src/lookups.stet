@@ -5,8 +5,8 @@ part of screening
 fn Screening.mode_of(self, context: Context, result: u32 = 0) -> ModeId {
   handles = @subject.outline.shapes[context.variant].handles
   function = @subject.copies.of(context.variant, result)
-  index =
-    @overlaps.mode_index(function, handles, context.holders) else panic("the screen saw every call")
+  index = @numbering.mode_index(function, handles, context.holders)
+    else panic("the screen saw every call")
   @first_modes[function] + index
 }
 

@@ -46,36 +46,70 @@ pub inline fn for_each_lane<E>(lanes: Lanes, visit: fn(Lane) fails E) {
 pub type ModeId = u32
 
 // With more handle parameters than this, there's a mode for each, but not for each set of them.
-// `Overlaps` adds the sets that are needed.
 const max_for_every_set = 4
 
-pub fn mode_count(shape: Shape) -> u32 {
-  if shape.handles <= max_for_every_set { u32(1) << shape.handles } else { u32(shape.handles) + 1 }
+// A function with many handle parameters, and several of them that a call lends one value in.
+pub data Overlap { function: FunctionId, passed: Holders }
+
+// Gives each of a function's modes an index, counted from its first. With few handle parameters,
+// the index is the set's own bits. With many, the empty set and each single parameter come first,
+// and then the overlaps that have been added.
+pub type Numbering { overlaps: Map<FunctionId, List<Holders>> = Map() }
+  claim every _, sets in @overlaps { sets.size <= max_overlaps_per_function }
+
+// Hostile code could have any number.
+const max_overlaps_per_function = 256
+
+pub fn Numbering.new() -> Numbering { Numbering {} }
+
+pub fn Numbering.add(edit self, overlap: Overlap) fails TooHard {
+  edit sets = @overlaps.get_or_insert(overlap.function, [])
+  if sets.has(overlap.passed) { return }
+  if sets.size == max_overlaps_per_function { fail TooHard {} }
+  sets.push(overlap.passed)
 }
 
-// The parameters that hold the value, in the mode that's `index` after a function's first.
-pub fn holders_in(shape: Shape, index: u32) -> Holders {
-  Holders {
-    bits: if shape.handles <= max_for_every_set or index == 0 {
-      index
-    } else {
-      u64(1) << (index - 1)
-    },
-  }
+pub inline fn Numbering.mode_count(self, function: FunctionId, handles: u8) -> u32 {
+  if handles <= max_for_every_set { return u32(1) << handles }
+  first_overlap(handles) + u32(@overlaps.get(function)?.size else 0)
 }
 
-pub inline fn mode_index(handles: u8, passed: Holders) -> u32? {
+// The parameters that hold the value in a mode.
+pub fn Numbering.holders_in(self, function: FunctionId, handles: u8, index: u32) -> Holders {
+  if handles <= max_for_every_set or index == 0 { return Holders { bits: index } }
+  if index < first_overlap(handles) { return Holders { bits: u64(1) << (index - 1) } }
+  (@overlaps.get(function) else panic("it has more modes"))[index - first_overlap(handles)]
+}
+
+// Returns none for an overlap that hasn't been added.
+pub inline fn Numbering.mode_index(
+  self,
+  function: FunctionId,
+  handles: u8,
+  passed: Holders,
+) -> u32? {
   if handles <= max_for_every_set { return u32(passed.bits) }
-  if passed.bits.count_ones() > 1 { return none }
+  if passed.bits.count_ones() > 1 { return @overlap_index(function, handles, passed) }
   u32(passed.bits.bit_width())
 }
 
+fn Numbering.overlap_index(self, function: FunctionId, handles: u8, passed: Holders) -> u32? {
+  first_overlap(handles) + u32(try (try @overlaps.get(function)).find(passed))
+}
+
+inline fn first_overlap(handles: u8) -> u32 { u32(handles) + 1 }
+
 // A call's mode is one of its callee's, and is the one that was walked for just those parameters.
-pub proof fn finds_its_mode(shape: Shape, passed: Holders) {
+pub proof fn finds_its_mode(
+  numbering: Numbering,
+  callee: FunctionId,
+  shape: Shape,
+  passed: Holders,
+) {
   require passed.bits < 1 << shape.handles
-  claim if mode_index(shape.handles, passed) is some(index) {
-    index < mode_count(shape)
-      and holders_in(shape, index) == passed
+  claim if numbering.mode_index(callee, shape.handles, passed) is some(index) {
+    index < numbering.mode_count(callee, shape.handles)
+      and numbering.holders_in(callee, shape.handles, index) == passed
       and (index == 0) == passed.is_empty()
   }
 
@@ -84,47 +118,6 @@ pub proof fn finds_its_mode(shape: Shape, passed: Holders) {
   prove if bits != 0 and bits & (bits -% 1) == 0 {
     bits == u64(1) <<% (bits.bit_width() - 1)
   } by bits
-}
-
-// A function with many handle parameters, and several of them that a call lends one value in.
-pub data Overlap { function: FunctionId, passed: Holders }
-
-// The overlaps that have a mode. Those come after their function's usual ones.
-pub type Overlaps { by_function: Map<FunctionId, List<Holders>> = Map() }
-
-// Hostile code could have any number.
-const max_overlaps_per_function = 256
-
-pub fn Overlaps.new() -> Overlaps { Overlaps {} }
-
-pub fn Overlaps.add(edit self, overlap: Overlap) fails TooHard {
-  edit sets = @by_function.get_or_insert(overlap.function, [])
-  _ = sets.push_unique(overlap.passed)
-  if sets.size > max_overlaps_per_function { fail TooHard {} }
-}
-
-// These three are as above, for all of a function's modes.
-pub inline fn Overlaps.mode_count(self, function: FunctionId, shape: Shape) -> u32 {
-  if shape.handles <= max_for_every_set { return mode_count(shape) }
-  mode_count(shape) + u32(@by_function.get(function)?.size else 0)
-}
-
-pub fn Overlaps.holders_in(self, function: FunctionId, shape: Shape, index: u32) -> Holders {
-  if index < mode_count(shape) { return holders_in(shape, index) }
-  (@by_function.get(function) else panic("it has more modes"))[index - mode_count(shape)]
-}
-
-pub inline fn Overlaps.mode_index(
-  self,
-  function: FunctionId,
-  handles: u8,
-  passed: Holders,
-) -> u32? {
-  mode_index(handles, passed) else @added_index(function, handles, passed)
-}
-
-fn Overlaps.added_index(self, function: FunctionId, handles: u8, passed: Holders) -> u32? {
-  u32(handles) + 1 + u32(try (try @by_function.get(function)).find(passed))
 }
 
 // A value that's lent in any of `lanes` can leave by `ending` in the lane `to`, which isn't one of

@@ -2,18 +2,19 @@ import ./samples { request_table }
 
 test "a mode's parameters lead back to it" {
   shape = Shape { linkage: :private, handles: each(0, 1, 4, 5, 64), numbers: 0, output: :nothing }
-  var overlaps = Overlaps()
+  var numbering = Numbering()
   if shape.handles > 4 {
     for bits in [u64(3), 30, 3] {
-      overlaps.add(Overlap { function: 7, passed: Holders { bits } })
+      numbering.add(Overlap { function: 7, passed: Holders { bits } })
     }
 
-    expect overlaps.mode_count(7, shape) == mode_count(shape) + 2
-    expect overlaps.mode_index(8, shape.handles, Holders { bits: 3 }) is none
+    expect numbering.mode_count(7, shape.handles) == Numbering().mode_count(7, shape.handles) + 2
+    expect numbering.mode_index(8, shape.handles, Holders { bits: 3 }) is none
   }
 
-  for index in 0..overlaps.mode_count(7, shape) {
-    expect overlaps.mode_index(7, shape.handles, overlaps.holders_in(7, shape, index)) == index
+  for index in 0..numbering.mode_count(7, shape.handles) {
+    expect numbering.mode_index(7, shape.handles, numbering.holders_in(7, shape.handles, index))
+      == index
   }
 }
 

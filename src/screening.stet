@@ -10,7 +10,7 @@ import ./bytecode { FunctionId }
 import ./call_order { CallOrder }
 import ./holders { Holders }
 import ./modes { Lane, Lanes, ModeId, Summaries, Summary, TooHard, every_lane, just, null_only }
-import ./modes { Overlap, Overlaps, lane_of, value_in }
+import ./modes { Overlap, Numbering, lane_of, value_in }
 import ./roles { Subject }
 import ./search { Context, Ending, Exit }
 import ./skimmer { Digests, Skimmer }
@@ -35,7 +35,7 @@ pub type Screening {
   pub readonly max_effort: Int,
   first_modes: List<ModeId>,  // For each function.
   first_helper_mode: ModeId = 0,
-  overlaps: Overlaps,
+  numbering: Numbering,
   missing: List<Overlap> = [],  // If there are any, the rest is of no use.
   summaries: Summaries,
   modes: List<Mode> = [],
@@ -66,11 +66,11 @@ pub fn screen(
       and screening.missing.is_empty()
   }
 
-  var overlaps = Overlaps()
+  var numbering = Numbering()
   for _ in 0..max_rounds {
-    screening = screen_with(subject, overlaps, spare_facts, batch_size)
+    screening = screen_with(subject, numbering, spare_facts, batch_size)
     if screening.missing.is_empty() { return screening }
-    for overlap in screening.missing { overlaps.add(overlap) }
+    for overlap in screening.missing { numbering.add(overlap) }
   }
 
   fail TooHard {}
@@ -78,7 +78,7 @@ pub fn screen(
 
 fn screen_with(
   subject: Subject,
-  overlaps: Overlaps,
+  numbering: Numbering,
   spare_facts: Size,
   batch_size: Int,
 ) -> Screening fails TooHard {
@@ -111,7 +111,7 @@ fn screen_with(
     may_end,
     max_effort,
     first_modes,
-    overlaps,
+    numbering,
     summaries: Summaries(0),
   }
 
@@ -146,7 +146,7 @@ fn grouped(exports: [FunctionId], edit related: graph.UnionFind) -> List<List<Fu
 }
 
 inline fn Screening.mode_count(self, function: FunctionId) -> u32 {
-  @overlaps.mode_count(function, @subject.outline.shapes[function])
+  @numbering.mode_count(function, @subject.outline.shapes[function].handles)
 }
 
 fn Screening.add_imports(edit self) {
@@ -238,7 +238,7 @@ fn Screening.sum_up_group(self, functions: [FunctionId], edit walker: Walker, ed
       shape = outline.shapes[function]
       for index in 0..@mode_count(function) {
         known = @known(function, batch.summaries)
-        parameters = @overlaps.holders_in(function, shape, index)
+        parameters = @numbering.holders_in(function, shape.handles, index)
         if index == 0 { walker.walk_own(known) } else { walker.walk_lent(known, parameters) }
         if seeks_traps { walker.find_traps(known, parameters) }
 
@@ -271,7 +271,7 @@ inline fn Screening.known(self, function: FunctionId, recent: Summaries) -> Know
     may_end: @may_end,
     first_modes: @first_modes,
     first_helper_mode: @first_helper_mode,
-    overlaps: @overlaps,
+    numbering: @numbering,
     earlier: @summaries,
     recent,
   }

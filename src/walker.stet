@@ -4,7 +4,7 @@ import ./holders { Holders, only }
 import ./liveness { Site }
 import ./loops
 import ./modes { Lane, Lanes, ModeId, Summaries, Summary, TooHard, every_lane, just, null_only }
-import ./modes { Overlap, Overlaps, has_lane }
+import ./modes { Overlap, Numbering, has_lane }
 import ./ops { Word }
 import ./pieces { Code, Shape }
 import ./search { Ending }
@@ -19,7 +19,7 @@ pub data Known {
   may_end: Lanes,
   first_modes: [ModeId],
   first_helper_mode: ModeId,  // The imports' come before it.
-  overlaps: read Overlaps,
+  numbering: read Numbering,
   earlier: read Summaries,
   recent: read Summaries,
 }
@@ -32,7 +32,7 @@ inline fn Known.summary(self, mode: ModeId) -> read Summary {
 inline fn Known.mode_for(self, word: Word, first_mode: ModeId, holders: Holders) -> ModeId? {
   (callee, handles, passed) =
     @code.with_op(word, op => (op.callee, op.handles, @code.passed(op, holders)))
-  first_mode + (try @overlaps.mode_index(callee, handles, passed))
+  first_mode + (try @numbering.mode_index(callee, handles, passed))
 }
 
 fn Known.overlap_at(self, word: Word, holders: Holders) -> Overlap {

@@ -9,23 +9,23 @@ const abandoned: Lane = 4
 fn summaries_of(code: Str) -> (Summary, Summary) {
   subject = subject_of("{code};export main();return")
   outline = subject.outline
+  numbering = Numbering()
   var imports = Summaries(0), first_modes = List.filled(outline.shapes.size, ModeId(0))
   for id, role in subject.imports {
     first_modes[id] = imports.end()
-    for index in 0..modes.mode_count(outline.shapes[id]) {
+    for index in 0..numbering.mode_count(id, outline.shapes[id].handles) {
       imports.push(modes.import_summary(subject.protocol, role, outline.shapes[id], index > 0))
     }
   }
 
   recent = Summaries(imports.end())
-  overlaps = Overlaps()
   known = Known {
     shape: outline.shapes[0],
     code: outline.code(0),
     may_end: ~still_open,
     first_modes,
     first_helper_mode: imports.end(),
-    overlaps,
+    numbering,
     earlier: imports,
     recent,
   }
