@@ -15,7 +15,7 @@ import ./roles { Subject }
 import ./search { Context, Ending, Exit }
 import ./skimmer { Digests, Skimmer }
 import ./unfolding { VariantId }
-import ./walker { Call, Known, Walker }
+import ./walker { Call, Job, Walker }
 
 part lookups
 
@@ -237,12 +237,12 @@ fn Screening.sum_up_group(self, functions: [FunctionId], edit walker: Walker, ed
     for function in functions {
       shape = outline.shapes[function]
       for index in 0..@mode_count(function) {
-        known = @known(function, batch.summaries)
+        job = @job_for(function, batch.summaries)
         parameters = @numbering.holders_in(function, shape.handles, index)
-        if index == 0 { walker.walk_own(known) } else { walker.walk_lent(known, parameters) }
-        if seeks_traps { walker.find_traps(known, parameters) }
+        if index == 0 { walker.walk_own(job) } else { walker.walk_lent(job, parameters) }
+        if seeks_traps { walker.find_traps(job, parameters) }
 
-        may_trap |= walker.may_trap(known)
+        may_trap |= walker.may_trap(job)
         has_changed |= batch.summaries.update(@first_modes[function] + index, walker.summary)
         batch.modes.push(Mode {
           function,
@@ -264,8 +264,8 @@ fn Screening.sum_up_group(self, functions: [FunctionId], edit walker: Walker, ed
   }
 }
 
-inline fn Screening.known(self, function: FunctionId, recent: Summaries) -> Known {
-  Known {
+inline fn Screening.job_for(self, function: FunctionId, recent: Summaries) -> Job {
+  Job {
     shape: @subject.outline.shapes[function],
     code: @subject.outline.code(function),
     may_end: @may_end,
@@ -410,16 +410,16 @@ inline fn Screening.clears(
   // One that the module calls has been walked along with the helpers.
   if @first_modes[export] != no_mode { return @summaries.of(@first_modes[export]).troubled == 0 }
 
-  known = @known(export, recent)
-  if not @modes.is_empty() and skimmer.clear(known, digests, edit walker.calls) is some(cost) {
-    estimate.add(budget.estimate(known.code.size, cost.facts, cost.loans, 0))
+  job = @job_for(export, recent)
+  if not @modes.is_empty() and skimmer.clear(job, digests, edit walker.calls) is some(cost) {
+    estimate.add(budget.estimate(job.code.size, cost.facts, cost.loans, 0))
     return true
   }
 
-  walker.allow(known.code)
-  walker.walk_own(known)
-  if walker.may_trap(known) { walker.find_traps(known, Holders {}) }
-  estimate.add(budget.estimate(known.code.size, walker.cost.facts, walker.cost.loans, 0))
+  walker.allow(job.code)
+  walker.walk_own(job)
+  if walker.may_trap(job) { walker.find_traps(job, Holders {}) }
+  estimate.add(budget.estimate(job.code.size, walker.cost.facts, walker.cost.loans, 0))
   walker.summary.troubled == 0
 }
 

@@ -125,7 +125,7 @@ fn is_skimmed(body: Str) -> Bool {
   screened = screen(subject, 1000)
   recent = Summaries(screened.summaries.end())
   var skimmer = Skimmer(), calls = List<Call>()
-  skimmer.clear(screened.known(0, recent), Digests(screened.summaries), edit calls) is not none
+  skimmer.clear(screened.job_for(0, recent), Digests(screened.summaries), edit calls) is not none
 }
 
 test is_skimmed {

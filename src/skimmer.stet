@@ -8,7 +8,7 @@ import ./holders { Holders, only }
 import ./modes { Lane, Lanes, ModeId, Summaries, Summary, has_lane, null_only }
 import ./ops { Word }
 import ./search { Ending }
-import ./walker { Call, Cases, Cost, Known }
+import ./walker { Call, Cases, Cost, Job }
 
 part skimmer_rules, skimmer_lemmas
 
@@ -102,18 +102,13 @@ pub type Skimmer {
 pub fn Skimmer.new() -> Skimmer { Skimmer {} }
 
 // Returns the export's cost if it has no problem, and adds the calls at which it may lend a value.
-pub simd fn Skimmer.clear(
-  edit self,
-  known: Known,
-  digests: Digests,
-  edit calls: List<Call>,
-) -> Cost? {
+pub simd fn Skimmer.clear(edit self, job: Job, digests: Digests, edit calls: List<Call>) -> Cost? {
   // An export is only cleared if its states have every case that can arise, no op has a problem
   // with any of them, and each that leaves may end there.
-  spec terms = Terms(known, digests)
-  spec ops = known.code.words()
+  spec terms = Terms(job, digests)
+  spec ops = job.code.words()
   claim if result is not none {
-    known.shape.handles == 0
+    job.shape.handles == 0
       and ops.size < @states.size
       and terms.is_safe_before(
         ops,
@@ -126,19 +121,19 @@ pub simd fn Skimmer.clear(
 
   claim if result is not none {
     any registers: u32 {
-      are_stops(known, ops, @stops, registers) and @states[0].has_nulls(registers)
+      are_stops(job, ops, @stops, registers) and @states[0].has_nulls(registers)
     }
   }
 
-  if known.shape.handles > 0 { return none }
-  ever_read = try @find_stops(known)
+  if job.shape.handles > 0 { return none }
+  ever_read = try @find_stops(job)
 
-  words = known.code.words()
+  words = job.code.words()
   stops = @stops[..words.size]
   edit states = @states[..words.size + 1]
   states.fill(State {})
   edit loans = @loans[..]
-  var pass = Pass { terms: Terms(known, digests) }
+  var pass = Pass { terms: Terms(job, digests) }
   var state = State { held: all_at_home }, at = 0, spare_steps = words.size
   set_lanes(edit state.lanes, ever_read, null_only)
   while at < words.size {
@@ -197,10 +192,10 @@ pub simd fn Skimmer.clear(
 }
 
 // Returns a bit for each register that's read, or none if the code is unusual.
-inline fn Skimmer.find_stops(edit self, known: Known) -> u32? {
-  claim if result is some(registers) { are_stops(known, known.code.words(), @stops, registers) }
+inline fn Skimmer.find_stops(edit self, job: Job) -> u32? {
+  claim if result is some(registers) { are_stops(job, job.code.words(), @stops, registers) }
 
-  code = known.code
+  code = job.code
   words = code.words()
   if @stops.size < words.size {
     @stops.grow_to(words.size, Stop {})
@@ -212,7 +207,7 @@ inline fn Skimmer.find_stops(edit self, known: Known) -> u32? {
   var positions = code.op_positions(), start: u32 = 0, is_unusual = false, ever_read: u64 = 0
   for at, word in words {
     invariant every done in 0..at {
-      stops[done].describes(known, words[done]) and (is_unusual or is_usual(words[done]))
+      stops[done].describes(job, words[done]) and (is_unusual or is_usual(words[done]))
     }
 
     invariant every done in 0..at {
@@ -223,8 +218,8 @@ inline fn Skimmer.find_stops(edit self, known: Known) -> u32? {
     if word.is_wide() { return none }
     target = code.landing(word.target())
     end = positions.next() + 1
-    callee = known.first_modes[word.callee()] * u32(Int(word.does(:call)))
-    known.earlier.prefetch(callee)
+    callee = job.first_modes[word.callee()] * u32(Int(word.does(:call)))
+    job.earlier.prefetch(callee)
     stops[at] = Stop { target, length: end - replace(edit start, end), callee }
     ever_read |= (u64(1) << word.first()) | (u64(1) << word.second())
 
@@ -241,12 +236,12 @@ inline fn Skimmer.find_stops(edit self, known: Known) -> u32? {
 data Terms { ids: [u16], digests: [Digest], first_helper_mode: ModeId, may_end: Lanes }
   where may_end & null_only != 0
 
-inline fn Terms.new(known: Known, digests: Digests) -> Terms {
+inline fn Terms.new(job: Job, digests: Digests) -> Terms {
   Terms {
-    ids: known.earlier.ids,
+    ids: job.earlier.ids,
     digests: digests.list,
-    first_helper_mode: known.first_helper_mode,
-    may_end: known.may_end | null_only,
+    first_helper_mode: job.first_helper_mode,
+    may_end: job.may_end | null_only,
   }
 }
 

@@ -234,16 +234,16 @@ spec fn State.includes(self, other: State) -> Bool {
   other.held & ~@held == 0 and every k in 0..8 { other.lanes[k] & ~@lanes[k] == 0 }
 }
 
-spec fn Stop.describes(self, known: Known, word: Word) -> Bool {
-  @target == known.code.ops_before(min(word.target(), known.code.size))
-    and (not word.does(:call) or known.first_modes.get(word.callee()) == @callee)
+spec fn Stop.describes(self, job: Job, word: Word) -> Bool {
+  @target == job.code.ops_before(min(word.target(), job.code.size))
+    and (not word.does(:call) or job.first_modes.get(word.callee()) == @callee)
 }
 
 // Whether there's a stop for each op, and `registers` has each register that one of them reads.
-spec fn are_stops(known: Known, words: [Word], stops: [Stop], registers: u32) -> Bool {
+spec fn are_stops(job: Job, words: [Word], stops: [Stop], registers: u32) -> Bool {
   words.size <= stops.size and every at, word in words {
     is_usual(word)
-      and stops[at].describes(known, word)
+      and stops[at].describes(job, word)
       and has_home(registers, word.first())
       and has_home(registers, word.second())
   }

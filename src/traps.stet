@@ -17,7 +17,7 @@ const every_case = Cases { lanes: every_lane }
 const steps_per_edge = 4
 
 type Maze {
-  known: read Known,
+  job: read Job,
   sites: [Site],
   is_lent: Bool,
   last_nodes: List<u32>,  // For each op.
@@ -33,8 +33,8 @@ type Maze {
 
 // Whether `find_traps` could add to the last walk. Every trap is a loop, or a call that has no way
 // out in some lane.
-pub fn Walker.may_trap(self, known: Known) -> Bool {
-  var ends = known.may_end | @summary.troubled | @summary.relieved
+pub fn Walker.may_trap(self, job: Job) -> Bool {
+  var ends = job.may_end | @summary.troubled | @summary.relieved
   for lanes in @summary.kept { ends |= lanes }
   for change in @summary.changes { ends |= change.lanes }
   @may_loop or @callees_traps != 0 or ends != every_lane
@@ -42,9 +42,9 @@ pub fn Walker.may_trap(self, known: Known) -> Bool {
 
 // Adds the traps to the summary of the mode that was last walked. The callees' ways out have to be
 // complete, since a call that lacks one looks like a trap.
-pub fn Walker.find_traps(edit self, known: Known, parameters: Holders) fails TooHard {
+pub fn Walker.find_traps(edit self, job: Job, parameters: Holders) fails TooHard {
   var maze = Maze {
-    known,
+    job,
     sites: @sites[..Int(@end) + 1],
     is_lent: not parameters.is_empty(),
     last_nodes: List.filled(@end, no_node),
@@ -112,14 +112,14 @@ inline fn Maze.add_edges(edit self, source: u32) {
 
 inline fn Maze.add_call(edit self, source: u32, is_passed: Bool) {
   Node { at, holders, .. } = @nodes[source]
-  (known, word) = (@known, @sites[at].word)
-  first_mode = known.first_modes[known.code.with_op(word, op => op.callee)]
-  mode = known.mode_for(word, first_mode, holders) else {
-    @missing.push(known.overlap_at(word, holders))
+  (job, word) = (@job, @sites[at].word)
+  first_mode = job.first_modes[job.code.with_op(word, op => op.callee)]
+  mode = job.mode_for(word, first_mode, holders) else {
+    @missing.push(job.overlap_at(word, holders))
     return @go_on(source, false, every_case)
   }
 
-  callee = known.summary(mode)
+  callee = job.summary(mode)
   @free[source] |= if callee.is_dead_end { every_lane } else { callee.relieved | callee.troubled }
   @trapped[source] = callee.trapped
 
@@ -181,7 +181,7 @@ inline fn Maze.node_at(edit self, at: u32, all_holders: Holders) -> u32 {
 
   added = u32(@nodes.size)
   @nodes.push(Node { at, holders, previous: replace(edit @last_nodes[at], added) })
-  @free.push(@known.may_end)
+  @free.push(@job.may_end)
   @trapped.push(0)
   added
 }

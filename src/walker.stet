@@ -12,8 +12,8 @@ import ./bytecode
 
 part traps, walker_rules, walker_lemmas
 
-// The function to walk, and what's known about those that it calls.
-pub data Known {
+// A function to walk, and the summaries of those that it calls.
+pub data Job {
   shape: Shape,
   code: Code,
   may_end: Lanes,
@@ -24,18 +24,18 @@ pub data Known {
   recent: read Summaries,
 }
 
-inline fn Known.summary(self, mode: ModeId) -> read Summary {
+inline fn Job.summary(self, mode: ModeId) -> read Summary {
   if mode < @recent.first { @earlier.of(mode) } else { @recent.of(mode) }
 }
 
 // The mode that a call is made in, if these registers hold the value. An overlap may not have one.
-inline fn Known.mode_for(self, word: Word, first_mode: ModeId, holders: Holders) -> ModeId? {
+inline fn Job.mode_for(self, word: Word, first_mode: ModeId, holders: Holders) -> ModeId? {
   (callee, handles, passed) =
     @code.with_op(word, op => (op.callee, op.handles, @code.passed(op, holders)))
   first_mode + (try @numbering.mode_index(callee, handles, passed))
 }
 
-fn Known.overlap_at(self, word: Word, holders: Holders) -> Overlap {
+fn Job.overlap_at(self, word: Word, holders: Holders) -> Overlap {
   @code.with_op(word, op => Overlap { function: op.callee, passed: @code.passed(op, holders) })
 }
 
@@ -124,30 +124,30 @@ pub fn Walker.new() -> Walker { Walker {} }
 pub fn Walker.allow(edit self, code: Code) { @steps_left += Int(code.op_count) * steps_per_op }
 
 // Walks a function's first mode.
-pub simd fn Walker.walk_own(edit self, known: Known) fails TooHard {
+pub simd fn Walker.walk_own(edit self, job: Job) fails TooHard {
   // It starts every value that the function can own, and follows each to every problem and way out.
   claim if succeeds {
-    @has_nulls(known.shape.handles) and @has_all_turns(known) and @is_complete(known, false)
+    @has_nulls(job.shape.handles) and @has_all_turns(job) and @is_complete(job, false)
   }
 
-  claim if succeeds and known.shape.linkage == :exported and known.shape.handles > 0 {
+  claim if succeeds and job.shape.linkage == :exported and job.shape.handles > 0 {
     @summary.troubled != 0
   }
 
-  shape = known.shape
-  liveness.survey(known.code, edit @sites)
-  @end = known.code.op_count
+  shape = job.shape
+  liveness.survey(job.code, edit @sites)
+  @end = job.code.op_count
   @may_loop = not loops.can_all_be_left(@sites[..Int(@end) + 1])
-  @look_up_callees(known)
+  @look_up_callees(job)
   @start_mode()
   @spend(@end)
   @start_nulls(shape.handles)
-  @find_turns(known)
+  @find_turns(job)
   spec turned = self
-  @follow_all(known, false)
+  @follow_all(job, false)
   @has_own_trouble = @summary.troubled != 0 or (shape.linkage == :exported and shape.handles > 0)
   if @has_own_trouble { @summary.troubled = every_lane }
-  proof stays_turned(self, turned, known)
+  proof stays_turned(self, turned, job)
 }
 
 // Each register that isn't a parameter starts with a null of its own.
@@ -172,19 +172,19 @@ inline fn Walker.start_nulls(edit self, parameters: u8) {
 }
 
 // Walks another mode of the same function.
-pub simd fn Walker.walk_lent(edit self, known: Known, parameters: Holders) fails TooHard {
+pub simd fn Walker.walk_lent(edit self, job: Job, parameters: Holders) fails TooHard {
   // It follows a value that's lent in any lane, to every problem and every way out.
-  claim if succeeds { @is_complete(known, true) }
+  claim if succeeds { @is_complete(job, true) }
   claim every lane: Lane {
     if succeeds {
-      @has_arrived(known, true, Item { at: 0, holders: parameters, moved: unmoved, lane })
+      @has_arrived(job, true, Item { at: 0, holders: parameters, moved: unmoved, lane })
     }
   }
 
   for arrival in @arrivals { @turns[arrival.at].last_arrival = 0 }
   @start_mode()
   @enqueue(0, parameters.within(@sites[0].live), Cases { lanes: every_lane })
-  @follow_all(known, true)
+  @follow_all(job, true)
 
   // This walk leaves out the calls that aren't passed the value, so it takes on all of their
   // trouble.
@@ -192,16 +192,16 @@ pub simd fn Walker.walk_lent(edit self, known: Known, parameters: Holders) fails
 }
 
 // The callees are seldom in the cache. This loop has no branches, so its misses overlap.
-inline fn Walker.look_up_callees(edit self, known: Known) {
-  proved require @end == known.code.op_count
+inline fn Walker.look_up_callees(edit self, job: Job) {
+  proved require @end == job.code.op_count
   claim every turn in @turns { not turn.is_reached and not turn.is_join }
 
   @turns.grow_to(@end, Turn {})
   @turns.truncate(@end)
   edit turns = @turns[..]
-  for at, word in known.code.words() {
-    callee = known.first_modes[known.code.with_op(word, op => op.callee)]
-    known.earlier.prefetch(callee)
+  for at, word in job.code.words() {
+    callee = job.first_modes[job.code.with_op(word, op => op.callee)]
+    job.earlier.prefetch(callee)
     turns[at] = Turn { callee }
   }
 }
@@ -227,22 +227,22 @@ inline fn Walker.spend(edit self, steps: Int) fails TooHard {
 }
 
 // Finds the ops that can be reached, and starts a value at each that makes one.
-inline fn Walker.find_turns(edit self, known: Known) {
+inline fn Walker.find_turns(edit self, job: Job) {
   proved require @is_in_order()
     and every turn in @turns { not turn.is_reached and not turn.is_join }
-  claim @remembers(old self) and @trail == old @trail and @has_all_turns(known)
+  claim @remembers(old self) and @trail == old @trail and @has_all_turns(job)
 
   @unreached.push(0)
   loop {
-    invariant @remembers(old self) and @trail == old @trail and @has_turns_so_far(known, none)
+    invariant @remembers(old self) and @trail == old @trail and @has_turns_so_far(job, none)
 
     var at = @unreached.pop() else return
     while not @turns[at].is_reached {
-      invariant @remembers(old self) and @trail == old @trail and @has_turns_so_far(known, at)
+      invariant @remembers(old self) and @trail == old @trail and @has_turns_so_far(job, at)
 
       spec before = self
-      goes_on = @find_turn(known, at)
-      proof stays_turned(self, before, known)
+      goes_on = @find_turn(job, at)
+      proof stays_turned(self, before, job)
       if not goes_on { break }
       at += 1
     }
@@ -250,10 +250,10 @@ inline fn Walker.find_turns(edit self, known: Known) {
 }
 
 // Returns whether control can go on to the next op.
-inline fn Walker.find_turn(edit self, known: Known, at: u32) -> Bool {
+inline fn Walker.find_turn(edit self, job: Job, at: u32) -> Bool {
   proved require @is_in_order() and at < @turns.size
   claim @remembers(old self) and @trail == old @trail and at < @sites.size
-  claim @has_turned(known, at) and @turns[at].is_reached and result == @turns[at].goes_on
+  claim @has_turned(job, at) and @turns[at].is_reached and result == @turns[at].goes_on
   claim every other, each in @turns { other == at or each.has_course_of((old @turns)[other]) }
   claim every other in old @unreached { @unreached.has(other) }
   claim every other: u32 {
@@ -271,8 +271,8 @@ inline fn Walker.find_turn(edit self, known: Known, at: u32) -> Bool {
   var made: Lanes = 0
   if word.does(:call) {
     mode = @turns[at].callee
-    callee = known.summary(mode)
-    if mode >= known.first_helper_mode {
+    callee = job.summary(mode)
+    if mode >= job.first_helper_mode {
       @calls.push(Call { callee: mode, cases: Cases { lanes: every_lane } })
     }
 
@@ -288,7 +288,7 @@ inline fn Walker.find_turn(edit self, known: Known, at: u32) -> Bool {
   }
 
   if made != 0 {
-    @arrive(known, false, at + 1, only(word.to()), Cases { lanes: made })
+    @arrive(job, false, at + 1, only(word.to()), Cases { lanes: made })
   }
 
   if jumps {
@@ -308,16 +308,16 @@ inline fn ending_of(word: Word) -> Ending {
   if word.does(:leave) { :returns } else { :failure }
 }
 
-inline fn Walker.follow_all(edit self, known: Known, is_lent: Bool) fails TooHard {
+inline fn Walker.follow_all(edit self, job: Job, is_lent: Bool) fails TooHard {
   proved require @is_in_order() and @trail.is_empty()
-  claim if succeeds { @extends(old self) and @is_complete(known, is_lent) }
+  claim if succeeds { @extends(old self) and @is_complete(job, is_lent) }
 
   var has_moved = false
   while not @waiting.is_empty() {
-    invariant @extends(old self) and @has_crossed(known, is_lent, @trail.size)
+    invariant @extends(old self) and @has_crossed(job, is_lent, @trail.size)
 
     flight = @take_off() else continue
-    (lanes, facts) = @follow(known, is_lent, flight)
+    (lanes, facts) = @follow(job, is_lent, flight)
 
     // Lanes that have moved to different states have different facts, so they're counted apart.
     if flight.cases.moved == unmoved {
@@ -350,24 +350,24 @@ inline fn Walker.take_off(edit self) -> Flight? {
 
 // Carries a value down the code, until it stops or meets its own tracks. Its jumps wait, so that
 // those to one place go on together. Returns the lanes that it carried, and its count of facts.
-inline fn Walker.follow(edit self, known: Known, is_lent: Bool, start: Flight) -> (Lanes, Int)
+inline fn Walker.follow(edit self, job: Job, is_lent: Bool, start: Flight) -> (Lanes, Int)
     fails TooHard {
   proved require @is_in_order()
     and @trail.last() == start
-    and @has_crossed(known, is_lent, @trail.size - 1)
+    and @has_crossed(job, is_lent, @trail.size - 1)
   claim if succeeds {
-    @extends(old self) and @has_crossed(known, is_lent, @trail.size)
+    @extends(old self) and @has_crossed(job, is_lent, @trail.size)
   }
 
   var flight = start, carried = start.cases.lanes, facts = 0
   loop {
     invariant @extends(old self) and @trail.last() == flight
-    invariant @has_crossed(known, is_lent, @trail.size - 1)
+    invariant @has_crossed(job, is_lent, @trail.size - 1)
 
     facts += Int(@sites[flight.at].length)
       * if is_lent { 1 } else { flight.cases.lanes.count_ones() }
-    flight = @cross(known, is_lent, flight)
-    if flight.cases.lanes == 0 or not @go_on(known, is_lent, edit flight) { break }
+    flight = @cross(job, is_lent, flight)
+    if flight.cases.lanes == 0 or not @go_on(job, is_lent, edit flight) { break }
     carried |= flight.cases.lanes
   }
 
@@ -376,13 +376,12 @@ inline fn Walker.follow(edit self, known: Known, is_lent: Bool, start: Flight) -
 }
 
 // Takes a flight across its op, and returns the part of it that has yet to go on to the next.
-inline fn Walker.cross(edit self, known: Known, is_lent: Bool, flight: Flight) -> Flight
-    fails TooHard {
+inline fn Walker.cross(edit self, job: Job, is_lent: Bool, flight: Flight) -> Flight fails TooHard {
   proved require @is_in_order()
   claim if succeeds { @adds_to(old self) }
   claim every effect: Effect {
-    if succeeds and @leads_to(known, is_lent, flight, effect) {
-      @has_noted(known, is_lent, effect) or (effect is :goes_on(item) and result.has(item))
+    if succeeds and @leads_to(job, is_lent, flight, effect) {
+      @has_noted(job, is_lent, effect) or (effect is :goes_on(item) and result.has(item))
     }
   }
 
@@ -393,11 +392,11 @@ inline fn Walker.cross(edit self, known: Known, is_lent: Bool, flight: Flight) -
   var next_holders = holders.within(site.spares)
   if not holders.within(site.reads).is_empty() {
     if site.word.does(:call) {
-      (onward, jumping) = @cross_call(known, is_lent, at, holders, cases)
+      (onward, jumping) = @cross_call(job, is_lent, at, holders, cases)
     } else if site.word.does(:assign) {
       next_holders = holders.union(only(site.word.to()))
     } else {
-      (onward, jumping) = @cross_other(known, is_lent, site.word, cases)
+      (onward, jumping) = @cross_other(job, is_lent, site.word, cases)
     }
   }
 
@@ -405,32 +404,32 @@ inline fn Walker.cross(edit self, known: Known, is_lent: Bool, flight: Flight) -
   prove every lane: Lane {
     every effect: Effect {
       if has_lane(cases.lanes, lane)
-          and is_effect(known, is_lent, site, turn, flight.item(lane), effect) {
-        @has_noted(known, is_lent, effect)
+          and is_effect(job, is_lent, site, turn, flight.item(lane), effect) {
+        @has_noted(job, is_lent, effect)
           or flight.is_left_with(effect, next_holders, onward, jumping)
       }
     }
   }
 
   if jumping != 0 {
-    @jump(known, is_lent, at, holders, Cases { ..cases, lanes: jumping })
+    @jump(job, is_lent, at, holders, Cases { ..cases, lanes: jumping })
   }
 
   Flight { at, holders: next_holders, cases: Cases { ..cases, lanes: onward } }
 }
 
 // Moves a flight to the next op. Returns false if none of it has to be carried further.
-inline fn Walker.go_on(edit self, known: Known, is_lent: Bool, edit flight: Flight) -> Bool {
+inline fn Walker.go_on(edit self, job: Job, is_lent: Bool, edit flight: Flight) -> Bool {
   proved require @is_in_order()
   claim @extends(old self) and @trail == if result { old @trail + [flight] } else { old @trail }
   claim every item: Item {
-    if (old flight).has(item) { @has_noted(known, is_lent, :goes_on(item)) }
+    if (old flight).has(item) { @has_noted(job, is_lent, :goes_on(item)) }
   }
 
   flight.at += 1
   flight.holders = flight.holders.within(@sites[flight.at].live)
   if not is_lent and flight.holders.is_empty() {
-    @lose(known, flight.cases.lanes)
+    @lose(job, flight.cases.lanes)
     return false
   }
 
@@ -467,7 +466,7 @@ inline fn Walker.join(edit self, edit flight: Flight) -> Bool {
 // These two take an op that reads the value, and return the lanes that go on and those that jump.
 inline fn Walker.cross_other(
   edit self,
-  known: Known,
+  job: Job,
   is_lent: Bool,
   word: Word,
   cases: Cases,
@@ -484,7 +483,7 @@ inline fn Walker.cross_other(
       (nulls, 0)
     }
     :leave => {
-      if not is_lent and known.shape.linkage == :exported { @summary.troubled |= handles }
+      if not is_lent and job.shape.linkage == :exported { @summary.troubled |= handles }
       @add_exit(:returns_value, cases)
       (0, 0)
     }
@@ -494,7 +493,7 @@ inline fn Walker.cross_other(
 
 inline fn Walker.cross_call(
   edit self,
-  known: Known,
+  job: Job,
   is_lent: Bool,
   at: u32,
   holders: Holders,
@@ -505,37 +504,37 @@ inline fn Walker.cross_call(
   spec flight = Flight { at, holders, cases }
   spec site = (old @sites)[at]
   claim if succeeds { @adds_to(old self) }
-  claim if succeeds and callee_of(known, site.word, (old @turns)[at].callee, holders) is none {
+  claim if succeeds and callee_of(job, site.word, (old @turns)[at].callee, holders) is none {
     every lane: Lane {
       if has_lane(cases.lanes, lane) { has_lane(@summary.troubled, lane) }
     }
   }
 
   claim if succeeds
-      and callee_of(known, site.word, (old @turns)[at].callee, holders) is some(summary) {
+      and callee_of(job, site.word, (old @turns)[at].callee, holders) is some(summary) {
     every lane: Lane {
       every effect: Effect {
         if has_lane(cases.lanes, lane)
             and is_call_effect(summary, is_lent, site, flight.item(lane), effect) {
-          @has_noted(known, is_lent, effect)
+          @has_noted(job, is_lent, effect)
             or flight.is_left_with(effect, holders.within(site.spares), result.0, result.1)
         }
       }
     }
   }
 
-  mode = known.mode_for(@sites[at].word, @turns[at].callee, holders) else {
+  mode = job.mode_for(@sites[at].word, @turns[at].callee, holders) else {
     // Nothing can be cleared by this walk, but it goes on to find what else is missing.
-    @missing.push(known.overlap_at(@sites[at].word, holders))
+    @missing.push(job.overlap_at(@sites[at].word, holders))
     @summary.troubled |= cases.lanes
     return (cases.lanes, cases.lanes)
   }
 
-  callee = known.summary(mode)
+  callee = job.summary(mode)
   @summary.troubled |= cases.leading_to(callee.troubled)
   if is_lent { @summary.relieved |= cases.leading_to(callee.relieved) }
   @callees_traps |= callee.trapped
-  if mode >= known.first_helper_mode {
+  if mode >= job.first_helper_mode {
     @calls.push(Call { callee: mode, cases })
     @cost.loans += if is_lent { 1 } else { cases.lanes.count_ones() }
   }
@@ -564,7 +563,7 @@ inline fn Walker.cross_call(
         if has_lane(cases.lanes, lane) and has_lane(earlier.lanes, flight.item(lane).now()) {
           if is_lent {
             @has_noted(
-              known,
+              job,
               is_lent,
               after_call(
                 @sites[at],
@@ -583,21 +582,19 @@ inline fn Walker.cross_call(
     if not is_lent {
       after[Int(change.ending)] |= u32(Int(lanes != 0)) << change.to
     } else if lanes != 0 {
-      @resume(known, is_lent, at, change.ending, holders, Cases { lanes, moved: change.to })
+      @resume(job, is_lent, at, change.ending, holders, Cases { lanes, moved: change.to })
     }
   }
 
   returned = Cases { ..cases, lanes: after[Int(Ending.returns_value)] }
-  if returned.lanes != 0 {
-    @resume(known, is_lent, at, :returns_value, holders, returned)
-  }
+  if returned.lanes != 0 { @resume(job, is_lent, at, :returns_value, holders, returned) }
 
   (onward, jumping) = (after[Int(Ending.returns)], after[Int(Ending.failure)])
   spec spared = holders.within(site.spares)
   prove every lane: Lane {
     every ending: Ending {
       if has_lane(after[Int(ending)], lane) {
-        @has_noted(known, is_lent, after_call(site, flight.item(lane), ending))
+        @has_noted(job, is_lent, after_call(site, flight.item(lane), ending))
           or flight.is_left_with(
             after_call(site, flight.item(lane), ending),
             spared,
@@ -613,7 +610,7 @@ inline fn Walker.cross_call(
       every effect: Effect {
         if has_lane(cases.lanes, lane)
             and is_change_effect(change, is_lent, site, flight.item(lane), effect) {
-          @has_noted(known, is_lent, effect) or flight.is_left_with(effect, spared, onward, jumping)
+          @has_noted(job, is_lent, effect) or flight.is_left_with(effect, spared, onward, jumping)
         }
       }
     }
@@ -629,7 +626,7 @@ inline fn Walker.cross_call(
 // Has a value wait on the far side of a call.
 fn Walker.resume(
   edit self,
-  known: Known,
+  job: Job,
   is_lent: Bool,
   at: u32,
   ending: Ending,
@@ -642,45 +639,38 @@ fn Walker.resume(
   claim @adds_to(old self) and at < @sites.size
   claim every lane: Lane {
     if has_lane(cases.lanes, lane) {
-      @has_noted(known, is_lent, after_call(@sites[at], flight.item(lane), ending))
+      @has_noted(job, is_lent, after_call(@sites[at], flight.item(lane), ending))
     }
   }
 
-  if ending == :failure { return @jump(known, is_lent, at, holders, cases) }
+  if ending == :failure { return @jump(job, is_lent, at, holders, cases) }
   var after = holders.within(@sites[at].spares)
   if ending == :returns_value { after = after.union(only(@sites[at].word.to())) }
-  @arrive(known, is_lent, at + 1, after, cases)
+  @arrive(job, is_lent, at + 1, after, cases)
 }
 
-inline fn Walker.jump(
-  edit self,
-  known: Known,
-  is_lent: Bool,
-  at: u32,
-  holders: Holders,
-  cases: Cases,
-) {
+inline fn Walker.jump(edit self, job: Job, is_lent: Bool, at: u32, holders: Holders, cases: Cases) {
   proved require @is_in_order()
 
   spec flight = Flight { at, holders, cases }
   claim @adds_to(old self)
   claim every lane: Lane {
-    if has_lane(cases.lanes, lane) { @has_jumped(known, is_lent, flight.item(lane)) }
+    if has_lane(cases.lanes, lane) { @has_jumped(job, is_lent, flight.item(lane)) }
   }
 
   target = @sites[at].target
   if target != @end {
-    @arrive(known, is_lent, target, holders, cases)
+    @arrive(job, is_lent, target, holders, cases)
   } else if is_lent {
     @add_exit(ending_of(@sites[at].word), cases)
   } else {
-    @lose(known, cases.lanes)
+    @lose(job, cases.lanes)
   }
 }
 
 inline fn Walker.arrive(
   edit self,
-  known: Known,
+  job: Job,
   is_lent: Bool,
   at: u32,
   holders: Holders,
@@ -691,24 +681,20 @@ inline fn Walker.arrive(
   spec flight = Flight { at, holders, cases }
   claim @adds_to(old self)
   claim every lane: Lane {
-    if has_lane(cases.lanes, lane) { @has_arrived(known, is_lent, flight.item(lane)) }
+    if has_lane(cases.lanes, lane) { @has_arrived(job, is_lent, flight.item(lane)) }
   }
 
   live = holders.within(@sites[at].live)
-  if not is_lent and live.is_empty() {
-    @lose(known, cases.lanes)
-  } else {
-    @enqueue(at, live, cases)
-  }
+  if not is_lent and live.is_empty() { @lose(job, cases.lanes) } else { @enqueue(at, live, cases) }
 }
 
-inline fn Walker.lose(edit self, known: Known, lanes: Lanes) {
+inline fn Walker.lose(edit self, job: Job, lanes: Lanes) {
   claim @adds_to(old self)
   claim every lane: Lane {
-    if has_lane(lanes, lane) { @has_judged(known, lane) }
+    if has_lane(lanes, lane) { @has_judged(job, lane) }
   }
 
-  @summary.troubled |= lanes & ~known.may_end
+  @summary.troubled |= lanes & ~job.may_end
 }
 
 inline fn Walker.add_exit(edit self, ending: Ending, cases: Cases) {

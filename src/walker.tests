@@ -19,7 +19,7 @@ fn summaries_of(code: Str) -> (Summary, Summary) {
   }
 
   recent = Summaries(imports.end())
-  known = Known {
+  job = Job {
     shape: outline.shapes[0],
     code: outline.code(0),
     may_end: ~still_open,
@@ -31,9 +31,9 @@ fn summaries_of(code: Str) -> (Summary, Summary) {
   }
 
   var walker = Walker()
-  walker.walk_own(known)
+  walker.walk_own(job)
   own = copy walker.summary
-  walker.walk_lent(known, only(0))
+  walker.walk_lent(job, only(0))
   (own, walker.summary)
 }
 

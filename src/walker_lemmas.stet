@@ -111,13 +111,13 @@ spec fn Turn.has_course_of(self, other: Turn) -> Bool {
     and @is_reached == other.is_reached
 }
 
-proof fn stays_turned(now: Walker, earlier: Walker, known: Known) {
+proof fn stays_turned(now: Walker, earlier: Walker, job: Job) {
   require now.remembers(earlier)
   claim every at: u32 {
-    if earlier.has_turned(known, at)
+    if earlier.has_turned(job, at)
         and at < now.turns.size
         and now.turns[at].has_course_of(earlier.turns[at]) {
-      now.has_turned(known, at)
+      now.has_turned(job, at)
     }
   }
 }
@@ -127,10 +127,10 @@ spec fn Walker.is_due(self, at: u32, next: u32?) -> Bool {
   @turns.get(at)?.is_reached == true or @unreached.has(at) or next == at
 }
 
-spec fn Walker.has_turns_so_far(self, known: Known, next: u32?) -> Bool {
+spec fn Walker.has_turns_so_far(self, job: Job, next: u32?) -> Bool {
   @is_due(0, next)
     and (every at: u32 {
-      if @turns.get(at)?.is_reached == true { @has_turned(known, at) }
+      if @turns.get(at)?.is_reached == true { @has_turned(job, at) }
     })
     and (every at: u32 {
       if @turns.get(at)?.is_join == true { @is_due(at, next) }

@@ -45,48 +45,48 @@ spec fn is_honest(trail: [Flight], arrivals: [Arrival]) -> Bool {
   }
 }
 
-spec fn Walker.has_judged(self, known: Known, lane: Lane) -> Bool {
-  has_lane(known.may_end, lane) or has_lane(@summary.troubled, lane)
+spec fn Walker.has_judged(self, job: Job, lane: Lane) -> Bool {
+  has_lane(job.may_end, lane) or has_lane(@summary.troubled, lane)
 }
 
-spec fn Walker.has_arrived(self, known: Known, is_lent: Bool, item: Item) -> Bool {
+spec fn Walker.has_arrived(self, job: Job, is_lent: Bool, item: Item) -> Bool {
   site = @sites.get(item.at) else return false
   holders = item.holders.within(site.live)
   if not is_lent and holders.is_empty() {
-    @has_judged(known, item.lane)
+    @has_judged(job, item.lane)
   } else {
     @has(Item { ..item, holders })
   }
 }
 
-spec fn Walker.has_jumped(self, known: Known, is_lent: Bool, item: Item) -> Bool {
+spec fn Walker.has_jumped(self, job: Job, is_lent: Bool, item: Item) -> Bool {
   site = @sites.get(item.at) else return false
   if site.target != @end {
-    return @has_arrived(known, is_lent, Item { ..item, at: site.target })
+    return @has_arrived(job, is_lent, Item { ..item, at: site.target })
   }
 
   if is_lent {
     @summary.leads(item.lane, ending_of(site.word), item.now())
   } else {
-    @has_judged(known, item.lane)
+    @has_judged(job, item.lane)
   }
 }
 
 // What an op may do with an item.
 type Effect = goes_on(Item) | jumps(Item) | is_returned(Item) | is_trouble(Lane)
 
-spec fn Walker.has_noted(self, known: Known, is_lent: Bool, effect: Effect) -> Bool {
+spec fn Walker.has_noted(self, job: Job, is_lent: Bool, effect: Effect) -> Bool {
   match effect {
     :goes_on(item) =>
-      u32.of(item.at + 1) is some(at) and @has_arrived(known, is_lent, Item { ..item, at })
-    :jumps(item) => @has_jumped(known, is_lent, item)
+      u32.of(item.at + 1) is some(at) and @has_arrived(job, is_lent, Item { ..item, at })
+    :jumps(item) => @has_jumped(job, is_lent, item)
     :is_returned(item) => @summary.leads(item.lane, :returns_value, item.now())
     :is_trouble(lane) => has_lane(@summary.troubled, lane)
   }
 }
 
 spec fn is_effect(
-  known: Known,
+  job: Job,
   is_lent: Bool,
   site: Site,
   turn: Turn,
@@ -97,7 +97,7 @@ spec fn is_effect(
   is_read = not item.holders.within(site.reads).is_empty()
   if is_read and word.does(:call) {
     callee =
-      callee_of(known, word, turn.callee, item.holders) else return effect == :is_trouble(item.lane)
+      callee_of(job, word, turn.callee, item.holders) else return effect == :is_trouble(item.lane)
     return is_call_effect(callee, is_lent, site, item, effect)
   }
 
@@ -113,7 +113,7 @@ spec fn is_effect(
   }
 
   is_null = item.now() == modes.null_lane
-  escapes = not is_null and not is_lent and known.shape.linkage == :exported
+  escapes = not is_null and not is_lent and job.shape.linkage == :exported
   match word.action() {
     :if_set => effect == if is_null { Effect.goes_on(spared) } else { Effect.jumps(item) }
     :if_null => effect == if is_null { Effect.jumps(item) } else { Effect.goes_on(spared) }
@@ -123,8 +123,8 @@ spec fn is_effect(
 }
 
 // It's none for an overlap that has no mode.
-fn callee_of(known: Known, word: Word, first_mode: ModeId, holders: Holders) -> Summary? {
-  known.summary(try known.mode_for(word, first_mode, holders))
+fn callee_of(job: Job, word: Word, first_mode: ModeId, holders: Holders) -> Summary? {
+  job.summary(try job.mode_for(word, first_mode, holders))
 }
 
 spec fn is_call_effect(
@@ -166,14 +166,14 @@ spec fn after_call(site: Site, item: Item, ending: Ending) -> Effect {
   }
 }
 
-spec fn Walker.leads_to(self, known: Known, is_lent: Bool, flight: Flight, effect: Effect) -> Bool {
+spec fn Walker.leads_to(self, job: Job, is_lent: Bool, flight: Flight, effect: Effect) -> Bool {
   site = @sites.get(flight.at) else return true
   turn = @turns.get(flight.at) else return true
-  has_effect(known, is_lent, site, Turn { ..turn, last_arrival: 0 }, flight, effect)
+  has_effect(job, is_lent, site, Turn { ..turn, last_arrival: 0 }, flight, effect)
 }
 
 spec fn has_effect(
-  known: Known,
+  job: Job,
   is_lent: Bool,
   site: Site,
   turn: Turn,
@@ -184,32 +184,32 @@ spec fn has_effect(
 
   any lane: Lane {
     has_lane(flight.cases.lanes, lane)
-      and is_effect(known, is_lent, site, turn, flight.item(lane), effect)
+      and is_effect(job, is_lent, site, turn, flight.item(lane), effect)
   }
 }
 
 // Whether every effect of the trail's first flights has been noted.
-spec fn Walker.has_crossed(self, known: Known, is_lent: Bool, count: Int) -> Bool {
+spec fn Walker.has_crossed(self, job: Job, is_lent: Bool, count: Int) -> Bool {
   every index in 0..min(count, @trail.size) {
     every effect: Effect {
-      if @leads_to(known, is_lent, @trail[index], effect) { @has_noted(known, is_lent, effect) }
+      if @leads_to(job, is_lent, @trail[index], effect) { @has_noted(job, is_lent, effect) }
     }
   }
 }
 
 // Whether every item that it has found has been carried across its op.
-spec fn Walker.is_complete(self, known: Known, is_lent: Bool) -> Bool {
-  @has_crossed(known, is_lent, @trail.size) and every arrival in @arrivals { arrival.waiting == 0 }
+spec fn Walker.is_complete(self, job: Job, is_lent: Bool) -> Bool {
+  @has_crossed(job, is_lent, @trail.size) and every arrival in @arrivals { arrival.waiting == 0 }
 }
 
 // What an op does when it doesn't read the value. `made` has the lanes of the value that it starts.
 data Course { goes_on: Bool, jumps: Bool, made: Lanes = 0, troubled: Lanes = 0 }
 
 // It's optional since a proof takes a call that doesn't return for none.
-fn course_of(known: Known, site: Site, callee: ModeId, end: u32) -> Course? {
+fn course_of(job: Job, site: Site, callee: ModeId, end: u32) -> Course? {
   word = site.word
   if word.does(:call) {
-    summary = known.summary(callee)
+    summary = job.summary(callee)
     [returned, made, failed] = summary.kept
     return Course { goes_on: returned != 0, jumps: failed != 0, made, troubled: summary.troubled }
   }
@@ -223,17 +223,17 @@ fn course_of(known: Known, site: Site, callee: ModeId, end: u32) -> Course? {
 }
 
 // Whether an op's turn, its trouble, its new value and its way out have all been noted.
-spec fn Walker.has_turned(self, known: Known, at: u32) -> Bool {
+spec fn Walker.has_turned(self, job: Job, at: u32) -> Bool {
   opaque
 
   site = @sites.get(at) else return false
   turn = @turns.get(at) else return false
-  course = course_of(known, site, turn.callee, @end) else return true
+  course = course_of(job, site, turn.callee, @end) else return true
   made = Flight { at, holders: only(site.word.to()), cases: Cases { lanes: course.made } }
   leaves = course.jumps and site.target == @end
   turn.goes_on == course.goes_on and turn.jumps == course.jumps and every lane: Lane {
     (not has_lane(course.troubled, lane) or has_lane(@summary.troubled, lane))
-      and (not has_lane(course.made, lane) or @has_noted(known, false, :goes_on(made.item(lane))))
+      and (not has_lane(course.made, lane) or @has_noted(job, false, :goes_on(made.item(lane))))
       and (not leaves or @summary.leads(lane, ending_of(site.word), lane))
   }
 }
@@ -246,10 +246,10 @@ spec fn is_edge(sites: [Site], turns: [Turn], end: u32, at: Int, to: Int) -> Boo
 }
 
 // Whether it has been to every op that control can come to.
-spec fn Walker.has_all_turns(self, known: Known) -> Bool {
+spec fn Walker.has_all_turns(self, job: Job) -> Bool {
   @turns.first()?.is_reached == true
     and (every at: u32 {
-      if @turns.get(at)?.is_reached == true { @has_turned(known, at) }
+      if @turns.get(at)?.is_reached == true { @has_turned(job, at) }
     })
     and every at: u32 {
       every to: u32 {
