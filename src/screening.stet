@@ -15,7 +15,7 @@ import ./roles { Subject }
 import ./search { Context, Ending, Exit }
 import ./skimmer { Digests, Skimmer }
 import ./unfolding { VariantId }
-import ./walker { Call, Job, Walker }
+import ./walker { Call, CallLog, Job, Walker }
 
 part lookups
 
@@ -36,7 +36,6 @@ pub type Screening {
   first_modes: List<ModeId>,  // For each function.
   first_helper_mode: ModeId = 0,
   numbering: Numbering,
-  missing: List<Overlap> = [],  // If there are any, the rest is of no use.
   summaries: Summaries,
   modes: List<Mode> = [],
   calls: List<Call> = [],
@@ -50,6 +49,10 @@ const no_mode: ModeId = u32.max_value()
 // How many functions a core takes at a time.
 pub const default_batch_size = 256
 
+// A walk that meets an overlap with no mode can't tell what that call does. Then all that the round
+// yields is those overlaps, and the screen starts again with modes for them.
+type Round = complete(Screening) | needs(List<Overlap>)
+
 // Each round finds the overlaps that are one call deeper.
 const max_rounds = 32
 
@@ -60,44 +63,40 @@ pub fn screen(
   batch_size: Int = default_batch_size,
 ) -> Screening fails TooHard {
   claim if succeeds {
-    last screen_with(subject: screened) returned screening
+    last screen_round(subject: screened) returned :complete(screening)
       and identical(screened, subject)
       and result.suspects == screening.suspects
-      and screening.missing.is_empty()
   }
 
   var numbering = Numbering()
   for _ in 0..max_rounds {
-    screening = screen_with(subject, numbering, spare_facts, batch_size)
-    if screening.missing.is_empty() { return screening }
-    for overlap in screening.missing { numbering.add(overlap) }
+    match screen_round(subject, numbering, spare_facts, batch_size) {
+      :complete(screening) => return screening
+      :needs(overlaps) => for overlap in overlaps { numbering.add(overlap) }
+    }
   }
 
   fail TooHard {}
 }
 
-fn screen_with(
-  subject: Subject,
-  numbering: Numbering,
-  spare_facts: Size,
-  batch_size: Int,
-) -> Screening fails TooHard {
+fn screen_round(subject: Subject, numbering: Numbering, spare_facts: Size, batch_size: Int) -> Round
+    fails TooHard {
   from subject
 
   // No export is skipped. Each is either cleared or a suspect.
   claim every id in 0..subject.outline.shapes.size {
-    if succeeds and is_export(subject, id) {
-      (any list in result.suspects {
+    if succeeds and result is :complete(screened) and is_export(subject, id) {
+      (any list in screened.suspects {
         any suspect in list { suspect == id }
       }) or has_cleared(id)
     }
   }
 
   // No suspect is lost between the cores.
-  claim if succeeds {
+  claim if succeeds and result is :complete(screened) {
     every Screening.walk_export_batch returned batch {
       every suspect in batch.suspects {
-        any list in result.suspects { list.has(suspect.0) }
+        any list in screened.suspects { list.has(suspect.0) }
       }
     }
   }
@@ -116,16 +115,18 @@ fn screen_with(
   }
 
   screening.add_imports()
-  screening.add_helpers(CallOrder(subject.outline), batch_size)
+  new_in_helpers = screening.add_helpers(CallOrder(subject.outline), batch_size)
 
   var tally = screening.walk_exports(4 * batch_size)
-  screening.missing.extend(tally.missing)
   screening.lend_down(edit tally)
   screening.tally_helpers(edit tally)
   if not tally.estimate.is_within(spare_facts) { fail TooHard {} }
 
+  new_overlaps = new_in_helpers + tally.new_overlaps
+  if not new_overlaps.is_empty() { return :needs(new_overlaps) }
+
   screening.suspects = grouped(tally.suspects.sorted(), edit tally.related)
-  screening
+  :complete(screening)
 }
 
 fn grouped(exports: [FunctionId], edit related: graph.UnionFind) -> List<List<FunctionId>> {
@@ -166,14 +167,10 @@ fn Screening.add_imports(edit self) {
 }
 
 // What was found about the modes of some consecutive groups.
-data Batch {
-  summaries: Summaries,
-  modes: List<Mode> = [],
-  calls: List<Call> = [],
-  missing: List<Overlap> = [],
-}
+data Batch { summaries: Summaries, modes: List<Mode> = [], log: CallLog = CallLog {} }
 
-fn Screening.add_helpers(edit self, order: CallOrder, batch_size: Int) {
+// Returns the overlaps that it met, and that have no mode yet.
+fn Screening.add_helpers(edit self, order: CallOrder, batch_size: Int) -> List<Overlap> {
   levels = order.level_starts
   var next_mode = @first_helper_mode
   for group in 0..levels[levels.size - 1] {
@@ -185,7 +182,7 @@ fn Screening.add_helpers(edit self, order: CallOrder, batch_size: Int) {
 
   @modes.reserve_exact(next_mode)
   @calls.reserve(3 * order.call_count)
-  var level = 0
+  var level = 0, new_overlaps = List<Overlap>()
   while level + 1 < levels.size {
     // A batch is done in order, so several small levels can share one.
     start = levels[level]
@@ -204,10 +201,12 @@ fn Screening.add_helpers(edit self, order: CallOrder, batch_size: Int) {
         @modes.push(Mode { ..mode, calls_end: u32(@calls.size + mode.calls_end) })
       }
 
-      @calls.extend(batch.calls)
-      @missing.extend(batch.missing)
+      @calls.extend(batch.log.calls)
+      new_overlaps.extend(batch.log.new_overlaps)
     }
   }
+
+  new_overlaps
 }
 
 fn Screening.sum_up(self, order: CallOrder, first_group: Int, end_group: Int) -> Batch {
@@ -215,8 +214,7 @@ fn Screening.sum_up(self, order: CallOrder, first_group: Int, end_group: Int) ->
   @subject.outline.prefetch(order.groups(first_group, end_group))
   var walker = Walker()
   for group in first_group..end_group { @sum_up_group(order.group(group), edit walker, edit batch) }
-  batch.calls = take walker.calls
-  batch.missing = take walker.missing
+  batch.log = take walker.log
   batch
 }
 
@@ -230,7 +228,7 @@ fn Screening.sum_up_group(self, functions: [FunctionId], edit walker: Walker, ed
     batch.summaries.push_empty(@mode_count(function))
   }
 
-  first_call = walker.calls.size
+  first_call = walker.log.calls.size
   var seeks_traps = false
   loop {
     var has_changed = false, may_trap = false
@@ -247,19 +245,19 @@ fn Screening.sum_up_group(self, functions: [FunctionId], edit walker: Walker, ed
         batch.modes.push(Mode {
           function,
           group,
-          calls_end: u32(walker.calls.size),
+          calls_end: u32(walker.log.calls.size),
           facts: u32.of(walker.cost.facts) else fail TooHard {},
           loans: u32.of(walker.cost.loans) else fail TooHard {},
         })
       }
     }
 
-    if not has_changed or walker.calls[first_call..].all(call => call.callee < group) {
+    if not has_changed or walker.log.calls[first_call..].all(call => call.callee < group) {
       if seeks_traps or not may_trap { return }
       seeks_traps = true
     }
 
-    walker.calls.truncate(first_call)
+    walker.log.calls.truncate(first_call)
     batch.modes.truncate(group - batch.summaries.first)
   }
 }
@@ -281,16 +279,15 @@ type Tally {
   lent: List<Lanes>,  // For each mode, the lanes that it's called in.
   estimate: Estimate = Estimate {},
   suspects: List<FunctionId> = [],
-  missing: List<Overlap> = [],
+  new_overlaps: List<Overlap> = [],
   related: graph.UnionFind,  // Joins each function to those that it calls and meets trouble in.
 }
 
 // What was found about some consecutive exports.
 data ExportBatch {
-  calls: List<Call> = [],
+  log: CallLog = CallLog {},
   estimate: Estimate = Estimate {},
   suspects: List<(FunctionId, List<Call>)> = [],
-  missing: List<Overlap> = [],
 }
 
 fn Screening.walk_exports(self, batch_size: Int) -> Tally {
@@ -349,9 +346,9 @@ fn Screening.walk_exports(self, batch_size: Int) -> Tally {
 fn Screening.tally_batch(self, batch: ExportBatch, edit tally: Tally) {
   claim tally.suspects == old tally.suspects + batch.suspects.map(suspect => suspect.0)
 
-  for call in batch.calls { tally.lent[call.callee] |= call.cases.lanes }
+  for call in batch.log.calls { tally.lent[call.callee] |= call.cases.lanes }
   tally.estimate.add(batch.estimate)
-  tally.missing.extend(batch.missing)
+  tally.new_overlaps.extend(batch.log.new_overlaps)
   for (export, calls) in batch.suspects {
     tally.suspects.push(export)
     @note_trouble(export, calls, every_lane, edit tally)
@@ -369,14 +366,13 @@ fn Screening.walk_export_batch(self, digests: Digests, first: Int, end: Int) -> 
   none_recent = Summaries(@summaries.end())
   for export in FunctionId(first)..FunctionId(end) {
     if @subject.outline.shapes[export].linkage != :exported { continue }
-    first_call = walker.calls.size
+    first_call = walker.log.calls.size
     if not @clears(export, none_recent, digests, edit skimmer, edit walker, edit batch.estimate) {
-      batch.suspects.push((export, copy walker.calls[first_call..]))
+      batch.suspects.push((export, copy walker.log.calls[first_call..]))
     }
   }
 
-  batch.calls = take walker.calls
-  batch.missing = take walker.missing
+  batch.log = take walker.log
   batch
 }
 
@@ -411,7 +407,7 @@ inline fn Screening.clears(
   if @first_modes[export] != no_mode { return @summaries.of(@first_modes[export]).troubled == 0 }
 
   job = @job_for(export, recent)
-  if not @modes.is_empty() and skimmer.clear(job, digests, edit walker.calls) is some(cost) {
+  if not @modes.is_empty() and skimmer.clear(job, digests, edit walker.log.calls) is some(cost) {
     estimate.add(budget.estimate(job.code.size, cost.facts, cost.loans, 0))
     return true
   }

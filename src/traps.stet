@@ -27,7 +27,6 @@ type Maze {
   free: List<Lanes> = [],
   trapped: List<Lanes> = [],
   starts: List<(u32, Lanes)> = [],  // Where the function's own handles start, and in which lanes.
-  missing: List<Overlap> = [],
   steps: Int = 0,
 }
 
@@ -51,19 +50,18 @@ pub fn Walker.find_traps(edit self, job: Job, parameters: Holders) fails TooHard
   }
 
   entry = maze.node_at(0, parameters)
-  maze.solve(@steps_left)
+  maze.solve(@steps_left, edit @log)
   is_stuck = maze.starts.any(((node, lanes)) => maze.trapped[node] & lanes != 0)
-  (trapped, steps, missing) = (maze.trapped[entry], maze.steps, take maze.missing)
-  @missing.append(missing)
+  (trapped, steps) = (maze.trapped[entry], maze.steps)
   @spend(steps)
   if is_stuck { (@has_own_trouble, @summary.troubled) = (true, every_lane) }
   @summary.trapped = trapped & ~@summary.troubled
 }
 
-fn Maze.solve(edit self, max_steps: Int) fails TooHard {
+fn Maze.solve(edit self, max_steps: Int, edit log: CallLog) fails TooHard {
   var next: u32 = 0
   while next < @nodes.size {
-    @add_edges(next)
+    @add_edges(next, edit log)
     if @steps > max_steps { fail TooHard {} }
     next += 1
   }
@@ -92,12 +90,12 @@ fn spread_back(edges: [Edge], edit marks: [Lanes], max_steps: Int) -> Int fails 
 }
 
 // A null is never stuck, so a test of the value goes the way that a handle would.
-inline fn Maze.add_edges(edit self, source: u32) {
+inline fn Maze.add_edges(edit self, source: u32, edit log: CallLog) {
   Node { at, holders, .. } = @nodes[source]
   site = @sites[at]
   is_read = not holders.within(site.reads).is_empty()
   match site.word.action() {
-    :call => @add_call(source, is_read)
+    :call => @add_call(source, is_read, edit log)
     :store | :leave if is_read => @free[source] = every_lane
     :if_set if is_read => @jump(source, every_case)
     :if_null if is_read => @go_on(source, false, every_case)
@@ -110,12 +108,12 @@ inline fn Maze.add_edges(edit self, source: u32) {
   }
 }
 
-inline fn Maze.add_call(edit self, source: u32, is_passed: Bool) {
+inline fn Maze.add_call(edit self, source: u32, is_passed: Bool, edit log: CallLog) {
   Node { at, holders, .. } = @nodes[source]
   (job, word) = (@job, @sites[at].word)
   first_mode = job.first_modes[job.code.with_op(word, op => op.callee)]
   mode = job.mode_for(word, first_mode, holders) else {
-    @missing.push(job.overlap_at(word, holders))
+    log.new_overlaps.push(job.overlap_at(word, holders))
     return @go_on(source, false, every_case)
   }
 

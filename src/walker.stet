@@ -69,6 +69,9 @@ data Flight { at: u32, holders: Holders, cases: Cases }
 
 pub data Call { callee: ModeId, cases: Cases }
 
+// What some walks have called: helpers, and overlaps that have no mode yet.
+pub data CallLog { calls: List<Call> = [], new_overlaps: List<Overlap> = [] }
+
 // At least as many facts as the search would pay for, and calls at which it would lend a value. For
 // a mode that's lent a value, that's in any one lane.
 pub data Cost { facts: Int = 0, loans: Int = 0 }
@@ -102,9 +105,8 @@ pub type Walker {
   // These two are about the last mode that was walked.
   pub readonly summary: Summary = Summary {},
   pub readonly cost: Cost = Cost {},
-  pub calls: List<Call> = [],       // Each walk adds its calls of helpers.
-  pub missing: List<Overlap> = [],  // And the overlaps that it met, and found no mode for.
-  end: u32 = 0,                     // The number of ops.
+  pub log: CallLog = CallLog {},  // Each walk adds to it.
+  end: u32 = 0,                   // The number of ops.
   sites: List<Site> = [],
   turns: List<Turn> = [],
   arrivals: List<Arrival> = [Arrival {}],  // The first stands for none.
@@ -273,7 +275,7 @@ inline fn Walker.find_turn(edit self, job: Job, at: u32) -> Bool {
     mode = @turns[at].callee
     callee = job.summary(mode)
     if mode >= job.first_helper_mode {
-      @calls.push(Call { callee: mode, cases: Cases { lanes: every_lane } })
+      @log.calls.push(Call { callee: mode, cases: Cases { lanes: every_lane } })
     }
 
     @summary.troubled |= callee.troubled
@@ -524,8 +526,8 @@ inline fn Walker.cross_call(
   }
 
   mode = job.mode_for(@sites[at].word, @turns[at].callee, holders) else {
-    // Nothing can be cleared by this walk, but it goes on to find what else is missing.
-    @missing.push(job.overlap_at(@sites[at].word, holders))
+    // Nothing can be cleared by this walk, but it goes on to find any other new overlaps.
+    @log.new_overlaps.push(job.overlap_at(@sites[at].word, holders))
     @summary.troubled |= cases.lanes
     return (cases.lanes, cases.lanes)
   }
@@ -535,7 +537,7 @@ inline fn Walker.cross_call(
   if is_lent { @summary.relieved |= cases.leading_to(callee.relieved) }
   @callees_traps |= callee.trapped
   if mode >= job.first_helper_mode {
-    @calls.push(Call { callee: mode, cases })
+    @log.calls.push(Call { callee: mode, cases })
     @cost.loans += if is_lent { 1 } else { cases.lanes.count_ones() }
   }
 
