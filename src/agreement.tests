@@ -6,35 +6,35 @@ import ./listing
 import ./machine { Event, Machine, Sight }
 import ./paths { Step }
 import ./protocol
-import ./plain/roles as plain_roles { Subject }
-import ./roles
+import ./plain/roles { Subject }
 import ./samples { is_subsequence, loading_flags, outline_of, request_table, testing_flags }
 import ./search { Problem }
+import ./subject as tuned
 import ./warnings { Warning }
 
 const modules_per_seed = 10
 const no_cut = 1_000_000
 
 // Returns one table and module, in the interpreter's form and in the checker's.
-fn random_subjects(edit rng: random.Rng, scale: Scale) -> (Subject, roles.Subject) {
+fn random_subjects(edit rng: random.Rng, scale: Scale) -> (Subject, tuned.Subject) {
   subjects_of(random_table(edit rng, scale), random_listing(edit rng, scale))
 }
 
-fn looping_subjects(edit rng: random.Rng) -> (Subject, roles.Subject) {
+fn looping_subjects(edit rng: random.Rng) -> (Subject, tuned.Subject) {
   subjects_of(random_idling_table(edit rng), random_loops(edit rng))
 }
 
-fn subjects_of(table_text: Str, text: Str) -> (Subject, roles.Subject) {
+fn subjects_of(table_text: Str, text: Str) -> (Subject, tuned.Subject) {
   rules = protocol.parse(table_text)
-  (Subject(rules, listing.parse(text).module), roles.Subject(rules, outline_of(text)))
+  (Subject(rules, listing.parse(text).module), tuned.Subject(rules, outline_of(text)))
 }
 
-fn flagged_subjects(edit rng: random.Rng) -> (Subject, roles.Subject) {
+fn flagged_subjects(edit rng: random.Rng) -> (Subject, tuned.Subject) {
   (rules, text) = generator.random_flagged(edit rng)
   (subjects_of(rules, text).0, samples.flagged_subject(rules, text, 1_000_000))
 }
 
-fn sight_of(outlined: roles.Subject) -> Sight {
+fn sight_of(outlined: tuned.Subject) -> Sight {
   if outlined.follows_flags() { :flags } else { :blind }
 }
 
@@ -58,7 +58,7 @@ test "whatever goes wrong in the interpreter has a warning" (seed: u64) {
   }
 }
 
-fn expect_all_found(subject: Subject, outlined: roles.Subject, sight: Sight) {
+fn expect_all_found(subject: Subject, outlined: tuned.Subject, sight: Sight) {
   var analysis = search.analyze(outlined), lenders = Set<(Problem, Location)>()
   found = warnings.collect(analysis, no_cut)
   for warning in found.all {
@@ -124,7 +124,7 @@ test "wherever the interpreter can leave a handle open forever, there's a warnin
   }
 }
 
-fn expect_traps_found(subject: Subject, outlined: roles.Subject) {
+fn expect_traps_found(subject: Subject, outlined: tuned.Subject) {
   found = warnings.collect(search.analyze(outlined), no_cut).all
   for place in traps_in(subject, sight_of(outlined)) {
     // If the loop never reads the handle, it has leaked already.
@@ -160,7 +160,7 @@ test "the interpreter can take each warning's path, and meets its problem there"
   }
 }
 
-fn expect_real_paths(subject: Subject, outlined: roles.Subject) {
+fn expect_real_paths(subject: Subject, outlined: tuned.Subject) {
   var analysis = search.analyze(outlined)
   found = warnings.collect(analysis, no_cut)
   for warning in found.all {
@@ -300,7 +300,7 @@ test "flags often take a warning away, and often add one" {
   for _ in 0..300 {
     outlined = flagged_subjects(edit rng).1
     followed = warnings.collect(search.analyze(outlined), no_cut).all.size
-    plain = roles.Subject(outlined.protocol, outlined.outline)
+    plain = tuned.Subject(outlined.protocol, outlined.outline)
     ignored = warnings.collect(search.analyze(plain), no_cut).all.size
     fewer += Int(followed < ignored)
     more += Int(followed > ignored)
@@ -328,7 +328,7 @@ test "--never-fails often takes a warning away, and sometimes leaves a handle st
   for _ in 0..300 {
     hosted = generator.random_hosted(edit rng)
     named = hosted.subject(hosted.text, follows_flags: false)
-    unnamed = roles.Subject(named.protocol, named.outline)
+    unnamed = tuned.Subject(named.protocol, named.outline)
     before = search.analyze(unnamed).findings.map(finding => finding.problem)
     after = search.analyze(named).findings.map(finding => finding.problem)
     fewer += Int(after.size < before.size)

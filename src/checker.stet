@@ -13,10 +13,10 @@ import ./flattening
 import ./modes { TooHard }
 import ./paths { Route, WrongPath }
 import ./report { Report }
-import ./roles { Subject }
 import ./screening { Screening }
 import ./search { Analysis }
 import ./source { Source }
+import ./subject { Subject }
 import ./warnings { Verdict, Warning, Warnings }
 
 pub data Settings {

@@ -2,7 +2,7 @@
 // those is unknown, whatever it's compared with.
 import ./bytecode { FunctionId, Instruction, Pc, Slot }
 import ./knowledge { Registers, number }
-import ./roles { Subject }
+import ./subject { Subject }
 
 // A function, and whether any of the numbers that it's passed may be exact.
 pub data Entry { function: FunctionId, has_exact_argument: Bool }

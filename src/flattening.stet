@@ -9,7 +9,7 @@ import ./names { Mentions }
 import ./ops { Op, no_target }
 import ./outline { Joiner }
 import ./pieces { Code, Draft, Header, Piece, Shape }
-import ./roles { Subject }
+import ./subject { Subject }
 import ./unfolding { PointId, Variant, VariantId }
 
 // The functions of a flat module. Each variant's first copy has its id, and then come the others.

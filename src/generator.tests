@@ -3,8 +3,8 @@
 import random { Rng }
 import ./instructions
 import ./protocol
-import ./roles { Subject }
 import ./samples { imports, request_table }
+import ./subject { Subject }
 
 // A wide table or module falls on either side of the limits at which the tuned code changes course:
 // register h8, three and five handle parameters, and 32 states.

@@ -14,8 +14,8 @@ import ./outline { Outline }
 import ./paths
 import ./pieces { Refused }
 import ./protocol { Protocol }
-import ./roles { Subject }
 import ./source { Changed, Source, Unreadable }
+import ./subject { Subject }
 import ./syntax { Mistake }
 import ./warnings { Verdict }
 

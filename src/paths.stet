@@ -3,8 +3,8 @@ import ./bytecode { FunctionId, Location }
 import ./holders { Holders }
 import ./ops { no_target }
 import ./pieces { Code }
-import ./roles { Subject }
 import ./search { Analysis, ExitId, Link, NodeId, Value, Way }
+import ./subject { Subject }
 import ./warnings { Trail, Warning, Warnings }
 
 // One instruction on a path, with the handle's registers before it and its state on each side.

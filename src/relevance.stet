@@ -6,7 +6,7 @@ import parallel
 import ./bytecode { Call, FunctionId, Instruction, Pc, Register, Slot }
 import ./exactness { Entry, Exactness }
 import ./knowledge { Need, Needs, number }
-import ./roles { Subject }
+import ./subject { Subject }
 
 // A function, and how much its caller needs of its result.
 pub data Use { function: FunctionId, result: Need }

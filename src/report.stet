@@ -5,9 +5,9 @@ import ./ops { Op, no_target }
 import ./paths { Route, Step }
 import ./pieces { Code }
 import ./protocol { CallId, StateId }
-import ./roles { Subject }
 import ./search { Blind, Value }
 import ./source { Source }
+import ./subject { Subject }
 import ./warnings { Warning }
 
 pub type Report { subject: read Subject, excerpts: Excerpts, detail: paths.Detail }

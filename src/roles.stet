@@ -1,26 +1,14 @@
 // Matches a module's imports with the protocol's calls, by name.
-import ./bytecode { FunctionId, Instruction }
-import ./flattening { Copies }
-import ./modes
+import ./bytecode { FunctionId }
 import ./outline { Outline }
 import ./protocol { CallId, Protocol }
 import ./pieces
-import ./unfolding { Variant, VariantId }
 
 // What a call of a function means to the checker.
 pub type Role =
   | helper                   // Its code is in the module.
   | governed(CallId)         // It's an import that has a column in the table.
   | foreign(can_fail: Bool)  // It's any other import. It may do anything with a handle.
-
-// A module, and the protocol that it has to follow.
-pub type Subject {
-  pub readonly protocol: Protocol,
-  pub readonly outline: Outline,
-  pub readonly imports: Map<FunctionId, Role>,
-  pub readonly variants: List<Variant> = [],  // There are none unless its flags are followed.
-  pub readonly copies: Copies = Copies(),     // There are none unless it has been flattened.
-}
 
 // An import whose signature doesn't suit its column.
 pub data Mismatch { name: Text, opens: Bool }
@@ -35,19 +23,15 @@ Mismatch is Shown {
   }
 }
 
-pub fn Subject.new(
-  take protocol: Protocol,
-  take outline: Outline,
-  never_fails: Set<Text> = Set(),
-) -> Subject fails Mismatch {
-  claim if succeeds {
-    identical(result.protocol, old protocol) and identical(result.outline, old outline)
-  }
-
-  // Whether an import can fail is up to the table if it has a column, and else up to `never_fails`.
+// Returns each import's role. Any other function is a helper.
+pub fn match_imports(
+  protocol: Protocol,
+  outline: Outline,
+  never_fails: Set<Text>,
+) -> Map<FunctionId, Role> fails Mismatch {
   claim every function: FunctionId {
-    if succeeds and function < result.outline.shapes.size {
-      is_role(result.role(function), result.protocol, result.outline, function, never_fails)
+    if succeeds and function < outline.shapes.size {
+      is_role(result.get(function) else :helper, protocol, outline, function, never_fails)
     }
   }
 
@@ -74,10 +58,10 @@ pub fn Subject.new(
     }
   }
 
-  Subject { protocol, outline, imports }
+  imports
 }
 
-spec fn is_role(
+pub spec fn is_role(
   role: Role,
   protocol: Protocol,
   outline: Outline,
@@ -91,54 +75,6 @@ spec fn is_role(
     :governed(id) => protocol.calls.get(id)?.name == name
     :foreign(can_fail) => can_fail != never_fails.has(name)
       and every call in protocol.calls { call.name != name }
-  }
-}
-
-// If the table is too large for the screen, this leaves just the states that the module's calls can
-// lead to.
-pub fn Subject.drop_unused_states(edit self) {
-  if @protocol.states.size <= modes.null_lane { return }
-
-  var is_called = List.filled(@outline.shapes.size, false)
-  for function in 0..FunctionId(@outline.shapes.size) {
-    code = @outline.code(function)
-    for index in 0..code.op_count {
-      op = code.op(index)
-      if op.action == :call { is_called[op.callee] = true }
-    }
-  }
-
-  made = @imports.filter_map(
-    (import_id, role) => if is_called[import_id] and role is :governed(id) { id } else { none }
-  )
-  @protocol = @protocol.narrowed_to(made)
-}
-
-// Leaves just the paths that agree with what's known. `bodies` has each function's instructions.
-pub fn Subject.follow_flags(edit self, bodies: [List<Instruction>], spare_facts: Size) {
-  @variants = unfolding.unfold(self, bodies, spare_facts)
-}
-
-// The same protocol, with a flat module in place of this one.
-pub fn Subject.with_copies(self, take outline: Outline, take copies: Copies) -> Subject {
-  var imports = copy @imports
-  for handles in 0..u8(2) { imports[copies.dead_end(handles)] = :foreign(can_fail: true) }
-  Subject { protocol: @protocol, outline, imports, copies }
-}
-
-pub fn Subject.follows_flags(self) -> Bool { not @variants.is_empty() }
-
-pub fn Subject.is_called_by_host(self, variant: VariantId) -> Bool {
-  @outline.shapes.get(variant)?.linkage == :exported
-}
-
-pub fn Subject.role(self, function: FunctionId) -> Role { @imports.get(function) else :helper }
-
-pub fn Subject.can_fail(self, callee: FunctionId) -> Bool {
-  match @role(callee) {
-    :helper => true
-    :governed(id) => @protocol.calls[id].can_fail
-    :foreign(can_fail) => can_fail
   }
 }
 

@@ -1,4 +1,5 @@
 import ./samples { outline_of, request_table, subject_of }
+import ./subject { Subject }
 
 fn roles_in(code: Str) -> List<Role> {
   subject = Subject(protocol.parse(request_table), outline_of("{code}\nexport main()\nreturn"))

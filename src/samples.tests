@@ -4,7 +4,7 @@ import ./instructions
 import ./listing
 import ./loading
 import ./protocol
-import ./roles { Subject }
+import ./subject { Subject }
 import ./outline
 
 pub const request_table: Str = embed "../examples/request.table"

@@ -11,9 +11,9 @@ import ./call_order { CallOrder }
 import ./holders { Holders }
 import ./modes { Lane, Lanes, ModeId, Summaries, Summary, TooHard, every_lane, just, null_only }
 import ./modes { Overlap, Numbering, lane_of, value_in }
-import ./roles { Subject }
 import ./search { Context, Ending, Exit }
 import ./skimmer { Digests, Skimmer }
+import ./subject { Subject }
 import ./unfolding { VariantId }
 import ./walker { Call, CallLog, Job, Walker }
 

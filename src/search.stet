@@ -20,8 +20,8 @@ import ./modes { TooHard }
 import ./ops { Op, no_target }
 import ./pieces { Code }
 import ./protocol { CallId, StateId }
-import ./roles { Subject }
 import ./screening { Approaches, Screening }
+import ./subject { Subject }
 import ./unfolding { PointId, Variant, VariantId }
 
 part flow, points, summaries, stuck, guidance, effects, coverage, coverage_lemmas

@@ -2,10 +2,10 @@ import random
 import ./budget
 import ./generator { cyclic_table, random_export }
 import ./protocol
-import ./roles { Subject }
 import ./samples { outline_of, subject_of }
 import ./screening
 import ./search
+import ./subject { Subject }
 
 test "the skimmer only clears an export in which the search finds nothing" (seed: u64) {
   var rng = random.new(seed)

@@ -8,7 +8,7 @@ import ./bytecode { Branch, Call, FunctionId, Instruction, Pc, Register, Slot }
 import ./holders { Holders }
 import ./knowledge { Knowledge, Known, Need, number }
 import ./relevance { Relevance, Use }
-import ./roles { Subject }
+import ./subject { Subject }
 
 // The variant in which the host calls an export has the export's own id. No other has a function's.
 pub type VariantId = u32
