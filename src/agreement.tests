@@ -291,7 +291,7 @@ test "wherever the flags are too much work, that's reported, and the other warni
     expect_real_paths(subjects_of(rules, text).0, starved)
     expect search.analyze(starved).findings
         .any(found => found.problem == :unchecked(:tangled_flags))
-      == starved.variants.any(variant => variant.is_cut)
+      == (starved.form is :unfolded(variants) and variants.any(variant => variant.is_cut))
   }
 }
 

@@ -7,7 +7,7 @@ import ./bytecode { FunctionId, Pc }
 import ./modes { TooHard }
 import ./names { Mentions }
 import ./ops { Op, no_target }
-import ./outline { Joiner }
+import ./outline { Joiner, Outline }
 import ./pieces { Code, Draft, Header, Piece, Shape }
 import ./subject { Subject }
 import ./unfolding { PointId, Variant, VariantId }
@@ -15,22 +15,16 @@ import ./unfolding { PointId, Variant, VariantId }
 // The functions of a flat module. Each variant's first copy has its id, and then come the others.
 // Last are the two dead ends, which are imports that take no handle and one.
 pub type Copies {
-  origins: List<FunctionId> = [],  // The function that each is a copy of.
+  origins: List<FunctionId>,  // The function that each is a copy of.
   // Where each variant's other copies start, and where the last's end.
-  seconds: List<FunctionId> = [],
+  seconds: List<FunctionId>,
 }
 
-pub fn Copies.new() -> Copies { Copies {} }
-
-pub fn Copies.is_empty(self) -> Bool { @origins.is_empty() }
-
-// In any other module, a function is its own only copy.
-pub fn Copies.origin(self, function: FunctionId) -> FunctionId {
-  @origins.get(function) else function
-}
+// A dead end isn't a copy, and has no origin.
+pub fn Copies.origin(self, function: FunctionId) -> FunctionId { @origins[function] }
 
 pub fn Copies.count(self, variant: VariantId) -> u32 {
-  if @is_empty() { 1 } else { @seconds[variant + 1] - @seconds[variant] + 1 }
+  @seconds[variant + 1] - @seconds[variant] + 1
 }
 
 pub fn Copies.of(self, variant: VariantId, result: u32) -> FunctionId {
@@ -39,7 +33,7 @@ pub fn Copies.of(self, variant: VariantId, result: u32) -> FunctionId {
 
 pub fn Copies.dead_end(self, handles: u8) -> FunctionId { FunctionId(@origins.size + handles) }
 
-pub fn Copies.is_dead_end(self, function: FunctionId) -> Bool { 0 < @origins.size <= function }
+pub fn Copies.is_dead_end(self, function: FunctionId) -> Bool { function >= @origins.size }
 
 // How many functions a core takes at a time.
 const batch_size = 1024
@@ -51,10 +45,10 @@ const max_growth = 16
 // It fails if some flags weren't followed to the end, which only a whole search can report.
 pub fn flatten(subject: Subject, spare_facts: Size) -> Subject fails TooHard {
   claim if succeeds {
-    every variant in subject.variants { not variant.is_cut }
+    subject.form is :unfolded(all) and every variant in all { not variant.is_cut }
   }
 
-  variants = subject.variants
+  :unfolded(variants) = subject.form else panic("only a subject that follows flags is flattened")
   if variants.any(variant => variant.is_cut) { fail TooHard {} }
   size = variants.sum(variant => variant.step_count() * max(variant.results.size, 1))
   if size > max_growth * subject.outline.instruction_count() + spare_facts / max_growth {
@@ -71,8 +65,10 @@ pub fn flatten(subject: Subject, spare_facts: Size) -> Subject fails TooHard {
   copies = Copies { origins: plan.map(((id, _)) => variants[id].function), seconds }
   var joiner = Joiner(:bytecode, 0, 0)
   outline = {
-    drafts =
-      parallel.map(plan.chunks(batch_size).list(), batch => write_copies(subject, copies, batch))
+    drafts = parallel.map(
+      plan.chunks(batch_size).list(),
+      batch => write_copies(subject.outline, variants, copies, batch),
+    )
     for draft in take drafts { joiner.add(draft) }
     joiner.add(dead_ends())
     joiner.into_checked_outline()
@@ -83,15 +79,20 @@ pub fn flatten(subject: Subject, spare_facts: Size) -> Subject fails TooHard {
   subject.with_copies(outline, copies)
 }
 
-fn write_copies(subject: Subject, copies: Copies, plan: [(VariantId, u32)]) -> Draft {
+fn write_copies(
+  original: Outline,
+  variants: [Variant],
+  copies: Copies,
+  plan: [(VariantId, u32)],
+) -> Draft {
   var writer = Writer {}
   for (id, result) in plan {
-    variant = subject.variants[id]
-    var shape = subject.outline.shapes[variant.function]
+    variant = variants[id]
+    var shape = original.shapes[variant.function]
     if id != variant.function { shape.linkage = :private }
     writer.begin(shape)
     if shape.linkage == :imported { continue }
-    writer.add_body(variant, result, subject.outline.code(variant.function), copies)
+    writer.add_body(variant, result, original.code(variant.function), copies)
   }
 
   writer.finish()

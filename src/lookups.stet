@@ -4,7 +4,7 @@ part of screening
 // A variant's copies differ only in their exits, so the first speaks for it in all else.
 fn Screening.mode_of(self, context: Context, result: u32 = 0) -> ModeId {
   handles = @subject.outline.shapes[context.variant].handles
-  function = @subject.copies.of(context.variant, result)
+  function = @subject.copy_of(context.variant, result)
   index = @numbering.mode_index(function, handles, context.holders)
     else panic("the screen saw every call")
   @first_modes[function] + index
@@ -26,7 +26,7 @@ pub fn Screening.has_trap(self, context: Context) -> Bool {
 
 // Adds the exits that a search of the context would find, though not in the order that it would.
 pub fn Screening.list_exits(self, context: Context, edit exits: List<Exit>) {
-  for result in 0..@subject.copies.count(context.variant) {
+  for result in 0..@subject.copy_count(context.variant) {
     @list_exits_with(context, result, edit exits)
   }
 }

@@ -13,7 +13,7 @@ inline fn Analysis.address(self, node: NodeId) -> Address {
 inline fn point_at(subject: Subject, address: Address) -> unfolding.Point? {
   claim result == listed_point(subject, address)
 
-  variant = try subject.variants.get(address.variant)
+  variant = try subject.variant(address.variant)
   variant.points[address.point]
 }
 
@@ -35,7 +35,7 @@ inline fn landing(subject: Subject, address: Address, way: Way, returned: u32, p
   claim result == listed_landing(subject, address, way, returned, pc)
   claim if not subject.follows_flags() { result == pc }
 
-  variant = subject.variants.get(address.variant) else return pc
+  variant = subject.variant(address.variant) else return pc
   if way == :next { variant.next(address.point, returned) } else { variant.target(address.point) }
 }
 
@@ -43,7 +43,7 @@ inline fn landing(subject: Subject, address: Address, way: Way, returned: u32, p
 spec fn listed_point(subject: Subject, address: Address) -> unfolding.Point? {
   opaque
 
-  (try subject.variants.get(address.variant)).points.get(address.point)
+  (try subject.variant(address.variant)).points.get(address.point)
 }
 
 spec fn listed_callee(subject: Subject, address: Address, call: Op) -> VariantId? {
@@ -60,6 +60,6 @@ spec fn listed_landing(
 ) -> PointId? {
   opaque
 
-  variant = subject.variants.get(address.variant) else return pc
+  variant = subject.variant(address.variant) else return pc
   variant.listed_step(address.point, way == :next, returned)
 }

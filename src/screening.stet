@@ -154,7 +154,7 @@ fn Screening.add_imports(edit self) {
   subject = @subject
   for function, role in subject.imports {
     shape = subject.outline.shapes[function]
-    is_dead_end = subject.copies.is_dead_end(function)
+    is_dead_end = subject.is_dead_end(function)
     @first_modes[function] = @summaries.end()
     for index in 0..@mode_count(function) {
       summary = modes.import_summary(subject.protocol, role, shape, index > 0)
@@ -428,8 +428,8 @@ fn Screening.note_trouble(
 ) {
   for call in calls {
     if call.cases.now(lanes) & @summaries.of(call.callee).troubled != 0 {
-      copies = @subject.copies
-      _ = tally.related.union(copies.origin(function), copies.origin(@modes[call.callee].function))
+      callee = @modes[call.callee].function
+      _ = tally.related.union(@subject.original_of(function), @subject.original_of(callee))
     }
   }
 }

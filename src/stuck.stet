@@ -86,7 +86,7 @@ fn Analysis.stuck_facts(self) -> List<NodeId> {
     is_trap = if @screen_for(search) is some(screen) {
       screen.has_trap(search.context)
     } else {
-      is_cut = @subject.variants.get(search.context.variant)?.is_cut == true
+      is_cut = @subject.variant(search.context.variant)?.is_cut == true
       search.exits.is_empty() and not relief.searches[id] and not is_cut
     }
 

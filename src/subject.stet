@@ -12,9 +12,16 @@ pub type Subject {
   pub readonly protocol: Protocol,
   pub readonly outline: Outline,
   pub readonly imports: Map<FunctionId, Role>,
-  pub readonly variants: List<Variant> = [],  // There are none unless its flags are followed.
-  pub readonly copies: Copies = Copies(),     // There are none unless it has been flattened.
+  pub readonly form: Form = :as_written,
 }
+
+pub type Form =
+  // Its flags aren't followed, so each function is its own only variant.
+  | as_written
+  // Its flags are followed. The outline is still the module's, and the search goes by the variants.
+  | unfolded(List<Variant>)
+  // The outline is an unfolded module's variants, written out as code. Only the screen takes this.
+  | flat(Copies)
 
 pub fn Subject.new(
   take protocol: Protocol,
@@ -58,17 +65,40 @@ pub fn Subject.drop_unused_states(edit self) {
 
 // Leaves just the paths that agree with what's known. `bodies` has each function's instructions.
 pub fn Subject.follow_flags(edit self, bodies: [List<Instruction>], spare_facts: Size) {
-  @variants = unfolding.unfold(self, bodies, spare_facts)
+  @form = :unfolded(unfolding.unfold(self, bodies, spare_facts))
 }
 
 // The same protocol, with a flat module in place of this one.
 pub fn Subject.with_copies(self, take outline: Outline, take copies: Copies) -> Subject {
   var imports = copy @imports
   for handles in 0..u8(2) { imports[copies.dead_end(handles)] = :foreign(can_fail: true) }
-  Subject { protocol: @protocol, outline, imports, copies }
+  Subject { protocol: @protocol, outline, imports, form: :flat(copies) }
 }
 
-pub fn Subject.follows_flags(self) -> Bool { not @variants.is_empty() }
+pub fn Subject.follows_flags(self) -> Bool { @form is :unfolded(_) }
+
+// Returns none if its flags aren't followed.
+pub inline fn Subject.variant(self, id: VariantId) -> read Variant? {
+  :unfolded(variants) = @form else return none
+  variants.get(id)
+}
+
+// The next four are about a flat module's functions. In any other, each is its own only copy.
+pub fn Subject.original_of(self, function: FunctionId) -> FunctionId {
+  if @form is :flat(copies) { copies.origin(function) } else { function }
+}
+
+pub fn Subject.copy_count(self, variant: VariantId) -> u32 {
+  if @form is :flat(copies) { copies.count(variant) } else { 1 }
+}
+
+pub fn Subject.copy_of(self, variant: VariantId, result: u32) -> FunctionId {
+  if @form is :flat(copies) { copies.of(variant, result) } else { variant }
+}
+
+pub fn Subject.is_dead_end(self, function: FunctionId) -> Bool {
+  @form is :flat(copies) and copies.is_dead_end(function)
+}
 
 pub fn Subject.is_called_by_host(self, variant: VariantId) -> Bool {
   @outline.shapes.get(variant)?.linkage == :exported

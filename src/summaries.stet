@@ -63,7 +63,7 @@ fn Analysis.call_helper(edit self, cursor: Cursor, call: Op) {
 fn Analysis.cost_of_call(self, cursor: Cursor, callee: Context) -> Size {
   if cursor.value == :nothing or @budget is none { return 0 }
   is_new_loan = callee.value != :nothing and not @search_ids.has(callee)
-  results = @subject.variants.get(callee.variant)?.results.size else 1
+  results = @subject.variant(callee.variant)?.results.size else 1
   max(results - 1, 0) + if is_new_loan { budget.context_cost } else { 0 }
 }
 
