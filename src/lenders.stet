@@ -8,13 +8,13 @@ part of warnings
 
 // The calls that some paths are inside at their ends. Paths that come to the same search go on
 // alike, so each search is climbed out of once, and gone down into once.
-type Coverage {
+type CoveredCalls {
   calls: Set<Location> = Set(),
   climbed: Set<SearchId> = Set(),
   descended: Set<SearchId> = Set(),
 }
 
-fn Coverage.add_path(edit self, ascent: Ascent, candidate: Candidate) {
+fn CoveredCalls.add_path(edit self, ascent: Ascent, candidate: Candidate) {
   analysis = ascent.analysis
   var above = ascent.node(candidate).search
   while analysis.searches[above].is_borrowing() and @climbed.add(above) {
@@ -31,28 +31,28 @@ fn Coverage.add_path(edit self, ascent: Ascent, candidate: Candidate) {
   }
 }
 
-// A candidate, and where in `Coverage.calls` those are that it was the first to cover.
+// A candidate, and where in `CoveredCalls.calls` those are that it was the first to cover.
 data Addition { candidate: Candidate, start: Size, end: Size }
 
 fn Ascent.missing_lenders(edit self, chosen: [Candidate]) -> List<Candidate> {
   analysis = @analysis
-  var coverage = Coverage {}, additions = List<Addition>()
-  for candidate in chosen { coverage.add_path(self, candidate) }
+  var covered = CoveredCalls {}, additions = List<Addition>()
+  for candidate in chosen { covered.add_path(self, candidate) }
   for position in 0..@borrowed.size {
     for caller in analysis.searches[@borrowed.key_at(position)].callers {
       if not analysis.searches[caller.search].is_borrowing() { continue }
-      if coverage.calls.has(analysis.location(caller)) { continue }
+      if covered.calls.has(analysis.location(caller)) { continue }
       candidate = Candidate { ..@raise(position, caller), reason: :lenders_call }
-      start = coverage.calls.size
-      coverage.add_path(self, candidate)
-      additions.push(Addition { candidate, start, end: coverage.calls.size })
+      start = covered.calls.size
+      covered.add_path(self, candidate)
+      additions.push(Addition { candidate, start, end: covered.calls.size })
     }
   }
 
   // Later paths may cover all that one was added for, and then it's dropped.
-  var later = Coverage {}, needed = List<Candidate>()
+  var later = CoveredCalls {}, needed = List<Candidate>()
   for Addition { candidate, start, end } in reverse additions {
-    if every at in start..end { later.calls.has(coverage.calls.key_at(at)) } { continue }
+    if every at in start..end { later.calls.has(covered.calls.key_at(at)) } { continue }
     later.add_path(self, candidate)
     needed.push(candidate)
   }

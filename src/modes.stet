@@ -17,7 +17,10 @@ pub data TooHard {}
 pub type Lane = u8 where it < 32
 pub type Lanes = u32
 
-pub const null_lane: Lane = 31
+// The most states that the screen takes, since each needs a lane, and so does null.
+pub const max_states = 31
+
+pub const null_lane: Lane = max_states
 pub const null_only: Lanes = 1 << 31
 pub const every_lane: Lanes = u32.max_value()
 
@@ -313,7 +316,7 @@ spec fn Summary.is_column(self, rule: Call, state_count: Int) -> Bool {
 }
 
 fn summary_of_moves(rule: Call, state_count: Size) -> Summary {
-  require state_count <= null_lane
+  require state_count <= max_states
 
   // The screen sees just the table's column, and a call on null is always trouble.
   claim result.is_column(rule, state_count) and has_lane(result.troubled, null_lane)

@@ -101,7 +101,7 @@ fn screen_round(subject: Subject, numbering: Numbering, spare_facts: Size, batch
     }
   }
 
-  if subject.protocol.states.size > modes.null_lane { fail TooHard {} }
+  if subject.protocol.states.size > modes.max_states { fail TooHard {} }
   may_end = modes.may_end_in(subject.protocol)
   first_modes = List.filled(subject.outline.shapes.size, no_mode)
   max_effort = budget.max_effort(subject.outline)

@@ -76,6 +76,13 @@ pub data Finding { problem: Problem, at: Location, link: Link, history: History 
 // Many facts can meet a problem in the same way. Only the first of them has a finding.
 data Meeting { search: SearchId, at: Location, origin: Location, problem: Problem }
 
+// One meeting that stands for all of the handles with this problem at this place, in any search.
+// Its search and origin are made up, but a meeting is only a key, and the finding keeps the real
+// ones. If it happens to equal a real meeting, the place already has a finding of this problem.
+fn Meeting.of_any_handle(at: Location, problem: Problem) -> Meeting {
+  Meeting { search: 0, at, origin: at, problem }
+}
+
 // What a function is lent: the parameters that hold the value, or none and `nothing`.
 pub data Context {
   holders: Holders = Holders {},
@@ -399,8 +406,7 @@ fn Analysis.lose(edit self, cursor: Cursor, way: Way) {
 
   // From here on, the handles that leak at a place in the same state share a finding.
   @give_up(cursor, :over_budget)
-  at = @location(cursor.node)
-  @add_finding(Meeting { search: 0, at, origin: at, problem: :leak(state) }, cursor, way)
+  @add_finding(Meeting.of_any_handle(@location(cursor.node), :leak(state)), cursor, way)
 }
 
 fn Analysis.report(edit self, cursor: Cursor, way: Way, problem: Problem) {

@@ -46,7 +46,7 @@ pub fn Subject.new(
 // If the table is too large for the screen, this leaves just the states that the module's calls can
 // lead to.
 pub fn Subject.drop_unused_states(edit self) {
-  if @protocol.states.size <= modes.null_lane { return }
+  if @protocol.states.size <= modes.max_states { return }
 
   var is_called = List.filled(@outline.shapes.size, false)
   for function in 0..FunctionId(@outline.shapes.size) {
