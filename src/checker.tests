@@ -4,7 +4,7 @@ import ./binary
 import ./generator { cyclic_table, random_listing, random_table, random_tangle }
 import ./growth
 import ./listing
-import ./plain/untuned { plain_report }
+import ./plain/checker { plain_report }
 import ./protocol
 import ./samples { flagged_subject, listing_of, outline_of, request_table }
 

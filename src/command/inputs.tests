@@ -6,7 +6,7 @@ import ../budget
 import ../generator { random_listing }
 import ../listing
 import ../main { bad_listing, check_code, failure, passed, refusal, with_tool }
-import ../plain/untuned { plain_report }
+import ../plain/checker { plain_report }
 import ../samples { listing_of, request_table }
 
 test "input that's missing or wrong is refused" with scenarios {

@@ -6,7 +6,7 @@ import ../budget
 import ../generator { random_listing, random_table }
 import ../listing
 import ../main { check_code, failure, headings, unchecked, with_tool }
-import ../plain/untuned { plain_report }
+import ../plain/checker { plain_report }
 
 test "each kind of misuse has its own heading" with scenarios {
   code = """

@@ -1,5 +1,7 @@
-// The checker as it was before it was tuned. The tests expect the same reports from both, byte for
-// byte, so change this folder only when the answers are meant to change.
+// The plain checker, which is a slow and simple model of the real one. It searches the whole
+// module, with no screen. It follows no flags and has no limit on warnings, but has the other
+// rules, so change this folder when a rule changes. The tests expect the same reports from both,
+// byte for byte. Don't merge its code with what it checks, or one slip could change both.
 import ../binary
 import ../listing { Listing }
 import ../protocol
