@@ -4,14 +4,11 @@ import ./binary
 import ./budget
 import ./bytecode { FunctionId, Location }
 import ./disassembly
+import ./instructions { Span, as_text }
 import ./outline { Outline }
 import ./source { Source }
-import ./syntax { without_comment }
 
-// Where an instruction is in an excerpt, and its line if the module is a listing.
-data Span { start: Size, end: Size, line: Int }
-
-type Excerpt { bytes: List<u8>, spans: List<Span> }
+type Excerpt { bytes: List<u8>, spans: List<Span>, heading_line: Int }
 
 pub type Excerpts {
   source: read Source,
@@ -30,7 +27,8 @@ pub fn Excerpts.add_place(edit self, edit out: Text, at: Location) {
     :bytecode => out.add("+{at.pc}")
     :listing => {
       position = @fetch(at.function)
-      out.add(":{@known.value_at(position).spans[at.pc].line}")
+      excerpt = @known.value_at(position)
+      out.add(":{excerpt.heading_line + excerpt.spans[at.pc].line}")
     }
   }
 }
@@ -73,39 +71,8 @@ fn Excerpts.fetch(edit self, function: FunctionId) -> Int {
   if @known.position(function) is some(position) { return position }
 
   bytes = @source.read(@outline.offset(function), @outline.offset(function + 1))
-  spans = match @outline.format {
-    :bytecode => bytecode_spans(bytes) catch _ { panic("it has been read before") }
-    :listing => listing_spans(as_text(bytes), @outline.line(function))
-  }
-
+  spans = instructions.spans_in(bytes, @outline.format)
   @effort += spans.size + budget.effort_to_scan(bytes.size)
-  @known[function] = Excerpt { bytes, spans }
+  @known[function] = Excerpt { bytes, spans, heading_line: @outline.line(function) }
   @known.size - 1
-}
-
-fn as_text(bytes: [u8]) -> Str { bytes.utf8() else panic("it has been read before") }
-
-fn bytecode_spans(bytes: [u8]) -> List<Span> {
-  var input = cursor.new(bytes)
-  List.filled_by(binary.read_heading(edit input).size, _ => {
-    start = input.position()
-    _ = binary.read_instruction(edit input)
-    Span { start, end: input.position(), line: 0 }
-  })
-}
-
-fn listing_spans(text: Str, heading_line: Int) -> List<Span> {
-  var spans = List<Span>(), offset = 0, line = heading_line
-  for raw in text.split('\n') {
-    code = without_comment(raw)
-    if line > heading_line and not code.is_empty() and not code.ends_with(":") {
-      start = offset + raw.size - raw.trim_start().size
-      spans.push(Span { start, end: start + code.size, line })
-    }
-
-    offset += raw.size + 1
-    line += 1
-  }
-
-  spans
 }
