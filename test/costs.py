@@ -1,59 +1,14 @@
 #!/usr/bin/env python3
 """Measures what the built program spends on modules whose parts could multiply each other's cost."""
-import collections
-import os
 import random
-import resource
-import subprocess
 import sys
 
-EXAMPLES = os.path.join(os.path.dirname(os.path.abspath(__file__)), "../examples")
-PROGRAM = os.environ["PROGRAM"]
-MAX_SECONDS = 12  # Of all cores together, so a busy machine doesn't matter. Each run takes about 2.
-STEPS = "validate screen authorize hold release capture annotate finish abandon".split()
-IMPORTS = """import open() -> handle
-import amount(h0) -> number
-import charge(n0)
-""" + "".join(f"import {step}(h0)\n" for step in STEPS)
+sys.dont_write_bytecode = True
+from harness import BUDGET_MEMORY, DONE, SPARE_FACTS, UNCHECKED, VIOLATED
+from harness import assemble, check, check_flag_tangle, check_tangle, failed, quick, run, write_module
+from shapes import STEPS, choices, comparisons, registers, scatter, tests
 
-Cost = collections.namedtuple("Cost", "code last_line seconds memory output")
-
-
-def write_module(lines):
-    with open("module", "w") as listing:
-        listing.write(IMPORTS)
-        listing.writelines(line + "\n" for line in lines)
-
-
-def limit_time():
-    resource.setrlimit(resource.RLIMIT_CPU, (MAX_SECONDS + 1, MAX_SECONDS + 1))
-
-
-def measure(title, *arguments):
-    """Runs the program, and expects it to take only seconds. Sizes are in bytes."""
-    child = subprocess.Popen([PROGRAM, *arguments], stdout=subprocess.PIPE, preexec_fn=limit_time)
-    output, ending = 0, b""
-    while chunk := child.stdout.read(1 << 20):
-        output += len(chunk)
-        ending = (ending + chunk)[-200:]
-    _, status, usage = os.wait4(child.pid, 0)
-    child.returncode = os.waitstatus_to_exitcode(status)
-    cost = Cost(
-        code=child.returncode,
-        last_line=ending.decode().rstrip().rpartition("\n")[2],
-        seconds=usage.ru_utime + usage.ru_stime,
-        memory=usage.ru_maxrss * (1 if sys.platform == "darwin" else 1024),
-        output=output,
-    )
-    print(f"{cost.seconds:5.2f} s {cost.memory >> 20:5} MB  {title}", flush=True)
-    assert cost.seconds <= MAX_SECONDS, f"{title}: it takes over {MAX_SECONDS} s"
-    return cost
-
-
-def expect_violations(title, count, *options):
-    cost = measure(title, "check", os.path.join(EXAMPLES, "request.table"), "module", *options)
-    assert cost[:2] == (1, f"failed: {count:,} violations, 0 unchecked"), (title, cost)
-    return cost
+MAX_MEMORY = 250_000_000  # For a run that doesn't search a whole module.
 
 
 def exports(count, body):
@@ -69,7 +24,7 @@ def check_shared_helper():
         *["n0 = amount(h0)"] * 500_000,
         "return",
     ])
-    expect_violations("a long helper with many callers", 100_000)
+    check("a long helper with many callers", failed(100_000), quick())
 
 
 # Ways to make a helper large. None of them changes what it does.
@@ -109,28 +64,7 @@ def check_sharing(rng):
                 "function again(h0)\nhelp(h0)\nreturn",
                 *["function help(h0)", start, before, *BULKS[bulk](), after, end, "return"],
             ])
-            expect_violations(f"a helper that {habit}, with {bulk} {place}", 100_000, "--steps", "8")
-
-
-SPARE_FACTS = 1_000_000
-MAX_MEMORY = 250 * SPARE_FACTS
-
-
-def registers(count):
-    return ", ".join(f"h{slot}" for slot in range(count))
-
-
-def scatter(count, then=""):
-    """Leaves the handle in h0, and in any set of the next registers."""
-    for slot in range(1, count):
-        yield f"if n0 goto skip{slot}\nh{slot} = h0\nskip{slot}:\n{then}"
-
-
-def expect_small(title, lines, expected_code, table=os.path.join(EXAMPLES, "payment.table")):
-    write_module(lines)
-    cost = measure(title, "check", table, "module", "--spare-facts", str(SPARE_FACTS))
-    assert cost.code == expected_code, (title, cost)
-    assert cost.memory <= MAX_MEMORY, f"{title}: it takes {cost.memory >> 20} MB"
+            check(f"a helper that {habit}, with {bulk} {place}", failed(100_000), quick(), "--steps", "8")
 
 
 def check_many_contexts():
@@ -140,7 +74,7 @@ def check_many_contexts():
         *["export pay(n0)\nh0 = open()", *scatter(24, call), "abandon(h0)\nreturn"],
         *[f"function {call}\nreturn", *["n0 = 1"] * 64, "return"],
     ]
-    expect_small("a helper with many contexts", lines, 3)
+    check_tangle("a helper with many contexts", lines, UNCHECKED)
 
 
 def any_order(steps):
@@ -156,7 +90,7 @@ def check_many_problems():
         f"idle({registers(15)})\nabandon(h0)\nreturn\nfunction idle({registers(15)})\nreturn",
         f"function misuse(h0)\n{any_order(STEPS)}\nreturn",
     ]
-    expect_small("a helper with many problems", lines, 1)
+    check_tangle("a helper with many problems", lines, VIOLATED)
 
 
 def ring_table(count):
@@ -178,7 +112,7 @@ def check_many_exits():
         f"idle({registers(13)})\nabandon(h0)\nreturn\nfunction idle({registers(13)})\nreturn",
         f"function spin(h0)\n{SPIN}",
     ]
-    expect_small("a helper with many exits", lines, 1, ring_table(30))
+    check_tangle("a helper with many exits", lines, VIOLATED, table=ring_table(30))
 
 
 def check_loop_of_exits():
@@ -188,13 +122,10 @@ def check_loop_of_exits():
         f"idle({registers(10)})\ngoto again\nfunction idle({registers(10)})\nreturn",
         "function turn(h0)\ntop:\nhold(h0)\nif n0 goto top\nreturn",
     ]
-    write_module(lines)
-    options = ["--spare-facts", str(SPARE_FACTS)]
-    cost = measure("a loop of calls with many exits", "check", ring_table(30), "module", *options)
-    assert cost.code == 3, cost
 
     # The budget doesn't count exits (see NOTES.md), and in such a loop each takes 12 bytes a fact.
-    assert cost.memory <= MAX_MEMORY + 12 * 30 * SPARE_FACTS, f"the loop takes {cost.memory >> 20} MB"
+    memory = BUDGET_MEMORY + 12 * 30 * SPARE_FACTS
+    check_tangle("a loop of calls with many exits", lines, UNCHECKED, table=ring_table(30), memory=memory)
 
 
 def check_event_loops():
@@ -207,8 +138,7 @@ def check_event_loops():
         "function require()\nif n0 goto on\nhalt:\ngoto halt\non:\nreturn",
         "function die(h0)\nabandon(h0)\nhalt:\ngoto halt",
     ])
-    cost = expect_violations("event loops", 1000)
-    assert cost.memory <= MAX_MEMORY, f"event loops: they take {cost.memory >> 20} MB"
+    check("event loops", failed(1000), quick(memory=MAX_MEMORY))
 
 
 def tangle(rng, last_helper, call="{helper} catch undo", max_depth=2):
@@ -233,80 +163,58 @@ def check_tangles(rng):
     """A small module's memory depends on the budget, whatever its code and its faults."""
     for number in range(20):
         helper = rng.choice(["", "n0 = amount(h0)", "charge(n0)"])
-        expect_small(f"tangle {number}", tangle(rng, helper), 3)
+        check_tangle(f"tangle {number}", tangle(rng, helper), UNCHECKED)
     for number in range(20):
         helper = any_order(rng.choice([STEPS, rng.sample(STEPS, 5)]))
-        expect_small(f"faulty tangle {number}", tangle(rng, helper), 1)
+        check_tangle(f"faulty tangle {number}", tangle(rng, helper), VIOLATED)
     # These have no helpers in between, whose summaries do grow with the table (see NOTES.md).
     for number in range(10):
         lines = tangle(rng, SPIN, call="if n0 goto {label}\n{helper}\n{label}:", max_depth=0)
-        expect_small(f"leaky tangle {number}", lines, 1, ring_table(rng.randrange(2, 100)))
-
-
-def choices(slots, value="1"):
-    """Leaves each of these numbers as it is, or sets it."""
-    for slot in slots:
-        yield f"n63 = load n63\nif n63 goto keep{slot}\nn{slot} = {value}\nkeep{slot}:"
-
-
-def tests(slots, kind="n"):
-    return (f"if {kind}{slot} goto past_{kind}{slot}\npast_{kind}{slot}:" for slot in slots)
-
-
-def comparisons(slots):
-    return (f"n63 = n{slot} < n62\nif n63 goto less{slot}\nless{slot}:" for slot in slots)
+        check_tangle(f"leaky tangle {number}", lines, VIOLATED, table=ring_table(rng.randrange(2, 100)))
 
 
 def flag_tangles():
-    """Each has far more cases of what's known than the budget allows."""
+    """Each has far more cases of what's known than the budget allows. Yields titles, answers and code."""
     start, end = "export pay()\nh0 = open()", "abandon(h0)\nreturn"
     numbers = ", ".join(f"n{slot}" for slot in range(60))
     constants = [f"n{slot} = 5" for slot in range(60)]
     picks = [f"n0 = {code}\nn1 = load n1\nif n1 goto out" for code in range(3000)]
     codes = ["function code() -> number", *picks, "out:\nreturn n0"]
     calls = [f"{choice}\nuse({numbers})" for choice in choices(range(60), "7")]
-    yield "many flags", [start, *choices(range(60)), *tests(range(60)), end]
-    yield "many flags and no handle", ["export pay()", *choices(range(60)), *tests(range(60)), "return"]
-    yield "many exact numbers", [start, *constants, *choices(range(60), "7"), *comparisons(range(60)), end]
-    yield "many variants", [
+    yield "many flags", UNCHECKED, [start, *choices(range(60)), *tests(range(60)), end]
+    yield "many flags and no handle", UNCHECKED, ["export pay()", *choices(range(60)), *tests(range(60)), "return"]
+    yield "many exact numbers", UNCHECKED, [start, *constants, *choices(range(60), "7"), *comparisons(range(60)), end]
+    yield "many variants", UNCHECKED, [
         *[start, *constants, *calls, end, f"function use({numbers})"],
         *["unless n61 goto out", *comparisons(range(60)), *tests(range(64), "h"), "out:\nreturn"],
     ]
-    yield "many results at many calls", [
+    yield "many results at many calls", UNCHECKED, [
         *[start, *choices(range(16)), "n20 = code() catch undo", *comparisons([20]), end],
         *["undo:", *tests(range(16)), end, *codes],
     ]
     scattered = [f"n0 = load n0\nh{slot} = h20\nif n0 goto on{slot}\nh{slot} = h0\non{slot}:" for slot in range(1, 16)]
-    yield "many results for many facts", [
+    yield "many results for many facts", VIOLATED, [
         *[start, "h20 = open()", *scattered, "n20 = code() catch undo", *comparisons([20]), end],
         *["undo:", *tests(range(16), "h"), end, *codes],
     ]
     body = "\n".join([*choices(range(30)), *tests(range(30))])
-    yield "many tangled exports", exports(300, body)
+    yield "many tangled exports", UNCHECKED, exports(300, body)
 
 
-def check_flag_tangles(tangles):
-    """Following flags and searching each have the budget, so together they may take twice as much."""
-    for title, lines in tangles:
-        write_module(lines)
-        table = os.path.join(EXAMPLES, "payment.table")
-        cost = measure(title, "check", table, "module", "--flags", "--spare-facts", str(SPARE_FACTS))
-        assert cost.code == (1 if "facts" in title else 3), (title, cost)
-        assert cost.memory <= 2 * MAX_MEMORY, f"{title}: it takes {cost.memory >> 20} MB"
+def check_flag_tangles():
+    for title, expected, lines in flag_tangles():
+        check_flag_tangle(title, lines, expected)
 
 
 MAX_WARNING_SIZE = 6000  # Those below have a heading and a dozen rows at most.
 
 
-def expect_short(title, count, *options):
-    cost = expect_violations(title, count, *options)
-    assert cost.output <= count * MAX_WARNING_SIZE, f"{title}: the report is {cost.output >> 20} MB"
+def expect_short(title, count, *options, module="module"):
+    check(title, failed(count), quick(output=count * MAX_WARNING_SIZE), *options, module=module)
 
 
-def expect_listed(title):
-    cost = measure(f"listing {title}", "list", "module")
-    assert cost.code == 0, (title, cost)
-    assert cost.memory <= MAX_MEMORY, f"listing {title}: it takes {cost.memory >> 20} MB"
+def expect_listed(title, module="module"):
+    run(f"listing {title}", ["list", module], DONE, quick(memory=MAX_MEMORY))
 
 
 def check_long_name():
@@ -329,25 +237,21 @@ def check_quoting(rng):
     """A warning is short, however long the parts of a line that it quotes."""
     for part, letters in dict(helper="f", callee="g", label="L", gap=" \t", digits="0").items():
         write_module(quoted(**{part: rng.choice(letters) * rng.randrange(1_000_000, 2_000_000)}))
-        for form in ["a listing", "bytecode"]:
-            if form == "bytecode":
-                bytecode = subprocess.check_output([PROGRAM, "assemble", "module"])
-                with open("module", "wb") as module:
-                    module.write(bytecode)
+        bytecode = assemble()
+        for form, module in [("a listing", "module"), ("bytecode", bytecode)]:
             for options in [[], ["--full"]]:
-                expect_short(f"{form} with a long {part} {options}", 30_000, *options)
-        expect_listed(f"a long {part}")
+                expect_short(f"{form} with a long {part}", 30_000, *options, module=module)
+        expect_listed(f"a long {part}", bytecode)
 
 
-if __name__ == "__main__":
-    check_shared_helper()
-    check_sharing(random.Random(1))
-    check_many_contexts()
-    check_many_problems()
-    check_many_exits()
-    check_loop_of_exits()
-    check_event_loops()
-    check_tangles(random.Random(2))
-    check_flag_tangles(flag_tangles())
-    check_long_name()
-    check_quoting(random.Random(3))
+check_shared_helper()
+check_sharing(random.Random(1))
+check_many_contexts()
+check_many_problems()
+check_many_exits()
+check_loop_of_exits()
+check_event_loops()
+check_tangles(random.Random(2))
+check_flag_tangles()
+check_long_name()
+check_quoting(random.Random(3))

@@ -1,26 +1,17 @@
 #!/usr/bin/env python3
 """Checks that small hostile modules end in seconds and within 2 GB."""
-import os
 import random
 import re
-import subprocess
 import sys
 
 sys.dont_write_bytecode = True
-import costs
-
-TABLE = os.path.join(costs.EXAMPLES, "payment.table")
-MAX_MEMORY = 2_000_000_000
+from harness import FLOODED, PAYMENT_TABLE, UNCHECKED, VIOLATED, assemble, check, check_flag_tangle, quick, write_module
+from shapes import STEPS, comparisons, tests
 
 
-def expect_refused(title, lines, expected_code, *options):
-    costs.write_module(lines)
-    with open("module.bin", "wb") as bytecode:
-        subprocess.run([costs.PROGRAM, "assemble", "module"], stdout=bytecode, check=True)
-    cost = costs.measure(title, "check", TABLE, "module.bin", *options)
-    assert cost.code == expected_code, (title, cost)
-    assert cost.memory <= MAX_MEMORY, f"{title}: it takes {cost.memory >> 20} MB"
-    return cost
+def expect_refused(title, lines, expected, *options):
+    write_module(lines)
+    return check(title, expected, quick(memory=2_000_000_000), *options, table=PAYMENT_TABLE, module=assemble())
 
 
 def shifting_flags(padding):
@@ -48,12 +39,13 @@ def flag_recursion(rng):
         yield f"function f{index}({parameters})"
         yield from ["n50 = n50 + n50"] * rng.choice([0, 0, 3, 30])
         yield f"n61 = load n61\nif n61 goto on\n{call}\non:\n{rng.choice(['', 'n61 = 7'])}\n{call}"
-        yield from rng.choice([costs.tests, costs.tests, costs.comparisons])(range(count))
+        yield from rng.choice([tests, tests, comparisons])(range(count))
         yield from ["return"] * rng.choice([1, 100, 1000])
 
 
 def check_flag_recursions(rng):
-    costs.check_flag_tangles((f"recursion {number} with flags", flag_recursion(rng)) for number in range(12))
+    for number in range(12):
+        check_flag_tangle(f"recursion {number}", flag_recursion(rng), UNCHECKED)
 
 
 def many_origins(bits, calls):
@@ -102,27 +94,26 @@ def flagged_origins(count, calls):
 
 def check_floods(rng):
     """However the warnings multiply, a report holds 100,000 of them, and says that there are more."""
-    for title, helper, code in [
-        ("misused", list(misusing(rng.sample(costs.STEPS, 4))), 1),
-        ("leaked", list(leaking()), 1),
-        ("stored", list(storing()), 3),
+    for title, helper, expected in [
+        ("misused", list(misusing(rng.sample(STEPS, 4))), VIOLATED),
+        ("leaked", list(leaking()), VIOLATED),
+        ("stored", list(storing()), UNCHECKED),
     ]:
         for options in [[], ["--flags"]]:
             bits = rng.randrange(7, 12)
             calls = rng.randrange(3_000_000, 6_000_000) >> bits
-            heading = f"{2 ** bits} handles that are {title} by {calls} calls {options}"
-            cost = expect_refused(heading, [*helper, *many_origins(bits, calls)], code, "--steps", "8", *options)
-            counts = re.search("([0-9,]+) violations?, ([0-9,]+) unchecked, and more not shown", cost.last_line)
-            assert counts and sum(int(count.replace(",", "")) for count in counts.groups()) == 100_000, cost
+            heading = f"{2 ** bits} handles that are {title} by {calls} calls"
+            answer = expect_refused(heading, [*helper, *many_origins(bits, calls)], expected, "--steps", "8", *options)
+            counts = re.search("([0-9,]+) violations?, ([0-9,]+) unchecked, and more not shown", answer.last_line)
+            assert counts and sum(int(count.replace(",", "")) for count in counts.groups()) == 100_000, answer
 
 
 for bits, calls in [(8, 500), (10, 2000)]:
-    lines = [*misusing([*costs.STEPS, "amount"]), *many_origins(bits, calls)]
-    cost = expect_refused(f"{2 ** bits} handles that are misused by {calls} calls", lines, 1)
-    assert cost.last_line == "failed: 100,000 violations, 0 unchecked, and more not shown", cost
+    lines = [*misusing([*STEPS, "amount"]), *many_origins(bits, calls)]
+    expect_refused(f"{2 ** bits} handles that are misused by {calls} calls", lines, FLOODED)
 
-expect_refused("a recursion that shifts its flags", shifting_flags(0), 3, "--flags")
-expect_refused("the same with dead code", shifting_flags(500_000), 3, "--flags")
-expect_refused("leaks that share warnings", [*leaking(), *flagged_origins(1000, 3000)], 1, "--flags", "--steps", "8")
+expect_refused("a recursion that shifts its flags", shifting_flags(0), UNCHECKED, "--flags")
+expect_refused("the same with dead code", shifting_flags(500_000), UNCHECKED, "--flags")
+expect_refused("leaks that share warnings", [*leaking(), *flagged_origins(1000, 3000)], VIOLATED, "--flags", "--steps", "8")
 check_floods(random.Random(1))
 check_flag_recursions(random.Random(4))

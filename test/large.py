@@ -1,26 +1,12 @@
 #!/usr/bin/env python3
 """Runs the built program on large and hostile modules, and checks each verdict and its time."""
-import os
 import random
-import resource
-import subprocess
 import sys
-import time
 
 sys.dont_write_bytecode = True
 import payments
-
-EXAMPLES = os.path.join(os.path.dirname(os.path.abspath(__file__)), "../examples")
-PROGRAM = os.environ["PROGRAM"]
-MAX_SECONDS = 30  # Each takes a few at most, but the machine may be slow or busy.
-PASSED = "passed: every handle follows the protocol"
-IMPORTS = """import open() -> handle
-import validate(h0)
-import amount(h0) -> number
-import finish(h0)
-import abandon(h0)
-import charge(n0)
-"""
+from harness import DONE, PASSED, assemble, check, check_payments, failed, not_passed, patient, run, write_module
+from shapes import many_leaks, registers, scatter
 
 
 def plugins(planted_bugs):
@@ -73,13 +59,6 @@ def backward_jumps(first="abandon(h0)", count=1_000_000):
         yield f"L{index + 1}:\ngoto L{index}"
 
 
-def many_leaks(count=100_000):
-    """Every call leaks the handle if it fails, so the whole paths would have 5 billion steps."""
-    yield "export pay(n0)\nh0 = open()"
-    yield from ["charge(n0)"] * count
-    yield "abandon(h0)\nreturn"
-
-
 def many_halts(count=100_000):
     """Every call may never come back."""
     yield "function require(n0)\nif n0 goto on\nhalt:\ngoto halt\non:\nreturn"
@@ -97,73 +76,37 @@ def nested_loops(count=100_000):
 
 def scattered_copies():
     """A handle may be in any of 2^60 sets of registers, which are all passed to a helper."""
-    registers = ", ".join(f"h{slot}" for slot in range(61))
+    call = f"idle({registers(61)})"
     yield "export pay(n0)\nh0 = open()"
-    for slot in range(1, 61):
-        yield f"if n0 goto skip{slot}\nh{slot} = h0\nskip{slot}:\nidle({registers})"
-    yield f"abandon(h0)\nreturn\nfunction idle({registers})\nreturn"
+    yield from scatter(61, call)
+    yield f"abandon(h0)\nreturn\nfunction {call}\nreturn"
 
 
-def run(arguments, output):
-    """Returns the exit code."""
-    start = time.monotonic()
-    with open(output, "wb") as out:
-        code = subprocess.run([PROGRAM, *arguments], stdout=out, timeout=MAX_SECONDS).returncode
-    print(f"{time.monotonic() - start:5.2f} s  {' '.join(word for word in arguments if '/' not in word)}")
-    return code
+# Each has a name, its code, and its answers without --flags and with.
+MODULES = [
+    ("plugins", plugins(0), PASSED, PASSED),
+    ("planted_bugs", plugins(500), failed(500), failed(500)),
+    ("deep_calls", deep_calls("finish(h0)"), failed(1000), failed(1000)),
+    ("deep_trap", deep_calls("again:\nif h0 goto again"), failed(1000), failed(1000)),
+    ("endless_recursion", recursion("n0 = 1"), failed(1), failed(1)),
+    ("backward_jumps", backward_jumps(), PASSED, PASSED),
+    ("endless_jumps", backward_jumps("if h0 goto start"), failed(1), failed(1)),
+    ("many_halts", many_halts(), failed(100_000), failed(100_000)),
+    ("many_leaks", many_leaks(100_000), failed(100_000), failed(100_000)),
+    # With --flags, these two test a number that never changes, and so may go on forever.
+    ("recursion", recursion(), PASSED, failed(1)),
+    ("nested_loops", nested_loops(), PASSED, failed(1)),
+    # With --flags, its branches all go the same way.
+    ("scattered_copies", scattered_copies(), not_passed(1), PASSED),
+]
 
+check_payments(payments.Module(270_000), 500 << 20)
+for name, lines, without_flags, with_flags in MODULES:
+    write_module(lines, name)
+    check(name, without_flags, patient(), module=name)
+    check(name, with_flags, patient(), "--flags", module=name)
 
-def expect_verdict(module, expected_code, expected_line, table="request.table", options=()):
-    code = run(["check", os.path.join(EXAMPLES, table), module, *options], "report")
-    with open("report") as report:
-        last_line = report.read().splitlines()[-1]
-    assert (code, last_line) == (expected_code, expected_line), (module, code, last_line)
-
-
-def check_payments(module, max_memory, options=()):
-    """Ten million instructions, in both forms. Each planted bug has exactly one warning."""
-    with open("payments", "w") as listing:
-        module.write(listing)
-    unchecked = module.planted["unchecked"]
-    verdict = f"failed: {sum(module.planted.values()) - unchecked:,} violations, {unchecked:,} unchecked"
-    expect_verdict("payments", 1, verdict, "payment.table", options)
-
-    # No earlier run takes as much as the limit. A search of the whole module takes over 4 GB.
-    peak = resource.getrusage(resource.RUSAGE_CHILDREN).ru_maxrss * (1 if sys.platform == "darwin" else 1024)
-    assert peak < max_memory, f"checking took {peak >> 20} MB, so the screen seems to have given up"
-
-    assert run(["assemble", "payments"], "payments.bin") == 0
-    expect_verdict("payments.bin", 1, verdict, "payment.table", options)
-
-
-# With --flags, these two test a number that never changes, and so may go on forever.
-ENDLESS = ["recursion", "nested_loops"]
-
-if __name__ == "__main__":
-    check_payments(payments.Module(270_000), 500 << 20)
-    for name, lines, code, last_line in [
-        ("plugins", plugins(0), 0, PASSED),
-        ("planted_bugs", plugins(500), 1, "failed: 500 violations, 0 unchecked"),
-        ("deep_calls", deep_calls("finish(h0)"), 1, "failed: 1,000 violations, 0 unchecked"),
-        ("deep_trap", deep_calls("again:\nif h0 goto again"), 1, "failed: 1,000 violations, 0 unchecked"),
-        ("recursion", recursion(), 0, PASSED),
-        ("endless_recursion", recursion("n0 = 1"), 1, "failed: 1 violation, 0 unchecked"),
-        ("backward_jumps", backward_jumps(), 0, PASSED),
-        ("endless_jumps", backward_jumps("if h0 goto start"), 1, "failed: 1 violation, 0 unchecked"),
-        ("nested_loops", nested_loops(), 0, PASSED),
-        ("many_halts", many_halts(), 1, "failed: 100,000 violations, 0 unchecked"),
-        ("many_leaks", many_leaks(), 1, "failed: 100,000 violations, 0 unchecked"),
-        ("scattered_copies", scattered_copies(), 3, "not passed: 0 violations, 1 unchecked"),
-    ]:
-        with open(name, "w") as listing:
-            listing.write(IMPORTS + "\n".join(lines))
-        expect_verdict(name, code, last_line)
-        with_flags = (1, "failed: 1 violation, 0 unchecked") if name in ENDLESS else (code, last_line)
-        if name == "scattered_copies":  # Its branches all go the same way.
-            with_flags = (0, PASSED)
-        expect_verdict(name, *with_flags, options=["--flags"])
-
-    assert run(["assemble", "plugins"], "plugins.bin") == 0
-    expect_verdict("plugins.bin", 0, PASSED)
-    assert run(["list", "plugins.bin"], "listed") == 0
-    expect_verdict("listed", 0, PASSED)
+bytecode = assemble("plugins")
+check("plugins as bytecode", PASSED, patient(), module=bytecode)
+run("listing that bytecode", ["list", bytecode], DONE, patient(), save_as="listed")
+check("plugins as it was listed", PASSED, patient(), module="listed")

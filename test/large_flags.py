@@ -3,7 +3,7 @@
 import sys
 
 sys.dont_write_bytecode = True
-import large
 import payments
+from harness import check_payments
 
-large.check_payments(payments.Module(236_000, has_flags=True), 2_000_000_000, ["--flags"])
+check_payments(payments.Module(236_000, has_flags=True), 2_000_000_000, "--flags")

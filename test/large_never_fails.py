@@ -3,8 +3,8 @@
 import sys
 
 sys.dont_write_bytecode = True
-import large
 import payments
+from harness import check_payments
 
 
 class Trusting(payments.Module):
@@ -16,4 +16,4 @@ class Trusting(payments.Module):
             body.lines[-1] = body.lines[-1].split(" catch ")[0]
 
 
-large.check_payments(Trusting(270_000), 500 << 20, ["--never-fails", "charge,rate"])
+check_payments(Trusting(270_000), 500 << 20, "--never-fails", "charge,rate")
