@@ -1,16 +1,24 @@
 # callorder
 
-Checks that a plugin's calls come in the order that a protocol allows. You give it a state table and
-a module of bytecode. It follows every handle through copies, branches, error exits and helper
-calls, and prints a short path to each leak, double finish, use after closing, call out of order or
-stuck handle. A module of ten million instructions takes 0.1 to 0.2 seconds on four cores, and about
-100 MB.
+callorder checks that a plugin makes its calls in the order that a protocol allows. For example, a
+payment plugin may have to open a request, validate it, and then finish or abandon it exactly once.
+
+You give it the protocol as a state table, and the plugin as a module of bytecode. The plugin holds
+each request by a *handle*. The checker follows every handle through copies, branches, error exits
+and helper calls, without running the plugin. It prints a short path to each leak, double finish,
+use after closing, call out of order or handle that can stay open forever.
+
+## Checking a plugin
+Build the program, and check a correct plugin, from the top of this project:
 
     stet build -o tmp/callorder
     tmp/callorder check examples/request.table examples/good.listing
+
+That prints `passed: every handle follows the protocol`. Now check one that has some faults:
+
     tmp/callorder check examples/request.table examples/bad.listing
 
-The first passes. The second prints [four warnings](examples/bad.report), which begin:
+It exits with 1, and prints [four warnings](examples/bad.report). This is the first:
 
     leak at pay:14: the handle from pay:11 is left validated
       pay:11  h0 = open()                 now opened
@@ -18,13 +26,27 @@ The first passes. The second prints [four warnings](examples/bad.report), which 
       pay:13  n0 = amount(h0)             still validated
       pay:14  charge(n0)                  error exit <- never used again
 
-A module can be a text listing or binary bytecode. `pay:14` is line 14 of a listing, and `pay+3` is
-instruction 3 of a binary function.
+It says that the function `pay` opens a request on line 11, and that if `charge` fails on line 14,
+nothing finishes or abandons that request.
+
+A module can be a text listing, as those are, or binary bytecode. `assemble` turns a listing into
+bytecode, and `list` turns it back. In a report on bytecode, `pay+3` is instruction 3 of `pay`,
+counted from 0.
 
     tmp/callorder assemble examples/bad.listing > tmp/bad.bin
     tmp/callorder list tmp/bad.bin
     tmp/callorder check examples/request.table tmp/bad.bin --full
 
+## Before you trust a pass
+**Check a copy of the bytecode that will run, which the plugin's author can't write to.**
+- A file that's changed through a memory mapping during the check can pass, even if it was never
+  correct at any moment.
+- A listing that's cut short between two functions can pass, since nothing marks its end. Bytecode
+  that's cut short is refused.
+- A lone carriage return (CR) doesn't end a comment. So a listing can hide a line from the checker
+  that an editor, or another assembler, takes for code.
+
+## Options and exit codes
 | Option of `check` | What it does |
 |-|-|
 | `--flags` | Follows flags and status codes, and leaves out the paths that they rule out (see "Following flags") |
@@ -64,7 +86,8 @@ and its last line counts just those. An unchecked handle never takes a violation
 ## The bytecode
 A function has the handle registers `h0` to `h63` and the number registers `n0` to `n63`. Arguments
 arrive in the lowest ones, handles first, and the rest start as null or 0. Below, `r` is either
-kind. In a table or a listing, `#` begins a comment. src/binary.stet describes the binary form.
+kind. In a table or a listing, `#` begins a comment, which runs to the next line feed.
+src/binary.stet describes the binary form.
 
 | Line | Meaning |
 |-|-|
@@ -78,6 +101,16 @@ kind. In a table or a listing, `#` begins a comment. src/binary.stet describes t
 | `if r0 goto label`, `unless r0 goto label` | Jumps if `r0` isn't null or 0, or if it is |
 | `f(h0)`, `r0 = f(h0) catch label` | Calls. If `f` fails and there's no `catch`, the caller fails too |
 | `return`, `return r0`, `fail` | Leaves the function, normally or by an error exit |
+
+## Which paths are checked
+A warning may be on a path that no real data takes, so a correct module can be refused. Without
+`--flags`, each handle is followed alone, and so is each null, since calling the protocol on null is
+a violation. A test of a register that holds that very value goes one way, so cleanup code may skip
+a handle that was never opened.
+
+Every other branch is taken both ways, whether it tests a number or another handle, and even if an
+earlier branch tested the same register. So code that closes one request only if another is set gets
+a warning, even if they're always opened together. For such code, use `--flags`.
 
 ## Imports that never fail
 An import that isn't in the table may fail, so calling one with no `catch` while a request is open
@@ -136,210 +169,157 @@ to be taken has none, so **the option can refuse a module that passes without it
 
 A value is forgotten once the code alone shows that it can't decide another branch, as when it's
 only compared with a number that's loaded, in place or by a helper. So only flags that are pending
-together multiply the work. Following them has a budget as large as the search's (below). Where it
-runs out, that's reported as unchecked even if no handle is open:
+together multiply the work. Following them has a budget as large as that for handles (below). Where
+it runs out, that's reported as unchecked even if no handle is open:
 
     unchecked at pay:32: there are too many cases to follow for the flags (--spare-facts allows more)
 
 ## Unchecked handles
 A handle is unchecked if it's stored in memory or loaded from it, if it goes to or comes from an
 import that isn't in the table, or if an export is given it or returns it. So is one that may be in
-too many combinations of registers. A fact is one case of a handle at an instruction. Each function
-is allowed 8 for each of its instructions, and then draws on `--spare-facts`. To say that an import
-is harmless to a handle, give it a column that leaves the state alone.
+too many combinations of registers. An unchecked handle keeps its module from passing. To say that
+an import is harmless to a handle, give it a column that leaves the state alone.
 
-## Hostile code
-The budget and the limit on warnings bound the time and the memory, but no bound is proved. These
-are the worst that have been tried, with the default options, examples/payment.table and modules of
-up to 300 KB as bytecode:
+The checker's work has a budget, which is counted in *facts*. A fact is one case of a handle at an
+instruction. Each function is allowed 8 for each of its instructions, and then draws on
+`--spare-facts`. If a warning says that there are too many cases to follow, raise that option.
 
-| | Time | Memory | Report |
-|-|-|-|-|
-| Without `--flags` | 15 s | 1 GB | 0.4 GB, or 4 GB if the names are long |
-| With `--flags` | 40 s | 2.2 GB | the same |
+## Time and memory
+These figures were measured together, with one build, on a four-core Intel Xeon. Each is the median
+of three runs against the twelve states of examples/payment.table.
 
-**A larger module is allowed more, so limit a plugin's size or the checker's memory.** Each half
-million instructions adds as much as the default `--spare-facts`, even as dead code, which
-takes one byte for each. With `--flags`, a hostile module of 1.1 MB has taken 4 GB. A larger table
-allows more too: about 50 MB for each state, and more time for each `-` in it. A report grows with
-`--steps`.
+| Module | Option | Time | Memory | Report |
+|-|-|-|-|-|
+| Ten million instructions, as 56 MB of bytecode | | 0.3 s | 110 MB | 2 MB |
+| The same, as a listing of 203 MB | | 0.5 s | 110 MB | 2 MB |
+| Ten million that rely on flags, as 54 MB of bytecode | `--flags` | 6.5 s | 1.3 GB | 2 MB |
+| The same, as a listing of 199 MB | `--flags` | 7.5 s | 1.3 GB | 2 MB |
+| One million, with no shortcut (see below) | `--spare-facts 0` | 1.3 s | 490 MB | 32 MB |
+| Hostile bytecode of 82 KB, with millions of leaks | | 5.8 s | 410 MB | 310 MB |
+| The same | `--flags` | 13 s | 1.7 GB | 370 MB |
 
-## Speed
-test/payments.py writes a module of 10 million instructions in 270,000 functions, for the twelve
-states of examples/payment.table. It has about 1,800 warnings.
+`python3 test/payments.py 270000` writes the first module's listing. The arguments `236000 1 1` give
+the one with flags, and `27000` gives the one of a million instructions.
 
-| Form | Four cores | One core | Memory |
-|-|-|-|-|
-| Bytecode, 56 MB | 0.11 s | 0.37 s | 105 MB |
-| Listing, 203 MB | 0.18 s | 0.65 s | 100 MB |
+### When a check is slower
+A *quick pass* usually clears most exports, and only the rest need a *search*, which finds the
+paths. Sometimes that shortcut can't be taken, and the whole module is searched, on one core. That
+happens if:
+- the module is too large for `--spare-facts`. With the default, one like the first above gets there
+  at about 28 million instructions, so raise it for those;
+- by the table, the calls that the module makes could lead to over 31 states;
+- the code is very tangled, or with `--flags`, its flags or its warnings' paths are; or
+- without `--flags`, thousands of faulty exports share long helpers, or the report is over 64 MB or
+  leaves warnings out.
 
-Code that may hold a handle forever takes a closer look (src/traps.stet and src/stuck.stet). If
-every export is an endless loop, or every loop is left only by a failure, that about doubles the
-time.
-
-1. **Loading** (src/loading.stet) reads the file in pieces, and keeps a word for each instruction
-   that isn't just arithmetic.
-2. **The screen** (src/screening.stet) sums up each helper for all states at once, and finds the
-   exports that may have a problem.
-3. **The search** (src/search.stet and src/guidance.stet) follows just those, and finds the paths.
-
-Sometimes the whole module is searched instead, on one core. That takes about 0.7 s and 500 MB for
-each million instructions. Without `--flags`, the report is the same. It happens if:
-- the screen can't be sure that a whole search would stay within `--spare-facts`. With the default,
-  a module like the one above gets there at about 28 million instructions, so raise it for those;
-- by the table, the calls that the module makes could lead to over 31 states, in some order;
-- a helper that takes over four handles is passed one handle in several of them, in over 256 ways or
-  through 32 or more such calls in a row;
-- the code is very tangled; or
-- without `--flags`, thousands of suspects share long helpers, or the report is over 64 MB or leaves
-  warnings out.
-
-With `--flags`, the module is first unfolded into the paths that remain (src/unfolding.stet), on one
-core. The screen then takes those as a module with no flags (src/flattening.stet).
-`test/payments.py 236000 1 1` writes 10 million instructions whose loops count, and in which nine
-exports in ten rely on a flag or a status code. It needs under a quarter of the default spare facts.
-
-| Form, with `--flags` | Time | Memory |
-|-|-|-|
-| Bytecode, 54 MB | 6 s | 1.4 GB |
-| Listing, 199 MB | 6 s | 1.3 GB |
-
-Those times are from a busier machine, on which the first table's bytecode took 0.4 s.
-A whole search is also made if the flags use up their budget or unfold the module to many times its
-size, or if the suspects, and the helpers that their printed paths go into, don't fit within
-`--spare-facts`.
-
-**With `--flags`, a whole search can change the verdict.** Usually only the suspects' facts have to
-fit within `--spare-facts`, but then the whole module's have to. If they don't, there are unchecked
-warnings about "too many cases", and violations may be missing. A bad module still never passes, and
-more spare facts bring the report back: the large module above has enough with 40000000. So these
-can still alter a verdict:
+Without `--flags`, the report is the same either way. **With `--flags`, searching the whole module
+can change the verdict,** since the facts of every export then have to fit within `--spare-facts`.
+If they don't, there are unchecked warnings about "too many cases", and violations may be missing. A
+bad module still never passes, and more spare facts bring the report back: the large module above
+has enough with 40000000. So these can alter a verdict:
 - states that the module never comes to, if its calls could lead to them and they make over 31;
-- harmless code that has the module searched whole, or that takes the last of the spare facts; and
+- harmless code that has the whole module searched, or that takes the last of the spare facts; and
 - `--full` or `--steps`, if the helpers that they add to the paths don't fit in the budget.
 
 Other unused states change nothing, and nor does a call that just passes a handle twice.
 
-## What's proved, and what's tested
-That a passing module is safe in every real run isn't proved end to end. The stages below are
-proved, except where a line says "only tested". Only the first line rules out a crash. The
-proofs start from the table and the module as they were read, and that they're read rightly is only
-tested. So is that a correct module passes.
+### Hostile code
+**Limit a plugin's size, or the checker's memory.** The budget and the limit on warnings bound the
+time and the memory, but no bound is proved, and the hostile module above isn't the worst. Others of
+up to 300 KB have taken longer, and have used 1 GB, or 2.2 GB with `--flags`.
 
-**Reading**
-- No bytes can crash the loading of a binary module, short of using up memory. That covers the fast
-  reader that `check` uses, and the plain one. It's only tested of tables and listings, of the
-  fallback below, and of reading instructions again for `--flags` or to quote them in a report.
-- The checker keeps a digest of each instruction, called an op, and packing that into a word loses
-  nothing. That each instruction gets the right op, and that it's found again, is only tested.
+A larger module is allowed more. Each half million instructions adds as much as the default
+`--spare-facts`, even as dead code, which takes one byte for each. With `--flags`, a hostile module
+of 1.1 MB has taken 4 GB. A larger table allows more too: about 50 MB for each state, and more time
+for each `-` in it. A report grows with `--steps`, and long names can take it to 4 GB.
 
-**The table**
-- If a large table's unused states are dropped, each row and cell that's left says what it did
-  before. That only unused ones are dropped is only tested.
+## What's proved, and what's only tested
+**It isn't proved from end to end that a passing module is safe in every real run.** Parts of that
+are proved for every input, and the rest is tested. The proofs start from the table and the module
+as they were read. It's only tested that they're read correctly, and that a correct module passes.
 
-**Imports**
-- An import goes by the table if that has a column of its name. Any other is taken never to fail
-  just if its name is one of those given. Splitting `--never-fails` into names is only tested, and
-  so is that `--flags` keeps to them.
+### The verdict and the report
+- It's proved that `check` exits with 0, apart from `--help`, only if the quick pass clears every
+  export, or a search of the whole module finds nothing.
+- It's proved that sharing the work among the cores loses no export and no warning.
+- It's proved that each problem that a search finds has a warning, unless there are 100,000 already
+  and they're marked as having more. If it finds a violation, at least one warning is a violation.
+- It's only tested that each call that leads into a helper's problem is on the path of a warning,
+  and that the warnings are printed, with a last line that says if there are more.
 
-**Registers**
-- Writing a register, or passing any number of arguments, changes the set of registers that hold a
-  handle in exactly the right way.
-- A handle register counts as still in use just if some path in its function reads it before writing
-  it.
+### The input
+- It's proved that no bytes can crash the loading of bytecode, short of using up memory. No other
+  crash is ruled out by a proof. So it's only tested that there's none in reading a table or a
+  listing, in going on after the faster of two readers has refused a module, or in reading
+  instructions again for `--flags` or for a report.
+- It's proved that packing the checker's short form of an instruction loses nothing. It's only
+  tested that each instruction gets the right short form, and that it's found again.
+- It's proved that if a large table's unused states are dropped, each row and cell that's left says
+  what it did before. It's only tested that just the unused ones are dropped.
+- It's proved that an import goes by the table if that has a column of its name, and that any other
+  is taken never to fail just if its name is one of those given. It's only tested that
+  `--never-fails` is split into the right names, and that `--flags` keeps to them.
 
-**Flags**
-- Whatever the registers really hold, what's known of them stays true across an instruction, across
-  a branch, and when values are forgotten. A side of a branch is only ruled out if no data can take
-  it, and a branch on a known register goes only its real way (src/knowledge.stet). That as much
-  is known as "Following flags" says is only tested.
-- A module whose flags weren't followed to the end can't pass by the screen. A whole search that
-  comes to such a place, with a handle or with none, reports something as unchecked.
-- That the unfolding applies those rules at every step and call, forgets only what can't decide a
-  branch, and marks each place where it gave up, is only tested. So is that the screen is given
-  those same paths. The claims below take both as given.
+### Following handles
+- It's proved that writing a register, or passing any number of arguments, changes the set of
+  registers that hold a handle in exactly the right way. A handle register counts as still in use
+  just if some path in its function reads it before writing it.
+- It's proved that the quick pass only clears a function once it has covered every case of every
+  handle and null in it, and has met no problem, given a summary of what each of its calls can do.
+  For a simple export, that leaves out a handle that leaks or is stuck in the export's own loops,
+  which is only tested.
+- It's proved that in those summaries, a call in the table does just what its column says to the
+  handle that it's passed. Any other import can always return, can fail unless it's taken never to,
+  and is a problem for a handle that goes to it or comes from it.
+- The rest of the quick pass is only tested. That includes that `open` starts a handle in the right
+  state, that a caller's other handles are followed past a call in the table, that each function is
+  given the right code and summaries, that recursion is followed until it settles, that a helper's
+  own problems reach all of its callers, and that stuck handles are found.
+- It's proved that a search of the whole module starts at every export, notes all that each
+  instruction can do by the checker's rules, and follows each call by every way out of its helper.
+  If it leaves a case out, it reports something as unchecked. It's only tested that this happens
+  just when the budget runs out, and that those rules cover real runs, with a real call stack.
+- It's proved that each handle that such a search finds to be stuck is reported. It's only tested
+  that it finds them all, and no others.
+- A search of just some exports shares the proof for each instruction. It's only tested that it
+  finds all that a whole search would, but a slip there can't pass a module.
 
-**The screen** has a quick skimmer for ordinary exports, and a walker for all other functions. Both
-go by a summary of what each call can do.
-- Every export is cleared or becomes a suspect, to be searched. No suspect is lost between the
-  cores.
-- A call in the table does just what its column says to the handle that it's passed. **The rest of
-  its summary is only tested:** that a call such as `open` starts a handle, in the right state, and
-  that the caller's other handles are followed past the call and its failure.
-- A handle that goes to or comes from any other import counts as a problem. Apart from that, such an
-  import can always return, and has an error exit unless it's taken never to fail.
-- The skimmer only clears an export if it has covered every case of every handle and null in it, no
-  op has a problem with one, and each may end where it leaves the function
-  (src/skimmer_rules.stet). Nor may one be open at a call whose summary says that it can get stuck
-  there. That it doesn't clear a leak or a stuck handle in the export's own loops is only tested.
-- The walker reaches every op that control can, starts every handle and null, and follows each to
-  every problem and way out (src/walker_rules.stet). A call that has no summary yet counts as a
-  problem.
-- Those two are about one function, given its callees' summaries. That they're handed the right
-  code and summaries, that recursion is repeated until it settles, and that a helper's own problems
-  reach all of its callers are only tested. So is finding where a handle can get stuck.
+### Following flags
+- It's proved that whatever the registers really hold, what's known of them stays true across an
+  instruction, across a branch, and when values are forgotten. A side of a branch is only ruled out
+  if no data can take it, and a branch on a known register goes only its real way.
+- It's proved that the quick pass can't pass a module whose flags weren't followed to the end, and
+  that a whole search that comes to such a place reports something as unchecked.
+- It's only tested that the checker applies those rules at every step and call, knows as much as
+  this page says, forgets only what can't decide a branch, marks each place where it gave up, and
+  gives the quick pass those same paths.
 
-**The search**
-- A whole search starts at every export. For each fact it notes all that the instruction can do
-  (src/effects.stet), and takes each call on by every exit of its callee. If it leaves a fact out,
-  it reports something as unchecked. That it does so only when the budget has run out is only
-  tested, and so is that those rules cover real runs, with a real call stack.
-- Each handle that a whole search finds to be stuck is reported. That it finds them all, and no
-  others, is only tested.
-- A search of just the suspects shares the proof for each instruction. That it finds all that a
-  whole one would is only tested, but a slip there can't pass a module.
+### The printed paths
+- On every run, each path is checked before it's printed. Each step has to lead to the next by an
+  edge of the code, the last has to be at the warning, and none may be the failure of an import that
+  never fails. Otherwise the whole module is searched, and if that path is wrong too, the run breaks
+  off with no verdict.
+- It's only tested that a return goes back to the very call that it came from, that a helper which
+  the path doesn't enter can really return or fail as shown, that the handle breaks the protocol at
+  the end, and that the path agrees with the flags.
 
-**Warnings and the verdict**
-- Every suspect is handed to a core, and no warning is lost between the cores.
-- Each problem that a search finds has a warning, unless there are 100,000 already and they're
-  marked as having more. If it finds a violation, at least one warning is a violation.
-- That each call that leads into a helper's problem is on the path of a warning is only tested. So
-  is printing them, with a last line that says if there are more.
-- Apart from `--help`, `check` exits with 0 only if the screen suspects nothing, or a whole search
-  finds nothing.
+### How the rest is tested
+The tests draw random tables and modules, with up to eight functions, six handle parameters and 70
+states, and compare the checker with two simple models.
+- The first is an interpreter with a real call stack, which is run with and without `--flags` and
+  `--never-fails`. Whatever goes wrong in it, on a path that it has time to try, has to have a
+  warning, and it has to be able to take each warning's path and meet that problem there. It can't
+  see the end of a recursion, so handles that are stuck in those are left to the second model and to
+  examples.
+- The second is a slow checker, whose report has to be the same byte for byte, even where the budget
+  runs out. It doesn't follow flags, so with `--flags` a report is compared with that of a whole
+  search, and with the slow checker's if no branch is ever known.
 
-**Checked on every run**
-- Before a path is printed, each step has to lead to the next by an edge of the code, and the last
-  has to be at the warning. No step may be the failure of an import that never fails. Otherwise the
-  whole module is searched, and if that path is wrong too, the run breaks off with no verdict.
-- The rest of a path is only tested: that a return goes back to the very call that it came from,
-  that a helper which the path doesn't enter can really return or fail as shown, that the handle
-  breaks the protocol at the end, and that the path agrees with the flags.
-- If a fast reader refuses a module, the plain one reads it. It either says what's wrong, or the
-  module is checked from its reading.
+Each form of module has a fast reader and a simple one, and the tests expect them to agree, even on
+damaged modules. Examples test the tables, the wording and the exit codes. The scripts in test/
+check the answers and the cost on modules of up to ten million instructions, on calls 100,000 deep,
+and on hostile code.
 
-**Tested** on random tables and modules, with up to eight functions, six handle parameters,
-registers up to h63, and up to 70 states:
-- Whatever goes wrong in a plain interpreter with a real call stack, on a path that it has time to
-  try, has a warning. Each call that lent the handle there is on the path of a warning of that kind.
-- Wherever the interpreter finds a handle in a loop that it can't leave or be closed in, at any
-  depth of calls, there's a warning at the right place. It can't see the end of a recursion, so
-  handles that are stuck in those are tested against the plain checker, and by examples.
-- The interpreter can take each warning's full path, edge by edge, and meets that problem there. The
-  short path is a part of the full one.
-- The screen suspects just the exports in which the plain checker in src/plain finds a problem, on
-  modules that are correct or one edit away from it.
-- The report is the same as the plain checker's, byte for byte, even where the budget runs out.
-- With `--flags`, the first three hold of an interpreter that follows flags and forgets nothing, and
-  the first also of one that runs on real numbers. A search of the suspects gives the report of a
-  whole one, and that's the plain checker's if no branch is ever known. The two searches can differ
-  where the whole one runs out of budget (see "Speed"), but unused states and wide calls don't
-  change a report even there.
-- With a small limit on warnings, the report is a part of the plain checker's, in order, and has the
-  same verdict. Its last line counts that part, and says that there's more.
-- With `--never-fails`, the first three hold of an interpreter in which the named imports can't
-  fail, with flags or without. The report is the plain checker's, or with flags a whole search's.
-- The fast and plain readers accept and refuse the same modules, damaged ones included, and read
-  them alike.
-
-Examples test the readers of tables and listings, the wording and the exit codes. test/large.py
-times modules of up to ten million instructions, calls 100,000 deep, and hostile ones. test/costs.py
-measures modules whose parts could multiply each other's cost, and test/hostile.py small ones with
-floods of warnings or flags. test/large_flags.py and test/large_never_fails.py check the large
-module with those options, and test/large_verdicts.py that harmless changes leave its report alone.
-No bound on time or memory is proved.
-
-A warning may be on a path that no real data takes. Without `--flags`, each handle or null is
-followed alone, and only a test of that very value has a known outcome. Every other branch is taken
-both ways, whether it tests a number or another handle register. The tests' interpreter allows the
-same. Calling the protocol on null is a violation. [NOTES.md](NOTES.md) has the other decisions.
+## More to read
+[NOTES.md](NOTES.md) has the rules that always hold, and the finer points of which warnings are
+printed. [DESIGN.md](DESIGN.md) explains the code to someone who's going to change it.

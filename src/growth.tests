@@ -15,7 +15,7 @@ import ./samples { listing_of }
 // `bad_exports` are those from which the plain search comes to a problem.
 pub data Variant { module: Text, bad_exports: List<FunctionId> }
 
-// The screen may give up on a family that `is_hard`, as README.md says.
+// The screen may give up on a family that `is_hard`, as DESIGN.md says.
 pub data Family { rules: Text, is_hard: Bool, variants: List<Variant> }
 
 // A line may have several instructions, with semicolons between them.
