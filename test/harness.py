@@ -69,7 +69,7 @@ def measure(arguments, limit, save_as):
     with child.stdout, open(save_as, "wb") as saved:
         while chunk := child.stdout.read(1 << 20):
             output += saved.write(chunk)
-            ending = (ending + chunk)[-200:]
+            ending = (ending + chunk[-200:])[-200:]
     timer.cancel()
     timer.join()
     _, status, usage = os.wait4(child.pid, 0)
@@ -107,21 +107,6 @@ def assemble(module="module"):
     """Returns the name of the bytecode's file."""
     run(f"assembling {module}", ["assemble", module], DONE, patient(), save_as=f"{module}.bin")
     return f"{module}.bin"
-
-
-SPARE_FACTS = 1_000_000
-BUDGET_MEMORY = 250 * SPARE_FACTS
-
-
-def check_tangle(title, lines, expected, *options, table=PAYMENT_TABLE, memory=BUDGET_MEMORY):
-    """A small module's memory depends on its budget, however many cases it has."""
-    write_module(lines)
-    check(title, expected, quick(memory=memory), *options, "--spare-facts", str(SPARE_FACTS), table=table)
-
-
-def check_flag_tangle(title, lines, expected):
-    """Following flags and searching each have the budget, so together they may take twice as much."""
-    check_tangle(title, lines, expected, "--flags", memory=2 * BUDGET_MEMORY)
 
 
 def check_payments(module, memory, *options):

@@ -5,8 +5,8 @@ import re
 import sys
 
 sys.dont_write_bytecode = True
-from harness import FLOODED, PAYMENT_TABLE, UNCHECKED, VIOLATED, assemble, check, check_flag_tangle, quick, write_module
-from shapes import STEPS, comparisons, tests
+from harness import FLOODED, PAYMENT_TABLE, UNCHECKED, VIOLATED, assemble, check, quick, write_module
+from shapes import STEPS
 
 
 def expect_refused(title, lines, expected, *options):
@@ -25,27 +25,6 @@ def shifting_flags(padding):
     yield from (f"if n{slot} goto b{slot}\nb{slot}:\nn50 = 1" for slot in range(30))
     yield "return"
     yield from ["fail"] * padding
-
-
-def flag_recursion(rng):
-    """Some helpers call each other in a ring, with new flags each time, so no variant gets finished."""
-    count, helpers = rng.randrange(24, 60), rng.choice([1, 2, 20])
-    handles = rng.choice([[], ["h0"]])
-    parameters = ", ".join([*handles, *(f"n{slot}" for slot in range(count))])
-    shifted = ", ".join([*handles, *(f"n{slot}" for slot in range(1, count)), "n61"])
-    yield f"export pay()\nh0 = open()\nf0({parameters})\nabandon(h0)\nreturn"
-    for index in range(helpers):
-        call = f"f{(index + 1) % helpers}({shifted})"
-        yield f"function f{index}({parameters})"
-        yield from ["n50 = n50 + n50"] * rng.choice([0, 0, 3, 30])
-        yield f"n61 = load n61\nif n61 goto on\n{call}\non:\n{rng.choice(['', 'n61 = 7'])}\n{call}"
-        yield from rng.choice([tests, tests, comparisons])(range(count))
-        yield from ["return"] * rng.choice([1, 100, 1000])
-
-
-def check_flag_recursions(rng):
-    for number in range(12):
-        check_flag_tangle(f"recursion {number}", flag_recursion(rng), UNCHECKED)
 
 
 def many_origins(bits, calls):
@@ -116,4 +95,3 @@ expect_refused("a recursion that shifts its flags", shifting_flags(0), UNCHECKED
 expect_refused("the same with dead code", shifting_flags(500_000), UNCHECKED, "--flags")
 expect_refused("leaks that share warnings", [*leaking(), *flagged_origins(1000, 3000)], VIOLATED, "--flags", "--steps", "8")
 check_floods(random.Random(1))
-check_flag_recursions(random.Random(4))

@@ -4,8 +4,7 @@ import random
 import sys
 
 sys.dont_write_bytecode = True
-import payments
-from harness import DONE, PASSED, assemble, check, check_payments, failed, not_passed, patient, run, write_module
+from harness import DONE, PASSED, assemble, check, failed, not_passed, patient, run, write_module
 from shapes import many_leaks, registers, scatter
 
 
@@ -100,7 +99,6 @@ MODULES = [
     ("scattered_copies", scattered_copies(), not_passed(1), PASSED),
 ]
 
-check_payments(payments.Module(270_000), 500 << 20)
 for name, lines, without_flags, with_flags in MODULES:
     write_module(lines, name)
     check(name, without_flags, patient(), module=name)

@@ -6,6 +6,11 @@ import charge(n0)
 """ + "".join(f"import {step}(h0)\n" for step in STEPS)
 
 
+def exports(count, body):
+    for index in range(count):
+        yield f"export pay{index}()\n{body}\nreturn"
+
+
 def registers(count):
     return ", ".join(f"h{slot}" for slot in range(count))
 
